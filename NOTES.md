@@ -1,0 +1,15 @@
+# Notes
+
+## Open questions
+- **What do "below" and "level" mean for ovals of different sizes?** Here a balloon is below another if its top is no higher than the other's bottom. It's level if its top is between the other's top and bottom. It's farther along if it starts past the other's middle, and its own middle is past the other's end.
+- **Is it enough to follow the previous balloon?** No: by that rule alone, a third balloon could sit under a small second one and in front of a tall first one, and be read first. So each balloon has to follow every earlier one.
+- **May joined balloons overlap, as they often do in print?** The spec says that balloons never cover each other, so they stay apart and a narrow neck joins them.
+- **May a tail enter a protected region?** A mouth is usually inside one. Here a tail aims at the mouth, and stops short of the first region in its way.
+
+## Rules that must always hold
+1. My readers meet the balloons in the order I wrote them: each is below every earlier one, or level with it and farther along.
+2. Nothing is drawn over a region that I protected, or outside my panel.
+3. No balloon covers another, and no tail crosses another balloon.
+4. Readers can tell who is speaking: a balloon has a tail that points at its speaker's mouth, or is joined to one of that speaker's that does.
+5. No speech is lost or skipped: the deferred ones are an unbroken ending of my dialogue.
+6. Every word of a placed speech appears once, in order, inside its balloon.
