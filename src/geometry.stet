@@ -1,0 +1,68 @@
+// Points and shapes, in whole units of the caller's choice. x grows to the right, and y downward.
+
+// Within this range, the squares that `separation` compares fit in 64 bits.
+pub const max_coordinate = 1_000_000
+
+pub type Coordinate = Int where -max_coordinate <= it <= max_coordinate
+pub type Length = Int where 0 <= it <= max_coordinate
+pub type PositiveLength = Int where 1 <= it <= max_coordinate
+
+pub data Point { x: Coordinate, y: Coordinate }
+
+pub data Rect { left: Coordinate, top: Coordinate, right: Coordinate, bottom: Coordinate }
+  where left <= right and top <= bottom
+
+// An upright ellipse.
+pub data Oval { center: Point, radius_x: PositiveLength, radius_y: PositiveLength }
+
+// All that lies between four corners. Repeating a corner gives a triangle, a segment or a point.
+pub data Quad { a: Point, b: Point, c: Point, d: Point }
+
+pub type Shape = oval(Oval) | quad(Quad)
+
+pub fn Point.new(x: Coordinate, y: Coordinate) -> Point { Point { x, y } }
+
+pub fn Point.shape(self) -> Shape { :quad(Quad { a: self, b: self, c: self, d: self }) }
+
+pub fn Rect.width(self) -> Int { @right - @left }
+pub fn Rect.height(self) -> Int { @bottom - @top }
+
+pub fn Rect.shape(self) -> Shape {
+  :quad(Quad {
+    a: Point(@left, @top),
+    b: Point(@right, @top),
+    c: Point(@right, @bottom),
+    d: Point(@left, @bottom),
+  })
+}
+
+// Whether the point is inside or on the edge.
+pub fn Rect.holds(self, point: Point) -> Bool {
+  @left <= point.x <= @right and @top <= point.y <= @bottom
+}
+
+// Whether no part of the shape is outside.
+pub fn Rect.encloses(self, shape: Shape) -> Bool {
+  match shape {
+    :oval(oval) => {
+      @left <= oval.left()
+        and oval.right() <= @right
+        and @top <= oval.top()
+        and oval.bottom() <= @bottom
+    }
+    :quad(quad) => @holds(quad.a) and @holds(quad.b) and @holds(quad.c) and @holds(quad.d)
+  }
+}
+
+pub fn Oval.left(self) -> Int { @center.x - @radius_x }
+pub fn Oval.right(self) -> Int { @center.x + @radius_x }
+pub fn Oval.top(self) -> Int { @center.y - @radius_y }
+pub fn Oval.bottom(self) -> Int { @center.y + @radius_y }
+
+// Whether the point is inside or on the edge.
+pub fn Oval.holds(self, point: Point) -> Bool {
+  across = i128((point.x - @center.x) * @radius_y)
+  down = i128((point.y - @center.y) * @radius_x)
+  limit = i128(@radius_x * @radius_y)
+  across * across + down * down <= limit * limit
+}

@@ -1,0 +1,124 @@
+// Tells whether two shapes are apart, by looking for an axis on which their shadows don't meet.
+//
+// Floats only suggest axes. The shadows are worked out in whole numbers and rounded outward, so
+// shapes that nearly touch may be taken to meet, but shapes that meet are never taken to be apart.
+import math { pi }
+import ./geometry { Length, Oval, Point, Quad, Shape }
+
+part proofs/separation
+
+// The point (x / scale, y / scale), so that claims also cover what lies between whole units.
+pub spec data ExactPoint { x: Int, y: Int, scale: Int }
+
+// How much of each of a quad's corners goes into a point.
+pub spec data Weights { a: Int, b: Int, c: Int, d: Int }
+
+// Whether the shapes have no point in common, even on their edges.
+pub spec fn are_disjoint(first: Shape, second: Shape) -> Bool {
+  opaque
+
+  every point: ExactPoint { not (covers(first, point) and covers(second, point)) }
+}
+
+pub spec fn covers(shape: Shape, point: ExactPoint) -> Bool {
+  point.scale > 0 and match shape {
+    :oval(oval) => is_in_oval(point, oval)
+    :quad(quad) => any weights: Weights { is_blend(point, quad, weights) }
+  }
+}
+
+spec fn is_in_oval(point: ExactPoint, oval: Oval) -> Bool {
+  across = (point.x - oval.center.x * point.scale) * oval.radius_y
+  down = (point.y - oval.center.y * point.scale) * oval.radius_x
+  limit = oval.radius_x * oval.radius_y * point.scale
+  across * across + down * down <= limit * limit
+}
+
+spec fn is_blend(point: ExactPoint, quad: Quad, weights: Weights) -> Bool {
+  Weights { a, b, c, d } = weights
+  a >= 0
+    and b >= 0
+    and c >= 0
+    and d >= 0
+    and point.scale == a + b + c + d
+    and point.x == a * quad.a.x + b * quad.b.x + c * quad.c.x + d * quad.d.x
+    and point.y == a * quad.a.y + b * quad.b.y + c * quad.c.y + d * quad.d.y
+}
+
+// Whether more than `gap` was found between the shapes.
+pub fn are_apart(first: Shape, second: Shape, gap: Length) -> Bool {
+  claim if result { are_disjoint(first, second) and are_disjoint(second, first) }
+
+  for axis in compass {
+    if separates(axis, first, second, gap) { return true }
+  }
+
+  has_separating_side(first, second, gap) or has_separating_side(second, first, gap)
+}
+
+const axis_length = 1024
+
+type Component = Int where -axis_length <= it <= axis_length
+
+// A direction, as a vector whose length is at most `axis_length`, and close to it.
+data Axis { x: Component, y: Component }
+
+// The stretch of an axis that a shape covers, multiplied by the axis's length.
+data Shadow { low: Int, high: Int }
+
+// Sixteen axes around half a turn. Those that most often settle the matter come first.
+const compass: List<Axis> = [0, 8, 4, 12, 2, 6, 10, 14, 1, 3, 5, 7, 9, 11, 13, 15].map(step => {
+  angle = pi * F64(step) / 16.0
+  axis_along(angle.cos(), angle.sin())
+})
+
+fn axis_along(x: F64, y: F64) -> Axis {
+  stretch = F64(axis_length) / (x * x + y * y).sqrt()
+  Axis {
+    x: (x * stretch).to_int() else panic("an axis needs a direction"),
+    y: (y * stretch).to_int() else panic("an axis needs a direction"),
+  }
+}
+
+fn has_separating_side(first: Shape, second: Shape, gap: Length) -> Bool {
+  claim if result { are_disjoint(first, second) and are_disjoint(second, first) }
+
+  :quad(Quad { a, b, c, d }) = first else return false
+  for (from, to) in [(a, b), (b, c), (c, d), (d, a)] {
+    if from == to { continue }
+    normal = axis_along(F64(to.y - from.y), F64(from.x - to.x))
+    if separates(normal, first, second, gap) { return true }
+  }
+
+  false
+}
+
+fn separates(axis: Axis, first: Shape, second: Shape, gap: Length) -> Bool {
+  claim if result { are_disjoint(first, second) and are_disjoint(second, first) }
+
+  one = shadow_of(first, axis)
+  other = shadow_of(second, axis)
+  proof parted_shadows(first, second, axis, one, other)
+  max(other.low - one.high, one.low - other.high) > gap * axis_length
+}
+
+fn shadow_of(shape: Shape, axis: Axis) -> Shadow {
+  claim falls_within(shape, axis, result)
+
+  match shape {
+    :oval(oval) => {
+      across = oval.radius_x * axis.x
+      down = oval.radius_y * axis.y
+      reach = (across * across + down * down).isqrt() + 1
+      middle = axis.position_of(oval.center)
+      Shadow { low: middle - reach, high: middle + reach }
+    }
+    :quad(quad) => {
+      (a, b) = (axis.position_of(quad.a), axis.position_of(quad.b))
+      (c, d) = (axis.position_of(quad.c), axis.position_of(quad.d))
+      Shadow { low: min(min(a, b), min(c, d)), high: max(max(a, b), max(c, d)) }
+    }
+  }
+}
+
+fn Axis.position_of(self, point: Point) -> Int { @x * point.x + @y * point.y }

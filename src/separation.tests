@@ -1,0 +1,45 @@
+import ./geometry { Rect }
+
+fn oval_at(x: Int, y: Int, radius_x: Int = 100, radius_y: Int = 50) -> Shape {
+  :oval(Oval { center: Point(x, y), radius_x, radius_y })
+}
+
+fn segment(from: Point, to: Point) -> Shape { :quad(Quad { a: from, b: to, c: to, d: from }) }
+
+test "ovals that touch aren't apart" {
+  expect not are_apart(oval_at(0, 0), oval_at(200, 0), 0)
+  expect are_apart(oval_at(0, 0), oval_at(201, 0), 0)
+}
+
+test "the gap is kept" {
+  expect not are_apart(oval_at(0, 0), oval_at(0, 110), 10)
+  expect are_apart(oval_at(0, 0), oval_at(0, 111), 10)
+}
+
+test "a shape can nestle in the corner of an oval's box" {
+  expect are_apart(oval_at(0, 0), oval_at(150, 75), 0)
+  expect are_apart(oval_at(0, 0), Rect { left: 80, top: 40, right: 200, bottom: 200 }.shape(), 0)
+}
+
+test "a shape inside another isn't apart from it" {
+  expect not are_apart(oval_at(0, 0), Point(10, 10).shape(), 0)
+  expect not are_apart(
+    oval_at(0, 0),
+    Rect { left: -500, top: -500, right: 500, bottom: 500 }.shape(),
+    0,
+  )
+}
+
+test "segments that cross between whole units aren't apart" {
+  expect not are_apart(segment(Point(0, 0), Point(1, 1)), segment(Point(0, 1), Point(1, 0)), 0)
+}
+
+test "long slanting segments can run side by side" {
+  expect are_apart(segment(Point(0, 0), Point(1000, 90)), segment(Point(0, 5), Point(1000, 95)), 0)
+}
+
+test "the largest shapes don't overflow" {
+  huge = oval_at(-1_000_000, -1_000_000, 1_000_000, 1_000_000)
+  expect are_apart(huge, oval_at(500_000, 500_000, 1_000_000, 1_000_000), 0)
+  expect not are_apart(huge, huge, 1_000_000)
+}
