@@ -1,0 +1,98 @@
+// Suggests tails, and the necks that join balloons.
+import ./geometry { Oval, Point, PositiveLength, Quad, Rect }
+import ./outline { Tail }
+import ./ray { Ray, distance }
+import ./scene { Panel, Region }
+
+// A speaker's mouth, and what may lie in the way of a tail that aims at it.
+pub type Target {
+  pub readonly mouth: Point,
+  frame: Rect,
+  obstacles: List<Obstacle>,
+  line_height: PositiveLength,
+}
+
+// A region belongs to those whose mouths are in it.
+type Owner = speaker | other_speaker | nobody
+data Obstacle { region: Region, owner: Owner }
+
+// A tail is obstructed if one of nobody's regions lies between its tip and the mouth.
+pub data Aim { tail: Tail, length: F64, is_obstructed: Bool }
+
+pub fn Target.new(panel: Panel, speaker: Size, line_height: PositiveLength) -> Target {
+  mouth = panel.mouths[speaker]
+  obstacles = panel.keep_clear.map(region => Obstacle {
+    region,
+    owner: owner_of(region, mouth, panel.mouths),
+  })
+
+  Target { mouth, frame: panel.frame, obstacles, line_height }
+}
+
+fn owner_of(region: Region, mouth: Point, mouths: [Point]) -> Owner {
+  if region.holds(mouth) { return :speaker }
+  if mouths.any(other => region.holds(other)) { :other_speaker } else { :nobody }
+}
+
+// A tail that stops just short of the mouth, the frame or the first region in its way. Returns none
+// if it would be too short to see, or would point into another speaker's face.
+pub fn Target.aim_from(self, oval: Oval) -> Aim? {
+  sight = try Ray.through(oval.center, @mouth)
+  to_mouth = distance(oval.center, @mouth)
+  var reach = min(to_mouth, (try sight.crossing(:rect(@frame))).leave), is_obstructed = false
+  for obstacle in @obstacles {
+    crossing = sight.crossing(obstacle.region) else continue
+    if crossing.leave < 0.0 or crossing.enter > to_mouth { continue }
+    reach = min(reach, crossing.enter)
+    match obstacle.owner {
+      :speaker => {}
+      :other_speaker => return none
+      :nobody => is_obstructed = true
+    }
+  }
+
+  // Rounding could use up a standoff of less than two units.
+  standoff = max(F64(@line_height) / 2.0, 2.0)
+  to_tip = reach - standoff
+  length = to_tip - (try sight.crossing(:oval(oval))).leave
+  if length < standoff { return none }
+
+  half_width = half_width_on(oval, F64(@line_height) * 0.45)
+  tail = Tail {
+    base_start: try exit_point(sight.shifted(half_width), oval),
+    tip: try sight.point_at(to_tip),
+    base_end: try exit_point(sight.shifted(-half_width), oval),
+  }
+
+  Aim { tail, length, is_obstructed }
+}
+
+// A straight band along the line between two ovals' centers.
+pub fn neck_between(earlier: Oval, later: Oval, line_height: PositiveLength) -> Quad? {
+  forth = try Ray.through(earlier.center, later.center)
+  back = try Ray.through(later.center, earlier.center)
+  wanted = F64(line_height) * 0.3
+  half_width = min(half_width_on(earlier, wanted), half_width_on(later, wanted))
+  Quad {
+    a: try exit_point(forth.shifted(half_width), earlier),
+    b: try exit_point(back.shifted(-half_width), later),
+    c: try exit_point(back.shifted(half_width), later),
+    d: try exit_point(forth.shifted(-half_width), earlier),
+  }
+}
+
+// A small oval gets a thinner tail or neck, but never one whose sides round to the same line.
+fn half_width_on(oval: Oval, wanted: F64) -> F64 {
+  max(min(wanted, F64(min(oval.radius_x, oval.radius_y)) / 2.0), 0.75)
+}
+
+// A whole point that's just inside the oval, where the ray leaves it.
+fn exit_point(ray: Ray, oval: Oval) -> Point? {
+  crossing = try ray.crossing(:oval(oval))
+  for inset in [0.0, 0.5, 1.0, 2.0, 4.0, 8.0] {
+    point = try ray.point_at(crossing.leave - inset)
+    if oval.holds(point) { return point }
+  }
+
+  none
+}

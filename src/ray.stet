@@ -1,0 +1,77 @@
+// Where a straight line enters and leaves a region. This is in floats, so it only suggests shapes.
+import ./geometry { Coordinate, Oval, Point, Rect }
+import ./scene { Region }
+
+// A start, and a direction of length 1.
+pub type Ray { x: F64, y: F64, across: F64, down: F64 }
+
+// Distances along a ray, which are negative behind its start.
+pub data Crossing { enter: F64, leave: F64 }
+
+pub fn distance(from: Point, to: Point) -> F64 {
+  (across, down) = (to.x - from.x, to.y - from.y)
+  F64(across * across + down * down).sqrt()
+}
+
+// Returns none if the points are the same.
+pub fn Ray.through(from: Point, to: Point) -> Ray? {
+  if from == to { return none }
+  length = distance(from, to)
+  Ray {
+    x: F64(from.x),
+    y: F64(from.y),
+    across: F64(to.x - from.x) / length,
+    down: F64(to.y - from.y) / length,
+  }
+}
+
+// A parallel ray, to one side.
+pub fn Ray.shifted(self, offset: F64) -> Ray {
+  Ray { ..self, x: @x - @down * offset, y: @y + @across * offset }
+}
+
+// The nearest whole point, or none if that's outside the range of coordinates.
+pub fn Ray.point_at(self, along: F64) -> Point? {
+  Point(try rounded(@x + @across * along), try rounded(@y + @down * along))
+}
+
+fn rounded(value: F64) -> Coordinate? { Coordinate.of(try value.round().to_int()) }
+
+// Returns none if the ray's line misses the region.
+pub fn Ray.crossing(self, region: Region) -> Crossing? {
+  match region {
+    :rect(rect) => @cross_rect(rect)
+    :oval(oval) => @cross_oval(oval)
+  }
+}
+
+fn Ray.cross_rect(self, rect: Rect) -> Crossing? {
+  columns = try cross_band(@x, @across, F64(rect.left), F64(rect.right))
+  rows = try cross_band(@y, @down, F64(rect.top), F64(rect.bottom))
+  both = Crossing { enter: max(columns.enter, rows.enter), leave: min(columns.leave, rows.leave) }
+  if both.enter <= both.leave { both } else { none }
+}
+
+fn cross_band(start: F64, speed: F64, low: F64, high: F64) -> Crossing? {
+  if speed == 0.0 {
+    if start < low or start > high { return none }
+    return Crossing { enter: -F64.infinity(), leave: F64.infinity() }
+  }
+
+  (at_low, at_high) = ((low - start) / speed, (high - start) / speed)
+  Crossing { enter: min(at_low, at_high), leave: max(at_low, at_high) }
+}
+
+// Squeezes the picture until the oval is the unit circle, and solves the quadratic there.
+fn Ray.cross_oval(self, oval: Oval) -> Crossing? {
+  (wide, tall) = (F64(oval.radius_x), F64(oval.radius_y))
+  (x, y) = ((@x - F64(oval.center.x)) / wide, (@y - F64(oval.center.y)) / tall)
+  (across, down) = (@across / wide, @down / tall)
+  speed_squared = across * across + down * down
+  discriminant = speed_squared - (x * down - y * across).powi(2)
+  if discriminant < 0.0 { return none }
+
+  middle = -(x * across + y * down) / speed_squared
+  half_length = discriminant.sqrt() / speed_squared
+  Crossing { enter: middle - half_length, leave: middle + half_length }
+}
