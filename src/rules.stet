@@ -1,0 +1,176 @@
+// The rules that a panel's balloons keep, and the one function that adds a balloon under them.
+import ./geometry { Length, Shape }
+import ./order { reads_after }
+import ./outline { Outline, joins }
+import ./scene { Panel }
+import ./separation { are_apart, are_disjoint }
+
+part proofs/rules
+
+pub spec fn keep_the_rules(outlines: [Outline], panel: Panel) -> Bool {
+  are_in_reading_order(outlines, panel)
+    and spare_the_picture(outlines, panel)
+    and spare_each_other(outlines)
+    and point_at_speakers(outlines, panel)
+    and are_joined_by_speaker(outlines)
+    and every_chain_has_a_tail(outlines)
+}
+
+pub spec fn are_in_reading_order(outlines: [Outline], panel: Panel) -> Bool {
+  every later in 0..outlines.size {
+    every earlier in 0..later {
+      reads_after(outlines[later].oval, outlines[earlier].oval, panel.direction)
+    }
+  }
+}
+
+pub spec fn spare_the_picture(outlines: [Outline], panel: Panel) -> Bool {
+  every outline in outlines { is_all_clear(outline, panel) }
+}
+
+// Balloons don't meet, a tail meets only its own, and a neck only the two that it joins.
+pub spec fn spare_each_other(outlines: [Outline]) -> Bool {
+  every i, one in outlines {
+    every j, other in outlines {
+      if i != j { spares(one, other, j == i - 1) }
+    }
+  }
+}
+
+pub spec fn point_at_speakers(outlines: [Outline], panel: Panel) -> Bool {
+  every outline in outlines {
+    outline.speaker < panel.mouths.size
+      and if outline.tail is some(tail) { tail.points(outline.oval, panel.mouths[outline.speaker]) }
+  }
+}
+
+// A balloon has a neck exactly when the one before it has the same speaker.
+pub spec fn are_joined_by_speaker(outlines: [Outline]) -> Bool {
+  every i, outline in outlines {
+    if i > 0 and outlines[i - 1].speaker == outline.speaker {
+      outline.neck is some(neck) and joins(neck, outlines[i - 1].oval, outline.oval)
+    } else {
+      outline.neck is none
+    }
+  }
+}
+
+// A chain is a balloon with no neck, and those that are joined on after it.
+pub spec fn every_chain_has_a_tail(outlines: [Outline]) -> Bool {
+  every end in 0..=outlines.size {
+    every start in 0..end { has_tail_if_whole(outlines, start, end) }
+  }
+}
+
+spec fn has_tail_if_whole(outlines: [Outline], start: Int, end: Int) -> Bool {
+  opaque
+
+  if is_between_chains(outlines, start) and is_between_chains(outlines, end) {
+    any i in start..end { outlines[i].tail is not none }
+  }
+}
+
+spec fn is_between_chains(outlines: [Outline], at: Int) -> Bool {
+  at == outlines.size or outlines[at].neck is none
+}
+
+spec fn is_all_clear(outline: Outline, panel: Panel) -> Bool {
+  is_clear(:oval(outline.oval), panel)
+    and (if outline.tail is some(tail) { is_clear(tail.shape(), panel) })
+    and (if outline.neck is some(neck) { is_clear(:quad(neck), panel) })
+}
+
+spec fn is_clear(shape: Shape, panel: Panel) -> Bool {
+  panel.frame.encloses(shape)
+    and (every region in panel.keep_clear { are_disjoint(shape, region.shape()) })
+    and (every mouth in panel.mouths { are_disjoint(shape, mouth.shape()) })
+}
+
+spec fn spares(one: Outline, other: Outline, is_previous: Bool) -> Bool {
+  are_disjoint(:oval(one.oval), :oval(other.oval))
+    and (if one.tail is some(tail) { are_disjoint(tail.shape(), :oval(other.oval)) })
+    and (if one.neck is some(neck) { is_previous or are_disjoint(:quad(neck), :oval(other.oval)) })
+}
+
+// The outlines and then `next`, or none if that would break a rule. If `next` is joined on and has
+// a tail, that takes the place of its chain's earlier tail.
+pub fn extended(outlines: [Outline], next: Outline, panel: Panel, gap: Length) -> List<Outline>? {
+  claim if result is some(longer) {
+    longer.size == outlines.size + 1
+      and longer[outlines.size] == next
+      and every i, outline in outlines { longer[i].speaker == outline.speaker }
+  }
+
+  claim if keep_the_rules(outlines, panel) and result is some(longer) {
+    keep_the_rules(longer, panel)
+  }
+
+  if not is_attached(next, outlines, panel) { return none }
+  kept = if next.neck is not none and next.tail is not none {
+    without_last_tail(outlines)
+  } else {
+    copy outlines
+  }
+
+  for i, earlier in kept {
+    if not reads_after(next.oval, earlier.oval, panel.direction) { return none }
+    if not avoids(next, earlier, i == kept.size - 1, gap) { return none }
+    if not avoids(earlier, next, false, gap) { return none }
+    if are_tangled(earlier, next) { return none }
+  }
+
+  if not fits_picture(:oval(next.oval), panel, gap) { return none }
+  if next.tail is some(tail) and not fits_picture(tail.shape(), panel, 0) { return none }
+  if next.neck is some(neck) and not fits_picture(:quad(neck), panel, 0) { return none }
+  proof chains_keep_their_tails(outlines, kept + [next])
+  kept + [next]
+}
+
+// Whether the shape is inside the frame, and `gap` away from every region and mouth.
+pub fn fits_picture(shape: Shape, panel: Panel, gap: Length) -> Bool {
+  claim if result { is_clear(shape, panel) }
+
+  panel.frame.encloses(shape)
+    and panel.keep_clear.all(region => are_apart(shape, region.shape(), gap))
+    and panel.mouths.all(mouth => are_apart(shape, mouth.shape(), gap))
+}
+
+fn is_attached(next: Outline, outlines: [Outline], panel: Panel) -> Bool {
+  mouth = panel.mouths[next.speaker]
+  if next.tail is some(tail) and not tail.points(next.oval, mouth) { return false }
+  if outlines.last() is some(previous) and previous.speaker == next.speaker {
+    next.neck is some(neck) and joins(neck, previous.oval, next.oval)
+  } else {
+    next.neck is none and next.tail is not none
+  }
+}
+
+fn without_last_tail(outlines: [Outline]) -> List<Outline> {
+  chain_start = outlines.find_last_where(outline => outline.neck is none)
+    else panic("the first balloon has no neck")
+  List.filled_by(outlines.size, i => if i < chain_start {
+    outlines[i]
+  } else {
+    Outline { ..outlines[i], tail: none }
+  })
+}
+
+fn avoids(one: Outline, other: Outline, is_previous: Bool, gap: Length) -> Bool {
+  claim if result { spares(one, other, is_previous) }
+
+  body = Shape.oval(other.oval)
+  if not are_apart(:oval(one.oval), body, gap) { return false }
+  if one.tail is some(tail) and not are_apart(tail.shape(), body, gap) { return false }
+  if one.neck is some(neck) { is_previous or are_apart(:quad(neck), body, gap) } else { true }
+}
+
+// Tails and necks that cross would leave readers unsure who says what.
+fn are_tangled(one: Outline, other: Outline) -> Bool {
+  (one.tail is some(tail) and meets_connector(tail.shape(), other))
+    or (one.neck is some(neck) and meets_connector(:quad(neck), other))
+}
+
+fn meets_connector(shape: Shape, outline: Outline) -> Bool {
+  (outline.tail is some(tail) and not are_apart(shape, tail.shape(), 0))
+    or (outline.neck is some(neck) and not are_apart(shape, :quad(neck), 0))
+}

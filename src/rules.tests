@@ -1,0 +1,60 @@
+import ./connectors { Target, neck_between }
+import ./geometry { Point }
+import ./samples { oval_at, panel_with }
+
+const panel = panel_with([Point(200, 550), Point(600, 550)])
+
+fn spoken(speaker: Size, x: Int, y: Int, radius_y: Int = 40) -> Outline {
+  oval = oval_at(x, y, 60, radius_y)
+  aim = Target(panel, speaker, 20).aim_from(oval) else panic("the sample has room for a tail")
+  Outline { speaker, oval, tail: aim.tail, neck: none }
+}
+
+fn joined(earlier: Outline, later: Outline) -> Outline {
+  Outline { ..later, neck: neck_between(earlier.oval, later.oval, 20) }
+}
+
+fn allows(outlines: [Outline], next: Outline) -> Bool {
+  extended(outlines, next, panel, 5) is not none
+}
+
+test "a reply has to be read after what it answers" {
+  expect allows([spoken(0, 200, 100)], spoken(1, 600, 100))
+  expect not allows([spoken(1, 600, 100)], spoken(0, 200, 100))
+  expect allows([spoken(1, 600, 100)], spoken(0, 200, 180))
+}
+
+test "following the previous balloon isn't enough" {
+  (tall, small) = (spoken(0, 400, 150, 140), spoken(1, 700, 60))
+  expect not allows([tall, small], spoken(0, 70, 150))
+}
+
+test "a balloon can't cover a face, or leave the frame" {
+  expect not allows([], spoken(0, 500, 520))
+  expect not allows([], spoken(0, 59, 100))
+}
+
+test "a balloon can't sit on an earlier tail" {
+  expect not allows([spoken(0, 200, 100)], spoken(1, 230, 250))
+  expect allows([spoken(0, 200, 100)], spoken(1, 290, 250))
+}
+
+test "tails can't cross" {
+  expect not allows([spoken(1, 200, 100)], spoken(0, 600, 100))
+}
+
+test "a neck is for one speaker's consecutive balloons, and they need it" {
+  first = spoken(0, 100, 100)
+  expect not allows([first], spoken(0, 300, 100))
+  expect allows([first], joined(first, spoken(0, 300, 100)))
+  expect not allows([first], joined(first, spoken(1, 300, 100)))
+}
+
+test "a chain keeps one tail" {
+  first = spoken(0, 200, 100)
+  beside = Outline { ..joined(first, spoken(0, 400, 100)), tail: none }
+  under = joined(first, spoken(0, 200, 200))
+  expect extended([first], beside, panel, 5) == [first, beside]
+  expect extended([first], under, panel, 5) == [Outline { ..first, tail: none }, under]
+  expect not allows([], Outline { ..first, tail: none })
+}
