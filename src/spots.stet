@@ -1,0 +1,141 @@
+// The places where one speech's balloon could go if it were alone, and how bad each looks.
+//
+// A cost has no unit. Lengths in it are counted in line heights, so that scale doesn't matter.
+import ./connectors { Aim, Target }
+import ./geometry { Oval, Point, Rect }
+import ./grid { Grid, Span }
+import ./outline { Tail }
+import ./rules { fits_picture }
+import ./scene { Lettering, Panel }
+import ./wrap { Wrapping }
+
+// How hard to try. `thrift` is the cost of each line of room that a balloon leaves behind it.
+pub table Effort | shape_count: Size | steps_per_line: Int | thrift: F64 {
+  relaxed        | 4                 | 1                   | 0.05
+  snug           | 6                 | 1                   | 1.0
+  packed         | 12                | 2                   | 8.0
+}
+
+const bulk_cost = 5.0
+const ideal_tail_length = 1.75
+const tail_length_cost = 0.4
+const obstruction_cost = 8.0
+
+// Balloons look best above their speakers, and each line below this height costs more.
+const ideal_lift = 4.0
+const sag_cost = 0.4
+
+// Room along a row is worth less than room down the panel, which every later row needs.
+const sideways_thrift = 0.25
+
+// Spots with the same `cell` are near each other. `tail_cost` only counts if the tail is used.
+pub data Spot { oval: Oval, cell: Size, cost: F64, tail: Tail?, tail_cost: F64 }
+
+pub type Survey {
+  panel: read Panel,
+  room: Rect,
+  lettering: Lettering,
+  thrift: F64,
+  target: Target,
+  across: Grid,
+  down: Grid,
+}
+
+// `room` is the part of the frame that balloons may use.
+pub fn Survey.new(
+  panel: Panel,
+  room: Rect,
+  speaker: Size,
+  lettering: Lettering,
+  effort: Effort,
+) -> Survey {
+  mouth = panel.mouths[speaker]
+  step = lettering.line_height.ceil_div(effort.steps_per_line)
+  Survey {
+    panel,
+    room,
+    lettering,
+    thrift: effort.thrift,
+    target: Target(panel, speaker, lettering.line_height),
+    across: Grid(Span { low: room.left, high: room.right }, mouth.x, step),
+    down: Grid(Span { low: room.top, high: room.bottom }, mouth.y, step),
+  }
+}
+
+pub fn Survey.cell_count(self) -> Size { @across.band_count() * @down.band_count() }
+
+// Where to try the center of a balloon of this shape, from left to right.
+pub fn Survey.columns(self, shape: Wrapping) -> List<Int> {
+  reach = shape.radius_x + @lettering.gap
+  blocked = @region_boxes().map(box => Span { low: box.left - reach, high: box.right + reach })
+  @across.centers(
+    Span { low: @room.left + shape.radius_x, high: @room.right - shape.radius_x },
+    blocked,
+  )
+}
+
+// The same, from top to bottom.
+pub fn Survey.rows(self, shape: Wrapping) -> List<Int> {
+  reach = shape.radius_y + @lettering.gap
+  blocked = @region_boxes().map(box => Span { low: box.top - reach, high: box.bottom + reach })
+  @down.centers(
+    Span { low: @room.top + shape.radius_y, high: @room.bottom - shape.radius_y },
+    blocked,
+  )
+}
+
+// Unlike a Rect, an oval's box may reach beyond the range of coordinates.
+data Bounds { left: Int, top: Int, right: Int, bottom: Int }
+
+fn Survey.region_boxes(self) -> List<Bounds> {
+  @panel.keep_clear.map(region => match region {
+    :rect(Rect { left, top, right, bottom }) => Bounds { left, top, right, bottom }
+    :oval(oval) => Bounds {
+      left: oval.left(),
+      top: oval.top(),
+      right: oval.right(),
+      bottom: oval.bottom(),
+    }
+  })
+}
+
+// Returns none if the picture has no room for this shape there.
+pub fn Survey.spot_at(self, shape: Wrapping, x: Int, y: Int) -> Spot? {
+  if not (@room.left <= x <= @room.right and @room.top <= y <= @room.bottom) { return none }
+  oval = Oval { center: Point(x, y), radius_x: shape.radius_x, radius_y: shape.radius_y }
+  if not @room.encloses(:oval(oval)) { return none }
+  if not fits_picture(:oval(oval), @panel, @lettering.gap) { return none }
+
+  aim = @target.aim_from(oval)
+  sag = max(@in_lines(F64(y - @target.mouth.y)) + ideal_lift, 0.0)
+  spot = Spot {
+    oval,
+    cell: @down.band_of(y) * @across.band_count() + @across.band_of(x),
+    cost: bulk_cost * shape.bulk() + sag_cost * sag + @thrift * @room_used_by(oval),
+    tail: none,
+    tail_cost: 0.0,
+  }
+
+  if aim is some(found) and fits_picture(found.tail.shape(), @panel, 0) {
+    Spot { ..spot, tail: found.tail, tail_cost: @cost_of(found) }
+  } else {
+    spot
+  }
+}
+
+fn Survey.cost_of(self, aim: Aim) -> F64 {
+  stretch = (@in_lines(aim.length) - ideal_tail_length).abs()
+  tail_length_cost * stretch + if aim.is_obstructed { obstruction_cost } else { 0.0 }
+}
+
+// No later balloon may go above this one, or before it in its row.
+fn Survey.room_used_by(self, oval: Oval) -> F64 {
+  along = match @panel.direction {
+    :left_to_right => oval.right() - @room.left
+    :right_to_left => @room.right - oval.left()
+  }
+
+  @in_lines(F64(oval.bottom() - @room.top) + sideways_thrift * F64(along))
+}
+
+fn Survey.in_lines(self, length: F64) -> F64 { length / F64(@lettering.line_height) }

@@ -1,0 +1,30 @@
+import ./samples { frame, measured, panel_with }
+import ./scene { Direction }
+import ./wrap { wrappings }
+
+fn spot(x: Int, y: Int, effort: Effort = :relaxed, direction: Direction = :left_to_right) -> Spot? {
+  panel = panel_with([Point(400, 400)], direction)
+  shapes = wrappings(measured("hello there"), samples.lettering, frame)
+  Survey(panel, frame, 0, samples.lettering, effort).spot_at(shapes[0], x, y)
+}
+
+fn total(found: Spot?) -> F64 {
+  Spot { cost, tail_cost, .. } = found else panic("the sample has room")
+  cost + tail_cost
+}
+
+test "there's no spot on a face or over the edge" {
+  expect spot(400, 380) is none and spot(10, 100) is none and spot(5_000_000, 100) is none
+}
+
+test "just above the speaker is better than far away or below" {
+  expect total(spot(400, 230)) < total(spot(100, 50))
+  expect total(spot(400, 230)) < total(spot(400, 510))
+}
+
+test "a crowded panel is filled from where reading starts" {
+  expect total(spot(100, 50, :packed)) < total(spot(400, 230, :packed))
+  expect total(spot(100, 50, :packed)) < total(spot(700, 50, :packed))
+  expect total(spot(700, 50, :packed, :right_to_left))
+    < total(spot(100, 50, :packed, :right_to_left))
+}
