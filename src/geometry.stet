@@ -24,8 +24,21 @@ pub fn Point.new(x: Coordinate, y: Coordinate) -> Point { Point { x, y } }
 
 pub fn Point.shape(self) -> Shape { :quad(Quad { a: self, b: self, c: self, d: self }) }
 
+pub fn segment(from: Point, to: Point) -> Shape { :quad(Quad { a: from, b: to, c: to, d: from }) }
+
 pub fn Rect.width(self) -> Int { @right - @left }
 pub fn Rect.height(self) -> Int { @bottom - @top }
+
+// What's left inside a margin, or none if that's nothing.
+pub fn Rect.inset(self, margin: Length) -> Rect? {
+  if min(@width(), @height()) <= 2 * margin { return none }
+  Rect {
+    left: @left + margin,
+    top: @top + margin,
+    right: @right - margin,
+    bottom: @bottom - margin,
+  }
+}
 
 pub fn Rect.shape(self) -> Shape {
   :quad(Quad {

@@ -1,5 +1,5 @@
 // The rules that a panel's balloons keep, and the one function that adds a balloon under them.
-import ./geometry { Length, Shape }
+import ./geometry { Length, Shape, segment }
 import ./order { reads_after }
 import ./outline { Outline, joins }
 import ./scene { Panel }
@@ -117,6 +117,7 @@ pub fn extended(outlines: [Outline], next: Outline, panel: Panel, gap: Length) -
     if not avoids(next, earlier, i == kept.size - 1, gap) { return none }
     if not avoids(earlier, next, false, gap) { return none }
     if are_tangled(earlier, next) { return none }
+    if blocks_aim(earlier, next, panel) or blocks_aim(next, earlier, panel) { return none }
   }
 
   if not fits_picture(:oval(next.oval), panel, gap) { return none }
@@ -173,4 +174,16 @@ fn are_tangled(one: Outline, other: Outline) -> Bool {
 fn meets_connector(shape: Shape, outline: Outline) -> Bool {
   (outline.tail is some(tail) and not are_apart(shape, tail.shape(), 0))
     or (outline.neck is some(neck) and not are_apart(shape, :quad(neck), 0))
+}
+
+// A tail may stop well short of its mouth, and readers follow its line the rest of the way. That
+// line mustn't lead them to another balloon, or across the line to another speaker.
+fn blocks_aim(one: Outline, other: Outline, panel: Panel) -> Bool {
+  tail = other.tail else return false
+  (mouth, own_mouth) = (panel.mouths[other.speaker], panel.mouths[one.speaker])
+  rest_of_way = segment(tail.tip, mouth)
+  if not are_apart(rest_of_way, :oval(one.oval), 0) { return true }
+  one.tail is not none
+    and own_mouth != mouth
+    and not are_apart(rest_of_way, segment(one.oval.center, own_mouth), 0)
 }

@@ -1,5 +1,5 @@
 import ./connectors { Target, neck_between }
-import ./geometry { Point }
+import ./geometry { Point, Rect }
 import ./samples { oval_at, panel_with }
 
 const panel = panel_with([Point(200, 550), Point(600, 550)])
@@ -41,6 +41,27 @@ test "a balloon can't sit on an earlier tail" {
 
 test "tails can't cross" {
   expect not allows([spoken(1, 200, 100)], spoken(0, 600, 100))
+}
+
+test "tails can't aim across each other, even if they stop before they meet" {
+  crowd = Panel { ..panel, keep_clear: [:rect(Rect { ..panel.frame, top: 200 })] }
+  (left, right) = (oval_at(200, 100), oval_at(600, 100))
+  first = Outline {
+    speaker: 1,
+    oval: left,
+    tail: Target(crowd, 1, 20).aim_from(left)?.tail,
+    neck: none,
+  }
+
+  second = Outline {
+    speaker: 0,
+    oval: right,
+    tail: Target(crowd, 0, 20).aim_from(right)?.tail,
+    neck: none,
+  }
+
+  expect extended([], each(first, second), crowd, 5) is not none
+  expect extended([first], second, crowd, 5) is none
 }
 
 test "a neck is for one speaker's consecutive balloons, and they need it" {

@@ -1,10 +1,8 @@
-import ./geometry { Rect }
+import ./geometry { Rect, segment }
 
 fn oval_at(x: Int, y: Int, radius_x: Int = 100, radius_y: Int = 50) -> Shape {
   :oval(Oval { center: Point(x, y), radius_x, radius_y })
 }
-
-fn segment(from: Point, to: Point) -> Shape { :quad(Quad { a: from, b: to, c: to, d: from }) }
 
 test "ovals that touch aren't apart" {
   expect not are_apart(oval_at(0, 0), oval_at(200, 0), 0)

@@ -21,20 +21,22 @@ const ideal_tail_length = 1.75
 const tail_length_cost = 0.4
 const obstruction_cost = 8.0
 
-// Balloons look best above their speakers, and each line below this height costs more.
+// Balloons look best straight above their speakers, and at least this high.
 const ideal_lift = 4.0
 const sag_cost = 0.4
+const drift_cost = 0.1
 
 // Room along a row is worth less than room down the panel, which every later row needs.
 const sideways_thrift = 0.25
 
-// Spots with the same `cell` are near each other. `tail_cost` only counts if the tail is used.
+// Spots with the same `cell` are near each other. `tail_cost` only counts if the tail is used, and
+// is infinite if there's none.
 pub data Spot { oval: Oval, cell: Size, cost: F64, tail: Tail?, tail_cost: F64 }
 
 pub type Survey {
-  panel: read Panel,
+  pub readonly panel: read Panel,
   room: Rect,
-  lettering: Lettering,
+  pub readonly lettering: Lettering,
   thrift: F64,
   target: Target,
   across: Grid,
@@ -107,23 +109,28 @@ pub fn Survey.spot_at(self, shape: Wrapping, x: Int, y: Int) -> Spot? {
   if not fits_picture(:oval(oval), @panel, @lettering.gap) { return none }
 
   aim = @target.aim_from(oval)
-  sag = max(@in_lines(F64(y - @target.mouth.y)) + ideal_lift, 0.0)
   spot = Spot {
     oval,
     cell: @down.band_of(y) * @across.band_count() + @across.band_of(x),
-    cost: bulk_cost * shape.bulk() + sag_cost * sag + @thrift * @room_used_by(oval),
+    cost: bulk_cost * shape.bulk() + @cost_of_straying(oval.center) + @thrift * @room_used_by(oval),
     tail: none,
-    tail_cost: 0.0,
+    tail_cost: F64.infinity(),
   }
 
   if aim is some(found) and fits_picture(found.tail.shape(), @panel, 0) {
-    Spot { ..spot, tail: found.tail, tail_cost: @cost_of(found) }
+    Spot { ..spot, tail: found.tail, tail_cost: @cost_of_tail(found) }
   } else {
     spot
   }
 }
 
-fn Survey.cost_of(self, aim: Aim) -> F64 {
+fn Survey.cost_of_straying(self, center: Point) -> F64 {
+  mouth = @target.mouth
+  sag = max(@in_lines(F64(center.y - mouth.y)) + ideal_lift, 0.0)
+  sag_cost * sag + drift_cost * @in_lines(F64((center.x - mouth.x).abs()))
+}
+
+fn Survey.cost_of_tail(self, aim: Aim) -> F64 {
   stretch = (@in_lines(aim.length) - ideal_tail_length).abs()
   tail_length_cost * stretch + if aim.is_obstructed { obstruction_cost } else { 0.0 }
 }

@@ -1,0 +1,138 @@
+// Places a dialogue's balloons, by a beam search.
+//
+// After each speech, it keeps the cheapest draft for each neighborhood that the latest balloon
+// could be in. So a draft that looks worse now, but leaves more room, is still there when a later
+// speech needs that room.
+import ./connectors { neck_between }
+import ./finder { Finder }
+import ./geometry { Rect }
+import ./outline { Outline, Tail }
+import ./ray { distance }
+import ./rules { extended, keep_the_rules }
+import ./scene { Lettering, Panel, Speech }
+import ./spots { Effort, Spot, Survey }
+import ./wrap { Wrapping, wrappings }
+
+// Balloons for the first few speeches. `tail_cost` is the part of `cost` that's for the last tail.
+pub type Draft {
+  pub readonly outlines: List<Outline> = [],
+  pub readonly shapes: List<Frozen<Wrapping>> = [],
+  cost: F64 = 0.0,
+  tail_cost: F64 = 0.0,
+}
+
+// Whether the draft rightly places the first `count` speeches.
+pub spec fn Draft.places(self, count: Int, speeches: [Speech], panel: Panel) -> Bool {
+  @outlines.size == count
+    and count <= speeches.size
+    and (every i, outline in @outlines { outline.speaker == speeches[i].speaker })
+    and keep_the_rules(@outlines, panel)
+}
+
+// Places as many speeches as it can, and only packs them as tightly as that takes.
+pub fn best_draft(panel: Panel, speeches: [Speech], lettering: Lettering) -> Draft {
+  claim result.places(result.outlines.size, speeches, panel)
+
+  var best = Draft {}
+  room = panel.frame.inset(lettering.gap) else return best
+  for effort in Effort.all {
+    invariant best.places(best.outlines.size, speeches, panel)
+
+    if best.outlines.size == speeches.size { break }
+    draft = Search { panel, room, lettering, effort }.run(speeches)
+    if draft.outlines.size > best.outlines.size { best = draft }
+  }
+
+  best
+}
+
+type Search { panel: read Panel, room: Rect, lettering: Lettering, effort: Effort }
+
+// The most drafts that are carried from one speech to the next.
+const beam_width = 200
+
+const ideal_neck_length = 0.6
+const neck_length_cost = 1.5
+
+fn Search.run(self, speeches: [Speech]) -> Draft {
+  claim result.places(result.outlines.size, speeches, @panel)
+
+  var drafts: List<Draft> = [Draft {}]
+  for index in 0..speeches.size {
+    invariant every draft in drafts { draft.places(index, speeches, @panel) }
+
+    longer = @place(speeches, index, drafts)
+    if longer.is_empty() { break }
+    drafts = longer
+  }
+
+  drafts[0]
+}
+
+// The best ways to add one speech to the drafts, with the cheapest first.
+fn Search.place(self, speeches: [Speech], index: Size, drafts: [Draft]) -> List<Draft> {
+  proved require every draft in drafts { draft.places(index, speeches, @panel) }
+  claim every draft in result { draft.places(index + 1, speeches, @panel) }
+
+  speech = speeches[index]
+  survey = Survey(@panel, @room, speech.speaker, @lettering, @effort)
+  var best_in_cell = List<Draft?>.filled(survey.cell_count(), none)
+  for wrapping in wrappings(speech.words, @lettering, @room).first_items(@effort.shape_count) {
+    shape = Frozen.of(wrapping)
+    var finder = Finder(survey, wrapping)
+    for draft in drafts {
+      for spot in finder.spots_after(draft.outlines) {
+        edit best = best_in_cell[spot.cell]
+        budget = best?.cost else F64.infinity()
+        if @add(draft, speech.speaker, shape, spot, budget) is some(better) { best = better }
+      }
+    }
+  }
+
+  var longer = best_in_cell.filter_map(draft => draft)
+  longer.sort_by(draft => draft.cost)
+  longer.truncate(beam_width)
+  longer
+}
+
+// The draft with a balloon at the spot, if that keeps the rules and costs less than the budget.
+fn Search.add(
+  self,
+  draft: Draft,
+  speaker: Size,
+  shape: Frozen<Wrapping>,
+  spot: Spot,
+  budget: F64,
+) -> Draft? {
+  claim if result is some(longer) { adds_one(draft.outlines, longer.outlines, speaker, @panel) }
+
+  var outline = Outline { speaker, oval: spot.oval, tail: none, neck: none }
+  var cost = draft.cost + spot.cost
+  if draft.outlines.last() is some(previous) and previous.speaker == speaker {
+    cost -= draft.tail_cost
+    if cost >= budget { return none }
+    neck = try neck_between(previous.oval, spot.oval, @lettering.line_height)
+    length = distance(neck.a, neck.b) / F64(@lettering.line_height)
+    cost += neck_length_cost * (length - ideal_neck_length).abs()
+    outline.neck = neck
+  }
+
+  // The balloon has a tail of its own, or shares the one that its chain already has.
+  choices: [(Tail?, F64); 2] = [(spot.tail, spot.tail_cost), (none, draft.tail_cost)]
+  var best: Draft? = none
+  for (tail, tail_cost) in choices {
+    if cost + tail_cost >= (best?.cost else budget) { continue }
+    outlines =
+      extended(draft.outlines, Outline { ..outline, tail }, @panel, @lettering.gap) else continue
+    best = Draft { outlines, shapes: draft.shapes + [shape], cost: cost + tail_cost, tail_cost }
+  }
+
+  best
+}
+
+spec fn adds_one(before: [Outline], after: [Outline], speaker: Size, panel: Panel) -> Bool {
+  after.size == before.size + 1
+    and after[before.size].speaker == speaker
+    and (every i, outline in before { after[i].speaker == outline.speaker })
+    and if keep_the_rules(before, panel) { keep_the_rules(after, panel) }
+}
