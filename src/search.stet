@@ -78,10 +78,16 @@ fn Search.place(self, speeches: [Speech], index: Size, drafts: [Draft]) -> List<
   survey = Survey(@panel, @room, speech.speaker, @lettering, @effort)
   var best_in_cell = List<Draft?>.filled(survey.cell_count(), none)
   for wrapping in wrappings(speech.words, @lettering, @room).first_items(@effort.shape_count) {
+    invariant all_place(best_in_cell, index + 1, speeches, @panel)
+
     shape = Frozen.of(wrapping)
     var finder = Finder(survey, wrapping)
     for draft in drafts {
+      invariant all_place(best_in_cell, index + 1, speeches, @panel)
+
       for spot in finder.spots_after(draft.outlines) {
+        invariant all_place(best_in_cell, index + 1, speeches, @panel)
+
         edit best = best_in_cell[spot.cell]
         budget = best?.cost else F64.infinity()
         if @add(draft, speech.speaker, shape, spot, budget) is some(better) { best = better }
@@ -135,4 +141,10 @@ spec fn adds_one(before: [Outline], after: [Outline], speaker: Size, panel: Pane
     and after[before.size].speaker == speaker
     and (every i, outline in before { after[i].speaker == outline.speaker })
     and if keep_the_rules(before, panel) { keep_the_rules(after, panel) }
+}
+
+spec fn all_place(cells: [Draft?], count: Int, speeches: [Speech], panel: Panel) -> Bool {
+  every cell in cells {
+    if cell is some(draft) { draft.places(count, speeches, panel) }
+  }
 }

@@ -1,7 +1,5 @@
 import ./geometry { Point }
-import ./samples { frame, measured, panel_with }
-
-fn says(speaker: Size, text: Str) -> Speech { Speech { speaker, words: measured(text) } }
+import ./samples { frame, measured, panel_with, says }
 
 fn outlines_for(panel: Panel, speeches: [Speech]) -> List<Outline> {
   best_draft(panel, speeches, samples.lettering).outlines
