@@ -1,0 +1,14 @@
+import system { FakeLog, FakeStdout }
+
+test "the page has every word, and the long scene takes a second panel" {
+  var stdout = FakeStdout.new()
+  code = with Console = edit stdout, Log = FakeLog.new() { main() }
+  page = stdout.out.utf8_lossy()
+  expect code == 0
+  expect page.count("font-family") == scenes.size + 1
+  for scene in scenes {
+    for word in scene.dialogue.flat_map(speech => speech.words) {
+      expect page.contains(word.text.replace("'", "&#39;"))
+    }
+  }
+}
