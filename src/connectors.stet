@@ -38,11 +38,11 @@ fn owner_of(region: Region, mouth: Point, mouths: [Point]) -> Owner {
 // if it would be too short to see, or would point into another speaker's face.
 pub fn Target.aim_from(self, oval: Oval) -> Aim? {
   sight = try Ray.through(oval.center, @mouth)
-  to_mouth = distance(oval.center, @mouth)
-  var reach = min(to_mouth, (try sight.crossing(:rect(@frame))).leave), is_obstructed = false
+  in_view = min(distance(oval.center, @mouth), (try sight.crossing(:rect(@frame))).leave)
+  var reach = in_view, is_obstructed = false
   for obstacle in @obstacles {
     crossing = sight.crossing(obstacle.region) else continue
-    if crossing.leave < 0.0 or crossing.enter > to_mouth { continue }
+    if crossing.leave < 0.0 or crossing.enter > in_view { continue }
     reach = min(reach, crossing.enter)
     match obstacle.owner {
       :speaker => {}

@@ -77,7 +77,8 @@ fn Search.place(self, speeches: [Speech], index: Size, drafts: [Draft]) -> List<
   speech = speeches[index]
   survey = Survey(@panel, @room, speech.speaker, @lettering, @effort)
   var best_in_cell = List<Draft?>.filled(survey.cell_count(), none)
-  for wrapping in wrappings(speech.words, @lettering, @room).first_items(@effort.shape_count) {
+  shapes = wrappings(speech.words, @lettering, @room)
+  for wrapping in shapes.first_items(@effort.shape_limit else shapes.size) {
     invariant all_place(best_in_cell, index + 1, speeches, @panel)
 
     shape = Frozen.of(wrapping)

@@ -9,11 +9,12 @@ import ./rules { fits_picture }
 import ./scene { Lettering, Panel }
 import ./wrap { Wrapping }
 
-// How hard to try. `thrift` is the cost of each line of room that a balloon leaves behind it.
-pub table Effort | shape_count: Size | steps_per_line: Int | thrift: F64 {
-  relaxed        | 4                 | 1                   | 0.05
-  snug           | 6                 | 1                   | 1.0
-  packed         | 12                | 2                   | 8.0
+// How hard to try. Only a speech's best `shape_limit` shapes are used, if there's a limit. `thrift`
+// is the cost of each line of room that a balloon leaves behind it.
+pub table Effort | shape_limit: Size? | steps_per_line: Int | thrift: F64 {
+  relaxed        | 4                  | 1                   | 0.05
+  snug           | 6                  | 1                   | 1.0
+  packed         | none               | 2                   | 8.0
 }
 
 const bulk_cost = 5.0

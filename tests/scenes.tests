@@ -1,0 +1,124 @@
+// Whole layouts of random and extreme scenes, judged by the inspector.
+import balloons { Direction, Lettering, Oval, Panel, Point, Rect, Region, Speech, Word, lay_out }
+import random
+import ./inspector { inspect }
+
+const lettering = Lettering { line_height: 20, space_width: 6, padding: 4, gap: 6 }
+const frame = Rect { left: 0, top: 0, right: 800, bottom: 600 }
+const solo = Panel { frame, mouths: [Point(400, 550)], keep_clear: [], direction: :left_to_right }
+
+fn speech(speaker: Size, word_count: Size, width: Int = 40) -> Speech {
+  Speech { speaker, words: List.filled_by(word_count, i => Word { text: "{i}", width }) }
+}
+
+fn placed_count(panel: Panel, speeches: [Speech], style: Lettering = lettering) -> Size {
+  layout = lay_out(panel, speeches, style)
+  inspect(layout, panel, speeches)
+  layout.balloons.size
+}
+
+fn random_region(edit rng: random.Rng, near: Point) -> Region {
+  (radius_x, radius_y) = (rng.between(10, 70), rng.between(10, 70))
+  (x, y) = (near.x, near.y - rng.below(radius_y))
+  if rng.chance(0.5) {
+    return :oval(Oval { center: Point(x, y), radius_x, radius_y })
+  }
+
+  :rect(Rect { left: x - radius_x, top: y - radius_y, right: x + radius_x, bottom: y + radius_y })
+}
+
+// Some mouths are off the panel, some have no face, and some regions have no mouth.
+fn random_panel(edit rng: random.Rng, direction: Direction) -> Panel {
+  (right, bottom) = (rng.between(200, 600), rng.between(150, 450))
+  var panel = Panel {
+    frame: Rect { ..frame, right, bottom },
+    mouths: [],
+    keep_clear: [],
+    direction,
+  }
+
+  for i in 0..rng.between(1, 5) {
+    point = Point(rng.between(-40, right + 40), rng.between(-40, bottom + 40))
+    if i == 0 or rng.chance(0.7) { panel.mouths.push(point) }
+    if rng.chance(0.8) { panel.keep_clear.push(random_region(edit rng, point)) }
+  }
+
+  panel
+}
+
+test "a likely scene keeps every rule" (seed: u64, direction: Direction) {
+  set_time_limit(120s)
+  var rng = random.new(seed)
+  panel = random_panel(edit rng, direction)
+  speeches = List.filled_by(rng.between(1, 6), _ => {
+    speech(rng.below(panel.mouths.size), rng.between(1, 9), rng.between(10, 60))
+  })
+
+  _ = placed_count(panel, speeches, Lettering {
+    ..lettering,
+    padding: rng.below(8),
+    gap: rng.below(10),
+  })
+}
+
+type FewSpeeches = List<Speech> where it.size <= 3
+
+test "any scene that the types allow keeps every rule" (
+  panel: Panel,
+  drawn: FewSpeeches,
+  style: Lettering,
+) {
+  set_time_limit(120s)
+  if panel.mouths.is_empty() { return }
+  speeches = drawn
+    .filter(said => not said.words.is_empty())
+    .map(said => Speech { ..said, speaker: said.speaker % panel.mouths.size })
+
+  _ = placed_count(panel, speeches, style)
+}
+
+test "four speeches fit a roomy panel, whoever speaks when" {
+  panel = Panel {
+    ..solo,
+    mouths: [Point(200, 550), Point(600, 550)],
+    direction: each(Direction.all),
+  }
+
+  speakers = [0, each(0, 1), each(0, 1), each(0, 1)]
+  expect placed_count(panel, speakers.map(speaker => speech(speaker, 8))) == 4
+}
+
+test "a dialogue fits at any scale, even in a corner of the range of coordinates" {
+  unit = each(1, 2, 20, 50_000)
+  (left, top) = (1_000_000 - 40 * unit, -1_000_000)
+  panel = Panel {
+    ..solo,
+    frame: Rect { left, top, right: left + 40 * unit, bottom: top + 30 * unit },
+    mouths: [10, 40].map(x => Point(left + x * unit, top + 28 * unit)),
+  }
+
+  speeches = [0, 1, 1].map(speaker => speech(speaker, 6, 2 * unit))
+  style = Lettering { line_height: unit, space_width: unit / 3, padding: 0, gap: 0 }
+  expect placed_count(panel, speeches, style) == 3
+}
+
+test "speakers may be anywhere around the panel, or in the same place" {
+  mouth = Point(each(-1_000_000, 0, 400, 800), each(-50, 0, 300, 1_000_000))
+  expect placed_count(Panel { ..solo, mouths: [mouth, mouth] }, [speech(0, 3), speech(1, 3)]) == 2
+}
+
+test "words of no width still get a balloon" {
+  expect placed_count(solo, [speech(0, 1, 0)], Lettering { ..lettering, padding: each(0, 4) }) == 1
+}
+
+test "a long speech finds the flat shape that fits above the scenery" {
+  wide = Rect { ..frame, right: 2400, bottom: 1200 }
+  panel = Panel { ..solo, frame: wide, keep_clear: [:rect(Rect { ..wide, top: 90 })] }
+  expect placed_count(panel, [speech(0, 50)]) == 1
+}
+
+test "a face that's off the panel isn't in a tail's way" {
+  face = Rect { left: -200, top: -1000, right: -100, bottom: 1000 }
+  panel = Panel { ..solo, mouths: [Point(-400, 300), Point(-150, 300)], keep_clear: [:rect(face)] }
+  expect placed_count(panel, [speech(0, 3)]) == 1
+}
