@@ -1,3 +1,4 @@
+import random
 import ./geometry { Point }
 import ./samples { frame, measured, panel_with, says }
 
@@ -32,4 +33,41 @@ test "a balloon finds a slot that it only just fits" {
   walls = [Rect { ..frame, right: 333 }, Rect { ..frame, left: 333 + 7 + width + 7 }]
   panel = Panel { ..pair, mouths: [Point(380, 550)], keep_clear: walls.map(wall => :rect(wall)) }
   expect outlines_for(panel, [says(0, "squeeze")]).size == 1
+}
+
+// Tries every shape at every second unit.
+fn has_room_somewhere(panel: Panel, speech: Speech) -> Bool {
+  room = panel.frame.inset(samples.lettering.gap) else return false
+  survey = Survey(panel, room, 0, samples.lettering, :relaxed)
+  for shape in wrappings(speech.words, samples.lettering, room) {
+    for y in room.top..room.bottom by 2 {
+      for x in room.left..room.right by 2 {
+        if survey.spot_at(shape, x, y)?.tail is not none { return true }
+      }
+    }
+  }
+
+  false
+}
+
+test "in these cluttered panels, a speech isn't deferred if there's room for it anywhere" {
+  set_time_limit(120s)
+  var rng = random.new(1), placed = 0, missed = 0
+  for _ in 0..200 {
+    clutter = List.filled_by(5, _ => Point(rng.below(300), rng.below(220)))
+    panel = Panel {
+      ..panel_with(clutter),
+      frame: Rect { ..frame, right: 300, bottom: 220 },
+      mouths: [clutter[0]],
+    }
+
+    speech = says(0, "is there room for me")
+    if not outlines_for(panel, [speech]).is_empty() {
+      placed += 1
+    } else if has_room_somewhere(panel, speech) {
+      missed += 1
+    }
+  }
+
+  expect missed == 0 and 100 < placed < 150  // Both outcomes are common.
 }

@@ -1,0 +1,38 @@
+// Times ordinary panels, and ones that are extreme in each way.
+import balloons { Lettering, Panel, Point, Rect, Region, Speech, Word, lay_out }
+
+const lettering = Lettering { line_height: 20, space_width: 6, padding: 4, gap: 6 }
+
+fn panel_of(right: Int, bottom: Int) -> Panel {
+  Panel {
+    frame: Rect { left: 0, top: 0, right, bottom },
+    mouths: [Point(right / 4, bottom - 50), Point(right * 3 / 4, bottom - 50)],
+    keep_clear: [],
+    direction: :left_to_right,
+  }
+}
+
+fn dialogue(speech_count: Size, word_count: Size, speaker_count: Size = 2) -> List<Speech> {
+  words = List.filled_by(word_count, i => Word { text: "word", width: 20 + i * 17 % 50 })
+  List.filled_by(speech_count, i => Speech { speaker: i % speaker_count, words })
+}
+
+fn time(name: Str, panel: Panel, speeches: [Speech]) {
+  start = Clock.monotonic()
+  layout = lay_out(panel, speeches, lettering)
+  Console.print("{name}: placed {layout.balloons.size} in {Clock.monotonic() - start}")
+}
+
+fn main() {
+  specks = List.filled_by(1000, i => {
+    (left, top) = (i * 37 % 800, 400 + i * 13 % 200)
+    Region.rect(Rect { left, top, right: left + 3, bottom: top + 3 })
+  })
+
+  time("4 speeches", panel_of(800, 600), dialogue(4, 12))
+  time("10,000 speeches", panel_of(800, 600), dialogue(10_000, 12))
+  time("1,000 regions", Panel { ..panel_of(800, 600), keep_clear: specks }, dialogue(4, 12))
+  time("a chain of 100", panel_of(800, 20_000), dialogue(100, 12, 1))
+  time("a huge panel", panel_of(1_000_000, 1_000_000), dialogue(20, 12))
+  time("100,000 words", panel_of(1_000_000, 1_000_000), dialogue(1, 100_000))
+}
