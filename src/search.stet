@@ -86,11 +86,12 @@ fn Search.place(self, speeches: [Speech], index: Size, drafts: [Draft]) -> List<
     for draft in drafts {
       invariant all_place(best_in_cell, index + 1, speeches, @panel)
 
+      ceiling = cost_to_beat(best_in_cell)
       for spot in finder.spots_after(draft.outlines) {
         invariant all_place(best_in_cell, index + 1, speeches, @panel)
 
         edit best = best_in_cell[spot.cell]
-        budget = best?.cost else F64.infinity()
+        budget = min(best?.cost else ceiling, ceiling)
         if @add(draft, speech.speaker, shape, spot, budget) is some(better) { best = better }
       }
     }
@@ -100,6 +101,14 @@ fn Search.place(self, speeches: [Speech], index: Size, drafts: [Draft]) -> List<
   longer.sort_by(draft => draft.cost)
   longer.truncate(beam_width)
   longer
+}
+
+// Once the beam is full, a draft that costs more than all of those in it isn't worth checking.
+fn cost_to_beat(cells: [Draft?]) -> F64 {
+  var costs = cells.filter_map(cell => cell?.cost)
+  if costs.size < beam_width { return F64.infinity() }
+  costs.sort_by(cost => cost)
+  costs[beam_width - 1]
 }
 
 // The draft with a balloon at the spot, if that keeps the rules and costs less than the budget.
