@@ -34,7 +34,7 @@ spec fn is_in_oval(point: ExactPoint, oval: Oval) -> Bool {
   across * across + down * down <= limit * limit
 }
 
-spec fn is_blend(point: ExactPoint, quad: Quad, weights: Weights) -> Bool {
+pub spec fn is_blend(point: ExactPoint, quad: Quad, weights: Weights) -> Bool {
   Weights { a, b, c, d } = weights
   a >= 0
     and b >= 0
