@@ -13,3 +13,13 @@
 4. Readers can tell who is speaking: a balloon has a tail that points at its speaker's mouth, or is joined to one of that speaker's that does.
 5. No speech is lost or skipped: the deferred ones are an unbroken ending of my dialogue.
 6. Every word of a placed speech appears once, in order, inside its balloon.
+
+## Other rules that a user would notice
+- Every mouth is kept clear, even one that's in no region or whose owner says nothing.
+- A speech is deferred if its only tail would point into a region that has another speaker's mouth and not its own, or across another balloon or the line to another speaker.
+- A tail stops at a region that has nobody's mouth if that's in its way, though a clear line to the speaker is preferred.
+- A speech that can't be joined to its speaker's previous balloon is deferred. A chain may be cut between panels.
+- A word is never split, and nor is a speech.
+- Balloons sit just above their speakers where they can. They're packed toward the corner where reading starts only if that places more speeches.
+- The reading direction orders balloons, and not words. Lines are horizontal and centered, with their words in the order given.
+- The same input always gives the same layout.

@@ -122,3 +122,15 @@ test "a face that's off the panel isn't in a tail's way" {
   panel = Panel { ..solo, mouths: [Point(-400, 300), Point(-150, 300)], keep_clear: [:rect(face)] }
   expect placed_count(panel, [speech(0, 3)]) == 1
 }
+
+test "even a packed panel keeps the gap around each balloon" {
+  panel = Panel { ..solo, frame: Rect { ..frame, right: 160 }, mouths: [Point(80, 550)] }
+  speeches = List.filled(12, speech(0, 1, 80))
+  layout = lay_out(panel, speeches, Lettering { ..lettering, gap: 20 })
+  ovals = layout.balloons.map(balloon => balloon.outline.oval)
+  expect 6 <= ovals.size < 12
+  for i, oval in ovals {
+    expect oval.left() >= 20 and oval.right() <= 140 and oval.bottom() <= 530
+    expect oval.top() >= 20 + if i == 0 { 0 } else { ovals[i - 1].bottom() }
+  }
+}
