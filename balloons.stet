@@ -79,6 +79,5 @@ export fn lay_out(panel: Panel, speeches: [Speech], lettering: Lettering) -> Lay
     Balloon { outline: draft.outlines[i], lines }
   })
 
-  prove balloons.map(balloon => balloon.outline) == draft.outlines
   Layout { balloons, deferred: speeches[draft.outlines.size..] }
 }

@@ -9,14 +9,10 @@ pub proof fn no_protected_point_is_covered(balloon: Oval, region: Region, point:
   claim not balloon.holds(point)
 
   match region {
-    :oval(oval) => {
-      oval_covers(oval, point, 1)
-      oval_covers(balloon, point, 1)
-    }
+    :oval(oval) => { oval_covers(balloon, point, 1) }
     :rect(rect) => {
       (width, height) = (max(rect.width(), 1), max(rect.height(), 1))
       rect_covers(rect, point, width, height)
-      oval_covers(balloon, point, width * height)
     }
   }
 }

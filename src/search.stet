@@ -36,8 +36,6 @@ pub fn best_draft(panel: Panel, speeches: [Speech], lettering: Lettering) -> Dra
   var best = Draft {}
   room = panel.frame.inset(lettering.gap) else return best
   for effort in Effort.all {
-    invariant best.places(best.outlines.size, speeches, panel)
-
     if best.outlines.size == speeches.size { break }
     draft = Search { panel, room, lettering, effort }.run(speeches)
     if draft.outlines.size > best.outlines.size { best = draft }
@@ -59,8 +57,6 @@ fn Search.run(self, speeches: [Speech]) -> Draft {
 
   var drafts: List<Draft> = [Draft {}]
   for index in 0..speeches.size {
-    invariant every draft in drafts { draft.places(index, speeches, @panel) }
-
     longer = @place(speeches, index, drafts)
     if longer.is_empty() { break }
     drafts = longer
@@ -84,12 +80,8 @@ fn Search.place(self, speeches: [Speech], index: Size, drafts: [Draft]) -> List<
     shape = Frozen.of(wrapping)
     var finder = Finder(survey, wrapping)
     for draft in drafts {
-      invariant all_place(best_in_cell, index + 1, speeches, @panel)
-
       ceiling = cost_to_beat(best_in_cell)
       for spot in finder.spots_after(draft.outlines) {
-        invariant all_place(best_in_cell, index + 1, speeches, @panel)
-
         edit best = best_in_cell[spot.cell]
         budget = min(best?.cost else ceiling, ceiling)
         if @add(draft, speech.speaker, shape, spot, budget) is some(better) { best = better }

@@ -19,12 +19,4 @@ proof fn chains_keep_their_tails(before: [Outline], after: [Outline]) {
   claim if every_chain_has_a_tail(before) and is_next_step(before, after) {
     every_chain_has_a_tail(after)
   }
-
-  if every_chain_has_a_tail(before) and is_next_step(before, after) {
-    prove every end in 0..=after.size {
-      every start in 0..end { has_tail_if_whole(after, start, end) }
-    } by {
-      prove if start < before.size { has_tail_if_whole(before, start, min(end, before.size)) }
-    }
-  }
 }

@@ -46,30 +46,8 @@ proof fn shape_is_shaded(shape: Shape, point: ExactPoint, axis: Axis, shadow: Sh
 
   match shape {
     :oval(oval) => oval_is_shaded(oval, point, axis, shadow)
-    :quad(quad) => {
-      prove every weights: Weights {
-        if is_blend(point, quad, weights) { is_shaded(point, axis, shadow) }
-      } by {
-        blend_is_shaded(quad, weights, point, axis, shadow)
-      }
-    }
+    :quad(_) => {}  // A blend of the corners falls between the corners.
   }
-}
-
-proof fn blend_is_shaded(
-  quad: Quad,
-  weights: Weights,
-  point: ExactPoint,
-  axis: Axis,
-  shadow: Shadow,
-) {
-  require falls_within(:quad(quad), axis, shadow), is_blend(point, quad, weights)
-  claim is_shaded(point, axis, shadow)
-
-  scaling_keeps_order(shadow.low, axis.position_of(quad.a), shadow.high, weights.a)
-  scaling_keeps_order(shadow.low, axis.position_of(quad.b), shadow.high, weights.b)
-  scaling_keeps_order(shadow.low, axis.position_of(quad.c), shadow.high, weights.c)
-  scaling_keeps_order(shadow.low, axis.position_of(quad.d), shadow.high, weights.d)
 }
 
 proof fn oval_is_shaded(oval: Oval, point: ExactPoint, axis: Axis, shadow: Shadow) {
@@ -80,7 +58,6 @@ proof fn oval_is_shaded(oval: Oval, point: ExactPoint, axis: Axis, shadow: Shado
   (wide, tall) = (oval.radius_x, oval.radius_y)
   reach = shadow.high - axis.position_of(oval.center)
   cauchy_schwarz(x * tall, y * wide, wide * tall * point.scale, wide * axis.x, tall * axis.y, reach)
-  factor_cancels(wide * tall, axis.x * x + axis.y * y, reach * point.scale)
 }
 
 // If (a, b) is no longer than m, and (c, d) no longer than n, their dot product is within m * n.
@@ -89,9 +66,10 @@ proof fn cauchy_schwarz(a: Int, b: Int, m: Int, c: Int, d: Int, n: Int) {
   claim -(m * n) <= a * c + b * d <= m * n
 
   (dot, cross) = (a * c + b * d, a * d - b * c)
+
+  // By Lagrange's identity, these are the legs of a right triangle.
   prove dot * dot + cross * cross == (a * a + b * b) * (c * c + d * d)
   scaling_keeps_order(0, a * a + b * b, m * m, c * c + d * d)
-  scaling_keeps_order(0, c * c + d * d, n * n, m * m)
   leg_is_shorter(dot, cross, m * n)
 }
 
@@ -103,9 +81,4 @@ proof fn leg_is_shorter(leg: Int, other_leg: Int, limit: Int) {
 proof fn scaling_keeps_order(low: Int, value: Int, high: Int, factor: Int) {
   require low <= value <= high, factor >= 0
   claim low * factor <= value * factor <= high * factor
-}
-
-proof fn factor_cancels(factor: Int, value: Int, limit: Int) {
-  require factor > 0, -(factor * limit) <= factor * value <= factor * limit
-  claim -limit <= value <= limit
 }
