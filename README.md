@@ -61,7 +61,7 @@ For Python, `stet build --lib python -o dist/python` builds a package that has `
 Each balloon is checked before it's added to a layout, on every call. It's proved that those checks make the following true of any layout that's returned.
 - Each balloon is below every earlier one, or level with it and farther along. NOTES.md defines those words.
 - No balloon, tail or neck leaves the frame, or touches a protected region or a mouth, even between whole units.
-- No two balloons touch. A tail touches no balloon but its own, and a neck only the two that it joins.
+- No two balloons touch. A tail touches no balloon but its own, and a neck only the two that it joins. No tail or neck touches another.
 - Consecutive balloons are joined exactly when they have the same speaker. Every chain or lone balloon has a tail, whose tip is within a unit of the line from its balloon's center to that speaker's mouth.
 - There's one balloon, with the right speaker, for each of the first speeches, and the deferred ones are exactly the rest.
 - `lay_out` fails for the two reasons above and no others.
@@ -69,7 +69,8 @@ Each balloon is checked before it's added to a layout, on every call. It's prove
 ## What's only tested
 - Every word appears once, in order, inside its balloon.
 - **Speeches that fit are placed.** Deferring them all would satisfy the proofs. The search tries many shapes and positions but not all, so in a crowded panel it can defer a speech that a person could squeeze in.
-- Tails and necks don't cross each other, a chain has no second tail, and no tail points into another speaker's face.
+- A chain has no second tail, and no tail points into another speaker's face.
+- The few lines of src/geometry.stet and src/outline.stet that say what it is to be inside the frame, to point at a mouth and to be joined. The claims share them with the code.
 - The `gap` is kept, and balloons sit near their speakers.
 - No call panics. Indexes and arithmetic that aren't proved safe are checked at run time.
 

@@ -11,6 +11,7 @@ pub spec fn keep_the_rules(outlines: [Outline], panel: Panel) -> Bool {
   are_in_reading_order(outlines, panel)
     and spare_the_picture(outlines, panel)
     and spare_each_other(outlines)
+    and connectors_never_meet(outlines)
     and point_at_speakers(outlines, panel)
     and are_joined_by_speaker(outlines)
     and every_chain_has_a_tail(outlines)
@@ -34,6 +35,13 @@ pub spec fn spare_each_other(outlines: [Outline]) -> Bool {
     every j, other in outlines {
       if i != j { spares(one, other, j == i - 1) }
     }
+  }
+}
+
+// No tail or neck meets another, even on the same balloon.
+pub spec fn connectors_never_meet(outlines: [Outline]) -> Bool {
+  every i, one in outlines {
+    misses_own_neck(one) and every j in 0..i { are_untangled(outlines[j], one) }
   }
 }
 
@@ -92,6 +100,22 @@ spec fn spares(one: Outline, other: Outline, is_previous: Bool) -> Bool {
     and (if one.neck is some(neck) { is_previous or are_disjoint(:quad(neck), :oval(other.oval)) })
 }
 
+spec fn misses_own_neck(outline: Outline) -> Bool {
+  if outline.tail is some(tail) and outline.neck is some(neck) {
+    are_disjoint(tail.shape(), :quad(neck))
+  }
+}
+
+spec fn are_untangled(one: Outline, other: Outline) -> Bool {
+  (if one.tail is some(tail) { misses_connectors(tail.shape(), other) })
+    and (if one.neck is some(neck) { misses_connectors(:quad(neck), other) })
+}
+
+spec fn misses_connectors(shape: Shape, outline: Outline) -> Bool {
+  (if outline.tail is some(tail) { are_disjoint(shape, tail.shape()) })
+    and (if outline.neck is some(neck) { are_disjoint(shape, :quad(neck)) })
+}
+
 // The outlines and then `next`, or none if that would break a rule. If `next` is joined on and has
 // a tail, that takes the place of its chain's earlier tail.
 pub fn extended(outlines: [Outline], next: Outline, panel: Panel, gap: Length) -> List<Outline>? {
@@ -105,7 +129,7 @@ pub fn extended(outlines: [Outline], next: Outline, panel: Panel, gap: Length) -
     keep_the_rules(longer, panel)
   }
 
-  if not is_attached(next, outlines, panel) { return none }
+  if not is_attached(next, outlines, panel) or is_knotted(next) { return none }
   kept = if next.neck is not none and next.tail is not none {
     without_last_tail(outlines)
   } else {
@@ -167,8 +191,16 @@ fn avoids(one: Outline, other: Outline, is_previous: Bool, gap: Length) -> Bool 
 
 // Tails and necks that cross would leave readers unsure who says what.
 fn are_tangled(one: Outline, other: Outline) -> Bool {
+  claim result or are_untangled(one, other)
+
   (one.tail is some(tail) and meets_connector(tail.shape(), other))
     or (one.neck is some(neck) and meets_connector(:quad(neck), other))
+}
+
+fn is_knotted(outline: Outline) -> Bool {
+  outline.tail is some(tail)
+    and outline.neck is some(neck)
+    and not are_apart(tail.shape(), :quad(neck), 0)
 }
 
 fn meets_connector(shape: Shape, outline: Outline) -> Bool {

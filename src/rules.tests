@@ -71,6 +71,16 @@ test "a neck is for one speaker's consecutive balloons, and they need it" {
   expect not allows([first], joined(first, spoken(1, 300, 100)))
 }
 
+test "a tail can't run into its own balloon's neck" {
+  empty = Panel { ..panel, mouths: [Point(200, 63)], keep_clear: [] }
+  (left, right) = (oval_at(97, 32, 53, 29), oval_at(245, 101, 43, 29))
+  target = Target(empty, 0, 20)
+  first = Outline { speaker: 0, oval: left, tail: none, neck: none }
+  second = joined(first, Outline { ..first, oval: right, tail: target.aim_from(right)?.tail })
+  expect extended([first], Outline { ..second, tail: none }, empty, 0) is not none
+  expect extended([first], second, empty, 0) is none
+}
+
 test "a chain keeps one tail" {
   first = spoken(0, 200, 100)
   beside = Outline { ..joined(first, spoken(0, 400, 100)), tail: none }

@@ -48,6 +48,14 @@ fn random_panel(edit rng: random.Rng, direction: Direction) -> Panel {
 
 test "a likely scene keeps every rule" (seed: u64, direction: Direction) {
   set_time_limit(120s)
+  inspect_random_scene(seed, direction)
+}
+
+test "the scene in which a tail once ran into its own neck" {
+  inspect_random_scene(18446743751587004376, :right_to_left)
+}
+
+fn inspect_random_scene(seed: u64, direction: Direction) {
   var rng = random.new(seed)
   panel = random_panel(edit rng, direction)
   speeches = List.filled_by(rng.between(1, 6), _ => {
