@@ -136,6 +136,9 @@ pub fn extended(outlines: [Outline], next: Outline, panel: Panel, gap: Length) -
     copy outlines
   }
 
+  // Taking a tail away can't tangle what's left.
+  prove if connectors_never_meet(outlines) { connectors_never_meet(kept) }
+
   for i, earlier in kept {
     if not reads_after(next.oval, earlier.oval, panel.direction) { return none }
     if not avoids(next, earlier, i == kept.size - 1, gap) { return none }
@@ -147,6 +150,9 @@ pub fn extended(outlines: [Outline], next: Outline, panel: Panel, gap: Length) -
   if not fits_picture(:oval(next.oval), panel, gap) { return none }
   if next.tail is some(tail) and not fits_picture(tail.shape(), panel, 0) { return none }
   if next.neck is some(neck) and not fits_picture(:quad(neck), panel, 0) { return none }
+
+  // Each new pair was checked above.
+  prove if connectors_never_meet(kept) { connectors_never_meet(kept + [next]) }
   proof chains_keep_their_tails(outlines, kept + [next])
   kept + [next]
 }
