@@ -1,17 +1,11 @@
-// Checks a layout against the rules in NOTES.md by walking around each shape's edge. It uses none
-// of the package's own geometry.
-import balloons { Balloon, Direction, Layout, Oval, Panel, Point, Rect, Speech }
-import math { tau }
-
-data Dot { x: F64, y: F64 }
-type Figure = ellipse(Oval) | polygon(List<Point>)
+// Checks a layout against the rules in NOTES.md, with none of the package's own geometry.
+import balloons { Balloon, Direction, Layout, Lettering, Outline, Oval, Panel, Point, Rect, Speech }
+import ./figures { Figure, clearance, corners, dot, edge, figure_of, has, length, meet }
 
 // A figure that's drawn, and the balloons that it may touch.
 data Part { figure: Figure, owners: List<Int> }
 
-const steps = 48
-
-pub fn inspect(layout: Layout, panel: Panel, speeches: [Speech]) {
+pub fn inspect(layout: Layout, panel: Panel, speeches: [Speech], lettering: Lettering) {
   said = layout.balloons.map(balloon => Speech {
     speaker: balloon.outline.speaker,
     words: balloon.lines.flat_map(line => line.words),
@@ -22,9 +16,40 @@ pub fn inspect(layout: Layout, panel: Panel, speeches: [Speech]) {
   inspect_order(layout.balloons.map(balloon => balloon.outline.oval), panel.direction)
   inspect_overlaps(layout.balloons, panel)
   inspect_chains(layout.balloons, panel)
-  for balloon in layout.balloons {
-    text_corners = balloon.lines.flat_map(line => corners(line.box))
-    expect text_corners.all(corner => has(:ellipse(balloon.outline.oval), dot(corner)))
+  for balloon in layout.balloons { inspect_text(balloon, lettering) }
+
+  outlines = layout.balloons.map(balloon => balloon.outline)
+  expect narrowest_gap(outlines, panel) >= F64(lettering.gap) - rounding_error
+}
+
+const rounding_error = 0.000001
+
+// The least room between a balloon and another, a region, a mouth or the frame.
+fn narrowest_gap(outlines: [Outline], panel: Panel) -> F64 {
+  var neighbors = panel.keep_clear.map(region => figure_of(region))
+  neighbors.append(panel.mouths.map(mouth => Figure.polygon([mouth])))
+  neighbors.push(:polygon(corners(panel.frame)))
+
+  var least = F64.infinity()
+  for outline in outlines {
+    body = Figure.ellipse(outline.oval)
+    for neighbor in neighbors { least = min(least, clearance(body, neighbor)) }
+    neighbors.push(body)
+  }
+
+  least
+}
+
+fn inspect_text(balloon: Balloon, lettering: Lettering) {
+  oval = balloon.outline.oval
+  for i, line in balloon.lines {
+    Rect { left, top, right, bottom } = line.box
+    spaces = (line.words.size - 1) * lettering.space_width
+    expect right - left == line.words.sum(word => word.width) + spaces
+    expect bottom - top == lettering.line_height
+    expect (left + right - 2 * oval.center.x).abs() <= 1
+    expect i == 0 or top == balloon.lines[i - 1].box.bottom
+    expect corners(line.box).all(corner => has(:ellipse(oval), dot(corner)))
   }
 }
 
@@ -47,11 +72,7 @@ fn inspect_overlaps(balloons: [Balloon], panel: Panel) {
   })
 
   connectors = connectors_of(balloons)
-  regions = panel.keep_clear.map(region => match region {
-    :rect(rect) => Figure.polygon(corners(rect))
-    :oval(oval) => Figure.ellipse(oval)
-  })
-
+  regions = panel.keep_clear.map(region => figure_of(region))
   frame = Figure.polygon(corners(panel.frame))
   for drawn in bodies + connectors {
     expect edge(drawn.figure).all(at => has(frame, at))
@@ -98,62 +119,29 @@ fn inspect_chains(balloons: [Balloon], panel: Panel) {
   }
 }
 
-fn meet(one: Figure, other: Figure) -> Bool {
-  edge(one).any(at => has(other, at)) or edge(other).any(at => has(one, at))
+// The rest tries the inspector itself, on layouts that are known to be wrong.
+
+const bare = Panel {
+  frame: Rect { left: 0, top: 0, right: 800, bottom: 600 },
+  mouths: [Point(200, 550), Point(600, 550)],
+  keep_clear: [],
+  direction: :left_to_right,
 }
 
-fn edge(figure: Figure) -> List<Dot> {
-  match figure {
-    :ellipse(oval) => List.filled_by(steps, step => {
-      angle = tau * F64(step) / F64(steps)
-      Dot {
-        x: F64(oval.center.x) + F64(oval.radius_x) * angle.cos(),
-        y: F64(oval.center.y) + F64(oval.radius_y) * angle.sin(),
-      }
-    })
-    :polygon(points) => List.filled_by(steps * points.size, step => {
-      (from, to) = (dot(points[step / steps]), dot(points[(step / steps + 1) % points.size]))
-      share = F64(step % steps) / F64(steps)
-      Dot { x: from.x + (to.x - from.x) * share, y: from.y + (to.y - from.y) * share }
-    })
-  }
+fn circle_at(x: Int, y: Int) -> Outline {
+  oval = Oval { center: Point(x, y), radius_x: 50, radius_y: 50 }
+  Outline { speaker: 0, oval, tail: none, neck: none }
 }
 
-fn has(figure: Figure, at: Dot) -> Bool {
-  match figure {
-    :ellipse(oval) => {
-      across = (at.x - F64(oval.center.x)) * F64(oval.radius_y)
-      down = (at.y - F64(oval.center.y)) * F64(oval.radius_x)
-      across * across + down * down <= F64(oval.radius_x * oval.radius_y).powi(2)
-    }
-    :polygon(points) => is_among(points, at) and is_on_one_side(points, at)
-  }
+test "the inspector measures the gap to the frame, a mouth, a region and a balloon" {
+  sign = Rect { left: 600, top: 0, right: 800, bottom: 300 }
+  panel = Panel { ..bare, keep_clear: [:rect(sign), :oval(circle_at(400, 400).oval)] }
+  near = each(
+    circle_at(55, 400),
+    circle_at(200, 495),
+    circle_at(545, 177),
+    circle_at(463, 484),
+    circle_at(284, 263),
+  )
+  expect 5.0 <= narrowest_gap([circle_at(200, 200), near], panel) < 5.25
 }
-
-// A flat polygon's sides alone would let in the whole line that it's on.
-fn is_among(points: [Point], at: Dot) -> Bool {
-  points.any(point => F64(point.x) <= at.x)
-    and points.any(point => F64(point.x) >= at.x)
-    and points.any(point => F64(point.y) <= at.y)
-    and points.any(point => F64(point.y) >= at.y)
-}
-
-fn is_on_one_side(points: [Point], at: Dot) -> Bool {
-  var is_left = true, is_right = true
-  for i, point in points {
-    (from, to) = (dot(point), dot(points[(i + 1) % points.size]))
-    turn = (to.x - from.x) * (at.y - from.y) - (to.y - from.y) * (at.x - from.x)
-    if turn > 0.0 { is_left = false }
-    if turn < 0.0 { is_right = false }
-  }
-
-  is_left or is_right
-}
-
-fn corners(rect: Rect) -> List<Point> {
-  Rect { left, top, right, bottom } = rect
-  [Point(left, top), Point(right, top), Point(right, bottom), Point(left, bottom)]
-}
-
-fn dot(point: Point) -> Dot { Dot { x: F64(point.x), y: F64(point.y) } }
-fn length(from: Point, to: Point) -> F64 { F64(to.x - from.x).hypot(F64(to.y - from.y)) }

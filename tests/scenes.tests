@@ -13,7 +13,7 @@ fn speech(speaker: Size, word_count: Size, width: Int = 40) -> Speech {
 
 fn placed_count(panel: Panel, speeches: [Speech], style: Lettering = lettering) -> Size {
   layout = lay_out(panel, speeches, style)
-  inspect(layout, panel, speeches)
+  inspect(layout, panel, speeches, style)
   layout.balloons.size
 }
 
