@@ -16,7 +16,7 @@
 
 ## Other rules that a user would notice
 - Every mouth is kept clear, even one that's in no region or whose owner says nothing.
-- A speech is deferred if its only tail would point into a region that has another speaker's mouth and not its own, or across another balloon or the line to another speaker.
+- A speech is deferred if its only tail would point into a region that has another speaker's mouth and not its own, or across another balloon or the line to another speaker. All of such a region counts if any of it is in the frame, and none of it otherwise.
 - A tail stops at a region that has nobody's mouth if that's in its way, though a clear line to the speaker is preferred.
 - A speech that can't be joined to its speaker's previous balloon is deferred. A chain may be cut between panels.
 - A word is never split, and nor is a speech.

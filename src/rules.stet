@@ -150,6 +150,7 @@ pub fn extended(outlines: [Outline], next: Outline, panel: Panel, gap: Length) -
   if not fits_picture(:oval(next.oval), panel, gap) { return none }
   if next.tail is some(tail) and not fits_picture(tail.shape(), panel, 0) { return none }
   if next.neck is some(neck) and not fits_picture(:quad(neck), panel, 0) { return none }
+  if aims_across_a_face(next, panel) { return none }
 
   // Each new pair was checked above.
   prove if connectors_never_meet(kept) { connectors_never_meet(kept + [next]) }
@@ -224,4 +225,16 @@ fn blocks_aim(one: Outline, other: Outline, panel: Panel) -> Bool {
   one.tail is not none
     and own_mouth != mouth
     and not are_apart(rest_of_way, segment(one.oval.center, own_mouth), 0)
+}
+
+// Nor may that line lead them to someone else's face, even one that the frame cuts short.
+fn aims_across_a_face(outline: Outline, panel: Panel) -> Bool {
+  tail = outline.tail else return false
+  mouth = panel.mouths[outline.speaker]
+  panel.keep_clear.any(region => {
+    not region.holds(mouth)
+      and not are_apart(segment(tail.tip, mouth), region.shape(), 0)
+      and not are_apart(panel.frame.shape(), region.shape(), 0)
+      and panel.mouths.any(other => region.holds(other))
+  })
 }

@@ -64,6 +64,14 @@ test "tails can't aim across each other, even if they stop before they meet" {
   expect extended([first], second, crowd, 5) is none
 }
 
+test "a tail can't aim across another speaker's face, if any of that shows" {
+  first = spoken(0, 200, 100)
+  top = each(600, 601)
+  face = Rect { left: 150, top, right: 250, bottom: 700 }
+  below = Panel { ..panel, mouths: [Point(200, 800), Point(200, 650)], keep_clear: [:rect(face)] }
+  expect (extended([], first, below, 5) is none) == (top == 600)
+}
+
 test "a neck is for one speaker's consecutive balloons, and they need it" {
   first = spoken(0, 100, 100)
   expect not allows([first], spoken(0, 300, 100))

@@ -17,7 +17,11 @@ pub fn figure_of(region: Region) -> Figure {
 }
 
 pub fn meet(one: Figure, other: Figure) -> Bool {
-  edge(one).any(at => has(other, at)) or edge(other).any(at => has(one, at))
+  if edge(one).any(at => has(other, at)) or edge(other).any(at => has(one, at)) { return true }
+
+  // Thin figures can cross between two steps of the walk.
+  other_sides = sides(other)
+  sides(one).any(side => other_sides.any(across => side.splits(across) and across.splits(side)))
 }
 
 // The distance between the edges of two figures, if those don't cross. An ellipse's sides cut
@@ -42,6 +46,13 @@ fn sides(figure: Figure) -> List<Side> {
 
   List.filled_by(dots.size, i => Side { from: dots[i], to: dots[(i + 1) % dots.size] })
 }
+
+// Positive for a dot on one side, and negative on the other.
+fn Side.turn_to(self, at: Dot) -> F64 {
+  (@to.x - @from.x) * (at.y - @from.y) - (@to.y - @from.y) * (at.x - @from.x)
+}
+
+fn Side.splits(self, other: Side) -> Bool { @turn_to(other.from) * @turn_to(other.to) < 0.0 }
 
 fn Side.distance_to(self, at: Dot) -> F64 {
   (across, down) = (@to.x - @from.x, @to.y - @from.y)
@@ -88,15 +99,8 @@ fn is_among(points: [Point], at: Dot) -> Bool {
 }
 
 fn is_on_one_side(points: [Point], at: Dot) -> Bool {
-  var is_left = true, is_right = true
-  for i, point in points {
-    (from, to) = (dot(point), dot(points[(i + 1) % points.size]))
-    turn = (to.x - from.x) * (at.y - from.y) - (to.y - from.y) * (at.x - from.x)
-    if turn > 0.0 { is_left = false }
-    if turn < 0.0 { is_right = false }
-  }
-
-  is_left or is_right
+  turns = sides(:polygon(points)).map(side => side.turn_to(at))
+  turns.all(turn => turn <= 0.0) or turns.all(turn => turn >= 0.0)
 }
 
 pub fn corners(rect: Rect) -> List<Point> {

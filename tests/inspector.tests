@@ -1,5 +1,7 @@
 // Checks a layout against the rules in NOTES.md, with none of the package's own geometry.
-import balloons { Balloon, Direction, Layout, Lettering, Outline, Oval, Panel, Point, Rect, Speech }
+import balloons {
+  Balloon, Direction, Layout, Lettering, Outline, Oval, Panel, Point, Rect, Speech, Tail,
+}
 import ./figures { Figure, clearance, corners, dot, edge, figure_of, has, length, meet }
 
 // A figure that's drawn, and the balloons that it may touch.
@@ -20,6 +22,7 @@ pub fn inspect(layout: Layout, panel: Panel, speeches: [Speech], lettering: Lett
 
   outlines = layout.balloons.map(balloon => balloon.outline)
   expect narrowest_gap(outlines, panel) >= F64(lettering.gap) - rounding_error
+  for i in 0..outlines.size { expect distraction_for(i, outlines, panel) is none }
 }
 
 const rounding_error = 0.000001
@@ -38,6 +41,33 @@ fn narrowest_gap(outlines: [Outline], panel: Panel) -> F64 {
   }
 
   least
+}
+
+type Distraction = face | balloon | sight_line
+
+// What a reader would run into, on the way from this balloon's tail to its speaker's mouth.
+fn distraction_for(index: Size, outlines: [Outline], panel: Panel) -> Distraction? {
+  line = try sight_line(outlines[index], panel)
+  mouth = panel.mouths[outlines[index].speaker]
+  for face in panel.keep_clear.map(region => figure_of(region)) {
+    is_anothers = not has(face, dot(mouth)) and panel.mouths.any(other => has(face, dot(other)))
+    if is_anothers and meet(face, :polygon(corners(panel.frame))) and meet(line, face) {
+      return :face
+    }
+  }
+
+  for i, other in outlines {
+    if i == index { continue }
+    if meet(line, :ellipse(other.oval)) { return :balloon }
+    other_line = sight_line(other, panel) else continue
+    if panel.mouths[other.speaker] != mouth and meet(line, other_line) { return :sight_line }
+  }
+
+  none
+}
+
+fn sight_line(outline: Outline, panel: Panel) -> Figure? {
+  :polygon([(try outline.tail).tip, panel.mouths[outline.speaker]])
 }
 
 fn inspect_text(balloon: Balloon, lettering: Lettering) {
@@ -144,4 +174,24 @@ test "the inspector measures the gap to the frame, a mouth, a region and a ballo
     circle_at(284, 263),
   )
   expect 5.0 <= narrowest_gap([circle_at(200, 200), near], panel) < 5.25
+}
+
+fn pointing_down(speaker: Size, x: Int) -> Outline {
+  tail = Tail { base_start: Point(x - 5, 145), tip: Point(x, 180), base_end: Point(x + 5, 145) }
+  Outline { ..circle_at(x, 100), speaker, tail }
+}
+
+test "the inspector sees what lies between a tail and its mouth" {
+  first = pointing_down(0, 200)
+  other_face = Rect { left: 190, top: 300, right: 700, bottom: 301 }
+  crowd = Panel {
+    ..bare,
+    mouths: [Point(200, 550), Point(600, 300)],
+    keep_clear: [:rect(other_face)],
+  }
+
+  expect distraction_for(0, [first, pointing_down(1, 600)], bare) is none
+  expect distraction_for(0, [first], crowd) == :face
+  expect distraction_for(0, [first, circle_at(249, 400)], bare) == :balloon
+  expect distraction_for(0, [pointing_down(1, 200), pointing_down(0, 613)], bare) == :sight_line
 }

@@ -55,6 +55,14 @@ test "the scene in which a tail once ran into its own neck" {
   inspect_random_scene(18446743751587004376, :right_to_left)
 }
 
+test "the scene in which rounding a tail's tip once turned it toward another face" {
+  inspect_random_scene(20200, :left_to_right)
+}
+
+test "scenes in which a tail once aimed across a face that the frame cuts short" {
+  inspect_random_scene(each(274, 30768, 50484), :left_to_right)
+}
+
 fn inspect_random_scene(seed: u64, direction: Direction) {
   var rng = random.new(seed)
   panel = random_panel(edit rng, direction)
