@@ -20,6 +20,6 @@
 - A tail stops at a region that has nobody's mouth if that's in its way, though a clear line to the speaker is preferred.
 - A speech that can't be joined to its speaker's previous balloon is deferred. A chain may be cut between panels.
 - A word is never split, and nor is a speech.
-- Balloons sit just above their speakers where they can. They're packed toward the corner where reading starts only if that places more speeches.
+- Balloons sit just above their speakers where they can. They're packed toward the corner where reading starts, or raised straight up, only if that places more speeches.
 - The reading direction orders balloons, and not words. Lines are horizontal and centered, with their words in the order given.
 - The same input always gives the same layout.

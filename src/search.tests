@@ -1,6 +1,8 @@
 import random
+import ./connectors { Target }
 import ./geometry { Point }
-import ./samples { frame, measured, panel_with, says }
+import ./samples { frame, measured, oval_at, panel_with, says }
+import ./scene { Direction }
 
 fn outlines_for(panel: Panel, speeches: [Speech]) -> List<Outline> {
   best_draft(panel, speeches, samples.lettering).outlines
@@ -70,4 +72,52 @@ test "in these cluttered panels, a speech isn't deferred if there's room for it 
   }
 
   expect missed == 0 and 100 < placed < 150  // Both outcomes are common.
+}
+
+// The speech's best shape at each point of a plain lattice, with a tail if it can have one.
+fn lattice_for(panel: Panel, speech: Speech) -> List<Outline> {
+  room = panel.frame.inset(samples.lettering.gap) else return []
+  shape = wrappings(speech.words, samples.lettering, room)[0]
+  target = Target(panel, speech.speaker, samples.lettering.line_height)
+  var outlines = List<Outline>()
+  for y in room.top + shape.radius_y..=room.bottom - shape.radius_y by 25 {
+    for x in room.left + shape.radius_x..=room.right - shape.radius_x by 25 {
+      oval = oval_at(x, y, shape.radius_x, shape.radius_y)
+      bare = Outline { speaker: speech.speaker, oval, tail: none, neck: none }
+      outlines.push(bare)
+      if target.aim_from(oval) is some(aim) { outlines.push(Outline { ..bare, tail: aim.tail }) }
+    }
+  }
+
+  outlines
+}
+
+// Whether any choice of one outline from each lattice can follow those that are placed.
+fn can_finish(placed: [Outline], lattices: [List<Outline>], panel: Panel) -> Bool {
+  choices = lattices.first() else return true
+  choices.any(next => {
+    extended(placed, next, panel, samples.lettering.gap) is some(longer)
+      and can_finish(longer, lattices[1..], panel)
+  })
+}
+
+test "in these small panels, trying every combination on a lattice places no more speeches" {
+  set_time_limit(120s)
+  var rng = random.new(2), overflowing = 0, missed = List<Int>()
+  for scene in 0..300 {
+    mouths = List.filled_by(2, _ => Point(rng.below(320), rng.between(180, 260)))
+    panel = Panel {
+      ..panel_with(mouths, Direction.all[scene % 2]),
+      frame: Rect { ..frame, right: 320, bottom: 240 },
+    }
+
+    speeches = List.filled_by(4, _ => says(rng.below(2), "word ".repeat(rng.between(1, 5))))
+    count = outlines_for(panel, speeches).size
+    if count == speeches.size { continue }
+    overflowing += 1
+    lattices = speeches[..count + 1].map(speech => lattice_for(panel, speech))
+    if can_finish([], lattices, panel) { missed.push(scene) }
+  }
+
+  expect missed.is_empty() and 100 < overflowing < 200  // Both outcomes are common.
 }

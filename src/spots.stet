@@ -10,11 +10,14 @@ import ./scene { Lettering, Panel }
 import ./wrap { Wrapping }
 
 // How hard to try. Only a speech's best `shape_limit` shapes are used, if there's a limit. `thrift`
-// is the cost of each line of room that a balloon leaves behind it.
-pub table Effort | shape_limit: Size? | steps_per_line: Int | thrift: F64 {
-  relaxed        | 4                  | 1                   | 0.05
-  snug           | 6                  | 1                   | 1.0
-  packed         | none               | 2                   | 8.0
+// is the cost of each line of room that a balloon leaves above it. Room along its row counts for
+// `sideways` of that, since only that row needs it. But a balloon that's pulled along its row can
+// shut in a later speaker, so the last effort only raises them.
+pub table Effort | shape_limit: Size? | steps_per_line: Int | thrift: F64 | sideways: F64 {
+  relaxed        | 4                  | 1                   | 0.05        | 0.25
+  snug           | 6                  | 1                   | 1.0         | 0.25
+  packed         | none               | 2                   | 8.0         | 0.25
+  raised         | 2                  | 1                   | 8.0         | 0.0
 }
 
 const bulk_cost = 5.0
@@ -27,9 +30,6 @@ const ideal_lift = 4.0
 const sag_cost = 0.4
 const drift_cost = 0.1
 
-// Room along a row is worth less than room down the panel, which every later row needs.
-const sideways_thrift = 0.25
-
 // Spots with the same `cell` are near each other. `tail_cost` only counts if the tail is used, and
 // is infinite if there's none.
 pub data Spot { oval: Oval, cell: Size, cost: F64, tail: Tail?, tail_cost: F64 }
@@ -38,7 +38,7 @@ pub type Survey {
   pub readonly panel: read Panel,
   room: Rect,
   pub readonly lettering: Lettering,
-  thrift: F64,
+  effort: Effort,
   target: Target,
   across: Grid,
   down: Grid,
@@ -58,7 +58,7 @@ pub fn Survey.new(
     panel,
     room,
     lettering,
-    thrift: effort.thrift,
+    effort,
     target: Target(panel, speaker, lettering.line_height),
     across: Grid(Span { low: room.left, high: room.right }, mouth.x, step),
     down: Grid(Span { low: room.top, high: room.bottom }, mouth.y, step),
@@ -113,7 +113,7 @@ pub fn Survey.spot_at(self, shape: Wrapping, x: Int, y: Int) -> Spot? {
   spot = Spot {
     oval,
     cell: @down.band_of(y) * @across.band_count() + @across.band_of(x),
-    cost: bulk_cost * shape.bulk() + @cost_of_straying(oval.center) + @thrift * @room_used_by(oval),
+    cost: bulk_cost * shape.bulk() + @cost_of_straying(oval.center) + @cost_of_room(oval),
     tail: none,
     tail_cost: F64.infinity(),
   }
@@ -137,13 +137,13 @@ fn Survey.cost_of_tail(self, aim: Aim) -> F64 {
 }
 
 // No later balloon may go above this one, or before it in its row.
-fn Survey.room_used_by(self, oval: Oval) -> F64 {
+fn Survey.cost_of_room(self, oval: Oval) -> F64 {
   along = match @panel.direction {
     :left_to_right => oval.right() - @room.left
     :right_to_left => @room.right - oval.left()
   }
 
-  @in_lines(F64(oval.bottom() - @room.top) + sideways_thrift * F64(along))
+  @effort.thrift * @in_lines(F64(oval.bottom() - @room.top) + @effort.sideways * F64(along))
 }
 
 fn Survey.in_lines(self, length: F64) -> F64 { length / F64(@lettering.line_height) }

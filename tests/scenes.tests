@@ -48,33 +48,48 @@ fn random_panel(edit rng: random.Rng, direction: Direction) -> Panel {
 
 test "a likely scene keeps every rule" (seed: u64, direction: Direction) {
   set_time_limit(120s)
-  inspect_random_scene(seed, direction)
+  _ = inspect_random_scene(seed, direction)
 }
 
 test "the scene in which a tail once ran into its own neck" {
-  inspect_random_scene(18446743751587004376, :right_to_left)
+  _ = inspect_random_scene(18446743751587004376, :right_to_left)
 }
 
 test "the scene in which rounding a tail's tip once turned it toward another face" {
-  inspect_random_scene(20200, :left_to_right)
+  _ = inspect_random_scene(20200, :left_to_right)
 }
 
 test "scenes in which a tail once aimed across a face that the frame cuts short" {
-  inspect_random_scene(each(274, 30768, 50484), :left_to_right)
+  _ = inspect_random_scene(each(274, 30768, 50484), :left_to_right)
 }
 
-fn inspect_random_scene(seed: u64, direction: Direction) {
+test "no fewer speeches are placed in these scenes than before" {
+  set_time_limit(120s)
+  var placed = 0
+  for seed in 0..100 {
+    placed += inspect_random_scene(u64(seed), Direction.all[seed % 2])
+  }
+
+  expect placed >= 281  // Raise this if the search gets better.
+}
+
+// Returns how many speeches were placed.
+fn inspect_random_scene(seed: u64, direction: Direction) -> Size {
   var rng = random.new(seed)
   panel = random_panel(edit rng, direction)
   speeches = List.filled_by(rng.between(1, 6), _ => {
     speech(rng.below(panel.mouths.size), rng.between(1, 9), rng.between(10, 60))
   })
 
-  _ = placed_count(panel, speeches, Lettering {
-    ..lettering,
-    padding: rng.below(8),
-    gap: rng.below(10),
-  })
+  style = Lettering { ..lettering, padding: rng.below(8), gap: rng.below(10) }
+  count = placed_count(panel, speeches, style)
+
+  // The first speech that's deferred didn't lose its place to those after it.
+  if count + 1 < speeches.size {
+    expect placed_count(panel, speeches[..count + 1], style) == count
+  }
+
+  count
 }
 
 type FewSpeeches = List<Speech> where it.size <= 3

@@ -1,0 +1,54 @@
+// Random scenes that are built around a known layout, so that every speech has to be placed.
+import balloons { Direction, Lettering, Panel, Point, Rect, Speech, Word, lay_out }
+import random
+import ./inspector { inspect }
+
+const lettering = Lettering { line_height: 20, space_width: 6, padding: 4, gap: 6 }
+
+// An oval that's 1.5 times a word's size holds it. A cell has room for that, the padding and a gap.
+const widest_word = 60
+const cell_width = 106
+const cell_height = 46
+const tail_room = 30
+
+test "a dialogue gets all its balloons in a panel with no row to spare" (
+  seed: u64,
+  direction: Direction,
+) {
+  set_time_limit(120s)
+  expect_all_placed(seed, direction)
+}
+
+test "scenes in which packing toward the corner once shut a later speaker in" {
+  expect_all_placed(each(8, 1205, 1707), :right_to_left)
+  expect_all_placed(678, :left_to_right)
+}
+
+// Each speaker stands under a column of their own. A balloon can share a row with the one before
+// if its column is farther along, and there are only as many rows as that takes. So a balloon that
+// sits by its speaker, and not in its row, leaves no room for the rest.
+fn expect_all_placed(seed: u64, direction: Direction) {
+  var rng = random.new(seed)
+  var columns = List.filled_by(rng.between(2, 6), i => i)
+  rng.shuffle(edit columns)
+  var row_count = 1
+  for i in 1..columns.size {
+    if (columns[i] < columns[i - 1]) == (direction == :left_to_right) { row_count += 1 }
+  }
+
+  skyline = lettering.gap + row_count * cell_height + tail_room
+  right = columns.size * cell_width + 2 * lettering.gap
+  frame = Rect { left: 0, top: 0, right, bottom: skyline + 100 }
+  mouths = columns.map(column => {
+    Point(lettering.gap + column * cell_width + cell_width / 2, skyline + rng.below(100))
+  })
+
+  panel = Panel { frame, mouths, keep_clear: [:rect(Rect { ..frame, top: skyline })], direction }
+  speeches = List.filled_by(columns.size, speaker => {
+    Speech { speaker, words: [Word { text: "{speaker}", width: rng.between(20, widest_word) }] }
+  })
+
+  layout = lay_out(panel, speeches, lettering)
+  inspect(layout, panel, speeches, lettering)
+  expect layout.deferred.is_empty()
+}
