@@ -10,7 +10,7 @@ import ./src/outline
 import ./src/rules { keep_the_rules }
 import ./src/scene
 import ./src/search { best_draft }
-import ./src/wrap
+import ./src/wrap { show_in_full }
 
 pub type Shape = geometry.Shape
 
@@ -67,6 +67,12 @@ export fn lay_out(panel: Panel, speeches: [Speech], lettering: Lettering) -> Lay
     keep_the_rules(result.balloons.map(balloon => balloon.outline), panel)
   }
 
+  claim if succeeds {
+    every i, balloon in result.balloons {
+      show_in_full(balloon.lines, speeches[i].words, balloon.outline.oval, lettering)
+    }
+  }
+
   for i, speech in speeches {
     if speech.speaker >= panel.mouths.size { fail :unknown_speaker(i) }
     if speech.words.is_empty() { fail :no_words(i) }
@@ -74,8 +80,7 @@ export fn lay_out(panel: Panel, speeches: [Speech], lettering: Lettering) -> Lay
 
   draft = best_draft(panel, speeches, lettering)
   balloons = List.filled_by(draft.outlines.size, i => {
-    center = draft.outlines[i].oval.center
-    lines = draft.shapes[i].lines(speeches[i].words, center, lettering.line_height)
+    lines = draft.shapes[i].lines(speeches[i].words, draft.outlines[i].oval, lettering)
     Balloon { outline: draft.outlines[i], lines }
   })
 

@@ -8,11 +8,14 @@ import ./wrap { Wrapping }
 // Many drafts try the same rows, so each row's spots are kept under its y.
 pub type Finder {
   survey: read Survey,
-  shape: read Wrapping,
+  pub readonly shape: read Wrapping,
   columns: List<Int>,
   rows: List<Int>,
   spots_by_row: Map<Int, List<Spot>>,
 }
+  claim every _, spots in @spots_by_row {
+    every spot in spots { @shape.is_size_of(spot.oval) }
+  }
 
 pub fn Finder.new(survey: Survey, shape: Wrapping) -> Finder {
   Finder {
@@ -26,6 +29,9 @@ pub fn Finder.new(survey: Survey, shape: Wrapping) -> Finder {
 
 // The grid's spots, and others that are right next to the last balloon, which the grid would miss.
 pub fn Finder.spots_after(edit self, outlines: [Outline]) -> List<Spot> {
+  claim every spot in result { @shape.is_size_of(spot.oval) }
+  claim identical(@shape, old @shape)
+
   last = outlines.last()?.oval
   var spots = List<Spot>(), rows = copy @rows
   if last is some(previous) {
@@ -41,12 +47,10 @@ pub fn Finder.spots_after(edit self, outlines: [Outline]) -> List<Spot> {
   }
 
   for y in rows {
-    spots.extend(
-      @spots_by_row.get_or_insert_by(
-        y,
-        () => @columns.filter_map(x => @survey.spot_at(@shape, x, y)),
-      )
-    )
+    invariant identical(@shape, old @shape)
+    invariant every spot in spots { @shape.is_size_of(spot.oval) }
+
+    spots.extend(@spots_by_row.get_or_insert_by(y, () => spots_along(@survey, @shape, @columns, y)))
   }
 
   if last is some(previous) {
@@ -56,11 +60,19 @@ pub fn Finder.spots_after(edit self, outlines: [Outline]) -> List<Spot> {
   spots
 }
 
+fn spots_along(survey: Survey, shape: Wrapping, columns: [Int], y: Int) -> List<Spot> {
+  claim every spot in result { shape.is_size_of(spot.oval) }
+
+  columns.filter_map(x => survey.spot_at(shape, x, y))
+}
+
 // Points on the lower half of a circle, in percent of its radius. They're a little outside it,
 // since ovals of different shapes need more room along a diagonal.
 const ring = [(100, 0), (97, 40), (75, 75), (0, 100), (-75, 75), (-97, 40), (-100, 0)]
 
 fn Finder.spots_around(self, previous: Oval) -> List<Spot> {
+  claim every spot in result { @shape.is_size_of(spot.oval) }
+
   center = previous.center
   across = previous.radius_x + @clearance() + @shape.radius_x
   down = previous.radius_y + @clearance() + @shape.radius_y

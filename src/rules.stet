@@ -122,7 +122,9 @@ pub fn extended(outlines: [Outline], next: Outline, panel: Panel, gap: Length) -
   claim if result is some(longer) {
     longer.size == outlines.size + 1
       and longer[outlines.size] == next
-      and every i, outline in outlines { longer[i].speaker == outline.speaker }
+      and every i, outline in outlines {
+        longer[i].speaker == outline.speaker and longer[i].oval == outline.oval
+      }
   }
 
   claim if keep_the_rules(outlines, panel) and result is some(longer) {

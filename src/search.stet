@@ -5,7 +5,7 @@
 // speech needs that room.
 import ./connectors { neck_between }
 import ./finder { Finder }
-import ./geometry { Rect }
+import ./geometry { Oval, Rect }
 import ./outline { Outline, Tail }
 import ./ray { distance }
 import ./rules { extended, keep_the_rules }
@@ -22,16 +22,26 @@ pub type Draft {
 }
 
 // Whether the draft rightly places the first `count` speeches.
-pub spec fn Draft.places(self, count: Int, speeches: [Speech], panel: Panel) -> Bool {
+pub spec fn Draft.places(
+  self,
+  count: Int,
+  speeches: [Speech],
+  panel: Panel,
+  lettering: Lettering,
+) -> Bool {
   @outlines.size == count
     and count <= speeches.size
     and (every i, outline in @outlines { outline.speaker == speeches[i].speaker })
+    and @shapes.size == count
+    and (every i, shape in @shapes {
+      shape.wraps(speeches[i].words, lettering) and shape.is_size_of(@outlines[i].oval)
+    })
     and keep_the_rules(@outlines, panel)
 }
 
 // Places as many speeches as it can, and only packs them as tightly as that takes.
 pub fn best_draft(panel: Panel, speeches: [Speech], lettering: Lettering) -> Draft {
-  claim result.places(result.outlines.size, speeches, panel)
+  claim result.places(result.outlines.size, speeches, panel, lettering)
 
   var best = Draft {}
   room = panel.frame.inset(lettering.gap) else return best
@@ -53,7 +63,7 @@ const ideal_neck_length = 0.6
 const neck_length_cost = 1.5
 
 fn Search.run(self, speeches: [Speech]) -> Draft {
-  claim result.places(result.outlines.size, speeches, @panel)
+  claim result.places(result.outlines.size, speeches, @panel, @lettering)
 
   var drafts: List<Draft> = [Draft {}]
   for index in 0..speeches.size {
@@ -67,15 +77,15 @@ fn Search.run(self, speeches: [Speech]) -> Draft {
 
 // The best ways to add one speech to the drafts, with the cheapest first.
 fn Search.place(self, speeches: [Speech], index: Size, drafts: [Draft]) -> List<Draft> {
-  proved require every draft in drafts { draft.places(index, speeches, @panel) }
-  claim every draft in result { draft.places(index + 1, speeches, @panel) }
+  proved require every draft in drafts { draft.places(index, speeches, @panel, @lettering) }
+  claim every draft in result { draft.places(index + 1, speeches, @panel, @lettering) }
 
   speech = speeches[index]
   survey = Survey(@panel, @room, speech.speaker, @lettering, @effort)
   var best_in_cell = List<Draft?>.filled(survey.cell_count(), none)
   shapes = wrappings(speech.words, @lettering, @room)
   for wrapping in shapes.first_items(@effort.shape_limit else shapes.size) {
-    invariant all_place(best_in_cell, index + 1, speeches, @panel)
+    invariant all_place(best_in_cell, index + 1, speeches, @panel, @lettering)
 
     shape = Frozen.of(wrapping)
     var finder = Finder(survey, wrapping)
@@ -112,7 +122,10 @@ fn Search.add(
   spot: Spot,
   budget: F64,
 ) -> Draft? {
-  claim if result is some(longer) { adds_one(draft.outlines, longer.outlines, speaker, @panel) }
+  claim if result is some(longer) {
+    adds_one(draft.outlines, longer.outlines, speaker, spot.oval, @panel)
+      and identical(longer.shapes, draft.shapes + [shape])
+  }
 
   var outline = Outline { speaker, oval: spot.oval, tail: none, neck: none }
   var cost = draft.cost + spot.cost
@@ -138,15 +151,30 @@ fn Search.add(
   best
 }
 
-spec fn adds_one(before: [Outline], after: [Outline], speaker: Size, panel: Panel) -> Bool {
+spec fn adds_one(
+  before: [Outline],
+  after: [Outline],
+  speaker: Size,
+  oval: Oval,
+  panel: Panel,
+) -> Bool {
   after.size == before.size + 1
     and after[before.size].speaker == speaker
-    and (every i, outline in before { after[i].speaker == outline.speaker })
+    and after[before.size].oval == oval
+    and (every i, outline in before {
+      after[i].speaker == outline.speaker and after[i].oval == outline.oval
+    })
     and if keep_the_rules(before, panel) { keep_the_rules(after, panel) }
 }
 
-spec fn all_place(cells: [Draft?], count: Int, speeches: [Speech], panel: Panel) -> Bool {
+spec fn all_place(
+  cells: [Draft?],
+  count: Int,
+  speeches: [Speech],
+  panel: Panel,
+  lettering: Lettering,
+) -> Bool {
   every cell in cells {
-    if cell is some(draft) { draft.places(count, speeches, panel) }
+    if cell is some(draft) { draft.places(count, speeches, panel, lettering) }
   }
 }

@@ -104,6 +104,8 @@ fn Survey.region_boxes(self) -> List<Bounds> {
 
 // Returns none if the picture has no room for this shape there.
 pub fn Survey.spot_at(self, shape: Wrapping, x: Int, y: Int) -> Spot? {
+  claim if result is some(spot) { shape.is_size_of(spot.oval) }
+
   if not (@room.left <= x <= @room.right and @room.top <= y <= @room.bottom) { return none }
   oval = Oval { center: Point(x, y), radius_x: shape.radius_x, radius_y: shape.radius_y }
   if not @room.encloses(:oval(oval)) { return none }

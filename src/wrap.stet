@@ -1,13 +1,49 @@
 // Wraps a speech into ovals of several shapes, with long lines in the middle and short ones at the
 // top and bottom.
-import ./geometry { Point, PositiveLength, Rect }
+import ./geometry { Length, Oval, Point, PositiveLength, Rect }
 import ./scene { Lettering, Word }
+
+part proofs/wrap
 
 // A line of text. Its box is one line high, and as wide as its words and the spaces between them.
 pub data Line { words: List<Word>, box: Rect }
 
 pub fn Line.text(self, separator: Str = " ") -> Text {
   @words.map(word => word.text).join(separator)
+}
+
+// Whether the lines show each of the words once, in order, inside the oval.
+pub spec fn show_in_full(lines: [Line], words: [Word], oval: Oval, lettering: Lettering) -> Bool {
+  lines.flat_map(line => line.words) == words
+    and (every line in lines { is_measured(line, lettering) and is_inside(line.box, oval) })
+    and every i in 1..lines.size { lines[i].box.top == lines[i - 1].box.bottom }
+}
+
+spec fn is_measured(line: Line, lettering: Lettering) -> Bool {
+  line.words.size > 0
+    and line.box.right - line.box.left == width_of(line.words, lettering.space_width)
+    and line.box.bottom - line.box.top == lettering.line_height
+}
+
+spec fn width_of(words: [Word], space_width: Int) -> Int {
+  words.sum(word => word.width) + (words.size - 1) * space_width
+}
+
+// An oval that holds a box's corners holds all of it.
+spec fn is_inside(box: Rect, oval: Oval) -> Bool {
+  Oval { center, radius_x, radius_y } = oval
+  reaches(box.left - center.x, box.top - center.y, radius_x, radius_y)
+    and reaches(box.right - center.x, box.top - center.y, radius_x, radius_y)
+    and reaches(box.left - center.x, box.bottom - center.y, radius_x, radius_y)
+    and reaches(box.right - center.x, box.bottom - center.y, radius_x, radius_y)
+}
+
+// Whether an oval with these radii holds the point that's (x, y) from its center.
+spec fn reaches(x: Int, y: Int, radius_x: Int, radius_y: Int) -> Bool {
+  opaque
+
+  (across, down, limit) = (x * radius_y, y * radius_x, radius_x * radius_y)
+  across * across + down * down <= limit * limit
 }
 
 // One way to break a speech into lines, and the size of the oval that holds them.
@@ -18,32 +54,52 @@ pub type Wrapping {
 }
 
 // The line that has `words[start..end]`.
-data Row { start: Size, end: Size, width: Int }
+data Row { start: Size, end: Size, width: Size }
 
-// The lines of the speech that was wrapped, for a balloon with this center.
-pub fn Wrapping.lines(
-  self,
-  words: [Word],
-  center: Point,
-  line_height: PositiveLength,
-) -> List<Line> {
-  List.filled_by(@rows.size, index => {
+// Whether this is a way to wrap these words.
+pub spec fn Wrapping.wraps(self, words: [Word], lettering: Lettering) -> Bool {
+  opaque
+
+  divide(@rows, words.size) and every index, row in @rows {
+    row.width == width_of(words[row.start..row.end], lettering.space_width)
+      and row_fits(row.width, index, @rows.size, lettering.line_height, @radius_x, @radius_y)
+  }
+}
+
+pub spec fn Wrapping.is_size_of(self, oval: Oval) -> Bool {
+  oval.radius_x == @radius_x and oval.radius_y == @radius_y
+}
+
+// The lines of the speech that was wrapped, for a balloon of this wrapping's size.
+pub fn Wrapping.lines(self, words: [Word], oval: Oval, lettering: Lettering) -> List<Line> {
+  proved require @wraps(words, lettering), @is_size_of(oval)
+  claim show_in_full(result, words, oval, lettering)
+
+  (center, line_height) = (oval.center, lettering.line_height)
+  lines = List.filled_by(@rows.size, index => {
     row = @rows[index]
     left = center.x - row.width / 2
     top = center.y + line_top(index, @rows.size, line_height)
+    proof box_fits(row.width, index, @rows.size, line_height, oval)
     Line {
       words: words[row.start..row.end],
       box: Rect { left, top, right: left + row.width, bottom: top + line_height },
     }
   })
+
+  proof lines_rejoin(lines, @rows, words, lines.size)
+  lines
 }
 
 // The shapes that are no larger than `room`, with the best-looking first.
 pub fn wrappings(words: [Word], lettering: Lettering, room: Rect) -> List<Wrapping> {
+  claim every wrapping in result { wrapping.wraps(words, lettering) }
+
   ruler = Ruler(words, lettering.space_width)
   var found = List<Wrapping>(), line_count = 1
   while line_count <= min(words.size, room.height() / lettering.line_height) {
     if smallest_wrapping(ruler, line_count, lettering, room) is some(wrapping) {
+      proof ruler_is_right(wrapping, ruler, words, lettering)
       found.push(wrapping)
     }
 
@@ -73,24 +129,62 @@ fn smallest_wrapping(
   lettering: Lettering,
   room: Rect,
 ) -> Wrapping? {
+  claim if result is some(wrapping) { wrapping.follows(ruler, lettering.line_height) }
+
   Lettering { line_height, padding, .. } = lettering
   text_radius = (line_count * line_height).ceil_div(2)
-  fitting = height_percents.filter_map(percent => {
+  var fitting = List<Wrapping>()
+  for percent in height_percents {
     radius_y = min((text_radius * percent).ceil_div(100), room.height() / 2 - padding)
-    if radius_y <= text_radius { return none }
-
-    chords = half_chords(radius_y, line_count, line_height)
-    rows = break_lines(ruler, chords)
-    var radius_x = 1
-    for index, row in rows {
-      radius_x = max(radius_x, (row.width.ceil_div(2) * radius_y).ceil_div(chords[index]))
-    }
-
-    if radius_x + padding > room.width() / 2 { return none }
-    some(Wrapping { radius_x: radius_x + padding, radius_y: radius_y + padding, rows })
-  })
+    if radius_y <= text_radius { continue }
+    wrapping = narrowest_wrapping(ruler, line_count, radius_y, lettering, room) else continue
+    fitting.push(wrapping)
+  }
 
   fitting.min_by(wrapping => wrapping.bulk())
+}
+
+// `radius_y` doesn't include the padding.
+fn narrowest_wrapping(
+  ruler: Ruler,
+  line_count: Size,
+  radius_y: PositiveLength,
+  lettering: Lettering,
+  room: Rect,
+) -> Wrapping? {
+  proved require line_count * lettering.line_height <= 2 * (radius_y - 1)
+  claim if result is some(wrapping) { wrapping.follows(ruler, lettering.line_height) }
+
+  Lettering { line_height, padding, .. } = lettering
+  chords = half_chords(radius_y, line_count, line_height)
+  rows = break_lines(ruler, chords)
+  var radius_x = 1
+  for index, row in rows {
+    invariant radius_x >= 1
+    invariant every i in 0..index {
+      (rows[i].width.ceil_div(2) * radius_y).ceil_div(chords[i]) <= radius_x
+    }
+
+    radius_x = max(radius_x, (row.width.ceil_div(2) * radius_y).ceil_div(chords[index]))
+  }
+
+  if radius_x > room.width() / 2 - padding { return none }
+  prove every i in 0..rows.size {
+    row_fits(rows[i].width, i, line_count, line_height, radius_x + padding, radius_y + padding)
+  } by {
+    stretched_chord_fits(
+      rows[i].width,
+      i,
+      line_count,
+      line_height,
+      chords[i],
+      radius_x,
+      radius_y,
+      padding,
+    )
+  }
+
+  Wrapping { radius_x: radius_x + padding, radius_y: radius_y + padding, rows }
 }
 
 // Where a line starts, measured from the balloon's center.
@@ -99,10 +193,18 @@ fn line_top(index: Int, line_count: Int, line_height: Int) -> Int {
 }
 
 // Half the width that a circle of this radius has for each line. An oval stretches them all alike.
-fn half_chords(radius: Int, line_count: Size, line_height: Int) -> List<Int> {
+fn half_chords(radius: Int, line_count: Size, line_height: PositiveLength) -> List<Int> {
+  proved require line_count * line_height <= 2 * (radius - 1)
+  claim result.size == line_count
+  claim every index, chord in result {
+    is_half_chord(chord, radius, far_edge(index, line_count, line_height))
+  }
+
   List.filled_by(line_count, index => {
     top = line_top(index, line_count, line_height)
     outer_edge = max(top.abs(), (top + line_height).abs())
+    proof edge_is_within(index, line_count, line_height, radius)
+    prove outer_edge == far_edge(index, line_count, line_height)
     (radius * radius - outer_edge * outer_edge).isqrt()
   })
 }
@@ -111,9 +213,17 @@ fn half_chords(radius: Int, line_count: Size, line_height: Int) -> List<Int> {
 // and then where another would.
 type Ruler { offsets: List<Int>, space_width: Int }
 
-fn Ruler.new(words: [Word], space_width: Int) -> Ruler {
+fn Ruler.new(words: [Word], space_width: Length) -> Ruler {
+  claim result.measures(words, space_width)
+
   var offsets: List<Int> = [0]
-  for index, word in words { offsets.push(offsets[index] + word.width + space_width) }
+  for index, word in words {
+    invariant offsets.size == index + 1
+    invariant every i in 0..index { offsets[i + 1] == offsets[i] + words[i].width + space_width }
+
+    offsets.push(offsets[index] + word.width + space_width)
+  }
+
   Ruler { offsets, space_width }
 }
 
@@ -132,9 +242,14 @@ data Break { end: Size, strain: F64, previous: Size }
 // Gives each line at least one word, and widths that follow the chords as closely as they can.
 fn break_lines(ruler: Ruler, chords: [Int]) -> List<Row> {
   require 1 <= chords.size <= ruler.word_count()
+  claim result.size == chords.size and ruler.is_divided_by(result)
 
   var breaks: List<List<Break>> = [[Break { end: 0, strain: 0.0, previous: 0 }]]
-  for line, (first, last) in likely_ends(ruler, chords) {
+  ends = likely_ends(ruler, chords)
+  for line, (first, last) in ends {
+    invariant breaks.size == line + 1 and are_linked(breaks, ruler.word_count())
+    invariant line == 0 or breaks[line][0].end == ends[line - 1].0
+
     breaks.push(
       List.filled_by(
         last - first + 1,
@@ -143,8 +258,29 @@ fn break_lines(ruler: Ruler, chords: [Int]) -> List<Row> {
     )
   }
 
-  var rows = List<Row>(), chosen = breaks[chords.size][0]
-  for line in reverse 0..chords.size {
+  trace_back(ruler, breaks)
+}
+
+// The rows that lead to the last line's break.
+fn trace_back(ruler: Ruler, breaks: [List<Break>]) -> List<Row> {
+  proved require breaks.size >= 2, are_linked(breaks, ruler.word_count())
+  proved require breaks[breaks.size - 1][0].end == ruler.word_count()
+  claim result.size == breaks.size - 1 and ruler.is_divided_by(result)
+
+  line_count = breaks.size - 1
+  var rows = List<Row>(), chosen = breaks[line_count][0]
+  for line in reverse 0..line_count {
+    invariant rows.size == line_count - line
+      and any choice in breaks[line] { identical(choice, chosen) }
+    invariant if rows.is_empty() {
+      chosen.end == ruler.word_count()
+    } else {
+      rows[0].end == ruler.word_count() and rows[rows.size - 1].start == chosen.end
+    }
+
+    invariant every row in rows { ruler.has_row(row) }
+    invariant every i in 1..rows.size { rows[i].end == rows[i - 1].start }
+
     above = breaks[line][chosen.previous]
     rows.push(ruler.row(above.end, chosen.end))
     chosen = above
@@ -155,10 +291,18 @@ fn break_lines(ruler: Ruler, chords: [Int]) -> List<Row> {
 
 // The first and last ends to try for each line. Trying them all would take cubic time.
 fn likely_ends(ruler: Ruler, chords: [Int]) -> List<(Int, Int)> {
+  require 1 <= chords.size <= ruler.word_count()
+  claim result.size == chords.size and are_rising(result, ruler.word_count())
+  claim result[result.size - 1].0 == ruler.word_count()
+
   word_count = ruler.word_count()
   stretch = F64(ruler.offsets[word_count]) / F64(chords.sum())
   var ends = List<(Int, Int)>(), filled = 0, even_end = 0
   for line, chord in chords[..chords.size - 1] {
+    invariant ends.size == line and are_rising(ends, word_count)
+    invariant line <= even_end <= word_count - (chords.size - line)
+    invariant line == 0 or ends[line - 1].0 == max(even_end - break_leeway, line)
+
     filled += chord
     latest = word_count - (chords.size - line - 1)
     share = ruler.offsets.partition_point(offset => F64(offset) < F64(filled) * stretch)
@@ -170,6 +314,9 @@ fn likely_ends(ruler: Ruler, chords: [Int]) -> List<(Int, Int)> {
 }
 
 fn best_break(ruler: Ruler, breaks_above: [Break], end: Size, chord: Int) -> Break {
+  proved require breaks_above.size > 0, breaks_above[0].end < end <= ruler.word_count()
+  claim result.end == end and result.follows(breaks_above)
+
   var best = Break { end, strain: F64.infinity(), previous: 0 }
   for previous, above in breaks_above {
     if above.end >= end { break }

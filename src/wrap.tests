@@ -12,9 +12,9 @@ const everywhere = Rect {
 
 fn best_lines(text: Str, room: Rect = frame) -> List<Text> {
   words = measured(text)
-  wrappings(words, samples.lettering, room)[0]
-    .lines(words, Point(0, 0), 20)
-    .map(line => line.text())
+  shape = wrappings(words, samples.lettering, room)[0]
+  oval = oval_at(0, 0, shape.radius_x, shape.radius_y)
+  shape.lines(words, oval, samples.lettering).map(line => line.text())
 }
 
 test "the middle lines are the longest" {
@@ -39,7 +39,7 @@ test "a word that's wider than the room has no shape" {
 fn expect_every_word_inside(words: [Word], lettering: Lettering) {
   for shape in wrappings(words, lettering, everywhere) {
     oval = oval_at(0, 0, shape.radius_x, shape.radius_y)
-    lines = shape.lines(words, oval.center, lettering.line_height)
+    lines = shape.lines(words, oval, lettering)
     expect lines.flat_map(line => line.words) == words
     for index, line in lines {
       Rect { left, top, right, bottom } = line.box

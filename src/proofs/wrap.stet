@@ -1,0 +1,180 @@
+// Why a wrapping's lines have every word, and lie inside its oval.
+part of wrap
+
+// The rows take up the words from first to last, with at least one each.
+spec fn divide(rows: [Row], word_count: Int) -> Bool {
+  rows.size > 0
+    and rows[0].start == 0
+    and rows[rows.size - 1].end == word_count
+    and (every row in rows { row.start < row.end <= word_count })
+    and every i in 1..rows.size { rows[i].start == rows[i - 1].end }
+}
+
+proof fn lines_rejoin(lines: [Line], rows: [Row], words: [Word], count: Int) {
+  require divide(rows, words.size), 1 <= count <= lines.size, lines.size == rows.size
+  require every i, line in lines { line.words == words[rows[i].start..rows[i].end] }
+  claim lines[..count].flat_map(line => line.words) == words[..rows[count - 1].end]
+
+  if count > 1 { lines_rejoin(lines, rows, words, count - 1) }
+}
+
+// Each line can end later than the line above first can.
+spec fn are_rising(ends: [(Int, Int)], word_count: Int) -> Bool {
+  (every range in ends { 1 <= range.0 <= range.1 <= word_count })
+    and every i in 1..ends.size { ends[i - 1].0 < ends[i].0 }
+}
+
+// Following `previous` from any break leads back to the first word.
+spec fn are_linked(breaks: [List<Break>], word_count: Int) -> Bool {
+  every line, choices in breaks {
+    choices.size > 0 and every choice in choices {
+      choice.end <= word_count
+        and if line == 0 { choice.end == 0 } else { choice.follows(breaks[line - 1]) }
+    }
+  }
+}
+
+spec fn Break.follows(self, above: [Break]) -> Bool {
+  @previous < above.size and above[@previous].end < @end
+}
+
+spec fn Ruler.measures(self, words: [Word], space_width: Int) -> Bool {
+  @space_width == space_width and @offsets.size == words.size + 1 and every i in 0..words.size {
+    @offsets[i + 1] == @offsets[i] + words[i].width + space_width
+  }
+}
+
+spec fn Ruler.has_row(self, row: Row) -> Bool {
+  row.start < row.end < @offsets.size
+    and row.width == @offsets[row.end] - @offsets[row.start] - @space_width
+}
+
+spec fn Ruler.is_divided_by(self, rows: [Row]) -> Bool {
+  divide(rows, @offsets.size - 1) and every row in rows { @has_row(row) }
+}
+
+// The same as `wraps`, for the code that has a ruler and not the words.
+spec fn Wrapping.follows(self, ruler: Ruler, line_height: Int) -> Bool {
+  opaque
+
+  ruler.is_divided_by(@rows) and every index, row in @rows {
+    row_fits(row.width, index, @rows.size, line_height, @radius_x, @radius_y)
+  }
+}
+
+proof fn ruler_is_right(wrapping: Wrapping, ruler: Ruler, words: [Word], lettering: Lettering) {
+  require ruler.measures(words, lettering.space_width),
+    wrapping.follows(ruler, lettering.line_height)
+  claim wrapping.wraps(words, lettering)
+
+  prove every row in wrapping.rows {
+    row.width == width_of(words[row.start..row.end], lettering.space_width)
+  } by {
+    offsets_add_up(ruler, words, row.start, row.end)
+  }
+}
+
+proof fn offsets_add_up(ruler: Ruler, words: [Word], start: Int, end: Int) {
+  require ruler.measures(words, ruler.space_width), 0 <= start <= end <= words.size
+  claim ruler.offsets[end] - ruler.offsets[start] - ruler.space_width
+    == width_of(words[start..end], ruler.space_width)
+
+  if end > start { offsets_add_up(ruler, words, start, end - 1) }
+}
+
+// How far from the balloon's center a line's top or bottom is, whichever is farther.
+spec fn far_edge(index: Int, line_count: Int, line_height: Int) -> Int {
+  top = index * line_height - line_count * line_height / 2
+  max(-top, top + line_height)
+}
+
+spec fn row_fits(
+  width: Int,
+  index: Int,
+  line_count: Int,
+  line_height: Int,
+  radius_x: Int,
+  radius_y: Int,
+) -> Bool {
+  opaque
+
+  reaches((width + 1) / 2, far_edge(index, line_count, line_height), radius_x, radius_y)
+}
+
+spec fn is_half_chord(chord: Int, radius: Int, edge: Int) -> Bool {
+  1 <= chord <= radius and edge >= 0 and chord * chord + edge * edge <= radius * radius
+}
+
+proof fn edge_is_within(index: Int, line_count: Int, line_height: Int, radius: Int) {
+  require 0 <= index < line_count, line_height > 0, line_count * line_height <= 2 * (radius - 1)
+
+  spec edge = far_edge(index, line_count, line_height)
+  claim 0 <= edge < radius and edge * edge < radius * radius
+}
+
+proof fn stretched_chord_fits(
+  width: Int,
+  index: Int,
+  line_count: Int,
+  line_height: Int,
+  chord: Int,
+  radius_x: Int,
+  radius_y: Int,
+  padding: Int,
+) {
+  require width >= 0, radius_x > 0, padding >= 0
+  require is_half_chord(chord, radius_y, far_edge(index, line_count, line_height))
+  require (width.ceil_div(2) * radius_y).ceil_div(chord) <= radius_x
+  claim row_fits(width, index, line_count, line_height, radius_x + padding, radius_y + padding)
+
+  (x, y) = ((width + 1) / 2, far_edge(index, line_count, line_height))
+  prove x == width.ceil_div(2)
+  square_grows(x * radius_y, chord * radius_x)
+  prove reaches(x, y, radius_x, radius_y)
+  wider_reaches(x, y, radius_x, radius_y, radius_x + padding)
+  wider_reaches(y, x, radius_y, radius_x + padding, radius_y + padding)
+}
+
+proof fn wider_reaches(x: Int, y: Int, radius_x: Int, radius_y: Int, wider: Int) {
+  require reaches(x, y, radius_x, radius_y), 0 < radius_x <= wider
+  claim reaches(x, y, wider, radius_y)
+
+  spare = radius_y * radius_y - y * y
+  prove (x * radius_y) * (x * radius_y) <= radius_x * radius_x * spare
+  prove spare >= 0
+  square_grows(radius_x, wider)
+  prove radius_x * radius_x * spare <= wider * wider * spare
+}
+
+proof fn box_fits(width: Int, index: Int, line_count: Int, line_height: Int, oval: Oval) {
+  require width >= 0, line_height > 0
+  require row_fits(width, index, line_count, line_height, oval.radius_x, oval.radius_y)
+
+  spec left = -(width / 2)
+  spec top = index * line_height - line_count * line_height / 2
+  claim reaches(left, top, oval.radius_x, oval.radius_y)
+  claim reaches(left + width, top, oval.radius_x, oval.radius_y)
+  claim reaches(left, top + line_height, oval.radius_x, oval.radius_y)
+  claim reaches(left + width, top + line_height, oval.radius_x, oval.radius_y)
+
+  (x, y) = ((width + 1) / 2, far_edge(index, line_count, line_height))
+  nearer_is_reached(left, top, x, y, oval)
+  nearer_is_reached(left + width, top, x, y, oval)
+  nearer_is_reached(left, top + line_height, x, y, oval)
+  nearer_is_reached(left + width, top + line_height, x, y, oval)
+}
+
+proof fn nearer_is_reached(x: Int, y: Int, far_x: Int, far_y: Int, oval: Oval) {
+  require reaches(far_x, far_y, oval.radius_x, oval.radius_y),
+    -far_x <= x <= far_x,
+    -far_y <= y <= far_y
+  claim reaches(x, y, oval.radius_x, oval.radius_y)
+
+  square_grows(x * oval.radius_y, far_x * oval.radius_y)
+  square_grows(y * oval.radius_x, far_y * oval.radius_x)
+}
+
+proof fn square_grows(value: Int, limit: Int) {
+  require -limit <= value <= limit
+  claim value * value <= limit * limit
+}
