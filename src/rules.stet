@@ -15,6 +15,8 @@ pub spec fn keep_the_rules(outlines: [Outline], panel: Panel) -> Bool {
     and point_at_speakers(outlines, panel)
     and are_joined_by_speaker(outlines)
     and every_chain_has_a_tail(outlines)
+    and no_chain_has_two_tails(outlines)
+    and aims_are_clear(outlines, panel)
 }
 
 pub spec fn are_in_reading_order(outlines: [Outline], panel: Panel) -> Bool {
@@ -68,6 +70,55 @@ pub spec fn every_chain_has_a_tail(outlines: [Outline]) -> Bool {
   every end in 0..=outlines.size {
     every start in 0..end { has_tail_if_whole(outlines, start, end) }
   }
+}
+
+pub spec fn no_chain_has_two_tails(outlines: [Outline]) -> Bool {
+  opaque
+
+  every later in 0..outlines.size {
+    every earlier in 0..later {
+      if outlines[earlier].tail is not none and outlines[later].tail is not none {
+        any i in earlier + 1..=later { outlines[i].neck is none }
+      }
+    }
+  }
+}
+
+// The line from a tail's tip to its mouth meets no other speaker's face, no other balloon, and no
+// line from another balloon to a different mouth.
+pub spec fn aims_are_clear(outlines: [Outline], panel: Panel) -> Bool {
+  opaque
+
+  every i, one in outlines {
+    aims_past_faces(one, panel) and every j, other in outlines {
+      if i != j { aims_past(one, other, panel) }
+    }
+  }
+}
+
+spec fn aims_past_faces(outline: Outline, panel: Panel) -> Bool {
+  opaque
+
+  tail = outline.tail else return true
+  mouth = panel.mouths.get(outline.speaker) else return false
+  every region in panel.keep_clear {
+    if not region.holds(mouth) and any other in panel.mouths { region.holds(other) } {
+      are_disjoint(panel.frame.shape(), region.shape())
+        or are_disjoint(segment(tail.tip, mouth), region.shape())
+    }
+  }
+}
+
+spec fn aims_past(one: Outline, other: Outline, panel: Panel) -> Bool {
+  opaque
+
+  tail = one.tail else return true
+  mouth = panel.mouths.get(one.speaker) else return false
+  other_mouth = panel.mouths.get(other.speaker) else return false
+  are_disjoint(segment(tail.tip, mouth), :oval(other.oval))
+    and if other.tail is not none and other_mouth != mouth {
+      are_disjoint(segment(tail.tip, mouth), segment(other.oval.center, other_mouth))
+    }
 }
 
 spec fn has_tail_if_whole(outlines: [Outline], start: Int, end: Int) -> Bool {
@@ -157,6 +208,8 @@ pub fn extended(outlines: [Outline], next: Outline, panel: Panel, gap: Length) -
   // Each new pair was checked above.
   prove if connectors_never_meet(kept) { connectors_never_meet(kept + [next]) }
   proof chains_keep_their_tails(outlines, kept + [next])
+  proof chains_gain_no_tail(outlines, kept, next)
+  proof aims_stay_clear(outlines, kept, next, panel)
   kept + [next]
 }
 
@@ -220,6 +273,8 @@ fn meets_connector(shape: Shape, outline: Outline) -> Bool {
 // A tail may stop well short of its mouth, and readers follow its line the rest of the way. That
 // line mustn't lead them to another balloon, or across the line to another speaker.
 fn blocks_aim(one: Outline, other: Outline, panel: Panel) -> Bool {
+  claim result or aims_past(other, one, panel)
+
   tail = other.tail else return false
   (mouth, own_mouth) = (panel.mouths[other.speaker], panel.mouths[one.speaker])
   rest_of_way = segment(tail.tip, mouth)
@@ -231,6 +286,8 @@ fn blocks_aim(one: Outline, other: Outline, panel: Panel) -> Bool {
 
 // Nor may that line lead them to someone else's face, even one that the frame cuts short.
 fn aims_across_a_face(outline: Outline, panel: Panel) -> Bool {
+  claim result or aims_past_faces(outline, panel)
+
   tail = outline.tail else return false
   mouth = panel.mouths[outline.speaker]
   panel.keep_clear.any(region => {

@@ -1,4 +1,4 @@
-// Why adding a balloon leaves every chain with a tail.
+// Why adding a balloon leaves every chain with one tail, and every tail with a clear aim.
 part of rules
 
 // `after` has one more balloon, which has a tail or a neck. Only a balloon of the same chain can
@@ -19,4 +19,33 @@ proof fn chains_keep_their_tails(before: [Outline], after: [Outline]) {
   claim if every_chain_has_a_tail(before) and is_next_step(before, after) {
     every_chain_has_a_tail(after)
   }
+}
+
+// The same balloons, though some may have lost their tails.
+spec fn is_trimmed(before: [Outline], kept: [Outline]) -> Bool {
+  kept.size == before.size and every i, outline in kept {
+    outline == before[i] or outline == Outline { ..before[i], tail: none }
+  }
+}
+
+proof fn chains_gain_no_tail(before: [Outline], kept: [Outline], next: Outline) {
+  require is_trimmed(before, kept)
+  require if next.tail is not none and next.neck is not none {
+    every i, outline in kept {
+      outline.tail is none or any j in i + 1..kept.size { kept[j].neck is none }
+    }
+  }
+
+  claim if no_chain_has_two_tails(before) { no_chain_has_two_tails(kept + [next]) }
+}
+
+proof fn aims_stay_clear(before: [Outline], kept: [Outline], next: Outline, panel: Panel) {
+  require is_trimmed(before, kept), aims_past_faces(next, panel)
+  require every earlier in kept {
+    aims_past(next, earlier, panel) and aims_past(earlier, next, panel)
+  }
+
+  claim if aims_are_clear(before, panel) { aims_are_clear(kept + [next], panel) }
+
+  prove if aims_are_clear(before, panel) { aims_are_clear(kept, panel) }
 }
