@@ -1,9 +1,10 @@
 // Tells whether two shapes are apart, by looking for an axis on which their shadows don't meet.
 //
-// Floats only suggest axes. The shadows are worked out in whole numbers and rounded outward, so
-// shapes that nearly touch may be taken to meet, but shapes that meet are never taken to be apart.
+// The shadows are worked out in whole numbers and rounded outward, so shapes that nearly touch may
+// be taken to meet, but shapes that meet are never taken to be apart.
 import math { pi }
-import ./geometry { Length, Oval, Point, Quad, Shape }
+import ./geometry { Coordinate, Length, Oval, Point, Quad, Shape, max_coordinate }
+import ./proofs/algebra { cauchy_schwarz, leg_is_shorter, square_grows }
 
 part proofs/separation
 
@@ -61,7 +62,8 @@ const axis_length = 1024
 type Component = Int where -axis_length <= it <= axis_length
 
 // A direction, as a vector whose length is at most `axis_length`, and close to it.
-data Axis { x: Component, y: Component }
+type Axis { x: Component, y: Component }
+  claim @x * @x + @y * @y <= axis_length * axis_length
 
 // The stretch of an axis that a shape covers, multiplied by the axis's length.
 data Shadow { low: Int, high: Int }
@@ -69,15 +71,21 @@ data Shadow { low: Int, high: Int }
 // Sixteen axes around half a turn. Those that most often settle the matter come first.
 const compass: List<Axis> = [0, 8, 4, 12, 2, 6, 10, 14, 1, 3, 5, 7, 9, 11, 13, 15].map(step => {
   angle = pi * F64(step) / 16.0
-  axis_along(angle.cos(), angle.sin())
+  normal_to(Point(0, 0), Point(far_out(-angle.sin()), far_out(angle.cos())))
 })
 
-fn axis_along(x: F64, y: F64) -> Axis {
-  stretch = F64(axis_length) / (x * x + y * y).sqrt()
-  Axis {
-    x: (x * stretch).to_int() else panic("an axis needs a direction"),
-    y: (y * stretch).to_int() else panic("an axis needs a direction"),
-  }
+// Scales a sine or a cosine to the range of coordinates.
+fn far_out(share: F64) -> Coordinate {
+  (share * F64(max_coordinate)).to_int_clamped(-max_coordinate, max_coordinate)
+}
+
+// The axis that's square to the line between two points.
+fn normal_to(from: Point, to: Point) -> Axis {
+  // The line is stretched first, so that rounding its length up hardly shortens the axis.
+  (x, y) = ((to.y - from.y) * axis_length, (from.x - to.x) * axis_length)
+  length = max(x * x + y * y - 1, 0).isqrt() + 1
+  proof shrinks_to_an_axis(x, y, length)
+  Axis { x: x * axis_length / length, y: y * axis_length / length }
 }
 
 fn has_separating_side(first: Shape, second: Shape, gap: Length) -> Bool {
@@ -86,8 +94,7 @@ fn has_separating_side(first: Shape, second: Shape, gap: Length) -> Bool {
   :quad(Quad { a, b, c, d }) = first else return false
   for (from, to) in [(a, b), (b, c), (c, d), (d, a)] {
     if from == to { continue }
-    normal = axis_along(F64(to.y - from.y), F64(from.x - to.x))
-    if separates(normal, first, second, gap) { return true }
+    if separates(normal_to(from, to), first, second, gap) { return true }
   }
 
   false

@@ -41,3 +41,11 @@ test "the largest shapes don't overflow" {
   expect are_apart(huge, oval_at(500_000, 500_000, 1_000_000, 1_000_000), 0)
   expect not are_apart(huge, huge, 1_000_000)
 }
+
+test "an axis is nearly of full length, and square to its line" (from: Point, to: Point) {
+  if from == to { return }
+  Axis { x, y } = normal_to(from, to)
+  (across, down) = (to.x - from.x, to.y - from.y)
+  expect (x * x + y * y).isqrt() >= axis_length - 3
+  expect (x * across + y * down).abs() <= across.abs() + down.abs()
+}

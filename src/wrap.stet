@@ -1,6 +1,7 @@
 // Wraps a speech into ovals of several shapes, with long lines in the middle and short ones at the
 // top and bottom.
 import ./geometry { Length, Oval, Point, PositiveLength, Rect }
+import ./proofs/algebra { square_grows }
 import ./scene { Lettering, Word }
 
 part proofs/wrap

@@ -60,25 +60,27 @@ proof fn oval_is_shaded(oval: Oval, point: ExactPoint, axis: Axis, shadow: Shado
   cauchy_schwarz(x * tall, y * wide, wide * tall * point.scale, wide * axis.x, tall * axis.y, reach)
 }
 
-// If (a, b) is no longer than m, and (c, d) no longer than n, their dot product is within m * n.
-proof fn cauchy_schwarz(a: Int, b: Int, m: Int, c: Int, d: Int, n: Int) {
-  require m >= 0, n >= 0, a * a + b * b <= m * m, c * c + d * d <= n * n
-  claim -(m * n) <= a * c + b * d <= m * n
+proof fn shrinks_to_an_axis(x: Int, y: Int, length: Int) {
+  require length > 0, x * x + y * y <= length * length
 
-  (dot, cross) = (a * c + b * d, a * d - b * c)
+  spec across = x * axis_length / length
+  spec down = y * axis_length / length
+  claim across * across + down * down <= axis_length * axis_length
+  claim -axis_length <= across <= axis_length and -axis_length <= down <= axis_length
 
-  // By Lagrange's identity, these are the legs of a right triangle.
-  prove dot * dot + cross * cross == (a * a + b * b) * (c * c + d * d)
-  scaling_keeps_order(0, a * a + b * b, m * m, c * c + d * d)
-  leg_is_shorter(dot, cross, m * n)
+  quotient_is_shorter(x * axis_length, length)
+  quotient_is_shorter(y * axis_length, length)
+  prove (across * across + down * down) * (length * length)
+    <= axis_length * axis_length * (length * length)
+  leg_is_shorter(across, down, axis_length)
+  leg_is_shorter(down, across, axis_length)
 }
 
-proof fn leg_is_shorter(leg: Int, other_leg: Int, limit: Int) {
-  require limit >= 0, leg * leg + other_leg * other_leg <= limit * limit
-  claim -limit <= leg <= limit
-}
+proof fn quotient_is_shorter(value: Int, divisor: Int) {
+  require divisor > 0
 
-proof fn scaling_keeps_order(low: Int, value: Int, high: Int, factor: Int) {
-  require low <= value <= high, factor >= 0
-  claim low * factor <= value * factor <= high * factor
+  spec rounded = value / divisor * divisor
+  claim rounded * rounded <= value * value
+
+  square_grows(rounded, max(value, -value))
 }

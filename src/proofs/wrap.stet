@@ -173,8 +173,3 @@ proof fn nearer_is_reached(x: Int, y: Int, far_x: Int, far_y: Int, oval: Oval) {
   square_grows(x * oval.radius_y, far_x * oval.radius_y)
   square_grows(y * oval.radius_x, far_y * oval.radius_x)
 }
-
-proof fn square_grows(value: Int, limit: Int) {
-  require -limit <= value <= limit
-  claim value * value <= limit * limit
-}
