@@ -7,7 +7,7 @@ pub module
 
 import ./src/geometry
 import ./src/outline
-import ./src/rules { keep_the_rules }
+import ./src/rules { keep_the_gap, keep_the_rules }
 import ./src/scene
 import ./src/search { best_draft }
 import ./src/wrap { show_in_full }
@@ -64,7 +64,8 @@ export fn lay_out(panel: Panel, speeches: [Speech], lettering: Lettering) -> Lay
   }
 
   claim if succeeds {
-    keep_the_rules(result.balloons.map(balloon => balloon.outline), panel)
+    outlines = result.balloons.map(balloon => balloon.outline)
+    keep_the_rules(outlines, panel) and keep_the_gap(outlines, panel, lettering.gap)
   }
 
   claim if succeeds {

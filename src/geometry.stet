@@ -31,6 +31,13 @@ pub fn Rect.height(self) -> Int { @bottom - @top }
 
 // What's left inside a margin, or none if that's nothing.
 pub fn Rect.inset(self, margin: Length) -> Rect? {
+  claim if result is some(inner) {
+    inner.left - @left == margin
+      and inner.top - @top == margin
+      and @right - inner.right == margin
+      and @bottom - inner.bottom == margin
+  }
+
   if min(@width(), @height()) <= 2 * margin { return none }
   Rect {
     left: @left + margin,

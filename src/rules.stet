@@ -3,7 +3,7 @@ import ./geometry { Length, Shape, segment }
 import ./order { reads_after }
 import ./outline { Outline, joins }
 import ./scene { Panel }
-import ./separation { are_apart, are_disjoint }
+import ./separation { are_apart, are_disjoint, are_spaced }
 
 part proofs/rules
 
@@ -17,6 +17,17 @@ pub spec fn keep_the_rules(outlines: [Outline], panel: Panel) -> Bool {
     and every_chain_has_a_tail(outlines)
     and no_chain_has_two_tails(outlines)
     and aims_are_clear(outlines, panel)
+}
+
+// Each balloon is `gap` away from the others, and from the frame, the regions and the mouths.
+pub spec fn keep_the_gap(outlines: [Outline], panel: Panel, gap: Length) -> Bool {
+  opaque
+
+  every i, outline in outlines {
+    has_margin(:oval(outline.oval), panel, gap) and every j in 0..i {
+      are_spaced(:oval(outline.oval), :oval(outlines[j].oval), gap)
+    }
+  }
 }
 
 pub spec fn are_in_reading_order(outlines: [Outline], panel: Panel) -> Bool {
@@ -145,6 +156,14 @@ spec fn is_clear(shape: Shape, panel: Panel) -> Bool {
     and (every mouth in panel.mouths { are_disjoint(shape, mouth.shape()) })
 }
 
+spec fn has_margin(shape: Shape, panel: Panel, gap: Length) -> Bool {
+  opaque
+
+  (panel.frame.inset(gap) is some(room) and room.encloses(shape))
+    and (every region in panel.keep_clear { are_spaced(shape, region.shape(), gap) })
+    and (every mouth in panel.mouths { are_spaced(shape, mouth.shape(), gap) })
+}
+
 spec fn spares(one: Outline, other: Outline, is_previous: Bool) -> Bool {
   are_disjoint(:oval(one.oval), :oval(other.oval))
     and (if one.tail is some(tail) { are_disjoint(tail.shape(), :oval(other.oval)) })
@@ -182,6 +201,10 @@ pub fn extended(outlines: [Outline], next: Outline, panel: Panel, gap: Length) -
     keep_the_rules(longer, panel)
   }
 
+  claim if keep_the_gap(outlines, panel, gap) and result is some(longer) {
+    keep_the_gap(longer, panel, gap)
+  }
+
   if not is_attached(next, outlines, panel) or is_knotted(next) { return none }
   kept = if next.neck is not none and next.tail is not none {
     without_last_tail(outlines)
@@ -213,11 +236,12 @@ pub fn extended(outlines: [Outline], next: Outline, panel: Panel, gap: Length) -
   kept + [next]
 }
 
-// Whether the shape is inside the frame, and `gap` away from every region and mouth.
+// Whether the shape is inside the frame, and `gap` away from that and from every region and mouth.
 pub fn fits_picture(shape: Shape, panel: Panel, gap: Length) -> Bool {
-  claim if result { is_clear(shape, panel) }
+  claim if result { is_clear(shape, panel) and has_margin(shape, panel, gap) }
 
-  panel.frame.encloses(shape)
+  room = panel.frame.inset(gap) else return false
+  room.encloses(shape)
     and panel.keep_clear.all(region => are_apart(shape, region.shape(), gap))
     and panel.mouths.all(mouth => are_apart(shape, mouth.shape(), gap))
 }
@@ -244,6 +268,7 @@ fn without_last_tail(outlines: [Outline]) -> List<Outline> {
 
 fn avoids(one: Outline, other: Outline, is_previous: Bool, gap: Length) -> Bool {
   claim if result { spares(one, other, is_previous) }
+  claim if result { are_spaced(:oval(one.oval), :oval(other.oval), gap) }
 
   body = Shape.oval(other.oval)
   if not are_apart(:oval(one.oval), body, gap) { return false }

@@ -5,10 +5,10 @@
 // speech needs that room.
 import ./connectors { neck_between }
 import ./finder { Finder }
-import ./geometry { Oval, Rect }
+import ./geometry { Length, Oval, Rect }
 import ./outline { Outline, Tail }
 import ./ray { distance }
-import ./rules { extended, keep_the_rules }
+import ./rules { extended, keep_the_gap, keep_the_rules }
 import ./scene { Lettering, Panel, Speech }
 import ./spots { Effort, Spot, Survey }
 import ./wrap { Wrapping, wrappings }
@@ -37,6 +37,7 @@ pub spec fn Draft.places(
       shape.wraps(speeches[i].words, lettering) and shape.is_size_of(@outlines[i].oval)
     })
     and keep_the_rules(@outlines, panel)
+    and keep_the_gap(@outlines, panel, lettering.gap)
 }
 
 // Places as many speeches as it can, and only packs them as tightly as that takes.
@@ -123,7 +124,7 @@ fn Search.add(
   budget: F64,
 ) -> Draft? {
   claim if result is some(longer) {
-    adds_one(draft.outlines, longer.outlines, speaker, spot.oval, @panel)
+    adds_one(draft.outlines, longer.outlines, speaker, spot.oval, @panel, @lettering.gap)
       and identical(longer.shapes, draft.shapes + [shape])
   }
 
@@ -157,6 +158,7 @@ spec fn adds_one(
   speaker: Size,
   oval: Oval,
   panel: Panel,
+  gap: Length,
 ) -> Bool {
   after.size == before.size + 1
     and after[before.size].speaker == speaker
@@ -164,7 +166,8 @@ spec fn adds_one(
     and (every i, outline in before {
       after[i].speaker == outline.speaker and after[i].oval == outline.oval
     })
-    and if keep_the_rules(before, panel) { keep_the_rules(after, panel) }
+    and (if keep_the_rules(before, panel) { keep_the_rules(after, panel) })
+    and if keep_the_gap(before, panel, gap) { keep_the_gap(after, panel, gap) }
 }
 
 spec fn all_place(

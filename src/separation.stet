@@ -21,6 +21,26 @@ pub spec fn are_disjoint(first: Shape, second: Shape) -> Bool {
   every point: ExactPoint { not (covers(first, point) and covers(second, point)) }
 }
 
+// Whether every point of one shape is more than `gap` from every point of the other.
+pub spec fn are_spaced(first: Shape, second: Shape, gap: Int) -> Bool {
+  opaque
+
+  every one: ExactPoint {
+    every other: ExactPoint {
+      if covers(first, one) and covers(second, other) { are_farther_than(one, other, gap) }
+    }
+  }
+}
+
+spec fn are_farther_than(one: ExactPoint, other: ExactPoint, gap: Int) -> Bool {
+  opaque
+
+  across = other.x * one.scale - one.x * other.scale
+  down = other.y * one.scale - one.y * other.scale
+  limit = gap * one.scale * other.scale
+  across * across + down * down > limit * limit
+}
+
 pub spec fn covers(shape: Shape, point: ExactPoint) -> Bool {
   point.scale > 0 and match shape {
     :oval(oval) => is_in_oval(point, oval)
@@ -49,6 +69,9 @@ pub spec fn is_blend(point: ExactPoint, quad: Quad, weights: Weights) -> Bool {
 // Whether more than `gap` was found between the shapes.
 pub fn are_apart(first: Shape, second: Shape, gap: Length) -> Bool {
   claim if result { are_disjoint(first, second) and are_disjoint(second, first) }
+  claim if result {
+    are_spaced(first, second, gap) and are_spaced(second, first, gap)
+  }
 
   for axis in compass {
     if separates(axis, first, second, gap) { return true }
@@ -90,6 +113,9 @@ fn normal_to(from: Point, to: Point) -> Axis {
 
 fn has_separating_side(first: Shape, second: Shape, gap: Length) -> Bool {
   claim if result { are_disjoint(first, second) and are_disjoint(second, first) }
+  claim if result {
+    are_spaced(first, second, gap) and are_spaced(second, first, gap)
+  }
 
   :quad(Quad { a, b, c, d }) = first else return false
   for (from, to) in [(a, b), (b, c), (c, d), (d, a)] {
@@ -102,10 +128,15 @@ fn has_separating_side(first: Shape, second: Shape, gap: Length) -> Bool {
 
 fn separates(axis: Axis, first: Shape, second: Shape, gap: Length) -> Bool {
   claim if result { are_disjoint(first, second) and are_disjoint(second, first) }
+  claim if result {
+    are_spaced(first, second, gap) and are_spaced(second, first, gap)
+  }
 
   one = shadow_of(first, axis)
   other = shadow_of(second, axis)
   proof parted_shadows(first, second, axis, one, other)
+  proof spaced_shadows(first, second, axis, one, other, gap)
+  proof spaced_shadows(second, first, axis, other, one, gap)
   max(other.low - one.high, one.low - other.high) > gap * axis_length
 }
 

@@ -108,7 +108,6 @@ pub fn Survey.spot_at(self, shape: Wrapping, x: Int, y: Int) -> Spot? {
 
   if not (@room.left <= x <= @room.right and @room.top <= y <= @room.bottom) { return none }
   oval = Oval { center: Point(x, y), radius_x: shape.radius_x, radius_y: shape.radius_y }
-  if not @room.encloses(:oval(oval)) { return none }
   if not fits_picture(:oval(oval), @panel, @lettering.gap) { return none }
 
   aim = @target.aim_from(oval)

@@ -1,4 +1,4 @@
-// Why shapes whose shadows don't meet have no point in common.
+// Why shapes whose shadows don't meet have no point in common, and are as far apart as those.
 part of separation
 
 // What `shadow_of` works out, in terms of a shape's corners or radii.
@@ -37,6 +37,58 @@ proof fn parted_shadows(first: Shape, second: Shape, axis: Axis, one: Shadow, ot
         shape_is_shaded(second, point, axis, other)
       }
     }
+  }
+}
+
+proof fn spaced_shadows(
+  first: Shape,
+  second: Shape,
+  axis: Axis,
+  low: Shadow,
+  high: Shadow,
+  gap: Length,
+) {
+  require falls_within(first, axis, low), falls_within(second, axis, high)
+  claim if high.low - low.high > gap * axis_length {
+    are_spaced(first, second, gap) and are_spaced(second, first, gap)
+  }
+
+  if high.low - low.high > gap * axis_length {
+    prove every one: ExactPoint {
+      every other: ExactPoint {
+        if covers(first, one) and covers(second, other) {
+          are_farther_than(one, other, gap) and are_farther_than(other, one, gap)
+        }
+      }
+    } by {
+      shape_is_shaded(first, one, axis, low)
+      shape_is_shaded(second, other, axis, high)
+      spaced_points(one, other, axis, low.high, high.low, gap)
+    }
+  }
+}
+
+// Two points are at least as far apart as they are along an axis.
+proof fn spaced_points(
+  one: ExactPoint,
+  other: ExactPoint,
+  axis: Axis,
+  low: Int,
+  high: Int,
+  gap: Length,
+) {
+  require one.scale > 0, other.scale > 0, high - low > gap * axis_length
+  require axis.x * one.x + axis.y * one.y <= low * one.scale
+  require axis.x * other.x + axis.y * other.y >= high * other.scale
+  claim are_farther_than(one, other, gap) and are_farther_than(other, one, gap)
+
+  across = other.x * one.scale - one.x * other.scale
+  down = other.y * one.scale - one.y * other.scale
+  limit = gap * one.scale * other.scale
+  prove across * axis.x + down * axis.y >= (high - low) * (one.scale * other.scale)
+  prove across * axis.x + down * axis.y > limit * axis_length
+  if across * across + down * down <= limit * limit {
+    cauchy_schwarz(across, down, limit, axis.x, axis.y, axis_length)
   }
 }
 
