@@ -20,6 +20,8 @@ data Obstacle { region: Region, owner: Owner }
 pub data Aim { tail: Tail, length: F64, is_obstructed: Bool }
 
 pub fn Target.new(panel: Panel, speaker: Size, line_height: PositiveLength) -> Target {
+  require speaker < panel.mouths.size
+
   mouth = panel.mouths[speaker]
   obstacles = panel.keep_clear.map(region => Obstacle {
     region,

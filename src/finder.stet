@@ -7,14 +7,14 @@ import ./wrap { Wrapping }
 
 // Many drafts try the same rows, so each row's spots are kept under its y.
 pub type Finder {
-  survey: read Survey,
+  pub readonly survey: read Survey,
   pub readonly shape: read Wrapping,
   columns: List<Int>,
   rows: List<Int>,
   spots_by_row: Map<Int, List<Spot>>,
 }
   claim every _, spots in @spots_by_row {
-    every spot in spots { @shape.is_size_of(spot.oval) }
+    every spot in spots { @survey.is_spot_for(@shape, spot) }
   }
 
 pub fn Finder.new(survey: Survey, shape: Wrapping) -> Finder {
@@ -29,8 +29,8 @@ pub fn Finder.new(survey: Survey, shape: Wrapping) -> Finder {
 
 // The grid's spots, and others that are right next to the last balloon, which the grid would miss.
 pub fn Finder.spots_after(edit self, outlines: [Outline]) -> List<Spot> {
-  claim every spot in result { @shape.is_size_of(spot.oval) }
-  claim identical(@shape, old @shape)
+  claim every spot in result { @survey.is_spot_for(@shape, spot) }
+  claim identical(@survey, old @survey) and identical(@shape, old @shape)
 
   last = outlines.last()?.oval
   var spots = List<Spot>(), rows = copy @rows
@@ -47,8 +47,8 @@ pub fn Finder.spots_after(edit self, outlines: [Outline]) -> List<Spot> {
   }
 
   for y in rows {
-    invariant identical(@shape, old @shape)
-    invariant every spot in spots { @shape.is_size_of(spot.oval) }
+    invariant identical(@survey, old @survey) and identical(@shape, old @shape)
+    invariant every spot in spots { @survey.is_spot_for(@shape, spot) }
 
     spots.extend(@spots_by_row.get_or_insert_by(y, () => spots_along(@survey, @shape, @columns, y)))
   }
@@ -61,7 +61,7 @@ pub fn Finder.spots_after(edit self, outlines: [Outline]) -> List<Spot> {
 }
 
 fn spots_along(survey: Survey, shape: Wrapping, columns: [Int], y: Int) -> List<Spot> {
-  claim every spot in result { shape.is_size_of(spot.oval) }
+  claim every spot in result { survey.is_spot_for(shape, spot) }
 
   columns.filter_map(x => survey.spot_at(shape, x, y))
 }
@@ -71,7 +71,7 @@ fn spots_along(survey: Survey, shape: Wrapping, columns: [Int], y: Int) -> List<
 const ring = [(100, 0), (97, 40), (75, 75), (0, 100), (-75, 75), (-97, 40), (-100, 0)]
 
 fn Finder.spots_around(self, previous: Oval) -> List<Spot> {
-  claim every spot in result { @shape.is_size_of(spot.oval) }
+  claim every spot in result { @survey.is_spot_for(@shape, spot) }
 
   center = previous.center
   across = previous.radius_x + @clearance() + @shape.radius_x

@@ -189,6 +189,8 @@ spec fn misses_connectors(shape: Shape, outline: Outline) -> Bool {
 // The outlines and then `next`, or none if that would break a rule. If `next` is joined on and has
 // a tail, that takes the place of its chain's earlier tail.
 pub fn extended(outlines: [Outline], next: Outline, panel: Panel, gap: Length) -> List<Outline>? {
+  require next.speaker < panel.mouths.size
+  proved require point_at_speakers(outlines, panel)
   claim if result is some(longer) {
     longer.size == outlines.size + 1
       and longer[outlines.size] == next
@@ -247,6 +249,8 @@ pub fn fits_picture(shape: Shape, panel: Panel, gap: Length) -> Bool {
 }
 
 fn is_attached(next: Outline, outlines: [Outline], panel: Panel) -> Bool {
+  require next.speaker < panel.mouths.size
+
   mouth = panel.mouths[next.speaker]
   if next.tail is some(tail) and not tail.points(next.oval, mouth) { return false }
   if outlines.last() is some(previous) and previous.speaker == next.speaker {
@@ -257,8 +261,8 @@ fn is_attached(next: Outline, outlines: [Outline], panel: Panel) -> Bool {
 }
 
 fn without_last_tail(outlines: [Outline]) -> List<Outline> {
-  chain_start = outlines.find_last_where(outline => outline.neck is none)
-    else panic("the first balloon has no neck")
+  var chain_start = outlines.size - 1
+  while chain_start > 0 and outlines[chain_start].neck is not none { chain_start -= 1 }
   List.filled_by(outlines.size, i => if i < chain_start {
     outlines[i]
   } else {
@@ -298,6 +302,7 @@ fn meets_connector(shape: Shape, outline: Outline) -> Bool {
 // A tail may stop well short of its mouth, and readers follow its line the rest of the way. That
 // line mustn't lead them to another balloon, or across the line to another speaker.
 fn blocks_aim(one: Outline, other: Outline, panel: Panel) -> Bool {
+  require one.speaker < panel.mouths.size, other.speaker < panel.mouths.size
   claim result or aims_past(other, one, panel)
 
   tail = other.tail else return false
@@ -311,6 +316,7 @@ fn blocks_aim(one: Outline, other: Outline, panel: Panel) -> Bool {
 
 // Nor may that line lead them to someone else's face, even one that the frame cuts short.
 fn aims_across_a_face(outline: Outline, panel: Panel) -> Bool {
+  require outline.speaker < panel.mouths.size
   claim result or aims_past_faces(outline, panel)
 
   tail = outline.tail else return false

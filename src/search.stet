@@ -42,6 +42,7 @@ pub spec fn Draft.places(
 
 // Places as many speeches as it can, and only packs them as tightly as that takes.
 pub fn best_draft(panel: Panel, speeches: [Speech], lettering: Lettering) -> Draft {
+  require speeches.all(speech => speech.speaker < panel.mouths.size)
   claim result.places(result.outlines.size, speeches, panel, lettering)
 
   var best = Draft {}
@@ -64,6 +65,7 @@ const ideal_neck_length = 0.6
 const neck_length_cost = 1.5
 
 fn Search.run(self, speeches: [Speech]) -> Draft {
+  require speeches.all(speech => speech.speaker < @panel.mouths.size)
   claim result.places(result.outlines.size, speeches, @panel, @lettering)
 
   var drafts: List<Draft> = [Draft {}]
@@ -78,6 +80,7 @@ fn Search.run(self, speeches: [Speech]) -> Draft {
 
 // The best ways to add one speech to the drafts, with the cheapest first.
 fn Search.place(self, speeches: [Speech], index: Size, drafts: [Draft]) -> List<Draft> {
+  require index < speeches.size, speeches[index].speaker < @panel.mouths.size
   proved require every draft in drafts { draft.places(index, speeches, @panel, @lettering) }
   claim every draft in result { draft.places(index + 1, speeches, @panel, @lettering) }
 
@@ -123,6 +126,8 @@ fn Search.add(
   spot: Spot,
   budget: F64,
 ) -> Draft? {
+  require speaker < @panel.mouths.size
+  proved require keep_the_rules(draft.outlines, @panel)
   claim if result is some(longer) {
     adds_one(draft.outlines, longer.outlines, speaker, spot.oval, @panel, @lettering.gap)
       and identical(longer.shapes, draft.shapes + [shape])

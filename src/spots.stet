@@ -2,7 +2,7 @@
 //
 // A cost has no unit. Lengths in it are counted in line heights, so that scale doesn't matter.
 import ./connectors { Aim, Target }
-import ./geometry { Oval, Point, Rect }
+import ./geometry { Oval, Point, Rect, max_coordinate }
 import ./grid { Grid, Span }
 import ./outline { Tail }
 import ./rules { fits_picture }
@@ -52,6 +52,8 @@ pub fn Survey.new(
   lettering: Lettering,
   effort: Effort,
 ) -> Survey {
+  require speaker < panel.mouths.size
+
   mouth = panel.mouths[speaker]
   step = lettering.line_height.ceil_div(effort.steps_per_line)
   Survey {
@@ -66,6 +68,10 @@ pub fn Survey.new(
 }
 
 pub fn Survey.cell_count(self) -> Size { @across.band_count() * @down.band_count() }
+
+pub spec fn Survey.is_spot_for(self, shape: Wrapping, spot: Spot) -> Bool {
+  spot.cell < @cell_count() and shape.is_size_of(spot.oval)
+}
 
 // Where to try the center of a balloon of this shape, from left to right.
 pub fn Survey.columns(self, shape: Wrapping) -> List<Int> {
@@ -88,7 +94,9 @@ pub fn Survey.rows(self, shape: Wrapping) -> List<Int> {
 }
 
 // Unlike a Rect, an oval's box may reach beyond the range of coordinates.
-data Bounds { left: Int, top: Int, right: Int, bottom: Int }
+data Bounds { left: Edge, top: Edge, right: Edge, bottom: Edge }
+
+type Edge = Int where -2 * max_coordinate <= it <= 2 * max_coordinate
 
 fn Survey.region_boxes(self) -> List<Bounds> {
   @panel.keep_clear.map(region => match region {
@@ -104,7 +112,7 @@ fn Survey.region_boxes(self) -> List<Bounds> {
 
 // Returns none if the picture has no room for this shape there.
 pub fn Survey.spot_at(self, shape: Wrapping, x: Int, y: Int) -> Spot? {
-  claim if result is some(spot) { shape.is_size_of(spot.oval) }
+  claim if result is some(spot) { @is_spot_for(shape, spot) }
 
   if not (@room.left <= x <= @room.right and @room.top <= y <= @room.bottom) { return none }
   oval = Oval { center: Point(x, y), radius_x: shape.radius_x, radius_y: shape.radius_y }
