@@ -5,6 +5,8 @@
 
 pub module
 
+must not panic
+
 import ./src/geometry
 import ./src/outline
 import ./src/rules { keep_the_gap, keep_the_rules }
@@ -55,6 +57,7 @@ pub SpeechError is Shown {
 // are no balloons, and trying the same panel again won't help.
 export fn lay_out(panel: Panel, speeches: [Speech], lettering: Lettering) -> Layout
     fails SpeechError {
+  claim terminates
   claim fails
     == speeches.any(speech => speech.speaker >= panel.mouths.size or speech.words.is_empty())
   claim if succeeds {

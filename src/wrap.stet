@@ -1,7 +1,7 @@
 // Wraps a speech into ovals of several shapes, with long lines in the middle and short ones at the
 // top and bottom.
-import ./geometry { Length, Oval, Point, PositiveLength, Rect }
-import ./proofs/algebra { square_grows }
+import ./geometry { Length, Oval, Point, PositiveLength, Rect, max_coordinate }
+import ./proofs/algebra { leg_is_shorter, square_grows }
 import ./scene { Lettering, Word }
 
 part proofs/wrap
@@ -47,15 +47,23 @@ spec fn reaches(x: Int, y: Int, radius_x: Int, radius_y: Int) -> Bool {
   across * across + down * down <= limit * limit
 }
 
+// The largest panel's width and height. No text that fits has more lines than that, nor a line that
+// takes more than that and a space.
+const max_extent = 2 * max_coordinate
+const max_text_length = max_extent * (max_extent + max_coordinate)
+
+type LineCount = Int where 0 <= it <= max_extent
+type TextLength = Int where 0 <= it <= max_text_length
+
 // One way to break a speech into lines, and the size of the oval that holds them.
 pub type Wrapping {
   pub readonly radius_x: PositiveLength,
   pub readonly radius_y: PositiveLength,
   rows: List<Row>,
-}
+} where rows.size <= max_extent
 
 // The line that has `words[start..end]`.
-data Row { start: Size, end: Size, width: Size }
+data Row { start: Size, end: Size, width: TextLength }
 
 // Whether this is a way to wrap these words.
 pub spec fn Wrapping.wraps(self, words: [Word], lettering: Lettering) -> Bool {
@@ -74,14 +82,16 @@ pub spec fn Wrapping.is_size_of(self, oval: Oval) -> Bool {
 // The lines of the speech that was wrapped, for a balloon of this wrapping's size.
 pub fn Wrapping.lines(self, words: [Word], oval: Oval, lettering: Lettering) -> List<Line> {
   proved require @wraps(words, lettering), @is_size_of(oval)
+  proved require max(-oval.left(), oval.right()) <= max_coordinate
+  proved require max(-oval.top(), oval.bottom()) <= max_coordinate
   claim show_in_full(result, words, oval, lettering)
 
   (center, line_height) = (oval.center, lettering.line_height)
   lines = List.filled_by(@rows.size, index => {
     row = @rows[index]
+    proof box_fits(row.width, index, @rows.size, line_height, oval)
     left = center.x - row.width / 2
     top = center.y + line_top(index, @rows.size, line_height)
-    proof box_fits(row.width, index, @rows.size, line_height, oval)
     Line {
       words: words[row.start..row.end],
       box: Rect { left, top, right: left + row.width, bottom: top + line_height },
@@ -96,7 +106,7 @@ pub fn Wrapping.lines(self, words: [Word], oval: Oval, lettering: Lettering) -> 
 pub fn wrappings(words: [Word], lettering: Lettering, room: Rect) -> List<Wrapping> {
   claim every wrapping in result { wrapping.wraps(words, lettering) }
 
-  ruler = Ruler(words, lettering.space_width)
+  ruler = Ruler.of(words, lettering.space_width) else return []
   var found = List<Wrapping>(), line_count = 1
   while line_count <= min(words.size, room.height() / lettering.line_height) {
     if smallest_wrapping(ruler, line_count, lettering, room) is some(wrapping) {
@@ -126,10 +136,11 @@ const height_percents = [110, 120, 130, 145, 170]
 
 fn smallest_wrapping(
   ruler: Ruler,
-  line_count: Size,
+  line_count: LineCount,
   lettering: Lettering,
   room: Rect,
 ) -> Wrapping? {
+  require 1 <= line_count <= ruler.word_count()
   claim if result is some(wrapping) { wrapping.follows(ruler, lettering.line_height) }
 
   Lettering { line_height, padding, .. } = lettering
@@ -148,11 +159,13 @@ fn smallest_wrapping(
 // `radius_y` doesn't include the padding.
 fn narrowest_wrapping(
   ruler: Ruler,
-  line_count: Size,
+  line_count: LineCount,
   radius_y: PositiveLength,
   lettering: Lettering,
   room: Rect,
 ) -> Wrapping? {
+  require 1 <= line_count <= ruler.word_count()
+  require radius_y + lettering.padding <= room.height() / 2
   proved require line_count * lettering.line_height <= 2 * (radius_y - 1)
   claim if result is some(wrapping) { wrapping.follows(ruler, lettering.line_height) }
 
@@ -189,12 +202,16 @@ fn narrowest_wrapping(
 }
 
 // Where a line starts, measured from the balloon's center.
-fn line_top(index: Int, line_count: Int, line_height: Int) -> Int {
+fn line_top(index: LineCount, line_count: LineCount, line_height: PositiveLength) -> Int {
   index * line_height - line_count * line_height / 2
 }
 
 // Half the width that a circle of this radius has for each line. An oval stretches them all alike.
-fn half_chords(radius: Int, line_count: Size, line_height: PositiveLength) -> List<Int> {
+fn half_chords(
+  radius: PositiveLength,
+  line_count: LineCount,
+  line_height: PositiveLength,
+) -> List<PositiveLength> {
   proved require line_count * line_height <= 2 * (radius - 1)
   claim result.size == line_count
   claim every index, chord in result {
@@ -212,17 +229,21 @@ fn half_chords(radius: Int, line_count: Size, line_height: PositiveLength) -> Li
 
 // Measures any run of words at once. `offsets` has where each word would start in one long line,
 // and then where another would.
-type Ruler { offsets: List<Int>, space_width: Int }
+type Ruler { offsets: List<TextLength>, space_width: Length }
+  claim every end in 0..@offsets.size {
+    every start in 0..end { @offsets[start] + @space_width <= @offsets[end] }
+  }
 
-fn Ruler.new(words: [Word], space_width: Length) -> Ruler {
-  claim result.measures(words, space_width)
+// Returns none if the words are too long for any panel.
+fn Ruler.of(words: [Word], space_width: Length) -> Ruler? {
+  claim if result is some(ruler) { ruler.measures(words, space_width) }
 
-  var offsets: List<Int> = [0]
+  var offsets: List<TextLength> = [0]
   for index, word in words {
     invariant offsets.size == index + 1
     invariant every i in 0..index { offsets[i + 1] == offsets[i] + words[i].width + space_width }
 
-    offsets.push(offsets[index] + word.width + space_width)
+    offsets.push(try TextLength.of(offsets[index] + word.width + space_width))
   }
 
   Ruler { offsets, space_width }
@@ -231,6 +252,8 @@ fn Ruler.new(words: [Word], space_width: Length) -> Ruler {
 fn Ruler.word_count(self) -> Int { @offsets.size - 1 }
 
 fn Ruler.row(self, start: Size, end: Size) -> Row {
+  require start < end <= @word_count()
+
   Row { start, end, width: @offsets[end] - @offsets[start] - @space_width }
 }
 
@@ -241,8 +264,8 @@ const break_leeway = 4
 data Break { end: Size, strain: F64, previous: Size }
 
 // Gives each line at least one word, and widths that follow the chords as closely as they can.
-fn break_lines(ruler: Ruler, chords: [Int]) -> List<Row> {
-  require 1 <= chords.size <= ruler.word_count()
+fn break_lines(ruler: Ruler, chords: [PositiveLength]) -> List<Row> {
+  require 1 <= chords.size <= min(ruler.word_count(), max_extent)
   claim result.size == chords.size and ruler.is_divided_by(result)
 
   var breaks: List<List<Break>> = [[Break { end: 0, strain: 0.0, previous: 0 }]]
@@ -291,8 +314,8 @@ fn trace_back(ruler: Ruler, breaks: [List<Break>]) -> List<Row> {
 }
 
 // The first and last ends to try for each line. Trying them all would take cubic time.
-fn likely_ends(ruler: Ruler, chords: [Int]) -> List<(Int, Int)> {
-  require 1 <= chords.size <= ruler.word_count()
+fn likely_ends(ruler: Ruler, chords: [PositiveLength]) -> List<(Int, Int)> {
+  require 1 <= chords.size <= min(ruler.word_count(), max_extent)
   claim result.size == chords.size and are_rising(result, ruler.word_count())
   claim result[result.size - 1].0 == ruler.word_count()
 
@@ -303,6 +326,7 @@ fn likely_ends(ruler: Ruler, chords: [Int]) -> List<(Int, Int)> {
     invariant ends.size == line and are_rising(ends, word_count)
     invariant line <= even_end <= word_count - (chords.size - line)
     invariant line == 0 or ends[line - 1].0 == max(even_end - break_leeway, line)
+    invariant 0 <= filled <= line * max_coordinate
 
     filled += chord
     latest = word_count - (chords.size - line - 1)

@@ -156,6 +156,8 @@ proof fn box_fits(width: Int, index: Int, line_count: Int, line_height: Int, ova
   claim reaches(left + width, top, oval.radius_x, oval.radius_y)
   claim reaches(left, top + line_height, oval.radius_x, oval.radius_y)
   claim reaches(left + width, top + line_height, oval.radius_x, oval.radius_y)
+  claim -oval.radius_x <= left and left + width <= oval.radius_x
+  claim -oval.radius_y <= top and top + line_height <= oval.radius_y
 
   (x, y) = ((width + 1) / 2, far_edge(index, line_count, line_height))
   nearer_is_reached(left, top, x, y, oval)
@@ -169,7 +171,10 @@ proof fn nearer_is_reached(x: Int, y: Int, far_x: Int, far_y: Int, oval: Oval) {
     -far_x <= x <= far_x,
     -far_y <= y <= far_y
   claim reaches(x, y, oval.radius_x, oval.radius_y)
+  claim -oval.radius_x <= x <= oval.radius_x and -oval.radius_y <= y <= oval.radius_y
 
   square_grows(x * oval.radius_y, far_x * oval.radius_y)
   square_grows(y * oval.radius_x, far_y * oval.radius_x)
+  leg_is_shorter(x * oval.radius_y, y * oval.radius_x, oval.radius_x * oval.radius_y)
+  leg_is_shorter(y * oval.radius_x, x * oval.radius_y, oval.radius_x * oval.radius_y)
 }
