@@ -1,6 +1,9 @@
-// This file is only here for its proofs. It ties `are_disjoint`, which the other claims use, to a
-// region as the caller gave it, so that a slip in turning one into a shape can't hide.
-import ./src/geometry { Oval, Point, Rect }
+// This file is only here for its proofs. The other claims share a few helpers with the code, such
+// as those that turn a region or a tail into a shape. These say what each means, so a slip can't
+// hide.
+import ./src/geometry { Oval, Point, Quad, Rect, Shape, segment }
+import ./src/outline { Tail, joins }
+import ./src/proofs/algebra { leg_is_shorter, square_grows }
 import ./src/scene { Region }
 import ./src/separation { ExactPoint, Weights, are_disjoint, covers, is_blend }
 
@@ -15,6 +18,105 @@ pub proof fn no_protected_point_is_covered(balloon: Oval, region: Region, point:
       rect_covers(rect, point, width, height)
     }
   }
+}
+
+pub proof fn region_holds_just_its_points(region: Region, point: Point) {
+  claim region.holds(point) == match region {
+    :oval(oval) => oval_has(oval, point)
+    :rect(rect) => is_within(at_scale(point, 1), rect)
+  }
+}
+
+pub proof fn nothing_enclosed_sticks_out(frame: Rect, shape: Shape, point: ExactPoint) {
+  require frame.encloses(shape), covers(shape, point)
+  claim is_within(point, frame)
+
+  if shape is :oval(oval) {
+    across = (point.x - oval.center.x * point.scale) * oval.radius_y
+    down = (point.y - oval.center.y * point.scale) * oval.radius_x
+    leg_is_shorter(across, down, oval.radius_x * oval.radius_y * point.scale)
+    leg_is_shorter(down, across, oval.radius_x * oval.radius_y * point.scale)
+  }
+}
+
+pub proof fn mouth_is_in_its_shape(mouth: Point) {
+  claim covers(mouth.shape(), at_scale(mouth, 1))
+
+  prove has_blend(mouth.shape(), at_scale(mouth, 1), Weights { a: 1, b: 0, c: 0, d: 0 })
+}
+
+pub proof fn segment_covers_its_line(from: Point, to: Point, a: Size, b: Size) {
+  require a + b > 0
+
+  spec point = ExactPoint { x: a * from.x + b * to.x, y: a * from.y + b * to.y, scale: a + b }
+  claim covers(segment(from, to), point)
+
+  prove has_blend(segment(from, to), point, Weights { a, b, c: 0, d: 0 })
+}
+
+pub proof fn tail_covers_its_triangle(tail: Tail, a: Size, b: Size, c: Size) {
+  require a + b + c > 0
+
+  spec point = ExactPoint {
+    x: a * tail.base_start.x + b * tail.tip.x + c * tail.base_end.x,
+    y: a * tail.base_start.y + b * tail.tip.y + c * tail.base_end.y,
+    scale: a + b + c,
+  }
+
+  claim covers(tail.shape(), point)
+
+  prove has_blend(tail.shape(), point, Weights { a, b, c, d: 0 })
+}
+
+// Its base is in the balloon. Its tip is outside, nearer the mouth than the center is, and within a
+// unit of the line through them.
+pub proof fn tail_leads_to_the_mouth(tail: Tail, oval: Oval, mouth: Point) {
+  require tail.points(oval, mouth)
+
+  spec whole_way = squared_distance(oval.center, mouth)
+  spec area = (tail.tip.x - mouth.x) * (oval.center.y - mouth.y)
+    - (tail.tip.y - mouth.y) * (oval.center.x - mouth.x)
+  claim oval_has(oval, tail.base_start) and oval_has(oval, tail.base_end)
+  claim not oval_has(oval, tail.tip) and squared_distance(tail.tip, mouth) < whole_way
+  claim area * area <= whole_way
+
+  between_is_nearer(oval.center.x, tail.tip.x, mouth.x)
+  between_is_nearer(oval.center.y, tail.tip.y, mouth.y)
+  prove tail.tip != oval.center
+  diagonal_is_longest(area, mouth.x - oval.center.x, mouth.y - oval.center.y)
+}
+
+pub proof fn neck_reaches_both_balloons(neck: Quad, earlier: Oval, later: Oval) {
+  require joins(neck, earlier, later)
+  claim oval_has(earlier, neck.a) and oval_has(earlier, neck.d)
+  claim oval_has(later, neck.b) and oval_has(later, neck.c)
+}
+
+spec fn oval_has(oval: Oval, point: Point) -> Bool { covers(:oval(oval), at_scale(point, 1)) }
+
+spec fn is_within(point: ExactPoint, rect: Rect) -> Bool {
+  rect.left * point.scale <= point.x <= rect.right * point.scale
+    and rect.top * point.scale <= point.y <= rect.bottom * point.scale
+}
+
+spec fn has_blend(shape: Shape, point: ExactPoint, weights: Weights) -> Bool {
+  shape is :quad(quad) and is_blend(point, quad, weights)
+}
+
+spec fn squared_distance(from: Point, to: Point) -> Int {
+  (to.x - from.x) * (to.x - from.x) + (to.y - from.y) * (to.y - from.y)
+}
+
+proof fn between_is_nearer(from: Int, at: Int, to: Int) {
+  require min(from, to) <= at <= max(from, to)
+  claim at == from or (to - at) * (to - at) < (to - from) * (to - from)
+}
+
+proof fn diagonal_is_longest(length: Int, across: Int, down: Int) {
+  require length.abs() <= max(across.abs(), down.abs())
+  claim length * length <= across * across + down * down
+
+  square_grows(length, max(across.abs(), down.abs()))
 }
 
 spec fn at_scale(point: Point, scale: Int) -> ExactPoint {
