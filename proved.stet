@@ -82,7 +82,6 @@ pub proof fn tail_leads_to_the_mouth(tail: Tail, oval: Oval, mouth: Point) {
 
   between_is_nearer(oval.center.x, tail.tip.x, mouth.x)
   between_is_nearer(oval.center.y, tail.tip.y, mouth.y)
-  prove tail.tip != oval.center
   diagonal_is_longest(area, mouth.x - oval.center.x, mouth.y - oval.center.y)
 }
 
@@ -115,8 +114,6 @@ proof fn between_is_nearer(from: Int, at: Int, to: Int) {
 proof fn diagonal_is_longest(length: Int, across: Int, down: Int) {
   require length.abs() <= max(across.abs(), down.abs())
   claim length * length <= across * across + down * down
-
-  square_grows(length, max(across.abs(), down.abs()))
 }
 
 spec fn at_scale(point: Point, scale: Int) -> ExactPoint {

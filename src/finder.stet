@@ -47,9 +47,6 @@ pub fn Finder.spots_after(edit self, outlines: [Outline]) -> List<Spot> {
   }
 
   for y in rows {
-    invariant identical(@survey, old @survey) and identical(@shape, old @shape)
-    invariant every spot in spots { @survey.is_spot_for(@shape, spot) }
-
     spots.extend(@spots_by_row.get_or_insert_by(y, () => spots_along(@survey, @shape, @columns, y)))
   }
 

@@ -22,8 +22,6 @@ pub fn Grid.new(side: Span, focus: Int, step: PositiveLength) -> Grid {
   nearest = focus.clamp(side.low, side.high)
   var marks: List<Int> = [nearest], offset = step
   while offset < side.high - side.low {
-    invariant marks.size < 2 * offset and marks.size <= 4 * max_position
-
     if nearest - offset > side.low { marks.push(nearest - offset) }
     if nearest + offset < side.high { marks.push(nearest + offset) }
     offset += max(step, offset / spread)

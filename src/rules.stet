@@ -53,6 +53,8 @@ pub spec fn spare_each_other(outlines: [Outline]) -> Bool {
 
 // No tail or neck meets another, even on the same balloon.
 pub spec fn connectors_never_meet(outlines: [Outline]) -> Bool {
+  opaque
+
   every i, one in outlines {
     misses_own_neck(one) and every j in 0..i { are_untangled(outlines[j], one) }
   }
@@ -214,9 +216,6 @@ pub fn extended(outlines: [Outline], next: Outline, panel: Panel, gap: Length) -
     copy outlines
   }
 
-  // Taking a tail away can't tangle what's left.
-  prove if connectors_never_meet(outlines) { connectors_never_meet(kept) }
-
   for i, earlier in kept {
     if not reads_after(next.oval, earlier.oval, panel.direction) { return none }
     if not avoids(next, earlier, i == kept.size - 1, gap) { return none }
@@ -230,8 +229,7 @@ pub fn extended(outlines: [Outline], next: Outline, panel: Panel, gap: Length) -
   if next.neck is some(neck) and not fits_picture(:quad(neck), panel, 0) { return none }
   if aims_across_a_face(next, panel) { return none }
 
-  // Each new pair was checked above.
-  prove if connectors_never_meet(kept) { connectors_never_meet(kept + [next]) }
+  proof connectors_stay_apart(outlines, kept, next)
   proof chains_keep_their_tails(outlines, kept + [next])
   proof chains_gain_no_tail(outlines, kept, next)
   proof aims_stay_clear(outlines, kept, next, panel)

@@ -221,8 +221,6 @@ fn half_chords(
   List.filled_by(line_count, index => {
     top = line_top(index, line_count, line_height)
     outer_edge = max(top.abs(), (top + line_height).abs())
-    proof edge_is_within(index, line_count, line_height, radius)
-    prove outer_edge == far_edge(index, line_count, line_height)
     (radius * radius - outer_edge * outer_edge).isqrt()
   })
 }
@@ -240,9 +238,6 @@ fn Ruler.of(words: [Word], space_width: Length) -> Ruler? {
 
   var offsets: List<TextLength> = [0]
   for index, word in words {
-    invariant offsets.size == index + 1
-    invariant every i in 0..index { offsets[i + 1] == offsets[i] + words[i].width + space_width }
-
     offsets.push(try TextLength.of(offsets[index] + word.width + space_width))
   }
 
@@ -326,7 +321,6 @@ fn likely_ends(ruler: Ruler, chords: [PositiveLength]) -> List<(Int, Int)> {
     invariant ends.size == line and are_rising(ends, word_count)
     invariant line <= even_end <= word_count - (chords.size - line)
     invariant line == 0 or ends[line - 1].0 == max(even_end - break_leeway, line)
-    invariant 0 <= filled <= line * max_coordinate
 
     filled += chord
     latest = word_count - (chords.size - line - 1)

@@ -1,4 +1,4 @@
-// Why adding a balloon leaves every chain with one tail, and every tail with a clear aim.
+// Why adding a balloon keeps the rules about tails, even when it takes over its chain's.
 part of rules
 
 // `after` has one more balloon, which has a tail or a neck. Only a balloon of the same chain can
@@ -46,6 +46,11 @@ proof fn aims_stay_clear(before: [Outline], kept: [Outline], next: Outline, pane
   }
 
   claim if aims_are_clear(before, panel) { aims_are_clear(kept + [next], panel) }
+}
 
-  prove if aims_are_clear(before, panel) { aims_are_clear(kept, panel) }
+// Taking a tail away can't tangle what's left.
+proof fn connectors_stay_apart(before: [Outline], kept: [Outline], next: Outline) {
+  require is_trimmed(before, kept), misses_own_neck(next)
+  require every earlier in kept { are_untangled(earlier, next) }
+  claim if connectors_never_meet(before) { connectors_never_meet(kept + [next]) }
 }

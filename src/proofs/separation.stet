@@ -85,7 +85,8 @@ proof fn spaced_points(
   across = other.x * one.scale - one.x * other.scale
   down = other.y * one.scale - one.y * other.scale
   limit = gap * one.scale * other.scale
-  prove across * axis.x + down * axis.y >= (high - low) * (one.scale * other.scale)
+
+  // Points within the limit couldn't be this far apart along the axis.
   prove across * axis.x + down * axis.y > limit * axis_length
   if across * across + down * down <= limit * limit {
     cauchy_schwarz(across, down, limit, axis.x, axis.y, axis_length)
@@ -122,10 +123,6 @@ proof fn shrinks_to_an_axis(x: Int, y: Int, length: Int) {
 
   quotient_is_shorter(x * axis_length, length)
   quotient_is_shorter(y * axis_length, length)
-  prove (across * across + down * down) * (length * length)
-    <= axis_length * axis_length * (length * length)
-  leg_is_shorter(across, down, axis_length)
-  leg_is_shorter(down, across, axis_length)
 }
 
 proof fn quotient_is_shorter(value: Int, divisor: Int) {
@@ -133,6 +130,4 @@ proof fn quotient_is_shorter(value: Int, divisor: Int) {
 
   spec rounded = value / divisor * divisor
   claim rounded * rounded <= value * value
-
-  square_grows(rounded, max(value, -value))
 }

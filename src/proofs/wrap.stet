@@ -105,13 +105,6 @@ spec fn is_half_chord(chord: Int, radius: Int, edge: Int) -> Bool {
   1 <= chord <= radius and edge >= 0 and chord * chord + edge * edge <= radius * radius
 }
 
-proof fn edge_is_within(index: Int, line_count: Int, line_height: Int, radius: Int) {
-  require 0 <= index < line_count, line_height > 0, line_count * line_height <= 2 * (radius - 1)
-
-  spec edge = far_edge(index, line_count, line_height)
-  claim 0 <= edge < radius and edge * edge < radius * radius
-}
-
 proof fn stretched_chord_fits(
   width: Int,
   index: Int,
@@ -128,8 +121,9 @@ proof fn stretched_chord_fits(
   claim row_fits(width, index, line_count, line_height, radius_x + padding, radius_y + padding)
 
   (x, y) = ((width + 1) / 2, far_edge(index, line_count, line_height))
-  prove x == width.ceil_div(2)
   square_grows(x * radius_y, chord * radius_x)
+
+  // The corner is inside before the padding, which then widens the oval one way and the other.
   prove reaches(x, y, radius_x, radius_y)
   wider_reaches(x, y, radius_x, radius_y, radius_x + padding)
   wider_reaches(y, x, radius_y, radius_x + padding, radius_y + padding)
@@ -141,9 +135,6 @@ proof fn wider_reaches(x: Int, y: Int, radius_x: Int, radius_y: Int, wider: Int)
 
   spare = radius_y * radius_y - y * y
   prove (x * radius_y) * (x * radius_y) <= radius_x * radius_x * spare
-  prove spare >= 0
-  square_grows(radius_x, wider)
-  prove radius_x * radius_x * spare <= wider * wider * spare
 }
 
 proof fn box_fits(width: Int, index: Int, line_count: Int, line_height: Int, oval: Oval) {
