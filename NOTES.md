@@ -5,6 +5,7 @@
 - **Is it enough to follow the previous balloon?** No: by that rule alone, a third balloon could sit under a small second one and in front of a tall first one, and be read first. So each balloon has to follow every earlier one.
 - **May joined balloons overlap, as they often do in print?** The spec says that balloons never cover each other, so they stay apart and a narrow neck joins them.
 - **May a tail enter a protected region?** A mouth is usually inside one. Here a tail aims at the mouth, and stops short of the first region in its way.
+- **May the line from a tail's tip to its mouth pass a neck, or another speaker's mouth that's in no region?** Here it may. The tail itself touches neither.
 
 ## Rules that must always hold
 1. My readers meet the balloons in the order I wrote them: each is below every earlier one, or level with it and farther along.

@@ -62,17 +62,24 @@ Each balloon is checked before it's added to a layout, on every call. It's prove
 - Each balloon is below every earlier one, or level with it and farther along. NOTES.md defines those words.
 - No balloon, tail or neck leaves the frame, or touches a protected region or a mouth, even between whole units.
 - No two balloons touch. A tail touches no balloon but its own, and a neck only the two that it joins. No tail or neck touches another.
-- Consecutive balloons are joined exactly when they have the same speaker. Every chain or lone balloon has a tail, whose tip is within a unit of the line from its balloon's center to that speaker's mouth.
+- Each balloon's oval is at least the `gap` from the others, and from the frame, the regions and the mouths.
+- Consecutive balloons are joined exactly when they have the same speaker. Every chain or lone balloon has exactly one tail, whose tip is within a unit of the line from its balloon's center to that speaker's mouth.
+- The line from a tail's tip to its mouth meets no other balloon, and no other speaker's face. That's a region, at least partly in the frame, that has someone else's mouth and not this one. Nor does it meet the line from another tailed balloon's center to a different mouth. It may pass a neck, scenery, or a mouth that's in no region.
+
+These are proved with no such check.
 - There's one balloon, with the right speaker, for each of the first speeches, and the deferred ones are exactly the rest.
-- `lay_out` fails for the two reasons above and no others.
+- A balloon's lines have each word of its speech once, in order. Each line's box is inside the oval, right under the line before, one line high, and as wide as its words and spaces by the widths that you gave.
+- `lay_out` fails for the two reasons above and no others. It never panics, and always ends, though the proof sets no limit on its time or memory.
 
 ## What's only tested
-- Every word appears once, in order, inside its balloon.
-- **Speeches that fit are placed.** Deferring them all would satisfy the proofs. The search tries many shapes and positions but not all, so in a crowded panel it can defer a speech that a person could squeeze in.
-- A chain has no second tail, and no tail points into another speaker's face.
-- The few lines of src/geometry.stet and src/outline.stet that say what it is to be inside the frame, to point at a mouth and to be joined. The claims share them with the code.
-- The `gap` is kept, and balloons sit near their speakers.
-- No call panics. Indexes and arithmetic that aren't proved safe are checked at run time.
+- **Speeches that fit are placed.** Deferring them all would satisfy the proofs. The search tries many shapes and positions but not all, so in a crowded panel it can defer a speech that a person could squeeze in. The tests have it place:
+  - all of a dialogue, in random scenes that are built around a known layout with no row to spare
+  - as many speeches as trying every combination on a coarse lattice does, in 300 small panels
+  - as many as it does today, in 100 random scenes
+- Just how far along a level balloon has to be. The claim shares that definition, in src/order.stet, with the code. It's proved to mean that a later balloon never starts higher, and that both ends of a level one are farther along.
+- Lines are centered, balloons sit near their speakers, and `Line.text` joins a line's words.
+
+tests/inspector.tests also judges random layouts on the proved rules about balloons, with geometry of its own.
 
 ## Speed
 Four speeches take about 20 ms, and a panel that overflows about 0.4 s, however much is deferred. A chain of 100 balloons takes about 8 s, and 20 speeches in a panel that's 50,000 lines high and wide take about 17 s. bench/main.stet times these.
