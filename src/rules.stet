@@ -80,6 +80,8 @@ pub spec fn are_joined_by_speaker(outlines: [Outline]) -> Bool {
 
 // A chain is a balloon with no neck, and those that are joined on after it.
 pub spec fn every_chain_has_a_tail(outlines: [Outline]) -> Bool {
+  opaque
+
   every end in 0..=outlines.size {
     every start in 0..end { has_tail_if_whole(outlines, start, end) }
   }
@@ -217,6 +219,11 @@ pub fn extended(outlines: [Outline], next: Outline, panel: Panel, gap: Length) -
   }
 
   for i, earlier in kept {
+    // The prover can find this, but only by a long search.
+    invariant every j in 0..i {
+      aims_past(next, kept[j], panel) and aims_past(kept[j], next, panel)
+    }
+
     if not reads_after(next.oval, earlier.oval, panel.direction) { return none }
     if not avoids(next, earlier, i == kept.size - 1, gap) { return none }
     if not avoids(earlier, next, false, gap) { return none }
@@ -233,6 +240,11 @@ pub fn extended(outlines: [Outline], next: Outline, panel: Panel, gap: Length) -
   proof chains_keep_their_tails(outlines, kept + [next])
   proof chains_gain_no_tail(outlines, kept, next)
   proof aims_stay_clear(outlines, kept, next, panel)
+
+  // Taking these rules one at a time spares the prover a long search.
+  prove if are_in_reading_order(outlines, panel) { are_in_reading_order(kept + [next], panel) }
+  prove if spare_the_picture(outlines, panel) { spare_the_picture(kept + [next], panel) }
+  prove if spare_each_other(outlines) { spare_each_other(kept + [next]) }
   kept + [next]
 }
 

@@ -123,8 +123,10 @@ proof fn stretched_chord_fits(
   (x, y) = ((width + 1) / 2, far_edge(index, line_count, line_height))
   square_grows(x * radius_y, chord * radius_x)
 
-  // The corner is inside before the padding, which then widens the oval one way and the other.
+  // The corner is inside even without the padding.
   prove reaches(x, y, radius_x, radius_y)
+
+  // That widens the oval one way, and then the other.
   wider_reaches(x, y, radius_x, radius_y, radius_x + padding)
   wider_reaches(y, x, radius_y, radius_x + padding, radius_y + padding)
 }
