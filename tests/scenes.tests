@@ -165,3 +165,17 @@ test "even a packed panel keeps the gap around each balloon" {
     expect oval.top() >= 20 + if i == 0 { 0 } else { ovals[i - 1].bottom() }
   }
 }
+
+test "a word that's nearly as wide as an empty panel gets a balloon" {
+  expect placed_count(solo, [speech(0, 1, each(600, 700, 760))]) == 1
+}
+
+test "a narrow panel takes a word on each line, however many there are" {
+  panel = Panel {
+    ..solo,
+    frame: Rect { ..frame, right: 160, bottom: 4000 },
+    mouths: [Point(80, 3990)],
+  }
+
+  expect placed_count(panel, [speech(0, each(1..=30), 80)]) == 1
+}
