@@ -52,3 +52,52 @@ fn expect_all_placed(seed: u64, direction: Direction) {
   inspect(layout, panel, speeches, lettering)
   expect layout.deferred.is_empty()
 }
+
+test "a speech gets a balloon in a panel that's only as wide as it needs" (seed: u64) {
+  var rng = random.new(seed)
+  widest = rng.between(20, 600)
+  words = List.filled_by(rng.between(1, 40), i => {
+    Word { text: "{i}", width: rng.between(widest / rng.between(1, 4), widest) }
+  })
+
+  // An oval through the corners of the text is narrower, the taller it is.
+  measure = rng.between(widest, 2 * widest)
+  tallness = 1.75 + 3.0 * rng.float()
+  width = F64(measure) / (1.0 - 1.0 / (tallness * tallness)).sqrt()
+  height = F64(lines_needed(words, measure) * lettering.line_height) * tallness
+
+  margins = 2 * (lettering.padding + lettering.gap) + rounding_room
+  right = width.to_int_clamped() + margins
+  bottom = (height * spare_height).to_int_clamped() + margins + tail_room
+  panel = Panel {
+    frame: Rect { left: 0, top: 0, right, bottom },
+    mouths: [Point(right / 2, bottom)],
+    keep_clear: [],
+    direction: :left_to_right,
+  }
+
+  speeches = [Speech { speaker: 0, words }]
+  layout = lay_out(panel, speeches, lettering)
+  inspect(layout, panel, speeches, lettering)
+  expect layout.deferred.is_empty()
+}
+
+const rounding_room = 4
+
+// A long speech's line counts are tried in steps of up to a sixth.
+const spare_height = 1.17
+
+// How many lines a plain paragraph of this width has.
+fn lines_needed(words: [Word], measure: Int) -> Int {
+  var count = 1, used = 0
+  for word in words {
+    if used + word.width > measure {
+      count += 1
+      used = 0
+    }
+
+    used += word.width + lettering.space_width
+  }
+
+  count
+}
