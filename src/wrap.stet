@@ -107,15 +107,15 @@ pub fn wrappings(words: [Word], lettering: Lettering, room: Rect) -> List<Wrappi
   claim every wrapping in result { wrapping.wraps(words, lettering) }
 
   ruler = Ruler.of(words, lettering.space_width) else return []
-  var found = List<Wrapping>(), line_count = 1
-  while line_count <= min(words.size, room.height() / lettering.line_height) {
+  most_lines = min(words.size, room.height() / lettering.line_height)
+  var found = List<Wrapping>(), line_count = 0
+  while line_count < most_lines {
+    // One more line hardly changes the shape of a long speech, but a narrow room may need the most.
+    line_count = min(line_count + 1 + line_count / 12, most_lines)
     if smallest_wrapping(ruler, line_count, lettering, room) is some(wrapping) {
       proof ruler_is_right(wrapping, ruler, words, lettering)
       found.push(wrapping)
     }
-
-    // One more line hardly changes the shape of a long speech.
-    line_count += 1 + line_count / 12
   }
 
   found.sort_by(wrapping => wrapping.bulk())
@@ -153,7 +153,35 @@ fn smallest_wrapping(
     fitting.push(wrapping)
   }
 
+  if fitting.is_empty() { return flattest_wrapping(ruler, line_count, lettering, room) }
   fitting.min_by(wrapping => wrapping.bulk())
+}
+
+// For lines that are nearly as wide as the room, an oval that's as tall as it takes to hold them.
+fn flattest_wrapping(
+  ruler: Ruler,
+  line_count: LineCount,
+  lettering: Lettering,
+  room: Rect,
+) -> Wrapping? {
+  require 1 <= line_count <= ruler.word_count()
+  claim if result is some(wrapping) { wrapping.follows(ruler, lettering.line_height) }
+
+  var too_flat = (line_count * lettering.line_height).ceil_div(2)
+  var tall_enough = room.height() / 2 - lettering.padding
+  if tall_enough <= too_flat { return none }
+  var flattest = try narrowest_wrapping(ruler, line_count, tall_enough, lettering, room)
+  while tall_enough - too_flat > 1 {
+    radius_y = (too_flat + tall_enough) / 2
+    if narrowest_wrapping(ruler, line_count, radius_y, lettering, room) is some(wrapping) {
+      flattest = wrapping
+      tall_enough = radius_y
+    } else {
+      too_flat = radius_y
+    }
+  }
+
+  flattest
 }
 
 // `radius_y` doesn't include the padding.
