@@ -179,3 +179,13 @@ test "a narrow panel takes a word on each line, however many there are" {
 
   expect placed_count(panel, [speech(0, each(1..=30), 80)]) == 1
 }
+
+test "a very slender balloon gets a tail from its end" {
+  panel = Panel {
+    ..solo,
+    frame: Rect { ..frame, right: 46, bottom: 4000 },
+    mouths: [Point(23, 4000)],
+  }
+
+  expect placed_count(panel, [speech(0, 36, 22)]) == 1
+}
