@@ -46,3 +46,16 @@ test "tails and necks are attached, whichever way they run" {
       and joins(neck, oval_at(400, 300), oval)
   }
 }
+
+test "tails and necks are attached to either end of an oval of any proportions" {
+  (short, long) = (each(2..40), each(40, 400, 4000, 40_000))
+  (across, down) = each((1, 0), (-1, 0), (0, 1), (0, -1))
+  oval = if down == 0 { oval_at(0, 0, long, short) } else { oval_at(0, 0, short, long) }
+  far = 3 * long
+  mouth = Point(across * far, down * far)
+  frame = Rect { left: -far, top: -far, right: far, bottom: far }
+  other = Oval { ..oval, center: mouth }
+  expect aim(Panel { ..alone, frame, mouths: [mouth], keep_clear: [] }, oval) is some(found)
+    and found.tail.points(oval, mouth)
+  expect neck_between(oval, other, 20) is some(neck) and joins(neck, oval, other)
+}
