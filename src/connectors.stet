@@ -88,11 +88,16 @@ fn half_width_on(oval: Oval, wanted: F64) -> F64 {
   max(min(wanted, F64(min(oval.radius_x, oval.radius_y)) / 2.0), 0.75)
 }
 
+// Near the end of a slender oval, a ray runs along the edge, so rounding can put a point outside
+// even if it's a long way back. These go on doubling to the largest radius.
+const insets: List<F64> = [0.0] + List.filled_by(22, step => 0.5 * 2.0.powi(step))
+
 // A whole point that's just inside the oval, where the ray leaves it.
 fn exit_point(ray: Ray, oval: Oval) -> Point? {
   crossing = try ray.crossing(:oval(oval))
-  for inset in [0.0, 0.5, 1.0, 2.0, 4.0, 8.0] {
-    point = try ray.point_at(crossing.leave - inset)
+  middle = (crossing.enter + crossing.leave) / 2.0
+  for inset in insets {
+    point = try ray.point_at(max(crossing.leave - inset, middle))
     if oval.holds(point) { return point }
   }
 
