@@ -189,3 +189,10 @@ test "a very slender balloon gets a tail from its end" {
 
   expect placed_count(panel, [speech(0, 36, 22)]) == 1
 }
+
+test "a flat balloon's tail doesn't end behind its own base" {
+  panel = Panel { ..solo, frame: Rect { ..frame, bottom: 60 }, mouths: [Point(620, 20)] }
+  layout = lay_out(panel, [speech(0, 10)], lettering)
+  expect layout.balloons.first()?.outline.tail is some(tail)
+    and tail.tip.x > max(tail.base_start.x, tail.base_end.x)
+}
