@@ -69,7 +69,7 @@ pub proof fn tail_covers_its_triangle(tail: Tail, a: Size, b: Size, c: Size) {
 }
 
 // Its base is in the balloon. Its tip is outside, nearer the mouth than the center is, and within a
-// unit of the line through them.
+// unit of the line through them. Looking from the tip to the mouth, the base is behind.
 pub proof fn tail_leads_to_the_mouth(tail: Tail, oval: Oval, mouth: Point) {
   require tail.points(oval, mouth)
 
@@ -79,6 +79,7 @@ pub proof fn tail_leads_to_the_mouth(tail: Tail, oval: Oval, mouth: Point) {
   claim oval_has(oval, tail.base_start) and oval_has(oval, tail.base_end)
   claim not oval_has(oval, tail.tip) and squared_distance(tail.tip, mouth) < whole_way
   claim area * area <= whole_way
+  claim is_obtuse(tail.base_start, tail.tip, mouth) and is_obtuse(tail.base_end, tail.tip, mouth)
 
   between_is_nearer(oval.center.x, tail.tip.x, mouth.x)
   between_is_nearer(oval.center.y, tail.tip.y, mouth.y)
@@ -104,6 +105,10 @@ spec fn has_blend(shape: Shape, point: ExactPoint, weights: Weights) -> Bool {
 
 spec fn squared_distance(from: Point, to: Point) -> Int {
   (to.x - from.x) * (to.x - from.x) + (to.y - from.y) * (to.y - from.y)
+}
+
+spec fn is_obtuse(from: Point, corner: Point, to: Point) -> Bool {
+  squared_distance(from, corner) + squared_distance(corner, to) < squared_distance(from, to)
 }
 
 proof fn between_is_nearer(from: Int, at: Int, to: Int) {

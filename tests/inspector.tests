@@ -145,6 +145,11 @@ fn inspect_chains(balloons: [Balloon], panel: Panel) {
       (center, mouth) = (outline.oval.center, panel.mouths[outline.speaker])
       expect length(center, tail.tip) + length(tail.tip, mouth) < length(center, mouth) + 0.5
       expect not has(:ellipse(outline.oval), dot(tail.tip))
+
+      // From the tip, the mouth is ahead and the base is behind.
+      for corner in [tail.base_start, tail.base_end] {
+        expect length(corner, tail.tip).hypot(length(tail.tip, mouth)) < length(corner, mouth)
+      }
     }
   }
 }
