@@ -12,7 +12,7 @@ pub fn Tail.shape(self) -> Shape {
 }
 
 // Whether the tail leaves the oval, and ends within a unit of the line from its center to the
-// mouth.
+// mouth, ahead of its base.
 pub fn Tail.points(self, from: Oval, mouth: Point) -> Bool {
   center = from.center
   (across, down) = (mouth.x - center.x, mouth.y - center.y)
@@ -23,6 +23,13 @@ pub fn Tail.points(self, from: Oval, mouth: Point) -> Bool {
     and min(center.x, mouth.x) <= @tip.x <= max(center.x, mouth.x)
     and min(center.y, mouth.y) <= @tip.y <= max(center.y, mouth.y)
     and drift.abs() <= max(across.abs(), down.abs())
+    and @is_ahead_of(@base_start, mouth)
+    and @is_ahead_of(@base_end, mouth)
+}
+
+// At a shallow angle to a flat oval, a corner of the base can reach past the tip.
+fn Tail.is_ahead_of(self, corner: Point, mouth: Point) -> Bool {
+  (@tip.x - corner.x) * (mouth.x - @tip.x) + (@tip.y - corner.y) * (mouth.y - @tip.y) > 0
 }
 
 // Whether the neck has one end in each oval.

@@ -11,7 +11,7 @@ import ./ray { distance }
 import ./rules { extended, keep_the_gap, keep_the_rules }
 import ./scene { Lettering, Panel, Speech }
 import ./spots { Effort, Spot, Survey }
-import ./wrap { Wrapping, wrappings }
+import ./wrap { Heights, Wrapping, wrappings }
 
 // Balloons for the first few speeches. `tail_cost` is the part of `cost` that's for the last tail.
 pub type Draft {
@@ -70,7 +70,10 @@ fn Search.run(self, speeches: [Speech]) -> Draft {
 
   var drafts: List<Draft> = [Draft {}]
   for index in 0..speeches.size {
-    longer = @place(speeches, index, drafts)
+    var longer = @place(speeches, index, drafts, :best_looking)
+
+    // A later speech can wait for the next panel, but the first would have no more room there.
+    if index == 0 and longer.is_empty() { longer = @place(speeches, index, drafts, :every_height) }
     if longer.is_empty() { break }
     drafts = longer
   }
@@ -79,7 +82,13 @@ fn Search.run(self, speeches: [Speech]) -> Draft {
 }
 
 // The best ways to add one speech to the drafts, with the cheapest first.
-fn Search.place(self, speeches: [Speech], index: Size, drafts: [Draft]) -> List<Draft> {
+fn Search.place(
+  self,
+  speeches: [Speech],
+  index: Size,
+  drafts: [Draft],
+  heights: Heights,
+) -> List<Draft> {
   require index < speeches.size, speeches[index].speaker < @panel.mouths.size
   proved require every draft in drafts { draft.places(index, speeches, @panel, @lettering) }
   claim every draft in result { draft.places(index + 1, speeches, @panel, @lettering) }
@@ -87,7 +96,7 @@ fn Search.place(self, speeches: [Speech], index: Size, drafts: [Draft]) -> List<
   speech = speeches[index]
   survey = Survey(@panel, @room, speech.speaker, @lettering, @effort)
   var best_in_cell = List<Draft?>.filled(survey.cell_count(), none)
-  shapes = wrappings(speech.words, @lettering, @room)
+  shapes = wrappings(speech.words, @lettering, @room, heights)
   for wrapping in shapes.first_items(@effort.shape_limit else shapes.size) {
     invariant all_place(best_in_cell, index + 1, speeches, @panel, @lettering)
 

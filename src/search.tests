@@ -41,7 +41,7 @@ test "a balloon finds a slot that it only just fits" {
 fn has_room_somewhere(panel: Panel, speech: Speech) -> Bool {
   room = panel.frame.inset(samples.lettering.gap) else return false
   survey = Survey(panel, room, 0, samples.lettering, :relaxed)
-  for shape in wrappings(speech.words, samples.lettering, room) {
+  for shape in wrappings(speech.words, samples.lettering, room, :every_height) {
     for y in room.top..room.bottom by 2 {
       for x in room.left..room.right by 2 {
         if survey.spot_at(shape, x, y)?.tail is not none { return true }

@@ -102,8 +102,16 @@ pub fn Wrapping.lines(self, words: [Word], oval: Oval, lettering: Lettering) -> 
   lines
 }
 
+// Which ovals to offer for each number of lines.
+pub type Heights = best_looking | every_height
+
 // The shapes that are no larger than `room`, with the best-looking first.
-pub fn wrappings(words: [Word], lettering: Lettering, room: Rect) -> List<Wrapping> {
+pub fn wrappings(
+  words: [Word],
+  lettering: Lettering,
+  room: Rect,
+  heights: Heights = :best_looking,
+) -> List<Wrapping> {
   claim every wrapping in result { wrapping.wraps(words, lettering) }
 
   ruler = Ruler.of(words, lettering.space_width) else return []
@@ -112,7 +120,9 @@ pub fn wrappings(words: [Word], lettering: Lettering, room: Rect) -> List<Wrappi
   while line_count < most_lines {
     // One more line hardly changes the shape of a long speech, but a narrow room may need the most.
     line_count = min(line_count + 1 + line_count / 12, most_lines)
-    if smallest_wrapping(ruler, line_count, lettering, room) is some(wrapping) {
+    var fitting = wrappings_in(ruler, line_count, lettering, room)
+    if heights == :best_looking { fitting.truncate(1) }
+    for wrapping in fitting {
       proof ruler_is_right(wrapping, ruler, words, lettering)
       found.push(wrapping)
     }
@@ -134,14 +144,15 @@ pub fn Wrapping.bulk(self) -> F64 {
 // An oval's height, as a percentage of its text's. A taller oval can be narrower.
 const height_percents = [110, 120, 130, 145, 170]
 
-fn smallest_wrapping(
+// The shapes with this many lines, with the best-looking first.
+fn wrappings_in(
   ruler: Ruler,
   line_count: LineCount,
   lettering: Lettering,
   room: Rect,
-) -> Wrapping? {
+) -> List<Wrapping> {
   require 1 <= line_count <= ruler.word_count()
-  claim if result is some(wrapping) { wrapping.follows(ruler, lettering.line_height) }
+  claim every wrapping in result { wrapping.follows(ruler, lettering.line_height) }
 
   Lettering { line_height, padding, .. } = lettering
   text_radius = (line_count * line_height).ceil_div(2)
@@ -153,8 +164,12 @@ fn smallest_wrapping(
     fitting.push(wrapping)
   }
 
-  if fitting.is_empty() { return flattest_wrapping(ruler, line_count, lettering, room) }
-  fitting.min_by(wrapping => wrapping.bulk())
+  if fitting.is_empty() and flattest_wrapping(ruler, line_count, lettering, room) is some(tall) {
+    fitting.push(tall)
+  }
+
+  fitting.sort_by(wrapping => wrapping.bulk())
+  fitting
 }
 
 // For lines that are nearly as wide as the room, an oval that's as tall as it takes to hold them.
