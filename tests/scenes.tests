@@ -196,3 +196,24 @@ test "a flat balloon's tail doesn't end behind its own base" {
   expect layout.balloons.first()?.outline.tail is some(tail)
     and tail.tip.x > max(tail.base_start.x, tail.base_end.x)
 }
+
+test "a tail doesn't point at another speaker who shares a region with its own" {
+  (child, parent) = (Point(400, 520), Point(400, 400))
+  figures = Rect { left: 330, top: 330, right: 470, bottom: 600 }
+  panel = Panel { ..solo, mouths: [child, parent], keep_clear: [:rect(figures)] }
+  layout = lay_out(panel, [speech(0, 4)], lettering)
+  expect layout.balloons.first()?.outline.tail is some(tail) and (tail.tip.x - 400).abs() > 40
+}
+
+test "a tail that stops at scenery doesn't point at a mouth that's in no region" {
+  scenery = [
+    Rect { ..frame, top: 300, bottom: 400 },
+    Rect { ..frame, top: 400, right: 300 },
+    Rect { ..frame, top: 400, left: 500 },
+  ]
+
+  mouths = [Point(400, 550), Point(400, 450)]
+  panel = Panel { ..solo, mouths, keep_clear: scenery.map(rect => :rect(rect)) }
+  layout = lay_out(panel, [speech(0, 8, 60)], lettering)
+  expect layout.balloons.first()?.outline.tail is some(tail) and (tail.tip.x - 400).abs() > 40
+}
