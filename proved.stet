@@ -86,6 +86,13 @@ pub proof fn tail_leads_to_the_mouth(tail: Tail, oval: Oval, mouth: Point) {
   diagonal_is_longest(area, mouth.x - oval.center.x, mouth.y - oval.center.y)
 }
 
+// A point that's between two others, and on their line, is on the way.
+pub proof fn nothing_in_line_is_missed(from: Point, point: Point, to: Point, a: Size, b: Size) {
+  require from != to, a > 0, b > 0
+  require (a + b) * point.x == a * from.x + b * to.x, (a + b) * point.y == a * from.y + b * to.y
+  claim point.is_on_the_way(from, to)
+}
+
 pub proof fn neck_reaches_both_balloons(neck: Quad, earlier: Oval, later: Oval) {
   require joins(neck, earlier, later)
   claim oval_has(earlier, neck.a) and oval_has(earlier, neck.d)

@@ -24,6 +24,13 @@ pub fn Point.new(x: Coordinate, y: Coordinate) -> Point { Point { x, y } }
 
 pub fn Point.shape(self) -> Shape { :quad(Quad { a: self, b: self, c: self, d: self }) }
 
+// Whether a path by way of this point turns here by less than 1 in 2, which is about 26 degrees.
+pub fn Point.is_on_the_way(self, from: Point, to: Point) -> Bool {
+  (in_x, in_y) = (@x - from.x, @y - from.y)
+  (out_x, out_y) = (to.x - @x, to.y - @y)
+  2 * (in_x * out_y - in_y * out_x).abs() < in_x * out_x + in_y * out_y
+}
+
 pub fn segment(from: Point, to: Point) -> Shape { :quad(Quad { a: from, b: to, c: to, d: from }) }
 
 pub fn Rect.width(self) -> Int { @right - @left }

@@ -100,12 +100,12 @@ pub spec fn no_chain_has_two_tails(outlines: [Outline]) -> Bool {
 }
 
 // The line from a tail's tip to its mouth meets no other speaker's face, no other balloon, and no
-// line from another balloon to a different mouth.
+// line from another balloon to a different mouth. No other mouth in the frame is on its way.
 pub spec fn aims_are_clear(outlines: [Outline], panel: Panel) -> Bool {
   opaque
 
   every i, one in outlines {
-    aims_past_faces(one, panel) and every j, other in outlines {
+    aims_past_faces(one, panel) and aims_past_mouths(one, panel) and every j, other in outlines {
       if i != j { aims_past(one, other, panel) }
     }
   }
@@ -121,6 +121,16 @@ spec fn aims_past_faces(outline: Outline, panel: Panel) -> Bool {
       are_disjoint(panel.frame.shape(), region.shape())
         or are_disjoint(segment(tail.tip, mouth), region.shape())
     }
+  }
+}
+
+spec fn aims_past_mouths(outline: Outline, panel: Panel) -> Bool {
+  opaque
+
+  tail = outline.tail else return true
+  mouth = panel.mouths.get(outline.speaker) else return false
+  every other in panel.mouths {
+    if panel.frame.holds(other) { not other.is_on_the_way(tail.tip, mouth) }
   }
 }
 

@@ -110,3 +110,10 @@ pub fn corners(rect: Rect) -> List<Point> {
 
 pub fn dot(point: Point) -> Dot { Dot { x: F64(point.x), y: F64(point.y) } }
 pub fn length(from: Point, to: Point) -> F64 { F64(to.x - from.x).hypot(F64(to.y - from.y)) }
+
+// How many degrees a path through three points turns by.
+pub fn bend(from: Point, via: Point, to: Point) -> F64 {
+  (first, second, direct) = (length(from, via), length(via, to), length(from, to))
+  cosine = (direct * direct - first * first - second * second) / (2.0 * first * second)
+  cosine.clamp(-1.0, 1.0).acos().to_degrees()
+}

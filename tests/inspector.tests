@@ -2,7 +2,7 @@
 import balloons {
   Balloon, Direction, Layout, Lettering, Outline, Oval, Panel, Point, Rect, Speech, Tail,
 }
-import ./figures { Figure, clearance, corners, dot, edge, figure_of, has, length, meet }
+import ./figures { Figure, bend, clearance, corners, dot, edge, figure_of, has, length, meet }
 
 // A figure that's drawn, and the balloons that it may touch.
 data Part { figure: Figure, owners: List<Int> }
@@ -43,7 +43,7 @@ fn narrowest_gap(outlines: [Outline], panel: Panel) -> F64 {
   least
 }
 
-type Distraction = face | balloon | sight_line
+type Distraction = face | mouth | balloon | sight_line
 
 // What a reader would run into, on the way from this balloon's tail to its speaker's mouth.
 fn distraction_for(index: Size, outlines: [Outline], panel: Panel) -> Distraction? {
@@ -54,6 +54,12 @@ fn distraction_for(index: Size, outlines: [Outline], panel: Panel) -> Distractio
     if is_anothers and meet(face, :polygon(corners(panel.frame))) and meet(line, face) {
       return :face
     }
+  }
+
+  tip = (try outlines[index].tail).tip
+  for other in panel.mouths {
+    is_in_view = has(:polygon(corners(panel.frame)), dot(other))
+    if other != mouth and is_in_view and bend(tip, other, mouth) < 26.0 { return :mouth }
   }
 
   for i, other in outlines {
@@ -197,6 +203,8 @@ test "the inspector sees what lies between a tail and its mouth" {
 
   expect distraction_for(0, [first, pointing_down(1, 600)], bare) is none
   expect distraction_for(0, [first], crowd) == :face
+  expect distraction_for(0, [first], Panel { ..bare, mouths: bare.mouths + [Point(220, 400)] })
+    == :mouth
   expect distraction_for(0, [first, circle_at(249, 400)], bare) == :balloon
   expect distraction_for(0, [pointing_down(1, 200), pointing_down(0, 613)], bare) == :sight_line
 }
