@@ -91,6 +91,8 @@ pub proof fn nothing_in_line_is_missed(from: Point, point: Point, to: Point, a: 
   require from != to, a > 0, b > 0
   require (a + b) * point.x == a * from.x + b * to.x, (a + b) * point.y == a * from.y + b * to.y
   claim point.is_on_the_way(from, to)
+
+  steps_are_parallel(point.x - from.x, point.y - from.y, to.x - point.x, to.y - point.y, a, b)
 }
 
 pub proof fn neck_reaches_both_balloons(neck: Quad, earlier: Oval, later: Oval) {
@@ -121,6 +123,14 @@ spec fn is_obtuse(from: Point, corner: Point, to: Point) -> Bool {
 proof fn between_is_nearer(from: Int, at: Int, to: Int) {
   require min(from, to) <= at <= max(from, to)
   claim at == from or (to - at) * (to - at) < (to - from) * (to - from)
+}
+
+proof fn steps_are_parallel(x: Int, y: Int, next_x: Int, next_y: Int, a: Int, b: Int) {
+  require a > 0, b > 0, a * x == b * next_x, a * y == b * next_y
+  require x + next_x != 0 or y + next_y != 0
+  claim x * next_y == y * next_x and x * next_x + y * next_y > 0
+
+  prove b * (x * next_y) == b * (y * next_x)
 }
 
 proof fn diagonal_is_longest(length: Int, across: Int, down: Int) {

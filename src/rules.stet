@@ -244,7 +244,7 @@ pub fn extended(outlines: [Outline], next: Outline, panel: Panel, gap: Length) -
   if not fits_picture(:oval(next.oval), panel, gap) { return none }
   if next.tail is some(tail) and not fits_picture(tail.shape(), panel, 0) { return none }
   if next.neck is some(neck) and not fits_picture(:quad(neck), panel, 0) { return none }
-  if aims_across_a_face(next, panel) { return none }
+  if aims_across_a_face(next, panel) or aims_at_another_mouth(next, panel) { return none }
 
   proof connectors_stay_apart(outlines, kept, next)
   proof chains_keep_their_tails(outlines, kept + [next])
@@ -347,4 +347,14 @@ fn aims_across_a_face(outline: Outline, panel: Panel) -> Bool {
       and not are_apart(panel.frame.shape(), region.shape(), 0)
       and panel.mouths.any(other => region.holds(other))
   })
+}
+
+// Someone who's in no region, or in the same one as the speaker, is known only by their mouth.
+fn aims_at_another_mouth(outline: Outline, panel: Panel) -> Bool {
+  require outline.speaker < panel.mouths.size
+  claim result or aims_past_mouths(outline, panel)
+
+  tail = outline.tail else return false
+  mouth = panel.mouths[outline.speaker]
+  panel.mouths.any(other => panel.frame.holds(other) and other.is_on_the_way(tail.tip, mouth))
 }

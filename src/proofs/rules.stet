@@ -40,7 +40,7 @@ proof fn chains_gain_no_tail(before: [Outline], kept: [Outline], next: Outline) 
 }
 
 proof fn aims_stay_clear(before: [Outline], kept: [Outline], next: Outline, panel: Panel) {
-  require is_trimmed(before, kept), aims_past_faces(next, panel)
+  require is_trimmed(before, kept), aims_past_faces(next, panel), aims_past_mouths(next, panel)
   require every earlier in kept {
     aims_past(next, earlier, panel) and aims_past(earlier, next, panel)
   }
