@@ -217,3 +217,8 @@ test "a tail that stops at scenery doesn't point at a mouth that's in no region"
   layout = lay_out(panel, [speech(0, 8, 60)], lettering)
   expect layout.balloons.first()?.outline.tail is some(tail) and (tail.tip.x - 400).abs() > 40
 }
+
+test "a horizon that's part of a huge oval leaves the sky free" {
+  planet = Oval { center: Point(49_400, 497_900), radius_x: 500_000, radius_y: 500_000 }
+  expect placed_count(Panel { ..solo, keep_clear: [:oval(planet)] }, [speech(0, 4)]) == 1
+}
