@@ -49,3 +49,19 @@ test "an axis is nearly of full length, and square to its line" (from: Point, to
   expect (x * x + y * y).isqrt() >= axis_length - 3
   expect (x * across + y * down).abs() <= across.abs() + down.abs()
 }
+
+test "a small shape that's just outside an oval is apart from it, however large that is" {
+  size = each(100, 10_000, 200_000)
+  (wide, tall) = each((size, size), (4 * size, size), (size, 4 * size))
+  for degrees in 0..360 {
+    // This is 30 units out from where the edge faces this way.
+    (across, down) = (F64(degrees).to_radians().cos(), F64(degrees).to_radians().sin())
+    reach = (F64(wide) * across).hypot(F64(tall) * down)
+    x = (across * (F64(wide * wide) / reach + 30.0)).to_int_clamped()
+    y = (down * (F64(tall * tall) / reach + 30.0)).to_int_clamped()
+    for small in [oval_at(x, y, 15, 10), Point(x, y).shape()] {
+      expect are_apart(small, oval_at(0, 0, wide, tall), 5)
+      expect are_apart(oval_at(0, 0, wide, tall), small, 5)
+    }
+  }
+}
