@@ -93,9 +93,12 @@ data Shadow { low: Int, high: Int }
 
 // Sixteen axes around half a turn. Those that most often settle the matter come first.
 const compass: List<Axis> = [0, 8, 4, 12, 2, 6, 10, 14, 1, 3, 5, 7, 9, 11, 13, 15].map(step => {
-  angle = pi * F64(step) / 16.0
-  normal_to(Point(0, 0), Point(far_out(-angle.sin()), far_out(angle.cos())))
+  axis_at(pi * F64(step) / 16.0)
 })
+
+fn axis_at(angle: F64) -> Axis {
+  normal_to(Point(0, 0), Point(far_out(-angle.sin()), far_out(angle.cos())))
+}
 
 // Scales a sine or a cosine to the range of coordinates.
 fn far_out(share: F64) -> Coordinate {
@@ -111,19 +114,31 @@ fn normal_to(from: Point, to: Point) -> Axis {
   Axis { x: x * axis_length / length, y: y * axis_length / length }
 }
 
+// The axis that's about square to the oval's edge, where that faces the shape. Between the
+// compass's axes, a huge oval would seem to cover a whole panel that it only borders.
+fn normal_facing(oval: Oval, shape: Shape) -> Axis {
+  point = match shape {
+    :oval(other) => other.center
+    :quad(quad) => quad.a
+  }
+
+  across = F64(point.x - oval.center.x) / F64(oval.radius_x * oval.radius_x)
+  down = F64(point.y - oval.center.y) / F64(oval.radius_y * oval.radius_y)
+  axis_at(down.atan2(across))
+}
+
 fn has_separating_side(first: Shape, second: Shape, gap: Length) -> Bool {
   claim if result { are_disjoint(first, second) and are_disjoint(second, first) }
   claim if result {
     are_spaced(first, second, gap) and are_spaced(second, first, gap)
   }
 
-  :quad(Quad { a, b, c, d }) = first else return false
-  for (from, to) in [(a, b), (b, c), (c, d), (d, a)] {
-    if from == to { continue }
-    if separates(normal_to(from, to), first, second, gap) { return true }
+  match first {
+    :oval(oval) => separates(normal_facing(oval, second), first, second, gap)
+    :quad(Quad { a, b, c, d }) => [(a, b), (b, c), (c, d), (d, a)].any(((from, to)) => {
+      from != to and separates(normal_to(from, to), first, second, gap)
+    })
   }
-
-  false
 }
 
 fn separates(axis: Axis, first: Shape, second: Shape, gap: Length) -> Bool {
