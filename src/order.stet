@@ -12,6 +12,11 @@ pub fn reads_after(later: Oval, earlier: Oval, direction: Direction) -> Bool {
     }
   }
 
+  // Level balloons are never stacked: neither one's middle is over the other.
+  claim if result and later.top() < earlier.bottom() {
+    (later.center.x - earlier.center.x).abs() >= max(later.radius_x, earlier.radius_x)
+  }
+
   is_below(later, earlier) or (is_level(later, earlier) and is_farther(later, earlier, direction))
 }
 

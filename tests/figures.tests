@@ -38,6 +38,12 @@ pub fn clearance(one: Figure, other: Figure) -> F64 {
   least
 }
 
+// Whether the figure is all on one line, so that filling it would show nothing.
+pub fn is_flat(figure: Figure) -> Bool {
+  all_sides = sides(figure)
+  all_sides.all(side => all_sides.all(other => side.turn_to(other.from) == 0.0))
+}
+
 fn sides(figure: Figure) -> List<Side> {
   dots = match figure {
     :ellipse(_) => edge(figure)

@@ -2,7 +2,9 @@
 import balloons {
   Balloon, Direction, Layout, Lettering, Outline, Oval, Panel, Point, Rect, Speech, Tail,
 }
-import ./figures { Figure, bend, clearance, corners, dot, edge, figure_of, has, length, meet }
+import ./figures {
+  Figure, bend, clearance, corners, dot, edge, figure_of, has, is_flat, length, meet,
+}
 
 // A figure that's drawn, and the balloons that it may touch.
 data Part { figure: Figure, owners: List<Int> }
@@ -77,15 +79,19 @@ fn sight_line(outline: Outline, panel: Panel) -> Figure? {
 }
 
 fn inspect_text(balloon: Balloon, lettering: Lettering) {
-  oval = balloon.outline.oval
+  Oval { center, radius_x, radius_y } = balloon.outline.oval
+  padding = lettering.padding
+  unpadded = Oval { center, radius_x: radius_x - padding, radius_y: radius_y - padding }
+  (first, last) = (balloon.lines[0].box, balloon.lines[balloon.lines.size - 1].box)
+  expect (first.top + last.bottom - 2 * center.y).abs() <= 1
   for i, line in balloon.lines {
     Rect { left, top, right, bottom } = line.box
     spaces = (line.words.size - 1) * lettering.space_width
     expect right - left == line.words.sum(word => word.width) + spaces
     expect bottom - top == lettering.line_height
-    expect (left + right - 2 * oval.center.x).abs() <= 1
+    expect (left + right - 2 * center.x).abs() <= 1
     expect i == 0 or top == balloon.lines[i - 1].box.bottom
-    expect corners(line.box).all(corner => has(:ellipse(oval), dot(corner)))
+    expect corners(line.box).all(corner => has(:ellipse(unpadded), dot(corner)))
   }
 }
 
@@ -120,6 +126,7 @@ fn inspect_overlaps(balloons: [Balloon], panel: Panel) {
   }
 
   for i, connector in connectors {
+    expect not is_flat(connector.figure)
     expect not connectors[..i].any(other => meet(connector.figure, other.figure))
   }
 }
