@@ -41,12 +41,12 @@ fn main() {
 | Field | What it is |
 |-|-|
 | `outline.oval` | The balloon. |
-| `outline.tail` | A triangle that aims at the mouth. It stops half a line short of that, or of the first region or edge of the frame in its way. |
+| `outline.tail` | A triangle that aims at the mouth. It stops half a line, and at least two units, short of that, or of the first region or edge of the frame in its way. |
 | `outline.neck` | Four corners that join the balloon to the one before, if that has the same speaker. Only one balloon of such a chain has a tail. |
 | `lines` | Each line's `words`, and the `box` to draw them in. |
 
 - **To draw them,** stroke all the ovals, tails and necks, then fill them all, and then add the text.
-- **Pass `layout.deferred` to the next panel.** If a panel gets no balloons at all, its first speech needs to be split or given more room, so don't try the same one again.
+- **Pass `layout.deferred` to the next panel.** If a panel gets no balloons at all, its first speech needs to be split, or given more room or a clear way to its speaker, so don't try the same one again.
 - **Lengths are whole numbers** in any one unit, and y grows downward. They go up to a million either way, which keeps the arithmetic exact. For finer positions than pixels, use a smaller unit.
 - **A voice from off the panel** has a mouth outside the frame.
 - `lay_out` fails if a speech has no words, or its speaker has no mouth.
@@ -63,8 +63,8 @@ Each balloon is checked before it's added to a layout, on every call. It's prove
 - No balloon, tail or neck leaves the frame, or touches a protected region or a mouth, even between whole units.
 - No two balloons touch. A tail touches no balloon but its own, and a neck only the two that it joins. No tail or neck touches another.
 - Each balloon's oval is at least the `gap` from the others, and from the frame, the regions and the mouths.
-- Consecutive balloons are joined exactly when they have the same speaker. Every chain or lone balloon has exactly one tail, whose tip is within a unit of the line from its balloon's center to that speaker's mouth.
-- The line from a tail's tip to its mouth meets no other balloon, and no other speaker's face. That's a region, at least partly in the frame, that has someone else's mouth and not this one. Nor does it meet the line from another tailed balloon's center to a different mouth. It may pass a neck, scenery, or a mouth that's in no region.
+- Consecutive balloons are joined exactly when they have the same speaker. Every chain or lone balloon has exactly one tail, whose tip is within a unit of the line from its balloon's center to that speaker's mouth, and ahead of its base.
+- The line from a tail's tip to its mouth meets no other balloon, and no other speaker's face. That's a region, at least partly in the frame, that has someone else's mouth and not this one. Nor does it meet the line from another tailed balloon's center to a different mouth. No other mouth in the frame is on its way, as NOTES.md defines that. It may pass a neck, the edge of another tail, or scenery.
 
 These are proved with no such check.
 - There's one balloon, with the right speaker, for each of the first speeches, and the deferred ones are exactly the rest.
@@ -74,12 +74,13 @@ These are proved with no such check.
 ## What's only tested
 - **Speeches that fit are placed.** Deferring them all would satisfy the proofs. The search tries many shapes and positions but not all, so in a crowded panel it can defer a speech that a person could squeeze in. The tests have it place:
   - all of a dialogue, in random scenes that are built around a known layout with no row to spare
+  - a speech of up to 40 words, in an empty panel that's only as wide as it needs, and a sixth taller
   - as many speeches as trying every combination on a coarse lattice does, in 300 small panels
   - as many as it does today, in 100 random scenes
-- Just how far along a level balloon has to be. The claim shares that definition, in src/order.stet, with the code. It's proved to mean that a later balloon never starts higher, and that both ends of a level one are farther along.
-- Lines are centered, balloons sit near their speakers, and `Line.text` joins a line's words.
+- Just how near a tail's line another mouth may be. The claim shares that definition with the code. It's proved to rule out every mouth that's exactly on the line, between the tip and the speaker.
+- Lines are centered and padded, tails and necks have some width, balloons sit near their speakers, and `Line.text` joins a line's words.
 
 tests/inspector.tests also judges random layouts on the proved rules about balloons, with geometry of its own.
 
 ## Speed
-Four speeches take about 20 ms, and a panel that overflows about 0.4 s, however much is deferred. A chain of 100 balloons takes about 8 s, and 20 speeches in a panel that's 50,000 lines high and wide take about 17 s. bench/main.stet times these.
+Four speeches take about 20 ms. A panel that overflows takes about 0.4 s if it holds 10 balloons, and 3.5 s if it holds 21, however much is deferred. The time can grow with the square of the number placed, and grows with the panel too. A chain of 100 balloons takes about 8 s, and 20 speeches in a panel that's 50,000 lines high and wide take about 17 s. bench/main.stet times these.

@@ -31,6 +31,7 @@ fn main() {
 
   time("4 speeches", panel_of(800, 600), dialogue(4, 12))
   time("10,000 speeches", panel_of(800, 600), dialogue(10_000, 12))
+  time("a full screen", panel_of(1920, 1080), dialogue(10_000, 12))
   time("1,000 regions", Panel { ..panel_of(800, 600), keep_clear: specks }, dialogue(4, 12))
   time("a chain of 100", panel_of(800, 20_000), dialogue(100, 12, 1))
   time("a huge panel", panel_of(1_000_000, 1_000_000), dialogue(20, 12))
