@@ -81,6 +81,7 @@ pub proof fn tail_leads_to_the_mouth(tail: Tail, oval: Oval, mouth: Point) {
   claim area * area <= whole_way
   claim is_obtuse(tail.base_start, tail.tip, mouth) and is_obtuse(tail.base_end, tail.tip, mouth)
 
+  // The tip is between the center and the mouth along both axes.
   between_is_nearer(oval.center.x, tail.tip.x, mouth.x)
   between_is_nearer(oval.center.y, tail.tip.y, mouth.y)
   diagonal_is_longest(area, mouth.x - oval.center.x, mouth.y - oval.center.y)
@@ -129,8 +130,6 @@ proof fn steps_are_parallel(x: Int, y: Int, next_x: Int, next_y: Int, a: Int, b:
   require a > 0, b > 0, a * x == b * next_x, a * y == b * next_y
   require x + next_x != 0 or y + next_y != 0
   claim x * next_y == y * next_x and x * next_x + y * next_y > 0
-
-  prove b * (x * next_y) == b * (y * next_x)
 }
 
 proof fn diagonal_is_longest(length: Int, across: Int, down: Int) {
