@@ -1,0 +1,100 @@
+// Panels in which a tail could end beside someone other than its speaker.
+import balloons { Layout, Lettering, Oval, Panel, Point, Rect, Region, Speech, Word, lay_out }
+import ./figures { length }
+import ./inspector { inspect }
+
+const lettering = Lettering { line_height: 18, space_width: 9, padding: 4, gap: 6 }
+
+fn says(speaker: Size, text: Str) -> Speech {
+  Speech { speaker, words: text.words().map(word => Word { text: word, width: 9 * word.size }) }
+}
+
+fn rect(left: Int, top: Int, right: Int, bottom: Int) -> Region {
+  :rect(Rect { left, top, right, bottom })
+}
+
+fn oval(x: Int, y: Int, radius_x: Int, radius_y: Int) -> Region {
+  :oval(Oval { center: Point(x, y), radius_x, radius_y })
+}
+
+fn panel_of(right: Int, bottom: Int, mouths: [Point], keep_clear: [Region]) -> Panel {
+  Panel {
+    frame: Rect { left: 0, top: 0, right, bottom },
+    mouths,
+    keep_clear,
+    direction: :left_to_right,
+  }
+}
+
+fn inspected(panel: Panel, speeches: [Speech]) -> Layout {
+  layout = lay_out(panel, speeches, lettering)
+  inspect(layout, panel, speeches, lettering)
+  layout
+}
+
+fn expect_tails_by_their_speakers(layout: Layout, panel: Panel) {
+  for balloon in layout.balloons {
+    tip = balloon.outline.tail?.tip else continue
+    own = length(tip, panel.mouths[balloon.outline.speaker])
+    for mouth in panel.mouths { expect own <= 1.5 * length(tip, mouth) }
+  }
+}
+
+const exchange: List<Speech> = [says(0, "Where were you last night?"), says(1, "Out.")]
+
+test "a child's tail doesn't end over the adult behind them" {
+  regions = [rect(170, 70, 350, 400), oval(260, 110, 35, 40), oval(260, 295, 28, 32)]
+  panel = panel_of(520, 400, [Point(260, 130), Point(260, 310)], regions)
+  layout = inspected(panel, exchange)
+  expect_tails_by_their_speakers(layout, panel)
+  expect layout.balloons.size == 2
+}
+
+test "a tail doesn't end on a bystander's body" {
+  mouths = [Point(136, 283), Point(326, 282), Point(594, 222)]
+  bodies = [rect(82, 306, 190, 400), rect(244, 316, 408, 400), rect(548, 241, 640, 400)]
+  faces = [oval(136, 261, 36, 45), oval(326, 248, 55, 68), oval(594, 203, 31, 38)]
+  panel = Panel { ..panel_of(700, 400, mouths, bodies[..] + faces), direction: :right_to_left }
+  layout = inspected(panel, [
+    says(1, "Wait, did you hear something?"),
+    says(0, "Then who left the light on?"),
+    says(1, "Wait, did you hear something?"),
+    says(1, "Then who left the light on?"),
+    says(0, "Where were you last night?"),
+  ])
+
+  expect_tails_by_their_speakers(layout, panel)
+  expect layout.balloons.size >= 4
+}
+
+// Every free point is over 1.54 times as far from the second mouth as from the first.
+const buried = panel_of(300, 520, [Point(150, 300), Point(150, 500)], [rect(0, 320, 300, 520)])
+
+test "a speech with no honest place is deferred, with all that follow it" {
+  speeches = exchange + [says(0, "Huh?")]
+  expect inspected(buried, speeches).deferred == speeches[1..]
+}
+
+test "a tail doesn't end beside someone who says nothing" {
+  speeches = [says(1, "Out.")]
+  expect inspected(buried, speeches) == Layout { balloons: [], deferred: speeches }
+}
+
+test "a voice from far off still gets its tail to the frame" {
+  panel = panel_of(520, 400, [Point(150, 260), Point(5000, 100)], [oval(150, 240, 40, 50)])
+  layout = inspected(panel, exchange)
+  expect layout.balloons.size == 2
+  expect layout.balloons[1].outline.tail?.tip.x == 511
+}
+
+test "two voices from one mouth each get a tail" {
+  panel = panel_of(520, 400, [Point(150, 260), Point(150, 260)], [oval(150, 240, 40, 50)])
+  layout = inspected(panel, exchange)
+  expect layout.balloons.map(balloon => balloon.outline.tail is not none) == [true, true]
+}
+
+test "an ordinary exchange is all placed" {
+  faces = [oval(150, 240, 40, 50), oval(400, 240, 40, 50)]
+  panel = panel_of(520, 400, [Point(150, 260), Point(400, 260)], faces)
+  expect inspected(panel, exchange + exchange + exchange).balloons.size == 6
+}
