@@ -2,9 +2,10 @@
 // as those that turn a region or a tail into a shape. These say what each means, so a slip can't
 // hide.
 import ./src/geometry { Oval, Point, Quad, Rect, Shape, segment }
-import ./src/outline { Tail, joins }
+import ./src/outline { Outline, Tail, joins }
 import ./src/proofs/algebra { leg_is_shorter, square_grows }
-import ./src/scene { Region }
+import ./src/rules { keep_the_rules }
+import ./src/scene { Panel, Region }
 import ./src/separation { ExactPoint, Weights, are_disjoint, covers, is_blend }
 
 pub proof fn no_protected_point_is_covered(balloon: Oval, region: Region, point: Point) {
@@ -96,6 +97,24 @@ pub proof fn nothing_in_line_is_missed(from: Point, point: Point, to: Point, a: 
   steps_are_parallel(point.x - from.x, point.y - from.y, to.x - point.x, to.y - point.y, a, b)
 }
 
+// A reader who finds someone within two steps of a tail's tip finds its speaker within three,
+// however long a step is.
+pub proof fn speaker_is_never_far_off(
+  outlines: [Outline],
+  panel: Panel,
+  index: Size,
+  bystander: Point,
+  step: Size,
+) {
+  require keep_the_rules(outlines, panel), index < outlines.size
+  require panel.mouths.has(bystander), is_within(at_scale(bystander, 1), panel.frame)
+
+  spec mouth = panel.mouths[outlines[index].speaker]
+  claim if outlines[index].tail is some(tail) and is_within(at_scale(mouth, 1), panel.frame) {
+    if is_in_reach(tail.tip, bystander, 2 * step) { is_in_reach(tail.tip, mouth, 3 * step) }
+  }
+}
+
 pub proof fn neck_reaches_both_balloons(neck: Quad, earlier: Oval, later: Oval) {
   require joins(neck, earlier, later)
   claim oval_has(earlier, neck.a) and oval_has(earlier, neck.d)
@@ -115,6 +134,10 @@ spec fn has_blend(shape: Shape, point: ExactPoint, weights: Weights) -> Bool {
 
 spec fn squared_distance(from: Point, to: Point) -> Int {
   (to.x - from.x) * (to.x - from.x) + (to.y - from.y) * (to.y - from.y)
+}
+
+spec fn is_in_reach(from: Point, to: Point, reach: Int) -> Bool {
+  squared_distance(from, to) <= reach * reach
 }
 
 spec fn is_obtuse(from: Point, corner: Point, to: Point) -> Bool {

@@ -24,6 +24,11 @@ pub fn Point.new(x: Coordinate, y: Coordinate) -> Point { Point { x, y } }
 
 pub fn Point.shape(self) -> Shape { :quad(Quad { a: self, b: self, c: self, d: self }) }
 
+pub fn Point.squared_distance_to(self, other: Point) -> Int {
+  (across, down) = (other.x - @x, other.y - @y)
+  across * across + down * down
+}
+
 // Whether a path by way of this point turns here by less than 1 in 2, which is about 26 degrees.
 pub fn Point.is_on_the_way(self, from: Point, to: Point) -> Bool {
   (in_x, in_y) = (@x - from.x, @y - from.y)

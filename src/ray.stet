@@ -8,10 +8,7 @@ pub type Ray { x: F64, y: F64, across: F64, down: F64 }
 // Distances along a ray, which are negative behind its start.
 pub data Crossing { enter: F64, leave: F64 }
 
-pub fn distance(from: Point, to: Point) -> F64 {
-  (across, down) = (to.x - from.x, to.y - from.y)
-  F64(across * across + down * down).sqrt()
-}
+pub fn distance(from: Point, to: Point) -> F64 { F64(from.squared_distance_to(to)).sqrt() }
 
 // Returns none if the points are the same.
 pub fn Ray.through(from: Point, to: Point) -> Ray? {

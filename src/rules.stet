@@ -17,6 +17,7 @@ pub spec fn keep_the_rules(outlines: [Outline], panel: Panel) -> Bool {
     and every_chain_has_a_tail(outlines)
     and no_chain_has_two_tails(outlines)
     and aims_are_clear(outlines, panel)
+    and tails_end_by_their_speakers(outlines, panel)
 }
 
 // Each balloon is `gap` away from the others, and from the frame, the regions and the mouths.
@@ -107,6 +108,26 @@ pub spec fn aims_are_clear(outlines: [Outline], panel: Panel) -> Bool {
   every i, one in outlines {
     aims_past_faces(one, panel) and aims_past_mouths(one, panel) and every j, other in outlines {
       if i != j { aims_past(one, other, panel) }
+    }
+  }
+}
+
+// If a tail's speaker is in the frame, its tip is at most one and a half times as far from their
+// mouth as from any other in the frame.
+pub spec fn tails_end_by_their_speakers(outlines: [Outline], panel: Panel) -> Bool {
+  opaque
+
+  every outline in outlines { ends_by_its_speaker(outline, panel) }
+}
+
+spec fn ends_by_its_speaker(outline: Outline, panel: Panel) -> Bool {
+  opaque
+
+  tail = outline.tail else return true
+  mouth = panel.mouths.get(outline.speaker) else return false
+  every other in panel.mouths {
+    if panel.frame.holds(mouth) and panel.frame.holds(other) {
+      4 * tail.tip.squared_distance_to(mouth) <= 9 * tail.tip.squared_distance_to(other)
     }
   }
 }

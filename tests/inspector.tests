@@ -25,6 +25,7 @@ pub fn inspect(layout: Layout, panel: Panel, speeches: [Speech], lettering: Lett
   outlines = layout.balloons.map(balloon => balloon.outline)
   expect narrowest_gap(outlines, panel) >= F64(lettering.gap) - rounding_error
   for i in 0..outlines.size { expect distraction_for(i, outlines, panel) is none }
+  for outline in outlines { expect mistaken_speaker(outline, panel) is none }
 }
 
 const rounding_error = 0.000001
@@ -72,6 +73,14 @@ fn distraction_for(index: Size, outlines: [Outline], panel: Panel) -> Distractio
   }
 
   none
+}
+
+// The mouth of someone who's so much nearer this tail's tip that they'd be given the line.
+fn mistaken_speaker(outline: Outline, panel: Panel) -> Point? {
+  (tip, own) = ((try outline.tail).tip, panel.mouths[outline.speaker])
+  in_view = panel.mouths.filter(mouth => has(:polygon(corners(panel.frame)), dot(mouth)))
+  if not in_view.has(own) { return none }
+  in_view.first_where(other => length(tip, own) > 1.5 * length(tip, other) + rounding_error)
 }
 
 fn sight_line(outline: Outline, panel: Panel) -> Figure? {
@@ -214,4 +223,15 @@ test "the inspector sees what lies between a tail and its mouth" {
     == :mouth
   expect distraction_for(0, [first, circle_at(249, 400)], bare) == :balloon
   expect distraction_for(0, [pointing_down(1, 200), pointing_down(0, 613)], bare) == :sight_line
+}
+
+test "the inspector sees who a tail ends beside" {
+  (own, other, is_mistaken) = each(
+    (Point(200, 480), Point(0, 180), false),
+    (Point(200, 481), Point(0, 180), true),
+    (Point(200, 600), Point(-1, 180), false),
+    (Point(200, 601), Point(0, 180), false),
+  )
+  panel = Panel { ..bare, mouths: [own, other] }
+  expect (mistaken_speaker(pointing_down(0, 200), panel) == other) == is_mistaken
 }
