@@ -9,7 +9,7 @@ must not panic
 
 import ./src/geometry
 import ./src/outline
-import ./src/rules { keep_the_gap, keep_the_rules }
+import ./src/rules { keep_the_gap, keep_the_rules, tails_end_by_their_speakers }
 import ./src/scene
 import ./src/search { best_draft }
 import ./src/wrap { show_in_full }
@@ -68,7 +68,9 @@ export fn lay_out(panel: Panel, speeches: [Speech], lettering: Lettering) -> Lay
 
   claim if succeeds {
     outlines = result.balloons.map(balloon => balloon.outline)
-    keep_the_rules(outlines, panel) and keep_the_gap(outlines, panel, lettering.gap)
+    keep_the_rules(outlines, panel)
+      and keep_the_gap(outlines, panel, lettering.gap)
+      and tails_end_by_their_speakers(outlines, panel)
   }
 
   claim if succeeds {

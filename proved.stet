@@ -4,7 +4,7 @@
 import ./src/geometry { Oval, Point, Quad, Rect, Shape, segment }
 import ./src/outline { Outline, Tail, joins }
 import ./src/proofs/algebra { leg_is_shorter, square_grows }
-import ./src/rules { keep_the_rules }
+import ./src/rules { tails_end_by_their_speakers }
 import ./src/scene { Panel, Region }
 import ./src/separation { ExactPoint, Weights, are_disjoint, covers, is_blend }
 
@@ -106,7 +106,7 @@ pub proof fn speaker_is_never_far_off(
   bystander: Point,
   step: Size,
 ) {
-  require keep_the_rules(outlines, panel), index < outlines.size
+  require tails_end_by_their_speakers(outlines, panel), index < outlines.size
   require panel.mouths.has(bystander), is_within(at_scale(bystander, 1), panel.frame)
 
   spec mouth = panel.mouths[outlines[index].speaker]

@@ -1,5 +1,5 @@
 // The rules that a panel's balloons keep, and the one function that adds a balloon under them.
-import ./geometry { Length, Shape, segment }
+import ./geometry { Length, Point, Shape, segment }
 import ./order { reads_after }
 import ./outline { Outline, joins }
 import ./scene { Panel }
@@ -17,7 +17,6 @@ pub spec fn keep_the_rules(outlines: [Outline], panel: Panel) -> Bool {
     and every_chain_has_a_tail(outlines)
     and no_chain_has_two_tails(outlines)
     and aims_are_clear(outlines, panel)
-    and tails_end_by_their_speakers(outlines, panel)
 }
 
 // Each balloon is `gap` away from the others, and from the frame, the regions and the mouths.
@@ -113,7 +112,8 @@ pub spec fn aims_are_clear(outlines: [Outline], panel: Panel) -> Bool {
 }
 
 // If a tail's speaker is in the frame, its tip is at most one and a half times as far from their
-// mouth as from any other in the frame.
+// mouth as from any other in the frame. `extended` doesn't see to this, since a chain's tail can
+// still move to a later balloon.
 pub spec fn tails_end_by_their_speakers(outlines: [Outline], panel: Panel) -> Bool {
   opaque
 
@@ -287,6 +287,24 @@ pub fn fits_picture(shape: Shape, panel: Panel, gap: Length) -> Bool {
   room.encloses(shape)
     and panel.keep_clear.all(region => are_apart(shape, region.shape(), gap))
     and panel.mouths.all(mouth => are_apart(shape, mouth.shape(), gap))
+}
+
+pub fn has_misleading_tail(outlines: [Outline], panel: Panel) -> Bool {
+  proved require point_at_speakers(outlines, panel)
+  claim result == not tails_end_by_their_speakers(outlines, panel)
+
+  outlines.any(outline => {
+    outline.tail is some(tail) and is_misleading(tail.tip, panel.mouths[outline.speaker], panel)
+  })
+}
+
+// Whether readers would give the line to someone else, because the tail ends so much nearer them.
+pub fn is_misleading(tip: Point, mouth: Point, panel: Panel) -> Bool {
+  // One and a half, squared, is 9 / 4.
+  own = tip.squared_distance_to(mouth)
+  panel.frame.holds(mouth) and panel.mouths.any(other => {
+    panel.frame.holds(other) and 4 * own > 9 * tip.squared_distance_to(other)
+  })
 }
 
 fn is_attached(next: Outline, outlines: [Outline], panel: Panel) -> Bool {

@@ -72,6 +72,22 @@ test "a tail can't aim across another speaker's face, if any of that shows" {
   expect (extended([], first, below, 5) is none) == (top == 600)
 }
 
+fn misleads(own: Point, other: Point) -> Bool {
+  is_misleading(Point(200, 180), own, Panel { ..panel, mouths: [own, other] })
+}
+
+test "a tip may be exactly one and a half times as far from its mouth as from another" {
+  other = each(Point(300, 180), Point(280, 120), Point(120, 240))
+  expect not misleads(Point(200, 330), other)
+  expect misleads(Point(201, 330), other)
+}
+
+test "only mouths in the frame or on its edge are measured against each other" {
+  expect misleads(Point(200, 600), Point(0, 180))
+  expect not misleads(Point(200, 600), Point(-1, 180))
+  expect not misleads(Point(200, 601), Point(0, 180))
+}
+
 test "a neck is for one speaker's consecutive balloons, and they need it" {
   first = spoken(0, 100, 100)
   expect not allows([first], spoken(0, 300, 100))

@@ -8,7 +8,9 @@ import ./finder { Finder }
 import ./geometry { Length, Oval, Rect }
 import ./outline { Outline, Tail }
 import ./ray { distance }
-import ./rules { extended, keep_the_gap, keep_the_rules }
+import ./rules {
+  extended, has_misleading_tail, keep_the_gap, keep_the_rules, tails_end_by_their_speakers,
+}
 import ./scene { Lettering, Panel, Speech }
 import ./spots { Effort, Spot, Survey }
 import ./wrap { Heights, Wrapping, wrappings }
@@ -44,6 +46,7 @@ pub spec fn Draft.places(
 pub fn best_draft(panel: Panel, speeches: [Speech], lettering: Lettering) -> Draft {
   require speeches.all(speech => speech.speaker < panel.mouths.size)
   claim result.places(result.outlines.size, speeches, panel, lettering)
+  claim tails_end_by_their_speakers(result.outlines, panel)
 
   var best = Draft {}
   room = panel.frame.inset(lettering.gap) else return best
@@ -67,18 +70,34 @@ const neck_length_cost = 1.5
 fn Search.run(self, speeches: [Speech]) -> Draft {
   require speeches.all(speech => speech.speaker < @panel.mouths.size)
   claim result.places(result.outlines.size, speeches, @panel, @lettering)
+  claim tails_end_by_their_speakers(result.outlines, @panel)
 
-  var drafts: List<Draft> = [Draft {}]
-  for index in 0..speeches.size {
+  var best = Draft {}, drafts: List<Draft> = [Draft {}]
+  for index, speech in speeches {
     var longer = @place(speeches, index, drafts, :best_looking)
 
     // A later speech can wait for the next panel, but the first would have no more room there.
-    if index == 0 and longer.is_empty() { longer = @place(speeches, index, drafts, :every_height) }
+    if index == 0 and not longer.any(draft => @can_end_with(draft)) {
+      longer = @place(speeches, index, drafts, :every_height)
+    }
+
+    // A misleading tail can only be replaced while its chain goes on.
+    if speeches.get(index + 1)?.speaker != speech.speaker {
+      longer.retain(draft => @can_end_with(draft))
+    }
+
     if longer.is_empty() { break }
+    if longer.first_where(draft => @can_end_with(draft)) is some(cheapest) { best = cheapest }
     drafts = longer
   }
 
-  drafts[0]
+  best
+}
+
+fn Search.can_end_with(self, draft: Draft) -> Bool {
+  proved require keep_the_rules(draft.outlines, @panel)
+
+  not has_misleading_tail(draft.outlines, @panel)
 }
 
 // The best ways to add one speech to the drafts, with the cheapest first.

@@ -5,7 +5,7 @@ import ./connectors { Aim, Target }
 import ./geometry { Oval, Point, Rect, max_coordinate }
 import ./grid { Grid, Span }
 import ./outline { Tail }
-import ./rules { fits_picture }
+import ./rules { fits_picture, is_misleading }
 import ./scene { Lettering, Panel }
 import ./wrap { Wrapping }
 
@@ -24,6 +24,10 @@ const bulk_cost = 5.0
 const ideal_tail_length = 1.75
 const tail_length_cost = 0.4
 const obstruction_cost = 8.0
+
+// No layout may have a misleading tail, but one can stand in until a later balloon of its chain
+// takes over. This outweighs the other costs, so that it never takes the place of an honest draft.
+const misleading_tail_cost = 1.0e9
 
 // Balloons look best straight above their speakers, and at least this high.
 const ideal_lift = 4.0
@@ -142,7 +146,9 @@ fn Survey.cost_of_straying(self, center: Point) -> F64 {
 
 fn Survey.cost_of_tail(self, aim: Aim) -> F64 {
   stretch = (@in_lines(aim.length) - ideal_tail_length).abs()
-  tail_length_cost * stretch + if aim.is_obstructed { obstruction_cost } else { 0.0 }
+  tail_length_cost * stretch
+    + (if aim.is_obstructed { obstruction_cost } else { 0.0 })
+    + if is_misleading(aim.tail.tip, @target.mouth, @panel) { misleading_tail_cost } else { 0.0 }
 }
 
 // No later balloon may go above this one, or before it in its row.

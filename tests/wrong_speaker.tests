@@ -69,6 +69,19 @@ test "a tail doesn't end beside someone who says nothing" {
   expect inspected(buried, speeches) == Layout { balloons: [], deferred: speeches }
 }
 
+test "a chain that never gets an honest tail is all deferred" {
+  speeches = [says(0, "Huh?"), says(1, "Out."), says(1, "Out."), says(each(0, 1), "Huh?")]
+  expect inspected(buried, speeches).deferred == speeches[1..]
+}
+
+test "a chain may start where its tail would mislead, if a later balloon takes the tail" {
+  mouths = [Point(144, 197), Point(197, 339), Point(391, 282)]
+  panel = panel_of(485, 400, mouths, [rect(65, 98, 440, 400)])
+  speeches = [says(1, "Where were you last night?"), says(1, "Then who left the light on?")]
+  layout = inspected(panel, speeches)
+  expect layout.balloons.map(balloon => balloon.outline.tail is not none) == [false, true]
+}
+
 test "a voice from far off still gets its tail to the frame" {
   panel = panel_of(520, 400, [Point(150, 260), Point(5000, 100)], [oval(150, 240, 40, 50)])
   layout = inspected(panel, exchange)
@@ -102,6 +115,6 @@ test "a crowd keeps every rule, however it's protected" (seed: u64, protection: 
     :group => [rect(100, 120, 420, 400)]
   }
 
-  speeches = exchange.map(speech => Speech { ..speech, speaker: rng.below(mouths.size) })
+  speeches = (exchange + exchange).map(said => Speech { ..said, speaker: rng.below(mouths.size) })
   _ = inspected(panel_of(520, 400, mouths, regions), speeches)
 }
