@@ -57,14 +57,20 @@ The demo letters a whole page, and demo/drawing.stet is a renderer to start from
 
 For Python, `stet build --lib python -o dist/python` builds a package that has `lay_out`.
 
+## Who a tail ends beside
+Readers give a line to whoever its tail ends by. So **a tail's tip is at most one and a half times as far from its own speaker's mouth as it is from any other mouth in the frame.** Distances are straight lines, whatever lies between. Every mouth in the frame or on its edge counts, even if its owner says nothing. The rule doesn't apply to a voice from off the panel. If no place is found that keeps it, the speech is deferred, with all that follow it.
+
+A tail may still end somewhat nearer to another mouth than to its own. And since a tail never enters a region, a speaker who's deep inside one that they share may get no balloon. **Protecting each face by itself serves you best,** rather than whole figures or a group.
+
 ## What's proved
-Each balloon is checked before it's added to a layout, on every call. It's proved that those checks make the following true of any layout that's returned.
+Each balloon is checked before it's added to a layout, and where the tails end is checked before the layout is returned, on every call. It's proved that those checks make the following true of any layout that's returned.
 - Each balloon is below every earlier one, or level with it and farther along. NOTES.md defines those words.
 - No balloon, tail or neck leaves the frame, or touches a protected region or a mouth, even between whole units.
 - No two balloons touch. A tail touches no balloon but its own, and a neck only the two that it joins. No tail or neck touches another.
 - Each balloon's oval is at least the `gap` from the others, and from the frame, the regions and the mouths.
 - Consecutive balloons are joined exactly when they have the same speaker. Every chain or lone balloon has exactly one tail, whose tip is within a unit of the line from its balloon's center to that speaker's mouth, and ahead of its base.
 - The line from a tail's tip to its mouth meets no other balloon, and no other speaker's face. That's a region, at least partly in the frame, that has someone else's mouth and not this one. Nor does it meet the line from another tailed balloon's center to a different mouth. No other mouth in the frame is on its way, as NOTES.md defines that. It may pass a neck, the edge of another tail, or scenery.
+- If a tail's speaker is in the frame, its tip is at most one and a half times as far from their mouth as from any other in the frame.
 
 These are proved with no such check.
 - There's one balloon, with the right speaker, for each of the first speeches, and the deferred ones are exactly the rest.
