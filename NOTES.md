@@ -8,9 +8,10 @@ None.
 2. Nothing is drawn over a region that I protected, or outside my panel.
 3. No balloon covers another, and no tail crosses another balloon.
 4. Readers can tell who is speaking: a balloon has a tail that points at its speaker's mouth, or is joined to one of that speaker's that does.
-5. No speech is lost or skipped: the deferred ones are an unbroken ending of my dialogue.
-6. Every word of a placed speech appears once, in order, inside its balloon.
+5. Nothing is lost or skipped: marks aside, my balloons' words followed by the deferred words are exactly my dialogue, each once, in order, with its own speaker.
+6. Every word of a placed speech or piece appears once, in order, inside its balloon, and so do its marks.
 7. If my speaker is in the panel, their tail never ends more than one and a half times as far from their mouth as from another mouth in the panel.
+8. With breaking, no balloon is over my limit, and a panel never ends inside any sentence but its first.
 
 ## Other rules that a user would notice
 - A balloon is below another if its top is no higher than the other's bottom. It's level if its top is between the other's top and bottom. It's farther along if it starts past the other's middle, and its own middle is past the other's end. Each balloon follows every earlier one, and not just the previous one.
@@ -23,9 +24,16 @@ None.
 - A speech is deferred if its only tail would point into a region that has another speaker's mouth and not its own, or across another balloon or the line to another speaker, or would have another mouth on its way. All of such a region counts if any of it is in the frame, and none of it otherwise.
 - A tail stops at a region that has nobody's mouth if that's in its way, though a clear line to the speaker is preferred.
 - A speech that can't be joined to its speaker's previous balloon is deferred. A chain may be cut between panels.
-- A word is never split, and nor is a speech. If the words are nearly as wide as the panel, their balloon grows as tall as it takes to hold them.
+- A word is never split, and nor is a speech unless breaking is asked for. If the words are nearly as wide as the panel, their balloon grows as tall as it takes to hold them.
 - A panel's first speech may get a flatter or taller oval than looks best, if that saves it from being deferred.
 - Balloons sit just above their speakers where they can. They're packed toward the corner where reading starts, or raised straight up, only if that places more speeches.
 - The reading direction orders balloons, and not words. Lines are horizontal and centered, with their words in the order given.
 - A few seconds is acceptable for a panel of 20 or more balloons. The search isn't to be narrowed to save that time.
 - The same input always gives the same layout.
+
+With breaking:
+- A speech may break after any sentence, or between any words of a sentence that's over the limit. What's left of a sentence from an earlier panel counts as a sentence, at the length that it has now.
+- The preferred division has the fewest balloons, then the least sum of squared word counts, then the earliest breaks. Another is used only if it places more words.
+- If the panel's first sentence can't otherwise be placed whole, it may break between any words, and the panel may end inside it. If those breaks get all of it in, later sentences may follow.
+- A panel stays empty only if its first word, with its marks, has no place by itself.
+- A mark follows a panel's last word if that's inside a sentence, and then the rest is flagged as continued. A mark comes before the first word of any continued speech, even one that isn't the panel's first.
