@@ -1,0 +1,23 @@
+// What the caller gives to have speeches broken.
+import ./geometry { Length }
+import ./scene { Word }
+
+// A speech that may be broken. It's continued if an earlier panel ended inside its first sentence.
+pub data Passage { speaker: Size, words: List<PassageWord>, is_continued: Bool = false }
+
+// A passage's last word ends a sentence, whatever it says here.
+pub data PassageWord { text: Text, width: Length, ends_sentence: Bool = false }
+
+pub type WordLimit = Int where it >= 1
+
+pub data Breaking {
+  word_limit: WordLimit,  // The most words in a balloon.
+  mark: Word,             // Shows that a sentence runs from one panel into the next.
+}
+
+// Whether a sentence ends just before `words[at]`.
+pub fn Passage.has_sentence_end(self, at: Size) -> Bool {
+  require 1 <= at <= @words.size
+
+  at == @words.size or @words[at - 1].ends_sentence
+}
