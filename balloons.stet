@@ -7,11 +7,14 @@ pub module
 
 must not panic
 
+import ./src/breaker { Breaker }
 import ./src/geometry
 import ./src/outline
+import ./src/passage
+import ./src/piece { rest_after }
 import ./src/rules { keep_the_gap, keep_the_rules, tails_end_by_their_speakers }
 import ./src/scene
-import ./src/search { best_draft }
+import ./src/search { Draft, best_draft }
 import ./src/wrap { show_in_full }
 
 pub type Shape = geometry.Shape
@@ -31,6 +34,12 @@ pub type Word = scene.Word
 pub type Speech = scene.Speech
 pub type Lettering = scene.Lettering
 
+pub type Passage = passage.Passage
+pub type PassageWord = passage.PassageWord
+pub type WordLimit = passage.WordLimit
+pub type Breaking = passage.Breaking
+pub type Piece = piece.Piece
+
 pub type Outline = outline.Outline
 pub type Tail = outline.Tail
 pub type Line = wrap.Line
@@ -40,6 +49,9 @@ pub data Balloon { outline: Outline, lines: List<Line> }
 
 // `balloons[i]` holds speech i. The speeches after those are deferred, and need another panel.
 pub data Layout { balloons: List<Balloon>, deferred: List<Speech> }
+
+// `balloons[i]` holds `pieces[i]`. In its lines, a mark is part of the word that it touches.
+pub data BrokenLayout { balloons: List<Balloon>, pieces: List<Piece>, deferred: List<Passage> }
 
 // Each holds the speech's position in the dialogue.
 pub type SpeechError = unknown_speaker(Size) | no_words(Size)
@@ -85,10 +97,35 @@ export fn lay_out(panel: Panel, speeches: [Speech], lettering: Lettering) -> Lay
   }
 
   draft = best_draft(panel, speeches, lettering)
-  balloons = List.filled_by(draft.outlines.size, i => {
+  Layout {
+    balloons: balloons_of(draft, speeches, lettering),
+    deferred: speeches[draft.outlines.size..],
+  }
+}
+
+// Like `lay_out`, but breaks speeches into joined balloons, and may defer just the rest of one.
+export fn lay_out_broken(
+  panel: Panel,
+  passages: [Passage],
+  lettering: Lettering,
+  breaking: Breaking,
+) -> BrokenLayout fails SpeechError {
+  for i, speech in passages {
+    if speech.speaker >= panel.mouths.size { fail :unknown_speaker(i) }
+    if speech.words.is_empty() { fail :no_words(i) }
+  }
+
+  plan = Breaker { panel, passages, lettering, breaking }.best_plan()
+  BrokenLayout {
+    balloons: balloons_of(plan.draft, plan.script.speeches, lettering),
+    pieces: plan.script.pieces,
+    deferred: rest_after(plan.script.pieces, passages),
+  }
+}
+
+fn balloons_of(draft: Draft, speeches: [Speech], lettering: Lettering) -> List<Balloon> {
+  List.filled_by(draft.outlines.size, i => {
     lines = draft.shapes[i].lines(speeches[i].words, draft.outlines[i].oval, lettering)
     Balloon { outline: draft.outlines[i], lines }
   })
-
-  Layout { balloons, deferred: speeches[draft.outlines.size..] }
 }

@@ -23,6 +23,8 @@ pub type Draft {
   tail_cost: F64 = 0.0,
 }
 
+pub fn Draft.new() -> Draft { Draft {} }
+
 // Whether the draft rightly places the first `count` speeches.
 pub spec fn Draft.places(
   self,

@@ -1,0 +1,91 @@
+// Speeches that are broken into joined balloons, and carried over to the next panel.
+import balloons { BrokenLayout, Oval, Panel, Piece, Point, Rect, Region, WordLimit, lay_out }
+import ./proofreader { as_speech, lettering, proofread, says }
+
+fn panel_of(right: Int, bottom: Int, mouths: [Point], keep_clear: [Region]) -> Panel {
+  Panel {
+    frame: Rect { left: 0, top: 0, right, bottom },
+    mouths,
+    keep_clear,
+    direction: :left_to_right,
+  }
+}
+
+fn face(x: Int, y: Int) -> Region {
+  :oval(Oval { center: Point(x, y), radius_x: 40, radius_y: 50 })
+}
+
+const room =
+  panel_of(520, 400, [Point(150, 260), Point(400, 260)], [face(150, 240), face(400, 240)])
+
+const inset = panel_of(
+  200,
+  170,
+  [Point(100, 150)],
+  [:rect(Rect { left: 0, top: 112, right: 200, bottom: 170 })],
+)
+
+const plan =
+  "Listen to me. We have ten minutes. The guards change at midnight. I am not going back. "
+
+const retort = "That is the worst plan I have ever heard, and I have heard all of yours."
+
+fn word_counts(layout: BrokenLayout) -> List<Int> {
+  layout.pieces.map(piece => piece.end - piece.start)
+}
+
+fn texts(layout: BrokenLayout) -> List<Text> {
+  layout.balloons.map(balloon => balloon.lines.map(line => line.text()).join(" "))
+}
+
+test "a speech that's over the limit breaks at a sentence's end" {
+  layout = proofread(room, [says(0, plan), says(1, "Fine.")], 12)
+  expect word_counts(layout) == [7, 10, 1] and layout.deferred.is_empty()
+  expect layout.pieces.map(piece => piece.speech) == [0, 0, 1]
+  expect layout.balloons[1].outline.neck is not none
+  expect layout.balloons[..2].count(balloon => balloon.outline.tail is not none) == 1
+}
+
+test "speeches that are within the limit, and fit, get the balloons that they do unbroken" {
+  passages = [says(0, plan), says(1, "Fine.")]
+  pieces = [Piece { speech: 0, start: 0, end: 17 }, Piece { speech: 1, start: 0, end: 1 }]
+  unbroken = lay_out(room, pieces.map(piece => as_speech(piece, passages)), lettering)
+  expect proofread(room, passages, 17)
+    == BrokenLayout { balloons: unbroken.balloons, pieces, deferred: [] }
+}
+
+test "an error names the caller's speech, and not a piece" {
+  limit = each(12, 17)
+  expect proofread(room, [says(0, plan), says(1, "")], limit) fails :no_words(1)
+  expect proofread(room, [says(0, plan), says(2, "Fine.")], limit) fails :unknown_speaker(1)
+}
+
+test "a sentence that's over the limit breaks evenly" {
+  expect word_counts(proofread(room, [says(0, retort)], 16)) == [16]
+  expect word_counts(proofread(room, [says(0, retort)], 10)) == [8, 8]
+  expect word_counts(proofread(room, [says(0, retort)], 6)) == [5, 5, 6]
+}
+
+test "a limit of less than 1 is refused" {
+  expect WordLimit.of(each(0, -1)) is none and WordLimit.of(1) == 1
+}
+
+test "no dialogue needs no pieces" {
+  expect proofread(room, []) == BrokenLayout { balloons: [], pieces: [], deferred: [] }
+}
+
+test "a later sentence waits for the next panel" {
+  layout = proofread(inset, [says(0, "No. {retort}")], each(10, 1))
+  expect texts(layout) == ["No."] and layout.deferred == [says(0, retort)]
+}
+
+test "a continued speech begins with the mark, and its later sentences aren't flagged" {
+  layout = proofread(inset, [says(0, "No. {retort}", is_continued: true)], 10)
+  expect texts(layout) == ["...No."] and layout.balloons[0].lines[0].box.width() == 54
+  expect layout.deferred == [says(0, retort)]
+}
+
+test "a continued speech has its mark wherever it comes, on its first balloon alone" {
+  layout = proofread(room, [says(0, "Go on."), says(1, "and so on. Yes.", is_continued: true)], 3)
+  expect texts(layout) == ["Go on.", "...and so on.", "Yes."]
+}

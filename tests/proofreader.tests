@@ -1,0 +1,68 @@
+// Checks a broken layout against the rules in NOTES.md, with none of the package's own helpers.
+import balloons {
+  Breaking, BrokenLayout, Layout, Lettering, Panel, Passage, PassageWord, Piece, Speech, Word,
+  WordLimit, lay_out_broken,
+}
+import ./inspector { inspect }
+
+pub const lettering = Lettering { line_height: 18, space_width: 9, padding: 4, gap: 6 }
+pub const mark = Word { text: "...", width: 27 }
+
+pub fn says(speaker: Size, text: Str, is_continued: Bool = false) -> Passage {
+  words = text.words().map(word => PassageWord {
+    text: word,
+    width: 9 * word.size,
+    ends_sentence: word[word.size - 1] is '.' | '?' | '!',
+  })
+
+  Passage { speaker, words, is_continued }
+}
+
+pub fn proofread(panel: Panel, passages: [Passage], limit: WordLimit = 25) -> BrokenLayout {
+  layout = lay_out_broken(panel, passages, lettering, Breaking { word_limit: limit, mark })
+  speeches = layout.pieces.map(piece => as_speech(piece, passages))
+  inspect(Layout { balloons: layout.balloons, deferred: [] }, panel, speeches, lettering)
+
+  // Each piece is taken off the front of the dialogue.
+  var rest = copy passages
+  for i, piece in layout.pieces {
+    Passage { words, is_continued, .. } = passages[piece.speech]
+    expect piece.speech == passages.size - rest.size
+    expect piece.start == words.size - rest[0].words.size
+    expect 1 <= piece.end - piece.start <= limit
+
+    is_inside = piece.end < words.size and not words[piece.end - 1].ends_sentence
+    expect piece.has_mark_before == (is_continued and piece.start == 0)
+    expect piece.has_mark_after == (is_inside and i == layout.pieces.size - 1)
+    if is_inside {
+      (start, end) = sentence_around(words, piece.end)
+      expect end - start > limit and not piece.has_mark_after
+    }
+
+    rest[0] = Passage { ..rest[0], words: words[piece.end..], is_continued: is_inside }
+    if piece.end == words.size { _ = rest.remove(0) }
+  }
+
+  expect layout.deferred == rest
+  layout
+}
+
+// Where the sentence that has `words[at]` starts and ends.
+fn sentence_around(words: [PassageWord], at: Size) -> (Int, Int) {
+  var start = at, end = at + 1
+  while start > 0 and not words[start - 1].ends_sentence { start -= 1 }
+  while end < words.size and not words[end - 1].ends_sentence { end += 1 }
+  (start, end)
+}
+
+pub fn as_speech(piece: Piece, passages: [Passage]) -> Speech {
+  passage = passages[piece.speech]
+  words = List.filled_by(piece.end - piece.start, i => {
+    before = if piece.has_mark_before and i == 0 { "..." } else { "" }
+    after = if piece.has_mark_after and piece.start + i == piece.end - 1 { "..." } else { "" }
+    word = passage.words[piece.start + i]
+    Word { text: "{before}{word.text}{after}", width: word.width + 9 * (before.size + after.size) }
+  })
+
+  Speech { speaker: passage.speaker, words }
+}
