@@ -73,11 +73,23 @@ pub fn are_apart(first: Shape, second: Shape, gap: Length) -> Bool {
     are_spaced(first, second, gap) and are_spaced(second, first, gap)
   }
 
+  if first is :oval(one) and second is :oval(other) and are_plainly_close(one, other, gap) {
+    return false
+  }
+
   for axis in compass {
     if separates(axis, first, second, gap) { return true }
   }
 
   has_separating_side(first, second, gap) or has_separating_side(second, first, gap)
+}
+
+// Whether one's center is in an oval around the other's that has both their radii and the gap. No
+// axis parts such ovals, and trying them all would take half of a search's time.
+fn are_plainly_close(one: Oval, other: Oval, gap: Length) -> Bool {
+  across = F64(one.center.x - other.center.x) / F64(one.radius_x + gap + other.radius_x)
+  down = F64(one.center.y - other.center.y) / F64(one.radius_y + gap + other.radius_y)
+  across * across + down * down < 1.0
 }
 
 const axis_length = 1024

@@ -65,3 +65,16 @@ test "a small shape that's just outside an oval is apart from it, however large 
     }
   }
 }
+
+test "ovals that are plainly close aren't parted by any axis" {
+  (one, gap) = (Oval { center: Point(0, 0), radius_x: each(1, 7, 12), radius_y: 5 }, each(0, 3))
+  for x in -30..=30 {
+    for y in -30..=30 {
+      other = Oval { center: Point(x, y), radius_x: 5, radius_y: 12 }
+      if not are_plainly_close(one, other, gap) { continue }
+      expect not compass.any(axis => separates(axis, :oval(one), :oval(other), gap))
+      expect not has_separating_side(:oval(one), :oval(other), gap)
+      expect not has_separating_side(:oval(other), :oval(one), gap)
+    }
+  }
+}
