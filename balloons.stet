@@ -7,11 +7,12 @@ pub module
 
 must not panic
 
-import ./src/breaker { Breaker }
+import ./src/breaker { best_plan }
 import ./src/geometry
 import ./src/outline
 import ./src/passage
 import ./src/piece { rest_after }
+import ./src/plan { Job }
 import ./src/rules { keep_the_gap, keep_the_rules, tails_end_by_their_speakers }
 import ./src/scene
 import ./src/search { Draft, best_draft }
@@ -115,7 +116,7 @@ export fn lay_out_broken(
     if speech.words.is_empty() { fail :no_words(i) }
   }
 
-  plan = Breaker { panel, passages, lettering, breaking }.best_plan()
+  plan = best_plan(Job { panel, passages, lettering, breaking })
   BrokenLayout {
     balloons: balloons_of(plan.draft, plan.script.speeches, lettering),
     pieces: plan.script.pieces,

@@ -1,38 +1,32 @@
 // Chooses where a dialogue's speeches break, and where its panel ends.
 import ./division { preferred_breaks }
-import ./passage { Breaking, Passage }
-import ./piece { Piece, whole_sentences }
-import ./scene { Lettering, Panel, Speech }
-import ./search { Draft, best_draft }
+import ./explorer { explore }
+import ./piece { Piece, reach, whole_sentences }
+import ./plan { Job, Plan, Script }
+import ./scene { Speech }
+import ./search { best_draft }
 
-// The start of a dialogue in pieces, each of which is also given as a speech of its own.
-pub data Script { pieces: List<Piece> = [], speeches: List<Speech> = [] }
+// The preferred division, unless another places more words.
+pub fn best_plan(job: Job) -> Plan {
+  var preferred = place(preferred_pieces(job), job)
+  if preferred.finishes(job) { return preferred }
 
-// The draft has a balloon for each of the script's pieces.
-pub data Plan { script: Script = Script {}, draft: Draft = Draft.new() }
-
-pub data Breaker {
-  panel: read Panel,
-  passages: [Passage],
-  lettering: Lettering,
-  breaking: read Breaking,
-}
-
-pub fn Breaker.best_plan(self) -> Plan {
-  var plan = @place(@preferred_pieces())
-  while plan.script.pieces.last() is some(last) and not last.ends_sentence(@passages) {
-    plan = @place(whole_sentences(plan.script.pieces, @passages))
+  other = explore(job)
+  while preferred.script.pieces.last() is some(last) and not last.ends_sentence(job.passages) {
+    shorter = whole_sentences(preferred.script.pieces, job.passages)
+    if reach(shorter) < other.reach() { return other }
+    preferred = place(shorter, job)
   }
 
-  plan
+  if other.reach() > preferred.reach() { other } else { preferred }
 }
 
-fn Breaker.preferred_pieces(self) -> List<Piece> {
+fn preferred_pieces(job: Job) -> List<Piece> {
   var pieces = List<Piece>()
-  for speech, passage in @passages {
-    breaks = preferred_breaks(passage, @breaking.word_limit)
+  for speech, passage in job.passages {
+    breaks = preferred_breaks(passage, job.breaking.word_limit)
     for i in 1..breaks.size {
-      pieces.push(Piece(@passages, speech, breaks[i - 1], breaks[i]))
+      pieces.push(Piece(job.passages, speech, breaks[i - 1], breaks[i]))
     }
   }
 
@@ -40,13 +34,13 @@ fn Breaker.preferred_pieces(self) -> List<Piece> {
 }
 
 // As many of the pieces as `lay_out` would place.
-fn Breaker.place(self, pieces: [Piece]) -> Plan {
+fn place(pieces: [Piece], job: Job) -> Plan {
   var speeches = List<Speech>()
   for piece in pieces {
-    speeches.push(piece.spoken(@passages, @breaking.mark) else break)
+    speeches.push(piece.spoken(job.passages, job.breaking.mark) else break)
   }
 
-  draft = best_draft(@panel, speeches, @lettering)
+  draft = best_draft(job.panel, speeches, job.lettering)
   count = draft.outlines.size
   Plan { script: Script { pieces: pieces[..count], speeches: speeches[..count] }, draft }
 }

@@ -19,7 +19,7 @@ import ./wrap { Heights, Wrapping, wrappings }
 pub type Draft {
   pub readonly outlines: List<Outline> = [],
   pub readonly shapes: List<Frozen<Wrapping>> = [],
-  cost: F64 = 0.0,
+  pub readonly cost: F64 = 0.0,
   tail_cost: F64 = 0.0,
 }
 
@@ -61,10 +61,14 @@ pub fn best_draft(panel: Panel, speeches: [Speech], lettering: Lettering) -> Dra
   best
 }
 
-type Search { panel: read Panel, room: Rect, lettering: Lettering, effort: Effort }
-
-// The most drafts that are carried from one speech to the next.
-const beam_width = 200
+// `beam_width` is the most drafts that are carried from one speech to the next.
+pub data Search {
+  panel: read Panel,
+  room: Rect,
+  lettering: Lettering,
+  effort: Effort,
+  beam_width: Size = 200,
+} where beam_width >= 1
 
 const ideal_neck_length = 0.6
 const neck_length_cost = 1.5
@@ -76,12 +80,7 @@ fn Search.run(self, speeches: [Speech]) -> Draft {
 
   var best = Draft {}, drafts: List<Draft> = [Draft {}]
   for index, speech in speeches {
-    var longer = @place(speeches, index, drafts, :best_looking)
-
-    // A later speech can wait for the next panel, but the first would have no more room there.
-    if index == 0 and not longer.any(draft => @can_end_with(draft)) {
-      longer = @place(speeches, index, drafts, :every_height)
-    }
+    var longer = @advance(speeches, index, drafts)
 
     // A misleading tail can only be replaced while its chain goes on.
     if speeches.get(index + 1)?.speaker != speech.speaker {
@@ -103,6 +102,18 @@ fn Search.can_end_with(self, draft: Draft) -> Bool {
 }
 
 // The best ways to add one speech to the drafts, with the cheapest first.
+pub fn Search.advance(self, speeches: [Speech], index: Size, drafts: [Draft]) -> List<Draft> {
+  require index < speeches.size, speeches[index].speaker < @panel.mouths.size
+  proved require every draft in drafts { draft.places(index, speeches, @panel, @lettering) }
+  claim every draft in result { draft.places(index + 1, speeches, @panel, @lettering) }
+
+  longer = @place(speeches, index, drafts, :best_looking)
+
+  // A later speech can wait for the next panel, but the first would have no more room there.
+  if index > 0 or longer.any(draft => @can_end_with(draft)) { return longer }
+  @place(speeches, index, drafts, :every_height)
+}
+
 fn Search.place(
   self,
   speeches: [Speech],
@@ -124,7 +135,7 @@ fn Search.place(
     shape = Frozen.of(wrapping)
     var finder = Finder(survey, wrapping)
     for draft in drafts {
-      ceiling = cost_to_beat(best_in_cell)
+      ceiling = cost_to_beat(best_in_cell, @beam_width)
       for spot in finder.spots_after(draft.outlines) {
         edit best = best_in_cell[spot.cell]
         budget = min(best?.cost else ceiling, ceiling)
@@ -135,12 +146,12 @@ fn Search.place(
 
   var longer = best_in_cell.filter_map(draft => draft)
   longer.sort_by(draft => draft.cost)
-  longer.truncate(beam_width)
+  longer.truncate(@beam_width)
   longer
 }
 
 // Once the beam is full, a draft that costs more than all of those in it isn't worth checking.
-fn cost_to_beat(cells: [Draft?]) -> F64 {
+fn cost_to_beat(cells: [Draft?], beam_width: Size) -> F64 {
   var costs = cells.filter_map(cell => cell?.cost)
   if costs.size < beam_width { return F64.infinity() }
   costs.sort_by(cost => cost)

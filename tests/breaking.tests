@@ -75,12 +75,12 @@ test "no dialogue needs no pieces" {
 }
 
 test "a later sentence waits for the next panel" {
-  layout = proofread(inset, [says(0, "No. {retort}")], each(10, 1))
+  layout = proofread(inset, [says(0, "No. {retort}")], each(25, 10, 1))
   expect texts(layout) == ["No."] and layout.deferred == [says(0, retort)]
 }
 
 test "a continued speech begins with the mark, and its later sentences aren't flagged" {
-  layout = proofread(inset, [says(0, "No. {retort}", is_continued: true)], 10)
+  layout = proofread(inset, [says(0, "No. {retort}", is_continued: true)])
   expect texts(layout) == ["...No."] and layout.balloons[0].lines[0].box.width() == 54
   expect layout.deferred == [says(0, retort)]
 }
@@ -88,4 +88,31 @@ test "a continued speech begins with the mark, and its later sentences aren't fl
 test "a continued speech has its mark wherever it comes, on its first balloon alone" {
   layout = proofread(room, [says(0, "Go on."), says(1, "and so on. Yes.", is_continued: true)], 3)
   expect texts(layout) == ["Go on.", "...and so on.", "Yes."]
+}
+
+test "a speech that's within the limit breaks if that finds it room" {
+  (panel, passages) = (panel_of(320, 220, [Point(140, 170)], [face(140, 150)]), [says(0, plan)])
+  whole = as_speech(Piece { speech: 0, start: 0, end: 17 }, passages)
+  expect lay_out(panel, [whole], lettering).balloons.is_empty()
+  expect proofread(panel, passages).deferred.is_empty()
+}
+
+test "a monologue fills a panel, and is finished in a few more" {
+  set_time_limit(120s)
+  var layout = proofread(room, [says(0, plan.repeat(12)), says(1, "Fine.")])
+  expect word_counts(layout).sum() >= 68
+  expect layout.deferred.size == 2 and layout.deferred[1] == says(1, "Fine.")
+  for _ in 0..3 {
+    expect not layout.deferred.any(passage => passage.is_continued)
+    layout = proofread(room, layout.deferred)
+  }
+
+  expect layout.deferred.is_empty()
+}
+
+test "only the tail that a broken speech ends up with is judged" {
+  crowd = Rect { left: 65, top: 98, right: 440, bottom: 400 }
+  panel = panel_of(485, 400, [Point(144, 197), Point(197, 339), Point(391, 282)], [:rect(crowd)])
+  passages = [says(1, "Where were you last night? Then who left the light on? {"A".repeat(60)}")]
+  expect word_counts(proofread(panel, passages, each(6, 25))).sum() == 11
 }

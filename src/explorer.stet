@@ -1,0 +1,162 @@
+// Looks for the division that places the most words.
+//
+// It goes through a passage's breaks in order, and keeps the cheapest few ways to get as far as
+// each. So divisions that start alike share their work, and what's beyond the panel costs nothing.
+import ./division { allowed_breaks }
+import ./piece { Piece }
+import ./plan { Job, Plan, Script }
+import ./rules { has_misleading_tail }
+import ./search { Draft, Search }
+import ./spots { Effort }
+
+// Only packs the balloons as tightly as it takes to get farthest.
+pub fn explore(job: Job) -> Plan {
+  var best = Plan {}
+  for effort in Effort.all {
+    if best.finishes(job) { break }
+    plan = Explorer { job, effort }.run()
+    if plan.reach() > best.reach() { best = plan }
+  }
+
+  best
+}
+
+type Explorer { job: Job, effort: Effort }
+
+// One way to divide the dialogue as far as `at` words into a passage, and its drafts, with the
+// cheapest first.
+data Branch { script: Script, drafts: List<Draft>, at: Size }
+
+// How many words before the farthest branch the second sweep starts.
+const lookback = 8
+
+fn Explorer.run(self) -> Plan {
+  var best = Plan {}
+  var branches: List<Branch> = [Branch { script: Script {}, drafts: [Draft.new()], at: 0 }]
+  for speech, passage in @job.passages {
+    breaks = allowed_breaks(passage, @job.breaking.word_limit)
+    @sweep(edit branches, speech, thinned(breaks, @job.breaking.word_limit))
+
+    // Where the panel fills up, the breaks that were passed over can get a few more words in.
+    if branches.last() is some(farthest) and farthest.at < passage.words.size {
+      nearby = breaks.filter(at => at > farthest.at - lookback)
+      @sweep(edit branches, speech, nearby)
+    }
+
+    if @farthest_ending(branches, speech) is some(plan) { best = plan }
+    branches = branches
+      .filter(branch => branch.at == passage.words.size)
+      .map(branch => Branch { ..branch, at: 0 })
+    if branches.is_empty() { break }
+  }
+
+  best
+}
+
+// Breaks are first tried this many words apart, or this fraction of the words before them.
+const stride = 4
+const spread = 16
+
+// Passes over breaks that are close together, but leaves a few within the limit of each.
+fn thinned(breaks: [Size], limit: Int) -> List<Size> {
+  var kept = List<Size>(), last: Size = 0
+  for i, at in breaks {
+    spacing = min(max(stride, last / spread), limit.ceil_div(3))
+    if breaks.get(i + 1) is some(next) and next - last <= spacing { continue }
+    kept.push(at)
+    last = at
+  }
+
+  kept
+}
+
+// A branch is given up when this many pieces in a row find no room after it. One miss isn't enough,
+// since a longer piece may wrap better.
+const patience = 2
+
+// How many ways to a break are compared, and how many are kept at a passage's end, or if it has few
+// breaks. Keeping more than one everywhere would be slow.
+const ways_compared = 4
+const ways_kept = 3
+const few_breaks = 6
+
+// Adds branches that end at the breaks, and keeps them all in order.
+fn Explorer.sweep(self, edit branches: List<Branch>, speech: Size, breaks: [Size]) {
+  var misses = List.filled(branches.size, 0)
+  for end in breaks {
+    before = branches.partition_point(branch => branch.at < end)
+    if branches.get(before)?.at == end { continue }
+
+    var found = List<Branch>(), has_tried = false
+    for i, branch in branches[..before] {
+      if found.size == ways_compared { break }
+      if end - branch.at > @job.breaking.word_limit or misses[i] >= patience { continue }
+      has_tried = true
+      if @grow(branch, Piece(@job.passages, speech, branch.at, end)) is some(longer) {
+        found.push(longer)
+        misses[i] = 0
+      } else {
+        misses[i] += 1
+      }
+    }
+
+    if not has_tried and before == branches.size { return }
+    is_cheap = breaks.size <= few_breaks or end == @job.passages[speech].words.size
+    found.sort_by(branch => branch.drafts[0].cost)
+    for branch in reverse found.first_items(if is_cheap { ways_kept } else { 1 }) {
+      branches.insert(before, branch)
+      misses.insert(before, 0)
+    }
+  }
+}
+
+// The next speech may be anywhere in the panel, so it needs more drafts to choose from.
+const beam_within_speech = 8
+const beam_after_speech = 30
+
+// The branch with one more piece, if there's room for it.
+fn Explorer.grow(self, branch: Branch, piece: Piece) -> Branch? {
+  Job { panel, passages, lettering, breaking } = @job
+  passage = passages[piece.speech]
+  ends_speech = piece.end == passage.words.size
+  script = Script {
+    pieces: branch.script.pieces + [piece],
+    speeches: branch.script.speeches + [try piece.spoken(passages, breaking.mark)],
+  }
+
+  room = try panel.frame.inset(lettering.gap)
+  beam_width = if ends_speech { beam_after_speech } else { beam_within_speech }
+  search = Search { panel, room, lettering, effort: @effort, beam_width }
+  var drafts = search.advance(script.speeches, branch.script.pieces.size, branch.drafts)
+
+  // A misleading tail can only be replaced while its chain goes on.
+  if ends_speech and passages.get(piece.speech + 1)?.speaker != passage.speaker {
+    drafts.retain(draft => not has_misleading_tail(draft.outlines, panel))
+  }
+
+  if drafts.is_empty() { none } else { Branch { script, drafts, at: piece.end } }
+}
+
+// The plan that gets farthest into this speech, and stops where a panel may.
+fn Explorer.farthest_ending(self, branches: [Branch], speech: Size) -> Plan? {
+  for end in reverse 1..(try branches.last()).at + 1 {
+    if not @job.passages[speech].has_sentence_end(end) { continue }
+    for branch in branches {
+      if branch.at == end and @ending(branch) is some(plan) { return plan }
+    }
+
+    for branch in branches {
+      if not (0 < end - branch.at <= @job.breaking.word_limit) { continue }
+      longer = @grow(branch, Piece(@job.passages, speech, branch.at, end)) else continue
+      if @ending(longer) is some(plan) { return plan }
+    }
+  }
+
+  none
+}
+
+fn Explorer.ending(self, branch: Branch) -> Plan? {
+  draft =
+    try branch.drafts.first_where(draft => not has_misleading_tail(draft.outlines, @job.panel))
+  Plan { script: branch.script, draft }
+}
