@@ -1,24 +1,36 @@
 // Chooses where a dialogue's speeches break, and where its panel ends.
 import ./division { preferred_breaks }
 import ./explorer { explore }
-import ./piece { Piece, reach, whole_sentences }
+import ./piece { Piece, closed, reach }
 import ./plan { Job, Plan, Script }
 import ./scene { Speech }
 import ./search { best_draft }
 
 // The preferred division, unless another places more words.
 pub fn best_plan(job: Job) -> Plan {
-  var preferred = place(preferred_pieces(job), job)
+  preferred = place(preferred_pieces(job), job)
   if preferred.finishes(job) { return preferred }
 
-  other = explore(job)
-  while preferred.script.pieces.last() is some(last) and not last.ends_sentence(job.passages) {
-    shorter = whole_sentences(preferred.script.pieces, job.passages)
-    if reach(shorter) < other.reach() { return other }
-    preferred = place(shorter, job)
+  // A first sentence that's over the limit can already break between any words.
+  if job.passages[0].first_sentence_size() <= job.breaking.word_limit {
+    plan = farther(preferred, explore(job, is_last_resort: false), job)
+    if not plan.script.pieces.is_empty() { return plan }
   }
 
-  if other.reach() > preferred.reach() { other } else { preferred }
+  farther(preferred, explore(job, is_last_resort: true), job)
+}
+
+// The preferred plan wins a tie. If it stops inside a sentence, its last piece has to change, and
+// then it's placed again.
+fn farther(preferred: Plan, other: Plan, job: Job) -> Plan {
+  var plan = copy preferred
+  while plan.script.pieces.last() is some(last) and not last.can_end_panel(job.passages) {
+    pieces = closed(plan.script.pieces, job.passages)
+    if reach(pieces) < other.reach() { return other }
+    plan = place(pieces, job)
+  }
+
+  if other.reach() > plan.reach() { other } else { plan }
 }
 
 fn preferred_pieces(job: Job) -> List<Piece> {

@@ -9,19 +9,22 @@ import ./rules { has_misleading_tail }
 import ./search { Draft, Search }
 import ./spots { Effort }
 
-// Only packs the balloons as tightly as it takes to get farthest.
-pub fn explore(job: Job) -> Plan {
+// Only packs the balloons as tightly as it takes to get farthest. As a last resort, the first
+// sentence may break between any words, and the panel may end inside it.
+pub fn explore(job: Job, is_last_resort: Bool) -> Plan {
+  loose_words = if is_last_resort { job.passages[0].first_sentence_size() } else { 0 }
   var best = Plan {}
   for effort in Effort.all {
     if best.finishes(job) { break }
-    plan = Explorer { job, effort }.run()
+    plan = Explorer { job, effort, loose_words }.run()
     if plan.reach() > best.reach() { best = plan }
   }
 
   best
 }
 
-type Explorer { job: Job, effort: Effort }
+// The dialogue may break, and the panel may end, between any of its first `loose_words` words.
+type Explorer { job: Job, effort: Effort, loose_words: Size }
 
 // One way to divide the dialogue as far as `at` words into a passage, and its drafts, with the
 // cheapest first.
@@ -34,7 +37,7 @@ fn Explorer.run(self) -> Plan {
   var best = Plan {}
   var branches: List<Branch> = [Branch { script: Script {}, drafts: [Draft.new()], at: 0 }]
   for speech, passage in @job.passages {
-    breaks = allowed_breaks(passage, @job.breaking.word_limit)
+    breaks = @breaks_in(speech)
     @sweep(edit branches, speech, thinned(breaks, @job.breaking.word_limit))
 
     // Where the panel fills up, the breaks that were passed over can get a few more words in.
@@ -51,6 +54,12 @@ fn Explorer.run(self) -> Plan {
   }
 
   best
+}
+
+fn Explorer.breaks_in(self, speech: Size) -> List<Size> {
+  breaks = allowed_breaks(@job.passages[speech], @job.breaking.word_limit)
+  if speech > 0 { return breaks }
+  List.filled_by(@loose_words, at => Size(at)) + breaks.filter(at => at >= @loose_words)
 }
 
 // Breaks are first tried this many words apart, or this fraction of the words before them.
@@ -140,14 +149,16 @@ fn Explorer.grow(self, branch: Branch, piece: Piece) -> Branch? {
 // The plan that gets farthest into this speech, and stops where a panel may.
 fn Explorer.farthest_ending(self, branches: [Branch], speech: Size) -> Plan? {
   for end in reverse 1..(try branches.last()).at + 1 {
-    if not @job.passages[speech].has_sentence_end(end) { continue }
+    has_mark_after = not @job.passages[speech].has_sentence_end(end)
+    if has_mark_after and (speech > 0 or end >= @loose_words) { continue }
     for branch in branches {
-      if branch.at == end and @ending(branch) is some(plan) { return plan }
+      if branch.at == end and not has_mark_after and @ending(branch) is some(plan) { return plan }
     }
 
     for branch in branches {
       if not (0 < end - branch.at <= @job.breaking.word_limit) { continue }
-      longer = @grow(branch, Piece(@job.passages, speech, branch.at, end)) else continue
+      piece = Piece { ..Piece(@job.passages, speech, branch.at, end), has_mark_after }
+      longer = @grow(branch, piece) else continue
       if @ending(longer) is some(plan) { return plan }
     }
   }

@@ -21,3 +21,8 @@ pub fn Passage.has_sentence_end(self, at: Size) -> Bool {
 
   at == @words.size or @words[at - 1].ends_sentence
 }
+
+pub fn Passage.first_sentence_size(self) -> Size {
+  last = @words.find_where(word => word.ends_sentence) else return @words.size
+  last + 1
+}

@@ -22,6 +22,10 @@ pub fn Piece.ends_sentence(self, passages: [Passage]) -> Bool {
   passages[@speech].has_sentence_end(@end)
 }
 
+pub fn Piece.can_end_panel(self, passages: [Passage]) -> Bool {
+  @has_mark_after or @ends_sentence(passages)
+}
+
 // The piece as a speech of its own, or none if a mark makes a word wider than a word can be.
 pub fn Piece.spoken(self, passages: [Passage], mark: Word) -> Speech? {
   passage = passages[@speech]
@@ -58,8 +62,9 @@ pub fn rest_after(pieces: [Piece], passages: [Passage]) -> List<Passage> {
   [rest] + later
 }
 
-// The pieces, as far as the last sentence that ends in them.
-pub fn whole_sentences(pieces: [Piece], passages: [Passage]) -> List<Piece> {
+// The pieces as far as the last sentence that ends in them, or if none does, with a mark after
+// them.
+pub fn closed(pieces: [Piece], passages: [Passage]) -> List<Piece> {
   for index, piece in reverse pieces {
     for end in reverse piece.start + 1..piece.end + 1 {
       shorter = Piece { ..piece, end }
@@ -67,5 +72,6 @@ pub fn whole_sentences(pieces: [Piece], passages: [Passage]) -> List<Piece> {
     }
   }
 
-  []
+  last = pieces.last() else return []
+  pieces[..pieces.size - 1] + [Piece { ..last, has_mark_after: true }]
 }

@@ -116,3 +116,35 @@ test "only the tail that a broken speech ends up with is judged" {
   passages = [says(1, "Where were you last night? Then who left the light on? {"A".repeat(60)}")]
   expect word_counts(proofread(panel, passages, each(6, 25))).sum() == 11
 }
+
+test "as a last resort, a panel ends inside its first sentence" {
+  first = proofread(inset, [says(0, retort)])
+  expect 11 <= word_counts(first).sum() < 16 and texts(first).join(" ").ends_with("...")
+  expect first.deferred.size == 1 and first.deferred[0].is_continued
+
+  second = proofread(inset, first.deferred)
+  text = texts(second).join(" ")
+  expect second.deferred.is_empty() and text.starts_with("...") and text.ends_with("yours.")
+}
+
+test "a word can have a mark at both ends, and one with no room is deferred as it was given" {
+  (rest, limit) = ("{"a".repeat(30)} again.", each(25, 1))
+  layout = proofread(inset, [says(0, "the {rest}", is_continued: true)], limit)
+  expect texts(layout) == ["...the..."] and layout.balloons[0].lines[0].box.width() == 81
+  expect layout.deferred == [says(0, rest, is_continued: true)]
+  expect proofread(inset, layout.deferred, limit)
+    == BrokenLayout { balloons: [], pieces: [], deferred: layout.deferred }
+}
+
+test "a first sentence that only fits in pieces needs no mark, and another may follow it" {
+  layout =
+    proofread(panel_of(320, 220, [Point(150, 160)], [face(150, 140)]), [says(0, "{retort} Go.")])
+  expect layout.pieces[0].end < 16 and layout.deferred.is_empty()
+}
+
+test "a first word that has no room for a mark can still be placed with the next" {
+  layout = proofread(panel_of(200, 300, [Point(100, 295)], []), [
+    says(0, "{"a".repeat(18)} b {"c".repeat(30)}"),
+  ])
+  expect texts(layout) == ["{"a".repeat(18)} b..."]
+}

@@ -1,7 +1,7 @@
 // Checks a broken layout against the rules in NOTES.md, with none of the package's own helpers.
 import balloons {
   Breaking, BrokenLayout, Layout, Lettering, Panel, Passage, PassageWord, Piece, Speech, Word,
-  WordLimit, lay_out_broken,
+  WordLimit, lay_out, lay_out_broken,
 }
 import ./inspector { inspect }
 
@@ -36,7 +36,11 @@ pub fn proofread(panel: Panel, passages: [Passage], limit: WordLimit = 25) -> Br
     expect piece.has_mark_after == (is_inside and i == layout.pieces.size - 1)
     if is_inside {
       (start, end) = sentence_around(words, piece.end)
-      expect end - start > limit and not piece.has_mark_after
+      if end - start <= limit or piece.has_mark_after {
+        // That's the last resort.
+        expect piece.speech == 0 and start == 0
+        expect end > limit or not fits_alone(end, panel, passages)
+      }
     }
 
     rest[0] = Passage { ..rest[0], words: words[piece.end..], is_continued: is_inside }
@@ -44,7 +48,19 @@ pub fn proofread(panel: Panel, passages: [Passage], limit: WordLimit = 25) -> Br
   }
 
   expect layout.deferred == rest
+  if layout.pieces.is_empty() and not passages.is_empty() {
+    expect not fits_alone(1, panel, passages)
+  }
+
   layout
+}
+
+// Whether `lay_out` places this many of the dialogue's words, with their marks, as one speech.
+pub fn fits_alone(count: Size, panel: Panel, passages: [Passage]) -> Bool {
+  Passage { words, is_continued, .. } = passages[0]
+  has_mark_after = count < words.size and not words[count - 1].ends_sentence
+  piece = Piece { speech: 0, start: 0, end: count, has_mark_before: is_continued, has_mark_after }
+  lay_out(panel, [as_speech(piece, passages)], lettering).deferred.is_empty()
 }
 
 // Where the sentence that has `words[at]` starts and ends.
