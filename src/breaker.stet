@@ -1,6 +1,7 @@
 // Chooses where a dialogue's speeches break, and where its panel ends.
 import ./division { preferred_breaks }
 import ./explorer { explore }
+import ./passage { Passage, WordLimit }
 import ./piece { Piece, closed, reach }
 import ./plan { Job, Plan, Script }
 import ./scene { Speech }
@@ -8,16 +9,28 @@ import ./search { best_draft }
 
 // The preferred division, unless another places more words.
 pub fn best_plan(job: Job) -> Plan {
-  preferred = place(preferred_pieces(job), job)
+  limit = job.breaking.word_limit
+  preferred = place(preferred_pieces(job.passages, limit), job)
   if preferred.finishes(job) { return preferred }
 
   // A first sentence that's over the limit can already break between any words.
-  if job.passages[0].first_sentence_size() <= job.breaking.word_limit {
+  opening = job.passages[0]
+  size = opening.first_sentence_size()
+  if size <= limit {
     plan = farther(preferred, explore(job, is_last_resort: false), job)
     if not plan.script.pieces.is_empty() { return plan }
   }
 
-  farther(preferred, explore(job, is_last_resort: true), job)
+  last_resort = farther(preferred, explore(job, is_last_resort: true), job)
+
+  // Before a panel ends inside it, it's tried as it would be divided if nothing followed.
+  if last_resort.reach() < (0, size) and size < opening.words.size {
+    sentence = Passage { ..opening, words: opening.words[..size] }
+    alone = place(preferred_pieces([sentence], limit), job)
+    if alone.reach() == (0, size) { return alone }
+  }
+
+  last_resort
 }
 
 // The preferred plan wins a tie. If it stops inside a sentence, its last piece has to change, and
@@ -33,12 +46,12 @@ fn farther(preferred: Plan, other: Plan, job: Job) -> Plan {
   if other.reach() > plan.reach() { other } else { plan }
 }
 
-fn preferred_pieces(job: Job) -> List<Piece> {
+fn preferred_pieces(passages: [Passage], limit: WordLimit) -> List<Piece> {
   var pieces = List<Piece>()
-  for speech, passage in job.passages {
-    breaks = preferred_breaks(passage, job.breaking.word_limit)
+  for speech, passage in passages {
+    breaks = preferred_breaks(passage, limit)
     for i in 1..breaks.size {
-      pieces.push(Piece(job.passages, speech, breaks[i - 1], breaks[i]))
+      pieces.push(Piece(passages, speech, breaks[i - 1], breaks[i]))
     }
   }
 

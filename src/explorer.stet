@@ -148,7 +148,9 @@ fn Explorer.grow(self, branch: Branch, piece: Piece) -> Branch? {
 
 // The plan that gets farthest into this speech, and stops where a panel may.
 fn Explorer.farthest_ending(self, branches: [Branch], speech: Size) -> Plan? {
-  for end in reverse 1..(try branches.last()).at + 1 {
+  // A piece that found no room may wrap better with a mark.
+  farthest = min((try branches.last()).at + patience, @job.passages[speech].words.size)
+  for end in reverse 1..farthest + 1 {
     has_mark_after = not @job.passages[speech].has_sentence_end(end)
     if has_mark_after and (speech > 0 or end >= @loose_words) { continue }
     for branch in branches {

@@ -62,8 +62,7 @@ pub fn rest_after(pieces: [Piece], passages: [Passage]) -> List<Passage> {
   [rest] + later
 }
 
-// The pieces as far as the last sentence that ends in them, or if none does, with a mark after
-// them.
+// The pieces as far as the last sentence that ends in them. If none does, they end with a mark.
 pub fn closed(pieces: [Piece], passages: [Passage]) -> List<Piece> {
   for index, piece in reverse pieces {
     for end in reverse piece.start + 1..piece.end + 1 {

@@ -1,6 +1,9 @@
 // Speeches that are broken into joined balloons, and carried over to the next panel.
-import balloons { BrokenLayout, Oval, Panel, Piece, Point, Rect, Region, WordLimit, lay_out }
-import ./proofreader { as_speech, lettering, proofread, says }
+import balloons {
+  Breaking, BrokenLayout, Oval, Panel, Piece, Point, Rect, Region, WordLimit, lay_out,
+  lay_out_broken,
+}
+import ./proofreader { as_speech, lettering, mark, proofread, says }
 
 fn panel_of(right: Int, bottom: Int, mouths: [Point], keep_clear: [Region]) -> Panel {
   Panel {
@@ -147,4 +150,14 @@ test "a first word that has no room for a mark can still be placed with the next
     says(0, "{"a".repeat(18)} b {"c".repeat(30)}"),
   ])
   expect texts(layout) == ["{"a".repeat(18)} b..."]
+}
+
+test "a word that a mark would make wider than a length can be is deferred" {
+  frame = Rect { left: -1_000_000, top: 0, right: 1_000_000, bottom: 1000 }
+  (width, count) = each((1_000_000 - mark.width, 1), (1_000_001 - mark.width, 0))
+  var passage = says(0, "wide", is_continued: true)
+  passage.words[0].width = width
+  layout =
+    lay_out_broken(Panel { ..room, frame }, [passage], lettering, Breaking { word_limit: 1, mark })
+  expect layout.balloons.size == count and layout.deferred.size == 1 - count
 }

@@ -1,0 +1,111 @@
+// Random dialogues, broken, beside what `lay_out` does with divisions that a user could make.
+import balloons { Direction, Layout, Oval, Panel, Passage, Piece, Point, Rect, Region, lay_out }
+import random
+import /src/division { preferred_breaks }
+import ./proofreader { as_speech, fits_alone, lettering, proofread, says }
+
+// It's small, so that most dialogues overflow it.
+fn random_panel(edit rng: random.Rng, direction: Direction) -> Panel {
+  (right, bottom) = (rng.between(100, 260), rng.between(120, 260))
+  mouths = List.filled_by(rng.between(1, 2), _ => Point(rng.below(right), bottom - rng.below(60)))
+  frame = Rect { left: 0, top: 0, right, bottom }
+  keep_clear: List<Region> = if rng.chance(0.5) {
+    [:rect(Rect { ..frame, left: rng.below(60), top: bottom - 60 })]
+  } else {
+    mouths.map(center => :oval(Oval { center, radius_x: 30, radius_y: 40 }))
+  }
+
+  Panel { frame, mouths, keep_clear, direction }
+}
+
+fn random_passage(edit rng: random.Rng, speaker: Size) -> Passage {
+  (longest_word, sentence_size) = (rng.between(3, 14), rng.between(1, 14))
+  words = List.filled_by(rng.between(1, 16), _ => {
+    "a".repeat(rng.between(1, longest_word)) + if rng.below(sentence_size) == 0 { "." } else { "" }
+  })
+
+  says(speaker, words.join(" "), rng.chance(0.3))
+}
+
+fn preferred_pieces(passages: [Passage], limit: Int) -> List<Piece> {
+  var pieces = List<Piece>()
+  for speech, passage in passages {
+    breaks = preferred_breaks(passage, limit)
+    for i, end in breaks[1..] {
+      pieces.push(Piece {
+        speech,
+        start: breaks[i],
+        end,
+        has_mark_before: i == 0 and passage.is_continued,
+      })
+    }
+  }
+
+  pieces
+}
+
+fn as_speeches(pieces: [Piece], panel: Panel, passages: [Passage]) -> Layout {
+  lay_out(panel, pieces.map(piece => as_speech(piece, passages)), lettering)
+}
+
+fn word_count(pieces: [Piece]) -> Int { pieces.sum(piece => piece.end - piece.start) }
+
+// Returns how many words were placed.
+fn compare_random_scene(seed: u64) -> Int {
+  var rng = random.new(seed)
+  panel = random_panel(edit rng, Direction.all[rng.below(2)])
+  passages =
+    List.filled_by(rng.between(1, 3), _ => random_passage(edit rng, rng.below(panel.mouths.size)))
+  limit = rng.between(1, 14)
+  layout = proofread(panel, passages, limit)
+  placed = word_count(layout.pieces)
+
+  pieces = preferred_pieces(passages, limit)
+  preferred = as_speeches(pieces, panel, passages)
+  if preferred.deferred.is_empty() {
+    expect layout.pieces == pieces and layout.balloons == preferred.balloons
+  }
+
+  // The preferred division can't end after any later sentence.
+  for i, piece in pieces[..preferred.balloons.size] {
+    words = passages[piece.speech].words
+    for end in piece.start + 1..=piece.end {
+      cut = pieces[..i] + [Piece { ..piece, end }]
+      if word_count(cut) > placed and (end == words.size or words[end - 1].ends_sentence) {
+        expect not as_speeches(cut, panel, passages).deferred.is_empty()
+      }
+    }
+  }
+
+  // If the first sentence is cut, it doesn't fit by itself, and one balloon holds no more of it.
+  size = passages[0].first_sentence_size()
+  if placed < size {
+    first = [Passage { ..passages[0], words: passages[0].words[..size] }]
+    expect not as_speeches(preferred_pieces(first, limit), panel, first).deferred.is_empty()
+    for count in placed + 1..=min(limit, size) { expect not fits_alone(count, panel, passages) }
+  }
+
+  placed
+}
+
+test "a likely scene keeps every rule, and does no worse than the preferred division" (seed: u64) {
+  set_time_limit(120s)
+  _ = compare_random_scene(seed)
+}
+
+test "the scene in which a piece only fits with its mark" { _ = compare_random_scene(12355) }
+
+test "scenes in which a first sentence only fits as it's divided by itself" {
+  _ = compare_random_scene(each(20521, 24893, 29332))
+}
+
+test "scenes in which the preferred division only fits by ending inside a later sentence" {
+  _ = compare_random_scene(each(11148, 15086, 30374, 40911, 51153, 53090))
+}
+
+test "no fewer words are placed in these scenes than before" {
+  set_time_limit(120s)
+  var placed = 0
+  for seed in 0..200 { placed += compare_random_scene(u64(seed)) }
+  expect placed >= 1020  // Raise this if the search gets better.
+}
