@@ -96,23 +96,27 @@ fn Explorer.sweep(self, edit branches: List<Branch>, speech: Size, breaks: [Size
     before = branches.partition_point(branch => branch.at < end)
     if branches.get(before)?.at == end { continue }
 
-    var found = List<Branch>(), has_tried = false
+    keeps_several = breaks.size <= few_breaks or end == @job.passages[speech].words.size
+    var found = List<Branch>(), has_tried = false, max_cost = F64.infinity()
     for i, branch in branches[..before] {
       if found.size == ways_compared { break }
       if end - branch.at > @job.breaking.word_limit or misses[i] >= patience { continue }
       has_tried = true
-      if @grow(branch, Piece(@job.passages, speech, branch.at, end)) is some(longer) {
+      if @grow(branch, Piece(@job.passages, speech, branch.at, end), max_cost) is some(longer) {
+        if not keeps_several and longer.drafts.get(beam_within_speech - 1) is some(dearest) {
+          max_cost = dearest.cost
+        }
+
         found.push(longer)
         misses[i] = 0
-      } else {
+      } else if not max_cost.is_finite() {
         misses[i] += 1
       }
     }
 
     if not has_tried and before == branches.size { return }
-    is_cheap = breaks.size <= few_breaks or end == @job.passages[speech].words.size
     found.sort_by(branch => branch.drafts[0].cost)
-    for branch in reverse found.first_items(if is_cheap { ways_kept } else { 1 }) {
+    for branch in reverse found.first_items(if keeps_several { ways_kept } else { 1 }) {
       branches.insert(before, branch)
       misses.insert(before, 0)
     }
@@ -124,7 +128,7 @@ const beam_within_speech = 8
 const beam_after_speech = 30
 
 // The branch with one more piece, if there's room for it.
-fn Explorer.grow(self, branch: Branch, piece: Piece) -> Branch? {
+fn Explorer.grow(self, branch: Branch, piece: Piece, max_cost: F64 = F64.infinity()) -> Branch? {
   Job { panel, passages, lettering, breaking } = @job
   passage = passages[piece.speech]
   ends_speech = piece.end == passage.words.size
@@ -135,7 +139,7 @@ fn Explorer.grow(self, branch: Branch, piece: Piece) -> Branch? {
 
   room = try panel.frame.inset(lettering.gap)
   beam_width = if ends_speech { beam_after_speech } else { beam_within_speech }
-  search = Search { panel, room, lettering, effort: @effort, beam_width }
+  search = Search { panel, room, lettering, effort: @effort, beam_width, max_cost }
   var drafts = search.advance(script.speeches, branch.script.pieces.size, branch.drafts)
 
   // A misleading tail can only be replaced while its chain goes on.

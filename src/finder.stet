@@ -2,6 +2,7 @@
 import ./geometry { Oval }
 import ./order { reads_after }
 import ./outline { Outline }
+import ./separation { are_plainly_close }
 import ./spots { Spot, Survey }
 import ./wrap { Wrapping }
 
@@ -28,7 +29,12 @@ pub fn Finder.new(survey: Survey, shape: Wrapping) -> Finder {
 }
 
 // The grid's spots, and others that are right next to the last balloon, which the grid would miss.
-pub fn Finder.spots_after(edit self, outlines: [Outline]) -> List<Spot> {
+// It leaves out a row if the least that a spot there could cost isn't affordable.
+pub fn Finder.spots_after(
+  edit self,
+  outlines: [Outline],
+  is_affordable: pure fn(F64) -> Bool,
+) -> List<Spot> {
   claim every spot in result { @survey.is_spot_for(@shape, spot) }
   claim identical(@survey, old @survey) and identical(@shape, old @shape)
 
@@ -47,11 +53,17 @@ pub fn Finder.spots_after(edit self, outlines: [Outline]) -> List<Spot> {
   }
 
   for y in rows {
+    if not is_affordable(@survey.least_cost_in_row(@shape, y)) { continue }
     spots.extend(@spots_by_row.get_or_insert_by(y, () => spots_along(@survey, @shape, @columns, y)))
   }
 
   if last is some(previous) {
-    spots.retain(spot => reads_after(spot.oval, previous, @survey.panel.direction))
+    spots.retain(spot => {
+      reads_after(spot.oval, previous, @survey.panel.direction)
+        and not outlines.any(
+          other => are_plainly_close(spot.oval, other.oval, @survey.lettering.gap)
+        )
+    })
   }
 
   spots

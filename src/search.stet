@@ -61,13 +61,13 @@ pub fn best_draft(panel: Panel, speeches: [Speech], lettering: Lettering) -> Dra
   best
 }
 
-// `beam_width` is the most drafts that are carried from one speech to the next.
 pub data Search {
   panel: read Panel,
   room: Rect,
   lettering: Lettering,
   effort: Effort,
-  beam_width: Size = 200,
+  beam_width: Size = 200,          // The most drafts that are carried from one speech to the next.
+  max_cost: F64 = F64.infinity(),  // A draft that costs this much is of no use to the caller.
 } where beam_width >= 1
 
 const ideal_neck_length = 0.6
@@ -135,8 +135,10 @@ fn Search.place(
     shape = Frozen.of(wrapping)
     var finder = Finder(survey, wrapping)
     for draft in drafts {
-      ceiling = cost_to_beat(best_in_cell, @beam_width)
-      for spot in finder.spots_after(draft.outlines) {
+      ceiling = min(cost_to_beat(best_in_cell, @beam_width), @max_cost)
+      spots =
+        finder.spots_after(draft.outlines, cost => draft.cost + cost - draft.tail_cost < ceiling)
+      for spot in spots {
         edit best = best_in_cell[spot.cell]
         budget = min(best?.cost else ceiling, ceiling)
         if @add(draft, speech.speaker, shape, spot, budget) is some(better) { best = better }

@@ -86,7 +86,7 @@ pub fn are_apart(first: Shape, second: Shape, gap: Length) -> Bool {
 
 // Whether one's center is in an oval around the other's that has both their radii and the gap. No
 // axis parts such ovals, and trying them all would take half of a search's time.
-fn are_plainly_close(one: Oval, other: Oval, gap: Length) -> Bool {
+pub fn are_plainly_close(one: Oval, other: Oval, gap: Length) -> Bool {
   across = F64(one.center.x - other.center.x) / F64(one.radius_x + gap + other.radius_x)
   down = F64(one.center.y - other.center.y) / F64(one.radius_y + gap + other.radius_y)
   across * across + down * down < 1.0

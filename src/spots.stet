@@ -138,6 +138,11 @@ pub fn Survey.spot_at(self, shape: Wrapping, x: Int, y: Int) -> Spot? {
   }
 }
 
+// No spot for this shape with its center at this y costs less.
+pub fn Survey.least_cost_in_row(self, shape: Wrapping, y: Int) -> F64 {
+  bulk_cost * shape.bulk() + @effort.thrift * @in_lines(F64(y) + F64(shape.radius_y - @room.top))
+}
+
 fn Survey.cost_of_straying(self, center: Point) -> F64 {
   mouth = @target.mouth
   sag = max(@in_lines(F64(center.y - mouth.y)) + ideal_lift, 0.0)

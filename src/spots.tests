@@ -28,3 +28,13 @@ test "a crowded panel is filled from where reading starts" {
   expect total(spot(700, 50, :packed, :right_to_left))
     < total(spot(100, 50, :packed, :right_to_left))
 }
+
+test "no spot costs less than the least for its row" {
+  panel = panel_with([Point(400, 550)], each(:left_to_right, :right_to_left))
+  survey = Survey(panel, frame, 0, samples.lettering, each(Effort.all))
+  shape = wrappings(measured("a few words"), samples.lettering, frame)[0]
+  for y in survey.rows(shape) {
+    spots = survey.columns(shape).filter_map(x => survey.spot_at(shape, x, y))
+    expect spots.all(spot => spot.cost >= survey.least_cost_in_row(shape, y))
+  }
+}
