@@ -11,7 +11,7 @@ import ./src/breaker { best_plan }
 import ./src/geometry
 import ./src/outline
 import ./src/passage
-import ./src/piece { rest_after }
+import ./src/piece { are_consecutive, is_rest, rest_after }
 import ./src/plan { Job }
 import ./src/rules { keep_the_gap, keep_the_rules, tails_end_by_their_speakers }
 import ./src/scene
@@ -99,7 +99,7 @@ export fn lay_out(panel: Panel, speeches: [Speech], lettering: Lettering) -> Lay
 
   draft = best_draft(panel, speeches, lettering)
   Layout {
-    balloons: balloons_of(draft, speeches, lettering),
+    balloons: balloons_of(draft, speeches, panel, lettering),
     deferred: speeches[draft.outlines.size..],
   }
 }
@@ -111,6 +111,42 @@ export fn lay_out_broken(
   lettering: Lettering,
   breaking: Breaking,
 ) -> BrokenLayout fails SpeechError {
+  claim terminates
+  claim fails
+    == passages.any(speech => speech.speaker >= panel.mouths.size or speech.words.is_empty())
+  claim if succeeds {
+    result.balloons.size == result.pieces.size
+      and are_consecutive(result.pieces, passages)
+      and is_rest(result.deferred, result.pieces, passages)
+  }
+
+  claim if succeeds {
+    every i, part in result.pieces {
+      Passage { words, is_continued, .. } = passages[part.speech]
+      is_inside_sentence = part.end < words.size and not words[part.end - 1].ends_sentence
+      part.end - part.start <= breaking.word_limit
+        and part.has_mark_before == (is_continued and part.start == 0)
+        and part.has_mark_after == (is_inside_sentence and i == result.pieces.size - 1)
+        and if part.has_mark_after { part.ends_inside_first_sentence(passages) }
+    }
+  }
+
+  claim if succeeds {
+    outlines = result.balloons.map(balloon => balloon.outline)
+    keep_the_rules(outlines, panel)
+      and keep_the_gap(outlines, panel, lettering.gap)
+      and tails_end_by_their_speakers(outlines, panel)
+  }
+
+  claim if succeeds {
+    every i, balloon in result.balloons {
+      words = balloon.lines.flat_map(line => line.words)
+      balloon.outline.speaker == passages[result.pieces[i].speech].speaker
+        and result.pieces[i].reads(words, passages, breaking.mark)
+        and show_in_full(balloon.lines, words, balloon.outline.oval, lettering)
+    }
+  }
+
   for i, speech in passages {
     if speech.speaker >= panel.mouths.size { fail :unknown_speaker(i) }
     if speech.words.is_empty() { fail :no_words(i) }
@@ -118,13 +154,24 @@ export fn lay_out_broken(
 
   plan = best_plan(Job { panel, passages, lettering, breaking })
   BrokenLayout {
-    balloons: balloons_of(plan.draft, plan.script.speeches, lettering),
+    balloons: balloons_of(plan.draft, plan.script.speeches, panel, lettering),
     pieces: plan.script.pieces,
     deferred: rest_after(plan.script.pieces, passages),
   }
 }
 
-fn balloons_of(draft: Draft, speeches: [Speech], lettering: Lettering) -> List<Balloon> {
+fn balloons_of(
+  draft: Draft,
+  speeches: [Speech],
+  panel: Panel,
+  lettering: Lettering,
+) -> List<Balloon> {
+  proved require draft.places(draft.outlines.size, speeches, panel, lettering)
+  claim result.map(balloon => balloon.outline) == draft.outlines
+  claim every i, balloon in result {
+    show_in_full(balloon.lines, speeches[i].words, balloon.outline.oval, lettering)
+  }
+
   List.filled_by(draft.outlines.size, i => {
     lines = draft.shapes[i].lines(speeches[i].words, draft.outlines[i].oval, lettering)
     Balloon { outline: draft.outlines[i], lines }

@@ -3,6 +3,8 @@
 // hide.
 import ./src/geometry { Oval, Point, Quad, Rect, Shape, segment }
 import ./src/outline { Outline, Tail, joins }
+import ./src/passage { Passage, PassageWord }
+import ./src/piece { Piece, are_consecutive, is_rest }
 import ./src/proofs/algebra { leg_is_shorter, square_grows }
 import ./src/rules { tails_end_by_their_speakers }
 import ./src/scene { Panel, Region }
@@ -119,6 +121,62 @@ pub proof fn neck_reaches_both_balloons(neck: Quad, earlier: Oval, later: Oval) 
   require joins(neck, earlier, later)
   claim oval_has(earlier, neck.a) and oval_has(earlier, neck.d)
   claim oval_has(later, neck.b) and oval_has(later, neck.c)
+}
+
+// The pieces' words and then the deferred ones are the dialogue's, each with its own speaker.
+pub proof fn no_word_is_lost(pieces: [Piece], deferred: [Passage], passages: [Passage]) {
+  require are_consecutive(pieces, passages), is_rest(deferred, pieces, passages)
+  claim said_in_pieces(pieces, passages) + said_in(deferred) == said_in(passages)
+
+  if pieces.last() is some(last) {
+    pieces_say_the_start(pieces, passages, pieces.size - 1)
+    (cut, later) = (passages[last.speech], passages[last.speech + 1..])
+    prove passages == passages[..last.speech] + [cut] + later
+    prove said_in(passages)
+      == said_in(passages[..last.speech]) + said_by(cut.speaker, cut.words) + said_in(later)
+    if last.end < cut.words.size {
+      prove deferred == [deferred[0]] + later
+      prove said_in([deferred[0]] + later)
+        == said_by(deferred[0].speaker, deferred[0].words) + said_in(later)
+    }
+
+    prove said_in(deferred) == said_by(cut.speaker, cut.words[last.end..]) + said_in(later)
+    prove said_by(cut.speaker, cut.words)
+      == said_by(cut.speaker, cut.words[..last.end]) + said_by(cut.speaker, cut.words[last.end..])
+  }
+}
+
+proof fn pieces_say_the_start(pieces: [Piece], passages: [Passage], index: Int) {
+  require are_consecutive(pieces, passages), 0 <= index < pieces.size
+
+  spec last = pieces[index]
+  spec cut = passages[last.speech]
+  claim said_in_pieces(pieces[..index + 1], passages)
+    == said_in(passages[..last.speech]) + said_by(cut.speaker, cut.words[..last.end])
+
+  if index > 0 { pieces_say_the_start(pieces, passages, index - 1) }
+  prove said_in_pieces(pieces[..index], passages)
+    == said_in(passages[..last.speech]) + said_by(cut.speaker, cut.words[..last.start])
+  prove said_by(cut.speaker, cut.words[..last.end])
+    == said_by(cut.speaker, cut.words[..last.start])
+      + said_by(cut.speaker, cut.words[last.start..last.end])
+}
+
+spec fn said_by(speaker: Size, words: [PassageWord]) -> [(Size, PassageWord)] {
+  words.map(word => (speaker, word))
+}
+
+spec fn said_in(passages: [Passage]) -> [(Size, PassageWord)] {
+  passages.flat_map(passage => said_by(passage.speaker, passage.words))
+}
+
+spec fn said_in_pieces(pieces: [Piece], passages: [Passage]) -> [(Size, PassageWord)] {
+  pieces.flat_map(piece => said_in_piece(piece, passages))
+}
+
+spec fn said_in_piece(piece: Piece, passages: [Passage]) -> [(Size, PassageWord)] {
+  if not piece.is_in(passages) { return [] }
+  said_by(passages[piece.speech].speaker, passages[piece.speech].words[piece.start..piece.end])
 }
 
 spec fn oval_has(oval: Oval, point: Point) -> Bool { covers(:oval(oval), at_scale(point, 1)) }

@@ -2,13 +2,16 @@
 import ./division { preferred_breaks }
 import ./explorer { explore }
 import ./passage { Passage, WordLimit }
-import ./piece { Piece, closed, reach }
+import ./piece { Piece, can_begin, closed, go_on_to, reach }
 import ./plan { Job, Plan, Script }
 import ./scene { Speech }
 import ./search { best_draft }
 
 // The preferred division, unless another places more words.
 pub fn best_plan(job: Job) -> Plan {
+  proved require job.is_sound()
+  claim result.answers(job)
+
   limit = job.breaking.word_limit
   preferred = place(preferred_pieces(job.passages, limit), job)
   if preferred.finishes(job) { return preferred }
@@ -36,8 +39,14 @@ pub fn best_plan(job: Job) -> Plan {
 // The preferred plan wins a tie. If it stops inside a sentence, its last piece has to change, and
 // then it's placed again.
 fn farther(preferred: Plan, other: Plan, job: Job) -> Plan {
+  proved require job.is_sound(), preferred.begins(job), other.answers(job)
+  claim result.answers(job)
+
   var plan = copy preferred
   while plan.script.pieces.last() is some(last) and not last.can_end_panel(job.passages) {
+    invariant plan.begins(job)
+    decreases if plan.answers(job) { 0 } else { plan.script.pieces.size }
+
     pieces = closed(plan.script.pieces, job.passages)
     if reach(pieces) < other.reach() { return other }
     plan = place(pieces, job)
@@ -47,10 +56,17 @@ fn farther(preferred: Plan, other: Plan, job: Job) -> Plan {
 }
 
 fn preferred_pieces(passages: [Passage], limit: WordLimit) -> List<Piece> {
+  proved require every passage in passages { passage.words.size > 0 }
+  claim can_begin(result, passages, limit) and every piece in result { not piece.has_mark_after }
+
   var pieces = List<Piece>()
   for speech, passage in passages {
+    invariant go_on_to(pieces, speech, 0, passages, limit)
+
     breaks = preferred_breaks(passage, limit)
     for i in 1..breaks.size {
+      invariant go_on_to(pieces, speech, breaks[i - 1], passages, limit)
+
       pieces.push(Piece(passages, speech, breaks[i - 1], breaks[i]))
     }
   }
@@ -60,6 +76,11 @@ fn preferred_pieces(passages: [Passage], limit: WordLimit) -> List<Piece> {
 
 // As many of the pieces as `lay_out` would place.
 fn place(pieces: [Piece], job: Job) -> Plan {
+  proved require job.is_sound(), can_begin(pieces, job.passages, job.breaking.word_limit)
+  claim result.begins(job)
+  claim result.script.pieces.size <= pieces.size
+    and result.script.pieces == pieces[..result.script.pieces.size]
+
   var speeches = List<Speech>()
   for piece in pieces {
     speeches.push(piece.spoken(job.passages, job.breaking.mark) else break)

@@ -3,7 +3,7 @@
 // It goes through a passage's breaks in order, and keeps the cheapest few ways to get as far as
 // each. So divisions that start alike share their work, and what's beyond the panel costs nothing.
 import ./division { allowed_breaks }
-import ./piece { Piece }
+import ./piece { Piece, go_on_to }
 import ./plan { Job, Plan, Script }
 import ./rules { has_misleading_tail }
 import ./search { Draft, Search }
@@ -12,6 +12,9 @@ import ./spots { Effort }
 // Only packs the balloons as tightly as it takes to get farthest. As a last resort, the first
 // sentence may break between any words, and the panel may end inside it.
 pub fn explore(job: Job, is_last_resort: Bool) -> Plan {
+  proved require job.is_sound(), job.passages.size > 0
+  claim result.answers(job)
+
   loose_words = if is_last_resort { job.passages[0].first_sentence_size() } else { 0 }
   var best = Plan {}
   for effort in Effort.all {
@@ -25,18 +28,40 @@ pub fn explore(job: Job, is_last_resort: Bool) -> Plan {
 
 // The dialogue may break, and the panel may end, between any of its first `loose_words` words.
 type Explorer { job: Job, effort: Effort, loose_words: Size }
+  claim @job.is_sound() and @job.passages.size > 0
+  claim @loose_words <= @job.passages[0].words.size
+  claim every i in 0..@loose_words - 1 { not @job.passages[0].words[i].ends_sentence }
 
 // One way to divide the dialogue as far as `at` words into a passage, and its drafts, with the
 // cheapest first.
 data Branch { script: Script, drafts: List<Draft>, at: Size }
 
+spec fn Branch.begins(self, job: Job) -> Bool {
+  @script.begins(job)
+    and @drafts.size > 0
+    and (every draft in @drafts {
+      draft.places(@script.pieces.size, @script.speeches, job.panel, job.lettering)
+    })
+}
+
+// Whether a piece that starts `at` words into this speech may come next.
+spec fn Branch.can_grow(self, speech: Int, job: Job) -> Bool {
+  opaque
+
+  @begins(job) and go_on_to(@script.pieces, speech, @at, job.passages, job.breaking.word_limit)
+}
+
 // How many words before the farthest branch the second sweep starts.
 const lookback = 8
 
 fn Explorer.run(self) -> Plan {
+  claim result.answers(@job)
+
   var best = Plan {}
   var branches: List<Branch> = [Branch { script: Script {}, drafts: [Draft.new()], at: 0 }]
   for speech, passage in @job.passages {
+    invariant best.answers(@job) and every branch in branches { branch.can_grow(speech, @job) }
+
     breaks = @breaks_in(speech)
     @sweep(edit branches, speech, thinned(breaks, @job.breaking.word_limit))
 
@@ -57,6 +82,9 @@ fn Explorer.run(self) -> Plan {
 }
 
 fn Explorer.breaks_in(self, speech: Size) -> List<Size> {
+  require speech < @job.passages.size
+  claim every at in result { at <= @job.passages[speech].words.size }
+
   breaks = allowed_breaks(@job.passages[speech], @job.breaking.word_limit)
   if speech > 0 { return breaks }
   List.filled_by(@loose_words, at => Size(at)) + breaks.filter(at => at >= @loose_words)
@@ -68,6 +96,8 @@ const spread = 16
 
 // Passes over breaks that are close together, but leaves a few within the limit of each.
 fn thinned(breaks: [Size], limit: Int) -> List<Size> {
+  claim every at in result { breaks.has(at) }
+
   var kept = List<Size>(), last: Size = 0
   for i, at in breaks {
     spacing = min(max(stride, last / spread), limit.ceil_div(3))
@@ -91,14 +121,24 @@ const few_breaks = 6
 
 // Adds branches that end at the breaks, and keeps them all in order.
 fn Explorer.sweep(self, edit branches: List<Branch>, speech: Size, breaks: [Size]) {
+  require speech < @job.passages.size
+  proved require every at in breaks { at <= @job.passages[speech].words.size }
+  proved require every branch in branches { branch.can_grow(speech, @job) }
+  claim every branch in branches { branch.can_grow(speech, @job) }
+
   var misses = List.filled(branches.size, 0)
   for end in breaks {
-    before = branches.partition_point(branch => branch.at < end)
+    invariant misses.size == branches.size
+    invariant every branch in branches { branch.can_grow(speech, @job) }
+
+    before = branches.find_where(branch => branch.at >= end) else branches.size
     if branches.get(before)?.at == end { continue }
 
     keeps_several = breaks.size <= few_breaks or end == @job.passages[speech].words.size
     var found = List<Branch>(), has_tried = false, max_cost = F64.infinity()
     for i, branch in branches[..before] {
+      invariant every longer in found { longer.can_grow(speech, @job) }
+
       if found.size == ways_compared { break }
       if end - branch.at > @job.breaking.word_limit or misses[i] >= patience { continue }
       has_tried = true
@@ -117,6 +157,9 @@ fn Explorer.sweep(self, edit branches: List<Branch>, speech: Size, breaks: [Size
     if not has_tried and before == branches.size { return }
     found.sort_by(branch => branch.drafts[0].cost)
     for branch in reverse found.first_items(if keeps_several { ways_kept } else { 1 }) {
+      invariant misses.size == branches.size and before <= branches.size
+      invariant every kept in branches { kept.can_grow(speech, @job) }
+
       branches.insert(before, branch)
       misses.insert(before, 0)
     }
@@ -129,6 +172,14 @@ const beam_after_speech = 30
 
 // The branch with one more piece, if there's room for it.
 fn Explorer.grow(self, branch: Branch, piece: Piece, max_cost: F64 = F64.infinity()) -> Branch? {
+  proved require branch.can_grow(piece.speech, @job), piece.start == branch.at
+  proved require piece.is_allowed(@job.passages, @job.breaking.word_limit)
+  claim if result is some(longer) {
+    longer.begins(@job)
+      and longer.script.pieces.last() == piece
+      and (piece.has_mark_after or longer.can_grow(piece.speech, @job))
+  }
+
   Job { panel, passages, lettering, breaking } = @job
   passage = passages[piece.speech]
   ends_speech = piece.end == passage.words.size
@@ -152,6 +203,10 @@ fn Explorer.grow(self, branch: Branch, piece: Piece, max_cost: F64 = F64.infinit
 
 // The plan that gets farthest into this speech, and stops where a panel may.
 fn Explorer.farthest_ending(self, branches: [Branch], speech: Size) -> Plan? {
+  require speech < @job.passages.size
+  proved require every branch in branches { branch.can_grow(speech, @job) }
+  claim if result is some(plan) { plan.answers(@job) }
+
   // A piece that found no room may wrap better with a mark.
   farthest = min((try branches.last()).at + patience, @job.passages[speech].words.size)
   for end in reverse 1..farthest + 1 {
@@ -173,6 +228,11 @@ fn Explorer.farthest_ending(self, branches: [Branch], speech: Size) -> Plan? {
 }
 
 fn Explorer.ending(self, branch: Branch) -> Plan? {
+  proved require branch.begins(@job)
+  claim if result is some(plan) {
+    plan.begins(@job) and plan.script.pieces == branch.script.pieces
+  }
+
   draft =
     try branch.drafts.first_where(draft => not has_misleading_tail(draft.outlines, @job.panel))
   Plan { script: branch.script, draft }

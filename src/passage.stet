@@ -23,6 +23,10 @@ pub fn Passage.has_sentence_end(self, at: Size) -> Bool {
 }
 
 pub fn Passage.first_sentence_size(self) -> Size {
+  claim result <= @words.size and (result > 0 or @words.is_empty())
+  claim every i in 0..result - 1 { not @words[i].ends_sentence }
+  claim result == @words.size or @words[result - 1].ends_sentence
+
   last = @words.find_where(word => word.ends_sentence) else return @words.size
   last + 1
 }

@@ -1,6 +1,7 @@
 // A dialogue that's to be broken, and a way to place the start of it.
 import ./passage { Breaking, Passage }
-import ./piece { Piece, reach }
+import ./piece { Piece, can_begin, reach }
+import ./rules { tails_end_by_their_speakers }
 import ./scene { Lettering, Panel, Speech }
 import ./search { Draft }
 
@@ -16,6 +17,32 @@ pub data Script { pieces: List<Piece> = [], speeches: List<Speech> = [] }
 
 // The draft has a balloon for each of the script's pieces.
 pub data Plan { script: Script = Script {}, draft: Draft = Draft.new() }
+
+pub spec fn Job.is_sound(self) -> Bool {
+  every passage in @passages {
+    passage.speaker < @panel.mouths.size and passage.words.size > 0
+  }
+}
+
+pub spec fn Script.begins(self, job: Job) -> Bool {
+  can_begin(@pieces, job.passages, job.breaking.word_limit)
+    and @speeches.size == @pieces.size
+    and every i, piece in @pieces {
+      @speeches[i].speaker == job.passages[piece.speech].speaker
+        and piece.reads(@speeches[i].words, job.passages, job.breaking.mark)
+    }
+}
+
+// Whether the plan keeps every rule, apart from where a panel may end.
+pub spec fn Plan.begins(self, job: Job) -> Bool {
+  @script.begins(job)
+    and @draft.places(@script.pieces.size, @script.speeches, job.panel, job.lettering)
+    and tails_end_by_their_speakers(@draft.outlines, job.panel)
+}
+
+pub spec fn Plan.answers(self, job: Job) -> Bool {
+  @begins(job) and if @script.pieces.last() is some(last) { last.can_end_panel(job.passages) }
+}
 
 pub fn Plan.reach(self) -> (Size, Size) { reach(@script.pieces) }
 

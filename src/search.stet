@@ -46,7 +46,7 @@ pub spec fn Draft.places(
 
 // Places as many speeches as it can, and only packs them as tightly as that takes.
 pub fn best_draft(panel: Panel, speeches: [Speech], lettering: Lettering) -> Draft {
-  require speeches.all(speech => speech.speaker < panel.mouths.size)
+  proved require speeches.all(speech => speech.speaker < panel.mouths.size)
   claim result.places(result.outlines.size, speeches, panel, lettering)
   claim tails_end_by_their_speakers(result.outlines, panel)
 
@@ -74,7 +74,7 @@ const ideal_neck_length = 0.6
 const neck_length_cost = 1.5
 
 fn Search.run(self, speeches: [Speech]) -> Draft {
-  require speeches.all(speech => speech.speaker < @panel.mouths.size)
+  proved require speeches.all(speech => speech.speaker < @panel.mouths.size)
   claim result.places(result.outlines.size, speeches, @panel, @lettering)
   claim tails_end_by_their_speakers(result.outlines, @panel)
 
@@ -154,6 +154,8 @@ fn Search.place(
 
 // Once the beam is full, a draft that costs more than all of those in it isn't worth checking.
 fn cost_to_beat(cells: [Draft?], beam_width: Size) -> F64 {
+  require beam_width >= 1
+
   var costs = cells.filter_map(cell => cell?.cost)
   if costs.size < beam_width { return F64.infinity() }
   costs.sort_by(cost => cost)
