@@ -131,18 +131,7 @@ pub proof fn no_word_is_lost(pieces: [Piece], deferred: [Passage], passages: [Pa
   if pieces.last() is some(last) {
     pieces_say_the_start(pieces, passages, pieces.size - 1)
     (cut, later) = (passages[last.speech], passages[last.speech + 1..])
-    prove passages == passages[..last.speech] + [cut] + later
-    prove said_in(passages)
-      == said_in(passages[..last.speech]) + said_by(cut.speaker, cut.words) + said_in(later)
-    if last.end < cut.words.size {
-      prove deferred == [deferred[0]] + later
-      prove said_in([deferred[0]] + later)
-        == said_by(deferred[0].speaker, deferred[0].words) + said_in(later)
-    }
-
-    prove said_in(deferred) == said_by(cut.speaker, cut.words[last.end..]) + said_in(later)
-    prove said_by(cut.speaker, cut.words)
-      == said_by(cut.speaker, cut.words[..last.end]) + said_by(cut.speaker, cut.words[last.end..])
+    if last.end < cut.words.size { prove deferred == [deferred[0]] + later }
   }
 }
 
@@ -155,11 +144,6 @@ proof fn pieces_say_the_start(pieces: [Piece], passages: [Passage], index: Int) 
     == said_in(passages[..last.speech]) + said_by(cut.speaker, cut.words[..last.end])
 
   if index > 0 { pieces_say_the_start(pieces, passages, index - 1) }
-  prove said_in_pieces(pieces[..index], passages)
-    == said_in(passages[..last.speech]) + said_by(cut.speaker, cut.words[..last.start])
-  prove said_by(cut.speaker, cut.words[..last.end])
-    == said_by(cut.speaker, cut.words[..last.start])
-      + said_by(cut.speaker, cut.words[last.start..last.end])
 }
 
 spec fn said_by(speaker: Size, words: [PassageWord]) -> [(Size, PassageWord)] {

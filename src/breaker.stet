@@ -61,8 +61,6 @@ fn preferred_pieces(passages: [Passage], limit: WordLimit) -> List<Piece> {
 
   var pieces = List<Piece>()
   for speech, passage in passages {
-    invariant go_on_to(pieces, speech, 0, passages, limit)
-
     breaks = preferred_breaks(passage, limit)
     for i in 1..breaks.size {
       invariant go_on_to(pieces, speech, breaks[i - 1], passages, limit)

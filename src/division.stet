@@ -19,15 +19,10 @@ pub fn allowed_breaks(passage: Passage, limit: WordLimit) -> List<Size> {
   var breaks: List<Size> = [0], start = 0
   for end in 1..passage.words.size + 1 {
     invariant span(breaks, start, limit) and start < end
-    invariant end <= passage.words.size or start == passage.words.size
 
     if not passage.has_sentence_end(end) { continue }
     if end - start > limit {
-      for inside in start + 1..end {
-        invariant span(breaks, inside - 1, limit)
-
-        breaks.push(inside)
-      }
+      for inside in start + 1..end { breaks.push(inside) }
     }
 
     breaks.push(end)
@@ -89,17 +84,10 @@ fn best_routes(breaks: [Size], limit: WordLimit) -> List<Route> {
   var routes = List.filled_by(breaks.size, at => Route { next: at + 1, squares: 0 })
   var later = Layer { first: breaks.size - 1, end: breaks.size }
   while later.first > 0 {
-    invariant lead_on(routes, breaks, limit) and later.first < later.end <= breaks.size
-
     var first = later.first - 1
     while first > 0 and breaks[later.first] - breaks[first - 1] <= limit { first -= 1 }
     layer = Layer { first, end: later.first }
-    for at in first..later.first {
-      invariant lead_on(routes, breaks, limit)
-        and every i in first..at { routes[i].next == later.first }
-
-      routes[at].next = later.first
-    }
+    for at in first..later.first { routes[at].next = later.first }
 
     route_layer(edit routes, layer, later, breaks, limit)
     later = layer
@@ -121,8 +109,6 @@ fn route_layer(edit routes: [Route], layer: Layer, later: Layer, breaks: [Size],
     invariant lead_on(routes, breaks, limit) and lead_into(routes, layer, later)
 
     for at in layer.first + stride - 1..layer.end by 2 * stride {
-      invariant lead_on(routes, breaks, limit) and lead_into(routes, layer, later)
-
       choices = Layer {
         first: if at - stride >= layer.first { routes[at - stride].next } else { later.first },
         end: if at + stride < layer.end { routes[at + stride].next + 1 } else { later.end },

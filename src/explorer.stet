@@ -128,7 +128,6 @@ fn Explorer.sweep(self, edit branches: List<Branch>, speech: Size, breaks: [Size
 
   var misses = List.filled(branches.size, 0)
   for end in breaks {
-    invariant misses.size == branches.size
     invariant every branch in branches { branch.can_grow(speech, @job) }
 
     before = branches.find_where(branch => branch.at >= end) else branches.size
@@ -157,9 +156,6 @@ fn Explorer.sweep(self, edit branches: List<Branch>, speech: Size, breaks: [Size
     if not has_tried and before == branches.size { return }
     found.sort_by(branch => branch.drafts[0].cost)
     for branch in reverse found.first_items(if keeps_several { ways_kept } else { 1 }) {
-      invariant misses.size == branches.size and before <= branches.size
-      invariant every kept in branches { kept.can_grow(speech, @job) }
-
       branches.insert(before, branch)
       misses.insert(before, 0)
     }

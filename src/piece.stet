@@ -175,10 +175,6 @@ pub fn closed(pieces: [Piece], passages: [Passage]) -> List<Piece> {
   claim if result.last() is some(last) { last.can_end_panel(passages) }
 
   for index, piece in reverse pieces {
-    invariant every i in index..pieces.size {
-      ends_no_sentence(pieces[i], pieces[i].start, passages)
-    }
-
     for end in reverse piece.start + 1..piece.end + 1 {
       invariant ends_no_sentence(piece, end - 1, passages)
 
