@@ -1,5 +1,5 @@
-// Draws a panel and its layout as SVG.
-import balloons { Layout, Line, Oval, Panel, Point, Rect }
+// Draws a panel and its balloons as SVG.
+import balloons { Balloon, Line, Oval, Panel, Point, Rect }
 import markup
 
 pub fn page(width: Int, height: Int, panels: [Html]) -> Html {
@@ -11,7 +11,7 @@ pub fn page(width: Int, height: Int, panels: [Html]) -> Html {
     """
 }
 
-pub fn panel_picture(panel: Panel, layout: Layout, font_size: Int) -> Html {
+pub fn panel_picture(panel: Panel, balloons: [Balloon], font_size: Int) -> Html {
   regions = panel.keep_clear.map(region => match region {
     :rect(rect) => rectangle(rect)
     :oval(oval) => ellipse(oval)
@@ -21,10 +21,10 @@ pub fn panel_picture(panel: Panel, layout: Layout, font_size: Int) -> Html {
     .filter(mouth => panel.frame.holds(mouth))
     .map(center => ellipse(Oval { center, radius_x: 9, radius_y: 4 }))
 
-  lines = layout.balloons.flat_map(balloon => balloon.lines.map(line => text(line, font_size)))
+  lines = balloons.flat_map(balloon => balloon.lines.map(line => text(line, font_size)))
 
   // Stroking every shape and then filling them all leaves one outline around each chain.
-  shapes = balloon_shapes(layout)
+  shapes = balloon_shapes(balloons)
   """
     <g fill="#cfe3ee" stroke="black" stroke-width="3">{rectangle(panel.frame)}</g>
     <g fill="#f2c79b" stroke="#8a5a3c">{regions}</g>
@@ -35,9 +35,9 @@ pub fn panel_picture(panel: Panel, layout: Layout, font_size: Int) -> Html {
     """
 }
 
-fn balloon_shapes(layout: Layout) -> List<Html> {
+fn balloon_shapes(balloons: [Balloon]) -> List<Html> {
   var shapes = List<Html>()
-  for balloon in layout.balloons {
+  for balloon in balloons {
     outline = balloon.outline
     shapes.push(ellipse(outline.oval))
     if outline.tail is some(tail) {

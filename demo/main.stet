@@ -1,5 +1,8 @@
 // Letters a comic page, and prints it as SVG. A scene takes as many panels as its dialogue needs.
-import balloons { Direction, Lettering, Oval, Panel, Point, Rect, Region, Speech, Word, lay_out }
+import balloons {
+  Breaking, Direction, Lettering, Oval, Panel, Passage, PassageWord, Point, Rect, Region, Word,
+  lay_out_broken,
+}
 import markup
 import ./drawing
 
@@ -7,6 +10,7 @@ import ./drawing
 const font_size = 15
 const letter_width = 9
 const lettering = Lettering { line_height: 17, space_width: letter_width, padding: 4, gap: 8 }
+const breaking = Breaking { word_limit: 20, mark: Word { text: "...", width: 3 * letter_width } }
 
 const panel_width = 520
 const panel_height = 380
@@ -14,7 +18,17 @@ const gutter = 16
 const panels_per_row = 2
 
 // The mouths are measured from the panel's top left corner.
-data Scene { mouths: List<Point>, direction: Direction = :left_to_right, dialogue: List<Speech> }
+data Scene { mouths: List<Point>, direction: Direction = :left_to_right, dialogue: List<Passage> }
+
+// Its first sentence is too long for one panel.
+const complaint = """
+  I have sailed for forty years, through fog and ice and two small wars, with a cook who couldn't
+  cook and a mate who couldn't swim, around every cape that has a name and several that are still
+  waiting for one, past whales and pirates and inspectors of customs, and in all that time, in all
+  those waters, by day or by night, whatever the charts or the weather or the owners had to say
+  about it, I never once ran aground on a salad. I want a new bow. I want an apology. And I want
+  that light back where it belongs by sunset.
+  """
 
 const scenes = [
   Scene {
@@ -57,13 +71,22 @@ const scenes = [
     mouths: [Point(260, 335)],
     dialogue: [says(0, "Well."), says(0, "Ships do have radar."), says(0, "Don't they?")],
   },
+  Scene {
+    mouths: [Point(130, 300), Point(400, 300)],
+    dialogue: [says(0, complaint), says(1, "Tomato?")],
+  },
 ]
 
 data NoRoom { panel: Size }
 
-fn says(speaker: Size, text: Str) -> Speech {
-  words = text.words().map(word => Word { text: word, width: letter_width * word.char_count() })
-  Speech { speaker, words }
+fn says(speaker: Size, text: Str) -> Passage {
+  words = text.words().map(word => PassageWord {
+    text: word,
+    width: letter_width * word.char_count(),
+    ends_sentence: [".", "?", "!"].any(stop => word.ends_with(stop)),
+  })
+
+  Passage { speaker, words }
 }
 
 // The page's panel at this index, with a face to keep clear around each mouth.
@@ -85,9 +108,9 @@ fn main() {
     var speeches = scene.dialogue
     while not speeches.is_empty() {
       panel = scene.panel(pictures.size)
-      layout = lay_out(panel, speeches, lettering)
+      layout = lay_out_broken(panel, speeches, lettering, breaking)
       if layout.balloons.is_empty() { fail NoRoom { panel: pictures.size } }
-      pictures.push(drawing.panel_picture(panel, layout, font_size))
+      pictures.push(drawing.panel_picture(panel, layout.balloons, font_size))
       speeches = layout.deferred
     }
   }
