@@ -1,5 +1,8 @@
 // Times ordinary panels, and ones that are extreme in each way.
-import balloons { Lettering, Panel, Point, Rect, Region, Speech, Word, lay_out }
+import balloons {
+  Breaking, Lettering, Panel, Passage, PassageWord, Point, Rect, Region, Speech, Word, WordLimit,
+  lay_out, lay_out_broken,
+}
 
 const lettering = Lettering { line_height: 20, space_width: 6, padding: 4, gap: 6 }
 
@@ -23,6 +26,30 @@ fn time(name: Str, panel: Panel, speeches: [Speech]) {
   Console.print("{name}: placed {layout.balloons.size} in {Clock.monotonic() - start}")
 }
 
+fn time_broken(
+  name: Str,
+  panel: Panel,
+  speeches: [Speech],
+  sentence_size: Size,
+  word_limit: WordLimit,
+) {
+  passages = speeches.map(speech => Passage {
+    speaker: speech.speaker,
+    words: List.filled_by(speech.words.size, i => {
+      Word { text, width } = speech.words[i]
+      PassageWord { text, width, ends_sentence: (i + 1) % sentence_size == 0 }
+    }),
+  })
+
+  breaking = Breaking { word_limit, mark: Word { text: "...", width: 20 } }
+  start = Clock.monotonic()
+  layout = lay_out_broken(panel, passages, lettering, breaking)
+  words = layout.pieces.sum(piece => piece.end - piece.start)
+  Console.print(
+    "{name}: placed {layout.pieces.size}, with {words} words, in {Clock.monotonic() - start}"
+  )
+}
+
 fn main() {
   specks = List.filled_by(1000, i => {
     (left, top) = (i * 37 % 800, 400 + i * 13 % 200)
@@ -36,4 +63,11 @@ fn main() {
   time("a chain of 100", panel_of(800, 20_000), dialogue(100, 12, 1))
   time("a huge panel", panel_of(1_000_000, 1_000_000), dialogue(20, 12))
   time("100,000 words", panel_of(1_000_000, 1_000_000), dialogue(1, 100_000))
+
+  time_broken("a broken monologue", panel_of(520, 400), dialogue(1, 200), 5, 25)
+  time_broken("10,000 broken speeches", panel_of(520, 400), dialogue(10_000, 12), 5, 25)
+  time_broken("a million words", panel_of(520, 400), dialogue(1, 1_000_000), 1_000_000, 25)
+  time_broken("a larger panel", panel_of(800, 600), dialogue(1, 1000), 5, 25)
+  time_broken("a word in each balloon", panel_of(520, 400), dialogue(1, 200), 5, 1)
+  time_broken("a full screen, broken", panel_of(1920, 1080), dialogue(1, 10_000), 5, 25)
 }
