@@ -142,6 +142,7 @@ fn Explorer.sweep(self, edit branches: List<Branch>, speech: Size, breaks: [Size
       if end - branch.at > @job.breaking.word_limit or misses[i] >= patience { continue }
       has_tried = true
       if @grow(branch, Piece(@job.passages, speech, branch.at, end), max_cost) is some(longer) {
+        // The remaining ways only matter if they beat this one, and failing to isn't a miss.
         if not keeps_several and longer.drafts.get(beam_within_speech - 1) is some(dearest) {
           max_cost = dearest.cost
         }
@@ -203,6 +204,9 @@ fn Explorer.farthest_ending(self, branches: [Branch], speech: Size) -> Plan? {
   proved require every branch in branches { branch.can_grow(speech, @job) }
   claim if result is some(plan) { plan.answers(@job) }
 
+  // Past this, every chain's tail misleads. Trying each of those again would be slow.
+  honest = try branches.find_last_where(branch => @ending(branch) is not none)
+
   // A piece that found no room may wrap better with a mark.
   farthest = min((try branches.last()).at + patience, @job.passages[speech].words.size)
   for end in reverse 1..farthest + 1 {
@@ -212,7 +216,7 @@ fn Explorer.farthest_ending(self, branches: [Branch], speech: Size) -> Plan? {
       if branch.at == end and not has_mark_after and @ending(branch) is some(plan) { return plan }
     }
 
-    for branch in branches {
+    for branch in branches[..honest + 1] {
       if not (0 < end - branch.at <= @job.breaking.word_limit) { continue }
       piece = Piece { ..Piece(@job.passages, speech, branch.at, end), has_mark_after }
       longer = @grow(branch, piece) else continue

@@ -161,3 +161,9 @@ test "a word that a mark would make wider than a length can be is deferred" {
     lay_out_broken(Panel { ..room, frame }, [passage], lettering, Breaking { word_limit: 1, mark })
   expect layout.balloons.size == count and layout.deferred.size == 1 - count
 }
+
+test "a speaker who never gets an honest tail has all their words deferred" {
+  crowd = Rect { left: 0, top: 120, right: 200, bottom: 400 }
+  panel = panel_of(200, 400, [Point(100, 390), Point(100, 130)], [:rect(crowd)])
+  expect proofread(panel, [says(0, each(plan, retort))], 10).balloons.is_empty()
+}
