@@ -58,9 +58,11 @@ pub fn Finder.spots_after(
   }
 
   if last is some(previous) {
+    // This only saves work, so in a long dialogue it isn't worth looking at every balloon.
+    neighbors = outlines.last_items(4)
     spots.retain(spot => {
       reads_after(spot.oval, previous, @survey.panel.direction)
-        and not outlines.any(
+        and not neighbors.any(
           other => are_plainly_close(spot.oval, other.oval, @survey.lettering.gap)
         )
     })
