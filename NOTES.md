@@ -1,7 +1,7 @@
 # Notes
 
 ## Open questions
-None.
+- Does the preferred division "place" a sentence that only fits along with the start of the next one? That happens if the extra words give its balloon a shape that fits, or if only their balloon can have the chain's tail. Rule 8 doesn't let the panel end there. For now, the division is cut after that sentence and placed again, and if no place is found for it, the sentence is deferred.
 
 ## Rules that must always hold
 1. My readers meet the balloons in the order I wrote them: each is below every earlier one, or level with it and farther along.
@@ -33,7 +33,8 @@ None.
 
 With breaking:
 - A speech may break after any sentence, or between any words of a sentence that's over the limit. What's left of a sentence from an earlier panel counts as a sentence, at the length that it has now.
-- The preferred division has the fewest balloons, then the least sum of squared word counts, then the earliest breaks. Another is used only if it places more words.
+- The preferred division has the fewest balloons, then the least sum of squared word counts, then the earliest breaks. Another is used only if it places more words. If it stops inside a later sentence, it's cut back to its last whole one.
 - If the panel's first sentence can't otherwise be placed whole, it may break between any words, and the panel may end inside it. If those breaks get all of it in, later sentences may follow.
 - A panel stays empty only if its first word, with its marks, has no place by itself.
 - A mark follows a panel's last word if that's inside a sentence, and then the rest is flagged as continued. A mark comes before the first word of any continued speech, even one that isn't the panel's first.
+- A word is deferred if its marks would make it over a million wide, which no word may be.

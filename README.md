@@ -1,6 +1,6 @@
 # balloons
 
-Shapes and places the speech balloons of a comic panel, so that they read in the right order, avoid faces and point to their speakers. You give it a panel and a dialogue of measured words. It returns ovals, lines of text and tails to draw, and the speeches that have to move to another panel.
+Shapes and places the speech balloons of a comic panel, so that they read in the right order, avoid faces and point to their speakers. You give it a panel and a dialogue of measured words. It returns ovals, lines of text and tails to draw, and the speeches that have to move to another panel. If you ask, it breaks long speeches into joined balloons, and carries the rest over.
 
 ## Using it
 Add this folder with `stet add DIR comics/balloons`.
@@ -46,16 +46,71 @@ fn main() {
 | `lines` | Each line's `words`, and the `box` to draw them in. |
 
 - **To draw them,** stroke all the ovals, tails and necks, then fill them all, and then add the text.
-- **Pass `layout.deferred` to the next panel.** If a panel gets no balloons at all, its first speech needs to be split, or given more room or a clear way to its speaker, so don't try the same one again.
+- **Pass `layout.deferred` to the next panel.** If a panel gets no balloons at all, its first speech needs to be broken (see below), or given more room or a clear way to its speaker, so don't try the same one again.
 - **Lengths are whole numbers** in any one unit, and y grows downward. They go up to a million either way, which keeps the arithmetic exact. For finer positions than pixels, use a smaller unit.
 - **A voice from off the panel** has a mouth outside the frame.
 - `lay_out` fails if a speech has no words, or its speaker has no mouth.
 
-The demo letters a whole page, and demo/drawing.stet is a renderer to start from:
+The demo letters a whole page, whose last two panels share a broken speech, and demo/drawing.stet is a renderer to start from:
 
     stet build demo/main.stet -o tmp/demo && tmp/demo > tmp/page.svg
 
-For Python, `stet build --lib python -o dist/python` builds a package that has `lay_out`.
+For Python, `stet build --lib python -o dist/python` builds a package that has `lay_out` and `lay_out_broken`.
+
+## Breaking long speeches
+`lay_out` never splits a speech. `lay_out_broken` does, and takes each one as a `Passage`, whose words say whether they end a sentence. The package never guesses that from the text, but a speech's last word always ends one.
+
+```stet
+import comics/balloons {
+  Breaking, Lettering, Panel, Passage, PassageWord, Point, Rect, Word, lay_out_broken,
+}
+
+fn says(speaker: Size, text: Str) -> Passage {
+  words = text.words().map(word => {
+    PassageWord { text: word, width: 9 * word.char_count(), ends_sentence: word.ends_with(".") }
+  })
+
+  Passage { speaker, words }
+}
+
+fn main() {
+  panel = Panel {
+    frame: Rect { left: 0, top: 0, right: 200, bottom: 170 },
+    mouths: [Point(100, 150)],
+    keep_clear: [:rect(Rect { left: 0, top: 112, right: 200, bottom: 170 })],
+    direction: :left_to_right,
+  }
+
+  lettering = Lettering { line_height: 18, space_width: 9, padding: 4, gap: 6 }
+  breaking = Breaking { word_limit: 25, mark: Word { text: "...", width: 27 } }
+  var dialogue: List<Passage> = [
+    says(0, "No. That is the worst plan I have ever heard, and I have heard all of yours."),
+  ]
+
+  while not dialogue.is_empty() {
+    layout = lay_out_broken(panel, dialogue, lettering, breaking)
+    if layout.balloons.is_empty() { break }  // Not even one word has a place in this panel.
+    for balloon in layout.balloons {
+      Console.print(balloon.lines.map(line => line.text()).join(" "))
+    }
+
+    dialogue = layout.deferred
+  }
+}
+```
+
+That takes three panels:
+
+    No.
+    That is the worst plan I have ever heard, and I...
+    ...have heard all of yours.
+
+- **No balloon has more than `word_limit` words.** Its type refuses less than 1, so check a number from outside with `WordLimit.of(n)`. Python raises `InvalidArgument`.
+- **A speech may break** after any sentence, or between any words of a sentence that's over the limit. The pieces are ordinary balloons of one chain.
+- **The preferred division** has the fewest balloons, then the most even ones, and then the earliest breaks. If all of it fits, the layout is the one that `lay_out` gives those pieces. Otherwise other breaks are used, if they place more words.
+- **A panel ends after a sentence.** As a last resort, its first sentence may break between any words, and the panel may end inside it. The mark then follows its last word, and the deferred rest has `is_continued` set, which puts the mark before its first word.
+- **`layout.pieces[i]` tells what `layout.balloons[i]` holds:** the words `start..end` of the `speech` at that position in your dialogue, and whether it `has_mark_before` or `has_mark_after`. Errors give the same positions.
+- **Draw the balloons as usual.** In their lines, a mark's text and width are already added to the word that it touches. Deferred words never have one.
 
 ## Who a tail ends beside
 Readers give a line to whoever its tail ends by. So **a tail's tip is at most one and a half times as far from its own speaker's mouth as it is from any other mouth in the frame.** Distances are straight lines, whatever lies between. Every mouth in the frame or on its edge counts, even if its owner says nothing. The rule doesn't apply to a voice from off the panel. If no place is found that keeps it, the speech is deferred, with all that follow it.
@@ -77,12 +132,23 @@ These are proved with no such check.
 - A balloon's lines have each word of its speech once, in order. Each line's box is inside the oval, right under the line before, one line high, and as wide as its words and spaces by the widths that you gave.
 - `lay_out` fails for the two reasons above and no others. It never panics, and always ends, though the proof sets no limit on its time or memory.
 
+`lay_out_broken` has the same checks, and the same proofs about lines, failures, panics and ending, with a piece in place of a speech. These are proved of it too, with no check.
+- Marks aside, the balloons' words followed by the deferred words are exactly your dialogue, each with its own speaker. Deferred words keep their widths and sentence ends, and later speeches are unchanged.
+- No balloon is over the limit, and a panel never ends inside any sentence but its first.
+- A mark follows the last word, and the rest is flagged as continued, exactly when the panel ends inside a sentence. One comes before a continued speech's first word. There are no others, and each counts in its line's width.
+
 ## What's only tested
 - **Speeches that fit are placed.** Deferring them all would satisfy the proofs. The search tries many shapes and positions but not all, so in a crowded panel it can defer a speech that a person could squeeze in. The tests have it place:
   - all of a dialogue, in random scenes that are built around a known layout with no row to spare
   - a speech of up to 40 words, in an empty panel that's only as wide as it needs, and a sixth taller
   - as many speeches as trying every combination on a coarse lattice does, in 300 small panels
   - as many as it does today, in 100 random scenes
+- **Where speeches break, and how much is placed.** The preferred division is compared with every other, for short speeches. In random small panels, the tests check that:
+  - each break is an allowed one, and a first sentence isn't cut if it fits by itself
+  - the layout is the preferred division's if all of that fits, and never has fewer sentences than that can end with
+  - a panel is only empty if `lay_out` can't place the first word with its marks
+
+  Not every division is tried. In about one overflowing panel in 40, `lay_out` could place the same pieces and one more sentence.
 - Just how near a tail's line another mouth may be. The claim shares that definition with the code. It's proved to rule out every mouth that's exactly on the line, between the tip and the speaker.
 - Lines are centered and padded, tails and necks have some width, balloons sit near their speakers, and `Line.text` joins a line's words.
 
@@ -90,3 +156,5 @@ tests/inspector.tests also judges random layouts on the proved rules about ballo
 
 ## Speed
 Four speeches take about 20 ms. A panel that overflows takes about 0.4 s if it holds 10 balloons, and 3.5 s if it holds 21, however much is deferred. The time can grow with the square of the number placed, and grows with the panel too. A chain of 100 balloons takes about 8 s, and 20 speeches in a panel that's 50,000 lines high and wide take about 17 s. bench/main.stet times these.
+
+With breaking, a dialogue that fits takes as long as its pieces do. An ordinary panel that overflows takes 0.1 to 1.2 s, and a million deferred words add about 0.2 s. A panel that holds 24 balloons of 25 words takes about 8 s. A long speech whose every tail would end beside someone else can take a few seconds to be deferred. These were timed on a machine that takes about one and a half times as long as the figures above.
