@@ -14,15 +14,12 @@ fn main() -> u8 {
     direction: :left_to_right,
   }
 
-  passage = Passage {
-    speaker: 0,
-    words: List.filled(word_count, PassageWord { text: "and", width: 27 }),
-  }
-
+  words = List.filled(word_count, PassageWord { text: "and", width: 27 })
+  passages = [Passage { speaker: 0, words }]
   lettering = Lettering { line_height: 18, space_width: 9, padding: 4, gap: 6 }
   for word_limit in [1, 25, 250_000, Int.max_value()] {
     breaking = Breaking { word_limit, mark: Word { text: "...", width: 27 } }
-    layout = lay_out_broken(panel, [passage], lettering, breaking)
+    layout = lay_out_broken(panel, passages, lettering, breaking)
     last = layout.pieces.last() else return 1
     if not last.has_mark_after or last.end + layout.deferred[0].words.size != word_count {
       return 1
