@@ -1,7 +1,7 @@
 # Notes
 
 ## Open questions
-- Does the preferred division "place" a sentence that only fits along with the start of the next one? That happens if the extra words give its balloon a shape that fits, or if only their balloon can have the chain's tail. Rule 8 doesn't let the panel end there. For now, the division is cut after that sentence and placed again, and if no place is found for it, the sentence is deferred.
+None.
 
 ## Rules that must always hold
 1. My readers meet the balloons in the order I wrote them: each is below every earlier one, or level with it and farther along.
@@ -12,6 +12,8 @@
 6. Every word of a placed speech or piece appears once, in order, inside its balloon, and so do its marks.
 7. If my speaker is in the panel, their tail never ends more than one and a half times as far from their mouth as from another mouth in the panel.
 8. With breaking, no balloon is over my limit, and a panel never ends inside any sentence but its first.
+9. If a speech that I pinned gets any balloons, the first is centered exactly on my point.
+10. Without pins, programs from before there were any work unchanged, with the same layouts and speed.
 
 ## Other rules that a user would notice
 - A balloon is below another if its top is no higher than the other's bottom. It's level if its top is between the other's top and bottom. It's farther along if it starts past the other's middle, and its own middle is past the other's end. Each balloon follows every earlier one, and not just the previous one.
@@ -34,7 +36,16 @@
 With breaking:
 - A speech may break after any sentence, or between any words of a sentence that's over the limit. What's left of a sentence from an earlier panel counts as a sentence, at the length that it has now.
 - The preferred division has the fewest balloons, then the least sum of squared word counts, then the earliest breaks. Another is used only if it places more words. If it stops inside a later sentence, it's cut back to its last whole one.
+- A sentence that only fits along with the start of the next doesn't count as placed by the preferred division, and may be deferred.
 - If the panel's first sentence can't otherwise be placed whole, it may break between any words, and the panel may end inside it. If those breaks get all of it in, later sentences may follow.
 - A panel stays empty only if its first word, with its marks, has no place by itself.
 - A mark follows a panel's last word if that's inside a sentence, and then the rest is flagged as continued. A mark comes before the first word of any continued speech, even one that isn't the panel's first.
 - A word is deferred if its marks would make it over a million wide, which no word may be.
+
+With pins:
+- A pin bends no other rule. If its speech has no place on it, that speech is deferred, with all that follow it. A point outside the frame is such a pin, and not an error.
+- Of two pins that can't both be kept, the earlier speech's is.
+- A pin on a speech that ends up deferred takes no room from the speeches before it.
+- With breaking, a pin is for its speech's first balloon, and doesn't change which division is preferred. A pinned first sentence, or first word, only has a place if that's on its pin.
+- A first sentence that fits whole isn't broken between words to make room for a later pin.
+- A bad speech is reported before a bad pin. Of several bad pins, the first in the list is.
