@@ -17,6 +17,7 @@ import ./src/rules { keep_the_gap, keep_the_rules, tails_end_by_their_speakers }
 import ./src/scene
 import ./src/search { Draft, best_draft }
 import ./src/wrap { show_in_full }
+import ./src/pin { by_speech, no_pins }
 
 pub type Shape = geometry.Shape
 
@@ -40,6 +41,9 @@ pub type PassageWord = passage.PassageWord
 pub type WordLimit = passage.WordLimit
 pub type Breaking = passage.Breaking
 pub type Piece = piece.Piece
+
+pub type Pin = pin.Pin
+pub type PinError = pin.PinError
 
 pub type Outline = outline.Outline
 pub type Tail = outline.Tail
@@ -73,31 +77,52 @@ export fn lay_out(panel: Panel, speeches: [Speech], lettering: Lettering) -> Lay
   claim terminates
   claim fails
     == speeches.any(speech => speech.speaker >= panel.mouths.size or speech.words.is_empty())
-  claim if succeeds {
-    result.balloons.size <= speeches.size
-      and result.deferred == speeches[result.balloons.size..]
-      and every i, balloon in result.balloons { balloon.outline.speaker == speeches[i].speaker }
-  }
+  claim if succeeds { result.is_right_for(panel, speeches, lettering) }
 
-  claim if succeeds {
-    outlines = result.balloons.map(balloon => balloon.outline)
-    keep_the_rules(outlines, panel)
-      and keep_the_gap(outlines, panel, lettering.gap)
-      and tails_end_by_their_speakers(outlines, panel)
-  }
+  check_speeches(speeches, panel)
+  layout_of(panel, speeches, no_pins(speeches.size), lettering)
+}
 
-  claim if succeeds {
-    every i, balloon in result.balloons {
+// Like `lay_out`, but centers each pinned speech's balloon on its pin, or else defers it.
+export fn lay_out_pinned(
+  panel: Panel,
+  speeches: [Speech],
+  lettering: Lettering,
+  pins: [Pin],
+) -> Layout fails SpeechError | PinError {
+  claim terminates
+  claim if succeeds { result.is_right_for(panel, speeches, lettering) }
+
+  check_speeches(speeches, panel)
+  layout_of(panel, speeches, by_speech(pins, speeches.size), lettering)
+}
+
+spec fn Layout.is_right_for(self, panel: Panel, speeches: [Speech], lettering: Lettering) -> Bool {
+  outlines = @balloons.map(balloon => balloon.outline)
+  @balloons.size <= speeches.size
+    and @deferred == speeches[@balloons.size..]
+    and (every i, balloon in @balloons { balloon.outline.speaker == speeches[i].speaker })
+    and keep_the_rules(outlines, panel)
+    and keep_the_gap(outlines, panel, lettering.gap)
+    and tails_end_by_their_speakers(outlines, panel)
+    and every i, balloon in @balloons {
       show_in_full(balloon.lines, speeches[i].words, balloon.outline.oval, lettering)
     }
-  }
+}
 
+fn check_speeches(speeches: [Speech], panel: Panel) fails SpeechError {
   for i, speech in speeches {
     if speech.speaker >= panel.mouths.size { fail :unknown_speaker(i) }
     if speech.words.is_empty() { fail :no_words(i) }
   }
+}
 
-  draft = best_draft(panel, speeches, lettering)
+fn layout_of(panel: Panel, speeches: [Speech], pins: [Point?], lettering: Lettering) -> Layout {
+  proved require pins.size == speeches.size
+  proved require speeches.all(speech => speech.speaker < panel.mouths.size)
+  claim result.is_right_for(panel, speeches, lettering)
+
+  draft = best_draft(panel, speeches, pins, lettering)
   Layout {
     balloons: balloons_of(draft, speeches, panel, lettering),
     deferred: speeches[draft.outlines.size..],

@@ -3,6 +3,7 @@ import ./division { preferred_breaks }
 import ./explorer { explore }
 import ./passage { Passage, WordLimit }
 import ./piece { Piece, can_begin, closed, go_on_to, reach }
+import ./pin { no_pins }
 import ./plan { Job, Plan, Script }
 import ./scene { Speech }
 import ./search { best_draft }
@@ -84,7 +85,7 @@ fn place(pieces: [Piece], job: Job) -> Plan {
     speeches.push(piece.spoken(job.passages, job.breaking.mark) else break)
   }
 
-  draft = best_draft(job.panel, speeches, job.lettering)
+  draft = best_draft(job.panel, speeches, no_pins(speeches.size), job.lettering)
   count = draft.outlines.size
   Plan { script: Script { pieces: pieces[..count], speeches: speeches[..count] }, draft }
 }

@@ -188,7 +188,7 @@ fn Explorer.grow(self, branch: Branch, piece: Piece, max_cost: F64 = F64.infinit
   room = try panel.frame.inset(lettering.gap)
   beam_width = if ends_speech { beam_after_speech } else { beam_within_speech }
   search = Search { panel, room, lettering, effort: @effort, beam_width, max_cost }
-  var drafts = search.advance(script.speeches, branch.script.pieces.size, branch.drafts)
+  var drafts = search.advance(script.speeches, branch.script.pieces.size, none, branch.drafts)
 
   // A misleading tail can only be replaced while its chain goes on.
   if ends_speech and passages.get(piece.speech + 1)?.speaker != passage.speaker {

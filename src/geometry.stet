@@ -59,6 +59,19 @@ pub fn Rect.inset(self, margin: Length) -> Rect? {
   }
 }
 
+// The largest part of this that's centered on the point, or none if the point is outside.
+pub fn Rect.around(self, center: Point) -> Rect? {
+  if not @holds(center) { return none }
+  across = min(center.x - @left, @right - center.x)
+  down = min(center.y - @top, @bottom - center.y)
+  Rect {
+    left: center.x - across,
+    top: center.y - down,
+    right: center.x + across,
+    bottom: center.y + down,
+  }
+}
+
 pub fn Rect.shape(self) -> Shape {
   :quad(Quad {
     a: Point(@left, @top),

@@ -5,7 +5,7 @@
 // speech needs that room.
 import ./connectors { neck_between }
 import ./finder { Finder }
-import ./geometry { Length, Oval, Rect }
+import ./geometry { Length, Oval, Point, Rect }
 import ./outline { Outline, Tail }
 import ./ray { distance }
 import ./rules {
@@ -13,7 +13,7 @@ import ./rules {
 }
 import ./scene { Lettering, Panel, Speech }
 import ./spots { Effort, Spot, Survey }
-import ./wrap { Heights, Wrapping, wrappings }
+import ./wrap { Heights, Wrapping, wrappings, wrappings_at }
 
 // Balloons for the first few speeches. `tail_cost` is the part of `cost` that's for the last tail.
 pub type Draft {
@@ -44,8 +44,10 @@ pub spec fn Draft.places(
     and keep_the_gap(@outlines, panel, lettering.gap)
 }
 
-// Places as many speeches as it can, and only packs them as tightly as that takes.
-pub fn best_draft(panel: Panel, speeches: [Speech], lettering: Lettering) -> Draft {
+// Places as many speeches as it can, and only packs them as tightly as that takes. `pins` has an
+// item for each speech.
+pub fn best_draft(panel: Panel, speeches: [Speech], pins: [Point?], lettering: Lettering) -> Draft {
+  proved require pins.size == speeches.size
   proved require speeches.all(speech => speech.speaker < panel.mouths.size)
   claim result.places(result.outlines.size, speeches, panel, lettering)
   claim tails_end_by_their_speakers(result.outlines, panel)
@@ -54,7 +56,7 @@ pub fn best_draft(panel: Panel, speeches: [Speech], lettering: Lettering) -> Dra
   room = panel.frame.inset(lettering.gap) else return best
   for effort in Effort.all {
     if best.outlines.size == speeches.size { break }
-    draft = Search { panel, room, lettering, effort }.run(speeches)
+    draft = Search { panel, room, lettering, effort }.run(speeches, pins)
     if draft.outlines.size > best.outlines.size { best = draft }
   }
 
@@ -73,14 +75,15 @@ pub data Search {
 const ideal_neck_length = 0.6
 const neck_length_cost = 1.5
 
-fn Search.run(self, speeches: [Speech]) -> Draft {
+fn Search.run(self, speeches: [Speech], pins: [Point?]) -> Draft {
+  proved require pins.size == speeches.size
   proved require speeches.all(speech => speech.speaker < @panel.mouths.size)
   claim result.places(result.outlines.size, speeches, @panel, @lettering)
   claim tails_end_by_their_speakers(result.outlines, @panel)
 
   var best = Draft {}, drafts: List<Draft> = [Draft {}]
   for index, speech in speeches {
-    var longer = @advance(speeches, index, drafts)
+    var longer = @advance(speeches, index, pins[index], drafts)
 
     // A misleading tail can only be replaced while its chain goes on.
     if speeches.get(index + 1)?.speaker != speech.speaker {
@@ -102,11 +105,18 @@ fn Search.can_end_with(self, draft: Draft) -> Bool {
 }
 
 // The best ways to add one speech to the drafts, with the cheapest first.
-pub fn Search.advance(self, speeches: [Speech], index: Size, drafts: [Draft]) -> List<Draft> {
+pub fn Search.advance(
+  self,
+  speeches: [Speech],
+  index: Size,
+  pin: Point?,
+  drafts: [Draft],
+) -> List<Draft> {
   require index < speeches.size, speeches[index].speaker < @panel.mouths.size
   proved require every draft in drafts { draft.places(index, speeches, @panel, @lettering) }
   claim every draft in result { draft.places(index + 1, speeches, @panel, @lettering) }
 
+  if pin is some(center) { return @place_on_pin(speeches, index, center, drafts) }
   longer = @place(speeches, index, drafts, :best_looking)
 
   // A later speech can wait for the next panel, but the first would have no more room there.
@@ -149,6 +159,40 @@ fn Search.place(
   var longer = best_in_cell.filter_map(draft => draft)
   longer.sort_by(draft => draft.cost)
   longer.truncate(@beam_width)
+  longer
+}
+
+const drafts_per_shape = 3
+
+// A pin is in just one neighborhood, so the drafts have to vary in other ways. Each is carried on
+// with the best-looking shape that fits it, and each shape with the cheapest few that it fits.
+fn Search.place_on_pin(
+  self,
+  speeches: [Speech],
+  index: Size,
+  pin: Point,
+  drafts: [Draft],
+) -> List<Draft> {
+  require index < speeches.size, speeches[index].speaker < @panel.mouths.size
+  proved require every draft in drafts { draft.places(index, speeches, @panel, @lettering) }
+  claim every draft in result { draft.places(index + 1, speeches, @panel, @lettering) }
+
+  speech = speeches[index]
+  survey = Survey(@panel, @room, speech.speaker, @lettering, @effort)
+  var longer = List<Draft>(), is_waiting = List.filled_by(drafts.size, i => i < @beam_width)
+  for wrapping in wrappings_at(pin, speech.words, @lettering, @room) {
+    spot = survey.spot_at(wrapping, pin.x, pin.y) else continue
+    shape = Frozen.of(wrapping)
+    var use_count = 0
+    for i, draft in drafts {
+      if use_count >= drafts_per_shape and not is_waiting[i] { continue }
+      longer.push(@add(draft, speech.speaker, shape, spot, @max_cost) else continue)
+      is_waiting[i] = false
+      use_count += 1
+    }
+  }
+
+  longer.sort_by(draft => draft.cost)
   longer
 }
 

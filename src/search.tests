@@ -1,11 +1,12 @@
 import random
 import ./connectors { Target }
 import ./geometry { Point }
+import ./pin { no_pins }
 import ./samples { frame, measured, oval_at, panel_with, says }
 import ./scene { Direction }
 
 fn outlines_for(panel: Panel, speeches: [Speech]) -> List<Outline> {
-  best_draft(panel, speeches, samples.lettering).outlines
+  best_draft(panel, speeches, no_pins(speeches.size), samples.lettering).outlines
 }
 
 const pair = panel_with([Point(200, 550), Point(600, 550)])

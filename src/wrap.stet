@@ -132,6 +132,13 @@ pub fn wrappings(
   found
 }
 
+// The shapes that are inside `room` when they're centered on the pin, with the best-looking first.
+pub fn wrappings_at(pin: Point, words: [Word], lettering: Lettering, room: Rect) -> List<Wrapping> {
+  claim every wrapping in result { wrapping.wraps(words, lettering) }
+
+  wrappings(words, lettering, room.around(pin) else return [], :every_height)
+}
+
 // The width over the height of the best-looking balloon.
 const ideal_aspect = 1.6
 

@@ -1,0 +1,115 @@
+// Balloons that are pinned, without breaking.
+import balloons {
+  Layout, Oval, Panel, Pin, PinError, Point, Rect, Region, Speech, Word, lay_out, lay_out_pinned,
+}
+import ./inspector { inspect }
+import ./proofreader { lettering }
+
+fn face(x: Int, y: Int) -> Region {
+  :oval(Oval { center: Point(x, y), radius_x: 40, radius_y: 50 })
+}
+
+pub const room = Panel {
+  frame: Rect { left: 0, top: 0, right: 520, bottom: 400 },
+  mouths: [Point(150, 260), Point(400, 260)],
+  keep_clear: [face(150, 240), face(400, 240)],
+  direction: :left_to_right,
+}
+
+pub const question = "Where were you last night?"
+
+fn says(speaker: Size, text: Str) -> Speech {
+  Speech { speaker, words: text.words().map(word => Word { text: word, width: 9 * word.size }) }
+}
+
+pub fn pin(speech: Int, x: Int, y: Int) -> Pin { Pin { speech, center: Point(x, y) } }
+
+pub fn pinned(panel: Panel, speeches: [Speech], pins: [Pin]) -> Layout {
+  layout = lay_out_pinned(panel, speeches, lettering, pins)
+  inspect(layout, panel, speeches, lettering)
+  for Pin { speech, center } in pins {
+    expect speech >= layout.balloons.size or layout.balloons[speech].outline.oval.center == center
+  }
+
+  layout
+}
+
+fn centers(layout: Layout) -> List<Point> {
+  layout.balloons.map(balloon => balloon.outline.oval.center)
+}
+
+const exchange = [says(0, question), says(1, "Out.")]
+
+test "a pinned balloon is centered on its pin, and has a tail" {
+  layout = pinned(room, [says(0, question)], [pin(0, 100, 60)])
+  expect centers(layout) == [Point(100, 60)] and layout.balloons[0].outline.tail is not none
+}
+
+test "with no pins, a layout is as it was" {
+  layout = pinned(room, [says(0, question)], [])
+  expect centers(layout) == [Point(150, 116)]
+  expect layout == lay_out(room, [says(0, question)], lettering)
+}
+
+test "a reply is pinned" {
+  expect pinned(room, exchange, [pin(1, 400, 70)]).deferred.is_empty()
+}
+
+test "a question is pinned, reading from right to left" {
+  panel = Panel { ..room, direction: :right_to_left }
+  expect pinned(panel, [says(1, question), says(0, "Out.")], [pin(0, 430, 60)]).deferred.is_empty()
+}
+
+test "a pinned chain is joined and has one tail, in whichever order its pins come" {
+  speeches = [says(0, "No."), says(0, question), says(1, "Out.")]
+  pins = [pin(0, 60, 40), pin(1, 170, 110)]
+  layout = pinned(room, speeches, pins)
+  expect layout.deferred.is_empty() and layout.balloons[1].outline.neck is not none
+  expect layout.balloons[..2].count(balloon => balloon.outline.tail is not none) == 1
+  expect pinned(room, speeches, pins.reversed()) == layout
+}
+
+test "a finished layout can be pinned as it is" {
+  speeches = List.filled_by(6, i => exchange[i % 2])
+  points = [(150, 98), (400, 98), (240, 157), (346, 152), (285, 232), (484, 216)].map(
+    ((x, y)) => Point(x, y)
+  )
+  expect centers(lay_out(room, speeches, lettering)) == points
+
+  pins = List.filled_by(6, speech => Pin { speech, center: points[speech] })
+  expect centers(pinned(room, speeches, pins)) == points
+}
+
+test "a balloon by the frame's edge takes a shape that fits there" {
+  tight = each(pin(0, 200, 28), pin(0, 42, 100))
+  expect pinned(room, [says(0, question)], [tight]).deferred.is_empty()
+}
+
+test "a speech with no room on its pin is deferred, and not put near it" {
+  hopeless =
+    each(pin(0, 150, 240), pin(0, 150, 180), pin(0, 6, 6), pin(0, 600, 60), pin(0, -1_000_000, 0))
+  expect pinned(room, exchange, [hopeless]) == Layout { balloons: [], deferred: exchange }
+}
+
+test "of two pins that clash, the earlier speech's is kept" {
+  clashing = each(pin(1, 200, 120), pin(1, 400, 30))
+  expect centers(pinned(room, exchange, [clashing, pin(0, 200, 120)])) == [Point(200, 120)]
+}
+
+test "a pin needs a speech of its own" {
+  expect pinned(room, exchange, [pin(2, 400, 70)]) fails PinError.no_such_speech(2)
+  expect pinned(room, exchange, [pin(-1, 400, 70)]) fails PinError.no_such_speech(-1)
+  expect pinned(room, [], [pin(0, 400, 70)]) fails PinError.no_such_speech(0)
+  expect pinned(room, exchange, [
+    pin(1, 400, 70),
+    pin(0, 100, 60),
+    pin(1, each(400, 300), 70),
+  ]) fails PinError.pinned_twice(1)
+  expect "{PinError.no_such_speech(2)}" == "there's no speech 2 to pin"
+  expect "{PinError.pinned_twice(1)}" == "speech 1 has more than one pin"
+}
+
+test "a bad speech is reported before a bad pin" {
+  expect pinned(room, [says(0, "")], [pin(2, 400, 70)]) fails :no_words(0)
+  expect pinned(room, [says(2, "Boo.")], [pin(0, 400, 70)]) fails :unknown_speaker(0)
+}
