@@ -5,7 +5,7 @@
 import ./division { allowed_breaks }
 import ./piece { Piece, go_on_to }
 import ./plan { Job, Plan, Script }
-import ./rules { has_misleading_tail }
+import ./rules { have_good_tails }
 import ./search { Draft, Search }
 import ./spots { Effort }
 
@@ -192,7 +192,7 @@ fn Explorer.grow(self, branch: Branch, piece: Piece, max_cost: F64 = F64.infinit
 
   // A misleading tail can only be replaced while its chain goes on.
   if ends_speech and passages.get(piece.speech + 1)?.speaker != passage.speaker {
-    drafts.retain(draft => not has_misleading_tail(draft.outlines, panel))
+    drafts.retain(draft => have_good_tails(draft.outlines, panel))
   }
 
   if drafts.is_empty() { none } else { Branch { script, drafts, at: piece.end } }
@@ -233,7 +233,6 @@ fn Explorer.ending(self, branch: Branch) -> Plan? {
     plan.begins(@job) and plan.script.pieces == branch.script.pieces
   }
 
-  draft =
-    try branch.drafts.first_where(draft => not has_misleading_tail(draft.outlines, @job.panel))
+  draft = try branch.drafts.first_where(draft => have_good_tails(draft.outlines, @job.panel))
   Plan { script: branch.script, draft }
 }

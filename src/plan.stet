@@ -1,7 +1,6 @@
 // A dialogue that's to be broken, and a way to place the start of it.
 import ./passage { Breaking, Passage }
 import ./piece { Piece, can_begin, reach }
-import ./rules { tails_end_by_their_speakers }
 import ./scene { Lettering, Panel, Speech }
 import ./search { Draft }
 
@@ -37,7 +36,7 @@ pub spec fn Script.begins(self, job: Job) -> Bool {
 pub spec fn Plan.begins(self, job: Job) -> Bool {
   @script.begins(job)
     and @draft.places(@script.pieces.size, @script.speeches, job.panel, job.lettering)
-    and tails_end_by_their_speakers(@draft.outlines, job.panel)
+    and @draft.can_end(job.panel)
 }
 
 pub spec fn Plan.answers(self, job: Job) -> Bool {

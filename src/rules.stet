@@ -8,13 +8,17 @@ import ./separation { are_apart, are_disjoint, are_spaced }
 part proofs/rules
 
 pub spec fn keep_the_rules(outlines: [Outline], panel: Panel) -> Bool {
+  keep_the_rules_so_far(outlines, panel) and every_chain_has_a_tail(outlines)
+}
+
+// A chain may still be waiting for a later balloon to bring its tail.
+pub spec fn keep_the_rules_so_far(outlines: [Outline], panel: Panel) -> Bool {
   are_in_reading_order(outlines, panel)
     and spare_the_picture(outlines, panel)
     and spare_each_other(outlines)
     and connectors_never_meet(outlines)
     and point_at_speakers(outlines, panel)
     and are_joined_by_speaker(outlines)
-    and every_chain_has_a_tail(outlines)
     and no_chain_has_two_tails(outlines)
     and aims_are_clear(outlines, panel)
 }
@@ -234,8 +238,8 @@ pub fn extended(outlines: [Outline], next: Outline, panel: Panel, gap: Length) -
       }
   }
 
-  claim if keep_the_rules(outlines, panel) and result is some(longer) {
-    keep_the_rules(longer, panel)
+  claim if keep_the_rules_so_far(outlines, panel) and result is some(longer) {
+    keep_the_rules_so_far(longer, panel)
   }
 
   claim if keep_the_gap(outlines, panel, gap) and result is some(longer) {
@@ -268,7 +272,6 @@ pub fn extended(outlines: [Outline], next: Outline, panel: Panel, gap: Length) -
   if aims_across_a_face(next, panel) or aims_at_another_mouth(next, panel) { return none }
 
   proof connectors_stay_apart(outlines, kept, next)
-  proof chains_keep_their_tails(outlines, kept + [next])
   proof chains_gain_no_tail(outlines, kept, next)
   proof aims_stay_clear(outlines, kept, next, panel)
 
@@ -289,7 +292,33 @@ pub fn fits_picture(shape: Shape, panel: Panel, gap: Length) -> Bool {
     and panel.mouths.all(mouth => are_apart(shape, mouth.shape(), gap))
 }
 
-pub fn has_misleading_tail(outlines: [Outline], panel: Panel) -> Bool {
+// Whether a layout may end with these balloons. Until then, a chain's tail can still change.
+pub fn have_good_tails(outlines: [Outline], panel: Panel) -> Bool {
+  proved require point_at_speakers(outlines, panel)
+  claim if result {
+    every_chain_has_a_tail(outlines) and tails_end_by_their_speakers(outlines, panel)
+  }
+
+  not has_tailless_chain(outlines) and not has_misleading_tail(outlines, panel)
+}
+
+fn has_tailless_chain(outlines: [Outline]) -> Bool {
+  claim result or every_chain_has_a_tail(outlines)
+
+  var is_waiting = false
+  for i, outline in outlines {
+    if outline.neck is none {
+      if is_waiting { return true }
+      is_waiting = true
+    }
+
+    if outline.tail is not none { is_waiting = false }
+  }
+
+  is_waiting
+}
+
+fn has_misleading_tail(outlines: [Outline], panel: Panel) -> Bool {
   proved require point_at_speakers(outlines, panel)
   claim result == not tails_end_by_their_speakers(outlines, panel)
 
@@ -315,7 +344,7 @@ fn is_attached(next: Outline, outlines: [Outline], panel: Panel) -> Bool {
   if outlines.last() is some(previous) and previous.speaker == next.speaker {
     next.neck is some(neck) and joins(neck, previous.oval, next.oval)
   } else {
-    next.neck is none and next.tail is not none
+    next.neck is none
   }
 }
 

@@ -111,5 +111,14 @@ test "a chain keeps one tail" {
   under = joined(first, spoken(0, 200, 200))
   expect extended([first], beside, panel, 5) == [first, beside]
   expect extended([first], under, panel, 5) == [Outline { ..first, tail: none }, under]
-  expect not allows([], Outline { ..first, tail: none })
+}
+
+test "a chain may wait for its tail, but no layout may end without it" {
+  first = Outline { ..spoken(0, 200, 100), tail: none }
+  second = joined(first, spoken(0, 200, 200))
+  expect allows([], first) and allows([first], second)
+  expect have_good_tails([first, second], panel)
+  expect not have_good_tails([first], panel)
+  expect not have_good_tails([first, Outline { ..second, tail: none }], panel)
+  expect not have_good_tails([first, spoken(1, 600, 100)], panel)
 }

@@ -9,10 +9,11 @@ import ./geometry { Length, Oval, Point, Rect }
 import ./outline { Outline, Tail }
 import ./ray { distance }
 import ./rules {
-  extended, has_misleading_tail, keep_the_gap, keep_the_rules, tails_end_by_their_speakers,
+  every_chain_has_a_tail, extended, have_good_tails, keep_the_gap, keep_the_rules_so_far,
+  tails_end_by_their_speakers,
 }
 import ./scene { Lettering, Panel, Speech }
-import ./spots { Effort, Spot, Survey }
+import ./spots { Effort, Spot, Survey, missing_tail_cost }
 import ./wrap { Heights, Wrapping, wrappings, wrappings_at }
 
 // Balloons for the first few speeches. `tail_cost` is the part of `cost` that's for the last tail.
@@ -40,8 +41,12 @@ pub spec fn Draft.places(
     and (every i, shape in @shapes {
       shape.wraps(speeches[i].words, lettering) and shape.is_size_of(@outlines[i].oval)
     })
-    and keep_the_rules(@outlines, panel)
+    and keep_the_rules_so_far(@outlines, panel)
     and keep_the_gap(@outlines, panel, lettering.gap)
+}
+
+pub spec fn Draft.can_end(self, panel: Panel) -> Bool {
+  every_chain_has_a_tail(@outlines) and tails_end_by_their_speakers(@outlines, panel)
 }
 
 // Places as many speeches as it can, and only packs them as tightly as that takes. `pins` has an
@@ -50,7 +55,7 @@ pub fn best_draft(panel: Panel, speeches: [Speech], pins: [Point?], lettering: L
   proved require pins.size == speeches.size
   proved require speeches.all(speech => speech.speaker < panel.mouths.size)
   claim result.places(result.outlines.size, speeches, panel, lettering)
-  claim tails_end_by_their_speakers(result.outlines, panel)
+  claim result.can_end(panel)
 
   var best = Draft {}
   room = panel.frame.inset(lettering.gap) else return best
@@ -70,6 +75,7 @@ pub data Search {
   effort: Effort,
   beam_width: Size = 200,          // The most drafts that are carried from one speech to the next.
   max_cost: F64 = F64.infinity(),  // A draft that costs this much is of no use to the caller.
+  can_tail_wait: Bool = false,     // Whether a chain may start with no tail, and get one later.
 } where beam_width >= 1
 
 const ideal_neck_length = 0.6
@@ -79,16 +85,16 @@ fn Search.run(self, speeches: [Speech], pins: [Point?]) -> Draft {
   proved require pins.size == speeches.size
   proved require speeches.all(speech => speech.speaker < @panel.mouths.size)
   claim result.places(result.outlines.size, speeches, @panel, @lettering)
-  claim tails_end_by_their_speakers(result.outlines, @panel)
+  claim result.can_end(@panel)
 
   var best = Draft {}, drafts: List<Draft> = [Draft {}]
   for index, speech in speeches {
-    var longer = @advance(speeches, index, pins[index], drafts)
+    goes_on = speeches.get(index + 1)?.speaker == speech.speaker
+    search = Search { ..self, can_tail_wait: goes_on and pins[index] is not none }
+    var longer = search.advance(speeches, index, pins[index], drafts)
 
-    // A misleading tail can only be replaced while its chain goes on.
-    if speeches.get(index + 1)?.speaker != speech.speaker {
-      longer.retain(draft => @can_end_with(draft))
-    }
+    // A misleading or missing tail can only be made good while its chain goes on.
+    if not goes_on { longer.retain(draft => @can_end_with(draft)) }
 
     if longer.is_empty() { break }
     if longer.first_where(draft => @can_end_with(draft)) is some(cheapest) { best = cheapest }
@@ -99,9 +105,9 @@ fn Search.run(self, speeches: [Speech], pins: [Point?]) -> Draft {
 }
 
 fn Search.can_end_with(self, draft: Draft) -> Bool {
-  proved require keep_the_rules(draft.outlines, @panel)
+  proved require keep_the_rules_so_far(draft.outlines, @panel)
 
-  not has_misleading_tail(draft.outlines, @panel)
+  have_good_tails(draft.outlines, @panel)
 }
 
 // The best ways to add one speech to the drafts, with the cheapest first.
@@ -216,7 +222,7 @@ fn Search.add(
   budget: F64,
 ) -> Draft? {
   require speaker < @panel.mouths.size
-  proved require keep_the_rules(draft.outlines, @panel)
+  proved require keep_the_rules_so_far(draft.outlines, @panel)
   claim if result is some(longer) {
     adds_one(draft.outlines, longer.outlines, speaker, spot.oval, @panel, @lettering.gap)
       and identical(longer.shapes, draft.shapes + [shape])
@@ -224,6 +230,7 @@ fn Search.add(
 
   var outline = Outline { speaker, oval: spot.oval, tail: none, neck: none }
   var cost = draft.cost + spot.cost
+  var shared_tail_cost = if @can_tail_wait { missing_tail_cost } else { F64.infinity() }
   if draft.outlines.last() is some(previous) and previous.speaker == speaker {
     cost -= draft.tail_cost
     if cost >= budget { return none }
@@ -231,10 +238,11 @@ fn Search.add(
     length = distance(neck.a, neck.b) / F64(@lettering.line_height)
     cost += neck_length_cost * (length - ideal_neck_length).abs()
     outline.neck = neck
+    shared_tail_cost = draft.tail_cost
   }
 
-  // The balloon has a tail of its own, or shares the one that its chain already has.
-  choices: [(Tail?, F64); 2] = [(spot.tail, spot.tail_cost), (none, draft.tail_cost)]
+  // The balloon has a tail of its own, or shares the one that its chain has or is waiting for.
+  choices: [(Tail?, F64); 2] = [(spot.tail, spot.tail_cost), (none, shared_tail_cost)]
   var best: Draft? = none
   for (tail, tail_cost) in choices {
     if cost + tail_cost >= (best?.cost else budget) { continue }
@@ -260,7 +268,7 @@ spec fn adds_one(
     and (every i, outline in before {
       after[i].speaker == outline.speaker and after[i].oval == outline.oval
     })
-    and (if keep_the_rules(before, panel) { keep_the_rules(after, panel) })
+    and (if keep_the_rules_so_far(before, panel) { keep_the_rules_so_far(after, panel) })
     and if keep_the_gap(before, panel, gap) { keep_the_gap(after, panel, gap) }
 }
 

@@ -95,7 +95,7 @@ fn lattice_for(panel: Panel, speech: Speech) -> List<Outline> {
 
 // Whether any choice of one outline from each lattice can follow those that are placed.
 fn can_finish(placed: [Outline], lattices: [List<Outline>], panel: Panel) -> Bool {
-  choices = lattices.first() else return not has_misleading_tail(placed, panel)
+  choices = lattices.first() else return have_good_tails(placed, panel)
   choices.any(next => {
     extended(placed, next, panel, samples.lettering.gap) is some(longer)
       and can_finish(longer, lattices[1..], panel)

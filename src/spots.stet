@@ -28,6 +28,7 @@ const obstruction_cost = 8.0
 // No layout may have a misleading tail, but one can stand in until a later balloon of its chain
 // takes over. This outweighs the other costs, so that it never takes the place of an honest draft.
 const misleading_tail_cost = 1.0e9
+pub const missing_tail_cost = 2.0 * misleading_tail_cost
 
 // Balloons look best straight above their speakers, and at least this high.
 const ideal_lift = 4.0

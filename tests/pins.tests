@@ -69,6 +69,14 @@ test "a pinned chain is joined and has one tail, in whichever order its pins com
   expect pinned(room, speeches, pins.reversed()) == layout
 }
 
+test "a chain may start on a pin from which no tail can reach its speaker" {
+  (speeches, pins) = ([says(0, "No."), says(0, "Never.")], [pin(0, 480, 215)])
+  expect pinned(room, speeches[..1], pins).balloons.is_empty()
+  expect pinned(room, [speeches[0], says(1, "Out.")], pins).balloons.is_empty()
+  expect pinned(room, speeches, pins).balloons.map(balloon => balloon.outline.tail is none)
+    == [true, false]
+}
+
 test "a finished layout can be pinned as it is" {
   speeches = List.filled_by(6, i => exchange[i % 2])
   points = [(150, 98), (400, 98), (240, 157), (346, 152), (285, 232), (484, 216)].map(
