@@ -259,11 +259,7 @@ pub fn extended(outlines: [Outline], next: Outline, panel: Panel, gap: Length) -
       aims_past(next, kept[j], panel) and aims_past(kept[j], next, panel)
     }
 
-    if not reads_after(next.oval, earlier.oval, panel.direction) { return none }
-    if not avoids(next, earlier, i == kept.size - 1, gap) { return none }
-    if not avoids(earlier, next, false, gap) { return none }
-    if are_tangled(earlier, next) { return none }
-    if blocks_aim(earlier, next, panel) or blocks_aim(next, earlier, panel) { return none }
+    if not can_follow(next, earlier, i == kept.size - 1, panel, gap) { return none }
   }
 
   if not fits_picture(:oval(next.oval), panel, gap) { return none }
@@ -280,6 +276,24 @@ pub fn extended(outlines: [Outline], next: Outline, panel: Panel, gap: Length) -
   prove if spare_the_picture(outlines, panel) { spare_the_picture(kept + [next], panel) }
   prove if spare_each_other(outlines) { spare_each_other(kept + [next]) }
   kept + [next]
+}
+
+// Whether these two balloons keep the rules between them.
+pub fn can_follow(
+  next: Outline,
+  earlier: Outline,
+  is_previous: Bool,
+  panel: Panel,
+  gap: Length,
+) -> Bool {
+  require next.speaker < panel.mouths.size, earlier.speaker < panel.mouths.size
+
+  reads_after(next.oval, earlier.oval, panel.direction)
+    and avoids(next, earlier, is_previous, gap)
+    and avoids(earlier, next, false, gap)
+    and not are_tangled(earlier, next)
+    and not blocks_aim(earlier, next, panel)
+    and not blocks_aim(next, earlier, panel)
 }
 
 // Whether the shape is inside the frame, and `gap` away from that and from every region and mouth.

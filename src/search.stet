@@ -8,6 +8,7 @@ import ./finder { Finder }
 import ./geometry { Length, Oval, Point, Rect }
 import ./outline { Outline, Tail }
 import ./ray { distance }
+import ./reservation { Agenda, Reservation }
 import ./rules {
   every_chain_has_a_tail, extended, have_good_tails, keep_the_gap, keep_the_rules_so_far,
   tails_end_by_their_speakers,
@@ -57,15 +58,34 @@ pub fn best_draft(panel: Panel, speeches: [Speech], pins: [Point?], lettering: L
   claim result.places(result.outlines.size, speeches, panel, lettering)
   claim result.can_end(panel)
 
-  var best = Draft {}
-  room = panel.frame.inset(lettering.gap) else return best
-  for effort in Effort.all {
-    if best.outlines.size == speeches.size { break }
-    draft = Search { panel, room, lettering, effort }.run(speeches, pins)
-    if draft.outlines.size > best.outlines.size { best = draft }
+  room = panel.frame.inset(lettering.gap) else return Draft {}
+  var agenda = agenda_for(panel, speeches, pins, lettering)
+  loop {
+    var best = Draft {}
+    for effort in Effort.all {
+      if best.outlines.size == agenda.end { break }
+      draft = Search { panel, room, lettering, effort }.run(speeches, pins, agenda)
+      if draft.outlines.size > best.outlines.size { best = draft }
+    }
+
+    if not agenda.drop_unreached(best.outlines.size) { return best }
+  }
+}
+
+fn agenda_for(panel: Panel, speeches: [Speech], pins: [Point?], lettering: Lettering) -> Agenda {
+  proved require pins.size == speeches.size
+  proved require speeches.all(speech => speech.speaker < panel.mouths.size)
+
+  var agenda = Agenda(speeches.size)
+  for i, speech in speeches {
+    if i >= agenda.end { break }
+    pin = pins[i] else continue
+    is_joined = [i - 1, i + 1].any(other => speeches.get(other)?.speaker == speech.speaker)
+    next = Reservation(i, pin, speeches[i..i + 1], is_joined, panel, lettering)
+    agenda.add(next, panel, lettering.gap)
   }
 
-  best
+  agenda
 }
 
 pub data Search {
@@ -76,21 +96,23 @@ pub data Search {
   beam_width: Size = 200,          // The most drafts that are carried from one speech to the next.
   max_cost: F64 = F64.infinity(),  // A draft that costs this much is of no use to the caller.
   can_tail_wait: Bool = false,     // Whether a chain may start with no tail, and get one later.
+  ahead: [Reservation] = [],       // The pins that come after the speech that's being placed.
 } where beam_width >= 1
 
 const ideal_neck_length = 0.6
 const neck_length_cost = 1.5
 
-fn Search.run(self, speeches: [Speech], pins: [Point?]) -> Draft {
+fn Search.run(self, speeches: [Speech], pins: [Point?], agenda: Agenda) -> Draft {
   proved require pins.size == speeches.size
   proved require speeches.all(speech => speech.speaker < @panel.mouths.size)
   claim result.places(result.outlines.size, speeches, @panel, @lettering)
   claim result.can_end(@panel)
 
   var best = Draft {}, drafts: List<Draft> = [Draft {}]
-  for index, speech in speeches {
+  for index, speech in speeches[..agenda.end] {
     goes_on = speeches.get(index + 1)?.speaker == speech.speaker
-    search = Search { ..self, can_tail_wait: goes_on and pins[index] is not none }
+    can_tail_wait = goes_on and agenda.has_pin_from(index)
+    search = Search { ..self, can_tail_wait, ahead: agenda.after(index) }
     var longer = search.advance(speeches, index, pins[index], drafts)
 
     // A misleading or missing tail can only be made good while its chain goes on.
@@ -142,7 +164,7 @@ fn Search.place(
   claim every draft in result { draft.places(index + 1, speeches, @panel, @lettering) }
 
   speech = speeches[index]
-  survey = Survey(@panel, @room, speech.speaker, @lettering, @effort)
+  survey = Survey(@panel, @room, speech.speaker, @lettering, @effort, @ahead)
   var best_in_cell = List<Draft?>.filled(survey.cell_count(), none)
   shapes = wrappings(speech.words, @lettering, @room, heights)
   for wrapping in shapes.first_items(@effort.shape_limit else shapes.size) {
@@ -184,7 +206,7 @@ fn Search.place_on_pin(
   claim every draft in result { draft.places(index + 1, speeches, @panel, @lettering) }
 
   speech = speeches[index]
-  survey = Survey(@panel, @room, speech.speaker, @lettering, @effort)
+  survey = Survey(@panel, @room, speech.speaker, @lettering, @effort, @ahead)
   var longer = List<Draft>(), is_waiting = List.filled_by(drafts.size, i => i < @beam_width)
   for wrapping in wrappings_at(pin, speech.words, @lettering, @room) {
     spot = survey.spot_at(wrapping, pin.x, pin.y) else continue

@@ -1,10 +1,12 @@
-// The places where one speech's balloon could go if it were alone, and how bad each looks.
+// The places where one speech's balloon could go if it were alone with the pinned ones that follow
+// it, and how bad each looks.
 //
 // A cost has no unit. Lengths in it are counted in line heights, so that scale doesn't matter.
 import ./connectors { Aim, Target }
 import ./geometry { Oval, Point, Rect, max_coordinate }
 import ./grid { Grid, Span }
-import ./outline { Tail }
+import ./outline { Outline, Tail }
+import ./reservation { Reservation }
 import ./rules { fits_picture, is_misleading }
 import ./scene { Lettering, Panel }
 import ./wrap { Wrapping }
@@ -20,7 +22,7 @@ pub table Effort | shape_limit: Size? | steps_per_line: Int | thrift: F64 | side
   raised         | 2                  | 1                   | 8.0         | 0.0
 }
 
-const bulk_cost = 5.0
+pub const bulk_cost = 5.0
 const ideal_tail_length = 1.75
 const tail_length_cost = 0.4
 const obstruction_cost = 8.0
@@ -44,6 +46,8 @@ pub type Survey {
   room: Rect,
   pub readonly lettering: Lettering,
   effort: Effort,
+  ahead: [Reservation],
+  speaker: Size,
   target: Target,
   across: Grid,
   down: Grid,
@@ -56,6 +60,7 @@ pub fn Survey.new(
   speaker: Size,
   lettering: Lettering,
   effort: Effort,
+  ahead: [Reservation] = [],
 ) -> Survey {
   require speaker < panel.mouths.size
 
@@ -66,6 +71,8 @@ pub fn Survey.new(
     room,
     lettering,
     effort,
+    ahead,
+    speaker,
     target: Target(panel, speaker, lettering.line_height),
     across: Grid(Span { low: room.left, high: room.right }, mouth.x, step),
     down: Grid(Span { low: room.top, high: room.bottom }, mouth.y, step),
@@ -115,7 +122,7 @@ fn Survey.region_boxes(self) -> List<Bounds> {
   })
 }
 
-// Returns none if the picture has no room for this shape there.
+// Returns none if the picture has no room for this shape there, or that leaves none for a pin.
 pub fn Survey.spot_at(self, shape: Wrapping, x: Int, y: Int) -> Spot? {
   claim if result is some(spot) { @is_spot_for(shape, spot) }
 
@@ -123,20 +130,32 @@ pub fn Survey.spot_at(self, shape: Wrapping, x: Int, y: Int) -> Spot? {
   oval = Oval { center: Point(x, y), radius_x: shape.radius_x, radius_y: shape.radius_y }
   if not fits_picture(:oval(oval), @panel, @lettering.gap) { return none }
 
-  aim = @target.aim_from(oval)
+  bare = Outline { speaker: @speaker, oval, tail: none, neck: none }
+  crowding = try @cost_of_crowding(bare)
   spot = Spot {
     oval,
     cell: @down.band_of(y) * @across.band_count() + @across.band_of(x),
-    cost: bulk_cost * shape.bulk() + @cost_of_straying(oval.center) + @cost_of_room(oval),
+    cost: bulk_cost * shape.bulk()
+      + @cost_of_straying(oval.center)
+      + @cost_of_room(oval)
+      + crowding,
     tail: none,
     tail_cost: F64.infinity(),
   }
 
-  if aim is some(found) and fits_picture(found.tail.shape(), @panel, 0) {
-    Spot { ..spot, tail: found.tail, tail_cost: @cost_of_tail(found) }
-  } else {
-    spot
+  aim = @target.aim_from(oval) else return spot
+  if not fits_picture(aim.tail.shape(), @panel, 0) { return spot }
+  with_tail = @cost_of_crowding(Outline { ..bare, tail: aim.tail }) else return spot
+  Spot { ..spot, tail: aim.tail, tail_cost: @cost_of_tail(aim) + (with_tail - crowding) }
+}
+
+fn Survey.cost_of_crowding(self, outline: Outline) -> F64? {
+  var total = 0.0
+  for pinned in @ahead {
+    total += try pinned.cost_after(outline, @panel, @lettering.gap)
   }
+
+  total
 }
 
 // No spot for this shape with its center at this y costs less.

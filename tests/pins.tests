@@ -104,6 +104,24 @@ test "of two pins that clash, the earlier speech's is kept" {
   expect centers(pinned(room, exchange, [clashing, pin(0, 200, 120)])) == [Point(200, 120)]
 }
 
+test "earlier balloons make room for a pin, even one that's where they would be" {
+  for y in 40..=140 by 20 {
+    for x in 120..=480 by 30 {
+      expect pinned(room, exchange, [pin(1, x, y)]).deferred.is_empty()
+    }
+  }
+}
+
+test "a pin on a speech that's deferred takes no room from those before it" {
+  speeches = List.filled_by(6, i => exchange[i % 2])
+
+  // It's on a face, or outside the frame, or there's no room for five balloons before it.
+  unreached = each(pin(5, 400, 240), pin(5, 600, 60), pin(5, 300, 30))
+  layout = pinned(room, speeches, [unreached])
+  expect layout.balloons == lay_out(room, speeches[..5], lettering).balloons
+  expect layout.deferred == speeches[5..]
+}
+
 test "a pin needs a speech of its own" {
   expect pinned(room, exchange, [pin(2, 400, 70)]) fails PinError.no_such_speech(2)
   expect pinned(room, exchange, [pin(-1, 400, 70)]) fails PinError.no_such_speech(-1)
