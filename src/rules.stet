@@ -226,8 +226,14 @@ spec fn misses_connectors(shape: Shape, outline: Outline) -> Bool {
 }
 
 // The outlines and then `next`, or none if that would break a rule. If `next` is joined on and has
-// a tail, that takes the place of its chain's earlier tail.
-pub fn extended(outlines: [Outline], next: Outline, panel: Panel, gap: Length) -> List<Outline>? {
+// a tail, that takes the place of its chain's earlier tail. `drops_tail` removes that one anyway.
+pub fn extended(
+  outlines: [Outline],
+  next: Outline,
+  panel: Panel,
+  gap: Length,
+  drops_tail: Bool = false,
+) -> List<Outline>? {
   require next.speaker < panel.mouths.size
   proved require point_at_speakers(outlines, panel)
   claim if result is some(longer) {
@@ -247,7 +253,7 @@ pub fn extended(outlines: [Outline], next: Outline, panel: Panel, gap: Length) -
   }
 
   if not is_attached(next, outlines, panel) or is_knotted(next) { return none }
-  kept = if next.neck is not none and next.tail is not none {
+  kept = if next.neck is not none and (next.tail is not none or drops_tail) {
     without_last_tail(outlines)
   } else {
     copy outlines

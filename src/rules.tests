@@ -113,6 +113,14 @@ test "a chain keeps one tail" {
   expect extended([first], under, panel, 5) == [Outline { ..first, tail: none }, under]
 }
 
+test "a chain may give up a tail that's in its next balloon's way" {
+  first = spoken(0, 200, 100)
+  under = Outline { ..joined(first, spoken(0, 200, 200)), tail: none }
+  expect not allows([first], under)
+  expect extended([first], under, panel, 5, drops_tail: true)
+    == [Outline { ..first, tail: none }, under]
+}
+
 test "a chain may wait for its tail, but no layout may end without it" {
   first = Outline { ..spoken(0, 200, 100), tail: none }
   second = joined(first, spoken(0, 200, 200))

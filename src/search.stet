@@ -95,7 +95,7 @@ pub data Search {
   effort: Effort,
   beam_width: Size = 200,          // The most drafts that are carried from one speech to the next.
   max_cost: F64 = F64.infinity(),  // A draft that costs this much is of no use to the caller.
-  can_tail_wait: Bool = false,     // Whether a chain may start with no tail, and get one later.
+  can_tail_wait: Bool = false,     // Whether a chain may have no tail for now, and get one later.
   ahead: [Reservation] = [],       // The pins that come after the speech that's being placed.
 } where beam_width >= 1
 
@@ -252,7 +252,7 @@ fn Search.add(
 
   var outline = Outline { speaker, oval: spot.oval, tail: none, neck: none }
   var cost = draft.cost + spot.cost
-  var shared_tail_cost = if @can_tail_wait { missing_tail_cost } else { F64.infinity() }
+  var shared_tail_cost = F64.infinity()
   if draft.outlines.last() is some(previous) and previous.speaker == speaker {
     cost -= draft.tail_cost
     if cost >= budget { return none }
@@ -263,13 +263,18 @@ fn Search.add(
     shared_tail_cost = draft.tail_cost
   }
 
-  // The balloon has a tail of its own, or shares the one that its chain has or is waiting for.
-  choices: [(Tail?, F64); 2] = [(spot.tail, spot.tail_cost), (none, shared_tail_cost)]
+  // The balloon has a tail of its own, or shares its chain's, or leaves that to a later balloon.
+  choices: [(Tail?, F64, Bool); 3] = [
+    (spot.tail, spot.tail_cost, false),
+    (none, shared_tail_cost, false),
+    (none, if @can_tail_wait { missing_tail_cost } else { F64.infinity() }, true),
+  ]
+
   var best: Draft? = none
-  for (tail, tail_cost) in choices {
+  for (tail, tail_cost, drops_tail) in choices {
     if cost + tail_cost >= (best?.cost else budget) { continue }
-    outlines =
-      extended(draft.outlines, Outline { ..outline, tail }, @panel, @lettering.gap) else continue
+    next = Outline { ..outline, tail }
+    outlines = extended(draft.outlines, next, @panel, @lettering.gap, drops_tail) else continue
     best = Draft { outlines, shapes: draft.shapes + [shape], cost: cost + tail_cost, tail_cost }
   }
 
