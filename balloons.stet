@@ -139,49 +139,75 @@ export fn lay_out_broken(
   claim terminates
   claim fails
     == passages.any(speech => speech.speaker >= panel.mouths.size or speech.words.is_empty())
-  claim if succeeds {
-    result.balloons.size == result.pieces.size
-      and are_consecutive(result.pieces, passages)
-      and is_rest(result.deferred, result.pieces, passages)
-  }
+  claim if succeeds { result.is_right_for(panel, passages, lettering, breaking) }
 
-  claim if succeeds {
-    every i, part in result.pieces {
+  check_passages(passages, panel)
+  broken_layout_of(Job { panel, passages, pins: no_pins(passages.size), lettering, breaking })
+}
+
+// Like `lay_out_broken`, but centers each pinned speech's first balloon on its pin, or else defers
+// the speech.
+export fn lay_out_broken_pinned(
+  panel: Panel,
+  passages: [Passage],
+  lettering: Lettering,
+  breaking: Breaking,
+  pins: [Pin],
+) -> BrokenLayout fails SpeechError | PinError {
+  claim terminates
+  claim if succeeds { result.is_right_for(panel, passages, lettering, breaking) }
+
+  check_passages(passages, panel)
+  centers = by_speech(pins, passages.size)
+  broken_layout_of(Job { panel, passages, pins: centers, lettering, breaking })
+}
+
+spec fn BrokenLayout.is_right_for(
+  self,
+  panel: Panel,
+  passages: [Passage],
+  lettering: Lettering,
+  breaking: Breaking,
+) -> Bool {
+  outlines = @balloons.map(balloon => balloon.outline)
+  @balloons.size == @pieces.size
+    and are_consecutive(@pieces, passages)
+    and is_rest(@deferred, @pieces, passages)
+    and (every i, part in @pieces {
       Passage { words, is_continued, .. } = passages[part.speech]
       is_inside_sentence = part.end < words.size and not words[part.end - 1].ends_sentence
       part.end - part.start <= breaking.word_limit
         and part.has_mark_before == (is_continued and part.start == 0)
-        and part.has_mark_after == (is_inside_sentence and i == result.pieces.size - 1)
+        and part.has_mark_after == (is_inside_sentence and i == @pieces.size - 1)
         and if part.has_mark_after { part.ends_inside_first_sentence(passages) }
-    }
-  }
-
-  claim if succeeds {
-    outlines = result.balloons.map(balloon => balloon.outline)
-    keep_the_rules(outlines, panel)
-      and keep_the_gap(outlines, panel, lettering.gap)
-      and tails_end_by_their_speakers(outlines, panel)
-  }
-
-  claim if succeeds {
-    every i, balloon in result.balloons {
+    })
+    and keep_the_rules(outlines, panel)
+    and keep_the_gap(outlines, panel, lettering.gap)
+    and tails_end_by_their_speakers(outlines, panel)
+    and every i, balloon in @balloons {
       words = balloon.lines.flat_map(line => line.words)
-      balloon.outline.speaker == passages[result.pieces[i].speech].speaker
-        and result.pieces[i].reads(words, passages, breaking.mark)
+      balloon.outline.speaker == passages[@pieces[i].speech].speaker
+        and @pieces[i].reads(words, passages, breaking.mark)
         and show_in_full(balloon.lines, words, balloon.outline.oval, lettering)
     }
-  }
+}
 
+fn check_passages(passages: [Passage], panel: Panel) fails SpeechError {
   for i, speech in passages {
     if speech.speaker >= panel.mouths.size { fail :unknown_speaker(i) }
     if speech.words.is_empty() { fail :no_words(i) }
   }
+}
 
-  plan = best_plan(Job { panel, passages, lettering, breaking })
+fn broken_layout_of(job: Job) -> BrokenLayout {
+  proved require job.is_sound()
+  claim result.is_right_for(job.panel, job.passages, job.lettering, job.breaking)
+
+  plan = best_plan(job)
   BrokenLayout {
-    balloons: balloons_of(plan.draft, plan.script.speeches, panel, lettering),
+    balloons: balloons_of(plan.draft, plan.script.speeches, job.panel, job.lettering),
     pieces: plan.script.pieces,
-    deferred: rest_after(plan.script.pieces, passages),
+    deferred: rest_after(plan.script.pieces, job.passages),
   }
 }
 

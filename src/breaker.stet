@@ -3,7 +3,6 @@ import ./division { preferred_breaks }
 import ./explorer { explore }
 import ./passage { Passage, WordLimit }
 import ./piece { Piece, can_begin, closed, go_on_to, reach }
-import ./pin { no_pins }
 import ./plan { Job, Plan, Script }
 import ./scene { Speech }
 import ./search { best_draft }
@@ -15,7 +14,7 @@ pub fn best_plan(job: Job) -> Plan {
 
   limit = job.breaking.word_limit
   preferred = place(preferred_pieces(job.passages, limit), job)
-  if preferred.finishes(job) { return preferred }
+  if preferred.finishes(job.passages) { return preferred }
 
   // A first sentence that's over the limit can already break between any words.
   opening = job.passages[0]
@@ -85,7 +84,8 @@ fn place(pieces: [Piece], job: Job) -> Plan {
     speeches.push(piece.spoken(job.passages, job.breaking.mark) else break)
   }
 
-  draft = best_draft(job.panel, speeches, no_pins(speeches.size), job.lettering)
+  pins = pieces[..speeches.size].map(piece => job.pin_for(piece))
+  draft = best_draft(job.panel, speeches, pins, job.lettering)
   count = draft.outlines.size
   Plan { script: Script { pieces: pieces[..count], speeches: speeches[..count] }, draft }
 }

@@ -2,9 +2,10 @@
 //
 // It goes through a passage's breaks in order, and keeps the cheapest few ways to get as far as
 // each. So divisions that start alike share their work, and what's beyond the panel costs nothing.
-import ./division { allowed_breaks }
+import ./division { allowed_breaks, preferred_breaks }
 import ./piece { Piece, go_on_to }
 import ./plan { Job, Plan, Script }
+import ./reservation { Agenda, Reservation }
 import ./rules { have_good_tails }
 import ./search { Draft, Search }
 import ./spots { Effort }
@@ -16,18 +17,44 @@ pub fn explore(job: Job, is_last_resort: Bool) -> Plan {
   claim result.answers(job)
 
   loose_words = if is_last_resort { job.passages[0].first_sentence_size() } else { 0 }
-  var best = Plan {}
-  for effort in Effort.all {
-    if best.finishes(job) { break }
-    plan = Explorer { job, effort, loose_words }.run()
-    if plan.reach() > best.reach() { best = plan }
+  var agenda = agenda_for(job)
+  loop {
+    var best = Plan {}
+    for effort in Effort.all {
+      if best.finishes(job.passages[..agenda.end]) { break }
+      plan = Explorer { job, agenda, effort, loose_words }.run()
+      if plan.reach() > best.reach() { best = plan }
+    }
+
+    started_count = if best.script.pieces.last() is some(last) { last.speech + 1 } else { 0 }
+    if not agenda.drop_unreached(started_count) { return best }
+  }
+}
+
+// It isn't known yet what a pinned balloon will hold, so room is held for
+// its shortest first piece or its preferred one.
+fn agenda_for(job: Job) -> Agenda {
+  proved require job.is_sound()
+
+  Job { panel, passages, pins, lettering, breaking } = job
+  var agenda = Agenda(passages.size)
+  for i, passage in passages {
+    if i >= agenda.end { break }
+    pin = pins[i] else continue
+    shortest = if i == 0 { 1 } else { allowed_breaks(passage, breaking.word_limit)[1] }
+    var ends: List<Size> = [shortest]
+    ends.push_unique(preferred_breaks(passage, breaking.word_limit)[1])
+    wordings = ends.filter_map(end => Piece(passages, i, 0, end).spoken(passages, breaking.mark))
+    is_joined = shortest < passage.words.size
+      or [i - 1, i + 1].any(other => passages.get(other)?.speaker == passage.speaker)
+    agenda.add(Reservation(i, pin, wordings, is_joined, panel, lettering), panel, lettering.gap)
   }
 
-  best
+  agenda
 }
 
 // The dialogue may break, and the panel may end, between any of its first `loose_words` words.
-type Explorer { job: Job, effort: Effort, loose_words: Size }
+type Explorer { job: Job, agenda: read Agenda, effort: Effort, loose_words: Size }
   claim @job.is_sound() and @job.passages.size > 0
   claim @loose_words <= @job.passages[0].words.size
   claim every i in 0..@loose_words - 1 { not @job.passages[0].words[i].ends_sentence }
@@ -59,7 +86,7 @@ fn Explorer.run(self) -> Plan {
 
   var best = Plan {}
   var branches: List<Branch> = [Branch { script: Script {}, drafts: [Draft.new()], at: 0 }]
-  for speech, passage in @job.passages {
+  for speech, passage in @job.passages[..@agenda.end] {
     invariant best.answers(@job) and every branch in branches { branch.can_grow(speech, @job) }
 
     breaks = @breaks_in(speech)
@@ -177,7 +204,7 @@ fn Explorer.grow(self, branch: Branch, piece: Piece, max_cost: F64 = F64.infinit
       and (piece.has_mark_after or longer.can_grow(piece.speech, @job))
   }
 
-  Job { panel, passages, lettering, breaking } = @job
+  Job { panel, passages, lettering, breaking, .. } = @job
   passage = passages[piece.speech]
   ends_speech = piece.end == passage.words.size
   script = Script {
@@ -187,11 +214,23 @@ fn Explorer.grow(self, branch: Branch, piece: Piece, max_cost: F64 = F64.infinit
 
   room = try panel.frame.inset(lettering.gap)
   beam_width = if ends_speech { beam_after_speech } else { beam_within_speech }
-  search = Search { panel, room, lettering, effort: @effort, beam_width, max_cost }
-  var drafts = search.advance(script.speeches, branch.script.pieces.size, none, branch.drafts)
+  goes_on = not ends_speech or passages.get(piece.speech + 1)?.speaker == passage.speaker
+  search = Search {
+    panel,
+    room,
+    lettering,
+    effort: @effort,
+    beam_width,
+    max_cost,
+    can_tail_wait: goes_on and @agenda.has_pin_from(piece.speech),
+    ahead: @agenda.after(piece.speech),
+  }
 
-  // A misleading tail can only be replaced while its chain goes on.
-  if ends_speech and passages.get(piece.speech + 1)?.speaker != passage.speaker {
+  var drafts =
+    search.advance(script.speeches, branch.script.pieces.size, @job.pin_for(piece), branch.drafts)
+
+  // A misleading or missing tail can only be made good while its chain goes on.
+  if not goes_on {
     drafts.retain(draft => have_good_tails(draft.outlines, panel))
   }
 

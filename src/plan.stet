@@ -1,4 +1,5 @@
 // A dialogue that's to be broken, and a way to place the start of it.
+import ./geometry { Point }
 import ./passage { Breaking, Passage }
 import ./piece { Piece, can_begin, reach }
 import ./scene { Lettering, Panel, Speech }
@@ -7,6 +8,7 @@ import ./search { Draft }
 pub data Job {
   panel: read Panel,
   passages: [Passage],
+  pins: [Point?],  // One for each passage.
   lettering: Lettering,
   breaking: read Breaking,
 }
@@ -18,9 +20,16 @@ pub data Script { pieces: List<Piece> = [], speeches: List<Speech> = [] }
 pub data Plan { script: Script = Script {}, draft: Draft = Draft.new() }
 
 pub spec fn Job.is_sound(self) -> Bool {
-  every passage in @passages {
+  @pins.size == @passages.size and every passage in @passages {
     passage.speaker < @panel.mouths.size and passage.words.size > 0
   }
+}
+
+// A passage's pin is for its first piece.
+pub fn Job.pin_for(self, piece: Piece) -> Point? {
+  proved require piece.speech < @pins.size
+
+  if piece.start == 0 { @pins[piece.speech] } else { none }
 }
 
 pub spec fn Script.begins(self, job: Job) -> Bool {
@@ -45,7 +54,7 @@ pub spec fn Plan.answers(self, job: Job) -> Bool {
 
 pub fn Plan.reach(self) -> (Size, Size) { reach(@script.pieces) }
 
-pub fn Plan.finishes(self, job: Job) -> Bool {
-  last = job.passages.last() else return true
-  @reach() == (job.passages.size - 1, last.words.size)
+pub fn Plan.finishes(self, passages: [Passage]) -> Bool {
+  last = passages.last() else return true
+  @reach() == (passages.size - 1, last.words.size)
 }

@@ -28,16 +28,16 @@ const inset = panel_of(
   [:rect(Rect { left: 0, top: 112, right: 200, bottom: 170 })],
 )
 
-const plan =
+pub const plan =
   "Listen to me. We have ten minutes. The guards change at midnight. I am not going back. "
 
-const retort = "That is the worst plan I have ever heard, and I have heard all of yours."
+pub const retort = "That is the worst plan I have ever heard, and I have heard all of yours."
 
-fn word_counts(layout: BrokenLayout) -> List<Int> {
+pub fn word_counts(layout: BrokenLayout) -> List<Int> {
   layout.pieces.map(piece => piece.end - piece.start)
 }
 
-fn texts(layout: BrokenLayout) -> List<Text> {
+pub fn texts(layout: BrokenLayout) -> List<Text> {
   layout.balloons.map(balloon => balloon.lines.map(line => line.text()).join(" "))
 }
 

@@ -18,7 +18,7 @@ fn random_panel(edit rng: random.Rng, direction: Direction) -> Panel {
   Panel { frame, mouths, keep_clear, direction }
 }
 
-fn random_passage(edit rng: random.Rng, speaker: Size) -> Passage {
+pub fn random_passage(edit rng: random.Rng, speaker: Size) -> Passage {
   (longest_word, sentence_size) = (rng.between(3, 14), rng.between(1, 14))
   words = List.filled_by(rng.between(1, 16), _ => {
     "a".repeat(rng.between(1, longest_word)) + if rng.below(sentence_size) == 0 { "." } else { "" }
@@ -27,7 +27,7 @@ fn random_passage(edit rng: random.Rng, speaker: Size) -> Passage {
   says(speaker, words.join(" "), rng.chance(0.3))
 }
 
-fn preferred_pieces(passages: [Passage], limit: Int) -> List<Piece> {
+pub fn preferred_pieces(passages: [Passage], limit: Int) -> List<Piece> {
   var pieces = List<Piece>()
   for speech, passage in passages {
     breaks = preferred_breaks(passage, limit)

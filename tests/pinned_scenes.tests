@@ -1,8 +1,10 @@
 // Random scenes with pins.
 import balloons { Direction, Oval, Panel, Pin, Point, Rect, Region, Speech, Word, lay_out }
 import random
+import ./breaking { word_counts }
+import ./divisions { preferred_pieces, random_passage }
 import ./pins { pinned }
-import ./proofreader { lettering }
+import ./proofreader { as_speech, lettering, proofread }
 
 // Some mouths are off the panel, and some panels have scenery.
 fn random_panel(edit rng: random.Rng) -> Panel {
@@ -80,4 +82,29 @@ test "in these scenes, pinning some or all balloons where they are loses none" {
   set_time_limit(120s)
   share = each(0.3, 1.0)
   for seed in 0..100 { expect survives_pinning(u64(seed), share) }
+}
+
+test "so does one with breaking, which keeps to the preferred division if that fits" (seed: u64) {
+  set_time_limit(120s)
+  var rng = random.new(seed)
+  panel = random_panel(edit rng)
+  passages =
+    List.filled_by(rng.between(1, 3), _ => random_passage(edit rng, rng.below(panel.mouths.size)))
+  (limit, pins) = (rng.between(1, 14), random_pins(edit rng, passages.size, panel.frame))
+  layout = proofread(panel, passages, limit, pins)
+
+  pieces = preferred_pieces(passages, limit)
+  moved = pins.filter_map(pin => {
+    Pin { ..pin, speech: try pieces.find_where(piece => piece.speech == pin.speech) }
+  })
+
+  preferred = pinned(panel, pieces.map(piece => as_speech(piece, passages)), moved)
+  if preferred.deferred.is_empty() {
+    expect layout.pieces == pieces and layout.balloons == preferred.balloons
+  }
+
+  count = layout.pieces.count(piece => piece.start == 0)
+  end = pins.filter(pin => pin.speech >= count).map(pin => pin.speech).min() else return
+  before = proofread(panel, passages[..end], limit, pins.filter(pin => pin.speech < end))
+  expect word_counts(before).sum() <= word_counts(layout).sum()
 }

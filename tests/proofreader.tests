@@ -1,7 +1,7 @@
 // Checks a broken layout against the rules in NOTES.md, with none of the package's own helpers.
 import balloons {
-  Breaking, BrokenLayout, Layout, Lettering, Panel, Passage, PassageWord, Piece, Speech, Word,
-  WordLimit, lay_out, lay_out_broken,
+  Breaking, BrokenLayout, Layout, Lettering, Panel, Passage, PassageWord, Piece, Pin, Speech, Word,
+  WordLimit, lay_out_broken, lay_out_broken_pinned, lay_out_pinned,
 }
 import ./inspector { inspect }
 
@@ -18,8 +18,19 @@ pub fn says(speaker: Size, text: Str, is_continued: Bool = false) -> Passage {
   Passage { speaker, words, is_continued }
 }
 
-pub fn proofread(panel: Panel, passages: [Passage], limit: WordLimit = 25) -> BrokenLayout {
-  layout = lay_out_broken(panel, passages, lettering, Breaking { word_limit: limit, mark })
+pub fn proofread(
+  panel: Panel,
+  passages: [Passage],
+  limit: WordLimit = 25,
+  pins: [Pin] = [],
+) -> BrokenLayout {
+  breaking = Breaking { word_limit: limit, mark }
+  layout = if pins.is_empty() {
+    lay_out_broken(panel, passages, lettering, breaking)
+  } else {
+    lay_out_broken_pinned(panel, passages, lettering, breaking, pins)
+  }
+
   speeches = layout.pieces.map(piece => as_speech(piece, passages))
   inspect(Layout { balloons: layout.balloons, deferred: [] }, panel, speeches, lettering)
 
@@ -39,7 +50,7 @@ pub fn proofread(panel: Panel, passages: [Passage], limit: WordLimit = 25) -> Br
       if end - start <= limit or piece.has_mark_after {
         // That's the last resort.
         expect piece.speech == 0 and start == 0
-        expect end > limit or not fits_alone(end, panel, passages)
+        expect end > limit or not fits_alone(end, panel, passages, pins)
       }
     }
 
@@ -47,20 +58,26 @@ pub fn proofread(panel: Panel, passages: [Passage], limit: WordLimit = 25) -> Br
     if piece.end == words.size { _ = rest.remove(0) }
   }
 
+  for Pin { speech, center } in pins {
+    first = layout.pieces.find_where(piece => piece.speech == speech) else continue
+    expect layout.balloons[first].outline.oval.center == center
+  }
+
   expect layout.deferred == rest
   if layout.pieces.is_empty() and not passages.is_empty() {
-    expect not fits_alone(1, panel, passages)
+    expect not fits_alone(1, panel, passages, pins)
   }
 
   layout
 }
 
-// Whether `lay_out` places this many of the dialogue's words, with their marks, as one speech.
-pub fn fits_alone(count: Size, panel: Panel, passages: [Passage]) -> Bool {
+// Whether this many of the dialogue's words, with their marks, are placed as one unbroken speech.
+pub fn fits_alone(count: Size, panel: Panel, passages: [Passage], pins: [Pin] = []) -> Bool {
   Passage { words, is_continued, .. } = passages[0]
   has_mark_after = count < words.size and not words[count - 1].ends_sentence
   piece = Piece { speech: 0, start: 0, end: count, has_mark_before: is_continued, has_mark_after }
-  lay_out(panel, [as_speech(piece, passages)], lettering).deferred.is_empty()
+  own_pins = pins.filter(pin => pin.speech == 0)
+  lay_out_pinned(panel, [as_speech(piece, passages)], lettering, own_pins).deferred.is_empty()
 }
 
 // Where the sentence that has `words[at]` starts and ends.
