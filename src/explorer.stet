@@ -2,7 +2,7 @@
 //
 // It goes through a passage's breaks in order, and keeps the cheapest few ways to get as far as
 // each. So divisions that start alike share their work, and what's beyond the panel costs nothing.
-import ./division { allowed_breaks, preferred_breaks }
+import ./division { allowed_breaks }
 import ./piece { Piece, go_on_to }
 import ./plan { Job, Plan, Script }
 import ./reservation { Agenda, Reservation }
@@ -31,8 +31,7 @@ pub fn explore(job: Job, is_last_resort: Bool) -> Plan {
   }
 }
 
-// It isn't known yet what a pinned balloon will hold, so room is held for
-// its shortest first piece or its preferred one.
+// It isn't known yet what a pinned balloon will hold, so room is held for its shortest piece.
 fn agenda_for(job: Job) -> Agenda {
   proved require job.is_sound()
 
@@ -42,12 +41,10 @@ fn agenda_for(job: Job) -> Agenda {
     if i >= agenda.end { break }
     pin = pins[i] else continue
     shortest = if i == 0 { 1 } else { allowed_breaks(passage, breaking.word_limit)[1] }
-    var ends: List<Size> = [shortest]
-    ends.push_unique(preferred_breaks(passage, breaking.word_limit)[1])
-    wordings = ends.filter_map(end => Piece(passages, i, 0, end).spoken(passages, breaking.mark))
+    least = Piece(passages, i, 0, shortest).spoken(passages, breaking.mark) else continue
     is_joined = shortest < passage.words.size
       or [i - 1, i + 1].any(other => passages.get(other)?.speaker == passage.speaker)
-    agenda.add(Reservation(i, pin, wordings, is_joined, panel, lettering), panel, lettering.gap)
+    agenda.add(Reservation(i, pin, least, is_joined, panel, lettering), panel, lettering.gap)
   }
 
   agenda

@@ -20,6 +20,11 @@ pub fn reads_after(later: Oval, earlier: Oval, direction: Direction) -> Bool {
   is_below(later, earlier) or (is_level(later, earlier) and is_farther(later, earlier, direction))
 }
 
+// Whether it would, if the earlier one were tall enough.
+pub fn could_read_after(later: Oval, earlier: Oval, direction: Direction) -> Bool {
+  is_below(later, earlier) or is_farther(later, earlier, direction)
+}
+
 pub proof fn order_is_never_in_doubt(one: Oval, other: Oval, direction: Direction) {
   claim not (reads_after(one, other, direction) and reads_after(other, one, direction))
 }

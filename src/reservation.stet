@@ -1,52 +1,71 @@
 // Holds room for pinned speeches, while the speeches before them are placed.
 import ./connectors { Target }
 import ./geometry { Length, Oval, Point }
+import ./order { could_read_after }
 import ./outline { Outline }
 import ./rules { can_follow, fits_picture, is_misleading }
-import ./scene { Lettering, Panel, Speech }
+import ./scene { Direction, Lettering, Panel, Speech }
+import ./separation { are_plainly_close }
 import ./spots { bulk_cost }
 import ./wrap { wrappings_at }
 
-// The balloons that could be on a speech's pin, with the cheapest first.
-pub type Reservation { pub readonly speech: Size, options: List<Option> }
+// The balloons that could be on a speech's pin, with the cheapest first. One that's both dearer and
+// larger than another is left out, since it would only need more room.
+pub type Reservation { speech: Size, options: List<Option> }
 
 data Option { outline: Outline, cost: F64 }
 
 // Another balloon of a chain can have its tail, but that's less sure to work out.
 const tailless_cost = 8.0
 
-// `wordings` are what the balloon might hold.
+// `least` is the least that the balloon will hold.
 pub fn Reservation.new(
   speech: Size,
   pin: Point,
-  wordings: [Speech],
+  least: Speech,
   may_be_joined: Bool,
   panel: Panel,
   lettering: Lettering,
 ) -> Reservation {
-  proved require wordings.all(wording => wording.speaker < panel.mouths.size)
+  require least.speaker < panel.mouths.size
 
   var options = List<Option>()
   room = panel.frame.inset(lettering.gap) else return Reservation { speech, options }
-  for Speech { speaker, words } in wordings {
-    target = Target(panel, speaker, lettering.line_height)
-    for shape in wrappings_at(pin, words, lettering, room) {
-      oval = Oval { center: pin, radius_x: shape.radius_x, radius_y: shape.radius_y }
-      if not fits_picture(:oval(oval), panel, lettering.gap) { continue }
-      (bare, cost) = (Outline { speaker, oval, tail: none, neck: none }, bulk_cost * shape.bulk())
-      if may_be_joined {
-        options.push(Option { outline: bare, cost: cost + tailless_cost })
-      }
+  target = Target(panel, least.speaker, lettering.line_height)
+  for shape in wrappings_at(pin, least.words, lettering, room) {
+    oval = Oval { center: pin, radius_x: shape.radius_x, radius_y: shape.radius_y }
+    if not fits_picture(:oval(oval), panel, lettering.gap) { continue }
+    bare = Outline { speaker: least.speaker, oval, tail: none, neck: none }
+    cost = bulk_cost * shape.bulk()
+    if may_be_joined { offer(edit options, bare, cost + tailless_cost) }
 
-      tail = target.aim_from(oval)?.tail else continue
-      if fits_picture(tail.shape(), panel, 0) and not is_misleading(tail.tip, target.mouth, panel) {
-        options.push(Option { outline: Outline { ..bare, tail }, cost })
-      }
+    tail = target.aim_from(oval)?.tail else continue
+    if fits_picture(tail.shape(), panel, 0) and not is_misleading(tail.tip, target.mouth, panel) {
+      offer(edit options, Outline { ..bare, tail }, cost)
     }
   }
 
   options.sort_by(option => option.cost)
   Reservation { speech, options }
+}
+
+fn offer(edit options: List<Option>, outline: Outline, cost: F64) {
+  is_outdone = options.any(other => {
+    (other.outline.tail is none) == (outline.tail is none)
+      and other.outline.oval.radius_x <= outline.oval.radius_x
+      and other.outline.oval.radius_y <= outline.oval.radius_y
+  })
+
+  if not is_outdone { options.push(Option { outline, cost }) }
+}
+
+// The earlier balloon may turn out taller than any of its options, so this gives it the benefit of
+// the doubt.
+fn Reservation.could_follow(self, earlier: Reservation, direction: Direction, gap: Length) -> Bool {
+  @options.any(one => earlier.options.any(other => {
+    could_read_after(one.outline.oval, other.outline.oval, direction)
+      and not are_plainly_close(one.outline.oval, other.outline.oval, gap)
+  }))
 }
 
 // How much worse the pinned balloon has to look after this one, or none if it has no place left.
@@ -63,10 +82,8 @@ pub fn Agenda.new(speech_count: Size) -> Agenda { Agenda { reservations: [], end
 
 // Adds the next pin. If that plainly can't be kept, the agenda ends there instead.
 pub fn Agenda.add(edit self, take next: Reservation, panel: Panel, gap: Length) {
-  has_room = not next.options.is_empty() and @reservations.all(earlier => {
-    earlier.options.any(option => next.cost_after(option.outline, panel, gap) is not none)
-  })
-
+  has_room = not next.options.is_empty()
+    and @reservations.all(earlier => next.could_follow(earlier, panel.direction, gap))
   if has_room { @reservations.push(next) } else { @end = next.speech }
 }
 

@@ -81,7 +81,7 @@ fn agenda_for(panel: Panel, speeches: [Speech], pins: [Point?], lettering: Lette
     if i >= agenda.end { break }
     pin = pins[i] else continue
     is_joined = [i - 1, i + 1].any(other => speeches.get(other)?.speaker == speech.speaker)
-    next = Reservation(i, pin, speeches[i..i + 1], is_joined, panel, lettering)
+    next = Reservation(i, pin, speech, is_joined, panel, lettering)
     agenda.add(next, panel, lettering.gap)
   }
 

@@ -40,6 +40,12 @@ test "a first sentence breaks between words to get onto its own pin" {
   expect layout.deferred.is_empty() and layout.balloons.size > 1
 }
 
+test "a first balloon may have to hold just enough to start higher than a pinned reply" {
+  passages = [says(0, plan), says(1, question)]
+  layout = proofread(room, passages, 25, [pin(0, 90, 50), pin(1, 440, 44)])
+  expect layout.deferred.is_empty()
+}
+
 test "a continued speech has its mark on its pin" {
   layout = proofread(room, [says(0, "and so on.", is_continued: true)], 25, [pin(0, 100, 60)])
   expect texts(layout) == ["...and so on."]
