@@ -219,7 +219,8 @@ fn Explorer.grow(self, branch: Branch, piece: Piece, max_cost: F64 = F64.infinit
     effort: @effort,
     beam_width,
     max_cost,
-    can_tail_wait: goes_on and @agenda.has_pin_from(piece.speech),
+    goes_on,
+    is_pin_coming: @agenda.has_pin_from(piece.speech),
     ahead: @agenda.after(piece.speech),
   }
 

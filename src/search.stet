@@ -95,8 +95,10 @@ pub data Search {
   effort: Effort,
   beam_width: Size = 200,          // The most drafts that are carried from one speech to the next.
   max_cost: F64 = F64.infinity(),  // A draft that costs this much is of no use to the caller.
-  can_tail_wait: Bool = false,     // Whether a chain may have no tail for now, and get one later.
-  ahead: [Reservation] = [],       // The pins that come after the speech that's being placed.
+  // The rest are about the balloon that's being placed.
+  goes_on: Bool = false,           // Whether its chain has another after it.
+  is_pin_coming: Bool = false,     // Whether it or a later one is pinned.
+  ahead: [Reservation] = [],       // The pins after it.
 } where beam_width >= 1
 
 const ideal_neck_length = 0.6
@@ -111,8 +113,8 @@ fn Search.run(self, speeches: [Speech], pins: [Point?], agenda: Agenda) -> Draft
   var best = Draft {}, drafts: List<Draft> = [Draft {}]
   for index, speech in speeches[..agenda.end] {
     goes_on = speeches.get(index + 1)?.speaker == speech.speaker
-    can_tail_wait = goes_on and agenda.has_pin_from(index)
-    search = Search { ..self, can_tail_wait, ahead: agenda.after(index) }
+    is_pin_coming = agenda.has_pin_from(index)
+    search = Search { ..self, goes_on, is_pin_coming, ahead: agenda.after(index) }
     var longer = search.advance(speeches, index, pins[index], drafts)
 
     // A misleading or missing tail can only be made good while its chain goes on.
@@ -250,25 +252,26 @@ fn Search.add(
       and identical(longer.shapes, draft.shapes + [shape])
   }
 
+  // The balloon has a tail of its own, or shares its chain's, or leaves that to a later balloon.
+  is_joined = draft.outlines.last()?.speaker == speaker
+  is_waiting = is_joined and draft.tail_cost == missing_tail_cost
+  can_wait = @goes_on and (@is_pin_coming or is_waiting)
+  choices: [(Tail?, F64, Bool); 3] = [
+    (spot.tail, spot.tail_cost, false),
+    (none, if is_joined and not is_waiting { draft.tail_cost } else { F64.infinity() }, false),
+    (none, if can_wait { missing_tail_cost } else { F64.infinity() }, true),
+  ]
+
   var outline = Outline { speaker, oval: spot.oval, tail: none, neck: none }
   var cost = draft.cost + spot.cost
-  var shared_tail_cost = F64.infinity()
-  if draft.outlines.last() is some(previous) and previous.speaker == speaker {
+  if is_joined and draft.outlines.last() is some(previous) {
     cost -= draft.tail_cost
-    if cost >= budget { return none }
+    if choices.all(((_, tail_cost, _)) => cost + tail_cost >= budget) { return none }
     neck = try neck_between(previous.oval, spot.oval, @lettering.line_height)
     length = distance(neck.a, neck.b) / F64(@lettering.line_height)
     cost += neck_length_cost * (length - ideal_neck_length).abs()
     outline.neck = neck
-    shared_tail_cost = draft.tail_cost
   }
-
-  // The balloon has a tail of its own, or shares its chain's, or leaves that to a later balloon.
-  choices: [(Tail?, F64, Bool); 3] = [
-    (spot.tail, spot.tail_cost, false),
-    (none, shared_tail_cost, false),
-    (none, if @can_tail_wait { missing_tail_cost } else { F64.infinity() }, true),
-  ]
 
   var best: Draft? = none
   for (tail, tail_cost, drops_tail) in choices {

@@ -77,8 +77,9 @@ pub fn are_apart(first: Shape, second: Shape, gap: Length) -> Bool {
     return false
   }
 
-  for axis in compass {
+  for i, axis in compass {
     if separates(axis, first, second, gap) { return true }
+    if i == 1 and plainly_cross(first, second) { return false }
   }
 
   has_separating_side(first, second, gap) or has_separating_side(second, first, gap)
@@ -90,6 +91,34 @@ pub fn are_plainly_close(one: Oval, other: Oval, gap: Length) -> Bool {
   across = F64(one.center.x - other.center.x) / F64(one.radius_x + gap + other.radius_x)
   down = F64(one.center.y - other.center.y) / F64(one.radius_y + gap + other.radius_y)
   across * across + down * down < 1.0
+}
+
+// Whether a quad's first side runs through the other shape, as a tail in a balloon's way does. No
+// axis parts those either.
+fn plainly_cross(first: Shape, second: Shape) -> Bool {
+  match (first, second) {
+    (:quad(one), :quad(other)) => splits(one, other) and splits(other, one)
+    (:quad(quad), :oval(oval)) | (:oval(oval), :quad(quad)) => cuts(quad, oval)
+    (:oval(_), :oval(_)) => false
+  }
+}
+
+// Whether the line along one's first side has an end of the other's on either side of it.
+fn splits(one: Quad, other: Quad) -> Bool {
+  (across, down) = (one.b.x - one.a.x, one.b.y - one.a.y)
+  start = (other.a.x - one.a.x) * down - (other.a.y - one.a.y) * across
+  end = (other.b.x - one.a.x) * down - (other.b.y - one.a.y) * across
+  start.sign() * end.sign() < 0
+}
+
+// Squeezes the picture until the oval is the unit circle, and finds the side's nearest point there.
+fn cuts(quad: Quad, oval: Oval) -> Bool {
+  (wide, tall) = (F64(oval.radius_x), F64(oval.radius_y))
+  (x, y) = (F64(quad.a.x - oval.center.x) / wide, F64(quad.a.y - oval.center.y) / tall)
+  (across, down) = (F64(quad.b.x - quad.a.x) / wide, F64(quad.b.y - quad.a.y) / tall)
+  if quad.a == quad.b { return false }
+  share = (-(x * across + y * down) / (across * across + down * down)).clamp(0.0, 1.0)
+  (x + across * share).powi(2) + (y + down * share).powi(2) < 0.99
 }
 
 const axis_length = 1024

@@ -78,3 +78,19 @@ test "ovals that are plainly close aren't parted by any axis" {
     }
   }
 }
+
+test "nor are shapes that plainly cross" {
+  other = each(oval_at(0, 0, 7, 4), oval_at(1, 0, 1, 9), segment(Point(-5, -2), Point(6, 3)))
+  var count = 0
+  for x in -12..=12 {
+    for y in -12..=12 {
+      line = segment(Point(x, y), Point(10, -6))
+      if not plainly_cross(line, other) { continue }
+      count += 1
+      expect not compass.any(axis => separates(axis, line, other, 0))
+      expect not has_separating_side(line, other, 0) and not has_separating_side(other, line, 0)
+    }
+  }
+
+  expect count > 50
+}
