@@ -102,8 +102,9 @@ pub fn Wrapping.lines(self, words: [Word], oval: Oval, lettering: Lettering) -> 
   lines
 }
 
-// Which ovals to offer for each number of lines.
-pub type Heights = best_looking | every_height
+// Which ovals to offer for each number of lines. A pinned balloon can't move up to be read before
+// its neighbor, so it may be extra tall instead.
+pub type Heights = best_looking | every_height | extra_tall
 
 // The shapes that are no larger than `room`, with the best-looking first.
 pub fn wrappings(
@@ -120,7 +121,7 @@ pub fn wrappings(
   while line_count < most_lines {
     // One more line hardly changes the shape of a long speech, but a narrow room may need the most.
     line_count = min(line_count + 1 + line_count / 12, most_lines)
-    var fitting = wrappings_in(ruler, line_count, lettering, room)
+    var fitting = wrappings_in(ruler, line_count, lettering, room, heights)
     if heights == :best_looking { fitting.truncate(1) }
     for wrapping in fitting {
       proof ruler_is_right(wrapping, ruler, words, lettering)
@@ -136,7 +137,7 @@ pub fn wrappings(
 pub fn wrappings_at(pin: Point, words: [Word], lettering: Lettering, room: Rect) -> List<Wrapping> {
   claim every wrapping in result { wrapping.wraps(words, lettering) }
 
-  wrappings(words, lettering, room.around(pin) else return [], :every_height)
+  wrappings(words, lettering, room.around(pin) else return [], :extra_tall)
 }
 
 // The width over the height of the best-looking balloon.
@@ -149,7 +150,8 @@ pub fn Wrapping.bulk(self) -> F64 {
 }
 
 // An oval's height, as a percentage of its text's. A taller oval can be narrower.
-const height_percents = [110, 120, 130, 145, 170]
+const height_percents: [u16; 5] = [110, 120, 130, 145, 170]
+const extra_tall_percents: [u16; 3] = [210, 260, 330]
 
 // The shapes with this many lines, with the best-looking first.
 fn wrappings_in(
@@ -157,26 +159,43 @@ fn wrappings_in(
   line_count: LineCount,
   lettering: Lettering,
   room: Rect,
+  heights: Heights,
 ) -> List<Wrapping> {
   require 1 <= line_count <= ruler.word_count()
   claim every wrapping in result { wrapping.follows(ruler, lettering.line_height) }
 
-  Lettering { line_height, padding, .. } = lettering
-  text_radius = (line_count * line_height).ceil_div(2)
-  var fitting = List<Wrapping>()
-  for percent in height_percents {
-    radius_y = min((text_radius * percent).ceil_div(100), room.height() / 2 - padding)
-    if radius_y <= text_radius { continue }
-    wrapping = narrowest_wrapping(ruler, line_count, radius_y, lettering, room) else continue
-    fitting.push(wrapping)
-  }
+  var fitting = height_percents.filter_map(percent => {
+    wrapping_of_height(percent, ruler, line_count, lettering, room)
+  })
 
   if fitting.is_empty() and flattest_wrapping(ruler, line_count, lettering, room) is some(tall) {
     fitting.push(tall)
   }
 
+  if heights == :extra_tall {
+    for percent in extra_tall_percents {
+      fitting.push(wrapping_of_height(percent, ruler, line_count, lettering, room) else continue)
+    }
+  }
+
   fitting.sort_by(wrapping => wrapping.bulk())
   fitting
+}
+
+fn wrapping_of_height(
+  percent: u16,
+  ruler: Ruler,
+  line_count: LineCount,
+  lettering: Lettering,
+  room: Rect,
+) -> Wrapping? {
+  require 1 <= line_count <= ruler.word_count()
+  claim if result is some(wrapping) { wrapping.follows(ruler, lettering.line_height) }
+
+  text_radius = (line_count * lettering.line_height).ceil_div(2)
+  radius_y = min((text_radius * percent).ceil_div(100), room.height() / 2 - lettering.padding)
+  if radius_y <= text_radius { return none }
+  narrowest_wrapping(ruler, line_count, radius_y, lettering, room)
 }
 
 // For lines that are nearly as wide as the room, an oval that's as tall as it takes to hold them.

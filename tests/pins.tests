@@ -93,6 +93,11 @@ test "a balloon by the frame's edge takes a shape that fits there" {
   expect pinned(room, [says(0, question)], [tight]).deferred.is_empty()
 }
 
+test "a short speech grows tall enough to be read before a longer one that's pinned level with it" {
+  speeches = [says(0, "Out."), says(1, question)]
+  expect pinned(room, speeches, [pin(0, 100, 60), pin(1, 400, 60)]).deferred.is_empty()
+}
+
 test "a speech with no room on its pin is deferred, and not put near it" {
   hopeless =
     each(pin(0, 150, 240), pin(0, 150, 180), pin(0, 6, 6), pin(0, 600, 60), pin(0, -1_000_000, 0))
