@@ -17,34 +17,37 @@ pub fn explore(job: Job, is_last_resort: Bool) -> Plan {
   claim result.answers(job)
 
   loose_words = if is_last_resort { job.passages[0].first_sentence_size() } else { 0 }
-  var agenda = agenda_for(job)
+  var end = job.passages.size
   loop {
+    agenda = agenda_for(job, end)
     var best = Plan {}
     for effort in Effort.all {
-      if best.finishes(job.passages[..agenda.end]) { break }
+      if agenda.is_hopeless or best.finishes(job.passages[..end]) { break }
       plan = Explorer { job, agenda, effort, loose_words }.run()
       if plan.reach() > best.reach() { best = plan }
     }
 
     started_count = if best.script.pieces.last() is some(last) { last.speech + 1 } else { 0 }
-    if not agenda.drop_unreached(started_count) { return best }
+    end = agenda.unreached(started_count) else return best
   }
 }
 
 // It isn't known yet what a pinned balloon will hold, so room is held for its shortest piece.
-fn agenda_for(job: Job) -> Agenda {
-  proved require job.is_sound()
+fn agenda_for(job: Job, end: Size) -> Agenda {
+  proved require job.is_sound(), end <= job.passages.size
 
-  Job { panel, passages, pins, lettering, breaking } = job
-  var agenda = Agenda(passages.size)
+  Job { panel, pins, lettering, breaking, .. } = job
+  passages = job.passages[..end]
+  var agenda = Agenda(end)
   for i, passage in passages {
-    if i >= agenda.end { break }
+    if agenda.is_hopeless { break }
     pin = pins[i] else continue
     shortest = if i == 0 { 1 } else { allowed_breaks(passage, breaking.word_limit)[1] }
     least = Piece(passages, i, 0, shortest).spoken(passages, breaking.mark) else continue
     is_joined = shortest < passage.words.size
       or [i - 1, i + 1].any(other => passages.get(other)?.speaker == passage.speaker)
-    agenda.add(Reservation(i, pin, least, is_joined, panel, lettering), panel, lettering.gap)
+    next = Reservation(i, pin, least, is_joined, panel, lettering)
+    agenda.add(next, panel.direction, lettering.gap)
   }
 
   agenda
@@ -211,7 +214,8 @@ fn Explorer.grow(self, branch: Branch, piece: Piece, max_cost: F64 = F64.infinit
 
   room = try panel.frame.inset(lettering.gap)
   beam_width = if ends_speech { beam_after_speech } else { beam_within_speech }
-  goes_on = not ends_speech or passages.get(piece.speech + 1)?.speaker == passage.speaker
+  goes_on =
+    not ends_speech or passages[..@agenda.end].get(piece.speech + 1)?.speaker == passage.speaker
   search = Search {
     panel,
     room,

@@ -74,17 +74,20 @@ pub fn Reservation.cost_after(self, earlier: Outline, panel: Panel, gap: Length)
   best.cost - @options[0].cost
 }
 
-// The pins that a search makes room for, in order. It only places the speeches before `end`, which
-// is where the first pin that it leaves out is.
-pub type Agenda { reservations: List<Reservation>, pub readonly end: Size }
+// The pins of the speeches before `end`, in order. If it's hopeless, it stops at one that plainly
+// can't be kept.
+pub type Agenda {
+  pub readonly end: Size,
+  reservations: List<Reservation> = [],
+  pub readonly is_hopeless: Bool = false,
+}
 
-pub fn Agenda.new(speech_count: Size) -> Agenda { Agenda { reservations: [], end: speech_count } }
+pub fn Agenda.new(end: Size) -> Agenda { Agenda { end } }
 
-// Adds the next pin. If that plainly can't be kept, the agenda ends there instead.
-pub fn Agenda.add(edit self, take next: Reservation, panel: Panel, gap: Length) {
-  has_room = not next.options.is_empty()
-    and @reservations.all(earlier => next.could_follow(earlier, panel.direction, gap))
-  if has_room { @reservations.push(next) } else { @end = next.speech }
+pub fn Agenda.add(edit self, take next: Reservation, direction: Direction, gap: Length) {
+  @is_hopeless = next.options.is_empty()
+    or @reservations.any(earlier => not next.could_follow(earlier, direction, gap))
+  @reservations.push(next)
 }
 
 // Whether this speech or a later one is pinned.
@@ -97,12 +100,9 @@ pub fn Agenda.after(self, speech: Size) -> [Reservation] {
   @reservations[@reservations.partition_point(reservation => reservation.speech <= speech)..]
 }
 
-// If a search started fewer speeches than it made room for, it has to be run again without the last
-// pin, which mustn't take room from the others. Returns whether that's so.
-pub fn Agenda.drop_unreached(edit self, started_count: Size) -> Bool {
-  speech = @reservations.last()?.speech else return false
-  if speech < started_count { return false }
-  _ = @reservations.pop()
-  @end = speech
-  true
+// The last pinned speech, if it isn't among those that a search started. Its pin mustn't take room
+// from the others, so the search has to be run again as if the dialogue ended before it.
+pub fn Agenda.unreached(self, started_count: Size) -> Size? {
+  speech = try @reservations.last()?.speech
+  if speech < started_count { none } else { speech }
 }

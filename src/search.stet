@@ -59,16 +59,17 @@ pub fn best_draft(panel: Panel, speeches: [Speech], pins: [Point?], lettering: L
   claim result.can_end(panel)
 
   room = panel.frame.inset(lettering.gap) else return Draft {}
-  var agenda = agenda_for(panel, speeches, pins, lettering)
+  var end = speeches.size
   loop {
+    agenda = agenda_for(panel, speeches[..end], pins[..end], lettering)
     var best = Draft {}
     for effort in Effort.all {
-      if best.outlines.size == agenda.end { break }
+      if agenda.is_hopeless or best.outlines.size == end { break }
       draft = Search { panel, room, lettering, effort }.run(speeches, pins, agenda)
       if draft.outlines.size > best.outlines.size { best = draft }
     }
 
-    if not agenda.drop_unreached(best.outlines.size) { return best }
+    end = agenda.unreached(best.outlines.size) else return best
   }
 }
 
@@ -78,11 +79,11 @@ fn agenda_for(panel: Panel, speeches: [Speech], pins: [Point?], lettering: Lette
 
   var agenda = Agenda(speeches.size)
   for i, speech in speeches {
-    if i >= agenda.end { break }
+    if agenda.is_hopeless { break }
     pin = pins[i] else continue
     is_joined = [i - 1, i + 1].any(other => speeches.get(other)?.speaker == speech.speaker)
     next = Reservation(i, pin, speech, is_joined, panel, lettering)
-    agenda.add(next, panel, lettering.gap)
+    agenda.add(next, panel.direction, lettering.gap)
   }
 
   agenda
@@ -112,7 +113,7 @@ fn Search.run(self, speeches: [Speech], pins: [Point?], agenda: Agenda) -> Draft
 
   var best = Draft {}, drafts: List<Draft> = [Draft {}]
   for index, speech in speeches[..agenda.end] {
-    goes_on = speeches.get(index + 1)?.speaker == speech.speaker
+    goes_on = index + 1 < agenda.end and speeches[index + 1].speaker == speech.speaker
     is_pin_coming = agenda.has_pin_from(index)
     search = Search { ..self, goes_on, is_pin_coming, ahead: agenda.after(index) }
     var longer = search.advance(speeches, index, pins[index], drafts)
@@ -209,15 +210,15 @@ fn Search.place_on_pin(
 
   speech = speeches[index]
   survey = Survey(@panel, @room, speech.speaker, @lettering, @effort, @ahead)
-  var longer = List<Draft>(), is_waiting = List.filled_by(drafts.size, i => i < @beam_width)
+  var longer = List<Draft>(), is_unused = List.filled_by(drafts.size, i => i < @beam_width)
   for wrapping in wrappings_at(pin, speech.words, @lettering, @room) {
     spot = survey.spot_at(wrapping, pin.x, pin.y) else continue
     shape = Frozen.of(wrapping)
     var use_count = 0
     for i, draft in drafts {
-      if use_count >= drafts_per_shape and not is_waiting[i] { continue }
+      if use_count >= drafts_per_shape and not is_unused[i] { continue }
       longer.push(@add(draft, speech.speaker, shape, spot, @max_cost) else continue)
-      is_waiting[i] = false
+      is_unused[i] = false
       use_count += 1
     }
   }

@@ -1,7 +1,6 @@
 // Random scenes with pins.
 import balloons { Direction, Oval, Panel, Pin, Point, Rect, Region, Speech, Word, lay_out }
 import random
-import ./breaking { word_counts }
 import ./divisions { preferred_pieces, random_passage }
 import ./pins { pinned }
 import ./proofreader { as_speech, lettering, proofread }
@@ -59,7 +58,8 @@ test "a likely scene keeps every rule, and its deferred pins take no room" (seed
 
   count = layout.balloons.size
   end = pins.filter(pin => pin.speech >= count).map(pin => pin.speech).min() else return
-  expect pinned(panel, speeches[..end], pins.filter(pin => pin.speech < end)).balloons.size <= count
+  expect pinned(panel, speeches[..end], pins.filter(pin => pin.speech < end)).balloons
+    == layout.balloons
 }
 
 // Whether pinning this share of a layout's balloons where they are leaves as many placed.
@@ -106,5 +106,5 @@ test "so does one with breaking, which keeps to the preferred division if that f
   count = layout.pieces.count(piece => piece.start == 0)
   end = pins.filter(pin => pin.speech >= count).map(pin => pin.speech).min() else return
   before = proofread(panel, passages[..end], limit, pins.filter(pin => pin.speech < end))
-  expect word_counts(before).sum() <= word_counts(layout).sum()
+  expect before.pieces == layout.pieces and before.balloons == layout.balloons
 }
