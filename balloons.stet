@@ -17,7 +17,7 @@ import ./src/rules { keep_the_gap, keep_the_rules, tails_end_by_their_speakers }
 import ./src/scene
 import ./src/search { Draft, best_draft }
 import ./src/wrap { show_in_full }
-import ./src/pin { by_speech, no_pins }
+import ./src/pin { are_valid, by_speech, no_pins }
 
 pub type Shape = geometry.Shape
 
@@ -91,7 +91,17 @@ export fn lay_out_pinned(
   pins: [Pin],
 ) -> Layout fails SpeechError | PinError {
   claim terminates
+  claim fails
+    == (speeches.any(speech => speech.speaker >= panel.mouths.size or speech.words.is_empty())
+      or not are_valid(pins, speeches.size))
   claim if succeeds { result.is_right_for(panel, speeches, lettering) }
+  claim if succeeds {
+    every pin in pins {
+      every i, balloon in result.balloons {
+        if i == pin.speech { balloon.outline.oval.center == pin.center }
+      }
+    }
+  }
 
   check_speeches(speeches, panel)
   layout_of(panel, speeches, by_speech(pins, speeches.size), lettering)
@@ -121,10 +131,13 @@ fn layout_of(panel: Panel, speeches: [Speech], pins: [Point?], lettering: Letter
   proved require pins.size == speeches.size
   proved require speeches.all(speech => speech.speaker < panel.mouths.size)
   claim result.is_right_for(panel, speeches, lettering)
+  claim every i, balloon in result.balloons {
+    if pins[i] is some(center) { balloon.outline.oval.center == center }
+  }
 
   draft = best_draft(panel, speeches, pins, lettering)
   Layout {
-    balloons: balloons_of(draft, speeches, panel, lettering),
+    balloons: balloons_of(draft, speeches, pins, panel, lettering),
     deferred: speeches[draft.outlines.size..],
   }
 }
@@ -155,7 +168,19 @@ export fn lay_out_broken_pinned(
   pins: [Pin],
 ) -> BrokenLayout fails SpeechError | PinError {
   claim terminates
+  claim fails
+    == (passages.any(speech => speech.speaker >= panel.mouths.size or speech.words.is_empty())
+      or not are_valid(pins, passages.size))
   claim if succeeds { result.is_right_for(panel, passages, lettering, breaking) }
+  claim if succeeds {
+    every pin in pins {
+      every i, part in result.pieces {
+        if part.speech == pin.speech and part.start == 0 {
+          result.balloons[i].outline.oval.center == pin.center
+        }
+      }
+    }
+  }
 
   check_passages(passages, panel)
   centers = by_speech(pins, passages.size)
@@ -202,10 +227,15 @@ fn check_passages(passages: [Passage], panel: Panel) fails SpeechError {
 fn broken_layout_of(job: Job) -> BrokenLayout {
   proved require job.is_sound()
   claim result.is_right_for(job.panel, job.passages, job.lettering, job.breaking)
+  claim every i, part in result.pieces {
+    if job.pin_for(part) is some(center) { result.balloons[i].outline.oval.center == center }
+  }
 
   plan = best_plan(job)
   BrokenLayout {
-    balloons: balloons_of(plan.draft, plan.script.speeches, job.panel, job.lettering),
+    balloons: balloons_of(
+      plan.draft, plan.script.speeches, plan.script.pins, job.panel, job.lettering,
+    ),
     pieces: plan.script.pieces,
     deferred: rest_after(plan.script.pieces, job.passages),
   }
@@ -214,10 +244,11 @@ fn broken_layout_of(job: Job) -> BrokenLayout {
 fn balloons_of(
   draft: Draft,
   speeches: [Speech],
+  pins: [Point?],
   panel: Panel,
   lettering: Lettering,
 ) -> List<Balloon> {
-  proved require draft.places(draft.outlines.size, speeches, panel, lettering)
+  proved require draft.places(draft.outlines.size, speeches, pins, panel, lettering)
   claim result.map(balloon => balloon.outline) == draft.outlines
   claim every i, balloon in result {
     show_in_full(balloon.lines, speeches[i].words, balloon.outline.oval, lettering)

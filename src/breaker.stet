@@ -87,5 +87,6 @@ fn place(pieces: [Piece], job: Job) -> Plan {
   pins = pieces[..speeches.size].map(piece => job.pin_for(piece))
   draft = best_draft(job.panel, speeches, pins, job.lettering)
   count = draft.outlines.size
-  Plan { script: Script { pieces: pieces[..count], speeches: speeches[..count] }, draft }
+  script = Script { pieces: pieces[..count], speeches: speeches[..count], pins: pins[..count] }
+  Plan { script, draft }
 }

@@ -19,6 +19,8 @@ pub fn explore(job: Job, is_last_resort: Bool) -> Plan {
   loose_words = if is_last_resort { job.passages[0].first_sentence_size() } else { 0 }
   var end = job.passages.size
   loop {
+    decreases end
+
     agenda = agenda_for(job, end)
     var best = Plan {}
     for effort in Effort.all {
@@ -35,6 +37,7 @@ pub fn explore(job: Job, is_last_resort: Bool) -> Plan {
 // It isn't known yet what a pinned balloon will hold, so room is held for its shortest piece.
 fn agenda_for(job: Job, end: Size) -> Agenda {
   proved require job.is_sound(), end <= job.passages.size
+  claim result.end == end and result.is_for(job.panel)
 
   Job { panel, pins, lettering, breaking, .. } = job
   passages = job.passages[..end]
@@ -56,6 +59,7 @@ fn agenda_for(job: Job, end: Size) -> Agenda {
 // The dialogue may break, and the panel may end, between any of its first `loose_words` words.
 type Explorer { job: Job, agenda: read Agenda, effort: Effort, loose_words: Size }
   claim @job.is_sound() and @job.passages.size > 0
+  claim @agenda.end <= @job.passages.size and @agenda.is_for(@job.panel)
   claim @loose_words <= @job.passages[0].words.size
   claim every i in 0..@loose_words - 1 { not @job.passages[0].words[i].ends_sentence }
 
@@ -67,7 +71,7 @@ spec fn Branch.begins(self, job: Job) -> Bool {
   @script.begins(job)
     and @drafts.size > 0
     and (every draft in @drafts {
-      draft.places(@script.pieces.size, @script.speeches, job.panel, job.lettering)
+      draft.places(@script.pieces.size, @script.speeches, @script.pins, job.panel, job.lettering)
     })
 }
 
@@ -210,6 +214,7 @@ fn Explorer.grow(self, branch: Branch, piece: Piece, max_cost: F64 = F64.infinit
   script = Script {
     pieces: branch.script.pieces + [piece],
     speeches: branch.script.speeches + [try piece.spoken(passages, breaking.mark)],
+    pins: branch.script.pins + [@job.pin_for(piece)],
   }
 
   room = try panel.frame.inset(lettering.gap)
@@ -229,7 +234,7 @@ fn Explorer.grow(self, branch: Branch, piece: Piece, max_cost: F64 = F64.infinit
   }
 
   var drafts =
-    search.advance(script.speeches, branch.script.pieces.size, @job.pin_for(piece), branch.drafts)
+    search.advance(script.speeches, script.pins, branch.script.pieces.size, branch.drafts)
 
   // A misleading or missing tail can only be made good while its chain goes on.
   if not goes_on {

@@ -16,10 +16,38 @@ pub PinError is Shown {
   }
 }
 
+// Whether each pin is for a speech of its own.
+pub spec fn are_valid(pins: [Pin], speech_count: Int) -> Bool {
+  every i, pin in pins {
+    0 <= pin.speech < speech_count and every j in 0..i { pins[j].speech != pin.speech }
+  }
+}
+
 // The point, if any, that each speech is pinned to.
 pub fn by_speech(pins: [Pin], speech_count: Size) -> List<Point?> fails PinError {
+  claim fails == not are_valid(pins, speech_count)
+  claim if fails :no_such_speech(speech) {
+    not (0 <= speech < speech_count) and pins.any(pin => pin.speech == speech)
+  }
+
+  claim if fails :pinned_twice(speech) {
+    any i in 0..pins.size {
+      pins[i].speech == speech and any j in 0..i { pins[j].speech == speech }
+    }
+  }
+
+  claim if succeeds {
+    result.size == speech_count and every pin in pins { result[pin.speech] == pin.center }
+  }
+
   var centers = no_pins(speech_count)
-  for Pin { speech, center } in pins {
+  for i, Pin { speech, center } in pins {
+    invariant centers.size == speech_count and are_valid(pins[..i], speech_count)
+    invariant every j in 0..i { centers[pins[j].speech] == pins[j].center }
+    invariant every at, point in centers {
+      point is none or any j in 0..i { pins[j].speech == at }
+    }
+
     if not (0 <= speech < speech_count) { fail :no_such_speech(speech) }
     if centers[speech] is not none { fail :pinned_twice(speech) }
     centers[speech] = center

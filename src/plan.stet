@@ -13,8 +13,9 @@ pub data Job {
   breaking: read Breaking,
 }
 
-// The start of a dialogue in pieces, each of which is also given as a speech of its own.
-pub data Script { pieces: List<Piece> = [], speeches: List<Speech> = [] }
+// The start of a dialogue in pieces, each of which is also given as a speech of its own, with its
+// pin.
+pub data Script { pieces: List<Piece> = [], speeches: List<Speech> = [], pins: List<Point?> = [] }
 
 // The draft has a balloon for each of the script's pieces.
 pub data Plan { script: Script = Script {}, draft: Draft = Draft.new() }
@@ -35,8 +36,11 @@ pub fn Job.pin_for(self, piece: Piece) -> Point? {
 pub spec fn Script.begins(self, job: Job) -> Bool {
   can_begin(@pieces, job.passages, job.breaking.word_limit)
     and @speeches.size == @pieces.size
+    and @pins.size == @pieces.size
+    and job.pins.size == job.passages.size
     and every i, piece in @pieces {
       @speeches[i].speaker == job.passages[piece.speech].speaker
+        and @pins[i] == job.pin_for(piece)
         and piece.reads(@speeches[i].words, job.passages, job.breaking.mark)
     }
 }
@@ -44,7 +48,7 @@ pub spec fn Script.begins(self, job: Job) -> Bool {
 // Whether the plan keeps every rule, apart from where a panel may end.
 pub spec fn Plan.begins(self, job: Job) -> Bool {
   @script.begins(job)
-    and @draft.places(@script.pieces.size, @script.speeches, job.panel, job.lettering)
+    and @draft.places(@script.pieces.size, @script.speeches, @script.pins, job.panel, job.lettering)
     and @draft.can_end(job.panel)
 }
 

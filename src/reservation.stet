@@ -11,7 +11,16 @@ import ./wrap { wrappings_at }
 
 // The balloons that could be on a speech's pin, with the cheapest first. One that's both dearer and
 // larger than another is left out, since it would only need more room.
-pub type Reservation { speech: Size, options: List<Option> }
+pub type Reservation { pub readonly speech: Size, options: List<Option> }
+
+// Whether the panel has a mouth for each of their speakers.
+pub spec fn are_for(reservations: [Reservation], panel: Panel) -> Bool {
+  every reservation in reservations { reservation.is_for(panel) }
+}
+
+pub spec fn Reservation.is_for(self, panel: Panel) -> Bool {
+  every option in @options { option.outline.speaker < panel.mouths.size }
+}
 
 data Option { outline: Outline, cost: F64 }
 
@@ -28,6 +37,7 @@ pub fn Reservation.new(
   lettering: Lettering,
 ) -> Reservation {
   require least.speaker < panel.mouths.size
+  claim result.speech == speech and result.is_for(panel)
 
   var options = List<Option>()
   room = panel.frame.inset(lettering.gap) else return Reservation { speech, options }
@@ -70,6 +80,8 @@ fn Reservation.could_follow(self, earlier: Reservation, direction: Direction, ga
 
 // How much worse the pinned balloon has to look after this one, or none if it has no place left.
 pub fn Reservation.cost_after(self, earlier: Outline, panel: Panel, gap: Length) -> F64? {
+  proved require @is_for(panel), earlier.speaker < panel.mouths.size
+
   best = try @options.first_where(option => can_follow(option.outline, earlier, false, panel, gap))
   best.cost - @options[0].cost
 }
@@ -81,10 +93,15 @@ pub type Agenda {
   reservations: List<Reservation> = [],
   pub readonly is_hopeless: Bool = false,
 }
+  claim every reservation in @reservations { reservation.speech < @end }
+
+pub spec fn Agenda.is_for(self, panel: Panel) -> Bool { are_for(@reservations, panel) }
 
 pub fn Agenda.new(end: Size) -> Agenda { Agenda { end } }
 
 pub fn Agenda.add(edit self, take next: Reservation, direction: Direction, gap: Length) {
+  require next.speech < @end
+
   @is_hopeless = next.options.is_empty()
     or @reservations.any(earlier => not next.could_follow(earlier, direction, gap))
   @reservations.push(next)

@@ -260,9 +260,8 @@ pub fn extended(
   }
 
   for i, earlier in kept {
-    // The prover can find this, but only by a long search.
     invariant every j in 0..i {
-      aims_past(next, kept[j], panel) and aims_past(kept[j], next, panel)
+      are_compatible(next, kept[j], j == kept.size - 1, panel, gap)
     }
 
     if not can_follow(next, earlier, i == kept.size - 1, panel, gap) { return none }
@@ -276,11 +275,10 @@ pub fn extended(
   proof connectors_stay_apart(outlines, kept, next)
   proof chains_gain_no_tail(outlines, kept, next)
   proof aims_stay_clear(outlines, kept, next, panel)
+  proof balloons_stay_in_order_and_apart(outlines, kept, next, panel, gap)
 
-  // Taking these rules one at a time spares the prover a long search.
-  prove if are_in_reading_order(outlines, panel) { are_in_reading_order(kept + [next], panel) }
+  // Taking this rule by itself spares the prover a long search.
   prove if spare_the_picture(outlines, panel) { spare_the_picture(kept + [next], panel) }
-  prove if spare_each_other(outlines) { spare_each_other(kept + [next]) }
   kept + [next]
 }
 
@@ -293,6 +291,7 @@ pub fn can_follow(
   gap: Length,
 ) -> Bool {
   require next.speaker < panel.mouths.size, earlier.speaker < panel.mouths.size
+  claim if result { are_compatible(next, earlier, is_previous, panel, gap) }
 
   reads_after(next.oval, earlier.oval, panel.direction)
     and avoids(next, earlier, is_previous, gap)
@@ -326,7 +325,7 @@ fn has_tailless_chain(outlines: [Outline]) -> Bool {
   claim result or every_chain_has_a_tail(outlines)
 
   var is_waiting = false
-  for i, outline in outlines {
+  for outline in outlines {
     if outline.neck is none {
       if is_waiting { return true }
       is_waiting = true
@@ -369,6 +368,11 @@ fn is_attached(next: Outline, outlines: [Outline], panel: Panel) -> Bool {
 }
 
 fn without_last_tail(outlines: [Outline]) -> List<Outline> {
+  claim is_trimmed(outlines, result)
+  claim every i, outline in result {
+    outline.tail is none or any j in i + 1..result.size { result[j].neck is none }
+  }
+
   var chain_start = outlines.size - 1
   while chain_start > 0 and outlines[chain_start].neck is not none { chain_start -= 1 }
   List.filled_by(outlines.size, i => if i < chain_start {

@@ -8,7 +8,7 @@ import ./finder { Finder }
 import ./geometry { Length, Oval, Point, Rect }
 import ./outline { Outline, Tail }
 import ./ray { distance }
-import ./reservation { Agenda, Reservation }
+import ./reservation { Agenda, Reservation, are_for }
 import ./rules {
   every_chain_has_a_tail, extended, have_good_tails, keep_the_gap, keep_the_rules_so_far,
   tails_end_by_their_speakers,
@@ -32,12 +32,17 @@ pub spec fn Draft.places(
   self,
   count: Int,
   speeches: [Speech],
+  pins: [Point?],
   panel: Panel,
   lettering: Lettering,
 ) -> Bool {
   @outlines.size == count
     and count <= speeches.size
+    and count <= pins.size
     and (every i, outline in @outlines { outline.speaker == speeches[i].speaker })
+    and (every i, outline in @outlines {
+      if pins[i] is some(pin) { outline.oval.center == pin }
+    })
     and @shapes.size == count
     and (every i, shape in @shapes {
       shape.wraps(speeches[i].words, lettering) and shape.is_size_of(@outlines[i].oval)
@@ -55,12 +60,14 @@ pub spec fn Draft.can_end(self, panel: Panel) -> Bool {
 pub fn best_draft(panel: Panel, speeches: [Speech], pins: [Point?], lettering: Lettering) -> Draft {
   proved require pins.size == speeches.size
   proved require speeches.all(speech => speech.speaker < panel.mouths.size)
-  claim result.places(result.outlines.size, speeches, panel, lettering)
+  claim result.places(result.outlines.size, speeches, pins, panel, lettering)
   claim result.can_end(panel)
 
   room = panel.frame.inset(lettering.gap) else return Draft {}
   var end = speeches.size
   loop {
+    decreases end
+
     agenda = agenda_for(panel, speeches[..end], pins[..end], lettering)
     var best = Draft {}
     for effort in Effort.all {
@@ -76,6 +83,7 @@ pub fn best_draft(panel: Panel, speeches: [Speech], pins: [Point?], lettering: L
 fn agenda_for(panel: Panel, speeches: [Speech], pins: [Point?], lettering: Lettering) -> Agenda {
   proved require pins.size == speeches.size
   proved require speeches.all(speech => speech.speaker < panel.mouths.size)
+  claim result.end == speeches.size and result.is_for(panel)
 
   var agenda = Agenda(speeches.size)
   for i, speech in speeches {
@@ -106,9 +114,9 @@ const ideal_neck_length = 0.6
 const neck_length_cost = 1.5
 
 fn Search.run(self, speeches: [Speech], pins: [Point?], agenda: Agenda) -> Draft {
-  proved require pins.size == speeches.size
+  proved require pins.size == speeches.size, agenda.end <= speeches.size, agenda.is_for(@panel)
   proved require speeches.all(speech => speech.speaker < @panel.mouths.size)
-  claim result.places(result.outlines.size, speeches, @panel, @lettering)
+  claim result.places(result.outlines.size, speeches, pins, @panel, @lettering)
   claim result.can_end(@panel)
 
   var best = Draft {}, drafts: List<Draft> = [Draft {}]
@@ -116,7 +124,7 @@ fn Search.run(self, speeches: [Speech], pins: [Point?], agenda: Agenda) -> Draft
     goes_on = index + 1 < agenda.end and speeches[index + 1].speaker == speech.speaker
     is_pin_coming = agenda.has_pin_from(index)
     search = Search { ..self, goes_on, is_pin_coming, ahead: agenda.after(index) }
-    var longer = search.advance(speeches, index, pins[index], drafts)
+    var longer = search.advance(speeches, pins, index, drafts)
 
     // A misleading or missing tail can only be made good while its chain goes on.
     if not goes_on { longer.retain(draft => @can_end_with(draft)) }
@@ -139,39 +147,42 @@ fn Search.can_end_with(self, draft: Draft) -> Bool {
 pub fn Search.advance(
   self,
   speeches: [Speech],
+  pins: [Point?],
   index: Size,
-  pin: Point?,
   drafts: [Draft],
 ) -> List<Draft> {
   require index < speeches.size, speeches[index].speaker < @panel.mouths.size
-  proved require every draft in drafts { draft.places(index, speeches, @panel, @lettering) }
-  claim every draft in result { draft.places(index + 1, speeches, @panel, @lettering) }
+  proved require pins.size == speeches.size, are_for(@ahead, @panel)
+  proved require every draft in drafts { draft.places(index, speeches, pins, @panel, @lettering) }
+  claim every draft in result { draft.places(index + 1, speeches, pins, @panel, @lettering) }
 
-  if pin is some(center) { return @place_on_pin(speeches, index, center, drafts) }
-  longer = @place(speeches, index, drafts, :best_looking)
+  if pins[index] is some(center) { return @place_on_pin(speeches, pins, index, center, drafts) }
+  longer = @place(speeches, pins, index, drafts, :best_looking)
 
   // A later speech can wait for the next panel, but the first would have no more room there.
   if index > 0 or longer.any(draft => @can_end_with(draft)) { return longer }
-  @place(speeches, index, drafts, :every_height)
+  @place(speeches, pins, index, drafts, :every_height)
 }
 
 fn Search.place(
   self,
   speeches: [Speech],
+  pins: [Point?],
   index: Size,
   drafts: [Draft],
   heights: Heights,
 ) -> List<Draft> {
   require index < speeches.size, speeches[index].speaker < @panel.mouths.size
-  proved require every draft in drafts { draft.places(index, speeches, @panel, @lettering) }
-  claim every draft in result { draft.places(index + 1, speeches, @panel, @lettering) }
+  proved require pins.size == speeches.size, pins[index] is none, are_for(@ahead, @panel)
+  proved require every draft in drafts { draft.places(index, speeches, pins, @panel, @lettering) }
+  claim every draft in result { draft.places(index + 1, speeches, pins, @panel, @lettering) }
 
   speech = speeches[index]
   survey = Survey(@panel, @room, speech.speaker, @lettering, @effort, @ahead)
   var best_in_cell = List<Draft?>.filled(survey.cell_count(), none)
   shapes = wrappings(speech.words, @lettering, @room, heights)
   for wrapping in shapes.first_items(@effort.shape_limit else shapes.size) {
-    invariant all_place(best_in_cell, index + 1, speeches, @panel, @lettering)
+    invariant all_place(best_in_cell, index + 1, speeches, pins, @panel, @lettering)
 
     shape = Frozen.of(wrapping)
     var finder = Finder(survey, wrapping)
@@ -200,13 +211,15 @@ const drafts_per_shape = 3
 fn Search.place_on_pin(
   self,
   speeches: [Speech],
+  pins: [Point?],
   index: Size,
   pin: Point,
   drafts: [Draft],
 ) -> List<Draft> {
   require index < speeches.size, speeches[index].speaker < @panel.mouths.size
-  proved require every draft in drafts { draft.places(index, speeches, @panel, @lettering) }
-  claim every draft in result { draft.places(index + 1, speeches, @panel, @lettering) }
+  proved require pins.size == speeches.size, pins[index] == pin, are_for(@ahead, @panel)
+  proved require every draft in drafts { draft.places(index, speeches, pins, @panel, @lettering) }
+  claim every draft in result { draft.places(index + 1, speeches, pins, @panel, @lettering) }
 
   speech = speeches[index]
   survey = Survey(@panel, @room, speech.speaker, @lettering, @effort, @ahead)
@@ -307,10 +320,11 @@ spec fn all_place(
   cells: [Draft?],
   count: Int,
   speeches: [Speech],
+  pins: [Point?],
   panel: Panel,
   lettering: Lettering,
 ) -> Bool {
   every cell in cells {
-    if cell is some(draft) { draft.places(count, speeches, panel, lettering) }
+    if cell is some(draft) { draft.places(count, speeches, pins, panel, lettering) }
   }
 }

@@ -6,7 +6,7 @@ import ./connectors { Aim, Target }
 import ./geometry { Oval, Point, Rect, max_coordinate }
 import ./grid { Grid, Span }
 import ./outline { Outline, Tail }
-import ./reservation { Reservation }
+import ./reservation { Reservation, are_for }
 import ./rules { fits_picture, is_misleading }
 import ./scene { Lettering, Panel }
 import ./wrap { Wrapping }
@@ -52,6 +52,7 @@ pub type Survey {
   across: Grid,
   down: Grid,
 }
+  claim @speaker < @panel.mouths.size and are_for(@ahead, @panel)
 
 // `room` is the part of the frame that balloons may use.
 pub fn Survey.new(
@@ -63,6 +64,7 @@ pub fn Survey.new(
   ahead: [Reservation] = [],
 ) -> Survey {
   require speaker < panel.mouths.size
+  proved require are_for(ahead, panel)
 
   mouth = panel.mouths[speaker]
   step = lettering.line_height.ceil_div(effort.steps_per_line)
@@ -124,7 +126,9 @@ fn Survey.region_boxes(self) -> List<Bounds> {
 
 // Returns none if the picture has no room for this shape there, or that leaves none for a pin.
 pub fn Survey.spot_at(self, shape: Wrapping, x: Int, y: Int) -> Spot? {
-  claim if result is some(spot) { @is_spot_for(shape, spot) }
+  claim if result is some(spot) {
+    @is_spot_for(shape, spot) and spot.oval.center.x == x and spot.oval.center.y == y
+  }
 
   if not (@room.left <= x <= @room.right and @room.top <= y <= @room.bottom) { return none }
   oval = Oval { center: Point(x, y), radius_x: shape.radius_x, radius_y: shape.radius_y }
@@ -150,6 +154,8 @@ pub fn Survey.spot_at(self, shape: Wrapping, x: Int, y: Int) -> Spot? {
 }
 
 fn Survey.cost_of_crowding(self, outline: Outline) -> F64? {
+  proved require outline.speaker == @speaker
+
   var total = 0.0
   for pinned in @ahead {
     total += try pinned.cost_after(outline, @panel, @lettering.gap)
