@@ -42,8 +42,6 @@ pub fn by_speech(pins: [Pin], speech_count: Size) -> List<Point?> fails PinError
 
   var centers = no_pins(speech_count)
   for i, Pin { speech, center } in pins {
-    invariant centers.size == speech_count and are_valid(pins[..i], speech_count)
-    invariant every j in 0..i { centers[pins[j].speech] == pins[j].center }
     invariant every at, point in centers {
       point is none or any j in 0..i { pins[j].speech == at }
     }

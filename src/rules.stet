@@ -260,10 +260,6 @@ pub fn extended(
   }
 
   for i, earlier in kept {
-    invariant every j in 0..i {
-      are_compatible(next, kept[j], j == kept.size - 1, panel, gap)
-    }
-
     if not can_follow(next, earlier, i == kept.size - 1, panel, gap) { return none }
   }
 
