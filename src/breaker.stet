@@ -20,11 +20,11 @@ pub fn best_plan(job: Job) -> Plan {
   opening = job.passages[0]
   size = opening.first_sentence_size()
   if size <= limit {
-    plan = farther(preferred, explore(job, is_last_resort: false), job)
+    plan = farther(preferred, explore(job, preferred.progress(job), is_last_resort: false), job)
     if not plan.script.pieces.is_empty() { return plan }
   }
 
-  last_resort = farther(preferred, explore(job, is_last_resort: true), job)
+  last_resort = farther(preferred, explore(job, preferred.progress(job), is_last_resort: true), job)
 
   // Before a panel ends inside it, it's tried as it would be divided if nothing followed.
   if last_resort.reach() < (0, size) and size < opening.words.size {

@@ -3,6 +3,7 @@
 // It goes through a passage's breaks in order, and keeps the cheapest few ways to get as far as
 // each. So divisions that start alike share their work, and what's beyond the panel costs nothing.
 import ./division { allowed_breaks }
+import ./horizon { Horizon, Progress }
 import ./piece { Piece, go_on_to }
 import ./plan { Job, Plan, Script }
 import ./reservation { Agenda, Reservation }
@@ -11,16 +12,21 @@ import ./search { Draft, Search }
 import ./spots { Effort }
 
 // Only packs the balloons as tightly as it takes to get farthest. As a last resort, the first
-// sentence may break between any words, and the panel may end inside it.
-pub fn explore(job: Job, is_last_resort: Bool) -> Plan {
+// sentence may break between any words, and the panel may end inside it. `expected` is how far the
+// preferred division got.
+pub fn explore(job: Job, expected: Progress, is_last_resort: Bool) -> Plan {
   proved require job.is_sound(), job.passages.size > 0
   claim result.answers(job)
 
   loose_words = if is_last_resort { job.passages[0].first_sentence_size() } else { 0 }
-  var end = job.passages.size
+  speakers = job.passages.map(passage => passage.speaker)
+  var horizon = Horizon(job.passages.size)
+  horizon.plan_trial(job.pins, expected)
   loop {
-    decreases end
+    invariant horizon.is_within(job.passages.size)
+    decreases horizon.most_searches_left()
 
+    end = horizon.end()
     agenda = agenda_for(job, end)
     var best = Plan {}
     for effort in Effort.all {
@@ -29,8 +35,7 @@ pub fn explore(job: Job, is_last_resort: Bool) -> Plan {
       if plan.reach() > best.reach() { best = plan }
     }
 
-    started_count = if best.script.pieces.last() is some(last) { last.speech + 1 } else { 0 }
-    end = agenda.unreached(started_count) else return best
+    if not horizon.moves_on(agenda, best.progress(job), speakers, job.pins) { return best }
   }
 }
 

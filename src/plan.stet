@@ -1,5 +1,6 @@
 // A dialogue that's to be broken, and a way to place the start of it.
 import ./geometry { Point }
+import ./horizon { Progress }
 import ./passage { Breaking, Passage }
 import ./piece { Piece, can_begin, reach }
 import ./scene { Lettering, Panel, Speech }
@@ -57,6 +58,14 @@ pub spec fn Plan.answers(self, job: Job) -> Bool {
 }
 
 pub fn Plan.reach(self) -> (Size, Size) { reach(@script.pieces) }
+
+pub fn Plan.progress(self, job: Job) -> Progress {
+  proved require @begins(job)
+
+  last = @script.pieces.last() else return Progress { started: 0, finished: 0 }
+  is_whole = last.end == job.passages[last.speech].words.size
+  Progress { started: last.speech + 1, finished: last.speech + if is_whole { 1 } else { 0 } }
+}
 
 pub fn Plan.finishes(self, passages: [Passage]) -> Bool {
   last = passages.last() else return true

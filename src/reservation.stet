@@ -117,8 +117,7 @@ pub fn Agenda.after(self, speech: Size) -> [Reservation] {
   @reservations[@reservations.partition_point(reservation => reservation.speech <= speech)..]
 }
 
-// The last pinned speech, if it isn't among those that a search started. Its pin mustn't take room
-// from the others, so the search has to be run again as if the dialogue ended before it.
+// The last pinned speech, if it isn't among those that a search started.
 pub fn Agenda.unreached(self, started_count: Size) -> Size? {
   speech = try @reservations.last()?.speech
   if speech < started_count { none } else { speech }

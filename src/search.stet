@@ -6,6 +6,7 @@
 import ./connectors { neck_between }
 import ./finder { Finder }
 import ./geometry { Length, Oval, Point, Rect }
+import ./horizon { Horizon, Progress }
 import ./outline { Outline, Tail }
 import ./ray { distance }
 import ./reservation { Agenda, Reservation, are_for }
@@ -64,10 +65,13 @@ pub fn best_draft(panel: Panel, speeches: [Speech], pins: [Point?], lettering: L
   claim result.can_end(panel)
 
   room = panel.frame.inset(lettering.gap) else return Draft {}
-  var end = speeches.size
+  speakers = speeches.map(speech => speech.speaker)
+  var horizon = Horizon(speeches.size)
   loop {
-    decreases end
+    invariant horizon.is_within(speeches.size)
+    decreases horizon.most_searches_left()
 
+    end = horizon.end()
     agenda = agenda_for(panel, speeches[..end], pins[..end], lettering)
     var best = Draft {}
     for effort in Effort.all {
@@ -76,7 +80,8 @@ pub fn best_draft(panel: Panel, speeches: [Speech], pins: [Point?], lettering: L
       if draft.outlines.size > best.outlines.size { best = draft }
     }
 
-    end = agenda.unreached(best.outlines.size) else return best
+    progress = Progress { started: best.outlines.size, finished: best.outlines.size }
+    if not horizon.moves_on(agenda, progress, speakers, pins) { return best }
   }
 }
 
