@@ -1,7 +1,7 @@
 // Times ordinary panels, and ones that are extreme in each way.
 import balloons {
-  Breaking, Lettering, Panel, Passage, PassageWord, Point, Rect, Region, Speech, Word, WordLimit,
-  lay_out, lay_out_broken,
+  Breaking, Lettering, Panel, Passage, PassageWord, Pin, Point, Rect, Region, Speech, Word,
+  WordLimit, lay_out_broken_pinned, lay_out_pinned,
 }
 
 const lettering = Lettering { line_height: 20, space_width: 6, padding: 4, gap: 6 }
@@ -20,9 +20,9 @@ fn dialogue(speech_count: Size, word_count: Size, speaker_count: Size = 2) -> Li
   List.filled_by(speech_count, i => Speech { speaker: i % speaker_count, words })
 }
 
-fn time(name: Str, panel: Panel, speeches: [Speech]) {
+fn time(name: Str, panel: Panel, speeches: [Speech], pins: [Pin] = []) {
   start = Clock.monotonic()
-  layout = lay_out(panel, speeches, lettering)
+  layout = lay_out_pinned(panel, speeches, lettering, pins)
   Console.print("{name}: placed {layout.balloons.size} in {Clock.monotonic() - start}")
 }
 
@@ -32,6 +32,7 @@ fn time_broken(
   speeches: [Speech],
   sentence_size: Size,
   word_limit: WordLimit,
+  pins: [Pin] = [],
 ) {
   passages = speeches.map(speech => Passage {
     speaker: speech.speaker,
@@ -43,7 +44,7 @@ fn time_broken(
 
   breaking = Breaking { word_limit, mark: Word { text: "...", width: 20 } }
   start = Clock.monotonic()
-  layout = lay_out_broken(panel, passages, lettering, breaking)
+  layout = lay_out_broken_pinned(panel, passages, lettering, breaking, pins)
   words = layout.pieces.sum(piece => piece.end - piece.start)
   Console.print(
     "{name}: placed {layout.pieces.size}, with {words} words, in {Clock.monotonic() - start}"
@@ -70,4 +71,19 @@ fn main() {
   time_broken("a larger panel", panel_of(800, 600), dialogue(1, 1000), 5, 25)
   time_broken("a word in each balloon", panel_of(520, 400), dialogue(1, 200), 5, 1)
   time_broken("a full screen, broken", panel_of(1920, 1080), dialogue(1, 10_000), 5, 25)
+
+  kept = [Pin { speech: 1, center: Point(690, 90) }, Pin { speech: 3, center: Point(470, 260) }]
+  unreached = List.filled_by(4, i => Pin { speech: 20 + i, center: Point(100 + 200 * i, 470) })
+  time("4 speeches, 2 pinned", panel_of(800, 600), dialogue(4, 12), kept)
+  time("4 pins that aren't reached", panel_of(800, 600), dialogue(30, 12), unreached)
+  time_broken("2 pins, broken", panel_of(800, 600), dialogue(30, 12), 5, 10, kept)
+  time_broken("4 unreached pins, broken", panel_of(800, 600), dialogue(30, 12), 5, 10, unreached)
+  time_broken(
+    "a million words, pinned",
+    panel_of(800, 600),
+    dialogue(2, 500_000),
+    500_000,
+    25,
+    kept[..1],
+  )
 }

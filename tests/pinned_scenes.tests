@@ -1,5 +1,5 @@
 // Random scenes with pins.
-import balloons { Direction, Oval, Panel, Pin, Point, Rect, Region, Speech, Word, lay_out }
+import balloons { Balloon, Direction, Oval, Panel, Pin, Point, Rect, Region, Speech, Word, lay_out }
 import random
 import ./divisions { preferred_pieces, random_passage }
 import ./pins { pinned }
@@ -107,4 +107,40 @@ test "so does one with breaking, which keeps to the preferred division if that f
   end = pins.filter(pin => pin.speech >= count).map(pin => pin.speech).min() else return
   before = proofread(panel, passages[..end], limit, pins.filter(pin => pin.speech < end))
   expect before.pieces == layout.pieces and before.balloons == layout.balloons
+}
+
+type FewPoints = List<Point> where it.size <= 3
+
+test "pins anywhere that the types allow keep every rule" (seed: u64, points: FewPoints) {
+  set_time_limit(120s)
+  var rng = random.new(seed)
+  panel = random_panel(edit rng)
+  speeches = random_speeches(edit rng, panel)
+  count = min(points.size, speeches.size)
+  _ = pinned(panel, speeches, List.filled_by(count, i => Pin {
+    speech: speeches.size - 1 - i,
+    center: points[i],
+  }))
+}
+
+fn checksum(balloons: [Balloon]) -> Int {
+  balloons.sum(balloon => {
+    Oval { center, radius_x, radius_y } = balloon.outline.oval
+    tip = balloon.outline.tail?.tip else Point(0, 0)
+    center.x + 3 * center.y + 5 * radius_x + 7 * radius_y + 11 * tip.x + 13 * tip.y
+  })
+}
+
+test "without pins, these scenes are laid out as they were before there were pins" {
+  set_time_limit(120s)
+  var whole = 0, broken = 0
+  for seed in 0..40 {
+    var rng = random.new(u64(seed))
+    panel = random_panel(edit rng)
+    whole += checksum(lay_out(panel, random_speeches(edit rng, panel), lettering).balloons)
+    passages = List.filled_by(2, _ => random_passage(edit rng, rng.below(panel.mouths.size)))
+    broken += checksum(proofread(panel, passages, 8).balloons)
+  }
+
+  expect whole == 417916 and broken == 323276
 }
