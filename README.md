@@ -1,6 +1,6 @@
 # balloons
 
-Shapes and places the speech balloons of a comic panel, so that they read in the right order, avoid faces and point to their speakers. You give it a panel and a dialogue of measured words. It returns ovals, lines of text and tails to draw, and the speeches that have to move to another panel. If you ask, it breaks long speeches into joined balloons, and carries the rest over.
+Shapes and places the speech balloons of a comic panel, so that they read in the right order, avoid faces and point to their speakers. You give it a panel and a dialogue of measured words. It returns ovals, lines of text and tails to draw, and the speeches that have to move to another panel. If you ask, it breaks long speeches into joined balloons, and carries the rest over. You can also pin any balloon where you want it.
 
 ## Using it
 Add this folder with `stet add DIR comics/balloons`.
@@ -55,7 +55,7 @@ The demo letters a whole page, whose last two panels share a broken speech, and 
 
     stet build demo/main.stet -o tmp/demo && tmp/demo > tmp/page.svg
 
-For Python, `stet build --lib python -o dist/python` builds a package that has `lay_out` and `lay_out_broken`.
+For Python, `stet build --lib python -o dist/python` builds a package that has `lay_out`, `lay_out_broken` and their pinned forms.
 
 ## Breaking long speeches
 `lay_out` never splits a speech. `lay_out_broken` does, and takes each one as a `Passage`, whose words say whether they end a sentence. The package never guesses that from the text, but a speech's last word always ends one.
@@ -112,13 +112,54 @@ That takes three panels:
 - **`layout.pieces[i]` tells what `layout.balloons[i]` holds:** the words `start..end` of the `speech` at that position in your dialogue, and whether it `has_mark_before` or `has_mark_after`. Errors give the same positions.
 - **Draw the balloons as usual.** In their lines, a mark's text and width are already added to the word that it touches. Deferred words never have one.
 
+## Pinning a balloon
+`lay_out_pinned` and `lay_out_broken_pinned` take a list of pins as their last argument. A `Pin` has a speech's position in the dialogue, and the point that its balloon's oval is to be centered on.
+
+```stet
+import comics/balloons { Lettering, Oval, Panel, Pin, Point, Rect, Speech, Word, lay_out_pinned }
+
+fn says(speaker: Size, text: Str) -> Speech {
+  words = text.words().map(word => Word { text: word, width: 9 * word.char_count() })
+  Speech { speaker, words }
+}
+
+fn main() {
+  panel = Panel {
+    frame: Rect { left: 0, top: 0, right: 520, bottom: 400 },
+    mouths: [Point(150, 260), Point(400, 260)],
+    keep_clear: [
+      :oval(Oval { center: Point(150, 240), radius_x: 40, radius_y: 50 }),
+      :oval(Oval { center: Point(400, 240), radius_x: 40, radius_y: 50 }),
+    ],
+    direction: :left_to_right,
+  }
+
+  lettering = Lettering { line_height: 18, space_width: 9, padding: 4, gap: 6 }
+  dialogue = [says(0, "Where were you last night?"), says(1, "Out.")]
+  layout = lay_out_pinned(panel, dialogue, lettering, [Pin { speech: 1, center: Point(400, 70) }])
+  for balloon in layout.balloons { Console.print("{balloon.outline.oval.center}") }
+}
+```
+
+The reply is on its pin, and the question has moved up so that it's still read first:
+
+    Point { x: 150, y: 78 }
+    Point { x: 400, y: 70 }
+
+- **A pinned balloon is exactly on its point, or its speech is deferred,** with all that follow it. A pin bends no other rule, so that happens if the point is on a face or outside the frame, or would spoil the reading order. Of two pins that clash, the earlier speech's is kept.
+- **The package still chooses the shape, the lines and the tail or neck,** and arranges the unpinned balloons, earlier and later, around the pinned ones.
+- **Any number of speeches may have a pin,** and the pins may come in any order.
+- **With breaking, a pin is for the speech's first balloon.** It doesn't change which division is preferred.
+- **Pins belong to one call,** and nothing in `deferred` carries one. A pin on a deferred speech takes no room: the speeches before it are laid out as if the dialogue ended there.
+- **A bad pin fails with a `PinError`,** which is `:no_such_speech` or `:pinned_twice`, and holds the position that the pin gave.
+
 ## Who a tail ends beside
 Readers give a line to whoever its tail ends by. So **a tail's tip is at most one and a half times as far from its own speaker's mouth as it is from any other mouth in the frame.** Distances are straight lines, whatever lies between. Every mouth in the frame or on its edge counts, even if its owner says nothing. The rule doesn't apply to a voice from off the panel. If no place is found that keeps it, the speech is deferred, with all that follow it.
 
 A tail may still end somewhat nearer to another mouth than to its own. And since a tail never enters a region, a speaker who's deep inside one that they share may get no balloon. **Protecting each face by itself serves you best,** rather than whole figures or a group.
 
 ## What's proved
-Each balloon is checked before it's added to a layout, and where the tails end is checked before the layout is returned, on every call. It's proved that those checks make the following true of any layout that's returned.
+Each balloon is checked before it's added to a layout, and that each chain has a tail, and where that ends, are checked before the layout is returned, on every call. It's proved that those checks make the following true of any layout that's returned.
 - Each balloon is below every earlier one, or level with it and farther along. NOTES.md defines those words.
 - No balloon, tail or neck leaves the frame, or touches a protected region or a mouth, even between whole units.
 - No two balloons touch. A tail touches no balloon but its own, and a neck only the two that it joins. No tail or neck touches another.
@@ -137,6 +178,10 @@ These are proved with no such check.
 - No balloon is over the limit, and a panel never ends inside any sentence but its first.
 - A mark follows the last word, and the rest is flagged as continued, exactly when the panel ends inside a sentence. One comes before a continued speech's first word. There are no others, and each counts in its line's width.
 
+The pinned forms have all the checks and proofs of the plain ones, except that they can also fail for a pin. These are proved of them too, with no check.
+- If a pinned speech gets any balloons, the first is centered exactly on its pin.
+- Given good speeches, they fail exactly when a pin has no speech, or two are for the same one.
+
 ## What's only tested
 - **Speeches that fit are placed.** Deferring them all would satisfy the proofs. The search tries many shapes and positions but not all, so in a crowded panel it can defer a speech that a person could squeeze in. The tests have it place:
   - all of a dialogue, in random scenes that are built around a known layout with no row to spare
@@ -149,6 +194,9 @@ These are proved with no such check.
   - a panel is only empty if `lay_out` can't place the first word with its marks
 
   Not every division is tried. In about one overflowing panel in 40, `lay_out` could place the same pieces and one more sentence.
+- **Pinned speeches that fit are placed.** In 100 random scenes, pinning some or all of a finished layout's balloons where they are loses none. In a wider trial, pinning all of them lost none in 3,000 scenes. Pinning only some, or pinning with breaking, placed less in under one scene in 100.
+- The order of the pins doesn't matter, a deferred pin takes no room, the preferred division is used if it fits on its pins, and a `PinError` that reaches you has the right position.
+- Without pins, layouts are as they were before there were pins.
 - Just how near a tail's line another mouth may be. The claim shares that definition with the code. It's proved to rule out every mouth that's exactly on the line, between the tip and the speaker.
 - Lines are centered and padded, tails and necks have some width, balloons sit near their speakers, and `Line.text` joins a line's words.
 
@@ -158,3 +206,5 @@ tests/inspector.tests also judges random layouts on the proved rules about ballo
 Four speeches take about 20 ms. A panel that overflows takes about 0.4 s if it holds 10 balloons, and 3.5 s if it holds 21, however much is deferred. The time can grow with the square of the number placed, and grows with the panel too. A chain of 100 balloons takes about 8 s, and 20 speeches in a panel that's 50,000 lines high and wide take about 17 s. bench/main.stet times these.
 
 With breaking, a dialogue that fits takes as long as its pieces do. An ordinary panel that overflows takes 0.1 to 1.2 s, and a million deferred words add about 0.2 s. A panel that holds 24 balloons of 25 words takes about 8 s. A long speech whose every tail would end beside someone else can take a few seconds to be deferred. These were timed on a machine that takes about one and a half times as long as the figures above.
+
+With pins, an ordinary panel takes about 0.1 s, and about a second at most if it overflows. A larger panel that overflows can take a few times as long as it does without pins. So can one whose speakers are so crowded that a chain's tail is hard to place, which took up to 3.5 s. These were timed on the slower machine too.
