@@ -159,31 +159,39 @@ Readers give a line to whoever its tail ends by. So **a tail's tip is at most on
 A tail may still end somewhat nearer to another mouth than to its own. And since a tail never enters a region, a speaker who's deep inside one that they share may get no balloon. **Protecting each face by itself serves you best,** rather than whole figures or a group.
 
 ## What's proved
-Each balloon is checked before it's added to a layout, and that each chain has a tail, and where that ends, are checked before the layout is returned, on every call. It's proved that those checks make the following true of any layout that's returned.
+The proofs say that what's placed is right, and that nothing is lost. They don't say how much is placed, or how fast. Deferring every speech would satisfy them.
+
+These rules are checked on every call, and it's proved that no layout gets past the checks if it breaks one.
 - Each balloon is below every earlier one, or level with it and farther along. NOTES.md defines those words.
 - No balloon, tail or neck leaves the frame, or touches a protected region or a mouth, even between whole units.
 - No two balloons touch. A tail touches no balloon but its own, and a neck only the two that it joins. No tail or neck touches another.
 - Each balloon's oval is at least the `gap` from the others, and from the frame, the regions and the mouths.
-- Consecutive balloons are joined exactly when they have the same speaker. Every chain or lone balloon has exactly one tail, whose tip is within a unit of the line from its balloon's center to that speaker's mouth, and ahead of its base.
-- The line from a tail's tip to its mouth meets no other balloon, and no other speaker's face. That's a region, at least partly in the frame, that has someone else's mouth and not this one. Nor does it meet the line from another tailed balloon's center to a different mouth. No other mouth in the frame is on its way, as NOTES.md defines that. It may pass a neck, the edge of another tail, or scenery.
+- Consecutive balloons are joined into a chain exactly when they have the same speaker.
+- Every chain or lone balloon has exactly one tail, which points toward its speaker. The tip is within a unit of the line from its balloon's center to their mouth. How far along that line it reaches is only tested.
+- The line from a tail's tip to its mouth may pass a neck, the edge of another tail, or scenery. But it never meets:
+  - another balloon
+  - another speaker's face, which is a region, at least partly in the frame, that has someone else's mouth and not this one
+  - the line from another tailed balloon's center to a different mouth
+  - another mouth in the frame, on the way to its own. How wide a berth it gives one is only tested.
 - If a tail's speaker is in the frame, its tip is at most one and a half times as far from their mouth as from any other in the frame.
 
 These are proved with no such check.
 - There's one balloon, with the right speaker, for each of the first speeches, and the deferred ones are exactly the rest.
 - A balloon's lines have each word of its speech once, in order. Each line's box is inside the oval, right under the line before, one line high, and as wide as its words and spaces by the widths that you gave.
-- `lay_out` fails for the two reasons above and no others. It never panics, and always ends, though the proof sets no limit on its time or memory.
+- `lay_out` fails exactly when a speech has no words, or its speaker has no mouth.
+- It never panics, and always ends, though the proof sets no limit on its time or memory.
 
-`lay_out_broken` has the same checks, and the same proofs about lines, failures, panics and ending, with a piece in place of a speech. These are proved of it too, with no check.
+`lay_out_broken` has the same checks and proofs, except that a balloon holds a piece, and not always a whole speech. These are proved of it too, with no check.
 - Marks aside, the balloons' words followed by the deferred words are exactly your dialogue, each with its own speaker. Deferred words keep their widths and sentence ends, and later speeches are unchanged.
 - No balloon is over the limit, and a panel never ends inside any sentence but its first.
-- A mark follows the last word, and the rest is flagged as continued, exactly when the panel ends inside a sentence. One comes before a continued speech's first word. There are no others, and each counts in its line's width.
+- A mark follows the panel's last word, and the rest of that speech is flagged as continued, exactly when the panel ends inside a sentence. A mark also comes before a continued speech's first word. There are no other marks, and each counts in its line's width.
 
 The pinned forms have all the checks and proofs of the plain ones, except that they can also fail for a pin. These are proved of them too, with no check.
 - If a pinned speech gets any balloons, the first is centered exactly on its pin.
 - Given good speeches, they fail exactly when a pin has no speech, or two are for the same one.
 
 ## What's only tested
-- **Speeches that fit are placed.** Deferring them all would satisfy the proofs. The search tries many shapes and positions but not all, so in a crowded panel it can defer a speech that a person could squeeze in. The tests have it place:
+- **Speeches that fit are placed.** The search tries many shapes and positions but not all, so in a crowded panel it can defer a speech that a person could squeeze in. The tests have it place:
   - all of a dialogue, in random scenes that are built around a known layout with no row to spare
   - a speech of up to 40 words, in an empty panel that's only as wide as it needs, and a sixth taller
   - as many speeches as trying every combination on a coarse lattice does, in 300 small panels
@@ -194,10 +202,12 @@ The pinned forms have all the checks and proofs of the plain ones, except that t
   - a panel is only empty if `lay_out` can't place the first word with its marks
 
   Not every division is tried. In about one overflowing panel in 40, `lay_out` could place the same pieces and one more sentence.
-- **Pinned speeches that fit are placed.** In 100 random scenes, pinning some or all of a finished layout's balloons where they are loses none. In a wider trial, pinning all of them lost none in 3,000 scenes. Pinning only some, or pinning with breaking, placed less in under one scene in 100.
-- The order of the pins doesn't matter, a deferred pin takes no room, the preferred division is used if it fits on its pins, and a `PinError` that reaches you has the right position.
+- **Pinned speeches that fit are usually placed.** In 100 random scenes, pinning some or all of a finished layout's balloons where they are loses none. In a wider trial, pinning all of them lost none in 3,000 scenes. Pinning only some, or pinning with breaking, placed less in under one scene in 100. A pinned speech can also be deferred from a nearly empty panel, if its speaker has the next line (REVIEWS.md, bug 1).
+- The order of the pins doesn't matter, a deferred pin takes no room, and the preferred division is used if it fits on its pins.
+- An error gives the right reason and position, for a speech or a pin.
 - Without pins, layouts are as they were before there were pins.
-- Just how near a tail's line another mouth may be. The claim shares that definition with the code. It's proved to rule out every mouth that's exactly on the line, between the tip and the speaker.
+- A tail stops half a line short of its mouth, or of the region or edge in its way.
+- A tail's line keeps clear of a mouth that's near it but not exactly on it, by the angle that NOTES.md gives.
 - Lines are centered and padded, tails and necks have some width, balloons sit near their speakers, and `Line.text` joins a line's words.
 
 tests/inspector.tests also judges random layouts on the proved rules about balloons, with geometry of its own.
@@ -207,4 +217,4 @@ Four speeches take about 20 ms. A panel that overflows takes about 0.4 s if it h
 
 With breaking, a dialogue that fits takes as long as its pieces do. An ordinary panel that overflows takes 0.1 to 1.2 s, and a million deferred words add about 0.2 s. A panel that holds 24 balloons of 25 words takes about 8 s. A long speech whose every tail would end beside someone else can take a few seconds to be deferred. These were timed on a machine that takes about one and a half times as long as the figures above.
 
-With pins, an ordinary panel takes about 0.1 s, and about a second at most if it overflows. A larger panel that overflows can take a few times as long as it does without pins. So can one whose speakers are so crowded that a chain's tail is hard to place, which took up to 3.5 s. These were timed on the slower machine too.
+With pins, an ordinary panel takes about 0.1 s, and usually about a second at most if it overflows. With breaking, some take over 7 s (REVIEWS.md, bug 2). A larger panel that overflows can take a few times as long as it does without pins. So can one whose speakers are so crowded that a chain's tail is hard to place, which took up to 3.5 s. These were timed on the slower machine too.
