@@ -1,0 +1,86 @@
+// Panels in which a chain can go a long way without finding a tail. Each has a limit on its CPU
+// time, of about three times what README.md promises, so that a slower machine still passes.
+import balloons {
+  Breaking, Lettering, Oval, Panel, Passage, PassageWord, Pin, Point, Rect, Region, Word, WordLimit,
+  lay_out_broken_pinned,
+}
+import tasks
+
+const lettering = Lettering { line_height: 18, space_width: 9, padding: 4, gap: 6 }
+const retort = "That is the worst plan I have ever heard, and I have heard all of yours. "
+
+fn says(speaker: Size, text: Str) -> Passage {
+  words = text.words().map(word => {
+    PassageWord { text: word, width: 9 * word.size, ends_sentence: word.ends_with(".") }
+  })
+
+  Passage { speaker, words }
+}
+
+fn oval(x: Int, y: Int, radius_x: Int, radius_y: Int) -> Region {
+  :oval(Oval { center: Point(x, y), radius_x, radius_y })
+}
+
+fn with_faces(right: Int, bottom: Int, mouths: [Point]) -> Panel {
+  Panel {
+    frame: Rect { left: 0, top: 0, right, bottom },
+    mouths,
+    keep_clear: mouths.map(mouth => oval(mouth.x, mouth.y - 20, 40, 50)),
+    direction: :left_to_right,
+  }
+}
+
+data Case {
+  name: Text,
+  panel: Panel,
+  passages: List<Passage>,
+  word_limit: WordLimit = 25,
+  pins: List<Pin> = [],
+  least_words: Size,
+  time_limit: Duration,
+}
+
+fn Case.passes(self) -> Bool {
+  breaking = Breaking { word_limit: @word_limit, mark: Word { text: "...", width: 27 } }
+  count = tasks.isolated(limits: tasks.Limits { cpu: :total(@time_limit) }, () => {
+    layout = lay_out_broken_pinned(@panel, @passages, lettering, breaking, @pins)
+    layout.pieces.sum(piece => piece.end - piece.start)
+  }) catch tasks.StopReport(_) {
+    Console.print("{@name}: stopped after {@time_limit}")
+    return false
+  }
+
+  if count < @least_words { Console.print("{@name}: only {count} words were placed") }
+  count >= @least_words
+}
+
+fn long_reply(pin: Point, least_words: Size) -> Case {
+  Case {
+    name: "a long reply at {pin}",
+    panel: with_faces(520, 400, [Point(150, 260), Point(400, 260)]),
+    passages: [says(1, "Huh?"), says(0, retort.repeat(3))],
+    word_limit: 12,
+    pins: [Pin { speech: 1, center: pin }],
+    least_words,
+    time_limit: 3s,
+  }
+}
+
+// From many pins, the first speaker's tail is between the reply and its own speaker.
+fn cut_off_reply(pin: Point) -> Case {
+  panel = with_faces(640, 460, [Point(162, 420), Point(480, 251)])
+  Case {
+    name: "a cut-off reply at {pin}",
+    panel: Panel { ..panel, direction: :right_to_left },
+    passages: [says(0, "Huh?"), says(1, retort)],
+    word_limit: 8,
+    pins: [Pin { speech: 1, center: pin }],
+    least_words: 1,
+    time_limit: 3s,
+  }
+}
+
+fn main() -> u8 {
+  cases = [long_reply(Point(380, 90), 33), cut_off_reply(Point(50, 130))]
+  if cases.count(case => not case.passes()) == 0 { 0 } else { 1 }
+}
