@@ -81,6 +81,14 @@ fn cut_off_reply(pin: Point) -> Case {
 }
 
 fn main() -> u8 {
-  cases = [long_reply(Point(380, 90), 33), cut_off_reply(Point(50, 130))]
+  var cases: List<Case> = [long_reply(Point(380, 90), 33), cut_off_reply(Point(50, 130))]
+
+  // An artist may drag a pin anywhere.
+  for y in [50, 130, 330] {
+    for x in 120..=470 by 70 {
+      cases.extend([long_reply(Point(x, y), 1), cut_off_reply(Point(x, y))])
+    }
+  }
+
   if cases.count(case => not case.passes()) == 0 { 0 } else { 1 }
 }
