@@ -1,8 +1,9 @@
 // Suggests tails, and the necks that join balloons.
-import ./geometry { Oval, Point, PositiveLength, Quad, Rect }
-import ./outline { Tail }
+import ./geometry { Oval, Point, PositiveLength, Quad, Rect, segment }
+import ./outline { Outline, Tail }
 import ./ray { Ray, distance }
 import ./scene { Panel, Region }
+import ./separation { plainly_cross }
 
 // A speaker's mouth, and what may lie in the way of a tail that aims at it.
 pub type Target {
@@ -81,6 +82,19 @@ pub fn neck_between(earlier: Oval, later: Oval, line_height: PositiveLength) -> 
     c: try exit_point(back.shifted(half_width), later),
     d: try exit_point(forth.shifted(-half_width), earlier),
   }
+}
+
+// Whether a neck from the last balloon to this center would plainly cross a region, another balloon
+// or another speaker's tail. That's much quicker to see than it is to make the neck and check it.
+pub fn is_walled_off(center: Point, outlines: [Outline], panel: Panel) -> Bool {
+  last = outlines.last() else return false
+  way = segment(last.oval.center, center)
+  outlines[..outlines.size - 1].any(other => {
+    (other.speaker != last.speaker
+        and other.tail is some(tail)
+        and plainly_cross(way, tail.shape()))
+      or plainly_cross(way, :oval(other.oval))
+  }) or panel.keep_clear.any(region => plainly_cross(way, region.shape()))
 }
 
 // A small oval gets a thinner tail or neck, but never one whose sides round to the same line.

@@ -3,7 +3,7 @@
 // After each speech, it keeps the cheapest draft for each neighborhood that the latest balloon
 // could be in. So a draft that looks worse now, but leaves more room, is still there when a later
 // speech needs that room.
-import ./connectors { neck_between }
+import ./connectors { is_walled_off, neck_between }
 import ./finder { Finder }
 import ./geometry { Length, Oval, Point, Rect }
 import ./horizon { Horizon, Progress }
@@ -286,6 +286,7 @@ fn Search.add(
   if is_joined and draft.outlines.last() is some(previous) {
     cost -= draft.tail_cost
     if choices.all(((_, tail_cost, _)) => cost + tail_cost >= budget) { return none }
+    if is_walled_off(spot.oval.center, draft.outlines, @panel) { return none }
     neck = try neck_between(previous.oval, spot.oval, @lettering.line_height)
     length = distance(neck.a, neck.b) / F64(@lettering.line_height)
     cost += neck_length_cost * (length - ideal_neck_length).abs()

@@ -67,7 +67,19 @@ pub spec fn is_blend(point: ExactPoint, quad: Quad, weights: Weights) -> Bool {
 }
 
 // Whether more than `gap` was found between the shapes.
-pub fn are_apart(first: Shape, second: Shape, gap: Length) -> Bool {
+pub inline fn are_apart(first: Shape, second: Shape, gap: Length) -> Bool {
+  claim if result { are_disjoint(first, second) and are_disjoint(second, first) }
+  claim if result {
+    are_spaced(first, second, gap) and are_spaced(second, first, gap)
+  }
+
+  // These two settle most pairs. Inlined, they come down to comparing the shapes' boxes.
+  separates(horizontal, first, second, gap)
+    or separates(vertical, first, second, gap)
+    or are_apart_on_a_slant(first, second, gap)
+}
+
+fn are_apart_on_a_slant(first: Shape, second: Shape, gap: Length) -> Bool {
   claim if result { are_disjoint(first, second) and are_disjoint(second, first) }
   claim if result {
     are_spaced(first, second, gap) and are_spaced(second, first, gap)
@@ -77,12 +89,10 @@ pub fn are_apart(first: Shape, second: Shape, gap: Length) -> Bool {
     return false
   }
 
-  for i, axis in compass {
-    if separates(axis, first, second, gap) { return true }
-    if i == 1 and plainly_cross(first, second) { return false }
-  }
-
-  has_separating_side(first, second, gap) or has_separating_side(second, first, gap)
+  if plainly_cross(first, second) { return false }
+  compass.any(axis => separates(axis, first, second, gap))
+    or has_separating_side(first, second, gap)
+    or has_separating_side(second, first, gap)
 }
 
 // Whether one's center is in an oval around the other's that has both their radii and the gap. No
@@ -95,7 +105,7 @@ pub fn are_plainly_close(one: Oval, other: Oval, gap: Length) -> Bool {
 
 // Whether a quad's first side runs through the other shape, as a tail in a balloon's way does. No
 // axis parts those either.
-fn plainly_cross(first: Shape, second: Shape) -> Bool {
+pub fn plainly_cross(first: Shape, second: Shape) -> Bool {
   match (first, second) {
     (:quad(one), :quad(other)) => splits(one, other) and splits(other, one)
     (:quad(quad), :oval(oval)) | (:oval(oval), :quad(quad)) => cuts(quad, oval)
@@ -132,10 +142,12 @@ type Axis { x: Component, y: Component }
 // The stretch of an axis that a shape covers, multiplied by the axis's length.
 data Shadow { low: Int, high: Int }
 
-// Sixteen axes around half a turn. Those that most often settle the matter come first.
-const compass: List<Axis> = [0, 8, 4, 12, 2, 6, 10, 14, 1, 3, 5, 7, 9, 11, 13, 15].map(step => {
-  axis_at(pi * F64(step) / 16.0)
-})
+const horizontal = Axis { x: axis_length, y: 0 }
+const vertical = Axis { x: 0, y: axis_length }
+
+// The rest of sixteen axes around half a turn. Those that most often settle the matter come first.
+const compass: List<Axis> =
+  [4, 12, 2, 6, 10, 14, 1, 3, 5, 7, 9, 11, 13, 15].map(step => { axis_at(pi * F64(step) / 16.0) })
 
 fn axis_at(angle: F64) -> Axis {
   normal_to(Point(0, 0), Point(far_out(-angle.sin()), far_out(angle.cos())))
@@ -182,7 +194,7 @@ fn has_separating_side(first: Shape, second: Shape, gap: Length) -> Bool {
   }
 }
 
-fn separates(axis: Axis, first: Shape, second: Shape, gap: Length) -> Bool {
+inline fn separates(axis: Axis, first: Shape, second: Shape, gap: Length) -> Bool {
   claim if result { are_disjoint(first, second) and are_disjoint(second, first) }
   claim if result {
     are_spaced(first, second, gap) and are_spaced(second, first, gap)
@@ -196,14 +208,16 @@ fn separates(axis: Axis, first: Shape, second: Shape, gap: Length) -> Bool {
   max(other.low - one.high, one.low - other.high) > gap * axis_length
 }
 
-fn shadow_of(shape: Shape, axis: Axis) -> Shadow {
+inline fn shadow_of(shape: Shape, axis: Axis) -> Shadow {
   claim falls_within(shape, axis, result)
 
   match shape {
     :oval(oval) => {
       across = oval.radius_x * axis.x
       down = oval.radius_y * axis.y
-      reach = (across * across + down * down).isqrt() + 1
+      is_upright = axis.x == 0 or axis.y == 0
+      reach = 1
+        + if is_upright { (across + down).abs() } else { (across * across + down * down).isqrt() }
       middle = axis.position_of(oval.center)
       Shadow { low: middle - reach, high: middle + reach }
     }
