@@ -47,7 +47,7 @@ With pins:
 - Of two pins that can't both be kept, the earlier speech's is.
 - A pin on a speech that ends up deferred takes no room from the speeches before it. They're laid out as if the dialogue ended there.
 - A pinned balloon may get a flatter or taller oval than looks best, if that keeps it on its pin. Its height can be what lets it be read before a neighbor.
-- A chain that has a pin, or comes before one, may start where no tail could reach its speaker, if a later balloon of it has the tail.
+- A chain that has a pin, or comes before one, may start where no tail could reach its speaker, if a later balloon of it has the tail. With breaking, only so many other divisions are tried for such a chain, so that a pin takes about a second at most.
 - With breaking, a pin is for its speech's first balloon, and doesn't change which division is preferred. A pinned first sentence, or first word, only has a place if that's on its pin.
 - The last resort isn't used on a first sentence that fits, just to make room for a later pin.
 - A bad speech is reported before a bad pin. Of several bad pins, the first in the list is.

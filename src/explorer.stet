@@ -149,6 +149,10 @@ fn thinned(breaks: [Size], limit: Int) -> List<Size> {
 // since a longer piece may wrap better.
 const patience = 2
 
+// A chain that's waiting for a tail nearly always finds room, so it has no misses. A sweep gives up
+// on such chains when it has tried this many of their drafts in a row, and none has gained a tail.
+const most_waits = 300
+
 // How many ways to a break are compared, and how many are kept at a passage's end, or if it has few
 // breaks. Keeping more than one everywhere would be slow.
 const ways_compared = 4
@@ -162,7 +166,7 @@ fn Explorer.sweep(self, edit branches: List<Branch>, speech: Size, breaks: [Size
   proved require every branch in branches { branch.can_grow(speech, @job) }
   claim every branch in branches { branch.can_grow(speech, @job) }
 
-  var misses = List.filled(branches.size, 0)
+  var misses = List.filled(branches.size, 0), waits = 0
   for end in breaks {
     invariant every branch in branches { branch.can_grow(speech, @job) }
 
@@ -176,6 +180,12 @@ fn Explorer.sweep(self, edit branches: List<Branch>, speech: Size, breaks: [Size
 
       if found.size == ways_compared { break }
       if end - branch.at > @job.breaking.word_limit or misses[i] >= patience { continue }
+      is_waiting = branch.drafts[0].is_waiting()
+      if is_waiting {
+        if waits >= most_waits { continue }
+        waits += branch.drafts.size
+      }
+
       has_tried = true
       if @grow(branch, Piece(@job.passages, speech, branch.at, end), max_cost) is some(longer) {
         // The remaining ways only matter if they beat this one, and failing to isn't a miss.
@@ -183,6 +193,7 @@ fn Explorer.sweep(self, edit branches: List<Branch>, speech: Size, breaks: [Size
           max_cost = dearest.cost
         }
 
+        if is_waiting and not longer.drafts[0].is_waiting() { waits = 0 }
         found.push(longer)
         misses[i] = 0
       } else if not max_cost.is_finite() {

@@ -28,6 +28,9 @@ pub type Draft {
 
 pub fn Draft.new() -> Draft { Draft {} }
 
+// Whether its last chain has left its tail to a later balloon.
+pub fn Draft.is_waiting(self) -> Bool { @tail_cost == missing_tail_cost }
+
 // Whether the draft rightly places the first `count` speeches.
 pub spec fn Draft.places(
   self,
@@ -273,7 +276,7 @@ fn Search.add(
 
   // The balloon has a tail of its own, or shares its chain's, or leaves that to a later balloon.
   is_joined = draft.outlines.last()?.speaker == speaker
-  is_waiting = is_joined and draft.tail_cost == missing_tail_cost
+  is_waiting = is_joined and draft.is_waiting()
   can_wait = @goes_on and (@is_pin_coming or is_waiting)
   choices: [(Tail?, F64, Bool); 3] = [
     (spot.tail, spot.tail_cost, false),
