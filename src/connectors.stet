@@ -97,6 +97,19 @@ pub fn is_walled_off(center: Point, outlines: [Outline], panel: Panel) -> Bool {
   }) or panel.keep_clear.any(region => plainly_cross(way, region.shape()))
 }
 
+// Whether a tail for the last chain would plainly cross a balloon, a neck or another speaker's
+// tail.
+pub fn is_barred(tail: Tail, outlines: [Outline]) -> Bool {
+  last = outlines.last() else return false
+  outlines.any(other => {
+    plainly_cross(tail.shape(), :oval(other.oval))
+      or (other.neck is some(neck) and plainly_cross(tail.shape(), :quad(neck)))
+      or (other.speaker != last.speaker
+        and other.tail is some(theirs)
+        and plainly_cross(tail.shape(), theirs.shape()))
+  })
+}
+
 // A small oval gets a thinner tail or neck, but never one whose sides round to the same line.
 fn half_width_on(oval: Oval, wanted: F64) -> F64 {
   max(min(wanted, F64(min(oval.radius_x, oval.radius_y)) / 2.0), 0.75)

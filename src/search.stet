@@ -3,7 +3,7 @@
 // After each speech, it keeps the cheapest draft for each neighborhood that the latest balloon
 // could be in. So a draft that looks worse now, but leaves more room, is still there when a later
 // speech needs that room.
-import ./connectors { is_walled_off, neck_between }
+import ./connectors { is_barred, is_walled_off, neck_between }
 import ./finder { Finder }
 import ./geometry { Length, Oval, Point, Rect }
 import ./horizon { Horizon, Progress }
@@ -278,7 +278,7 @@ fn Search.add(
   is_joined = draft.outlines.last()?.speaker == speaker
   is_waiting = is_joined and draft.is_waiting()
   can_wait = @goes_on and (@is_pin_coming or is_waiting)
-  choices: [(Tail?, F64, Bool); 3] = [
+  var choices: [(Tail?, F64, Bool); 3] = [
     (spot.tail, spot.tail_cost, false),
     (none, if is_joined and not is_waiting { draft.tail_cost } else { F64.infinity() }, false),
     (none, if can_wait { missing_tail_cost } else { F64.infinity() }, true),
@@ -288,6 +288,12 @@ fn Search.add(
   var cost = draft.cost + spot.cost
   if is_joined and draft.outlines.last() is some(previous) {
     cost -= draft.tail_cost
+    if cost + spot.tail_cost < budget
+        and spot.tail is some(tail)
+        and is_barred(tail, draft.outlines) {
+      choices[0].1 = F64.infinity()
+    }
+
     if choices.all(((_, tail_cost, _)) => cost + tail_cost >= budget) { return none }
     if is_walled_off(spot.oval.center, draft.outlines, @panel) { return none }
     neck = try neck_between(previous.oval, spot.oval, @lettering.line_height)

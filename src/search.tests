@@ -1,5 +1,5 @@
 import random
-import ./connectors { Target, is_walled_off }
+import ./connectors { Target }
 import ./geometry { Point }
 import ./pin { no_pins }
 import ./samples { frame, measured, oval_at, panel_with, says }
@@ -123,7 +123,9 @@ test "in these small panels, trying every combination on a lattice places no mor
   expect missed.is_empty() and 100 < overflowing < 200  // Both outcomes are common.
 }
 
-test "no balloon that's walled off could have been joined on" (seed: u64) {
+test "no balloon that's walled off, or whose tail is barred, could have been joined on" (
+  seed: u64,
+) {
   set_time_limit(120s)
   var rng = random.new(seed)
   panel = panel_with(List.filled_by(2, _ => Point(rng.below(800), rng.between(200, 600))))
@@ -131,7 +133,8 @@ test "no balloon that's walled off could have been joined on" (seed: u64) {
   placed = outlines_for(panel, speeches)
   last = placed.last() else return
   for next in lattice_for(panel, says(last.speaker, "word")) {
-    if not is_walled_off(next.oval.center, placed, panel) { continue }
+    has_barred_tail = next.tail is some(tail) and is_barred(tail, placed)
+    if not has_barred_tail and not is_walled_off(next.oval.center, placed, panel) { continue }
     neck = neck_between(last.oval, next.oval, samples.lettering.line_height)
     expect extended(placed, Outline { ..next, neck }, panel, 0, drops_tail: true) is none
   }
