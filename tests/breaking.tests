@@ -5,7 +5,7 @@ import balloons {
 }
 import ./proofreader { as_speech, lettering, mark, proofread, says }
 
-fn panel_of(right: Int, bottom: Int, mouths: [Point], keep_clear: [Region]) -> Panel {
+pub fn panel_of(right: Int, bottom: Int, mouths: [Point], keep_clear: [Region]) -> Panel {
   Panel {
     frame: Rect { left: 0, top: 0, right, bottom },
     mouths,
@@ -14,7 +14,7 @@ fn panel_of(right: Int, bottom: Int, mouths: [Point], keep_clear: [Region]) -> P
   }
 }
 
-fn face(x: Int, y: Int) -> Region {
+pub fn face(x: Int, y: Int) -> Region {
   :oval(Oval { center: Point(x, y), radius_x: 40, radius_y: 50 })
 }
 

@@ -5,13 +5,20 @@ import balloons {
 }
 import ./inspector { inspect }
 
-pub const lettering = Lettering { line_height: 18, space_width: 9, padding: 4, gap: 6 }
-pub const mark = Word { text: "...", width: 27 }
+pub const lettering = lettering_of(9)
+pub const mark = mark_of(9)
 
-pub fn says(speaker: Size, text: Str, is_continued: Bool = false) -> Passage {
+// `size` is the width of a character.
+pub fn lettering_of(size: Int) -> Lettering {
+  Lettering { line_height: 2 * size, space_width: size, padding: 4, gap: 6 }
+}
+
+fn mark_of(size: Int) -> Word { Word { text: "...", width: 3 * size } }
+
+pub fn says(speaker: Size, text: Str, is_continued: Bool = false, size: Int = 9) -> Passage {
   words = text.words().map(word => PassageWord {
     text: word,
-    width: 9 * word.size,
+    width: size * word.size,
     ends_sentence: word[word.size - 1] is '.' | '?' | '!',
   })
 
@@ -23,16 +30,17 @@ pub fn proofread(
   passages: [Passage],
   limit: WordLimit = 25,
   pins: [Pin] = [],
+  size: Int = 9,
 ) -> BrokenLayout {
-  breaking = Breaking { word_limit: limit, mark }
+  (style, breaking) = (lettering_of(size), Breaking { word_limit: limit, mark: mark_of(size) })
   layout = if pins.is_empty() {
-    lay_out_broken(panel, passages, lettering, breaking)
+    lay_out_broken(panel, passages, style, breaking)
   } else {
-    lay_out_broken_pinned(panel, passages, lettering, breaking, pins)
+    lay_out_broken_pinned(panel, passages, style, breaking, pins)
   }
 
-  speeches = layout.pieces.map(piece => as_speech(piece, passages))
-  inspect(Layout { balloons: layout.balloons, deferred: [] }, panel, speeches, lettering)
+  speeches = layout.pieces.map(piece => as_speech(piece, passages, size))
+  inspect(Layout { balloons: layout.balloons, deferred: [] }, panel, speeches, style)
 
   // Each piece is taken off the front of the dialogue.
   var rest = copy passages
@@ -50,7 +58,7 @@ pub fn proofread(
       if end - start <= limit or piece.has_mark_after {
         // That's the last resort.
         expect piece.speech == 0 and start == 0
-        expect end > limit or not fits_alone(end, panel, passages, pins)
+        expect end > limit or not fits_alone(end, panel, passages, pins, size)
       }
     }
 
@@ -65,19 +73,26 @@ pub fn proofread(
 
   expect layout.deferred == rest
   if layout.pieces.is_empty() and not passages.is_empty() {
-    expect not fits_alone(1, panel, passages, pins)
+    expect not fits_alone(1, panel, passages, pins, size)
   }
 
   layout
 }
 
 // Whether this many of the dialogue's words, with their marks, are placed as one unbroken speech.
-pub fn fits_alone(count: Size, panel: Panel, passages: [Passage], pins: [Pin] = []) -> Bool {
+pub fn fits_alone(
+  count: Size,
+  panel: Panel,
+  passages: [Passage],
+  pins: [Pin] = [],
+  size: Int = 9,
+) -> Bool {
   Passage { words, is_continued, .. } = passages[0]
   has_mark_after = count < words.size and not words[count - 1].ends_sentence
   piece = Piece { speech: 0, start: 0, end: count, has_mark_before: is_continued, has_mark_after }
   own_pins = pins.filter(pin => pin.speech == 0)
-  lay_out_pinned(panel, [as_speech(piece, passages)], lettering, own_pins).deferred.is_empty()
+  lay_out_pinned(panel, [as_speech(piece, passages, size)], lettering_of(size), own_pins).deferred
+    .is_empty()
 }
 
 // Where the sentence that has `words[at]` starts and ends.
@@ -88,13 +103,16 @@ fn sentence_around(words: [PassageWord], at: Size) -> (Int, Int) {
   (start, end)
 }
 
-pub fn as_speech(piece: Piece, passages: [Passage]) -> Speech {
+pub fn as_speech(piece: Piece, passages: [Passage], size: Int = 9) -> Speech {
   passage = passages[piece.speech]
   words = List.filled_by(piece.end - piece.start, i => {
     before = if piece.has_mark_before and i == 0 { "..." } else { "" }
     after = if piece.has_mark_after and piece.start + i == piece.end - 1 { "..." } else { "" }
     word = passage.words[piece.start + i]
-    Word { text: "{before}{word.text}{after}", width: word.width + 9 * (before.size + after.size) }
+    Word {
+      text: "{before}{word.text}{after}",
+      width: word.width + size * (before.size + after.size),
+    }
   })
 
   Speech { speaker: passage.speaker, words }
