@@ -13,7 +13,7 @@ None.
 7. If my speaker is in the panel, their tail never ends more than one and a half times as far from their mouth as from another mouth in the panel.
 8. With breaking, no balloon is over my limit, and a panel never ends inside any sentence but its first.
 9. If a speech that I pinned gets any balloons, the first is centered exactly on my point.
-10. Without pins, programs from before there were any work unchanged, with the same layouts and speed.
+10. Without pins, programs from before there were any work unchanged, and about as fast. Their layouts only ever change to ones that place more words.
 
 ## Other rules that a user would notice
 - A balloon is below another if its top is no higher than the other's bottom. It's level if its top is between the other's top and bottom. It's farther along if it starts past the other's middle, and its own middle is past the other's end. Each balloon follows every earlier one, and not just the previous one.
@@ -27,7 +27,7 @@ None.
 - A tail stops at a region that has nobody's mouth if that's in its way, though a clear line to the speaker is preferred.
 - A speech that can't be joined to its speaker's previous balloon is deferred. A chain may be cut between panels.
 - A word is never split, and nor is a speech unless breaking is asked for. If the words are nearly as wide as the panel, their balloon grows as tall as it takes to hold them.
-- A panel's first speech may get a flatter or taller oval than looks best, if that saves it from being deferred.
+- A panel's first speech may get a flatter or taller oval than looks best, if that saves it from being deferred. If it's one word, it may get any oval and place that a pin could give it.
 - Balloons sit just above their speakers where they can. They're packed toward the corner where reading starts, or raised straight up, only if that places more speeches.
 - The reading direction orders balloons, and not words. Lines are horizontal and centered, with their words in the order given.
 - A few seconds is acceptable for a panel of 20 or more balloons. The search isn't to be narrowed to save that time.
@@ -38,7 +38,7 @@ With breaking:
 - The preferred division has the fewest balloons, then the least sum of squared word counts, then the earliest breaks. Another is used only if it places more words. If it stops inside a later sentence, it's cut back to its last whole one.
 - A sentence that only fits along with the start of the next doesn't count as placed by the preferred division, and may be deferred.
 - If the panel's first sentence can't otherwise be placed whole, it may break between any words, and the panel may end inside it. If those breaks get all of it in, later sentences may follow.
-- A panel stays empty only if its first word, with its marks, has no place by itself.
+- A panel stays empty only if its first word, with its marks, has no place by itself, even on a pin.
 - A mark follows a panel's last word if that's inside a sentence, and then the rest is flagged as continued. A mark comes before the first word of any continued speech, even one that isn't the panel's first.
 - A word is deferred if its marks would make it over a million wide, which no word may be.
 

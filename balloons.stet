@@ -7,7 +7,8 @@ pub module
 
 must not panic
 
-import ./src/breaker { best_plan }
+import ./src/breaker { fullest_plan }
+import ./src/drafter { fullest_draft }
 import ./src/geometry
 import ./src/outline
 import ./src/passage
@@ -15,7 +16,7 @@ import ./src/piece { are_consecutive, is_rest, rest_after }
 import ./src/plan { Job }
 import ./src/rules { keep_the_gap, keep_the_rules, tails_end_by_their_speakers }
 import ./src/scene
-import ./src/search { Draft, best_draft }
+import ./src/search { Draft }
 import ./src/wrap { show_in_full }
 import ./src/pin { are_valid, by_speech, no_pins }
 
@@ -135,7 +136,7 @@ fn layout_of(panel: Panel, speeches: [Speech], pins: [Point?], lettering: Letter
     if pins[i] is some(center) { balloon.outline.oval.center == center }
   }
 
-  draft = best_draft(panel, speeches, pins, lettering)
+  draft = fullest_draft(panel, speeches, pins, lettering)
   Layout {
     balloons: balloons_of(draft, speeches, pins, panel, lettering),
     deferred: speeches[draft.outlines.size..],
@@ -231,7 +232,7 @@ fn broken_layout_of(job: Job) -> BrokenLayout {
     if job.pin_for(part) is some(center) { result.balloons[i].outline.oval.center == center }
   }
 
-  plan = best_plan(job)
+  plan = fullest_plan(job)
   BrokenLayout {
     balloons: balloons_of(
       plan.draft, plan.script.speeches, plan.script.pins, job.panel, job.lettering,

@@ -1,14 +1,47 @@
 // Chooses where a dialogue's speeches break, and where its panel ends.
 import ./division { preferred_breaks }
+import ./drafter { pin_for_word }
 import ./explorer { explore }
 import ./passage { Passage, WordLimit }
 import ./piece { Piece, can_begin, closed, go_on_to, reach }
+import ./pin { with_first }
 import ./plan { Job, Plan, Script }
 import ./scene { Speech }
 import ./search { best_draft }
 
+// It's only empty if no pin could place the first word, with its marks.
+pub fn fullest_plan(job: Job) -> Plan {
+  proved require job.is_sound()
+  claim result.answers(job)
+
+  plan = best_plan(job)
+  if not plan.script.pieces.is_empty() or job.passages.is_empty() or job.pins[0] is not none {
+    return plan
+  }
+
+  // The word needs no mark after it if its sentence can go on, so that's tried first.
+  for has_mark_after in [false, true] {
+    if has_mark_after and job.passages[0].has_sentence_end(1) { break }
+    piece = Piece { ..Piece(job.passages, 0, 0, 1), has_mark_after }
+    word = piece.spoken(job.passages, job.breaking.mark) else break
+    pins = with_first(pin_for_word(job.panel, word, job.lettering) else continue, job.pins)
+    pinned = best_plan(Job { ..job, pins })
+    if not pinned.script.pieces.is_empty() { return rebased(pinned, job) }
+  }
+
+  plan
+}
+
+// The same pieces and balloons, with this job's pins.
+fn rebased(plan: Plan, job: Job) -> Plan {
+  proved require every piece in plan.script.pieces { piece.speech < job.pins.size }
+
+  pins = plan.script.pieces.map(piece => job.pin_for(piece))
+  Plan { ..plan, script: Script { ..plan.script, pins } }
+}
+
 // The preferred division, unless another places more words.
-pub fn best_plan(job: Job) -> Plan {
+fn best_plan(job: Job) -> Plan {
   proved require job.is_sound()
   claim result.answers(job)
 

@@ -55,3 +55,8 @@ pub fn by_speech(pins: [Pin], speech_count: Size) -> List<Point?> fails PinError
 }
 
 pub fn no_pins(speech_count: Size) -> List<Point?> { List<Point?>.filled(speech_count, none) }
+
+// The same pins, and one for the first speech.
+pub fn with_first(center: Point, pins: [Point?]) -> List<Point?> {
+  List.filled_by(pins.size, speech => if speech == 0 { center } else { pins[speech] })
+}
