@@ -7,6 +7,10 @@ import balloons {
 import tasks
 
 const lettering = Lettering { line_height: 18, space_width: 9, padding: 4, gap: 6 }
+
+const plan =
+  "Listen to me. We have ten minutes. The guards change at midnight. I am not going back. "
+
 const retort = "That is the worst plan I have ever heard, and I have heard all of yours. "
 
 fn says(speaker: Size, text: Str) -> Passage {
@@ -80,6 +84,23 @@ fn cut_off_reply(pin: Point) -> Case {
   }
 }
 
+// Five rows of 20, each with a face of their own.
+fn crowd() -> Panel {
+  mouths = List.filled_by(100, i => Point(30 + 60 * (i % 20), 520 + 45 * (i / 20)))
+  keep_clear = mouths.map(mouth => oval(mouth.x, mouth.y - 8, 16, 20))
+  Panel { ..with_faces(1280, 720, mouths), keep_clear }
+}
+
+fn in_crowd(speaker: Size, repeats: Size, least_words: Size = 0) -> Case {
+  Case {
+    name: "the plan {repeats} times, from speaker {speaker} of a crowd",
+    panel: crowd(),
+    passages: [says(speaker, plan.repeat(repeats))],
+    least_words,
+    time_limit: 10s,
+  }
+}
+
 fn main() -> u8 {
   var cases: List<Case> = [long_reply(Point(380, 90), 33), cut_off_reply(Point(50, 130))]
 
@@ -90,5 +111,6 @@ fn main() -> u8 {
     }
   }
 
+  cases.extend([in_crowd(50, 1), in_crowd(50, 12), in_crowd(10, 12, least_words: 204)])
   if cases.count(case => not case.passes()) == 0 { 0 } else { 1 }
 }
