@@ -101,6 +101,20 @@ fn in_crowd(speaker: Size, repeats: Size, least_words: Size = 0) -> Case {
   }
 }
 
+// Every tail of the second speaker's would end beside one of the others.
+fn behind_a_wall() -> Case {
+  mouths = [Point(400, 400), Point(400, 580), Point(200, 400), Point(600, 400)]
+  wall = Rect { left: 0, top: 370, right: 800, bottom: 600 }
+  Case {
+    name: "a speaker behind a wall",
+    panel: Panel { ..with_faces(800, 600, mouths), keep_clear: [:rect(wall)] },
+    passages: [says(1, plan.repeat(100)), says(0, "Fine.")],
+    word_limit: Int.max_value(),
+    least_words: 0,
+    time_limit: 10s,
+  }
+}
+
 fn main() -> u8 {
   var cases: List<Case> = [long_reply(Point(380, 90), 33), cut_off_reply(Point(50, 130))]
 
@@ -112,5 +126,27 @@ fn main() -> u8 {
   }
 
   cases.extend([in_crowd(50, 1), in_crowd(50, 12), in_crowd(10, 12, least_words: 204)])
+
+  // The speech may be anyone's and of any length, and may be a reply or have a pin.
+  for speaker in [40, 47, 53, 72, 95] {
+    long = in_crowd(speaker, 1000)
+    reply = Case {
+      ..long,
+      name: "{long.name}, as a reply",
+      passages: [says(10, "Huh?")] + long.passages,
+      least_words: 1,
+    }
+
+    pinned = Case {
+      ..long,
+      name: "{long.name}, pinned",
+      word_limit: 8,
+      pins: [Pin { speech: 0, center: Point(200, 60) }],
+    }
+
+    cases.extend([long, reply, pinned])
+  }
+
+  cases.push(behind_a_wall())
   if cases.count(case => not case.passes()) == 0 { 0 } else { 1 }
 }
