@@ -70,6 +70,14 @@ pub fn Target.aim_from(self, oval: Oval) -> Aim? {
   Aim { tail, length, is_obstructed }
 }
 
+// Whether one other speaker's face is plainly between the mouth and each of these points.
+pub fn Target.is_hidden_from(self, points: [Point]) -> Bool {
+  @frame.holds(@mouth) and @obstacles.any(obstacle => {
+    obstacle.owner == :other_speaker
+      and points.all(point => plainly_cross(segment(point, @mouth), obstacle.region.shape()))
+  })
+}
+
 // A straight band along the line between two ovals' centers.
 pub fn neck_between(earlier: Oval, later: Oval, line_height: PositiveLength) -> Quad? {
   forth = try Ray.through(earlier.center, later.center)

@@ -27,6 +27,27 @@ pub spec fn Job.is_sound(self) -> Bool {
   }
 }
 
+// As if the dialogue ended before this speech.
+pub fn Job.until(self, end: Size) -> Job {
+  require end <= @passages.size, end <= @pins.size
+
+  Job { ..self, passages: @passages[..end], pins: @pins[..end] }
+}
+
+// Whether the other's dialogue begins with this one's, and it asks for no pin there that this
+// lacks.
+pub spec fn Job.starts(self, other: Job) -> Bool {
+  @is_sound()
+    and other.is_sound()
+    and identical(@panel, other.panel)
+    and @lettering == other.lettering
+    and @breaking == other.breaking
+    and @passages.size <= other.passages.size
+    and every i, passage in @passages {
+      passage == other.passages[i] and (other.pins[i] is none or other.pins[i] == @pins[i])
+    }
+}
+
 // A passage's pin is for its first piece.
 pub fn Job.pin_for(self, piece: Piece) -> Point? {
   proved require piece.speech < @pins.size
@@ -55,6 +76,17 @@ pub spec fn Plan.begins(self, job: Job) -> Bool {
 
 pub spec fn Plan.answers(self, job: Job) -> Bool {
   @begins(job) and if @script.pieces.last() is some(last) { last.can_end_panel(job.passages) }
+}
+
+// The same pieces and balloons, as a plan for the job that `part` is the start of.
+pub fn Plan.carried(self, part: Job, job: Job) -> Plan {
+  proved require @answers(part), part.starts(job)
+  claim result.answers(job) and result.script.pieces == @script.pieces
+
+  Plan {
+    ..self,
+    script: Script { ..@script, pins: @script.pieces.map(piece => job.pin_for(piece)) },
+  }
 }
 
 pub fn Plan.reach(self) -> (Size, Size) { reach(@script.pieces) }

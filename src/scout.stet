@@ -79,7 +79,7 @@ fn Scout.is_blocked(self, cell: Rect) -> Bool {
   corners = [Point(left, top), Point(right, bottom), Point(right, top), Point(left, bottom)]
   @panel.keep_clear.any(region => {
     corners.all(corner => not are_apart(:oval(@oval_at(corner)), region.shape(), @gap))
-  })
+  }) or @target.is_hidden_from(corners)
 }
 
 fn Scout.has_good_tail(self, center: Point) -> Bool {

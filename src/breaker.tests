@@ -1,0 +1,33 @@
+import random
+import /tests/breaking { face, panel_of }
+import /tests/divisions { random_passage }
+import /tests/first_word { rect }
+import /tests/proofreader { lettering, mark }
+import ./geometry { Point }
+import ./passage { Breaking }
+import ./pin { no_pins }
+
+// Returns whether a speech was given up without a search.
+fn gives_up_rightly(seed: u64) -> Bool {
+  var rng = random.new(seed)
+  mouths = List.filled_by(3, _ => Point(rng.between(40, 220), rng.between(110, 220)))
+  regions = mouths.map(mouth => face(mouth.x, mouth.y - 20))
+    + [rect(rng.below(100), rng.between(70, 160), 260, 220)]
+  panel = panel_of(260, 220, mouths, regions)
+  passages = List.filled_by(2, speaker => random_passage(edit rng, speaker))
+  breaking = Breaking { word_limit: rng.between(1, 14), mark }
+  job = Job { panel, passages, pins: no_pins(2), lettering, breaking }
+  end = first_without_tail(job)
+  if end < passages.size { expect opened_plan(job).progress(job).started <= end }
+  end < passages.size
+}
+
+test "a speech is only given up for want of a tail if a search wouldn't have placed it" {
+  set_time_limit(120s)
+  var given_up = 0
+  for seed in 0..100 {
+    if gives_up_rightly(u64(seed)) { given_up += 1 }
+  }
+
+  expect 10 < given_up < 90  // Both outcomes are common.
+}
