@@ -1,5 +1,6 @@
 // One more line doesn't lose what was placed before it.
-import balloons { Passage, Piece, Point, Speech }
+import balloons { Direction, Panel, Passage, Piece, Pin, Point, Speech }
+import random
 import ./breaking { face, panel_of, word_counts }
 import ./first_word { rect }
 import ./pins { pin, pinned, question, room }
@@ -34,4 +35,82 @@ test "a pinned reply stays when its speaker adds a word, with or without breakin
 test "so does one that follows a chain" {
   passages = [says(1, "No."), says(1, question), says(0, question), says(0, "Fine.")]
   expect pinned(room, unbroken(passages), [pin(2, 380, 110)]).balloons.size >= 3
+}
+
+const lines: List<Text> = ["No.", "Out.", "Listen to me.", question, "I am not going back."]
+
+fn any_line(edit rng: random.Rng) -> Text { lines[rng.below(lines.size)] }
+
+fn any_pin(edit rng: random.Rng, speech: Size, panel: Panel) -> Pin {
+  pin(speech, rng.between(30, panel.frame.right - 30), rng.between(30, panel.frame.bottom - 30))
+}
+
+// The second speaker stands in the way of the first one's tails and necks.
+fn cluttered_panel(edit rng: random.Rng) -> Panel {
+  (x, y) = (rng.between(240, 340), rng.between(110, 160))
+  mouths = [Point(rng.between(50, 120), rng.between(200, 240)), Point(x, y)]
+  regions = mouths.map(mouth => face(mouth.x, mouth.y - 20)) + [rect(x - 50, y + 30, x + 50, 260)]
+  Panel { ..panel_of(640, 260, mouths, regions), direction: Direction.all[rng.below(2)] }
+}
+
+fn expect_first_sentence_to_stay(seed: u64) {
+  var rng = random.new(seed)
+  panel = cluttered_panel(edit rng)
+  (sentence, limit) = (any_line(edit rng), [3, 25][rng.below(2)])
+  has_pin = rng.chance(0.5)
+  size = rng.between(if has_pin { 9 } else { 18 }, 24)
+  pins: List<Pin> = if has_pin { [any_pin(edit rng, 0, panel)] } else { [] }
+  alone = says(0, sentence, size: size)
+  if not proofread(panel, [alone], limit, pins, size).deferred.is_empty() { return }
+
+  next = any_line(edit rng)
+  joined = [says(0, "{sentence} {next}", size: size)]
+  apart = [alone, says(rng.below(2), next, size: size)]
+  expect word_counts(proofread(panel, joined, limit, pins, size)).sum() >= alone.words.size
+  expect word_counts(proofread(panel, apart, limit, pins, size)).sum() >= alone.words.size
+}
+
+test "a first sentence that's placed whole by itself is placed whole whatever follows" (seed: u64) {
+  set_time_limit(120s)
+  expect_first_sentence_to_stay(seed)
+}
+
+fn expect_pinned_speech_to_stay(seed: u64) {
+  var rng = random.new(seed)
+  speaker = rng.below(2)
+  earlier = List.filled_by(rng.between(1, 2), _ => says(1 - speaker, any_line(edit rng)))
+  ending = earlier + [says(speaker, any_line(edit rng))]
+  going_on = ending + [says(speaker, any_line(edit rng))]
+
+  // It's hardest near the top, where there's little room for what has to be read first.
+  var pins: List<Pin> = [
+    pin(earlier.size, rng.between(130, 400), rng.between(45, 70 + 45 * (earlier.size - 1))),
+  ]
+  if rng.chance(0.2) { pins.push(any_pin(edit rng, 0, room)) }
+  if pinned(room, unbroken(ending), pins).deferred.is_empty() {
+    expect pinned(room, unbroken(going_on), pins).balloons.size >= ending.size
+  }
+
+  limit = rng.between(3, 8)
+  before = proofread(room, ending, limit, pins)
+  if before.deferred.is_empty() {
+    expect word_counts(proofread(room, going_on, limit, pins)).sum() >= word_counts(before).sum()
+  }
+}
+
+test "a pinned speech that's placed at a dialogue's end stays when its speaker goes on" (
+  seed: u64,
+) {
+  set_time_limit(120s)
+  expect_pinned_speech_to_stay(seed)
+}
+
+test "first sentences stay in these scenes" {
+  set_time_limit(120s)
+  for seed in 0..300 { expect_first_sentence_to_stay(u64(seed)) }
+}
+
+test "pinned speeches stay in these scenes" {
+  set_time_limit(120s)
+  for seed in 0..60 { expect_pinned_speech_to_stay(u64(seed)) }
 }
