@@ -7,13 +7,13 @@ pub module
 
 must not panic
 
-import ./src/breaker { fullest_plan }
 import ./src/drafter { fullest_draft }
 import ./src/geometry
 import ./src/outline
 import ./src/passage
 import ./src/piece { are_consecutive, is_rest, rest_after }
 import ./src/plan { Job }
+import ./src/planner { fullest_plan }
 import ./src/rules { keep_the_gap, keep_the_rules, tails_end_by_their_speakers }
 import ./src/scene
 import ./src/search { Draft }
