@@ -14,6 +14,7 @@ None.
 8. With breaking, no balloon is over my limit, and a panel never ends inside any sentence but its first.
 9. If a speech that I pinned gets any balloons, the first is centered exactly on my point.
 10. Without pins, programs from before there were any work unchanged, and about as fast. Their layouts only ever change to ones that place more words.
+11. If my panel's first sentence is placed whole when nothing follows it, it's placed whole whatever follows.
 
 ## Other rules that a user would notice
 - A balloon is below another if its top is no higher than the other's bottom. It's level if its top is between the other's top and bottom. It's farther along if it starts past the other's middle, and its own middle is past the other's end. Each balloon follows every earlier one, and not just the previous one.
@@ -46,6 +47,7 @@ With pins:
 - A pin bends no other rule. If its speech has no place on it, that speech is deferred, with all that follow it. A point outside the frame is such a pin, and not an error.
 - Of two pins that can't both be kept, the earlier speech's is.
 - A pin on a speech that ends up deferred takes no room from the speeches before it. They're laid out as if the dialogue ended there.
+- A pinned speech that's placed when the dialogue ends with it stays placed when its speaker has the next line.
 - A pinned balloon may get a flatter or taller oval than looks best, if that keeps it on its pin. Its height can be what lets it be read before a neighbor.
 - A chain that has a pin, or comes before one, may start where no tail could reach its speaker, if a later balloon of it has the tail. With breaking, only so many other divisions are tried for such a chain, so that a pin takes about a second at most.
 - With breaking, a pin is for its speech's first balloon, and doesn't change which division is preferred. A pinned first sentence, or first word, only has a place if that's on its pin.

@@ -1,5 +1,6 @@
 // Chooses where a dialogue's speeches break, and where its panel ends.
 import ./division { preferred_breaks }
+import ./drafter { keeping_pins }
 import ./explorer { explore }
 import ./passage { Passage, WordLimit }
 import ./piece { Piece, can_begin, closed, go_on_to, reach }
@@ -28,8 +29,7 @@ pub fn best_plan(job: Job) -> Plan {
 
   // Before a panel ends inside it, it's tried as it would be divided if nothing followed.
   if last_resort.reach() < (0, size) and size < opening.words.size {
-    sentence = Passage { ..opening, words: opening.words[..size] }
-    alone = place(preferred_pieces([sentence], limit), job)
+    alone = place(preferred_pieces([opening.first_sentence()], limit), job)
     if alone.reach() == (0, size) { return alone }
   }
 
@@ -72,7 +72,8 @@ fn preferred_pieces(passages: [Passage], limit: WordLimit) -> List<Piece> {
   pieces
 }
 
-// As many of the pieces as `lay_out` would place.
+// As many of the pieces as `lay_out` would place, except that a first word gets no second look.
+// That only comes if every division leaves the panel empty.
 fn place(pieces: [Piece], job: Job) -> Plan {
   proved require job.is_sound(), can_begin(pieces, job.passages, job.breaking.word_limit)
   claim result.begins(job)
@@ -85,7 +86,8 @@ fn place(pieces: [Piece], job: Job) -> Plan {
   }
 
   pins = pieces[..speeches.size].map(piece => job.pin_for(piece))
-  draft = best_draft(job.panel, speeches, pins, job.lettering)
+  found = best_draft(job.panel, speeches, pins, job.lettering)
+  draft = keeping_pins(found, job.panel, speeches, pins, job.lettering)
   count = draft.outlines.size
   script = Script { pieces: pieces[..count], speeches: speeches[..count], pins: pins[..count] }
   Plan { script, draft }

@@ -3,15 +3,53 @@ import ./geometry { Point }
 import ./pin { with_first }
 import ./scene { Lettering, Panel, Speech }
 import ./scout { find_site }
-import ./search { Draft, best_draft }
+import ./search { Draft, agenda_for, best_draft }
 
-// A first speech of one word is placed if a pin could place it.
 pub fn fullest_draft(
   panel: Panel,
   speeches: [Speech],
   pins: [Point?],
   lettering: Lettering,
 ) -> Draft {
+  proved require pins.size == speeches.size
+  proved require speeches.all(speech => speech.speaker < panel.mouths.size)
+  claim result.places(result.outlines.size, speeches, pins, panel, lettering)
+  claim result.can_end(panel)
+
+  keeping_pins(opened_draft(panel, speeches, pins, lettering), panel, speeches, pins, lettering)
+}
+
+// What a search found, or a draft that places more.
+//
+// A search counts on a chain's next balloon to bring its tail, and that can crowd out the drafts in
+// which a pinned balloon has one. So it's tried as if the dialogue ended there, and then carried
+// on.
+pub fn keeping_pins(
+  found: Draft,
+  panel: Panel,
+  speeches: [Speech],
+  pins: [Point?],
+  lettering: Lettering,
+) -> Draft {
+  proved require pins.size == speeches.size
+  proved require speeches.all(speech => speech.speaker < panel.mouths.size)
+  proved require found.places(found.outlines.size, speeches, pins, panel, lettering)
+  proved require found.can_end(panel)
+  claim result.places(result.outlines.size, speeches, pins, panel, lettering)
+  claim result.can_end(panel)
+
+  speakers = speeches.map(speech => speech.speaker)
+  for end in reverse agenda_for(panel, speeches, pins, lettering).ends_inside_chains(speakers) {
+    if found.outlines.size >= end { break }
+    start = opened_draft(panel, speeches[..end], pins[..end], lettering)
+    if start.outlines.size == end { return best_draft(panel, speeches, pins, lettering, start) }
+  }
+
+  found
+}
+
+// A first speech of one word is placed if a pin could place it.
+fn opened_draft(panel: Panel, speeches: [Speech], pins: [Point?], lettering: Lettering) -> Draft {
   proved require pins.size == speeches.size
   proved require speeches.all(speech => speech.speaker < panel.mouths.size)
   claim result.places(result.outlines.size, speeches, pins, panel, lettering)

@@ -13,11 +13,12 @@ import ./spots { Effort }
 
 // Only packs the balloons as tightly as it takes to get farthest. As a last resort, the first
 // sentence may break between any words, and the panel may end inside it. `expected` is how far the
-// preferred division got.
-pub fn explore(job: Job, expected: Progress, is_last_resort: Bool) -> Plan {
-  proved require job.is_sound(), job.passages.size > 0
-  claim result.answers(job)
+// preferred division got. The balloons of `start` stay where they are.
+pub fn explore(job: Job, expected: Progress, is_last_resort: Bool, start: Plan = Plan {}) -> Plan {
+  proved require job.is_sound(), job.passages.size > 0, start.answers(job)
+  claim result.answers(job) and result.reach() >= start.reach()
 
+  if start.script.pieces.last()?.has_mark_after == true { return start }
   loose_words = if is_last_resort { job.passages[0].first_sentence_size() } else { 0 }
   speakers = job.passages.map(passage => passage.speaker)
   var horizon = Horizon(job.passages.size)
@@ -28,10 +29,10 @@ pub fn explore(job: Job, expected: Progress, is_last_resort: Bool) -> Plan {
 
     end = horizon.end()
     agenda = agenda_for(job, end)
-    var best = Plan {}
+    var best = copy start
     for effort in Effort.all {
       if agenda.is_hopeless or best.finishes(job.passages[..end]) { break }
-      plan = Explorer { job, agenda, effort, loose_words }.run()
+      plan = Explorer { job, agenda, effort, loose_words }.run(start)
       if plan.reach() > best.reach() { best = plan }
     }
 
@@ -40,7 +41,7 @@ pub fn explore(job: Job, expected: Progress, is_last_resort: Bool) -> Plan {
 }
 
 // It isn't known yet what a pinned balloon will hold, so room is held for its shortest piece.
-fn agenda_for(job: Job, end: Size) -> Agenda {
+pub fn agenda_for(job: Job, end: Size) -> Agenda {
   proved require job.is_sound(), end <= job.passages.size
   claim result.end == end and result.is_for(job.panel)
 
@@ -90,15 +91,22 @@ spec fn Branch.can_grow(self, speech: Int, job: Job) -> Bool {
 // How many words before the farthest branch the second sweep starts.
 const lookback = 8
 
-fn Explorer.run(self) -> Plan {
+fn Explorer.run(self, start: Plan) -> Plan {
+  proved require start.answers(@job), start.script.pieces.last()?.has_mark_after != true
   claim result.answers(@job)
 
-  var best = Plan {}
-  var branches: List<Branch> = [Branch { script: Script {}, drafts: [Draft.new()], at: 0 }]
-  for speech, passage in @job.passages[..@agenda.end] {
+  Progress { started, finished } = start.progress(@job)
+  first = Branch {
+    script: start.script,
+    drafts: [start.draft],
+    at: if started == finished { 0 } else { start.reach().1 },
+  }
+
+  var best = copy start, branches: List<Branch> = [first]
+  for speech in finished..@agenda.end {
     invariant best.answers(@job) and every branch in branches { branch.can_grow(speech, @job) }
 
-    breaks = @breaks_in(speech)
+    (passage, breaks) = (@job.passages[speech], @breaks_in(speech))
     @sweep(edit branches, speech, thinned(breaks, @job.breaking.word_limit))
 
     // Where the panel fills up, the breaks that were passed over can get a few more words in.

@@ -30,3 +30,20 @@ pub fn Passage.first_sentence_size(self) -> Size {
   last = @words.find_where(word => word.ends_sentence) else return @words.size
   last + 1
 }
+
+pub fn Passage.first_sentence(self) -> Passage {
+  Passage {
+    speaker: @speaker,
+    words: @words[..@first_sentence_size()],
+    is_continued: @is_continued,
+  }
+}
+
+// Whether this is the other's first few sentences.
+pub spec fn Passage.starts(self, other: Passage) -> Bool {
+  @speaker == other.speaker
+    and @is_continued == other.is_continued
+    and 1 <= @words.size <= other.words.size
+    and @words == other.words[..@words.size]
+    and other.has_sentence_end(@words.size)
+}

@@ -34,8 +34,8 @@ pub fn Job.until(self, end: Size) -> Job {
   Job { ..self, passages: @passages[..end], pins: @pins[..end] }
 }
 
-// Whether the other's dialogue begins with this one's, and it asks for no pin there that this
-// lacks.
+// Whether the other's dialogue begins with this one's, which ends with a sentence, and it asks for
+// no pin there that this lacks.
 pub spec fn Job.starts(self, other: Job) -> Bool {
   @is_sound()
     and other.is_sound()
@@ -44,7 +44,9 @@ pub spec fn Job.starts(self, other: Job) -> Bool {
     and @breaking == other.breaking
     and @passages.size <= other.passages.size
     and every i, passage in @passages {
-      passage == other.passages[i] and (other.pins[i] is none or other.pins[i] == @pins[i])
+      passage.starts(other.passages[i])
+        and (i == @passages.size - 1 or passage == other.passages[i])
+        and (other.pins[i] is none or other.pins[i] == @pins[i])
     }
 }
 

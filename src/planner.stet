@@ -2,6 +2,7 @@
 import ./breaker { best_plan }
 import ./division { allowed_breaks }
 import ./drafter { pin_for_word }
+import ./explorer { agenda_for, explore }
 import ./geometry { Length, max_coordinate }
 import ./passage { Passage, WordLimit }
 import ./piece { Piece }
@@ -9,7 +10,54 @@ import ./pin { with_first }
 import ./plan { Job, Plan }
 import ./scene { Speech, Word }
 
+// A search counts on a chain's next balloon to bring its tail, and that can crowd out the plans in
+// which a pinned speech has one. So it's tried as if the dialogue ended there, and then carried on.
 pub fn fullest_plan(job: Job) -> Plan {
+  proved require job.is_sound()
+  claim result.answers(job)
+
+  var best = searched_plan(job)
+  speakers = job.passages.map(passage => passage.speaker)
+  for end in reverse agenda_for(job, job.passages.size).ends_inside_chains(speakers) {
+    if best.progress(job).finished >= end { break }
+    part = job.until(end)
+    start = searched_plan(part)
+    if start.progress(part).started == end { best = going_on(start, part, best, job) }
+  }
+
+  best
+}
+
+// The same goes for the first sentence, with or without a pin.
+fn searched_plan(job: Job) -> Plan {
+  proved require job.is_sound()
+  claim result.answers(job)
+
+  plan = prompt_plan(job)
+  opening = job.passages.first() else return plan
+  size = opening.first_sentence_size()
+  if plan.reach() >= (0, size) or (job.passages.size == 1 and size == opening.words.size) {
+    return plan
+  }
+
+  sentence = [opening.first_sentence()]
+  part = Job { ..job, passages: sentence, pins: job.pins[..1] }
+  going_on(prompt_plan(part), part, plan, job)
+}
+
+// The plan for the start of the job and whatever fits after it, if that start beats its rival.
+fn going_on(start: Plan, part: Job, rival: Plan, job: Job) -> Plan {
+  proved require start.answers(part), part.starts(job), rival.answers(job)
+  claim result.answers(job) and result.reach() >= max(start.reach(), rival.reach())
+
+  if start.reach() <= rival.reach() { return rival }
+  longer = job.until(max(first_without_tail(job), part.passages.size))
+  kept = start.carried(part, longer)
+  explore(longer, kept.progress(longer), is_last_resort: false, start: kept).carried(longer, job)
+}
+
+// Spends no time on a chain that can't have a tail.
+fn prompt_plan(job: Job) -> Plan {
   proved require job.is_sound()
   claim result.answers(job)
 

@@ -122,3 +122,16 @@ pub fn Agenda.unreached(self, started_count: Size) -> Size? {
   speech = try @reservations.last()?.speech
   if speech < started_count { none } else { speech }
 }
+
+// Where the dialogue would end if it did so after a pinned speech whose speaker has the next line.
+// A pin that plainly can't be kept is left out.
+pub fn Agenda.ends_inside_chains(self, speakers: [Size]) -> List<Size> {
+  require @end <= speakers.size
+  claim every end in result { 0 < end < @end }
+
+  hopeful = @reservations.first_items(max(@reservations.size - if @is_hopeless { 1 } else { 0 }, 0))
+  hopeful.filter_map(reservation => {
+    end = reservation.speech + 1
+    if end < @end and speakers[end] == speakers[end - 1] { end } else { none }
+  })
+}

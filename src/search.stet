@@ -60,14 +60,23 @@ pub spec fn Draft.can_end(self, panel: Panel) -> Bool {
 }
 
 // Places as many speeches as it can, and only packs them as tightly as that takes. `pins` has an
-// item for each speech.
-pub fn best_draft(panel: Panel, speeches: [Speech], pins: [Point?], lettering: Lettering) -> Draft {
+// item for each speech. The balloons of `start` stay where they are.
+pub fn best_draft(
+  panel: Panel,
+  speeches: [Speech],
+  pins: [Point?],
+  lettering: Lettering,
+  start: Draft = Draft.new(),
+) -> Draft {
   proved require pins.size == speeches.size
   proved require speeches.all(speech => speech.speaker < panel.mouths.size)
+  proved require start.places(start.outlines.size, speeches, pins, panel, lettering)
+  proved require start.can_end(panel)
+  claim result.outlines.size >= start.outlines.size
   claim result.places(result.outlines.size, speeches, pins, panel, lettering)
   claim result.can_end(panel)
 
-  room = panel.frame.inset(lettering.gap) else return Draft {}
+  room = panel.frame.inset(lettering.gap) else return start
   speakers = speeches.map(speech => speech.speaker)
   var horizon = Horizon(speeches.size)
   loop {
@@ -76,10 +85,10 @@ pub fn best_draft(panel: Panel, speeches: [Speech], pins: [Point?], lettering: L
 
     end = horizon.end()
     agenda = agenda_for(panel, speeches[..end], pins[..end], lettering)
-    var best = Draft {}
+    var best = copy start
     for effort in Effort.all {
-      if agenda.is_hopeless or best.outlines.size == end { break }
-      draft = Search { panel, room, lettering, effort }.run(speeches, pins, agenda)
+      if agenda.is_hopeless or best.outlines.size >= end { break }
+      draft = Search { panel, room, lettering, effort }.run(speeches, pins, agenda, start)
       if draft.outlines.size > best.outlines.size { best = draft }
     }
 
@@ -88,7 +97,12 @@ pub fn best_draft(panel: Panel, speeches: [Speech], pins: [Point?], lettering: L
   }
 }
 
-fn agenda_for(panel: Panel, speeches: [Speech], pins: [Point?], lettering: Lettering) -> Agenda {
+pub fn agenda_for(
+  panel: Panel,
+  speeches: [Speech],
+  pins: [Point?],
+  lettering: Lettering,
+) -> Agenda {
   proved require pins.size == speeches.size
   proved require speeches.all(speech => speech.speaker < panel.mouths.size)
   claim result.end == speeches.size and result.is_for(panel)
@@ -121,15 +135,17 @@ pub data Search {
 const ideal_neck_length = 0.6
 const neck_length_cost = 1.5
 
-fn Search.run(self, speeches: [Speech], pins: [Point?], agenda: Agenda) -> Draft {
+fn Search.run(self, speeches: [Speech], pins: [Point?], agenda: Agenda, start: Draft) -> Draft {
   proved require pins.size == speeches.size, agenda.end <= speeches.size, agenda.is_for(@panel)
   proved require speeches.all(speech => speech.speaker < @panel.mouths.size)
+  proved require start.places(start.outlines.size, speeches, pins, @panel, @lettering)
+  proved require start.can_end(@panel)
   claim result.places(result.outlines.size, speeches, pins, @panel, @lettering)
   claim result.can_end(@panel)
 
-  var best = Draft {}, drafts: List<Draft> = [Draft {}]
-  for index, speech in speeches[..agenda.end] {
-    goes_on = index + 1 < agenda.end and speeches[index + 1].speaker == speech.speaker
+  var best = copy start, drafts: List<Draft> = [start]
+  for index in start.outlines.size..agenda.end {
+    goes_on = index + 1 < agenda.end and speeches[index + 1].speaker == speeches[index].speaker
     is_pin_coming = agenda.has_pin_from(index)
     search = Search { ..self, goes_on, is_pin_coming, ahead: agenda.after(index) }
     var longer = search.advance(speeches, pins, index, drafts)
