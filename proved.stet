@@ -1,14 +1,60 @@
-// This file is only here for its proofs. The other claims share a few helpers with the code, such
-// as those that turn a region or a tail into a shape. These say what each means, so a slip can't
-// hide.
+// This file is only here for its proofs. The first few compare two calls. The other claims share a
+// few helpers with the code, such as those that turn a region or a tail into a shape, and the rest
+// of these say what each means, so a slip can't hide.
+import ./balloons { lay_out, lay_out_broken, lay_out_broken_pinned, lay_out_pinned }
 import ./src/geometry { Oval, Point, Quad, Rect, Shape, segment }
 import ./src/outline { Outline, Tail, joins }
-import ./src/passage { Passage, PassageWord }
-import ./src/piece { Piece, are_consecutive, is_rest }
+import ./src/passage { Breaking, Passage, PassageWord }
+import ./src/piece { Piece, are_consecutive, is_rest, reach }
+import ./src/pin { Pin, are_valid }
 import ./src/proofs/algebra { leg_is_shorter, square_grows }
 import ./src/rules { tails_end_by_their_speakers }
-import ./src/scene { Panel, Region }
+import ./src/scene { Lettering, Panel, Region, Speech }
 import ./src/separation { ExactPoint, Weights, are_disjoint, covers, is_blend }
+
+pub proof fn pinning_in_place_loses_no_speech(
+  panel: Panel,
+  speeches: [Speech],
+  lettering: Lettering,
+  pins: [Pin],
+) {
+  require every speech in speeches { speech.speaker < panel.mouths.size and speech.words.size > 0 }
+  require are_valid(pins, speeches.size)
+
+  spec free = lay_out(panel, speeches, lettering).balloons
+  spec are_in_place = every pin in pins {
+    pin.speech < free.size and free[pin.speech].outline.oval.center == pin.center
+  }
+
+  claim if are_in_place {
+    lay_out_pinned(panel, speeches, lettering, pins).balloons.size >= free.size
+  }
+}
+
+pub proof fn pinning_in_place_loses_no_word(
+  panel: Panel,
+  passages: [Passage],
+  lettering: Lettering,
+  breaking: Breaking,
+  pins: [Pin],
+) {
+  require every speech in passages { speech.speaker < panel.mouths.size and speech.words.size > 0 }
+  require are_valid(pins, passages.size)
+
+  spec free = lay_out_broken(panel, passages, lettering, breaking)
+  spec are_in_place = every pin in pins {
+    any i in 0..free.pieces.size {
+      free.pieces[i].speech == pin.speech
+        and free.pieces[i].start == 0
+        and free.balloons[i].outline.oval.center == pin.center
+    }
+  }
+
+  claim if are_in_place {
+    reach(lay_out_broken_pinned(panel, passages, lettering, breaking, pins).pieces)
+      >= reach(free.pieces)
+  }
+}
 
 pub proof fn no_protected_point_is_covered(balloon: Oval, region: Region, point: Point) {
   require are_disjoint(:oval(balloon), region.shape()), region.holds(point)
