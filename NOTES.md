@@ -15,6 +15,7 @@ None.
 9. If a speech that I pinned gets any balloons, the first is centered exactly on my point.
 10. Without pins, programs from before there were any work unchanged, and about as fast. Their layouts only ever change to ones that place more words.
 11. If my panel's first sentence is placed whole when nothing follows it, it's placed whole whatever follows.
+12. Pinning balloons just where the package put them without pins never places fewer words.
 
 ## Other rules that a user would notice
 - A balloon is below another if its top is no higher than the other's bottom. It's level if its top is between the other's top and bottom. It's farther along if it starts past the other's middle, and its own middle is past the other's end. Each balloon follows every earlier one, and not just the previous one.

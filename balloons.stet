@@ -136,6 +136,9 @@ fn layout_of(panel: Panel, speeches: [Speech], pins: [Point?], lettering: Letter
     if pins[i] is some(center) { balloon.outline.oval.center == center }
   }
 
+  claim result.balloons.map(balloon => balloon.outline)
+    == fullest_draft(panel, speeches, pins, lettering).outlines
+
   draft = fullest_draft(panel, speeches, pins, lettering)
   Layout {
     balloons: balloons_of(draft, speeches, pins, panel, lettering),
@@ -231,6 +234,9 @@ fn broken_layout_of(job: Job) -> BrokenLayout {
   claim every i, part in result.pieces {
     if job.pin_for(part) is some(center) { result.balloons[i].outline.oval.center == center }
   }
+
+  claim result.pieces == fullest_plan(job).script.pieces
+  claim result.balloons.map(balloon => balloon.outline) == fullest_plan(job).draft.outlines
 
   plan = fullest_plan(job)
   BrokenLayout {

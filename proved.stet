@@ -1,16 +1,57 @@
 // This file is only here for its proofs. The first few compare two calls. The other claims share a
 // few helpers with the code, such as those that turn a region or a tail into a shape, and the rest
 // of these say what each means, so a slip can't hide.
-import ./balloons { lay_out, lay_out_broken, lay_out_broken_pinned, lay_out_pinned }
+import ./balloons { BrokenLayout, lay_out, lay_out_broken, lay_out_broken_pinned, lay_out_pinned }
 import ./src/geometry { Oval, Point, Quad, Rect, Shape, segment }
 import ./src/outline { Outline, Tail, joins }
 import ./src/passage { Breaking, Passage, PassageWord }
 import ./src/piece { Piece, are_consecutive, is_rest, reach }
-import ./src/pin { Pin, are_valid }
+import ./src/pin { Pin, by_speech }
 import ./src/proofs/algebra { leg_is_shorter, square_grows }
 import ./src/rules { tails_end_by_their_speakers }
 import ./src/scene { Lettering, Panel, Region, Speech }
 import ./src/separation { ExactPoint, Weights, are_disjoint, covers, is_blend }
+
+pub proof fn first_sentence_stays_whole(
+  panel: Panel,
+  passages: [Passage],
+  lettering: Lettering,
+  breaking: Breaking,
+) {
+  require passages.size > 0
+
+  spec sentence = passages[0].first_sentence()
+  claim if lay_out_broken(panel, [sentence], lettering, breaking) returns alone {
+    if lay_out_broken(panel, passages, lettering, breaking) returns followed {
+      if alone.deferred.is_empty() { reach(followed.pieces) >= (0, sentence.words.size) }
+    }
+  }
+}
+
+// `own` is the first speech's pin, if it has one.
+pub proof fn first_sentence_stays_whole_with_pins(
+  panel: Panel,
+  passages: [Passage],
+  lettering: Lettering,
+  breaking: Breaking,
+  pins: [Pin],
+  own: [Pin],
+) {
+  require passages.size > 0, own == pins.filter(pin => pin.speech == 0)
+
+  spec sentence = passages[0].first_sentence()
+  claim if lay_out_broken_pinned(panel, [sentence], lettering, breaking, own) returns alone {
+    if lay_out_broken_pinned(panel, passages, lettering, breaking, pins) returns followed {
+      if alone.deferred.is_empty() { reach(followed.pieces) >= (0, sentence.words.size) }
+    }
+  }
+
+  prove if by_speech(own, 1) returns first {
+    if by_speech(pins, passages.size) returns centers {
+      first[0] == centers[0] and first == centers[..1]
+    }
+  }
+}
 
 pub proof fn pinning_in_place_loses_no_speech(
   panel: Panel,
@@ -18,16 +59,15 @@ pub proof fn pinning_in_place_loses_no_speech(
   lettering: Lettering,
   pins: [Pin],
 ) {
-  require every speech in speeches { speech.speaker < panel.mouths.size and speech.words.size > 0 }
-  require are_valid(pins, speeches.size)
-
-  spec free = lay_out(panel, speeches, lettering).balloons
-  spec are_in_place = every pin in pins {
-    pin.speech < free.size and free[pin.speech].outline.oval.center == pin.center
-  }
-
-  claim if are_in_place {
-    lay_out_pinned(panel, speeches, lettering, pins).balloons.size >= free.size
+  claim if lay_out(panel, speeches, lettering) returns free {
+    if lay_out_pinned(panel, speeches, lettering, pins) returns pinned {
+      if (every pin in pins {
+        0 <= pin.speech < free.balloons.size
+          and free.balloons[pin.speech].outline.oval.center == pin.center
+      }) {
+        pinned.balloons.size >= free.balloons.size
+      }
+    }
   }
 }
 
@@ -38,21 +78,20 @@ pub proof fn pinning_in_place_loses_no_word(
   breaking: Breaking,
   pins: [Pin],
 ) {
-  require every speech in passages { speech.speaker < panel.mouths.size and speech.words.size > 0 }
-  require are_valid(pins, passages.size)
-
-  spec free = lay_out_broken(panel, passages, lettering, breaking)
-  spec are_in_place = every pin in pins {
-    any i in 0..free.pieces.size {
-      free.pieces[i].speech == pin.speech
-        and free.pieces[i].start == 0
-        and free.balloons[i].outline.oval.center == pin.center
+  claim if lay_out_broken(panel, passages, lettering, breaking) returns free {
+    if lay_out_broken_pinned(panel, passages, lettering, breaking, pins) returns pinned {
+      if (every pin in pins { is_in_place(pin, free) }) {
+        reach(pinned.pieces) >= reach(free.pieces)
+      }
     }
   }
+}
 
-  claim if are_in_place {
-    reach(lay_out_broken_pinned(panel, passages, lettering, breaking, pins).pieces)
-      >= reach(free.pieces)
+spec fn is_in_place(pin: Pin, layout: BrokenLayout) -> Bool {
+  any i in 0..min(layout.pieces.size, layout.balloons.size) {
+    layout.pieces[i].speech == pin.speech
+      and layout.pieces[i].start == 0
+      and layout.balloons[i].outline.oval.center == pin.center
   }
 }
 

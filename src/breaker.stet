@@ -1,6 +1,6 @@
 // Chooses where a dialogue's speeches break, and where its panel ends.
 import ./division { preferred_breaks }
-import ./drafter { keeping_pins }
+import ./drafter { going_on_from_pin }
 import ./explorer { explore }
 import ./passage { Passage, WordLimit }
 import ./piece { Piece, can_begin, closed, go_on_to, reach }
@@ -72,8 +72,8 @@ fn preferred_pieces(passages: [Passage], limit: WordLimit) -> List<Piece> {
   pieces
 }
 
-// As many of the pieces as `lay_out` would place, except that a first word gets no second look.
-// That only comes if every division leaves the panel empty.
+// As many of the pieces as a search for `lay_out` would place. What else that tries is left until
+// every division has been searched.
 fn place(pieces: [Piece], job: Job) -> Plan {
   proved require job.is_sound(), can_begin(pieces, job.passages, job.breaking.word_limit)
   claim result.begins(job)
@@ -87,7 +87,7 @@ fn place(pieces: [Piece], job: Job) -> Plan {
 
   pins = pieces[..speeches.size].map(piece => job.pin_for(piece))
   found = best_draft(job.panel, speeches, pins, job.lettering)
-  draft = keeping_pins(found, job.panel, speeches, pins, job.lettering)
+  draft = going_on_from_pin(found, job.panel, speeches, pins, job.lettering)
   count = draft.outlines.size
   script = Script { pieces: pieces[..count], speeches: speeches[..count], pins: pins[..count] }
   Plan { script, draft }

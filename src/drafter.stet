@@ -1,9 +1,14 @@
 // Places a dialogue's speeches whole, and tries again where a search is known to fall short.
 import ./geometry { Point }
-import ./pin { with_first }
+import ./horizon { ends_to_retry }
+import ./pin { are_met, next_pinned, no_pins, with_first }
 import ./scene { Lettering, Panel, Speech }
 import ./scout { find_site }
 import ./search { Draft, agenda_for, best_draft }
+
+spec fn are_sound(panel: Panel, speeches: [Speech], pins: [Point?]) -> Bool {
+  pins.size == speeches.size and every speech in speeches { speech.speaker < panel.mouths.size }
+}
 
 pub fn fullest_draft(
   panel: Panel,
@@ -11,49 +16,92 @@ pub fn fullest_draft(
   pins: [Point?],
   lettering: Lettering,
 ) -> Draft {
-  proved require pins.size == speeches.size
-  proved require speeches.all(speech => speech.speaker < panel.mouths.size)
-  claim result.places(result.outlines.size, speeches, pins, panel, lettering)
-  claim result.can_end(panel)
+  proved require are_sound(panel, speeches, pins)
+  claim result.answers(speeches, pins, panel, lettering)
+  claim if pins.all(pin => pin is none) {
+    identical(result, opened_draft(panel, speeches, pins, lettering))
+  }
 
-  keeping_pins(opened_draft(panel, speeches, pins, lettering), panel, speeches, pins, lettering)
+  claim if pins.any(pin => pin is not none)
+      and unpinned_draft(panel, speeches, pins, lettering) is some(draft) {
+    result.outlines.size >= draft.outlines.size
+  }
+
+  found = opened_draft(panel, speeches, pins, lettering)
+  if pins.all(pin => pin is none) { return found }
+  best = going_on_from_pin(found, panel, speeches, pins, lettering)
+  whole = or_unpinned(best, speeches.size, panel, speeches, pins, lettering)
+
+  // What's before a deferred pin is laid out as if the dialogue ended there.
+  end = next_pinned(pins, whole.outlines.size) else return whole
+  or_unpinned(whole, end, panel, speeches, pins, lettering)
 }
 
-// What a search found, or a draft that places more.
-//
 // A search counts on a chain's next balloon to bring its tail, and that can crowd out the drafts in
-// which a pinned balloon has one. So it's tried as if the dialogue ended there, and then carried
-// on.
-pub fn keeping_pins(
+// which a pinned balloon has one. So it's tried as if the dialogue ended there, and carried on.
+pub fn going_on_from_pin(
   found: Draft,
   panel: Panel,
   speeches: [Speech],
   pins: [Point?],
   lettering: Lettering,
 ) -> Draft {
-  proved require pins.size == speeches.size
-  proved require speeches.all(speech => speech.speaker < panel.mouths.size)
-  proved require found.places(found.outlines.size, speeches, pins, panel, lettering)
-  proved require found.can_end(panel)
-  claim result.places(result.outlines.size, speeches, pins, panel, lettering)
-  claim result.can_end(panel)
+  proved require are_sound(panel, speeches, pins), found.answers(speeches, pins, panel, lettering)
+  claim result.answers(speeches, pins, panel, lettering)
 
   speakers = speeches.map(speech => speech.speaker)
-  for end in reverse agenda_for(panel, speeches, pins, lettering).ends_inside_chains(speakers) {
-    if found.outlines.size >= end { break }
-    start = opened_draft(panel, speeches[..end], pins[..end], lettering)
+  agenda = agenda_for(panel, speeches, pins, lettering)
+  for end in reverse ends_to_retry(agenda, found.progress(), speakers, pins) {
+    ending = opened_draft(panel, speeches[..end], pins[..end], lettering)
+    start = or_unpinned(ending, end, panel, speeches, pins, lettering)
     if start.outlines.size == end { return best_draft(panel, speeches, pins, lettering, start) }
   }
 
   found
 }
 
+// A pin changes which drafts a search keeps, even if it's met. So the draft that the speeches
+// before `end` get without pins is used, if it's on them anyway and places more than its rival.
+fn or_unpinned(
+  rival: Draft,
+  end: Size,
+  panel: Panel,
+  speeches: [Speech],
+  pins: [Point?],
+  lettering: Lettering,
+) -> Draft {
+  proved require are_sound(panel, speeches, pins), rival.answers(speeches, pins, panel, lettering)
+  proved require end <= speeches.size
+  claim result.answers(speeches, pins, panel, lettering)
+  claim result.outlines.size >= rival.outlines.size
+  claim if pins[..end].any(pin => pin is not none)
+      and unpinned_draft(panel, speeches[..end], pins[..end], lettering) is some(draft) {
+    result.outlines.size >= draft.outlines.size
+  }
+
+  if rival.outlines.size >= end or pins[..end].all(pin => pin is none) { return rival }
+  draft = unpinned_draft(panel, speeches[..end], pins[..end], lettering) else return rival
+  if draft.outlines.size > rival.outlines.size { draft } else { rival }
+}
+
+// The draft that the speeches would get without their pins, if that's on all of them anyway.
+fn unpinned_draft(
+  panel: Panel,
+  speeches: [Speech],
+  pins: [Point?],
+  lettering: Lettering,
+) -> Draft? {
+  proved require are_sound(panel, speeches, pins)
+  claim if result is some(draft) { draft.answers(speeches, pins, panel, lettering) }
+
+  draft = opened_draft(panel, speeches, no_pins(speeches.size), lettering)
+  if are_met(pins, draft.outlines) { draft } else { none }
+}
+
 // A first speech of one word is placed if a pin could place it.
 fn opened_draft(panel: Panel, speeches: [Speech], pins: [Point?], lettering: Lettering) -> Draft {
-  proved require pins.size == speeches.size
-  proved require speeches.all(speech => speech.speaker < panel.mouths.size)
-  claim result.places(result.outlines.size, speeches, pins, panel, lettering)
-  claim result.can_end(panel)
+  proved require are_sound(panel, speeches, pins)
+  claim result.answers(speeches, pins, panel, lettering)
 
   draft = best_draft(panel, speeches, pins, lettering)
   if not draft.outlines.is_empty() or speeches.is_empty() or pins[0] is not none { return draft }

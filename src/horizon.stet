@@ -4,6 +4,7 @@
 // to its last pin, the next is run as if the dialogue ended before that. Dropping many pins that
 // way would be slow, so a trial checks whether the panel is full before the first of them anyway.
 import ./geometry { Point }
+import ./pin { next_pinned }
 import ./reservation { Agenda }
 
 // A trial has already got as far as `cleared`.
@@ -57,6 +58,22 @@ pub fn Horizon.moves_on(
   @limit = agenda.unreached(progress.started) else return false
   if not agenda.is_hopeless { @plan_trial(pins, progress) }
   true
+}
+
+// Where to try ending the dialogue, for the sake of pinned speeches that a search didn't finish.
+// There's no point if a whole speech before them had no room.
+pub fn ends_to_retry(
+  agenda: Agenda,
+  progress: Progress,
+  speakers: [Size],
+  pins: [Point?],
+) -> List<Size> {
+  require agenda.end <= speakers.size, speakers.size == pins.size, progress.finished <= pins.size
+  claim every end in result { 0 < end < agenda.end }
+
+  first = next_pinned(pins, progress.finished) else return []
+  if progress.started < first and fills_panel(progress, speakers[..first + 1]) { return [] }
+  agenda.ends_inside_chains(speakers).filter(end => end > first)
 }
 
 // Whether there's no room for all that comes before the last of these speakers' speeches. If just

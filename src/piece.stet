@@ -27,6 +27,19 @@ pub spec fn are_consecutive(pieces: [Piece], passages: [Passage]) -> Bool {
   }
 }
 
+// No piece is of a later speech than the last, and each speech has just one that starts it.
+pub proof fn keep_their_order(pieces: [Piece], passages: [Passage]) {
+  require are_consecutive(pieces, passages)
+  claim every later in 0..pieces.size {
+    every earlier in 0..later {
+      pieces[earlier].speech < pieces[later].speech
+        or (pieces[earlier].speech == pieces[later].speech and pieces[later].start > 0)
+    }
+  }
+
+  if pieces.size > 0 { keep_their_order(pieces[..pieces.size - 1], passages) }
+}
+
 // Whether the next word after the piece is this one.
 pub spec fn Piece.leads_to(self, speech: Int, word: Int, passages: [Passage]) -> Bool {
   @is_in(passages)

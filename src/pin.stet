@@ -1,5 +1,6 @@
 // Where the caller wants some of the balloons.
 import ./geometry { Point }
+import ./outline { Outline }
 
 // The first balloon of the speech at this position in the dialogue is centered on the point.
 pub data Pin { speech: Int, center: Point }
@@ -40,6 +41,12 @@ pub fn by_speech(pins: [Pin], speech_count: Size) -> List<Point?> fails PinError
     result.size == speech_count and every pin in pins { result[pin.speech] == pin.center }
   }
 
+  claim if succeeds {
+    every at, point in result {
+      point is none or any pin in pins { pin.speech == at }
+    }
+  }
+
   var centers = no_pins(speech_count)
   for i, Pin { speech, center } in pins {
     invariant every at, point in centers {
@@ -59,4 +66,25 @@ pub fn no_pins(speech_count: Size) -> List<Point?> { List<Point?>.filled(speech_
 // The same pins, and one for the first speech.
 pub fn with_first(center: Point, pins: [Point?]) -> List<Point?> {
   List.filled_by(pins.size, speech => if speech == 0 { center } else { pins[speech] })
+}
+
+// The first pinned speech from this one on.
+pub fn next_pinned(pins: [Point?], from: Size) -> Size? {
+  require from <= pins.size
+  claim if result is some(speech) { from <= speech < pins.size and pins[speech] is not none }
+
+  from + try pins[from..].find_where(pin => pin is not none)
+}
+
+// Whether each pinned speech has a balloon, which is on its pin.
+pub fn are_met(pins: [Point?], outlines: [Outline]) -> Bool {
+  claim result == every i, pin in pins {
+    if pin is some(center) { i < outlines.size and outlines[i].oval.center == center }
+  }
+
+  for i, pin in pins {
+    if pin is not none and outlines.get(i)?.oval.center != pin { return false }
+  }
+
+  true
 }

@@ -2,7 +2,8 @@
 import ./geometry { Point }
 import ./horizon { Progress }
 import ./passage { Breaking, Passage }
-import ./piece { Piece, can_begin, reach }
+import ./piece { Piece, can_begin, keep_their_order, reach }
+import ./pin { are_met, next_pinned }
 import ./scene { Lettering, Panel, Speech }
 import ./search { Draft }
 
@@ -25,6 +26,12 @@ pub spec fn Job.is_sound(self) -> Bool {
   @pins.size == @passages.size and every passage in @passages {
     passage.speaker < @panel.mouths.size and passage.words.size > 0
   }
+}
+
+pub fn Job.has_no_pins(self) -> Bool { @pins.all(pin => pin is none) }
+
+pub fn Job.is_one_sentence(self) -> Bool {
+  @passages is [only] and only.first_sentence_size() == only.words.size
 }
 
 // As if the dialogue ended before this speech.
@@ -76,6 +83,19 @@ pub spec fn Plan.begins(self, job: Job) -> Bool {
     and @draft.can_end(job.panel)
 }
 
+// Whether each pinned speech has a balloon, and its first is on its pin.
+pub spec fn Plan.is_on(self, pins: [Point?]) -> Bool {
+  every speech, pin in pins {
+    if pin is some(center) {
+      any i in 0..min(@script.pieces.size, @draft.outlines.size) {
+        @script.pieces[i].speech == speech
+          and @script.pieces[i].start == 0
+          and @draft.outlines[i].oval.center == center
+      }
+    }
+  }
+}
+
 pub spec fn Plan.answers(self, job: Job) -> Bool {
   @begins(job) and if @script.pieces.last() is some(last) { last.can_end_panel(job.passages) }
 }
@@ -89,6 +109,22 @@ pub fn Plan.carried(self, part: Job, job: Job) -> Plan {
     ..self,
     script: Script { ..@script, pins: @script.pieces.map(piece => job.pin_for(piece)) },
   }
+}
+
+// The same pieces and balloons, if each of the job's pinned speeches has its first on its pin.
+pub fn Plan.pinned(self, free: Job, job: Job) -> Plan? {
+  proved require @answers(free), job.is_sound(), identical(free, Job { ..job, pins: free.pins })
+  claim if result is some(plan) { plan.answers(job) and plan.script.pieces == @script.pieces }
+  claim if @is_on(job.pins) { result is not none }
+
+  pins = List.filled_by(@script.pieces.size, i => job.pin_for(@script.pieces[i]))
+  proof keep_their_order(@script.pieces, job.passages)
+  if next_pinned(job.pins, @progress(free).started) is not none
+      or not are_met(pins, @draft.outlines) {
+    return none
+  }
+
+  Plan { ..self, script: Script { ..@script, pins } }
 }
 
 pub fn Plan.reach(self) -> (Size, Size) { reach(@script.pieces) }

@@ -4,45 +4,108 @@ import ./division { allowed_breaks }
 import ./drafter { pin_for_word }
 import ./explorer { agenda_for, explore }
 import ./geometry { Length, max_coordinate }
+import ./horizon { ends_to_retry }
 import ./passage { Passage, WordLimit }
 import ./piece { Piece }
-import ./pin { with_first }
+import ./pin { next_pinned, no_pins, with_first }
 import ./plan { Job, Plan }
 import ./scene { Speech, Word }
 
-// A search counts on a chain's next balloon to bring its tail, and that can crowd out the plans in
-// which a pinned speech has one. So it's tried as if the dialogue ended there, and then carried on.
 pub fn fullest_plan(job: Job) -> Plan {
   proved require job.is_sound()
   claim result.answers(job)
+  claim if job.has_no_pins() { identical(result, searched_plan(job)) }
+  claim if job.is_one_sentence() { result.reach() <= sentence_plan(job).reach() }
+  claim result.reach() >= searched_plan(job).reach()
+  claim if unpinned_plan(job) is some(plan) { result.reach() >= plan.reach() }
 
-  var best = searched_plan(job)
+  found = searched_plan(job)
+  if job.has_no_pins() { return found }
+  whole = or_unpinned(going_on_from_pin(found, job), job, job)
+
+  // What's before a deferred pin is laid out as if the dialogue ended there.
+  end = next_pinned(job.pins, whole.progress(job).started) else return whole
+  or_unpinned(whole, job.until(end), job)
+}
+
+// A search counts on a chain's next balloon to bring its tail, and that can crowd out the plans in
+// which a pinned speech has one. So it's tried as if the dialogue ended there, and then carried on.
+fn going_on_from_pin(found: Plan, job: Job) -> Plan {
+  proved require job.is_sound(), found.answers(job)
+  claim result.answers(job) and result.reach() >= found.reach()
+  claim if job.passages.size == 1 { identical(result, found) }
+
+  var best = copy found
   speakers = job.passages.map(passage => passage.speaker)
-  for end in reverse agenda_for(job, job.passages.size).ends_inside_chains(speakers) {
+  agenda = agenda_for(job, job.passages.size)
+  for end in reverse ends_to_retry(agenda, found.progress(job), speakers, job.pins) {
     if best.progress(job).finished >= end { break }
     part = job.until(end)
-    start = searched_plan(part)
+    start = or_unpinned(searched_plan(part), part, part)
     if start.progress(part).started == end { best = going_on(start, part, best, job) }
   }
 
   best
 }
 
-// The same goes for the first sentence, with or without a pin.
+// A pin changes which drafts a search keeps, even if it's met. So the plan that the start of the
+// job gets without pins is used, if it's on them anyway and places more than its rival.
+fn or_unpinned(rival: Plan, part: Job, job: Job) -> Plan {
+  proved require rival.answers(job), part.starts(job)
+  claim result.answers(job) and result.reach() >= rival.reach()
+  claim result.reach() == rival.reach() or unpinned_plan(part)?.reach() == result.reach()
+  claim if not part.has_no_pins() and unpinned_plan(part) is some(plan) {
+    result.reach() >= plan.reach()
+  }
+
+  if rival.progress(job).finished >= part.passages.size or part.has_no_pins() { return rival }
+  plan = unpinned_plan(part) else return rival
+  if plan.reach() > rival.reach() { plan.carried(part, job) } else { rival }
+}
+
+// The plan that the job would get without its pins, if that's on all of them anyway.
+fn unpinned_plan(job: Job) -> Plan? {
+  proved require job.is_sound()
+  claim if result is some(plan) { plan.answers(job) }
+
+  pins = no_pins(job.passages.size)
+  free = Job { ..job, pins }
+  searched_plan(free).pinned(free, job)
+}
+
+// The rest of its chain can crowd out a first sentence too, with or without a pin. So one that
+// isn't placed whole is tried by itself, and carried on.
 fn searched_plan(job: Job) -> Plan {
+  proved require job.is_sound()
+  claim result.answers(job)
+  claim if job.is_one_sentence() { identical(result, prompt_plan(job)) }
+  claim if job.passages.size > 0 and not job.is_one_sentence() {
+    spec opening = job.passages[0]
+    result.reach() >= (0, opening.first_sentence_size())
+      or result.reach()
+        >= sentence_plan(Job { ..job, passages: [opening.first_sentence()], pins: job.pins[..1] })
+          .reach()
+  }
+
+  plan = prompt_plan(job)
+  opening = job.passages.first() else return plan
+  if plan.reach() >= (0, opening.first_sentence_size()) or job.is_one_sentence() { return plan }
+  sentence = [opening.first_sentence()]
+  part = Job { ..job, passages: sentence, pins: job.pins[..1] }
+  going_on(sentence_plan(part), part, plan, job)
+}
+
+// What `fullest_plan` comes to for a job of one sentence, which has no shorter one to try.
+fn sentence_plan(job: Job) -> Plan {
   proved require job.is_sound()
   claim result.answers(job)
 
   plan = prompt_plan(job)
-  opening = job.passages.first() else return plan
-  size = opening.first_sentence_size()
-  if plan.reach() >= (0, size) or (job.passages.size == 1 and size == opening.words.size) {
-    return plan
-  }
-
-  sentence = [opening.first_sentence()]
-  part = Job { ..job, passages: sentence, pins: job.pins[..1] }
-  going_on(prompt_plan(part), part, plan, job)
+  if job.has_no_pins() or plan.finishes(job.passages) { return plan }
+  pins = no_pins(job.passages.size)
+  free = Job { ..job, pins }
+  other = prompt_plan(free).pinned(free, job) else return plan
+  if other.reach() > plan.reach() { other } else { plan }
 }
 
 // The plan for the start of the job and whatever fits after it, if that start beats its rival.

@@ -28,6 +28,10 @@ pub type Draft {
 
 pub fn Draft.new() -> Draft { Draft {} }
 
+pub fn Draft.progress(self) -> Progress {
+  Progress { started: @outlines.size, finished: @outlines.size }
+}
+
 // Whether its last chain has left its tail to a later balloon.
 pub fn Draft.is_waiting(self) -> Bool { @tail_cost == missing_tail_cost }
 
@@ -59,6 +63,16 @@ pub spec fn Draft.can_end(self, panel: Panel) -> Bool {
   every_chain_has_a_tail(@outlines) and tails_end_by_their_speakers(@outlines, panel)
 }
 
+pub spec fn Draft.answers(
+  self,
+  speeches: [Speech],
+  pins: [Point?],
+  panel: Panel,
+  lettering: Lettering,
+) -> Bool {
+  @places(@outlines.size, speeches, pins, panel, lettering) and @can_end(panel)
+}
+
 // Places as many speeches as it can, and only packs them as tightly as that takes. `pins` has an
 // item for each speech. The balloons of `start` stay where they are.
 pub fn best_draft(
@@ -70,8 +84,7 @@ pub fn best_draft(
 ) -> Draft {
   proved require pins.size == speeches.size
   proved require speeches.all(speech => speech.speaker < panel.mouths.size)
-  proved require start.places(start.outlines.size, speeches, pins, panel, lettering)
-  proved require start.can_end(panel)
+  proved require start.answers(speeches, pins, panel, lettering)
   claim result.outlines.size >= start.outlines.size
   claim result.places(result.outlines.size, speeches, pins, panel, lettering)
   claim result.can_end(panel)
@@ -92,8 +105,7 @@ pub fn best_draft(
       if draft.outlines.size > best.outlines.size { best = draft }
     }
 
-    progress = Progress { started: best.outlines.size, finished: best.outlines.size }
-    if not horizon.moves_on(agenda, progress, speakers, pins) { return best }
+    if not horizon.moves_on(agenda, best.progress(), speakers, pins) { return best }
   }
 }
 
@@ -138,8 +150,7 @@ const neck_length_cost = 1.5
 fn Search.run(self, speeches: [Speech], pins: [Point?], agenda: Agenda, start: Draft) -> Draft {
   proved require pins.size == speeches.size, agenda.end <= speeches.size, agenda.is_for(@panel)
   proved require speeches.all(speech => speech.speaker < @panel.mouths.size)
-  proved require start.places(start.outlines.size, speeches, pins, @panel, @lettering)
-  proved require start.can_end(@panel)
+  proved require start.answers(speeches, pins, @panel, @lettering)
   claim result.places(result.outlines.size, speeches, pins, @panel, @lettering)
   claim result.can_end(@panel)
 
