@@ -8,6 +8,7 @@ import ./src/passage { Breaking, Passage, PassageWord }
 import ./src/piece { Piece, are_consecutive, is_rest, reach }
 import ./src/pin { Pin, by_speech }
 import ./src/proofs/algebra { leg_is_shorter, square_grows }
+import ./src/proofs/points { at_scale }
 import ./src/rules { tails_end_by_their_speakers }
 import ./src/scene { Lettering, Panel, Region, Speech }
 import ./src/separation { ExactPoint, Weights, are_disjoint, covers, is_blend }
@@ -92,19 +93,6 @@ spec fn is_in_place(pin: Pin, layout: BrokenLayout) -> Bool {
     layout.pieces[i].speech == pin.speech
       and layout.pieces[i].start == 0
       and layout.balloons[i].outline.oval.center == pin.center
-  }
-}
-
-pub proof fn no_protected_point_is_covered(balloon: Oval, region: Region, point: Point) {
-  require are_disjoint(:oval(balloon), region.shape()), region.holds(point)
-  claim not balloon.holds(point)
-
-  match region {
-    :oval(oval) => { oval_covers(balloon, point, 1) }
-    :rect(rect) => {
-      (width, height) = (max(rect.width(), 1), max(rect.height(), 1))
-      rect_covers(rect, point, width, height)
-    }
   }
 }
 
@@ -285,28 +273,4 @@ proof fn steps_are_parallel(x: Int, y: Int, next_x: Int, next_y: Int, a: Int, b:
 proof fn diagonal_is_longest(length: Int, across: Int, down: Int) {
   require length.abs() <= max(across.abs(), down.abs())
   claim length * length <= across * across + down * down
-}
-
-spec fn at_scale(point: Point, scale: Int) -> ExactPoint {
-  ExactPoint { x: point.x * scale, y: point.y * scale, scale }
-}
-
-proof fn oval_covers(oval: Oval, point: Point, scale: Int) {
-  require scale > 0
-  claim if oval.holds(point) { covers(:oval(oval), at_scale(point, scale)) }
-}
-
-proof fn rect_covers(rect: Rect, point: Point, width: Int, height: Int) {
-  require rect.holds(point), width == max(rect.width(), 1), height == max(rect.height(), 1)
-  claim covers(rect.shape(), at_scale(point, width * height))
-
-  (x, y) = (point.x - rect.left, point.y - rect.top)
-  weights = Weights {
-    a: (width - x) * (height - y),
-    b: x * (height - y),
-    c: x * y,
-    d: (width - x) * y,
-  }
-
-  prove rect.shape() is :quad(quad) and is_blend(at_scale(point, width * height), quad, weights)
 }

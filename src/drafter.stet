@@ -2,8 +2,9 @@
 import ./geometry { Point }
 import ./horizon { ends_to_retry }
 import ./pin { are_met, next_pinned, no_pins, with_first }
+import ./proofs/room { placed_balloon_has_room }
 import ./scene { Lettering, Panel, Speech }
-import ./scout { find_site }
+import ./scout { find_site, has_no_room }
 import ./search { Draft, agenda_for, best_draft }
 
 spec fn are_sound(panel: Panel, speeches: [Speech], pins: [Point?]) -> Bool {
@@ -93,6 +94,34 @@ fn unpinned_draft(
 ) -> Draft? {
   proved require are_sound(panel, speeches, pins)
   claim if result is some(draft) { draft.answers(speeches, pins, panel, lettering) }
+  claim if opened_draft(panel, speeches, no_pins(speeches.size), lettering) returns free {
+    if are_met(pins, free.outlines) { identical(result, some(free)) }
+  }
+
+  // An artist may drag a pin across a face, and that shouldn't cost a whole search.
+  for i, pin in pins {
+    word = speeches[i].words.first() else continue
+    if pin is some(center) and has_no_room(center, word.width, panel, lettering) {
+      prove if opened_draft(panel, speeches, no_pins(speeches.size), lettering) returns free {
+        not are_met(pins, free.outlines)
+      } by {
+        spec free = opened_draft(panel, speeches, no_pins(speeches.size), lettering)
+        if i < free.outlines.size {
+          placed_balloon_has_room(
+            free,
+            speeches,
+            no_pins(speeches.size),
+            panel,
+            lettering,
+            i,
+            word.width,
+          )
+        }
+      }
+
+      return none
+    }
+  }
 
   draft = opened_draft(panel, speeches, no_pins(speeches.size), lettering)
   if are_met(pins, draft.outlines) { draft } else { none }

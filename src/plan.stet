@@ -5,6 +5,7 @@ import ./passage { Breaking, Passage }
 import ./piece { Piece, can_begin, keep_their_order, reach }
 import ./pin { are_met, next_pinned }
 import ./scene { Lettering, Panel, Speech }
+import ./scout { has_no_room }
 import ./search { Draft }
 
 pub data Job {
@@ -32,6 +33,19 @@ pub fn Job.has_no_pins(self) -> Bool { @pins.all(pin => pin is none) }
 
 pub fn Job.is_one_sentence(self) -> Bool {
   @passages is [only] and only.first_sentence_size() == only.words.size
+}
+
+pub fn Job.has_pin_without_room(self) -> Bool {
+  proved require @is_sound()
+
+  for i, pin in @pins {
+    if pin is some(center)
+        and has_no_room(center, @passages[i].words[0].width, @panel, @lettering) {
+      return true
+    }
+  }
+
+  false
 }
 
 // As if the dialogue ended before this speech.

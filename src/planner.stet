@@ -9,13 +9,17 @@ import ./passage { Passage, WordLimit }
 import ./piece { Piece }
 import ./pin { next_pinned, no_pins, with_first }
 import ./plan { Job, Plan }
+import ./proofs/room { pins_that_are_met_have_room }
 import ./scene { Speech, Word }
 
 pub fn fullest_plan(job: Job) -> Plan {
   proved require job.is_sound()
   claim result.answers(job)
   claim if job.has_no_pins() { identical(result, searched_plan(job)) }
-  claim if job.is_one_sentence() { result.reach() <= sentence_plan(job).reach() }
+  claim if sentence_plan(job) returns alone {
+    if job.is_one_sentence() { result.reach() <= alone.reach() }
+  }
+
   claim result.reach() >= searched_plan(job).reach()
   claim if unpinned_plan(job) is some(plan) { result.reach() >= plan.reach() }
 
@@ -53,7 +57,10 @@ fn going_on_from_pin(found: Plan, job: Job) -> Plan {
 fn or_unpinned(rival: Plan, part: Job, job: Job) -> Plan {
   proved require rival.answers(job), part.starts(job)
   claim result.answers(job) and result.reach() >= rival.reach()
-  claim result.reach() == rival.reach() or unpinned_plan(part)?.reach() == result.reach()
+  claim result.reach() == rival.reach()
+    or (not part.has_no_pins()
+      and unpinned_plan(part) is some(plan)
+      and plan.reach() == result.reach())
   claim if not part.has_no_pins() and unpinned_plan(part) is some(plan) {
     result.reach() >= plan.reach()
   }
@@ -67,10 +74,30 @@ fn or_unpinned(rival: Plan, part: Job, job: Job) -> Plan {
 fn unpinned_plan(job: Job) -> Plan? {
   proved require job.is_sound()
   claim if result is some(plan) { plan.answers(job) }
+  claim if sentence_plan(job) returns alone {
+    if job.is_one_sentence() and not job.has_no_pins() and result is some(plan) {
+      plan.reach() <= alone.reach()
+    }
+  }
+
+  claim if searched_plan(Job { ..job, pins: no_pins(job.passages.size) }) returns plan {
+    if plan.is_on(job.pins) { result?.reach() == plan.reach() }
+  }
 
   pins = no_pins(job.passages.size)
   free = Job { ..job, pins }
-  searched_plan(free).pinned(free, job)
+  if job.has_pin_without_room() {
+    proof pins_that_are_met_have_room(searched_plan(free), free, job)
+    return none
+  }
+
+  plan = searched_plan(free)
+  prove if job.is_one_sentence() {
+    free.is_one_sentence() and identical(plan, prompt_plan(free))
+  }
+
+  prove if job.is_one_sentence() { plan.reach() <= (0, job.passages[0].words.size) }
+  plan.pinned(free, job)
 }
 
 // The rest of its chain can crowd out a first sentence too, with or without a pin. So one that
@@ -101,7 +128,7 @@ fn sentence_plan(job: Job) -> Plan {
   claim result.answers(job)
 
   plan = prompt_plan(job)
-  if job.has_no_pins() or plan.finishes(job.passages) { return plan }
+  if job.has_no_pins() or plan.finishes(job.passages) or job.has_pin_without_room() { return plan }
   pins = no_pins(job.passages.size)
   free = Job { ..job, pins }
   other = prompt_plan(free).pinned(free, job) else return plan

@@ -104,3 +104,21 @@ fn halves_of(cell: Rect) -> [Rect; 2]? {
   if cell.height() == 0 { return none }
   [Rect { ..cell, bottom: y }, Rect { ..cell, top: y + 1 }]
 }
+
+// Whether a balloon that starts with a word of this width would plainly be outside the frame, or on
+// a region, if it had this center.
+pub fn has_no_room(center: Point, word_width: Length, panel: Panel, lettering: Lettering) -> Bool {
+  room = panel.frame.inset(lettering.gap) else return true
+  (across, down) = (word_width / 2, lettering.line_height / 2)
+  Point { x, y } = center
+  if x - across < room.left
+      or x + across > room.right
+      or y - down < room.top
+      or y + down > room.bottom {
+    return true
+  }
+
+  [Point(x - across, y), Point(x + across, y), Point(x, y - down), Point(x, y + down), center].any(
+    point => { panel.keep_clear.any(region => region.holds(point)) }
+  )
+}
