@@ -92,6 +92,12 @@ pub fn neck_between(earlier: Oval, later: Oval, line_height: PositiveLength) -> 
   }
 }
 
+// No neck between these ovals is shorter.
+pub fn shortest_neck(one: Oval, other: Oval) -> F64 {
+  reach = max(one.radius_x, one.radius_y) + max(other.radius_x, other.radius_y)
+  distance(one.center, other.center) - F64(reach + 1)
+}
+
 // Whether a neck from the last balloon to this center would plainly cross a region, another balloon
 // or another speaker's tail. That's much quicker to see than it is to make the neck and check it.
 pub fn is_walled_off(center: Point, outlines: [Outline], panel: Panel) -> Bool {

@@ -46,7 +46,7 @@ pub fn Reservation.new(
     oval = Oval { center: pin, radius_x: shape.radius_x, radius_y: shape.radius_y }
     if not fits_picture(:oval(oval), panel, lettering.gap) { continue }
     bare = Outline { speaker: least.speaker, oval, tail: none, neck: none }
-    cost = bulk_cost * shape.bulk()
+    cost = bulk_cost * shape.bulk
     if may_be_joined { offer(edit options, bare, cost + tailless_cost) }
 
     tail = target.aim_from(oval)?.tail else continue

@@ -3,7 +3,7 @@
 // After each speech, it keeps the cheapest draft for each neighborhood that the latest balloon
 // could be in. So a draft that looks worse now, but leaves more room, is still there when a later
 // speech needs that room.
-import ./connectors { is_barred, is_walled_off, neck_between }
+import ./connectors { is_barred, is_walled_off, neck_between, shortest_neck }
 import ./finder { Finder }
 import ./geometry { Length, Oval, Point, Rect }
 import ./horizon { Horizon, Progress }
@@ -315,13 +315,18 @@ fn Search.add(
   var cost = draft.cost + spot.cost
   if is_joined and draft.outlines.last() is some(previous) {
     cost -= draft.tail_cost
-    if cost + spot.tail_cost < budget
+    if choices.all(((_, tail_cost, _)) => cost + tail_cost >= budget) { return none }
+
+    // Most spots are ruled out here, before any time is spent on making a neck.
+    shortest = shortest_neck(previous.oval, spot.oval) / F64(@lettering.line_height)
+    least = cost + neck_length_cost * max(shortest - ideal_neck_length, 0.0)
+    if least + spot.tail_cost < budget
         and spot.tail is some(tail)
         and is_barred(tail, draft.outlines) {
       choices[0].1 = F64.infinity()
     }
 
-    if choices.all(((_, tail_cost, _)) => cost + tail_cost >= budget) { return none }
+    if choices.all(((_, tail_cost, _)) => least + tail_cost >= budget) { return none }
     if is_walled_off(spot.oval.center, draft.outlines, @panel) { return none }
     neck = try neck_between(previous.oval, spot.oval, @lettering.line_height)
     length = distance(neck.a, neck.b) / F64(@lettering.line_height)

@@ -139,10 +139,7 @@ pub fn Survey.spot_at(self, shape: Wrapping, x: Int, y: Int) -> Spot? {
   spot = Spot {
     oval,
     cell: @down.band_of(y) * @across.band_count() + @across.band_of(x),
-    cost: bulk_cost * shape.bulk()
-      + @cost_of_straying(oval.center)
-      + @cost_of_room(oval)
-      + crowding,
+    cost: bulk_cost * shape.bulk + @cost_of_straying(oval.center) + @cost_of_room(oval) + crowding,
     tail: none,
     tail_cost: F64.infinity(),
   }
@@ -166,7 +163,7 @@ fn Survey.cost_of_crowding(self, outline: Outline) -> F64? {
 
 // No spot for this shape with its center at this y costs less.
 pub fn Survey.least_cost_in_row(self, shape: Wrapping, y: Int) -> F64 {
-  bulk_cost * shape.bulk() + @effort.thrift * @in_lines(F64(y) + F64(shape.radius_y - @room.top))
+  bulk_cost * shape.bulk + @effort.thrift * @in_lines(F64(y) + F64(shape.radius_y - @room.top))
 }
 
 fn Survey.cost_of_straying(self, center: Point) -> F64 {

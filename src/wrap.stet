@@ -59,6 +59,7 @@ type TextLength = Int where 0 <= it <= max_text_length
 pub type Wrapping {
   pub readonly radius_x: PositiveLength,
   pub readonly radius_y: PositiveLength,
+  pub readonly bulk: F64,
   rows: List<Row>,
 } where rows.size <= max_extent
 
@@ -129,7 +130,7 @@ pub fn wrappings(
     }
   }
 
-  found.sort_by(wrapping => wrapping.bulk())
+  found.sort_by(wrapping => wrapping.bulk)
   found
 }
 
@@ -144,9 +145,9 @@ pub fn wrappings_at(pin: Point, words: [Word], lettering: Lettering, room: Rect)
 const ideal_aspect = 1.6
 
 // How much of the picture the oval seems to take, on a log scale. Flat and tall ones seem larger.
-pub fn Wrapping.bulk(self) -> F64 {
-  distortion = (F64(@radius_x) / F64(@radius_y) / ideal_aspect).ln()
-  F64(@radius_x * @radius_y).ln() + distortion * distortion
+fn bulk_of(radius_x: PositiveLength, radius_y: PositiveLength) -> F64 {
+  distortion = (F64(radius_x) / F64(radius_y) / ideal_aspect).ln()
+  F64(radius_x * radius_y).ln() + distortion * distortion
 }
 
 // An oval's height, as a percentage of its text's. A taller oval can be narrower.
@@ -178,7 +179,7 @@ fn wrappings_in(
     }
   }
 
-  fitting.sort_by(wrapping => wrapping.bulk())
+  fitting.sort_by(wrapping => wrapping.bulk)
   fitting
 }
 
@@ -267,7 +268,8 @@ fn narrowest_wrapping(
     )
   }
 
-  Wrapping { radius_x: radius_x + padding, radius_y: radius_y + padding, rows }
+  bulk = bulk_of(radius_x + padding, radius_y + padding)
+  Wrapping { radius_x: radius_x + padding, radius_y: radius_y + padding, bulk, rows }
 }
 
 // Where a line starts, measured from the balloon's center.
