@@ -115,6 +115,21 @@ fn behind_a_wall() -> Case {
   }
 }
 
+// Ten balloons can't be read before the first pin, so all twenty pins are deferred.
+fn many_deferred_pins() -> Case {
+  Case {
+    name: "a chain with many deferred pins",
+    panel: Panel { ..with_faces(520, 400, [Point(260, 390)]), keep_clear: [] },
+    passages: List.filled(30, says(0, "and so on")),
+    pins: List.filled_by(20, i => Pin {
+      speech: 10 + i,
+      center: Point(60 + i % 5 * 100, 40 + i / 5 * 80),
+    }),
+    least_words: 30,
+    time_limit: 10s,
+  }
+}
+
 fn main() -> u8 {
   var cases: List<Case> = [long_reply(Point(380, 90), 33), cut_off_reply(Point(50, 130))]
 
@@ -147,6 +162,6 @@ fn main() -> u8 {
     cases.extend([long, reply, pinned])
   }
 
-  cases.push(behind_a_wall())
+  cases.extend([behind_a_wall(), many_deferred_pins()])
   if cases.count(case => not case.passes()) == 0 { 0 } else { 1 }
 }

@@ -60,6 +60,10 @@ pub fn Horizon.moves_on(
   true
 }
 
+// Each takes several searches. A later pin can only be saved if every pin since the first that was
+// lost depends on it, as for their chain's tail.
+const most_retries = 2
+
 // Where to try ending the dialogue, for the sake of pinned speeches that a search didn't finish.
 // There's no point if a whole speech before them had no room.
 pub fn ends_to_retry(
@@ -73,7 +77,7 @@ pub fn ends_to_retry(
 
   first = next_pinned(pins, progress.finished) else return []
   if progress.started < first and fills_panel(progress, speakers[..first + 1]) { return [] }
-  agenda.ends_inside_chains(speakers).filter(end => end > first)
+  agenda.ends_inside_chains(speakers).filter(end => end > first).first_items(most_retries)
 }
 
 // Whether there's no room for all that comes before the last of these speakers' speeches. If just
