@@ -1,7 +1,7 @@
 # Notes
 
 ## Open questions
-None.
+- Should a speech be deferred quickly even if that could lose words? In a crowd, a speaker may only be able to get a tail from a balloon of one very short word. Searching for that can take 10 s and find nothing, but it sometimes places a whole chain. Rule 10 forbids placing fewer words, so the search is kept.
 
 ## Rules that must always hold
 1. My readers meet the balloons in the order I wrote them: each is below every earlier one, or level with it and farther along.
@@ -52,5 +52,6 @@ With pins:
 - A pinned balloon may get a flatter or taller oval than looks best, if that keeps it on its pin. Its height can be what lets it be read before a neighbor.
 - A chain that has a pin, or comes before one, may start where no tail could reach its speaker, if a later balloon of it has the tail. With breaking, only so many other divisions are tried for such a chain, so that a pin takes about a second at most.
 - With breaking, a pin is for its speech's first balloon, and doesn't change which division is preferred. A pinned first sentence, or first word, only has a place if that's on its pin.
+- If the layout without pins is on them all, and places more, it's the one that's used.
 - The last resort isn't used on a first sentence that fits, just to make room for a later pin.
 - A bad speech is reported before a bad pin. Of several bad pins, the first in the list is.

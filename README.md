@@ -151,15 +151,24 @@ The reply is on its pin, and the question has moved up so that it's still read f
 - **Any number of speeches may have a pin,** and the pins may come in any order.
 - **With breaking, a pin is for the speech's first balloon.** It doesn't change which division is preferred.
 - **Pins belong to one call,** and nothing in `deferred` carries one. A pin on a deferred speech takes no room: the speeches before it are laid out as if the dialogue ended there.
+- **Pinning balloons where they already are never places less,** though the others may move.
 - **A bad pin fails with a `PinError`,** which is `:no_such_speech` or `:pinned_twice`, and holds the position that the pin gave.
 
 ## Who a tail ends beside
-Readers give a line to whoever its tail ends by. So **a tail's tip is at most one and a half times as far from its own speaker's mouth as it is from any other mouth in the frame.** Distances are straight lines, whatever lies between. Every mouth in the frame or on its edge counts, even if its owner says nothing. The rule doesn't apply to a voice from off the panel. If no place is found that keeps it, the speech is deferred, with all that follow it.
+Readers give a line to whoever its tail ends by. So **a tail's tip is at most one and a half times as far from its own speaker's mouth as it is from any other mouth in the frame.** Distances are straight lines, whatever lies between. Every mouth in the frame or on its edge counts, even if its owner says nothing. The rule doesn't apply to a voice from off the panel, whose tail may end beside someone in it. If no place is found that keeps it, the speech is deferred, with all that follow it.
 
 A tail may still end somewhat nearer to another mouth than to its own. And since a tail never enters a region, a speaker who's deep inside one that they share may get no balloon. **Protecting each face by itself serves you best,** rather than whole figures or a group.
 
+## Limits
+- **An off-panel voice's tail may end beside someone in the panel.**
+- **A tail needs a line's height of room,** and at least four units. That's measured on the line from the balloon's center to the mouth, from the oval's edge to the mouth, or to the first region or edge of the frame in the way. So a pin that's closer than that to a face, or to the edge that a voice comes from, is deferred unless another balloon of its chain has the tail.
+- **A short speech and a long one, pinned at one height, may not both be placed.** The later one's top can't be higher than the earlier one's, and an oval is only stretched to about three times the height of its text.
+- **A mirrored panel may hold a different amount.**
+- **A very large panel that overflows can take minutes.**
+- **A very tight spot for a first word can be missed.** A panel doesn't stay empty if a pin could place its first word by itself, with its marks. That goes for any speech with breaking, and for a one-word speech without. In a frame of up to half a million square units, every whole point is considered, and only a spot with under a unit to spare may be missed. In a larger one, a spot may be missed if the balloon can't move by a 350th of the frame's longer side, both across and down.
+
 ## What's proved
-The proofs say that what's placed is right, and that nothing is lost. They don't say how much is placed, or how fast. Deferring every speech would satisfy them.
+The proofs say that what's placed is right, that nothing is lost, and how some calls compare. They don't say that anything is placed, or how fast. Deferring every speech would satisfy them.
 
 These rules are checked on every call, and it's proved that no layout gets past the checks if it breaks one.
 - Each balloon is below every earlier one, or level with it and farther along. NOTES.md defines those words.
@@ -185,10 +194,12 @@ These are proved with no such check.
 - Marks aside, the balloons' words followed by the deferred words are exactly your dialogue, each with its own speaker. Deferred words keep their widths and sentence ends, and later speeches are unchanged.
 - No balloon is over the limit, and a panel never ends inside any sentence but its first.
 - A mark follows the panel's last word, and the rest of that speech is flagged as continued, exactly when the panel ends inside a sentence. A mark also comes before a continued speech's first word. There are no other marks, and each counts in its line's width.
+- If the panel's first sentence is placed whole when nothing follows it, it's placed whole whatever follows. With pins, that's for the same pin on the first speech, and any on the others.
 
 The pinned forms have all the checks and proofs of the plain ones, except that they can also fail for a pin. These are proved of them too, with no check.
 - If a pinned speech gets any balloons, the first is centered exactly on its pin.
 - Given good speeches, they fail exactly when a pin has no speech, or two are for the same one.
+- If the layout without pins has each pinned speech's first balloon on its point, the layout with those pins gets at least as far into the dialogue.
 
 ## What's only tested
 - **Speeches that fit are placed.** The search tries many shapes and positions but not all, so in a crowded panel it can defer a speech that a person could squeeze in. The tests have it place:
@@ -196,16 +207,19 @@ The pinned forms have all the checks and proofs of the plain ones, except that t
   - a speech of up to 40 words, in an empty panel that's only as wide as it needs, and a sixth taller
   - as many speeches as trying every combination on a coarse lattice does, in 300 small panels
   - as many as it does today, in 100 random scenes
+  - the first word, in random cramped panels, if any pin on a lattice could place it
 - **Where speeches break, and how much is placed.** The preferred division is compared with every other, for short speeches. In random small panels, the tests check that:
-  - each break is an allowed one, and a first sentence isn't cut if it fits by itself
+  - each break is an allowed one
   - the layout is the preferred division's if all of that fits, and never has fewer sentences than that can end with
   - a panel is only empty if `lay_out` can't place the first word with its marks
 
   Not every division is tried. In about one overflowing panel in 40, `lay_out` could place the same pieces and one more sentence.
-- **Pinned speeches that fit are usually placed.** In 100 random scenes, pinning some or all of a finished layout's balloons where they are loses none. In a wider trial, pinning all of them lost none in 3,000 scenes. Pinning only some, or pinning with breaking, placed less in under one scene in 100. A pinned speech can also be deferred from a nearly empty panel, if its speaker has the next line (REVIEWS.md, bug 1).
+- **A pinned speech that's placed when the dialogue ends with it stays placed when its speaker has the next line.** The package tries the dialogue as if it ended there. To save time, it only does so for the first two such pins that it loses, and not if a whole speech before them has no room.
+- **Without breaking, a first speech that's placed by itself is placed whatever follows.**
+- With breaking, a chain is only deferred without a search, for want of a tail, if a search wouldn't have placed it.
 - The order of the pins doesn't matter, a deferred pin takes no room, and the preferred division is used if it fits on its pins.
 - An error gives the right reason and position, for a speech or a pin.
-- Without pins, layouts are as they were before there were pins.
+- Without pins, 80 sample layouts are as they were before there were pins. A layout may change, but only to one that places more words.
 - A tail stops half a line short of its mouth, or of the region or edge in its way.
 - A tail's line keeps clear of a mouth that's near it but not exactly on it, by the angle that NOTES.md gives.
 - Lines are centered and padded, tails and necks have some width, balloons sit near their speakers, and `Line.text` joins a line's words.
@@ -215,6 +229,6 @@ tests/inspector.tests also judges random layouts on the proved rules about ballo
 ## Speed
 Four speeches take about 20 ms. A panel that overflows takes about 0.4 s if it holds 10 balloons, and 3.5 s if it holds 21, however much is deferred. The time can grow with the square of the number placed, and grows with the panel too. A chain of 100 balloons takes about 8 s, and 20 speeches in a panel that's 50,000 lines high and wide take about 17 s. bench/main.stet times these.
 
-With breaking, a dialogue that fits takes as long as its pieces do. An ordinary panel that overflows takes 0.1 to 1.2 s, and a million deferred words add about 0.2 s. A panel that holds 24 balloons of 25 words takes about 8 s. A long speech whose every tail would end beside someone else can take a few seconds to be deferred. These were timed on a machine that takes about one and a half times as long as the figures above.
+With breaking, a dialogue that fits takes as long as its pieces do. An ordinary panel that overflows takes 0.1 to 1.2 s, and a million deferred words add about 0.2 s. A panel that holds 24 balloons of 25 words takes about 8 s. A speech that can get no tail is deferred in under a second, even in a crowd of 100, or in about 3 s if it has a million words. If a tail could only come from a balloon of one very short word, such as "I" in a gap between faces, the whole panel is searched for a way to get there, which took up to 10 s in that crowd. These were timed on a machine that takes about one and a half times as long as the figures above.
 
-With pins, an ordinary panel takes about 0.1 s, and usually about a second at most if it overflows. With breaking, some take over 7 s (REVIEWS.md, bug 2). A larger panel that overflows can take a few times as long as it does without pins. So can one whose speakers are so crowded that a chain's tail is hard to place, which took up to 3.5 s. These were timed on the slower machine too.
+With pins, an ordinary panel takes about 0.1 s, and usually about a second at most if it overflows. If anything is deferred, the panel is laid out without its pins too, in case that's on them and holds more. A larger panel that overflows, or a long chain with several pins that can't be kept, can take a few times as long as it does without pins. These were timed on the slower machine too. test/slow_panels.sh limits the time of the hardest pins and crowds.

@@ -1,4 +1,5 @@
 # Reviews
+Bugs 1 to 5 have since been fixed. The owner has settled the questions, and README.md gives the limits that remain.
 
 ## 2027-01-08, at 42443d9
 I found two bugs, both with pins. No layout broke a rule that must always hold, and nothing panicked.

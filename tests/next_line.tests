@@ -61,11 +61,15 @@ fn expect_first_sentence_to_stay(seed: u64) {
   size = rng.between(if has_pin { 9 } else { 18 }, 24)
   pins: List<Pin> = if has_pin { [any_pin(edit rng, 0, panel)] } else { [] }
   alone = says(0, sentence, size: size)
+  next = any_line(edit rng)
+  apart = [alone, says(rng.below(2), next, size: size)]
+  if pinned(panel, unbroken([alone]), pins).deferred.is_empty() {
+    expect not pinned(panel, unbroken(apart), pins).balloons.is_empty()
+  }
+
   if not proofread(panel, [alone], limit, pins, size).deferred.is_empty() { return }
 
-  next = any_line(edit rng)
   joined = [says(0, "{sentence} {next}", size: size)]
-  apart = [alone, says(rng.below(2), next, size: size)]
   expect word_counts(proofread(panel, joined, limit, pins, size)).sum() >= alone.words.size
   expect word_counts(proofread(panel, apart, limit, pins, size)).sum() >= alone.words.size
 }

@@ -104,6 +104,12 @@ test "a speech with no room on its pin is deferred, and not put near it" {
   expect pinned(room, exchange, [hopeless]) == Layout { balloons: [], deferred: exchange }
 }
 
+test "a pinned balloon needs a line's height of room for its tail" {
+  // The face starts at 190, and the flattest oval reaches 15 below its center.
+  expect pinned(room, [says(0, "Out.")], [pin(0, 150, 157)]).deferred.is_empty()
+  expect pinned(room, [says(0, "Out.")], [pin(0, 150, 158)]).balloons.is_empty()
+}
+
 test "of two pins that clash, the earlier speech's is kept" {
   clashing = each(pin(1, 200, 120), pin(1, 400, 30))
   expect centers(pinned(room, exchange, [clashing, pin(0, 200, 120)])) == [Point(200, 120)]
