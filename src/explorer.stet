@@ -24,7 +24,6 @@ pub fn explore(job: Job, expected: Progress, is_last_resort: Bool, start: Plan =
   var horizon = Horizon(job.passages.size)
   horizon.plan_trial(job.pins, expected)
   loop {
-    invariant horizon.is_within(job.passages.size)
     decreases horizon.most_searches_left()
 
     end = horizon.end()

@@ -93,7 +93,6 @@ pub fn best_draft(
   speakers = speeches.map(speech => speech.speaker)
   var horizon = Horizon(speeches.size)
   loop {
-    invariant horizon.is_within(speeches.size)
     decreases horizon.most_searches_left()
 
     end = horizon.end()

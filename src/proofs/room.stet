@@ -33,6 +33,7 @@ pub proof fn placed_balloon_has_room(
       and not region.holds(Point(x, y + down))
       and not region.holds(oval.center)
   } by {
+    // Each of these points is on one of the oval's axes, so the balloon would cover it.
     axes_are_clear(oval, region, Point(x - across, y))
     axes_are_clear(oval, region, Point(x + across, y))
     axes_are_clear(oval, region, Point(x, y - down))

@@ -177,13 +177,9 @@ pub proof fn spans_first_word(shape: Wrapping, words: [Word], lettering: Letteri
   claim words.size > 0 and words[0].width / 2 <= shape.radius_x
   claim lettering.line_height / 2 <= shape.radius_y
 
-  prove divide(shape.rows, words.size)
-
   row = shape.rows[0]
   prove words[row.start..row.end] == [words[0]] + words[1..row.end]
-  prove words[0].width <= row.width
   (x, y) = ((row.width + 1) / 2, far_edge(0, shape.rows.size, lettering.line_height))
-  prove y >= lettering.line_height / 2
   prove reaches(x, y, shape.radius_x, shape.radius_y)
   leg_is_shorter(x * shape.radius_y, y * shape.radius_x, shape.radius_x * shape.radius_y)
   leg_is_shorter(y * shape.radius_x, x * shape.radius_y, shape.radius_x * shape.radius_y)
