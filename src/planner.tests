@@ -1,11 +1,13 @@
 import random
 import /tests/breaking { face, panel_of }
+import /tests/coarse_unit { any_scene }
 import /tests/divisions { random_passage }
 import /tests/first_word { rect }
 import /tests/proofreader { lettering, mark }
 import ./geometry { Point }
 import ./passage { Breaking }
 import ./pin { no_pins }
+import ./scene { Word }
 
 // Returns whether a speech was given up without a search.
 fn gives_up_rightly(seed: u64) -> Bool {
@@ -16,10 +18,13 @@ fn gives_up_rightly(seed: u64) -> Bool {
   panel = panel_of(260, 220, mouths, regions)
   passages = List.filled_by(2, speaker => random_passage(edit rng, speaker))
   breaking = Breaking { word_limit: rng.between(1, 14), mark }
-  job = Job { panel, passages, pins: no_pins(2), lettering, breaking }
+  is_rightly_given_up(Job { panel, passages, pins: no_pins(2), lettering, breaking })
+}
+
+fn is_rightly_given_up(job: Job) -> Bool {
   end = first_without_tail(job)
-  if end < passages.size { expect opened_plan(job).progress(job).started <= end }
-  end < passages.size
+  if end < job.passages.size { expect opened_plan(job).progress(job).started <= end }
+  end < job.passages.size
 }
 
 test "a speech is only given up for want of a tail if a search wouldn't have placed it" {
@@ -30,4 +35,25 @@ test "a speech is only given up for want of a tail if a search wouldn't have pla
   }
 
   expect 10 < given_up < 90  // Both outcomes are common.
+}
+
+test "so it is in a coarse unit" {
+  set_time_limit(120s)
+  breaking = Breaking { word_limit: 25, mark: Word { text: "...", width: 3 } }
+  var given_up = 0
+  for seed in 0..10_000 {
+    var rng = random.new(u64(seed))
+    scene = any_scene(edit rng, 1)
+    job = Job {
+      panel: scene.panel,
+      passages: scene.passages,
+      pins: no_pins(1),
+      lettering: scene.lettering,
+      breaking,
+    }
+
+    if is_rightly_given_up(job) { given_up += 1 }
+  }
+
+  expect given_up > 1000  // The rest test nothing.
 }

@@ -1,8 +1,9 @@
 // Lettering that's only a few units high, where rounding decides which balloons can have a tail.
 import balloons {
-  Breaking, BrokenLayout, Layout, Lettering, Oval, Panel, Passage, Point, Region, Word, WordLimit,
-  lay_out, lay_out_broken,
+  Breaking, BrokenLayout, Direction, Layout, Lettering, Oval, Panel, Passage, Point, Rect, Region,
+  Word, WordLimit, lay_out, lay_out_broken,
 }
+import random
 import ./breaking { panel_of }
 import ./divisions { preferred_pieces }
 import ./first_word { rect }
@@ -13,7 +14,12 @@ fn oval(x: Int, y: Int, radius_x: Int, radius_y: Int) -> Region {
 }
 
 // A character is as wide as a space.
-data Scene { panel: Panel, passages: List<Passage>, lettering: Lettering, limit: WordLimit = 25 }
+pub data Scene {
+  panel: Panel,
+  passages: List<Passage>,
+  lettering: Lettering,
+  limit: WordLimit = 25,
+}
 
 fn Scene.new(take panel: Panel, text: Str, line_height: Int, padding: Int = 0) -> Scene {
   lettering = Lettering { line_height, space_width: 1, padding, gap: 0 }
@@ -58,4 +64,90 @@ test "a chain whose tail comes from a word one unit wide is placed" {
   panel = panel_of(28, 12, mouths, [oval(26, -2, 5, 4), oval(24, 8, 5, 2), oval(24, 2, 5, 1)])
   ovals = Scene(panel, "I know.", 2).broken().balloons.map(one => Region.oval(one.outline.oval))
   expect ovals == [oval(13, 3, 2, 2), oval(6, 7, 6, 2)]
+}
+
+const lines: List<Text> = ["No.", "I", "Fine.", "I know.", "Go. Run!", "Midnight, I say."]
+
+// It's drawn on a coarse grid, whose squares are `unit` wide. Some mouths are off the panel.
+pub fn any_scene(edit rng: random.Rng, unit: Int) -> Scene {
+  (right, bottom) = (rng.between(12, 30) * unit, rng.between(8, 24) * unit)
+  mouths = List.filled_by(rng.between(1, 3), _ => {
+    Point(rng.between(-3 * unit, right), rng.between(-3 * unit, bottom))
+  })
+
+  var regions = mouths.map(mouth => {
+    oval(mouth.x, mouth.y - rng.below(2 * unit), rng.between(1, 4 * unit), rng.between(1, 4 * unit))
+  })
+
+  for _ in 0..rng.below(3) {
+    (x, y) = (rng.below(right), rng.below(bottom))
+    regions.push(rect(x, y, x + rng.below(6 * unit), y + rng.below(16 * unit)))
+  }
+
+  Scene {
+    panel: Panel {
+      ..panel_of(right, bottom, mouths, regions),
+      direction: Direction.all[rng.below(2)],
+    },
+    passages: [says(0, lines[rng.below(lines.size)], rng.chance(0.1), unit)],
+    lettering: Lettering {
+      line_height: rng.between(unit, 3 * unit),
+      space_width: unit,
+      padding: rng.between(0, unit),
+      gap: rng.between(0, unit),
+    },
+    limit: [1, 2, 25][rng.below(3)],
+  }
+}
+
+fn Scene.cropped(self, right: Int, bottom: Int) -> Scene {
+  Scene { ..self, panel: Panel { ..@panel, frame: Rect { ..@panel.frame, right, bottom } } }
+}
+
+// A length that's enough, where one less isn't.
+fn just_enough(plenty: Int, is_enough: fn(Int) -> Bool) -> Int {
+  var too_little = 0, enough = plenty
+  while enough - too_little > 1 {
+    middle = (too_little + enough) / 2
+    if is_enough(middle) { enough = middle } else { too_little = middle }
+  }
+
+  enough
+}
+
+// Crops a scene until its preferred division only just fits. Returns false if that never did.
+fn try_tight_scene(seed: u64, unit: Int) -> Bool {
+  var rng = random.new(seed)
+  scene = any_scene(edit rng, unit)
+  if not scene.preferred().deferred.is_empty() { return false }
+  frame = scene.panel.frame
+  right =
+    just_enough(frame.right, x => scene.cropped(x, frame.bottom).preferred().deferred.is_empty())
+  bottom = just_enough(frame.bottom, y => scene.cropped(right, y).preferred().deferred.is_empty())
+  tight = scene.cropped(right, bottom)
+  layout = tight.broken()
+  expect layout.deferred.is_empty()
+
+  // If only a pin finds a first piece of one word its place, rule 10 keeps another whole division.
+  pieces = preferred_pieces(tight.passages, tight.limit)
+  if layout.pieces == pieces or pieces[0].end > 1 {
+    expect layout.balloons == tight.preferred().balloons
+  }
+
+  true
+}
+
+test "a preferred division that only just fits is the layout, in any unit" (seed: u64) {
+  set_time_limit(120s)
+  _ = try_tight_scene(seed, each(1, 2, 9))
+}
+
+test "so it is in these scenes" {
+  set_time_limit(120s)
+  var fitting = 0
+  for seed in 0..1000 {
+    if try_tight_scene(u64(seed), 1) { fitting += 1 }
+  }
+
+  expect fitting > 400  // The rest test nothing.
 }
