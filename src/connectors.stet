@@ -14,7 +14,7 @@ pub type Target {
 }
 
 // A region belongs to those whose mouths are in it.
-type Owner = speaker | other_speaker | nobody
+pub type Owner = speaker | other_speaker | nobody
 data Obstacle { region: Region, owner: Owner }
 
 // A tail is obstructed if one of nobody's regions lies between its tip and the mouth.
@@ -32,7 +32,7 @@ pub fn Target.new(panel: Panel, speaker: Size, line_height: PositiveLength) -> T
   Target { mouth, frame: panel.frame, obstacles, line_height }
 }
 
-fn owner_of(region: Region, mouth: Point, mouths: [Point]) -> Owner {
+pub fn owner_of(region: Region, mouth: Point, mouths: [Point]) -> Owner {
   if region.holds(mouth) { return :speaker }
   if mouths.any(other => region.holds(other)) { :other_speaker } else { :nobody }
 }
@@ -54,13 +54,12 @@ pub fn Target.aim_from(self, oval: Oval) -> Aim? {
     }
   }
 
-  // Rounding could use up a standoff of less than two units.
-  standoff = max(F64(@line_height) / 2.0, 2.0)
+  standoff = standoff_for(@line_height)
   to_tip = reach - standoff
   length = to_tip - (try sight.crossing(:oval(oval))).leave
   if length < standoff { return none }
 
-  half_width = half_width_on(oval, F64(@line_height) * 0.45)
+  half_width = tail_half_width(min(oval.radius_x, oval.radius_y), @line_height)
   tail = Tail {
     base_start: try exit_point(sight.shifted(half_width), oval),
     tip: try sight.point_at(to_tip),
@@ -68,6 +67,13 @@ pub fn Target.aim_from(self, oval: Oval) -> Aim? {
   }
 
   Aim { tail, length, is_obstructed }
+}
+
+// How far short a tail stops, and the least that it's long. Rounding could use up less than 2.
+pub fn standoff_for(line_height: PositiveLength) -> F64 { max(F64(line_height) / 2.0, 2.0) }
+
+pub fn tail_half_width(least_radius: Int, line_height: PositiveLength) -> F64 {
+  half_width_on(least_radius, F64(line_height) * 0.45)
 }
 
 // Whether one other speaker's face is plainly between the mouth and each of these points.
@@ -82,8 +88,8 @@ pub fn Target.is_hidden_from(self, points: [Point]) -> Bool {
 pub fn neck_between(earlier: Oval, later: Oval, line_height: PositiveLength) -> Quad? {
   forth = try Ray.through(earlier.center, later.center)
   back = try Ray.through(later.center, earlier.center)
-  wanted = F64(line_height) * 0.3
-  half_width = min(half_width_on(earlier, wanted), half_width_on(later, wanted))
+  least_radius = min(min(earlier.radius_x, earlier.radius_y), min(later.radius_x, later.radius_y))
+  half_width = half_width_on(least_radius, F64(line_height) * 0.3)
   Quad {
     a: try exit_point(forth.shifted(half_width), earlier),
     b: try exit_point(back.shifted(-half_width), later),
@@ -125,8 +131,8 @@ pub fn is_barred(tail: Tail, outlines: [Outline]) -> Bool {
 }
 
 // A small oval gets a thinner tail or neck, but never one whose sides round to the same line.
-fn half_width_on(oval: Oval, wanted: F64) -> F64 {
-  max(min(wanted, F64(min(oval.radius_x, oval.radius_y)) / 2.0), 0.75)
+fn half_width_on(least_radius: Int, wanted: F64) -> F64 {
+  max(min(wanted, F64(least_radius) / 2.0), 0.75)
 }
 
 // Near the end of a slender oval, a ray runs along the edge, so rounding can put a point outside

@@ -24,6 +24,8 @@ pub fn Point.new(x: Coordinate, y: Coordinate) -> Point { Point { x, y } }
 
 pub fn Point.shape(self) -> Shape { :quad(Quad { a: self, b: self, c: self, d: self }) }
 
+pub fn Point.cell(self) -> Rect { Rect { left: @x, top: @y, right: @x, bottom: @y } }
+
 pub fn Point.squared_distance_to(self, other: Point) -> Int {
   (across, down) = (other.x - @x, other.y - @y)
   across * across + down * down
@@ -40,6 +42,22 @@ pub fn segment(from: Point, to: Point) -> Shape { :quad(Quad { a: from, b: to, c
 
 pub fn Rect.width(self) -> Int { @right - @left }
 pub fn Rect.height(self) -> Int { @bottom - @top }
+
+pub fn Rect.middle(self) -> Point { Point(@left + @width() / 2, @top + @height() / 2) }
+
+// The points that are in both, or none if there are none.
+pub fn Rect.overlap(self, other: Rect) -> Rect? {
+  (left, right) = (max(@left, other.left), min(@right, other.right))
+  (top, bottom) = (max(@top, other.top), min(@bottom, other.bottom))
+  if left > right or top > bottom { none } else { Rect { left, top, right, bottom } }
+}
+
+// Where an oval of this size is inside, or none if it's too large.
+pub fn Rect.centers_for(self, radius_x: Length, radius_y: Length) -> Rect? {
+  (left, right) = (@left + radius_x, @right - radius_x)
+  (top, bottom) = (@top + radius_y, @bottom - radius_y)
+  if left > right or top > bottom { none } else { Rect { left, top, right, bottom } }
+}
 
 // What's left inside a margin, or none if that's nothing.
 pub fn Rect.inset(self, margin: Length) -> Rect? {

@@ -10,7 +10,7 @@ import ./piece { Piece }
 import ./pin { next_pinned, no_pins, with_first }
 import ./plan { Job, Plan }
 import ./proofs/room { pins_that_are_met_have_room }
-import ./scene { Speech, Word }
+import ./scout { could_have_tail }
 
 pub fn fullest_plan(job: Job) -> Plan {
   proved require job.is_sound()
@@ -168,12 +168,7 @@ fn first_without_tail(job: Job) -> Size {
     width = min(width, narrowest_piece(passage, job.breaking.word_limit, is_first: i == 0))
     for said in passage.words { free_area -= F64((said.width + 1) * lettering.line_height) }
     if passages.get(i + 1)?.speaker == passage.speaker { continue }
-
-    // A piece of many lines can have a narrower oval than its widest word has alone, by up to a
-    // sixteenth of that word on each side.
-    word = Word { text: "", width: width - 2 * (width / 16) }
-    least = Speech { speaker: passage.speaker, words: [word] }
-    if pin_for_word(panel, least, lettering) is none { return start }
+    if not could_have_tail(panel, passage.speaker, width, lettering) { return start }
 
     // No search gets past words that would cover the whole panel.
     if free_area < 0.0 { break }

@@ -344,11 +344,13 @@ fn has_misleading_tail(outlines: [Outline], panel: Panel) -> Bool {
 
 // Whether readers would give the line to someone else, because the tail ends so much nearer them.
 pub fn is_misleading(tip: Point, mouth: Point, panel: Panel) -> Bool {
-  // One and a half, squared, is 9 / 4.
-  own = tip.squared_distance_to(mouth)
-  panel.frame.holds(mouth) and panel.mouths.any(other => {
-    panel.frame.holds(other) and 4 * own > 9 * tip.squared_distance_to(other)
-  })
+  panel.frame.holds(mouth)
+    and panel.mouths.any(other => panel.frame.holds(other) and is_much_nearer(tip, other, mouth))
+}
+
+// One and a half, squared, is 9 / 4.
+pub fn is_much_nearer(tip: Point, other: Point, mouth: Point) -> Bool {
+  4 * tip.squared_distance_to(mouth) > 9 * tip.squared_distance_to(other)
 }
 
 fn is_attached(next: Outline, outlines: [Outline], panel: Panel) -> Bool {

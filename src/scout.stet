@@ -4,6 +4,7 @@
 // the same center, and its tail has the same tip, so where it has no place no such balloon does.
 import ./connectors { Target }
 import ./geometry { Length, Oval, Point, PositiveLength, Rect }
+import ./lookout { Lookout }
 import ./outline { Outline }
 import ./rules { extended, is_misleading }
 import ./scene { Lettering, Panel }
@@ -14,6 +15,41 @@ const most_halvings = 42
 
 // The search stops short of single points if it would have to hold more cells than this.
 const most_cells = 1 << 19
+
+// Past this many cells of one size, or this many ovals, a chain gets the benefit of the doubt.
+const most_cells_in_doubt = 1 << 14
+const most_ovals = 1 << 12
+
+// If this is false, no balloon that has a word of this width has room and a good tail anywhere.
+pub fn could_have_tail(
+  panel: Panel,
+  speaker: Size,
+  word_width: Length,
+  lettering: Lettering,
+) -> Bool {
+  require speaker < panel.mouths.size
+
+  scout = Scout.of(panel, speaker, word_width, lettering) else return false
+  var cells: List<Rect> = [scout.centers], ovals_left = most_ovals
+  for _ in 0..=most_halvings {
+    if cells.size > most_cells_in_doubt { return true }
+    var smaller = List<Rect>()
+    for cell in cells {
+      if scout.lookout.rules_out(cell) { continue }
+      center = cell.middle()
+      if not scout.lookout.rules_out(center.cell())
+          and scout.might_have_tail(center, edit ovals_left) {
+        return true
+      }
+
+      if halves_of(cell) is some(halves) { smaller.extend(halves) }
+    }
+
+    cells = smaller
+  }
+
+  false
+}
 
 // A center that's wanted, and at which a balloon with a word of this width might have a good tail.
 // It tries the middles of smaller and smaller cells, and drops those that are plainly blocked.
@@ -26,23 +62,15 @@ pub fn find_site(
 ) -> Point? {
   require speaker < panel.mouths.size
 
-  scout = Scout {
-    panel,
-    speaker,
-    target: Target(panel, speaker, lettering.line_height),
-    gap: lettering.gap,
-    radius_x: try PositiveLength.of(max(word_width / 2 + lettering.padding, 1)),
-    radius_y: try PositiveLength.of(max(lettering.line_height / 2 + lettering.padding, 1)),
-  }
-
-  var cells: List<Rect> = [try scout.centers_in_frame()]
+  scout = try Scout.of(panel, speaker, word_width, lettering)
+  var cells: List<Rect> = [scout.centers]
   for _ in 0..=most_halvings {
     if cells.size > most_cells { break }
     var smaller = List<Rect>()
     for cell in cells {
       if scout.is_blocked(cell) { continue }
-      center = middle_of(cell)
-      if scout.has_good_tail(center) and is_wanted(center) { return center }
+      center = cell.middle()
+      if scout.has_good_tail(scout.oval_at(center)) and is_wanted(center) { return center }
       if halves_of(cell) is some(halves) { smaller.extend(halves) }
     }
 
@@ -52,25 +80,56 @@ pub fn find_site(
   none
 }
 
+// The radii are those of an oval that only just spans the word, and it's in the frame at `centers`.
 type Scout {
   panel: read Panel,
   speaker: Size,
   target: Target,
+  lookout: Lookout,
   gap: Length,
   radius_x: PositiveLength,
   radius_y: PositiveLength,
+  centers: Rect,
 }
   claim @speaker < @panel.mouths.size
+
+// Returns none if the frame is too small for the word.
+fn Scout.of(panel: Panel, speaker: Size, word_width: Length, lettering: Lettering) -> Scout? {
+  require speaker < panel.mouths.size
+
+  radius_x = try PositiveLength.of(max(word_width / 2 + lettering.padding, 1))
+  radius_y = try PositiveLength.of(max(lettering.line_height / 2 + lettering.padding, 1))
+  Scout {
+    panel,
+    speaker,
+    target: Target(panel, speaker, lettering.line_height),
+    lookout: Lookout(panel, speaker, word_width, lettering),
+    gap: lettering.gap,
+    radius_x,
+    radius_y,
+    centers: try (try panel.frame.inset(lettering.gap)).centers_for(radius_x, radius_y),
+  }
+}
 
 fn Scout.oval_at(self, center: Point) -> Oval {
   Oval { center, radius_x: @radius_x, radius_y: @radius_y }
 }
 
-fn Scout.centers_in_frame(self) -> Rect? {
-  room = try @panel.frame.inset(@gap)
-  (left, right) = (room.left + @radius_x, room.right - @radius_x)
-  (top, bottom) = (room.top + @radius_y, room.bottom - @radius_y)
-  if left > right or top > bottom { none } else { Rect { left, top, right, bottom } }
+// Where rounding decides the matter, this tries every oval that the frame has room for, if there
+// aren't too many.
+fn Scout.might_have_tail(self, center: Point, edit ovals_left: Int) -> Bool {
+  spare = @centers.around(center) else return false
+  (across, down) = (spare.width() / 2, spare.height() / 2)
+  if (across + 1) * (down + 1) > ovals_left { return true }
+  ovals_left -= (across + 1) * (down + 1)
+  for radius_y in @radius_y..=@radius_y + down {
+    for radius_x in @radius_x..=@radius_x + across {
+      oval = Oval { center, radius_x, radius_y }
+      if @lookout.could_hold_word(oval) and @has_good_tail(oval) { return true }
+    }
+  }
+
+  false
 }
 
 // Ovals and regions are convex, so one that's in the way at each corner is all over the cell.
@@ -82,21 +141,16 @@ fn Scout.is_blocked(self, cell: Rect) -> Bool {
   }) or @target.is_hidden_from(corners)
 }
 
-fn Scout.has_good_tail(self, center: Point) -> Bool {
-  oval = @oval_at(center)
+fn Scout.has_good_tail(self, oval: Oval) -> Bool {
   tail = @target.aim_from(oval)?.tail else return false
   not is_misleading(tail.tip, @target.mouth, @panel)
     and extended([], Outline { speaker: @speaker, oval, tail, neck: none }, @panel, @gap)
       is not none
 }
 
-fn middle_of(cell: Rect) -> Point {
-  Point(cell.left + cell.width() / 2, cell.top + cell.height() / 2)
-}
-
 // A cell has the points on its edges, so its halves share none. A single point has no halves.
 fn halves_of(cell: Rect) -> [Rect; 2]? {
-  Point { x, y } = middle_of(cell)
+  Point { x, y } = cell.middle()
   if cell.width() > cell.height() {
     return [Rect { ..cell, right: x }, Rect { ..cell, left: x + 1 }]
   }

@@ -105,7 +105,7 @@ fn Scene.cropped(self, right: Int, bottom: Int) -> Scene {
 }
 
 // A length that's enough, where one less isn't.
-fn just_enough(plenty: Int, is_enough: fn(Int) -> Bool) -> Int {
+pub fn just_enough(plenty: Int, is_enough: fn(Int) -> Bool) -> Int {
   var too_little = 0, enough = plenty
   while enough - too_little > 1 {
     middle = (too_little + enough) / 2
