@@ -151,3 +151,11 @@ test "so it is in these scenes" {
 
   expect fitting > 400  // The rest test nothing.
 }
+
+test "a preferred division is used though only a pin finds its first word a place" {
+  regions = [oval(15, 2, 5, 5), rect(0, 22, 1, 38), rect(27, 6, 33, 29)]
+  panel = Panel { ..panel_of(28, 28, [Point(15, 4)], regions), direction: :right_to_left }
+  scene = Scene { ..Scene(panel, "Unbelievable, I say.", 1), limit: 1 }
+  expect scene.preferred().deferred.is_empty()
+  expect scene.broken().balloons == scene.preferred().balloons
+}
