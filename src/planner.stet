@@ -1,6 +1,6 @@
 // Places a dialogue in pieces, and tries again where a search is known to fall short.
 import ./breaker { best_plan }
-import ./division { allowed_breaks }
+import ./division { allowed_breaks, preferred_breaks }
 import ./drafter { pin_for_word }
 import ./explorer { agenda_for, explore }
 import ./geometry { Length, max_coordinate }
@@ -11,6 +11,7 @@ import ./pin { next_pinned, no_pins, with_first }
 import ./plan { Job, Plan }
 import ./proofs/room { pins_that_are_met_have_room }
 import ./scout { could_have_tail }
+import ./search { best_draft }
 
 pub fn fullest_plan(job: Job) -> Plan {
   proved require job.is_sound()
@@ -193,15 +194,15 @@ fn narrowest_piece(passage: Passage, limit: WordLimit, is_first: Bool) -> Length
   narrowest
 }
 
-// It's only empty if no pin could place the first word, with its marks.
+// It's only empty if no pin could place the first word, with its marks. Nor does it defer anything
+// if such a pin lets the preferred division fit.
 fn opened_plan(job: Job) -> Plan {
   proved require job.is_sound()
   claim result.answers(job)
 
   plan = best_plan(job)
-  if not plan.script.pieces.is_empty() or job.passages.is_empty() or job.pins[0] is not none {
-    return plan
-  }
+  if plan.finishes(job.passages) or job.pins[0] is not none { return plan }
+  if not plan.script.pieces.is_empty() { return preferred_on_pin(job) else plan }
 
   // The word needs no mark after it if its sentence can go on, so that's tried first.
   for has_mark_after in [false, true] {
@@ -215,4 +216,22 @@ fn opened_plan(job: Job) -> Plan {
   }
 
   plan
+}
+
+// If the preferred division starts with a lone word that a search misses, `lay_out` would find that
+// a pin. This is the plan with that pin, if it has the whole dialogue.
+fn preferred_on_pin(job: Job) -> Plan? {
+  proved require job.is_sound(), job.passages.size > 0, job.pins[0] is none
+  claim if result is some(plan) { plan.answers(job) }
+
+  Job { panel, passages, lettering, breaking, .. } = job
+  word = try Piece(passages, 0, 0, 1).spoken(passages, breaking.mark)
+  if not best_draft(panel, [word], [none], lettering).outlines.is_empty()
+      or preferred_breaks(passages[0], breaking.word_limit)[1] > 1 {
+    return none
+  }
+
+  pinned = Job { ..job, pins: with_first(try pin_for_word(panel, word, lettering), job.pins) }
+  plan = best_plan(pinned)
+  if plan.finishes(passages) { plan.carried(pinned, job) } else { none }
 }
