@@ -1,0 +1,163 @@
+// Panels that are drawn in pixels and measured in finer units, which mustn't make them slow.
+import balloons {
+  Breaking, Lettering, Oval, Panel, Passage, PassageWord, Point, Rect, Region, Speech, Word,
+  lay_out, lay_out_broken,
+}
+import tasks
+
+// This is all in pixels. `size` is the width of a character.
+data Case {
+  name: Text,
+  frame: Rect,
+  mouths: List<Point>,
+  keep_clear: List<Region>,
+  size: Int,
+  lines: List<(Size, Text)>,  // Each has its speaker.
+  is_continued: Bool = false,
+  is_broken: Bool = true,
+  must_fit: Bool = false,
+  time_limit: Duration = 500ms,
+}
+
+fn box(left: Int, top: Int, right: Int, bottom: Int) -> Rect { Rect { left, top, right, bottom } }
+
+fn face(x: Int, y: Int) -> Region {
+  :oval(Oval { center: Point(x, y), radius_x: 40, radius_y: 50 })
+}
+
+fn scaled_point(point: Point, unit: Int) -> Point { Point(point.x * unit, point.y * unit) }
+
+fn scaled_rect(rect: Rect, unit: Int) -> Rect {
+  box(rect.left * unit, rect.top * unit, rect.right * unit, rect.bottom * unit)
+}
+
+fn scaled_region(region: Region, unit: Int) -> Region {
+  match region {
+    :rect(rect) => :rect(scaled_rect(rect, unit))
+    :oval(oval) => :oval(Oval {
+      center: scaled_point(oval.center, unit),
+      radius_x: oval.radius_x * unit,
+      radius_y: oval.radius_y * unit,
+    })
+  }
+}
+
+// `unit` is how many there are to a pixel.
+fn Case.fits(self, unit: Int) -> Bool {
+  panel = Panel {
+    frame: scaled_rect(@frame, unit),
+    mouths: @mouths.map(mouth => scaled_point(mouth, unit)),
+    keep_clear: @keep_clear.map(region => scaled_region(region, unit)),
+    direction: :left_to_right,
+  }
+
+  size = @size * unit
+  lettering = Lettering {
+    line_height: 2 * size,
+    space_width: size,
+    padding: 4 * unit,
+    gap: 6 * unit,
+  }
+
+  passages = @lines.map(((speaker, text)) => Passage {
+    speaker,
+    words: text.words().map(word => PassageWord {
+      text: word,
+      width: size * word.size,
+      ends_sentence: word[word.size - 1] is '.' | '?' | '!',
+    }),
+    is_continued: @is_continued,
+  })
+
+  if @is_broken {
+    breaking = Breaking { word_limit: 25, mark: Word { text: "...", width: 3 * size } }
+    return lay_out_broken(panel, passages, lettering, breaking).deferred.is_empty()
+  }
+
+  speeches = passages.map(passage => Speech {
+    speaker: passage.speaker,
+    words: passage.words.map(word => Word { text: word.text, width: word.width }),
+  })
+
+  lay_out(panel, speeches, lettering).deferred.is_empty()
+}
+
+fn Case.passes(self, unit: Int) -> Bool {
+  limits = tasks.Limits { cpu: :total(@time_limit) }
+  fits = tasks.isolated(limits: limits, () => @fits(unit)) catch tasks.StopReport(_) {
+    Console.print("{@name}, times {unit}: stopped after {@time_limit}")
+    return false
+  }
+
+  if @must_fit and not fits {
+    Console.print("{@name}, times {unit}: something was deferred")
+  }
+
+  fits or not @must_fit
+}
+
+const question = "Where were you last night?"
+
+fn known_cases() -> List<Case> {
+  strip = Case {
+    name: "a strip",
+    frame: box(0, 0, 500, 160),
+    mouths: [Point(167, 99), Point(375, 97)],
+    keep_clear: [
+      face(167, 79),
+      face(375, 77),
+      :rect(box(117, 129, 217, 160)),
+      :rect(box(325, 127, 425, 160)),
+    ],
+    size: 15,
+    lines: [(1, question), (0, "Run!")],
+  }
+
+  one_word = Case {
+    ..strip,
+    name: "one word in a strip",
+    lines: [(1, "Where...")],
+    is_broken: false,
+  }
+
+  close_up = Case {
+    name: "a close-up",
+    frame: box(0, 0, 320, 220),
+    mouths: [Point(66, 131), Point(233, 145)],
+    keep_clear: [face(66, 111), face(233, 125)],
+    size: 22,
+    lines: [(0, question)],
+  }
+
+  tall = Case {
+    name: "a word that needs a tall balloon",
+    frame: box(0, 0, 240, 200),
+    mouths: [Point(200, 100)],
+    keep_clear: [:rect(box(160, 0, 240, 200))],
+    size: 9,
+    lines: [(0, "Unbelievable!")],
+    must_fit: true,
+  }
+
+  carried_over = Case {
+    name: "a word that's carried over",
+    frame: box(0, 0, 460, 220),
+    mouths: [Point(130, 60), Point(290, 130)],
+    keep_clear: [face(130, 40), face(290, 110), :rect(box(240, 160, 340, 220))],
+    size: 15,
+    lines: [(1, "midnight.")],
+    is_continued: true,
+    must_fit: true,
+  }
+
+  [strip, one_word, close_up, tall, carried_over]
+}
+
+fn main() -> u8 {
+  var failures = 0
+  for case in known_cases() {
+    failures += [1, 64, 700].count(unit => not case.passes(unit))
+  }
+
+  if failures == 0 { 0 } else { 1 }
+}
