@@ -3,6 +3,7 @@ import balloons {
   Breaking, Lettering, Oval, Panel, Passage, PassageWord, Point, Rect, Region, Speech, Word,
   lay_out, lay_out_broken,
 }
+import random
 import tasks
 
 // This is all in pixels. `size` is the width of a character.
@@ -153,10 +154,54 @@ fn known_cases() -> List<Case> {
   [strip, one_word, close_up, tall, carried_over]
 }
 
+const sayings: List<Text> = [question, "Unbelievable!", "midnight.", "Unbelievable, I say. Go."]
+
+// About half of these have no room for their first word.
+fn cramped(seed: Size) -> Case {
+  var rng = random.new(u64(seed))
+  (right, bottom) = (rng.between(200, 560), rng.between(120, 320))
+  mouths = List.filled_by(rng.between(1, 4), _ => {
+    Point(rng.between(-30, right + 30), rng.between(30, bottom + 20))
+  })
+
+  var keep_clear = mouths.map(mouth => face(mouth.x, mouth.y - 20))
+  for _ in 0..rng.below(3) {
+    (x, y) = (rng.below(right), rng.below(bottom))
+    keep_clear.push(:rect(box(x, y, x + rng.below(100), y + rng.below(200))))
+  }
+
+  Case {
+    name: "cramped panel {seed}",
+    frame: box(0, 0, right, bottom),
+    mouths,
+    keep_clear,
+    size: rng.between(9, 26),
+    lines: [(0, sayings[rng.below(sayings.size)])],
+    is_continued: rng.chance(0.2),
+    is_broken: rng.chance(0.7),
+  }
+}
+
+// Five rows of 20, each with a face of their own. These speakers can get no tail.
+fn in_crowd(speaker: Size) -> Case {
+  mouths = List.filled_by(100, i => Point(30 + 60 * (i % 20), 520 + 45 * (i / 20)))
+  Case {
+    name: "speaker {speaker} of a crowd",
+    frame: box(0, 0, 1280, 720),
+    mouths,
+    keep_clear: mouths.map(mouth => {
+      Region.oval(Oval { center: Point(mouth.x, mouth.y - 8), radius_x: 16, radius_y: 20 })
+    }),
+    size: 9,
+    lines: [(speaker, "Listen to me. We have ten minutes. ".repeat(10))],
+    time_limit: 1s,
+  }
+}
+
 fn main() -> u8 {
   var failures = 0
-  for case in known_cases() {
-    failures += [1, 64, 700].count(unit => not case.passes(unit))
+  for case in known_cases() + List.filled_by(300, cramped) + [40, 50, 58, 78, 98].map(in_crowd) {
+    failures += [1, 2, 3, 64, 700].count(unit => not case.passes(unit))
   }
 
   if failures == 0 { 0 } else { 1 }
