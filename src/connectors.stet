@@ -76,14 +76,6 @@ pub fn tail_half_width(least_radius: Int, line_height: PositiveLength) -> F64 {
   half_width_on(least_radius, F64(line_height) * 0.45)
 }
 
-// Whether one other speaker's face is plainly between the mouth and each of these points.
-pub fn Target.is_hidden_from(self, points: [Point]) -> Bool {
-  @frame.holds(@mouth) and @obstacles.any(obstacle => {
-    obstacle.owner == :other_speaker
-      and points.all(point => plainly_cross(segment(point, @mouth), obstacle.region.shape()))
-  })
-}
-
 // A straight band along the line between two ovals' centers.
 pub fn neck_between(earlier: Oval, later: Oval, line_height: PositiveLength) -> Quad? {
   forth = try Ray.through(earlier.center, later.center)

@@ -1,23 +1,13 @@
 // Looks all over a panel for somewhere that a balloon could be, with a good tail.
-//
-// It tries an oval that only just spans one word. That's inside any balloon that has the word and
-// the same center, and its tail has the same tip, so where it has no place no such balloon does.
 import ./connectors { Target }
 import ./geometry { Length, Oval, Point, PositiveLength, Rect }
 import ./lookout { Lookout }
 import ./outline { Outline }
 import ./rules { extended, is_misleading }
 import ./scene { Lettering, Panel }
-import ./separation { are_apart }
-
-// A panel's sides are under 2^21 long, so this many halvings bring it down to single points.
-const most_halvings = 42
-
-// The search stops short of single points if it would have to hold more cells than this.
-const most_cells = 1 << 19
 
 // Past this many cells of one size, or this many ovals, a chain gets the benefit of the doubt.
-const most_cells_in_doubt = 1 << 14
+const most_cells_for_tail = 1 << 14
 const most_ovals = 1 << 12
 
 // If this is false, no balloon that has a word of this width has room and a good tail anywhere.
@@ -30,29 +20,20 @@ pub fn could_have_tail(
   require speaker < panel.mouths.size
 
   scout = Scout.of(panel, speaker, word_width, lettering) else return false
-  var cells: List<Rect> = [scout.centers], ovals_left = most_ovals
-  for _ in 0..=most_halvings {
-    if cells.size > most_cells_in_doubt { return true }
-    var smaller = List<Rect>()
-    for cell in cells {
-      if scout.lookout.rules_out(cell) { continue }
-      center = cell.middle()
-      if not scout.lookout.rules_out(center.cell())
-          and scout.might_have_tail(center, edit ovals_left) {
-        return true
-      }
-
-      if halves_of(cell) is some(halves) { smaller.extend(halves) }
-    }
-
-    cells = smaller
-  }
-
-  false
+  var ovals_left = most_ovals
+  scout.scan(most_cells_for_tail, Int.max_value(), center => {
+    scout.might_have_tail(center, edit ovals_left)
+  }) is not :nowhere
 }
 
+// README.md promises every whole point of a frame up to this area, and otherwise a spot with this
+// fraction of its longer side to spare. Tighter ones are looked for while there are few cells.
+const small_area = 500_000
+const steps_per_side = 350
+const most_cells_for_site = 1 << 10
+const most_long_shots = 1 << 10
+
 // A center that's wanted, and at which a balloon with a word of this width might have a good tail.
-// It tries the middles of smaller and smaller cells, and drops those that are plainly blocked.
 pub fn find_site(
   panel: Panel,
   speaker: Size,
@@ -63,21 +44,22 @@ pub fn find_site(
   require speaker < panel.mouths.size
 
   scout = try Scout.of(panel, speaker, word_width, lettering)
-  var cells: List<Rect> = [scout.centers]
-  for _ in 0..=most_halvings {
-    if cells.size > most_cells { break }
-    var smaller = List<Rect>()
-    for cell in cells {
-      if scout.is_blocked(cell) { continue }
-      center = cell.middle()
-      if scout.has_good_tail(scout.oval_at(center)) and is_wanted(center) { return center }
-      if halves_of(cell) is some(halves) { smaller.extend(halves) }
+  (width, height) = (panel.frame.width(), panel.frame.height())
+  step = if width * height <= small_area { 0 } else { max(width, height) / steps_per_side }
+
+  // Rounding can deny the least oval a tail where a real one has it. Such a center comes last.
+  var fallback: Point? = none, tries = 0
+  finding = scout.scan(most_cells_for_site, step, center => {
+    if scout.has_good_tail(scout.oval_at(center)) { return is_wanted(center) }
+    if fallback is none and tries < most_long_shots {
+      tries += 1
+      if is_wanted(center) { fallback = center }
     }
 
-    cells = smaller
-  }
+    false
+  })
 
-  none
+  if finding is :site(center) { center } else { fallback }
 }
 
 // The radii are those of an oval that only just spans the word, and it's in the frame at `centers`.
@@ -111,6 +93,37 @@ fn Scout.of(panel: Panel, speaker: Size, word_width: Length, lettering: Letterin
   }
 }
 
+// A panel's sides are under 2^21 long, so this many halvings bring it down to single points.
+const most_halvings = 42
+
+type Finding = site(Point) | nowhere | unsure
+
+// Tries the middles of smaller and smaller cells, and drops those that are ruled out. When there
+// are too many, it gives up on those that are under `step` across, so its work doesn't grow with
+// the unit.
+fn Scout.scan(self, most_cells: Size, step: Int, is_site: fn(Point) -> Bool) -> Finding {
+  var cells: List<Rect> = [@centers], has_given_up = false
+  for _ in 0..=most_halvings {
+    var smaller = List<Rect>()
+    for cell in cells {
+      if @lookout.rules_out(cell) { continue }
+      center = cell.middle()
+      is_open = cell == center.cell() or not @lookout.rules_out(center.cell())
+      if is_open and is_site(center) { return :site(center) }
+      halves = halves_of(cell) else continue
+      if cells.size > most_cells and max(cell.width(), cell.height()) < step {
+        has_given_up = true
+      } else {
+        smaller.extend(halves)
+      }
+    }
+
+    cells = smaller
+  }
+
+  if has_given_up { :unsure } else { :nowhere }
+}
+
 fn Scout.oval_at(self, center: Point) -> Oval {
   Oval { center, radius_x: @radius_x, radius_y: @radius_y }
 }
@@ -130,15 +143,6 @@ fn Scout.might_have_tail(self, center: Point, edit ovals_left: Int) -> Bool {
   }
 
   false
-}
-
-// Ovals and regions are convex, so one that's in the way at each corner is all over the cell.
-fn Scout.is_blocked(self, cell: Rect) -> Bool {
-  Rect { left, top, right, bottom } = cell
-  corners = [Point(left, top), Point(right, bottom), Point(right, top), Point(left, bottom)]
-  @panel.keep_clear.any(region => {
-    corners.all(corner => not are_apart(:oval(@oval_at(corner)), region.shape(), @gap))
-  }) or @target.is_hidden_from(corners)
 }
 
 fn Scout.has_good_tail(self, oval: Oval) -> Bool {

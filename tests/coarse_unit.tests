@@ -139,7 +139,7 @@ fn try_tight_scene(seed: u64, unit: Int) -> Bool {
 
 test "a preferred division that only just fits is the layout, in any unit" (seed: u64) {
   set_time_limit(120s)
-  _ = try_tight_scene(seed, each(1, 2, 9))
+  _ = try_tight_scene(seed, each(1, 2, 9, 64, 20_000))
 }
 
 test "so it is in these scenes" {
@@ -158,4 +158,10 @@ test "a preferred division is used though only a pin finds its first word a plac
   scene = Scene { ..Scene(panel, "Unbelievable, I say.", 1), limit: 1 }
   expect scene.preferred().deferred.is_empty()
   expect scene.broken().balloons == scene.preferred().balloons
+}
+
+test "a first word is placed though an oval that only just spans it could have no tail" {
+  panel = panel_of(31, 11, [Point(31, 3), Point(10, 8)], [oval(31, 2, 3, 4)])
+  scene = Scene(panel, "Unbelievable!", 1, padding: 1)
+  expect scene.preferred().deferred.is_empty() and scene.broken().deferred.is_empty()
 }
