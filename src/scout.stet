@@ -20,7 +20,7 @@ pub fn could_have_tail(
   require speaker < panel.mouths.size
 
   scout = Scout.of(panel, speaker, word_width, lettering) else return false
-  var ovals_left = most_ovals
+  var ovals_left: Size = most_ovals
   scout.scan(most_cells_for_tail, Int.max_value(), center => {
     scout.might_have_tail(center, edit ovals_left)
   }) is not :nowhere
@@ -130,13 +130,14 @@ fn Scout.oval_at(self, center: Point) -> Oval {
 
 // Where rounding decides the matter, this tries every oval that the frame has room for, if there
 // aren't too many.
-fn Scout.might_have_tail(self, center: Point, edit ovals_left: Int) -> Bool {
-  spare = @centers.around(center) else return false
-  (across, down) = (spare.width() / 2, spare.height() / 2)
-  if (across + 1) * (down + 1) > ovals_left { return true }
-  ovals_left -= (across + 1) * (down + 1)
-  for radius_y in @radius_y..=@radius_y + down {
-    for radius_x in @radius_x..=@radius_x + across {
+fn Scout.might_have_tail(self, center: Point, edit ovals_left: Size) -> Bool {
+  room = @panel.frame.inset(@gap)?.around(center) else return false
+  (widest, tallest) = (room.width() / 2, room.height() / 2)
+  count = max(widest - @radius_x + 1, 0) * max(tallest - @radius_y + 1, 0)
+  if count > ovals_left { return true }
+  ovals_left -= count
+  for radius_y in @radius_y..=tallest {
+    for radius_x in @radius_x..=widest {
       oval = Oval { center, radius_x, radius_y }
       if @lookout.could_hold_word(oval) and @has_good_tail(oval) { return true }
     }
