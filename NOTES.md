@@ -1,7 +1,7 @@
 # Notes
 
 ## Open questions
-- Should a speech be deferred quickly even if that could lose words? In a crowd, a speaker may only be able to get a tail from a balloon of one very short word. Searching for that can take 10 s and find nothing, but it sometimes places a whole chain. Rule 10 forbids placing fewer words, so the search is kept.
+- Should rule 13 or rule 10 give way where they clash? The preferred division may start with a lone word that `lay_out` only places by looking all over the panel, while another division holds the whole dialogue without that. Switching to the preferred one would change a layout without placing more words, so rule 10 is kept, and the other division stays. It was seen in 1 of 40,000 random panels in a coarse unit, and in none in pixels.
 
 ## Rules that must always hold
 1. My readers meet the balloons in the order I wrote them: each is below every earlier one, or level with it and farther along.
@@ -16,6 +16,7 @@
 10. Without pins, programs from before there were any work unchanged, and about as fast. Their layouts only ever change to ones that place more words.
 11. If my panel's first sentence is placed whole when nothing follows it, it's placed whole whatever follows.
 12. Pinning balloons just where the package put them without pins never places fewer words.
+13. With breaking and no pins, if all of the preferred division fits, that's my layout, at any size of lettering. The open question has the one exception.
 
 ## Other rules that a user would notice
 - A balloon is below another if its top is no higher than the other's bottom. It's level if its top is between the other's top and bottom. It's farther along if it starts past the other's middle, and its own middle is past the other's end. Each balloon follows every earlier one, and not just the previous one.
@@ -33,6 +34,8 @@
 - Balloons sit just above their speakers where they can. They're packed toward the corner where reading starts, or raised straight up, only if that places more speeches.
 - The reading direction orders balloons, and not words. Lines are horizontal and centered, with their words in the order given.
 - A few seconds is acceptable for a panel of 20 or more balloons. The search isn't to be narrowed to save that time.
+- Words matter more than a wait. If it's in doubt whether a chain can have a tail, it's searched for.
+- A cramped panel with a few speakers and regions, and no room for its first word, answers in half a second at most, in any unit.
 - The same input always gives the same layout.
 
 With breaking:
@@ -48,10 +51,10 @@ With pins:
 - A pin bends no other rule. If its speech has no place on it, that speech is deferred, with all that follow it. A point outside the frame is such a pin, and not an error.
 - Of two pins that can't both be kept, the earlier speech's is.
 - A pin on a speech that ends up deferred takes no room from the speeches before it. They're laid out as if the dialogue ended there.
-- A pinned speech that's placed when the dialogue ends with it stays placed when its speaker has the next line.
+- A pinned speech that's placed when the dialogue ends with it stays placed when its speaker has the next line. Only the first two such pins that are lost are tried again, and not if a whole speech before them has no room.
 - A pinned balloon may get a flatter or taller oval than looks best, if that keeps it on its pin. Its height can be what lets it be read before a neighbor.
 - A chain that has a pin, or comes before one, may start where no tail could reach its speaker, if a later balloon of it has the tail. With breaking, only so many other divisions are tried for such a chain, so that a pin takes about a second at most.
 - With breaking, a pin is for its speech's first balloon, and doesn't change which division is preferred. A pinned first sentence, or first word, only has a place if that's on its pin.
-- If the layout without pins is on them all, and places more, it's the one that's used.
+- If the layout without pins is on them all, and places more, it's the one that's used. That's worth the time of a second layout.
 - The last resort isn't used on a first sentence that fits, just to make room for a later pin.
 - A bad speech is reported before a bad pin. Of several bad pins, the first in the list is.

@@ -107,7 +107,7 @@ That takes three panels:
 
 - **No balloon has more than `word_limit` words.** Its type refuses less than 1, so check a number from outside with `WordLimit.of(n)`. Python raises `InvalidArgument`.
 - **A speech may break** after any sentence, or between any words of a sentence that's over the limit. The pieces are ordinary balloons of one chain.
-- **The preferred division** has the fewest balloons, then the most even ones, and then the earliest breaks. If all of it fits, the layout is the one that `lay_out` gives those pieces. Otherwise other breaks are used, if they place more words.
+- **The preferred division** has the fewest balloons, then the most even ones, and then the earliest breaks. If all of it fits, the layout is the one that `lay_out` gives those pieces, with one rare exception under Limits. Otherwise other breaks are used, if they place more words.
 - **A panel ends after a sentence.** As a last resort, its first sentence may break between any words, and the panel may end inside it. The mark then follows its last word, and the deferred rest has `is_continued` set, which puts the mark before its first word.
 - **`layout.pieces[i]` tells what `layout.balloons[i]` holds:** the words `start..end` of the `speech` at that position in your dialogue, and whether it `has_mark_before` or `has_mark_after`. Errors give the same positions.
 - **Draw the balloons as usual.** In their lines, a mark's text and width are already added to the word that it touches. Deferred words never have one.
@@ -165,6 +165,8 @@ A tail may still end somewhat nearer to another mouth than to its own. And since
 - **A short speech and a long one, pinned at one height, may not both be placed.** The later one's top can't be higher than the earlier one's, and an oval is only stretched to about three times the height of its text.
 - **A mirrored panel may hold a different amount.**
 - **A very large panel that overflows can take minutes.**
+- **A speaker whose tail could only come from a balloon of one very short word can take seconds to be deferred.** See Speed.
+- **If the preferred division starts with a lone word that has a very tight spot,** another division may be used that also holds the whole dialogue.
 - **A very tight spot for a first word can be missed.** A panel doesn't stay empty if a pin could place its first word by itself, with its marks. That goes for any speech with breaking, and for a one-word speech without. In a frame of up to half a million square units, every whole point is considered, and only a spot with under a unit to spare may be missed. In a larger one, a spot may be missed if the balloon can't move by a 350th of the frame's longer side, both across and down.
 
 ## What's proved
@@ -207,16 +209,17 @@ The pinned forms have all the checks and proofs of the plain ones, except that t
   - a speech of up to 40 words, in an empty panel that's only as wide as it needs, and a sixth taller
   - as many speeches as trying every combination on a coarse lattice does, in 300 small panels
   - as many as it does today, in 100 random scenes
-  - the first word, in random cramped panels, if any pin on a lattice could place it
+  - the first word, in random cramped panels, if any pin on a lattice could place it. The scan for it finds a spot with as little to spare as Limits says.
 - **Where speeches break, and how much is placed.** The preferred division is compared with every other, for short speeches. In random small panels, the tests check that:
   - each break is an allowed one
   - the layout is the preferred division's if all of that fits, and never has fewer sentences than that can end with
   - a panel is only empty if `lay_out` can't place the first word with its marks
+  - that preferred layout is still used when the panel is cropped until it only just fits, with lettering from 1 to 60,000 units high
 
   Not every division is tried. In about one overflowing panel in 40, `lay_out` could place the same pieces and one more sentence.
 - **A pinned speech that's placed when the dialogue ends with it stays placed when its speaker has the next line.** The package tries the dialogue as if it ended there. To save time, it only does so for the first two such pins that it loses, and not if a whole speech before them has no room.
 - **Without breaking, a first speech that's placed by itself is placed whatever follows.**
-- With breaking, a chain is only deferred without a search, for want of a tail, if a search wouldn't have placed it.
+- With breaking, a chain is only deferred without a search, for want of a tail, if a search wouldn't have placed it. That takes ruling out every part of the panel, and no part is ruled out where a random balloon only just has room and a good tail, in coarse or fine units.
 - The order of the pins doesn't matter, a deferred pin takes no room, and the preferred division is used if it fits on its pins.
 - An error gives the right reason and position, for a speech or a pin.
 - Without pins, 80 sample layouts are as they were before there were pins. A layout may change, but only to one that places more words.
@@ -227,8 +230,12 @@ The pinned forms have all the checks and proofs of the plain ones, except that t
 tests/inspector.tests also judges random layouts on the proved rules about balloons, with geometry of its own.
 
 ## Speed
+These times hold in pixels and in any finer unit. The one that differs in a coarser unit says so.
+
 Four speeches take about 20 ms. A panel that overflows takes about 0.4 s if it holds 10 balloons, and 3.5 s if it holds 21, however much is deferred. The time can grow with the square of the number placed, and grows with the panel too. A chain of 100 balloons takes about 8 s, and 20 speeches in a panel that's 50,000 lines high and wide take about 17 s. bench/main.stet times these.
 
-With breaking, a dialogue that fits takes as long as its pieces do. An ordinary panel that overflows takes 0.1 to 1.2 s, and a million deferred words add about 0.2 s. A panel that holds 24 balloons of 25 words takes about 8 s. A speech that can get no tail is deferred in under a second, even in a crowd of 100, or in about 3 s if it has a million words. If a tail could only come from a balloon of one very short word, such as "I" in a gap between faces, the whole panel is searched for a way to get there, which took up to 10 s in that crowd. These were timed on a machine that takes about one and a half times as long as the figures above.
+A cramped panel with a few speakers and regions, and no room for its first word, usually takes about 0.01 s, and half a second at most, with or without breaking. test/fine_unit.sh checks that in five units. With breaking, a larger panel whose only free space is a long, narrow lane can take up to a second to stay empty, and so can one with hundreds of regions, or a few seconds at worst.
+
+With breaking, a dialogue that fits takes as long as its pieces do. An ordinary panel that overflows takes 0.1 to 1.2 s, and a million deferred words add about 0.2 s. A panel that holds 24 balloons of 25 words takes about 8 s. A speech that can get no tail is deferred in under a second, even in a crowd of 100, or in about 3 s if it has a million words. If a tail could only come from a balloon of one very short word, such as "I" in a gap between faces, the whole panel is searched for a way to get there, which took up to 10 s in that crowd. With lettering under about 10 units high, rounding leaves many more speakers in such doubt, and 17 words took about 6 s. These were timed on a machine that takes about one and a half times as long as the figures above.
 
 With pins, an ordinary panel takes about 0.1 s, and usually about a second at most if it overflows. If anything is deferred, the panel is laid out without its pins too, in case that's on them and holds more. A larger panel that overflows, or a long chain with several pins that can't be kept, can take a few times as long as it does without pins. These were timed on the slower machine too. test/slow_panels.sh limits the time of the hardest pins and crowds.
