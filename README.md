@@ -234,7 +234,7 @@ These times hold in pixels and in any finer unit. The one that differs in a coar
 
 Four speeches take about 20 ms. A panel that overflows takes about 0.4 s if it holds 10 balloons, and 3.5 s if it holds 21, however much is deferred. The time can grow with the square of the number placed, and grows with the panel too. A chain of 100 balloons takes about 8 s, and 20 speeches in a panel that's 50,000 lines high and wide take about 17 s. bench/main.stet times these.
 
-A cramped panel with a few speakers and regions, and no room for its first word, usually takes about 0.01 s, and half a second at most, with or without breaking. test/fine_unit.sh checks that in five units. With breaking, a larger panel whose only free space is a long, narrow lane can take up to a second to stay empty, and so can one with hundreds of regions, or a few seconds at worst.
+A cramped panel with a few speakers and regions, and no room for its first word, usually takes about 0.01 s, and half a second at most, with or without breaking. test/fine_unit.sh checks that in five units. One with hundreds of regions can take a second, and now and then several.
 
 With breaking, a dialogue that fits takes as long as its pieces do. An ordinary panel that overflows takes 0.1 to 1.2 s, and a million deferred words add about 0.2 s. A panel that holds 24 balloons of 25 words takes about 8 s. A speech that can get no tail is deferred in under a second, even in a crowd of 100, or in about 3 s if it has a million words. If a tail could only come from a balloon of one very short word, such as "I" in a gap between faces, the whole panel is searched for a way to get there, which took up to 10 s in that crowd. With lettering under about 10 units high, rounding leaves many more speakers in such doubt, and 17 words took about 6 s. These were timed on a machine that takes about one and a half times as long as the figures above.
 

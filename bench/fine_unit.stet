@@ -151,7 +151,16 @@ fn known_cases() -> List<Case> {
     must_fit: true,
   }
 
-  [strip, one_word, close_up, tall, carried_over]
+  lane = Case {
+    name: "a lane that's too narrow for the first word",
+    frame: box(0, 0, 527, 680),
+    mouths: [Point(295, 396)],
+    keep_clear: [:rect(box(0, 0, 37, 680)), :rect(box(154, 0, 527, 680))],
+    size: 9,
+    lines: [(0, "Unbelievable, were you last night? Go on.")],
+  }
+
+  [strip, one_word, close_up, tall, carried_over, lane]
 }
 
 const sayings: List<Text> = [question, "Unbelievable!", "midnight.", "Unbelievable, I say. Go."]

@@ -89,6 +89,7 @@ fn are_apart_on_a_slant(first: Shape, second: Shape, gap: Length) -> Bool {
     return false
   }
 
+  if first is :oval(one) and second is :quad(quad) and surrounds(quad, one.center) { return false }
   if plainly_cross(first, second) { return false }
   compass.any(axis => separates(axis, first, second, gap))
     or has_separating_side(first, second, gap)
@@ -101,6 +102,15 @@ pub fn are_plainly_close(one: Oval, other: Oval, gap: Length) -> Bool {
   across = F64(one.center.x - other.center.x) / F64(one.radius_x + gap + other.radius_x)
   down = F64(one.center.y - other.center.y) / F64(one.radius_y + gap + other.radius_y)
   across * across + down * down < 1.0
+}
+
+// Whether the point is plainly inside a quad that runs clockwise, as a rectangle's does. In a panel
+// that's mostly kept clear, most spots are.
+fn surrounds(quad: Quad, point: Point) -> Bool {
+  Quad { a, b, c, d } = quad
+  [(a, b), (b, c), (c, d), (d, a)].all(((from, to)) => {
+    (to.x - from.x) * (point.y - from.y) > (to.y - from.y) * (point.x - from.x)
+  })
 }
 
 // Whether a quad's first side runs through the other shape, as a tail in a balloon's way does. No
