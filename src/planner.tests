@@ -1,9 +1,9 @@
 import random
-import /tests/breaking { face, panel_of }
-import /tests/coarse_unit { any_scene }
-import /tests/divisions { random_passage }
-import /tests/first_word { rect }
-import /tests/proofreader { lettering, mark }
+import /test/breaking { face, panel_of }
+import /test/coarse_unit { any_scene }
+import /test/divisions { random_passage }
+import /test/first_word { rect }
+import /test/proofreader { lettering, mark }
 import ./geometry { Point }
 import ./passage { Breaking }
 import ./pin { no_pins }
