@@ -227,7 +227,7 @@ The pinned forms have all the checks and proofs of the plain ones, except that t
 - A tail's line keeps clear of a mouth that's near it but not exactly on it, by the angle that NOTES.md gives.
 - Lines are centered and padded, tails and necks have some width, balloons sit near their speakers, and `Line.text` joins a line's words.
 
-test/inspector.tests also judges random layouts on the proved rules about balloons, with geometry of its own.
+test/helpers/inspector.tests also judges random layouts on the proved rules about balloons, with geometry of its own.
 
 ## Speed
 These times hold in pixels and in any finer unit. The one that differs in a coarser unit says so.

@@ -1,7 +1,7 @@
+import /test/helpers/samples { large_panel, oval_at }
 import ./outline { joins }
-import ./samples { oval_at, panel_with }
 
-const alone = panel_with([Point(400, 500)])
+const alone = large_panel([Point(400, 500)])
 
 fn aim(panel: Panel, oval: Oval = oval_at(400, 100)) -> Aim? { Target(panel, 0, 20).aim_from(oval) }
 
@@ -15,7 +15,7 @@ test "with no face, it stops short of the mouth" {
 }
 
 test "a voice from off the panel gets a tail to the frame" {
-  expect aim(panel_with([Point(-300, 100)]))?.tail.tip == Point(10, 100)
+  expect aim(large_panel([Point(-300, 100)]))?.tail.tip == Point(10, 100)
 }
 
 test "a tail stops at scenery in its way, and ignores what's behind or beyond it" {
@@ -27,7 +27,7 @@ test "a tail stops at scenery in its way, and ignores what's behind or beyond it
 }
 
 test "no tail points into another speaker's face" {
-  expect aim(panel_with([Point(400, 500), Point(400, 330)])) is none
+  expect aim(large_panel([Point(400, 500), Point(400, 330)])) is none
 }
 
 test "a balloon that's against the face has no room for a tail" {
@@ -40,7 +40,7 @@ test "tails and necks are attached, whichever way they run" {
     x = 400 + (280.0 * angle.cos()).to_int_clamped()
     y = 300 + (230.0 * angle.sin()).to_int_clamped()
     oval = oval_at(x, y)
-    expect aim(panel_with([Point(400, 300)]), oval) is some(found)
+    expect aim(large_panel([Point(400, 300)]), oval) is some(found)
       and found.tail.points(oval, Point(400, 300))
     expect neck_between(oval_at(400, 300), oval, 20) is some(neck)
       and joins(neck, oval_at(400, 300), oval)

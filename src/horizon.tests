@@ -1,9 +1,9 @@
+import /test/helpers/samples { large_lettering, large_panel, large_speech }
 import ./reservation { Reservation }
-import ./samples { lettering, panel_with, says }
 
 // The ends of the searches that are run, if each places as many speeches as `placed` says.
 fn searches(speakers: [Size], pinned: [Size], placed: fn(Size) -> Size) -> List<Size> {
-  panel = panel_with([Point(400, 590)])
+  panel = large_panel([Point(400, 590)])
   pins: List<Point?> = List.filled_by(speakers.size, speech => {
     if pinned.has(speech) { Point(400, 30 + 45 * speech) } else { none }
   })
@@ -14,8 +14,9 @@ fn searches(speakers: [Size], pinned: [Size], placed: fn(Size) -> Size) -> List<
     ends.push(end)
     var agenda = Agenda(end)
     for speech, pin in pins[..end] {
-      next = Reservation(speech, pin else continue, says(0, "hi"), true, panel, lettering)
-      agenda.add(next, panel.direction, lettering.gap)
+      next =
+        Reservation(speech, pin else continue, large_speech(0, "hi"), true, panel, large_lettering)
+      agenda.add(next, panel.direction, large_lettering.gap)
     }
 
     progress = Progress { started: placed(end), finished: placed(end) }

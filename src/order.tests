@@ -1,4 +1,4 @@
-import ./samples { oval_at }
+import /test/helpers/samples { oval_at }
 
 const first = oval_at(400, 100)
 

@@ -1,9 +1,7 @@
 import random
-import /test/breaking { face, panel_of }
 import /test/coarse_unit { any_scene }
 import /test/divisions { random_passage }
-import /test/first_word { rect }
-import /test/proofreader { lettering, mark }
+import /test/helpers/samples { face, lettering, mark, panel_of, rect }
 import ./geometry { Point }
 import ./passage { Breaking }
 import ./pin { no_pins }

@@ -1,8 +1,8 @@
+import /test/helpers/samples { large_panel, oval_at }
 import ./connectors { Target, neck_between }
 import ./geometry { Point, Rect }
-import ./samples { oval_at, panel_with }
 
-const panel = panel_with([Point(200, 550), Point(600, 550)])
+const panel = large_panel([Point(200, 550), Point(600, 550)])
 
 fn spoken(speaker: Size, x: Int, y: Int, radius_y: Int = 40) -> Outline {
   oval = oval_at(x, y, 60, radius_y)

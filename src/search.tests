@@ -1,48 +1,55 @@
 import random
+import /test/helpers/samples {
+  large_frame, large_lettering, large_panel, large_speech, large_words, oval_at,
+}
 import ./connectors { Target }
 import ./geometry { Point }
 import ./pin { no_pins }
-import ./samples { frame, measured, oval_at, panel_with, says }
 import ./scene { Direction }
 
 fn outlines_for(panel: Panel, speeches: [Speech]) -> List<Outline> {
-  best_draft(panel, speeches, no_pins(speeches.size), samples.lettering).outlines
+  best_draft(panel, speeches, no_pins(speeches.size), large_lettering).outlines
 }
 
-const pair = panel_with([Point(200, 550), Point(600, 550)])
+const pair = large_panel([Point(200, 550), Point(600, 550)])
 
 test "a lone balloon sits just above its speaker" {
-  oval = outlines_for(pair, [says(1, "where have you been")])[0].oval
+  oval = outlines_for(pair, [large_speech(1, "where have you been")])[0].oval
   expect oval.center.x == 600 and 380 <= oval.bottom() < 460
 }
 
 test "a balloon moves up to leave room for a reply" {
-  panel = Panel { ..pair, keep_clear: [:rect(Rect { ..frame, top: 260 })] }
-  question = says(1, "where have you been")
+  panel = Panel { ..pair, keep_clear: [:rect(Rect { ..large_frame, top: 260 })] }
+  question = large_speech(1, "where have you been")
   alone = outlines_for(panel, [question])
-  answered = outlines_for(panel, [question, says(0, "I was out walking the dog by the river")])
+  answered =
+    outlines_for(panel, [question, large_speech(0, "I was out walking the dog by the river")])
   expect answered.size == 2
   expect answered[0].oval.top() < alone[0].oval.top() - 40
 }
 
 test "one speaker's consecutive balloons are joined, and share a tail" {
-  chain = outlines_for(pair, [says(0, "well now"), says(0, "let me think"), says(0, "no")])
+  chain = outlines_for(pair, [
+    large_speech(0, "well now"),
+    large_speech(0, "let me think"),
+    large_speech(0, "no"),
+  ])
   expect chain.map(outline => outline.neck is not none) == [false, true, true]
   expect chain.count(outline => outline.tail is not none) == 1
 }
 
 test "a balloon finds a slot that it only just fits" {
-  width = 2 * wrappings(measured("squeeze"), samples.lettering, frame)[0].radius_x
-  walls = [Rect { ..frame, right: 333 }, Rect { ..frame, left: 333 + 7 + width + 7 }]
+  width = 2 * wrappings(large_words("squeeze"), large_lettering, large_frame)[0].radius_x
+  walls = [Rect { ..large_frame, right: 333 }, Rect { ..large_frame, left: 333 + 7 + width + 7 }]
   panel = Panel { ..pair, mouths: [Point(380, 550)], keep_clear: walls.map(wall => :rect(wall)) }
-  expect outlines_for(panel, [says(0, "squeeze")]).size == 1
+  expect outlines_for(panel, [large_speech(0, "squeeze")]).size == 1
 }
 
 // Tries every shape at every second unit.
 fn has_room_somewhere(panel: Panel, speech: Speech) -> Bool {
-  room = panel.frame.inset(samples.lettering.gap) else return false
-  survey = Survey(panel, room, 0, samples.lettering, :relaxed)
-  for shape in wrappings(speech.words, samples.lettering, room, :every_height) {
+  room = panel.frame.inset(large_lettering.gap) else return false
+  survey = Survey(panel, room, 0, large_lettering, :relaxed)
+  for shape in wrappings(speech.words, large_lettering, room, :every_height) {
     for y in room.top..room.bottom by 2 {
       for x in room.left..room.right by 2 {
         if survey.spot_at(shape, x, y)?.tail is not none { return true }
@@ -59,12 +66,12 @@ test "in these cluttered panels, a speech isn't deferred if there's room for it 
   for _ in 0..200 {
     clutter = List.filled_by(5, _ => Point(rng.below(300), rng.below(220)))
     panel = Panel {
-      ..panel_with(clutter),
-      frame: Rect { ..frame, right: 300, bottom: 220 },
+      ..large_panel(clutter),
+      frame: Rect { ..large_frame, right: 300, bottom: 220 },
       mouths: [clutter[0]],
     }
 
-    speech = says(0, "is there room for me")
+    speech = large_speech(0, "is there room for me")
     if not outlines_for(panel, [speech]).is_empty() {
       placed += 1
     } else if has_room_somewhere(panel, speech) {
@@ -77,9 +84,9 @@ test "in these cluttered panels, a speech isn't deferred if there's room for it 
 
 // The speech's best shape at each point of a plain lattice, with a tail if it can have one.
 fn lattice_for(panel: Panel, speech: Speech) -> List<Outline> {
-  room = panel.frame.inset(samples.lettering.gap) else return []
-  shape = wrappings(speech.words, samples.lettering, room)[0]
-  target = Target(panel, speech.speaker, samples.lettering.line_height)
+  room = panel.frame.inset(large_lettering.gap) else return []
+  shape = wrappings(speech.words, large_lettering, room)[0]
+  target = Target(panel, speech.speaker, large_lettering.line_height)
   var outlines = List<Outline>()
   for y in room.top + shape.radius_y..=room.bottom - shape.radius_y by 25 {
     for x in room.left + shape.radius_x..=room.right - shape.radius_x by 25 {
@@ -97,7 +104,7 @@ fn lattice_for(panel: Panel, speech: Speech) -> List<Outline> {
 fn can_finish(placed: [Outline], lattices: [List<Outline>], panel: Panel) -> Bool {
   choices = lattices.first() else return have_good_tails(placed, panel)
   choices.any(next => {
-    extended(placed, next, panel, samples.lettering.gap) is some(longer)
+    extended(placed, next, panel, large_lettering.gap) is some(longer)
       and can_finish(longer, lattices[1..], panel)
   })
 }
@@ -108,11 +115,11 @@ test "in these small panels, trying every combination on a lattice places no mor
   for scene in 0..300 {
     mouths = List.filled_by(2, _ => Point(rng.below(320), rng.between(180, 260)))
     panel = Panel {
-      ..panel_with(mouths, Direction.all[scene % 2]),
-      frame: Rect { ..frame, right: 320, bottom: 240 },
+      ..large_panel(mouths, Direction.all[scene % 2]),
+      frame: Rect { ..large_frame, right: 320, bottom: 240 },
     }
 
-    speeches = List.filled_by(4, _ => says(rng.below(2), "word ".repeat(rng.between(1, 5))))
+    speeches = List.filled_by(4, _ => large_speech(rng.below(2), "word ".repeat(rng.between(1, 5))))
     count = outlines_for(panel, speeches).size
     if count == speeches.size { continue }
     overflowing += 1
@@ -128,14 +135,14 @@ test "no balloon that's walled off, or whose tail is barred, could have been joi
 ) {
   set_time_limit(120s)
   var rng = random.new(seed)
-  panel = panel_with(List.filled_by(2, _ => Point(rng.below(800), rng.between(200, 600))))
-  speeches = List.filled_by(3, _ => says(rng.below(2), "word ".repeat(rng.between(1, 5))))
+  panel = large_panel(List.filled_by(2, _ => Point(rng.below(800), rng.between(200, 600))))
+  speeches = List.filled_by(3, _ => large_speech(rng.below(2), "word ".repeat(rng.between(1, 5))))
   placed = outlines_for(panel, speeches)
   last = placed.last() else return
-  for next in lattice_for(panel, says(last.speaker, "word")) {
+  for next in lattice_for(panel, large_speech(last.speaker, "word")) {
     has_barred_tail = next.tail is some(tail) and is_barred(tail, placed)
     if not has_barred_tail and not is_walled_off(next.oval.center, placed, panel) { continue }
-    neck = neck_between(last.oval, next.oval, samples.lettering.line_height)
+    neck = neck_between(last.oval, next.oval, large_lettering.line_height)
     expect extended(placed, Outline { ..next, neck }, panel, 0, drops_tail: true) is none
   }
 }

@@ -1,11 +1,11 @@
-import ./samples { frame, measured, panel_with }
+import /test/helpers/samples { large_frame, large_lettering, large_panel, large_words }
 import ./scene { Direction }
 import ./wrap { wrappings }
 
 fn spot(x: Int, y: Int, effort: Effort = :relaxed, direction: Direction = :left_to_right) -> Spot? {
-  panel = panel_with([Point(400, 400)], direction)
-  shapes = wrappings(measured("hello there"), samples.lettering, frame)
-  Survey(panel, frame, 0, samples.lettering, effort).spot_at(shapes[0], x, y)
+  panel = large_panel([Point(400, 400)], direction)
+  shapes = wrappings(large_words("hello there"), large_lettering, large_frame)
+  Survey(panel, large_frame, 0, large_lettering, effort).spot_at(shapes[0], x, y)
 }
 
 fn total(found: Spot?) -> F64 {
@@ -30,9 +30,9 @@ test "a crowded panel is filled from where reading starts" {
 }
 
 test "no spot costs less than the least for its row" {
-  panel = panel_with([Point(400, 550)], each(:left_to_right, :right_to_left))
-  survey = Survey(panel, frame, 0, samples.lettering, each(Effort.all))
-  shape = wrappings(measured("a few words"), samples.lettering, frame)[0]
+  panel = large_panel([Point(400, 550)], each(:left_to_right, :right_to_left))
+  survey = Survey(panel, large_frame, 0, large_lettering, each(Effort.all))
+  shape = wrappings(large_words("a few words"), large_lettering, large_frame)[0]
   for y in survey.rows(shape) {
     spots = survey.columns(shape).filter_map(x => survey.spot_at(shape, x, y))
     expect spots.all(spot => spot.cost >= survey.least_cost_in_row(shape, y))

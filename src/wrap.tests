@@ -1,5 +1,5 @@
+import /test/helpers/samples { large_frame, large_lettering, large_words, oval_at }
 import ./geometry { max_coordinate }
-import ./samples { frame, measured, oval_at }
 
 const pangram = "the quick brown fox jumps over the lazy dog and then runs far away"
 
@@ -10,11 +10,11 @@ const everywhere = Rect {
   bottom: max_coordinate,
 }
 
-fn best_lines(text: Str, room: Rect = frame) -> List<Text> {
-  words = measured(text)
-  shape = wrappings(words, samples.lettering, room)[0]
+fn best_lines(text: Str, room: Rect = large_frame) -> List<Text> {
+  words = large_words(text)
+  shape = wrappings(words, large_lettering, room)[0]
   oval = oval_at(0, 0, shape.radius_x, shape.radius_y)
-  shape.lines(words, oval, samples.lettering).map(line => line.text())
+  shape.lines(words, oval, large_lettering).map(line => line.text())
 }
 
 test "the middle lines are the longest" {
@@ -23,17 +23,19 @@ test "the middle lines are the longest" {
 }
 
 test "there's a shape for each number of lines" {
-  shapes = wrappings(measured("one two three four"), samples.lettering, frame)
+  shapes = wrappings(large_words("one two three four"), large_lettering, large_frame)
   expect shapes.map(shape => shape.rows.size).sorted() == [1, 2, 3, 4]
 }
 
 test "a flat or narrow room gets a shape that fits it" {
-  expect best_lines("one two three four", Rect { ..frame, bottom: 34 }) == ["one two three four"]
-  expect best_lines("one two six ten", Rect { ..frame, right: 60 }) == ["one", "two", "six", "ten"]
+  expect best_lines("one two three four", Rect { ..large_frame, bottom: 34 })
+    == ["one two three four"]
+  expect best_lines("one two six ten", Rect { ..large_frame, right: 60 })
+    == ["one", "two", "six", "ten"]
 }
 
 test "a word that's wider than the room has no shape" {
-  expect wrappings([Word { text: "Aaah", width: 801 }], samples.lettering, frame).is_empty()
+  expect wrappings([Word { text: "Aaah", width: 801 }], large_lettering, large_frame).is_empty()
 }
 
 fn expect_every_word_inside(words: [Word], lettering: Lettering) {

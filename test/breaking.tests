@@ -1,25 +1,9 @@
 // Speeches that are broken into joined balloons, and carried over to the next panel.
 import balloons {
-  Breaking, BrokenLayout, Oval, Panel, Piece, Point, Rect, Region, WordLimit, lay_out,
-  lay_out_broken,
+  Breaking, BrokenLayout, Panel, Piece, Point, Rect, WordLimit, lay_out, lay_out_broken,
 }
-import ./proofreader { as_speech, lettering, mark, proofread, says }
-
-pub fn panel_of(right: Int, bottom: Int, mouths: [Point], keep_clear: [Region]) -> Panel {
-  Panel {
-    frame: Rect { left: 0, top: 0, right, bottom },
-    mouths,
-    keep_clear,
-    direction: :left_to_right,
-  }
-}
-
-pub fn face(x: Int, y: Int) -> Region {
-  :oval(Oval { center: Point(x, y), radius_x: 40, radius_y: 50 })
-}
-
-const room =
-  panel_of(520, 400, [Point(150, 260), Point(400, 260)], [face(150, 240), face(400, 240)])
+import ./helpers/proofreader { as_speech, proofread }
+import ./helpers/samples { face, lettering, mark, panel_of, plan, retort, room, says, unbroken }
 
 const inset = panel_of(
   200,
@@ -27,11 +11,6 @@ const inset = panel_of(
   [Point(100, 150)],
   [:rect(Rect { left: 0, top: 112, right: 200, bottom: 170 })],
 )
-
-pub const plan =
-  "Listen to me. We have ten minutes. The guards change at midnight. I am not going back. "
-
-pub const retort = "That is the worst plan I have ever heard, and I have heard all of yours."
 
 pub fn word_counts(layout: BrokenLayout) -> List<Int> {
   layout.pieces.map(piece => piece.end - piece.start)

@@ -1,17 +1,12 @@
 // Lettering that's only a few units high, where rounding decides which balloons can have a tail.
 import balloons {
-  Breaking, BrokenLayout, Direction, Layout, Lettering, Oval, Panel, Passage, Point, Rect, Region,
-  Word, WordLimit, lay_out, lay_out_broken,
+  Breaking, BrokenLayout, Direction, Layout, Lettering, Panel, Passage, Point, Rect, Region, Word,
+  WordLimit, lay_out, lay_out_broken,
 }
 import random
-import ./breaking { panel_of }
 import ./divisions { preferred_pieces }
-import ./first_word { rect }
-import ./proofreader { as_speech, says }
-
-fn oval(x: Int, y: Int, radius_x: Int, radius_y: Int) -> Region {
-  :oval(Oval { center: Point(x, y), radius_x, radius_y })
-}
+import ./helpers/proofreader { as_speech }
+import ./helpers/samples { oval, panel_of, rect, says }
 
 // A character is as wide as a space.
 pub data Scene {

@@ -2,7 +2,8 @@
 import balloons { Direction, Layout, Oval, Panel, Passage, Piece, Point, Rect, Region, lay_out }
 import random
 import /src/division { preferred_breaks }
-import ./proofreader { as_speech, fits_alone, lettering, proofread, says }
+import ./helpers/proofreader { as_speech, fits_alone, proofread }
+import ./helpers/samples { lettering, says }
 
 // It's small, so that most dialogues overflow it.
 fn random_panel(edit rng: random.Rng, direction: Direction) -> Panel {

@@ -1,12 +1,9 @@
 // Panels that have room for their first word, but only just.
-import balloons { Direction, Panel, Passage, Piece, Pin, Point, Rect, Region, lay_out }
+import balloons { Direction, Panel, Passage, Piece, Pin, Point, lay_out }
 import random
-import ./breaking { face, panel_of, texts }
-import ./proofreader { as_speech, fits_alone, lettering, proofread, says }
-
-pub fn rect(left: Int, top: Int, right: Int, bottom: Int) -> Region {
-  :rect(Rect { left, top, right, bottom })
-}
+import ./breaking { texts }
+import ./helpers/proofreader { as_speech, fits_alone, proofread }
+import ./helpers/samples { face, lettering, panel_of, rect, says }
 
 test "a word that only fits in a tall balloon is placed, with or without breaking" {
   panel = panel_of(240, 200, [Point(200, 100)], [rect(160, 0, 240, 200)])

@@ -1,16 +1,10 @@
 // One more line doesn't lose what was placed before it.
-import balloons { Direction, Panel, Passage, Piece, Pin, Point, Speech }
+import balloons { Direction, Panel, Pin, Point }
 import random
-import ./breaking { face, panel_of, word_counts }
-import ./first_word { rect }
-import ./pins { pin, pinned, question, room }
-import ./proofreader { as_speech, proofread, says }
-
-fn unbroken(passages: [Passage]) -> List<Speech> {
-  List.filled_by(passages.size, speech => {
-    as_speech(Piece { speech, start: 0, end: passages[speech].words.size }, passages)
-  })
-}
+import ./breaking { word_counts }
+import ./helpers/proofreader { proofread }
+import ./helpers/samples { face, panel_of, pin, question, rect, room, says, unbroken }
+import ./pins { pinned }
 
 test "a pinned question stays when its speaker adds a word" {
   layout = proofread(room, [says(0, question), says(0, "Fine.")], 25, [pin(0, 160, 320)])
@@ -28,13 +22,13 @@ test "a question isn't cut short by the sentence after it" {
 
 test "a pinned reply stays when its speaker adds a word, with or without breaking" {
   (passages, pins) = ([says(1, question), says(0, "Out."), says(0, "Fine.")], [pin(1, 400, 150)])
-  expect pinned(room, unbroken(passages), pins).deferred.is_empty()
+  expect pinned(room, passages.map(unbroken), pins).deferred.is_empty()
   expect proofread(room, passages, 25, pins).deferred.is_empty()
 }
 
 test "so does one that follows a chain" {
   passages = [says(1, "No."), says(1, question), says(0, question), says(0, "Fine.")]
-  expect pinned(room, unbroken(passages), [pin(2, 380, 110)]).balloons.size >= 3
+  expect pinned(room, passages.map(unbroken), [pin(2, 380, 110)]).balloons.size >= 3
 }
 
 const lines: List<Text> = ["No.", "Out.", "Listen to me.", question, "I am not going back."]
@@ -63,8 +57,8 @@ fn expect_first_sentence_to_stay(seed: u64) {
   alone = says(0, sentence, size: size)
   next = any_line(edit rng)
   apart = [alone, says(rng.below(2), next, size: size)]
-  if pinned(panel, unbroken([alone]), pins).deferred.is_empty() {
-    expect not pinned(panel, unbroken(apart), pins).balloons.is_empty()
+  if pinned(panel, [alone].map(unbroken), pins).deferred.is_empty() {
+    expect not pinned(panel, apart.map(unbroken), pins).balloons.is_empty()
   }
 
   if not proofread(panel, [alone], limit, pins, size).deferred.is_empty() { return }
@@ -91,8 +85,8 @@ fn expect_pinned_speech_to_stay(seed: u64) {
     pin(earlier.size, rng.between(130, 400), rng.between(45, 70 + 45 * (earlier.size - 1))),
   ]
   if rng.chance(0.2) { pins.push(any_pin(edit rng, 0, room)) }
-  if pinned(room, unbroken(ending), pins).deferred.is_empty() {
-    expect pinned(room, unbroken(going_on), pins).balloons.size >= ending.size
+  if pinned(room, ending.map(unbroken), pins).deferred.is_empty() {
+    expect pinned(room, going_on.map(unbroken), pins).balloons.size >= ending.size
   }
 
   limit = rng.between(3, 8)

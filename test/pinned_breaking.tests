@@ -1,8 +1,8 @@
 // Balloons that are pinned, with breaking.
 import balloons { Breaking, PinError, Point, lay_out_broken_pinned }
-import ./breaking { plan, retort, texts, word_counts }
-import ./pins { pin, question, room }
-import ./proofreader { lettering, mark, proofread, says }
+import ./breaking { texts, word_counts }
+import ./helpers/proofreader { proofread }
+import ./helpers/samples { lettering, mark, pin, plan, question, retort, room, says }
 
 test "a pin is for its speech's first balloon, and doesn't change the division" {
   layout =

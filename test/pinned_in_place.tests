@@ -1,8 +1,8 @@
 // Artists pin the balloons that they like where they are, to keep them.
-import balloons { BrokenLayout, Passage, Pin, Point }
-import ./breaking { plan, retort, word_counts }
-import ./pins { pin, question, room }
-import ./proofreader { proofread, says }
+import balloons { BrokenLayout, Pin }
+import ./breaking { word_counts }
+import ./helpers/proofreader { proofread }
+import ./helpers/samples { pin, plan, question, retort, room, says }
 
 // A pin for each speech that has a balloon, where its first one is.
 fn pins_in_place(layout: BrokenLayout) -> List<Pin> {

@@ -2,8 +2,9 @@
 import balloons { Balloon, Direction, Oval, Panel, Pin, Point, Rect, Region, Speech, Word, lay_out }
 import random
 import ./divisions { preferred_pieces, random_passage }
+import ./helpers/proofreader { as_speech, proofread }
+import ./helpers/samples { lettering }
 import ./pins { pinned }
-import ./proofreader { as_speech, lettering, proofread }
 
 // Some mouths are off the panel, and some panels have scenery.
 fn random_panel(edit rng: random.Rng) -> Panel {

@@ -1,28 +1,7 @@
 // Balloons that are pinned, without breaking.
-import balloons {
-  Layout, Oval, Panel, Pin, PinError, Point, Rect, Region, Speech, Word, lay_out, lay_out_pinned,
-}
-import ./inspector { inspect }
-import ./proofreader { lettering }
-
-fn face(x: Int, y: Int) -> Region {
-  :oval(Oval { center: Point(x, y), radius_x: 40, radius_y: 50 })
-}
-
-pub const room = Panel {
-  frame: Rect { left: 0, top: 0, right: 520, bottom: 400 },
-  mouths: [Point(150, 260), Point(400, 260)],
-  keep_clear: [face(150, 240), face(400, 240)],
-  direction: :left_to_right,
-}
-
-pub const question = "Where were you last night?"
-
-fn says(speaker: Size, text: Str) -> Speech {
-  Speech { speaker, words: text.words().map(word => Word { text: word, width: 9 * word.size }) }
-}
-
-pub fn pin(speech: Int, x: Int, y: Int) -> Pin { Pin { speech, center: Point(x, y) } }
+import balloons { Layout, Panel, Pin, PinError, Point, Speech, lay_out, lay_out_pinned }
+import ./helpers/inspector { inspect }
+import ./helpers/samples { exchange, lettering, pin, question, room, says_whole }
 
 pub fn pinned(panel: Panel, speeches: [Speech], pins: [Pin]) -> Layout {
   layout = lay_out_pinned(panel, speeches, lettering, pins)
@@ -38,17 +17,15 @@ fn centers(layout: Layout) -> List<Point> {
   layout.balloons.map(balloon => balloon.outline.oval.center)
 }
 
-const exchange = [says(0, question), says(1, "Out.")]
-
 test "a pinned balloon is centered on its pin, and has a tail" {
-  layout = pinned(room, [says(0, question)], [pin(0, 100, 60)])
+  layout = pinned(room, [says_whole(0, question)], [pin(0, 100, 60)])
   expect centers(layout) == [Point(100, 60)] and layout.balloons[0].outline.tail is not none
 }
 
 test "with no pins, a layout is as it was" {
-  layout = pinned(room, [says(0, question)], [])
+  layout = pinned(room, [says_whole(0, question)], [])
   expect centers(layout) == [Point(150, 116)]
-  expect layout == lay_out(room, [says(0, question)], lettering)
+  expect layout == lay_out(room, [says_whole(0, question)], lettering)
 }
 
 test "a reply is pinned" {
@@ -57,11 +34,12 @@ test "a reply is pinned" {
 
 test "a question is pinned, reading from right to left" {
   panel = Panel { ..room, direction: :right_to_left }
-  expect pinned(panel, [says(1, question), says(0, "Out.")], [pin(0, 430, 60)]).deferred.is_empty()
+  expect pinned(panel, [says_whole(1, question), says_whole(0, "Out.")], [pin(0, 430, 60)]).deferred
+    .is_empty()
 }
 
 test "a pinned chain is joined and has one tail, in whichever order its pins come" {
-  speeches = [says(0, "No."), says(0, question), says(1, "Out.")]
+  speeches = [says_whole(0, "No."), says_whole(0, question), says_whole(1, "Out.")]
   pins = [pin(0, 60, 40), pin(1, 170, 110)]
   layout = pinned(room, speeches, pins)
   expect layout.deferred.is_empty() and layout.balloons[1].outline.neck is not none
@@ -70,9 +48,9 @@ test "a pinned chain is joined and has one tail, in whichever order its pins com
 }
 
 test "a chain may start on a pin from which no tail can reach its speaker" {
-  (speeches, pins) = ([says(0, "No."), says(0, "Never.")], [pin(0, 480, 215)])
+  (speeches, pins) = ([says_whole(0, "No."), says_whole(0, "Never.")], [pin(0, 480, 215)])
   expect pinned(room, speeches[..1], pins).balloons.is_empty()
-  expect pinned(room, [speeches[0], says(1, "Out.")], pins).balloons.is_empty()
+  expect pinned(room, [speeches[0], says_whole(1, "Out.")], pins).balloons.is_empty()
   expect pinned(room, speeches, pins).balloons.map(balloon => balloon.outline.tail is none)
     == [true, false]
 }
@@ -90,11 +68,11 @@ test "a finished layout can be pinned as it is" {
 
 test "a balloon by the frame's edge takes a shape that fits there" {
   tight = each(pin(0, 200, 28), pin(0, 42, 100))
-  expect pinned(room, [says(0, question)], [tight]).deferred.is_empty()
+  expect pinned(room, [says_whole(0, question)], [tight]).deferred.is_empty()
 }
 
 test "a short speech grows tall enough to be read before a longer one that's pinned level with it" {
-  speeches = [says(0, "Out."), says(1, question)]
+  speeches = [says_whole(0, "Out."), says_whole(1, question)]
   expect pinned(room, speeches, [pin(0, 100, 60), pin(1, 400, 60)]).deferred.is_empty()
 }
 
@@ -106,8 +84,8 @@ test "a speech with no room on its pin is deferred, and not put near it" {
 
 test "a pinned balloon needs a line's height of room for its tail" {
   // The face starts at 190, and the flattest oval reaches 15 below its center.
-  expect pinned(room, [says(0, "Out.")], [pin(0, 150, 157)]).deferred.is_empty()
-  expect pinned(room, [says(0, "Out.")], [pin(0, 150, 158)]).balloons.is_empty()
+  expect pinned(room, [says_whole(0, "Out.")], [pin(0, 150, 157)]).deferred.is_empty()
+  expect pinned(room, [says_whole(0, "Out.")], [pin(0, 150, 158)]).balloons.is_empty()
 }
 
 test "of two pins that clash, the earlier speech's is kept" {
@@ -147,6 +125,6 @@ test "a pin needs a speech of its own" {
 }
 
 test "a bad speech is reported before a bad pin" {
-  expect pinned(room, [says(0, "")], [pin(2, 400, 70)]) fails :no_words(0)
-  expect pinned(room, [says(2, "Boo.")], [pin(0, 400, 70)]) fails :unknown_speaker(0)
+  expect pinned(room, [says_whole(0, "")], [pin(2, 400, 70)]) fails :no_words(0)
+  expect pinned(room, [says_whole(2, "Boo.")], [pin(0, 400, 70)]) fails :unknown_speaker(0)
 }

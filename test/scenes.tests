@@ -1,17 +1,16 @@
 // Whole layouts of random and extreme scenes, judged by the inspector.
 import balloons { Direction, Lettering, Oval, Panel, Point, Rect, Region, Speech, Word, lay_out }
 import random
-import ./inspector { inspect }
+import ./helpers/inspector { inspect }
+import ./helpers/samples { large_frame, large_lettering, panel_of }
 
-const lettering = Lettering { line_height: 20, space_width: 6, padding: 4, gap: 6 }
-const frame = Rect { left: 0, top: 0, right: 800, bottom: 600 }
-const solo = Panel { frame, mouths: [Point(400, 550)], keep_clear: [], direction: :left_to_right }
+const solo = panel_of(800, 600, [Point(400, 550)], [])
 
 fn speech(speaker: Size, word_count: Size, width: Int = 40) -> Speech {
   Speech { speaker, words: List.filled_by(word_count, i => Word { text: "{i}", width }) }
 }
 
-fn placed_count(panel: Panel, speeches: [Speech], style: Lettering = lettering) -> Size {
+fn placed_count(panel: Panel, speeches: [Speech], style: Lettering = large_lettering) -> Size {
   layout = lay_out(panel, speeches, style)
   inspect(layout, panel, speeches, style)
   layout.balloons.size
@@ -31,7 +30,7 @@ fn random_region(edit rng: random.Rng, near: Point) -> Region {
 fn random_panel(edit rng: random.Rng, direction: Direction) -> Panel {
   (right, bottom) = (rng.between(200, 600), rng.between(150, 450))
   var panel = Panel {
-    frame: Rect { ..frame, right, bottom },
+    frame: Rect { ..large_frame, right, bottom },
     mouths: [],
     keep_clear: [],
     direction,
@@ -81,7 +80,7 @@ fn inspect_random_scene(seed: u64, direction: Direction) -> Size {
     speech(rng.below(panel.mouths.size), rng.between(1, 9), rng.between(10, 60))
   })
 
-  style = Lettering { ..lettering, padding: rng.below(8), gap: rng.below(10) }
+  style = Lettering { ..large_lettering, padding: rng.below(8), gap: rng.below(10) }
   count = placed_count(panel, speeches, style)
 
   // The first speech that's deferred didn't lose its place to those after it.
@@ -139,25 +138,31 @@ test "speakers may be anywhere around the panel, or in the same place" {
 }
 
 test "words of no width still get a balloon" {
-  expect placed_count(solo, [speech(0, 1, 0)], Lettering { ..lettering, padding: each(0, 4) }) == 1
+  expect placed_count(solo, [speech(0, 1, 0)], Lettering { ..large_lettering, padding: each(0, 4) })
+    == 1
 }
 
 test "a long speech finds the flat shape that fits above the scenery" {
-  wide = Rect { ..frame, right: 2400, bottom: 1200 }
+  wide = Rect { ..large_frame, right: 2400, bottom: 1200 }
   panel = Panel { ..solo, frame: wide, keep_clear: [:rect(Rect { ..wide, top: 90 })] }
   expect placed_count(panel, [speech(0, 50)]) == 1
 }
 
 test "a face that's off the panel isn't in a tail's way" {
-  face = Rect { left: -200, top: -1000, right: -100, bottom: 1000 }
-  panel = Panel { ..solo, mouths: [Point(-400, 300), Point(-150, 300)], keep_clear: [:rect(face)] }
+  outside = Rect { left: -200, top: -1000, right: -100, bottom: 1000 }
+  panel = Panel {
+    ..solo,
+    mouths: [Point(-400, 300), Point(-150, 300)],
+    keep_clear: [:rect(outside)],
+  }
+
   expect placed_count(panel, [speech(0, 3)]) == 1
 }
 
 test "even a packed panel keeps the gap around each balloon" {
-  panel = Panel { ..solo, frame: Rect { ..frame, right: 160 }, mouths: [Point(80, 550)] }
+  panel = Panel { ..solo, frame: Rect { ..large_frame, right: 160 }, mouths: [Point(80, 550)] }
   speeches = List.filled(12, speech(0, 1, 80))
-  layout = lay_out(panel, speeches, Lettering { ..lettering, gap: 20 })
+  layout = lay_out(panel, speeches, Lettering { ..large_lettering, gap: 20 })
   ovals = layout.balloons.map(balloon => balloon.outline.oval)
   expect 6 <= ovals.size < 12
   for i, oval in ovals {
@@ -173,7 +178,7 @@ test "a word that's nearly as wide as an empty panel gets a balloon" {
 test "a narrow panel takes a word on each line, however many there are" {
   panel = Panel {
     ..solo,
-    frame: Rect { ..frame, right: 160, bottom: 4000 },
+    frame: Rect { ..large_frame, right: 160, bottom: 4000 },
     mouths: [Point(80, 3990)],
   }
 
@@ -183,7 +188,7 @@ test "a narrow panel takes a word on each line, however many there are" {
 test "a very slender balloon gets a tail from its end" {
   panel = Panel {
     ..solo,
-    frame: Rect { ..frame, right: 46, bottom: 4000 },
+    frame: Rect { ..large_frame, right: 46, bottom: 4000 },
     mouths: [Point(23, 4000)],
   }
 
@@ -191,8 +196,8 @@ test "a very slender balloon gets a tail from its end" {
 }
 
 test "a flat balloon's tail doesn't end behind its own base" {
-  panel = Panel { ..solo, frame: Rect { ..frame, bottom: 60 }, mouths: [Point(620, 20)] }
-  layout = lay_out(panel, [speech(0, 10)], lettering)
+  panel = Panel { ..solo, frame: Rect { ..large_frame, bottom: 60 }, mouths: [Point(620, 20)] }
+  layout = lay_out(panel, [speech(0, 10)], large_lettering)
   expect layout.balloons.first()?.outline.tail is some(tail)
     and tail.tip.x > max(tail.base_start.x, tail.base_end.x)
 }
@@ -201,20 +206,20 @@ test "a tail doesn't point at another speaker who shares a region with its own" 
   (child, parent) = (Point(400, 520), Point(400, 400))
   figures = Rect { left: 330, top: 330, right: 470, bottom: 600 }
   panel = Panel { ..solo, mouths: [child, parent], keep_clear: [:rect(figures)] }
-  layout = lay_out(panel, [speech(0, 4)], lettering)
+  layout = lay_out(panel, [speech(0, 4)], large_lettering)
   expect layout.balloons.first()?.outline.tail is some(tail) and (tail.tip.x - 400).abs() > 40
 }
 
 test "a tail that stops at scenery doesn't point at a mouth that's in no region" {
   scenery = [
-    Rect { ..frame, top: 300, bottom: 400 },
-    Rect { ..frame, top: 400, right: 300 },
-    Rect { ..frame, top: 400, left: 500 },
+    Rect { ..large_frame, top: 300, bottom: 400 },
+    Rect { ..large_frame, top: 400, right: 300 },
+    Rect { ..large_frame, top: 400, left: 500 },
   ]
 
   mouths = [Point(400, 550), Point(400, 450)]
   panel = Panel { ..solo, mouths, keep_clear: scenery.map(rect => :rect(rect)) }
-  layout = lay_out(panel, [speech(0, 8, 60)], lettering)
+  layout = lay_out(panel, [speech(0, 8, 60)], large_lettering)
   expect layout.balloons.first()?.outline.tail is some(tail) and (tail.tip.x - 400).abs() > 40
 }
 

@@ -1,38 +1,14 @@
 // Panels in which a tail could end beside someone other than its speaker.
-import balloons { Layout, Lettering, Oval, Panel, Point, Rect, Region, Speech, Word, lay_out }
+import balloons { Layout, Panel, Point, Region, Speech, lay_out }
 import random
-import ./inspector { inspect }
-
-const lettering = Lettering { line_height: 18, space_width: 9, padding: 4, gap: 6 }
-
-fn says(speaker: Size, text: Str) -> Speech {
-  Speech { speaker, words: text.words().map(word => Word { text: word, width: 9 * word.size }) }
-}
-
-fn rect(left: Int, top: Int, right: Int, bottom: Int) -> Region {
-  :rect(Rect { left, top, right, bottom })
-}
-
-fn oval(x: Int, y: Int, radius_x: Int, radius_y: Int) -> Region {
-  :oval(Oval { center: Point(x, y), radius_x, radius_y })
-}
-
-fn panel_of(right: Int, bottom: Int, mouths: [Point], keep_clear: [Region]) -> Panel {
-  Panel {
-    frame: Rect { left: 0, top: 0, right, bottom },
-    mouths,
-    keep_clear,
-    direction: :left_to_right,
-  }
-}
+import ./helpers/inspector { inspect }
+import ./helpers/samples { exchange, face, lettering, oval, panel_of, rect, room, says_whole }
 
 fn inspected(panel: Panel, speeches: [Speech]) -> Layout {
   layout = lay_out(panel, speeches, lettering)
   inspect(layout, panel, speeches, lettering)
   layout
 }
-
-const exchange: List<Speech> = [says(0, "Where were you last night?"), says(1, "Out.")]
 
 test "a child's tail doesn't end over the adult behind them" {
   regions = [rect(170, 70, 350, 400), oval(260, 110, 35, 40), oval(260, 295, 28, 32)]
@@ -46,11 +22,11 @@ test "a tail doesn't end on a bystander's body" {
   faces = [oval(136, 261, 36, 45), oval(326, 248, 55, 68), oval(594, 203, 31, 38)]
   panel = Panel { ..panel_of(700, 400, mouths, bodies[..] + faces), direction: :right_to_left }
   layout = inspected(panel, [
-    says(1, "Wait, did you hear something?"),
-    says(0, "Then who left the light on?"),
-    says(1, "Wait, did you hear something?"),
-    says(1, "Then who left the light on?"),
-    says(0, "Where were you last night?"),
+    says_whole(1, "Wait, did you hear something?"),
+    says_whole(0, "Then who left the light on?"),
+    says_whole(1, "Wait, did you hear something?"),
+    says_whole(1, "Then who left the light on?"),
+    says_whole(0, "Where were you last night?"),
   ])
 
   expect layout.balloons.size >= 4
@@ -60,45 +36,51 @@ test "a tail doesn't end on a bystander's body" {
 const buried = panel_of(300, 520, [Point(150, 300), Point(150, 500)], [rect(0, 320, 300, 520)])
 
 test "a speech with no honest place is deferred, with all that follow it" {
-  speeches = exchange + [says(0, "Huh?")]
+  speeches = exchange + [says_whole(0, "Huh?")]
   expect inspected(buried, speeches).deferred == speeches[1..]
 }
 
 test "a tail doesn't end beside someone who says nothing" {
-  speeches = [says(1, "Out.")]
+  speeches = [says_whole(1, "Out.")]
   expect inspected(buried, speeches) == Layout { balloons: [], deferred: speeches }
 }
 
 test "a chain that never gets an honest tail is all deferred" {
-  speeches = [says(0, "Huh?"), says(1, "Out."), says(1, "Out."), says(each(0, 1), "Huh?")]
+  speeches = [
+    says_whole(0, "Huh?"),
+    says_whole(1, "Out."),
+    says_whole(1, "Out."),
+    says_whole(each(0, 1), "Huh?"),
+  ]
   expect inspected(buried, speeches).deferred == speeches[1..]
 }
 
 test "a chain may start where its tail would mislead, if a later balloon takes the tail" {
   mouths = [Point(144, 197), Point(197, 339), Point(391, 282)]
   panel = panel_of(485, 400, mouths, [rect(65, 98, 440, 400)])
-  speeches = [says(1, "Where were you last night?"), says(1, "Then who left the light on?")]
+  speeches = [
+    says_whole(1, "Where were you last night?"),
+    says_whole(1, "Then who left the light on?"),
+  ]
   layout = inspected(panel, speeches)
   expect layout.balloons.map(balloon => balloon.outline.tail is not none) == [false, true]
 }
 
 test "a voice from far off still gets its tail to the frame" {
-  panel = panel_of(520, 400, [Point(150, 260), Point(5000, 100)], [oval(150, 240, 40, 50)])
+  panel = panel_of(520, 400, [Point(150, 260), Point(5000, 100)], [face(150, 240)])
   layout = inspected(panel, exchange)
   expect layout.balloons.size == 2
   expect layout.balloons[1].outline.tail?.tip.x == 511
 }
 
 test "two voices from one mouth each get a tail" {
-  panel = panel_of(520, 400, [Point(150, 260), Point(150, 260)], [oval(150, 240, 40, 50)])
+  panel = panel_of(520, 400, [Point(150, 260), Point(150, 260)], [face(150, 240)])
   layout = inspected(panel, exchange)
   expect layout.balloons.map(balloon => balloon.outline.tail is not none) == [true, true]
 }
 
 test "an ordinary exchange is all placed" {
-  faces = [oval(150, 240, 40, 50), oval(400, 240, 40, 50)]
-  panel = panel_of(520, 400, [Point(150, 260), Point(400, 260)], faces)
-  expect inspected(panel, exchange + exchange + exchange).balloons.size == 6
+  expect inspected(room, exchange + exchange + exchange).balloons.size == 6
 }
 
 type Protection = faces | figures | group

@@ -1,9 +1,8 @@
 // Random scenes that are built around a known layout, so that every speech has to be placed.
-import balloons { Direction, Lettering, Panel, Point, Rect, Speech, Word, lay_out }
+import balloons { Direction, Panel, Point, Rect, Speech, Word, lay_out }
 import random
-import ./inspector { inspect }
-
-const lettering = Lettering { line_height: 20, space_width: 6, padding: 4, gap: 6 }
+import ./helpers/inspector { inspect }
+import ./helpers/samples { large_lettering }
 
 // An oval that's 1.5 times a word's size holds it. A cell has room for that, the padding and a gap.
 const widest_word = 60
@@ -36,11 +35,11 @@ fn expect_all_placed(seed: u64, direction: Direction) {
     if (columns[i] < columns[i - 1]) == (direction == :left_to_right) { row_count += 1 }
   }
 
-  skyline = lettering.gap + row_count * cell_height + tail_room
-  right = columns.size * cell_width + 2 * lettering.gap
+  skyline = large_lettering.gap + row_count * cell_height + tail_room
+  right = columns.size * cell_width + 2 * large_lettering.gap
   frame = Rect { left: 0, top: 0, right, bottom: skyline + 100 }
   mouths = columns.map(column => {
-    Point(lettering.gap + column * cell_width + cell_width / 2, skyline + rng.below(100))
+    Point(large_lettering.gap + column * cell_width + cell_width / 2, skyline + rng.below(100))
   })
 
   panel = Panel { frame, mouths, keep_clear: [:rect(Rect { ..frame, top: skyline })], direction }
@@ -48,8 +47,8 @@ fn expect_all_placed(seed: u64, direction: Direction) {
     Speech { speaker, words: [Word { text: "{speaker}", width: rng.between(20, widest_word) }] }
   })
 
-  layout = lay_out(panel, speeches, lettering)
-  inspect(layout, panel, speeches, lettering)
+  layout = lay_out(panel, speeches, large_lettering)
+  inspect(layout, panel, speeches, large_lettering)
   expect layout.deferred.is_empty()
 }
 
@@ -64,9 +63,9 @@ test "a speech gets a balloon in a panel that's only as wide as it needs" (seed:
   measure = rng.between(widest, 2 * widest)
   tallness = 1.75 + 3.0 * rng.float()
   width = F64(measure) / (1.0 - 1.0 / (tallness * tallness)).sqrt()
-  height = F64(lines_needed(words, measure) * lettering.line_height) * tallness
+  height = F64(lines_needed(words, measure) * large_lettering.line_height) * tallness
 
-  margins = 2 * (lettering.padding + lettering.gap) + rounding_room
+  margins = 2 * (large_lettering.padding + large_lettering.gap) + rounding_room
   right = width.to_int_clamped() + margins
   bottom = (height * spare_height).to_int_clamped() + margins + tail_room
   panel = Panel {
@@ -77,8 +76,8 @@ test "a speech gets a balloon in a panel that's only as wide as it needs" (seed:
   }
 
   speeches = [Speech { speaker: 0, words }]
-  layout = lay_out(panel, speeches, lettering)
-  inspect(layout, panel, speeches, lettering)
+  layout = lay_out(panel, speeches, large_lettering)
+  inspect(layout, panel, speeches, large_lettering)
   expect layout.deferred.is_empty()
 }
 
@@ -96,7 +95,7 @@ fn lines_needed(words: [Word], measure: Int) -> Int {
       used = 0
     }
 
-    used += word.width + lettering.space_width
+    used += word.width + large_lettering.space_width
   }
 
   count

@@ -1,29 +1,10 @@
 // Checks a broken layout against the rules in NOTES.md, with none of the package's own helpers.
 import balloons {
-  Breaking, BrokenLayout, Layout, Lettering, Panel, Passage, PassageWord, Piece, Pin, Speech, Word,
-  WordLimit, lay_out_broken, lay_out_broken_pinned, lay_out_pinned,
+  Breaking, BrokenLayout, Layout, Panel, Passage, PassageWord, Piece, Pin, Speech, Word, WordLimit,
+  lay_out_broken, lay_out_broken_pinned, lay_out_pinned,
 }
 import ./inspector { inspect }
-
-pub const lettering = lettering_of(9)
-pub const mark = mark_of(9)
-
-// `size` is the width of a character.
-pub fn lettering_of(size: Int) -> Lettering {
-  Lettering { line_height: 2 * size, space_width: size, padding: 4, gap: 6 }
-}
-
-fn mark_of(size: Int) -> Word { Word { text: "...", width: 3 * size } }
-
-pub fn says(speaker: Size, text: Str, is_continued: Bool = false, size: Int = 9) -> Passage {
-  words = text.words().map(word => PassageWord {
-    text: word,
-    width: size * word.size,
-    ends_sentence: word[word.size - 1] is '.' | '?' | '!',
-  })
-
-  Passage { speaker, words, is_continued }
-}
+import ./samples { lettering_of, mark_of }
 
 pub fn proofread(
   panel: Panel,
