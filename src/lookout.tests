@@ -1,5 +1,5 @@
 import random
-import /test/coarse_unit { any_scene, just_enough }
+import /test/helpers/random_scenes { any_scene, just_enough }
 import ./connectors { Target }
 import ./outline { Outline }
 import ./rules { extended, is_misleading }

@@ -1,6 +1,5 @@
 import random
-import /test/coarse_unit { any_scene }
-import /test/divisions { random_passage }
+import /test/helpers/random_scenes { any_scene, random_passage }
 import /test/helpers/samples { face, lettering, mark, panel_of, rect }
 import ./geometry { Point }
 import ./passage { Breaking }

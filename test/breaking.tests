@@ -2,6 +2,7 @@
 import balloons {
   Breaking, BrokenLayout, Panel, Piece, Point, Rect, WordLimit, lay_out, lay_out_broken,
 }
+import ./helpers/layouts { texts, word_counts }
 import ./helpers/proofreader { as_speech, proofread }
 import ./helpers/samples { face, lettering, mark, panel_of, plan, retort, room, says, unbroken }
 
@@ -11,14 +12,6 @@ const inset = panel_of(
   [Point(100, 150)],
   [:rect(Rect { left: 0, top: 112, right: 200, bottom: 170 })],
 )
-
-pub fn word_counts(layout: BrokenLayout) -> List<Int> {
-  layout.pieces.map(piece => piece.end - piece.start)
-}
-
-pub fn texts(layout: BrokenLayout) -> List<Text> {
-  layout.balloons.map(balloon => balloon.lines.map(line => line.text()).join(" "))
-}
 
 test "a speech that's over the limit breaks at a sentence's end" {
   layout = proofread(room, [says(0, plan), says(1, "Fine.")], 12)

@@ -1,20 +1,13 @@
 // Lettering that's only a few units high, where rounding decides which balloons can have a tail.
 import balloons {
-  Breaking, BrokenLayout, Direction, Layout, Lettering, Panel, Passage, Point, Rect, Region, Word,
-  WordLimit, lay_out, lay_out_broken,
+  Breaking, BrokenLayout, Layout, Lettering, Panel, Point, Rect, Region, Word, lay_out,
+  lay_out_broken,
 }
 import random
-import ./divisions { preferred_pieces }
+import ./helpers/layouts { preferred_pieces }
 import ./helpers/proofreader { as_speech }
+import ./helpers/random_scenes { Scene, any_scene, just_enough }
 import ./helpers/samples { oval, panel_of, rect, says }
-
-// A character is as wide as a space.
-pub data Scene {
-  panel: Panel,
-  passages: List<Passage>,
-  lettering: Lettering,
-  limit: WordLimit = 25,
-}
 
 fn Scene.new(take panel: Panel, text: Str, line_height: Int, padding: Int = 0) -> Scene {
   lettering = Lettering { line_height, space_width: 1, padding, gap: 0 }
@@ -61,53 +54,8 @@ test "a chain whose tail comes from a word one unit wide is placed" {
   expect ovals == [oval(13, 3, 2, 2), oval(6, 7, 6, 2)]
 }
 
-const lines: List<Text> = ["No.", "I", "Fine.", "I know.", "Go. Run!", "Midnight, I say."]
-
-// It's drawn on a coarse grid, whose squares are `unit` wide. Some mouths are off the panel.
-pub fn any_scene(edit rng: random.Rng, unit: Int) -> Scene {
-  (right, bottom) = (rng.between(12, 30) * unit, rng.between(8, 24) * unit)
-  mouths = List.filled_by(rng.between(1, 3), _ => {
-    Point(rng.between(-3 * unit, right), rng.between(-3 * unit, bottom))
-  })
-
-  var regions = mouths.map(mouth => {
-    oval(mouth.x, mouth.y - rng.below(2 * unit), rng.between(1, 4 * unit), rng.between(1, 4 * unit))
-  })
-
-  for _ in 0..rng.below(3) {
-    (x, y) = (rng.below(right), rng.below(bottom))
-    regions.push(rect(x, y, x + rng.below(6 * unit), y + rng.below(16 * unit)))
-  }
-
-  Scene {
-    panel: Panel {
-      ..panel_of(right, bottom, mouths, regions),
-      direction: Direction.all[rng.below(2)],
-    },
-    passages: [says(0, lines[rng.below(lines.size)], rng.chance(0.1), unit)],
-    lettering: Lettering {
-      line_height: rng.between(unit, 3 * unit),
-      space_width: unit,
-      padding: rng.between(0, unit),
-      gap: rng.between(0, unit),
-    },
-    limit: [1, 2, 25][rng.below(3)],
-  }
-}
-
 fn Scene.cropped(self, right: Int, bottom: Int) -> Scene {
   Scene { ..self, panel: Panel { ..@panel, frame: Rect { ..@panel.frame, right, bottom } } }
-}
-
-// A length that's enough, where one less isn't.
-pub fn just_enough(plenty: Int, is_enough: fn(Int) -> Bool) -> Int {
-  var too_little = 0, enough = plenty
-  while enough - too_little > 1 {
-    middle = (too_little + enough) / 2
-    if is_enough(middle) { enough = middle } else { too_little = middle }
-  }
-
-  enough
 }
 
 // Crops a scene until its preferred division only just fits. Returns false if that never did.

@@ -1,12 +1,13 @@
 // Random dialogues, broken, beside what `lay_out` does with divisions that a user could make.
 import balloons { Direction, Layout, Oval, Panel, Passage, Piece, Point, Rect, Region, lay_out }
 import random
-import /src/division { preferred_breaks }
+import ./helpers/layouts { preferred_pieces }
 import ./helpers/proofreader { as_speech, fits_alone, proofread }
-import ./helpers/samples { lettering, says }
+import ./helpers/random_scenes { random_passage }
+import ./helpers/samples { lettering }
 
-// It's small, so that most dialogues overflow it.
-fn random_panel(edit rng: random.Rng, direction: Direction) -> Panel {
+// Most dialogues overflow it.
+fn small_panel(edit rng: random.Rng, direction: Direction) -> Panel {
   (right, bottom) = (rng.between(100, 260), rng.between(120, 260))
   mouths = List.filled_by(rng.between(1, 2), _ => Point(rng.below(right), bottom - rng.below(60)))
   frame = Rect { left: 0, top: 0, right, bottom }
@@ -19,32 +20,6 @@ fn random_panel(edit rng: random.Rng, direction: Direction) -> Panel {
   Panel { frame, mouths, keep_clear, direction }
 }
 
-pub fn random_passage(edit rng: random.Rng, speaker: Size) -> Passage {
-  (longest_word, sentence_size) = (rng.between(3, 14), rng.between(1, 14))
-  words = List.filled_by(rng.between(1, 16), _ => {
-    "a".repeat(rng.between(1, longest_word)) + if rng.below(sentence_size) == 0 { "." } else { "" }
-  })
-
-  says(speaker, words.join(" "), rng.chance(0.3))
-}
-
-pub fn preferred_pieces(passages: [Passage], limit: Int) -> List<Piece> {
-  var pieces = List<Piece>()
-  for speech, passage in passages {
-    breaks = preferred_breaks(passage, limit)
-    for i, end in breaks[1..] {
-      pieces.push(Piece {
-        speech,
-        start: breaks[i],
-        end,
-        has_mark_before: i == 0 and passage.is_continued,
-      })
-    }
-  }
-
-  pieces
-}
-
 fn as_speeches(pieces: [Piece], panel: Panel, passages: [Passage]) -> Layout {
   lay_out(panel, pieces.map(piece => as_speech(piece, passages)), lettering)
 }
@@ -54,7 +29,7 @@ fn word_count(pieces: [Piece]) -> Int { pieces.sum(piece => piece.end - piece.st
 // Returns how many words were placed.
 fn compare_random_scene(seed: u64) -> Int {
   var rng = random.new(seed)
-  panel = random_panel(edit rng, Direction.all[rng.below(2)])
+  panel = small_panel(edit rng, Direction.all[rng.below(2)])
   passages =
     List.filled_by(rng.between(1, 3), _ => random_passage(edit rng, rng.below(panel.mouths.size)))
   limit = rng.between(1, 14)

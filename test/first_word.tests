@@ -1,7 +1,7 @@
 // Panels that have room for their first word, but only just.
 import balloons { Direction, Panel, Passage, Piece, Pin, Point, lay_out }
 import random
-import ./breaking { texts }
+import ./helpers/layouts { texts }
 import ./helpers/proofreader { as_speech, fits_alone, proofread }
 import ./helpers/samples { face, lettering, panel_of, rect, says }
 

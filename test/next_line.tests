@@ -1,10 +1,9 @@
 // One more line doesn't lose what was placed before it.
 import balloons { Direction, Panel, Pin, Point }
 import random
-import ./breaking { word_counts }
+import ./helpers/layouts { pinned, word_counts }
 import ./helpers/proofreader { proofread }
 import ./helpers/samples { face, panel_of, pin, question, rect, room, says, unbroken }
-import ./pins { pinned }
 
 test "a pinned question stays when its speaker adds a word" {
   layout = proofread(room, [says(0, question), says(0, "Fine.")], 25, [pin(0, 160, 320)])

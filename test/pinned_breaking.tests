@@ -1,6 +1,6 @@
 // Balloons that are pinned, with breaking.
 import balloons { Breaking, PinError, Point, lay_out_broken_pinned }
-import ./breaking { texts, word_counts }
+import ./helpers/layouts { texts, word_counts }
 import ./helpers/proofreader { proofread }
 import ./helpers/samples { lettering, mark, pin, plan, question, retort, room, says }
 

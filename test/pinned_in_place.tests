@@ -1,6 +1,6 @@
 // Artists pin the balloons that they like where they are, to keep them.
 import balloons { BrokenLayout, Pin }
-import ./breaking { word_counts }
+import ./helpers/layouts { word_counts }
 import ./helpers/proofreader { proofread }
 import ./helpers/samples { pin, plan, question, retort, room, says }
 

@@ -1,13 +1,13 @@
 // Random scenes with pins.
 import balloons { Balloon, Direction, Oval, Panel, Pin, Point, Rect, Region, Speech, Word, lay_out }
 import random
-import ./divisions { preferred_pieces, random_passage }
+import ./helpers/layouts { pinned, preferred_pieces }
 import ./helpers/proofreader { as_speech, proofread }
+import ./helpers/random_scenes { random_passage }
 import ./helpers/samples { lettering }
-import ./pins { pinned }
 
 // Some mouths are off the panel, and some panels have scenery.
-fn random_panel(edit rng: random.Rng) -> Panel {
+fn panel_with_faces(edit rng: random.Rng) -> Panel {
   (right, bottom) = (rng.between(250, 500), rng.between(200, 350))
   mouths = List.filled_by(rng.between(1, 3), _ => {
     Point(rng.between(-20, right + 20), rng.between(bottom / 2, bottom))
@@ -51,7 +51,7 @@ fn random_pins(edit rng: random.Rng, speech_count: Size, frame: Rect) -> List<Pi
 test "a likely scene keeps every rule, and its deferred pins take no room" (seed: u64) {
   set_time_limit(120s)
   var rng = random.new(seed)
-  panel = random_panel(edit rng)
+  panel = panel_with_faces(edit rng)
   speeches = random_speeches(edit rng, panel)
   pins = random_pins(edit rng, speeches.size, panel.frame)
   layout = pinned(panel, speeches, pins)
@@ -66,7 +66,7 @@ test "a likely scene keeps every rule, and its deferred pins take no room" (seed
 // Whether pinning this share of a layout's balloons where they are leaves as many placed.
 fn survives_pinning(seed: u64, share: F64) -> Bool {
   var rng = random.new(seed)
-  panel = random_panel(edit rng)
+  panel = panel_with_faces(edit rng)
   speeches = random_speeches(edit rng, panel)
   finished = lay_out(panel, speeches, lettering).balloons
   var pins = List<Pin>()
@@ -88,7 +88,7 @@ test "in these scenes, pinning some or all balloons where they are loses none" {
 test "so does one with breaking, which keeps to the preferred division if that fits" (seed: u64) {
   set_time_limit(120s)
   var rng = random.new(seed)
-  panel = random_panel(edit rng)
+  panel = panel_with_faces(edit rng)
   passages =
     List.filled_by(rng.between(1, 3), _ => random_passage(edit rng, rng.below(panel.mouths.size)))
   (limit, pins) = (rng.between(1, 14), random_pins(edit rng, passages.size, panel.frame))
@@ -115,7 +115,7 @@ type FewPoints = List<Point> where it.size <= 3
 test "pins anywhere that the types allow keep every rule" (seed: u64, points: FewPoints) {
   set_time_limit(120s)
   var rng = random.new(seed)
-  panel = random_panel(edit rng)
+  panel = panel_with_faces(edit rng)
   speeches = random_speeches(edit rng, panel)
   count = min(points.size, speeches.size)
   _ = pinned(panel, speeches, List.filled_by(count, i => Pin {
@@ -137,7 +137,7 @@ test "without pins, these scenes are laid out as they were before there were pin
   var whole = 0, broken = 0
   for seed in 0..40 {
     var rng = random.new(u64(seed))
-    panel = random_panel(edit rng)
+    panel = panel_with_faces(edit rng)
     whole += checksum(lay_out(panel, random_speeches(edit rng, panel), lettering).balloons)
     passages = List.filled_by(2, _ => random_passage(edit rng, rng.below(panel.mouths.size)))
     broken += checksum(proofread(panel, passages, 8).balloons)

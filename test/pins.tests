@@ -1,17 +1,7 @@
 // Balloons that are pinned, without breaking.
-import balloons { Layout, Panel, Pin, PinError, Point, Speech, lay_out, lay_out_pinned }
-import ./helpers/inspector { inspect }
+import balloons { Layout, Panel, Pin, PinError, Point, lay_out }
+import ./helpers/layouts { pinned }
 import ./helpers/samples { exchange, lettering, pin, question, room, says_whole }
-
-pub fn pinned(panel: Panel, speeches: [Speech], pins: [Pin]) -> Layout {
-  layout = lay_out_pinned(panel, speeches, lettering, pins)
-  inspect(layout, panel, speeches, lettering)
-  for Pin { speech, center } in pins {
-    expect speech >= layout.balloons.size or layout.balloons[speech].outline.oval.center == center
-  }
-
-  layout
-}
 
 fn centers(layout: Layout) -> List<Point> {
   layout.balloons.map(balloon => balloon.outline.oval.center)

@@ -27,7 +27,7 @@ fn random_region(edit rng: random.Rng, near: Point) -> Region {
 }
 
 // Some mouths are off the panel, some have no face, and some regions have no mouth.
-fn random_panel(edit rng: random.Rng, direction: Direction) -> Panel {
+fn scattered_panel(edit rng: random.Rng, direction: Direction) -> Panel {
   (right, bottom) = (rng.between(200, 600), rng.between(150, 450))
   var panel = Panel {
     frame: Rect { ..large_frame, right, bottom },
@@ -75,7 +75,7 @@ test "no fewer speeches are placed in these scenes than before" {
 // Returns how many speeches were placed.
 fn inspect_random_scene(seed: u64, direction: Direction) -> Size {
   var rng = random.new(seed)
-  panel = random_panel(edit rng, direction)
+  panel = scattered_panel(edit rng, direction)
   speeches = List.filled_by(rng.between(1, 6), _ => {
     speech(rng.below(panel.mouths.size), rng.between(1, 9), rng.between(10, 60))
   })
