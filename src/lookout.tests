@@ -68,7 +68,7 @@ test "no cell is ruled out if a balloon there has room and a good tail, however 
   _ = try_good_balloons(seed, each(units))
 }
 
-test "so it is in these scenes" {
+test "no cell with a good balloon is ruled out in 500 fixed scenes of each unit" {
   set_time_limit(120s)
   unit = each(units)
   var count = 0

@@ -34,7 +34,7 @@ test "a speech is only given up for want of a tail if a search wouldn't have pla
   expect 10 < given_up < 90  // Both outcomes are common.
 }
 
-test "so it is in a coarse unit" {
+test "in a coarse unit, no speech is given up for want of a tail if a search would place it" {
   set_time_limit(120s)
   breaking = Breaking { word_limit: 25, mark: Word { text: "...", width: 3 } }
   var given_up = 0

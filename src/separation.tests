@@ -79,7 +79,7 @@ test "ovals that are plainly close aren't parted by any axis" {
   }
 }
 
-test "nor are shapes that plainly cross" {
+test "shapes that plainly cross aren't parted by any axis" {
   other = each(oval_at(0, 0, 7, 4), oval_at(1, 0, 1, 9), segment(Point(-5, -2), Point(6, 3)))
   var count = 0
   for x in -12..=12 {

@@ -37,12 +37,12 @@ test "a word in lettering one unit high is placed as it is without breaking" {
   expect_as_unbroken(Scene(panel, "No.", 1), oval(3, 13, 3, 3), Point(2, 5))
 }
 
-test "so is one with padding" {
+test "a word in coarse lettering with padding is placed as it is without breaking" {
   panel = panel_of(32, 6, [Point(31, 2), Point(11, 5)], [oval(31, 1, 1, 2), oval(11, 4, 1, 1)])
   expect_as_unbroken(Scene(panel, "Fine.", 1, padding: 1), oval(19, 3, 7, 3), Point(28, 2))
 }
 
-test "so is one from off the panel" {
+test "a word in coarse lettering from off the panel is placed as it is without breaking" {
   panel = panel_of(12, 28, [Point(-2, -2)], [rect(5, 0, 8, 23), rect(0, 20, 0, 42)])
   expect_as_unbroken(Scene(panel, "Out.", 2), oval(5, 26, 4, 2), Point(0, 8))
 }
@@ -71,7 +71,8 @@ fn try_tight_scene(seed: u64, unit: Int) -> Bool {
   layout = tight.broken()
   expect layout.deferred.is_empty()
 
-  // If only a pin finds a first piece of one word its place, rule 10 keeps another whole division.
+  // If the first piece is one word that only a pin finds a place, another division may be used,
+  // since every word is placed either way.
   pieces = preferred_pieces(tight.passages, tight.limit)
   if layout.pieces == pieces or pieces[0].end > 1 {
     expect layout.balloons == tight.preferred().balloons
@@ -85,7 +86,7 @@ test "a preferred division that only just fits is the layout, in any unit" (seed
   _ = try_tight_scene(seed, each(1, 2, 9, 64, 20_000))
 }
 
-test "so it is in these scenes" {
+test "a preferred division that only just fits is the layout, in 1,000 fixed coarse scenes" {
   set_time_limit(120s)
   var fitting = 0
   for seed in 0..1000 {

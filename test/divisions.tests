@@ -69,17 +69,17 @@ test "a likely scene keeps every rule, and does no worse than the preferred divi
   _ = compare_random_scene(seed)
 }
 
-test "the scene in which a piece only fits with its mark" { _ = compare_random_scene(12355) }
+test "a piece that only fits with its mark is placed" { _ = compare_random_scene(12355) }
 
-test "scenes in which a first sentence only fits as it's divided by itself" {
+test "a first sentence that only fits as it's divided by itself is placed whole" {
   _ = compare_random_scene(each(20521, 24893, 29332))
 }
 
-test "scenes in which the preferred division only fits by ending inside a later sentence" {
+test "every rule is kept where the preferred division only fits by ending inside a later sentence" {
   _ = compare_random_scene(each(11148, 15086, 30374, 40911, 51153, 53090))
 }
 
-test "no fewer words are placed in these scenes than before" {
+test "200 fixed scenes with breaking get no fewer words than before" {
   set_time_limit(120s)
   var placed = 0
   for seed in 0..200 { placed += compare_random_scene(u64(seed)) }

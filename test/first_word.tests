@@ -71,7 +71,7 @@ test "a panel only stays empty if no pin could place its first word" (seed: u64)
   _ = try_cramped_scene(seed)
 }
 
-test "so it is in these scenes" {
+test "none of 100 fixed cramped panels stays empty if a pin could place its first word" {
   set_time_limit(120s)
   var empty = 0
   for seed in 0..100 {

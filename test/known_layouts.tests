@@ -18,7 +18,7 @@ test "a dialogue gets all its balloons in a panel with no row to spare" (
   expect_all_placed(seed, direction)
 }
 
-test "scenes in which packing toward the corner once shut a later speaker in" {
+test "packing toward the corner doesn't shut a later speaker in" {
   expect_all_placed(each(8, 1205, 1707), :right_to_left)
   expect_all_placed(678, :left_to_right)
 }

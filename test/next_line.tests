@@ -25,7 +25,7 @@ test "a pinned reply stays when its speaker adds a word, with or without breakin
   expect proofread(room, passages, 25, pins).deferred.is_empty()
 }
 
-test "so does one that follows a chain" {
+test "a pinned speech that follows a chain stays when its speaker adds a word" {
   passages = [says(1, "No."), says(1, question), says(0, question), says(0, "Fine.")]
   expect pinned(room, passages.map(unbroken), [pin(2, 380, 110)]).balloons.size >= 3
 }
@@ -102,12 +102,12 @@ test "a pinned speech that's placed at a dialogue's end stays when its speaker g
   expect_pinned_speech_to_stay(seed)
 }
 
-test "first sentences stay in these scenes" {
+test "a first sentence stays whole whatever follows, in 300 fixed scenes" {
   set_time_limit(120s)
   for seed in 0..300 { expect_first_sentence_to_stay(u64(seed)) }
 }
 
-test "pinned speeches stay in these scenes" {
+test "a pinned speech stays when its speaker goes on, in 60 fixed scenes" {
   set_time_limit(120s)
   for seed in 0..60 { expect_pinned_speech_to_stay(u64(seed)) }
 }

@@ -48,7 +48,7 @@ fn random_pins(edit rng: random.Rng, speech_count: Size, frame: Rect) -> List<Pi
   pins
 }
 
-test "a likely scene keeps every rule, and its deferred pins take no room" (seed: u64) {
+test "a likely scene with pins keeps every rule, and its deferred pins take no room" (seed: u64) {
   set_time_limit(120s)
   var rng = random.new(seed)
   panel = panel_with_faces(edit rng)
@@ -79,13 +79,15 @@ fn survives_pinning(seed: u64, share: F64) -> Bool {
   pinned(panel, speeches, pins).balloons.size >= finished.size
 }
 
-test "in these scenes, pinning some or all balloons where they are loses none" {
+test "pinning some or all balloons where they are loses none, in 100 fixed scenes" {
   set_time_limit(120s)
   share = each(0.3, 1.0)
   for seed in 0..100 { expect survives_pinning(u64(seed), share) }
 }
 
-test "so does one with breaking, which keeps to the preferred division if that fits" (seed: u64) {
+test "with breaking, deferred pins take no room, and a preferred division that fits is used" (
+  seed: u64,
+) {
   set_time_limit(120s)
   var rng = random.new(seed)
   panel = panel_with_faces(edit rng)
@@ -132,7 +134,7 @@ fn checksum(balloons: [Balloon]) -> Int {
   })
 }
 
-test "without pins, these scenes are laid out as they were before there were pins" {
+test "80 fixed layouts without pins are as they were" {
   set_time_limit(120s)
   var whole = 0, broken = 0
   for seed in 0..40 {

@@ -50,19 +50,19 @@ test "a likely scene keeps every rule" (seed: u64, direction: Direction) {
   _ = inspect_random_scene(seed, direction)
 }
 
-test "the scene in which a tail once ran into its own neck" {
+test "a tail doesn't run into its own neck, in a scene where one did" {
   _ = inspect_random_scene(18446743751587004376, :right_to_left)
 }
 
-test "the scene in which rounding a tail's tip once turned it toward another face" {
+test "rounding a tail's tip doesn't turn it toward another face, in a scene where it did" {
   _ = inspect_random_scene(20200, :left_to_right)
 }
 
-test "scenes in which a tail once aimed across a face that the frame cuts short" {
+test "no tail aims across a face that the frame cuts short, in scenes where one did" {
   _ = inspect_random_scene(each(274, 30768, 50484), :left_to_right)
 }
 
-test "no fewer speeches are placed in these scenes than before" {
+test "100 fixed scenes get no fewer speeches than before" {
   set_time_limit(120s)
   var placed = 0
   for seed in 0..100 {
