@@ -1,18 +1,12 @@
 // Times ordinary panels, and ones that are extreme in each way.
 import balloons {
-  Breaking, Lettering, Panel, Passage, PassageWord, Pin, Point, Rect, Region, Speech, Word,
-  WordLimit, lay_out_broken_pinned, lay_out_pinned,
+  Breaking, Panel, Passage, PassageWord, Pin, Point, Rect, Region, Speech, Word, WordLimit,
+  lay_out_broken_pinned, lay_out_pinned,
 }
+import /test/helpers/samples { large_lettering, panel_of }
 
-const lettering = Lettering { line_height: 20, space_width: 6, padding: 4, gap: 6 }
-
-fn panel_of(right: Int, bottom: Int) -> Panel {
-  Panel {
-    frame: Rect { left: 0, top: 0, right, bottom },
-    mouths: [Point(right / 4, bottom - 50), Point(right * 3 / 4, bottom - 50)],
-    keep_clear: [],
-    direction: :left_to_right,
-  }
+fn empty_panel(right: Int, bottom: Int) -> Panel {
+  panel_of(right, bottom, [Point(right / 4, bottom - 50), Point(right * 3 / 4, bottom - 50)], [])
 }
 
 fn dialogue(speech_count: Size, word_count: Size, speaker_count: Size = 2) -> List<Speech> {
@@ -22,7 +16,7 @@ fn dialogue(speech_count: Size, word_count: Size, speaker_count: Size = 2) -> Li
 
 fn time(name: Str, panel: Panel, speeches: [Speech], pins: [Pin] = []) {
   start = Clock.monotonic()
-  layout = lay_out_pinned(panel, speeches, lettering, pins)
+  layout = lay_out_pinned(panel, speeches, large_lettering, pins)
   Console.print("{name}: placed {layout.balloons.size} in {Clock.monotonic() - start}")
 }
 
@@ -44,7 +38,7 @@ fn time_broken(
 
   breaking = Breaking { word_limit, mark: Word { text: "...", width: 20 } }
   start = Clock.monotonic()
-  layout = lay_out_broken_pinned(panel, passages, lettering, breaking, pins)
+  layout = lay_out_broken_pinned(panel, passages, large_lettering, breaking, pins)
   words = layout.pieces.sum(piece => piece.end - piece.start)
   Console.print(
     "{name}: placed {layout.pieces.size}, with {words} words, in {Clock.monotonic() - start}"
@@ -57,30 +51,30 @@ fn main() {
     Region.rect(Rect { left, top, right: left + 3, bottom: top + 3 })
   })
 
-  time("4 speeches", panel_of(800, 600), dialogue(4, 12))
-  time("10,000 speeches", panel_of(800, 600), dialogue(10_000, 12))
-  time("a full screen", panel_of(1920, 1080), dialogue(10_000, 12))
-  time("1,000 regions", Panel { ..panel_of(800, 600), keep_clear: specks }, dialogue(4, 12))
-  time("a chain of 100", panel_of(800, 20_000), dialogue(100, 12, 1))
-  time("a huge panel", panel_of(1_000_000, 1_000_000), dialogue(20, 12))
-  time("100,000 words", panel_of(1_000_000, 1_000_000), dialogue(1, 100_000))
+  time("4 speeches", empty_panel(800, 600), dialogue(4, 12))
+  time("10,000 speeches", empty_panel(800, 600), dialogue(10_000, 12))
+  time("a full screen", empty_panel(1920, 1080), dialogue(10_000, 12))
+  time("1,000 regions", Panel { ..empty_panel(800, 600), keep_clear: specks }, dialogue(4, 12))
+  time("a chain of 100", empty_panel(800, 20_000), dialogue(100, 12, 1))
+  time("a huge panel", empty_panel(1_000_000, 1_000_000), dialogue(20, 12))
+  time("100,000 words", empty_panel(1_000_000, 1_000_000), dialogue(1, 100_000))
 
-  time_broken("a broken monologue", panel_of(520, 400), dialogue(1, 200), 5, 25)
-  time_broken("10,000 broken speeches", panel_of(520, 400), dialogue(10_000, 12), 5, 25)
-  time_broken("a million words", panel_of(520, 400), dialogue(1, 1_000_000), 1_000_000, 25)
-  time_broken("a larger panel", panel_of(800, 600), dialogue(1, 1000), 5, 25)
-  time_broken("a word in each balloon", panel_of(520, 400), dialogue(1, 200), 5, 1)
-  time_broken("a full screen, broken", panel_of(1920, 1080), dialogue(1, 10_000), 5, 25)
+  time_broken("a broken monologue", empty_panel(520, 400), dialogue(1, 200), 5, 25)
+  time_broken("10,000 broken speeches", empty_panel(520, 400), dialogue(10_000, 12), 5, 25)
+  time_broken("a million words", empty_panel(520, 400), dialogue(1, 1_000_000), 1_000_000, 25)
+  time_broken("a larger panel", empty_panel(800, 600), dialogue(1, 1000), 5, 25)
+  time_broken("a word in each balloon", empty_panel(520, 400), dialogue(1, 200), 5, 1)
+  time_broken("a full screen, broken", empty_panel(1920, 1080), dialogue(1, 10_000), 5, 25)
 
   kept = [Pin { speech: 1, center: Point(690, 90) }, Pin { speech: 3, center: Point(470, 260) }]
   unreached = List.filled_by(4, i => Pin { speech: 20 + i, center: Point(100 + 200 * i, 470) })
-  time("4 speeches, 2 pinned", panel_of(800, 600), dialogue(4, 12), kept)
-  time("4 pins that aren't reached", panel_of(800, 600), dialogue(30, 12), unreached)
-  time_broken("2 pins, broken", panel_of(800, 600), dialogue(30, 12), 5, 10, kept)
-  time_broken("4 unreached pins, broken", panel_of(800, 600), dialogue(30, 12), 5, 10, unreached)
+  time("4 speeches, 2 pinned", empty_panel(800, 600), dialogue(4, 12), kept)
+  time("4 pins that aren't reached", empty_panel(800, 600), dialogue(30, 12), unreached)
+  time_broken("2 pins, broken", empty_panel(800, 600), dialogue(30, 12), 5, 10, kept)
+  time_broken("4 unreached pins, broken", empty_panel(800, 600), dialogue(30, 12), 5, 10, unreached)
   time_broken(
     "a million words, pinned",
-    panel_of(800, 600),
+    empty_panel(800, 600),
     dialogue(2, 500_000),
     500_000,
     25,

@@ -1,5 +1,5 @@
 #!/bin/sh
 # A script in Stet isn't optimized, so one that's timed has to be built.
 set -e
-stet build bench/slow_panels.stet -o tmp/slow_panels
+stet build timed_tests/slow_panels.stet -o tmp/slow_panels
 tmp/slow_panels
