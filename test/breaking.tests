@@ -4,14 +4,11 @@ import balloons {
 }
 import ./helpers/layouts { texts, word_counts }
 import ./helpers/proofreader { as_speech, proofread }
-import ./helpers/samples { face, lettering, mark, panel_of, plan, retort, room, says, unbroken }
+import ./helpers/samples {
+  face, lettering, mark, panel_of, plan, rect, retort, room, says, unbroken,
+}
 
-const inset = panel_of(
-  200,
-  170,
-  [Point(100, 150)],
-  [:rect(Rect { left: 0, top: 112, right: 200, bottom: 170 })],
-)
+const inset = panel_of(200, 170, [Point(100, 150)], [rect(0, 112, 200, 170)])
 
 test "a speech that's over the limit breaks at a sentence's end" {
   layout = proofread(room, [says(0, plan), says(1, "Fine.")], 12)
@@ -138,4 +135,14 @@ test "a speaker who never gets an honest tail has all their words deferred" {
   crowd = Rect { left: 0, top: 120, right: 200, bottom: 400 }
   panel = panel_of(200, 400, [Point(100, 390), Point(100, 130)], [:rect(crowd)])
   expect proofread(panel, [says(0, each(plan, retort))], 10).balloons.is_empty()
+}
+
+test "a speech's last word ends a sentence, though it isn't flagged" {
+  layout = proofread(inset, [says(0, "Wait for me"), says(0, retort)])
+  expect texts(layout) == ["Wait for me"] and layout.deferred == [says(0, retort)]
+}
+
+test "a mark isn't counted as a word" {
+  layout = proofread(room, [says(0, "have heard all of yours. Go now.", is_continued: true)], 5)
+  expect texts(layout) == ["...have heard all of yours.", "Go now."] and layout.deferred.is_empty()
 }

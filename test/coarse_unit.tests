@@ -4,7 +4,7 @@ import balloons {
   lay_out_broken,
 }
 import random
-import ./helpers/layouts { preferred_pieces }
+import ./helpers/layouts { preferred_pieces, texts }
 import ./helpers/proofreader { as_speech }
 import ./helpers/random_scenes { Scene, any_scene, just_enough }
 import ./helpers/samples { oval, panel_of, rect, says }
@@ -108,4 +108,12 @@ test "a first word is placed though an oval that only just spans it could have n
   panel = panel_of(31, 11, [Point(31, 3), Point(10, 8)], [oval(31, 2, 3, 4)])
   scene = Scene(panel, "Unbelievable!", 1, padding: 1)
   expect scene.preferred().deferred.is_empty() and scene.broken().deferred.is_empty()
+}
+
+test "another whole division is kept if only a pin finds the preferred one's lone word a place" {
+  scene = Scene { ..Scene(panel_of(12, 14, [Point(24, 12)], []), "Fine, I say.", 2), limit: 2 }
+  layout = scene.broken()
+  expect texts(layout) == ["Fine, I", "say."] and layout.deferred.is_empty()
+  expect preferred_pieces(scene.passages, 2).map(piece => piece.end) == [1, 3]
+  expect scene.preferred().deferred.is_empty()
 }

@@ -1,8 +1,8 @@
 // Balloons that are pinned, with breaking.
 import balloons { Breaking, PinError, Point, lay_out_broken_pinned }
-import ./helpers/layouts { texts, word_counts }
+import ./helpers/layouts { pinned, texts, word_counts }
 import ./helpers/proofreader { proofread }
-import ./helpers/samples { lettering, mark, pin, plan, question, retort, room, says }
+import ./helpers/samples { lettering, mark, pin, plan, question, retort, room, says, says_whole }
 
 test "a pin is for its speech's first balloon, and doesn't change the division" {
   layout =
@@ -65,4 +65,19 @@ test "a pin needs a speech of its own, however many pieces there are" {
     pin(1, 400, 70),
   ]) fails PinError.pinned_twice(1)
   expect proofread(room, [says(0, "")], limit, [pin(2, 400, 70)]) fails :no_words(0)
+}
+
+test "with breaking, the first bad pin in the list is reported" {
+  passages = [says(0, question), says(1, "Out.")]
+  (first, again, stray) = (pin(1, 400, 70), pin(1, 300, 70), pin(5, 100, 60))
+  expect proofread(room, passages, 25, [first, again, stray]) fails PinError.pinned_twice(1)
+  expect proofread(room, passages, 25, [stray, first, again]) fails PinError.no_such_speech(5)
+}
+
+test "a first sentence that fits isn't broken to make room for a later pin" {
+  layout = proofread(room, [says(0, question), says(1, "Out.")], 25, [pin(1, 100, 75)])
+  expect texts(layout) == [question] and layout.deferred == [says(1, "Out.")]
+
+  halves = [says_whole(0, "Where were"), says_whole(0, "you last night?"), says_whole(1, "Out.")]
+  expect pinned(room, halves, [pin(2, 100, 75)]).deferred.is_empty()
 }

@@ -118,3 +118,17 @@ test "a bad speech is reported before a bad pin" {
   expect pinned(room, [says_whole(0, "")], [pin(2, 400, 70)]) fails :no_words(0)
   expect pinned(room, [says_whole(2, "Boo.")], [pin(0, 400, 70)]) fails :unknown_speaker(0)
 }
+
+test "the first bad pin in the list is reported" {
+  (first, again, stray) = (pin(1, 400, 70), pin(1, 300, 70), pin(5, 100, 60))
+  expect pinned(room, exchange, [first, again, stray]) fails PinError.pinned_twice(1)
+  expect pinned(room, exchange, [stray, first, again]) fails PinError.no_such_speech(5)
+}
+
+test "a silent mouth in no region is kept clear of a pin" {
+  (speeches, pins) = ([says_whole(0, "Out.")], [pin(0, 200, 100)])
+  with_bystander = Panel { ..room, mouths: room.mouths + [Point(205, 100)] }
+  expect centers(pinned(room, speeches, pins)) == [Point(200, 100)]
+  expect pinned(with_bystander, speeches, pins).deferred == speeches
+  expect pinned(with_bystander, speeches, []).deferred.is_empty()
+}

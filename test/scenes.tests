@@ -2,7 +2,9 @@
 import balloons { Direction, Lettering, Oval, Panel, Point, Rect, Region, Speech, Word, lay_out }
 import random
 import ./helpers/inspector { inspect }
-import ./helpers/samples { large_frame, large_lettering, panel_of }
+import ./helpers/samples {
+  exchange, face, large_frame, large_lettering, lettering, oval_at, panel_of, room,
+}
 
 const solo = panel_of(800, 600, [Point(400, 550)], [])
 
@@ -226,4 +228,17 @@ test "a tail that stops at scenery doesn't point at a mouth that's in no region"
 test "a horizon that's part of a huge oval leaves the sky free" {
   planet = Oval { center: Point(49_400, 497_900), radius_x: 500_000, radius_y: 500_000 }
   expect placed_count(Panel { ..solo, keep_clear: [:oval(planet)] }, [speech(0, 4)]) == 1
+}
+
+test "a panel that's far from the origin gets the same balloons, moved as far" {
+  (x, y) = each((0, 0), (-1000, -2000))
+  panel = Panel {
+    ..room,
+    frame: Rect { left: x, top: y, right: x + 520, bottom: y + 400 },
+    mouths: [Point(x + 150, y + 260), Point(x + 400, y + 260)],
+    keep_clear: [face(x + 150, y + 240), face(x + 400, y + 240)],
+  }
+
+  expect lay_out(panel, exchange, lettering).balloons.map(balloon => balloon.outline.oval)
+    == [oval_at(x + 150, y + 116, 68, 34), oval_at(x + 400, y + 134, 30, 18)]
 }
