@@ -12,13 +12,13 @@ import ./src/geometry
 import ./src/outline
 import ./src/passage
 import ./src/piece { are_consecutive, is_rest, rest_after }
+import ./src/pin { are_valid, by_speech, no_pins }
 import ./src/plan { Job }
 import ./src/planner { fullest_plan }
 import ./src/rules { keep_the_gap, keep_the_rules, tails_end_by_their_speakers }
 import ./src/scene
 import ./src/search { Draft }
 import ./src/wrap { show_in_full }
-import ./src/pin { are_valid, by_speech, no_pins }
 
 pub type Shape = geometry.Shape
 
@@ -121,10 +121,26 @@ spec fn Layout.is_right_for(self, panel: Panel, speeches: [Speech], lettering: L
     }
 }
 
-fn check_speeches(speeches: [Speech], panel: Panel) fails SpeechError {
+// A speech, whether or not it may be broken.
+trait Spoken {
+  said_by(self) -> Size
+  has_words(self) -> Bool
+}
+
+scene.Speech is Spoken {
+  fn said_by(self) -> Size { @speaker }
+  fn has_words(self) -> Bool { not @words.is_empty() }
+}
+
+passage.Passage is Spoken {
+  fn said_by(self) -> Size { @speaker }
+  fn has_words(self) -> Bool { not @words.is_empty() }
+}
+
+fn check_speeches(speeches: [any Spoken], panel: Panel) fails SpeechError {
   for i, speech in speeches {
-    if speech.speaker >= panel.mouths.size { fail :unknown_speaker(i) }
-    if speech.words.is_empty() { fail :no_words(i) }
+    if speech.said_by() >= panel.mouths.size { fail :unknown_speaker(i) }
+    if not speech.has_words() { fail :no_words(i) }
   }
 }
 
@@ -158,7 +174,7 @@ export fn lay_out_broken(
     == passages.any(speech => speech.speaker >= panel.mouths.size or speech.words.is_empty())
   claim if succeeds { result.is_right_for(panel, passages, lettering, breaking) }
 
-  check_passages(passages, panel)
+  check_speeches(passages, panel)
   broken_layout_of(Job { panel, passages, pins: no_pins(passages.size), lettering, breaking })
 }
 
@@ -186,7 +202,7 @@ export fn lay_out_broken_pinned(
     }
   }
 
-  check_passages(passages, panel)
+  check_speeches(passages, panel)
   centers = by_speech(pins, passages.size)
   broken_layout_of(Job { panel, passages, pins: centers, lettering, breaking })
 }
@@ -219,13 +235,6 @@ spec fn BrokenLayout.is_right_for(
         and @pieces[i].reads(words, passages, breaking.mark)
         and show_in_full(balloon.lines, words, balloon.outline.oval, lettering)
     }
-}
-
-fn check_passages(passages: [Passage], panel: Panel) fails SpeechError {
-  for i, speech in passages {
-    if speech.speaker >= panel.mouths.size { fail :unknown_speaker(i) }
-    if speech.words.is_empty() { fail :no_words(i) }
-  }
 }
 
 fn broken_layout_of(job: Job) -> BrokenLayout {

@@ -19,8 +19,6 @@ pub fn Horizon.new(speech_count: Size) -> Horizon { Horizon { limit: speech_coun
 // The next search is of the speeches before this one.
 pub fn Horizon.end(self) -> Size { @trial else @limit }
 
-pub spec fn Horizon.is_within(self, speech_count: Int) -> Bool { @limit <= speech_count }
-
 pub spec fn Horizon.most_searches_left(self) -> Int {
   2 * @limit + if @trial is none { 0 } else { 1 }
 }

@@ -59,6 +59,7 @@ type TextLength = Int where 0 <= it <= max_text_length
 pub type Wrapping {
   pub readonly radius_x: PositiveLength,
   pub readonly radius_y: PositiveLength,
+  // How much of the picture the oval seems to take, on a log scale. The less, the better it looks.
   pub readonly bulk: F64,
   rows: List<Row>,
 } where rows.size <= max_extent
@@ -144,7 +145,7 @@ pub fn wrappings_at(pin: Point, words: [Word], lettering: Lettering, room: Rect)
 // The width over the height of the best-looking balloon.
 const ideal_aspect = 1.6
 
-// How much of the picture the oval seems to take, on a log scale. Flat and tall ones seem larger.
+// Flat and tall ovals seem larger than their area.
 fn bulk_of(radius_x: PositiveLength, radius_y: PositiveLength) -> F64 {
   distortion = (F64(radius_x) / F64(radius_y) / ideal_aspect).ln()
   F64(radius_x * radius_y).ln() + distortion * distortion
