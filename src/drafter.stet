@@ -1,10 +1,10 @@
 // Places a dialogue's speeches whole, and tries again where a search is known to fall short.
 import ./geometry { Point }
 import ./horizon { ends_to_retry }
-import ./pin { are_met, next_pinned, no_pins, with_first }
+import ./pin { are_met, is_plainly_blocked, next_pinned, no_pins, with_first }
 import ./proofs/room { placed_balloon_has_room }
+import ./scanner { find_site }
 import ./scene { Lettering, Panel, Speech }
-import ./scout { find_site, has_no_room }
 import ./search { Draft, agenda_for, best_draft }
 
 spec fn are_sound(panel: Panel, speeches: [Speech], pins: [Point?]) -> Bool {
@@ -101,7 +101,7 @@ fn unpinned_draft(
   // An artist may drag a pin across a face, and that shouldn't cost a whole search.
   for i, pin in pins {
     word = speeches[i].words.first() else continue
-    if pin is some(center) and has_no_room(center, word.width, panel, lettering) {
+    if pin is some(center) and is_plainly_blocked(center, word.width, panel, lettering) {
       prove if opened_draft(panel, speeches, no_pins(speeches.size), lettering) returns free {
         not are_met(pins, free.outlines)
       } by {

@@ -1,6 +1,7 @@
 // Where the caller wants some of the balloons.
-import ./geometry { Point }
+import ./geometry { Length, Point }
 import ./outline { Outline }
+import ./scene { Lettering, Panel }
 
 // The first balloon of the speech at this position in the dialogue is centered on the point.
 pub data Pin { speech: Int, center: Point }
@@ -87,4 +88,27 @@ pub fn are_met(pins: [Point?], outlines: [Outline]) -> Bool {
   }
 
   true
+}
+
+// Whether a balloon that starts with a word of this width would plainly be outside the frame, or on
+// a region, if it had this center.
+pub fn is_plainly_blocked(
+  center: Point,
+  word_width: Length,
+  panel: Panel,
+  lettering: Lettering,
+) -> Bool {
+  room = panel.frame.inset(lettering.gap) else return true
+  (across, down) = (word_width / 2, lettering.line_height / 2)
+  Point { x, y } = center
+  if x - across < room.left
+      or x + across > room.right
+      or y - down < room.top
+      or y + down > room.bottom {
+    return true
+  }
+
+  [Point(x - across, y), Point(x + across, y), Point(x, y - down), Point(x, y + down), center].any(
+    point => { panel.keep_clear.any(region => region.holds(point)) }
+  )
 }

@@ -3,9 +3,8 @@ import ./geometry { Point }
 import ./horizon { Progress }
 import ./passage { Breaking, Passage }
 import ./piece { Piece, can_begin, keep_their_order, reach }
-import ./pin { are_met, next_pinned }
+import ./pin { are_met, is_plainly_blocked, next_pinned }
 import ./scene { Lettering, Panel, Speech }
-import ./scout { has_no_room }
 import ./search { Draft }
 
 pub data Job {
@@ -35,12 +34,12 @@ pub fn Job.is_one_sentence(self) -> Bool {
   @passages is [only] and only.first_sentence_size() == only.words.size
 }
 
-pub fn Job.has_pin_without_room(self) -> Bool {
+pub fn Job.has_blocked_pin(self) -> Bool {
   proved require @is_sound()
 
   for i, pin in @pins {
     if pin is some(center)
-        and has_no_room(center, @passages[i].words[0].width, @panel, @lettering) {
+        and is_plainly_blocked(center, @passages[i].words[0].width, @panel, @lettering) {
       return true
     }
   }

@@ -10,7 +10,7 @@ import ./piece { Piece }
 import ./pin { next_pinned, no_pins, with_first }
 import ./plan { Job, Plan }
 import ./proofs/room { pins_that_are_met_have_room }
-import ./scout { could_have_tail }
+import ./scanner { could_have_tail }
 import ./search { best_draft }
 
 pub fn fullest_plan(job: Job) -> Plan {
@@ -87,7 +87,7 @@ fn unpinned_plan(job: Job) -> Plan? {
 
   pins = no_pins(job.passages.size)
   free = Job { ..job, pins }
-  if job.has_pin_without_room() {
+  if job.has_blocked_pin() {
     proof pins_that_are_met_have_room(searched_plan(free), free, job)
     return none
   }
@@ -129,7 +129,7 @@ fn sentence_plan(job: Job) -> Plan {
   claim result.answers(job)
 
   plan = prompt_plan(job)
-  if job.has_no_pins() or plan.finishes(job.passages) or job.has_pin_without_room() { return plan }
+  if job.has_no_pins() or plan.finishes(job.passages) or job.has_blocked_pin() { return plan }
   pins = no_pins(job.passages.size)
   free = Job { ..job, pins }
   other = prompt_plan(free).pinned(free, job) else return plan

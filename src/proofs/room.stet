@@ -1,8 +1,8 @@
 // Why no balloon that's placed is on a point that plainly has no room for it.
-import ../geometry { Length, Oval, Point, Rect, Shape }
+import ../geometry { Length, Oval, Point }
+import ../pin { is_plainly_blocked }
 import ../plan { Job, Plan }
 import ../scene { Lettering, Panel, Region, Speech }
-import ../scout { has_no_room }
 import ../search { Draft }
 import ../separation { are_disjoint }
 import ../wrap { spans_first_word }
@@ -19,7 +19,7 @@ pub proof fn placed_balloon_has_room(
 ) {
   require draft.answers(speeches, pins, panel, lettering), index < draft.outlines.size
   require speeches[index].words.size > 0, word_width <= speeches[index].words[0].width
-  claim not has_no_room(draft.outlines[index].oval.center, word_width, panel, lettering)
+  claim not is_plainly_blocked(draft.outlines[index].oval.center, word_width, panel, lettering)
 
   oval = draft.outlines[index].oval
   spans_first_word(draft.shapes[index], speeches[index].words, lettering)
@@ -44,11 +44,11 @@ pub proof fn placed_balloon_has_room(
 
 pub proof fn pins_that_are_met_have_room(plan: Plan, free: Job, job: Job) {
   require plan.answers(free), job.is_sound(), identical(free, Job { ..job, pins: free.pins })
-  claim if plan.is_on(job.pins) { not job.has_pin_without_room() }
+  claim if plan.is_on(job.pins) { not job.has_blocked_pin() }
 
   prove every i, piece in plan.script.pieces {
     if piece.start == 0 {
-      not has_no_room(
+      not is_plainly_blocked(
         plan.draft.outlines[i].oval.center,
         job.passages[piece.speech].words[0].width,
         job.panel,

@@ -1,4 +1,5 @@
-// Rules out a whole cell of centers at once, for every balloon that has a given word.
+// Rules out places for the scanner: a whole cell of centers at once, for every balloon that has a
+// given word.
 //
 // It's never wrong to do so, in any unit. So it doesn't try a sample balloon, which rounding could
 // deny a tail where a larger one has one. It only uses what's true of them all, with a margin.
@@ -9,7 +10,7 @@ import ./rules { is_much_nearer }
 import ./scene { Lettering, Panel, Region }
 import ./separation { are_apart }
 
-pub type Lookout {
+pub type Exclusions {
   panel: read Panel,
   mouth: Point,
   lettering: Lettering,
@@ -27,12 +28,12 @@ data Block { box: Rect, radius_x: Length = 0, radius_y: Length = 0 }
 // No part of the region is farther from the mouth than `reach`. A face is another speaker's.
 data Hurdle { region: Region, reach: F64, is_face: Bool }
 
-pub fn Lookout.new(
+pub fn Exclusions.new(
   panel: Panel,
   speaker: Size,
   word_width: Length,
   lettering: Lettering,
-) -> Lookout {
+) -> Exclusions {
   require speaker < panel.mouths.size
 
   mouth = panel.mouths[speaker]
@@ -46,7 +47,7 @@ pub fn Lookout.new(
   blocks = panel.keep_clear.map(region => block_of(region))
     + panel.mouths.map(point => Block { box: point.cell() })
   cores = cores_for(word_width, panel.frame, lettering)
-  Lookout { panel, mouth, lettering, cores, blocks, hurdles }
+  Exclusions { panel, mouth, lettering, cores, blocks, hurdles }
 }
 
 fn block_of(region: Region) -> Block {
@@ -85,14 +86,14 @@ fn cores_for(word_width: Length, frame: Rect, lettering: Lettering) -> List<Core
   cores
 }
 
-pub fn Lookout.could_hold_word(self, oval: Oval) -> Bool {
+pub fn Exclusions.could_hold_word(self, oval: Oval) -> Bool {
   @cores.any(core => core.radius_x <= oval.radius_x and core.radius_y <= oval.radius_y)
 }
 
 // If this is true, no such balloon with its center in the cell has room and a good tail. The cell
 // is inside the frame.
-pub fn Lookout.rules_out(self, cell: Rect) -> Bool {
-  fan = Fan.of(@mouth, cell) else return not @cores.any(core => @has_room(core, cell))
+pub fn Exclusions.rules_out(self, cell: Rect) -> Bool {
+  fan = Fan.of(@mouth, cell) else return not @cores.any(core => @might_fit(core, cell))
   standoff = standoff_for(@lettering.line_height)
   @stops_in(fan).all(stop => {
     tips = Stretch { near: stop.near + standoff, far: stop.far + standoff }
@@ -101,15 +102,15 @@ pub fn Lookout.rules_out(self, cell: Rect) -> Bool {
     // Of the cores that have room, and leave enough for a tail, this has the best chance.
     thinnest = @cores.first_where(core => {
       fan.centers.far - fan.least_radius(core) - tips.near + slack >= standoff
-        and @has_room(core, cell)
+        and @might_fit(core, cell)
     }) else return true
 
-    @grazes_a_region(fan, tips, min(thinnest.radius_x, thinnest.radius_y))
+    @every_tail_grazes(fan, tips, min(thinnest.radius_x, thinnest.radius_y))
   })
 }
 
 // Whether the core might be inside the frame, and clear of all else, somewhere in the cell.
-fn Lookout.has_room(self, core: Core, cell: Rect) -> Bool {
+fn Exclusions.might_fit(self, core: Core, cell: Rect) -> Bool {
   centers = cell.overlap(core.centers) else return false
   not @blocks.any(block => block.is_in_the_way(core, centers, @lettering.gap))
 }
@@ -188,7 +189,7 @@ fn Fan.box_around(self, tips: Stretch) -> Rect? {
 
 // A tail stops for the frame, a region or the mouth. This gives a stretch for each that it might
 // stop for, and none if another speaker's face is across every line.
-fn Lookout.stops_in(self, fan: Fan) -> List<Stretch> {
+fn Exclusions.stops_in(self, fan: Fan) -> List<Stretch> {
   Stretch { near, far } = fan.centers
   var edge = Stretch { near: 0.0, far: 0.0 }, tip_error = 0.0
   if not @panel.frame.holds(@mouth) {
@@ -217,7 +218,7 @@ fn Lookout.stops_in(self, fan: Fan) -> List<Stretch> {
 }
 
 // Each mouth misleads from a convex set of tips, so the corners speak for the rest.
-fn Lookout.misleads_all_over(self, tips: Rect) -> Bool {
+fn Exclusions.misleads_all_over(self, tips: Rect) -> Bool {
   Rect { left, top, right, bottom } = tips
   corners = [Point(left, top), Point(right, bottom), Point(right, top), Point(left, bottom)]
   is_in_view = @panel.frame.holds(@mouth)
@@ -228,31 +229,47 @@ fn Lookout.misleads_all_over(self, tips: Rect) -> Bool {
   })
 }
 
-// Whether a region cuts a wedge that every balloon at least this round covers, along with its tail.
-fn Lookout.grazes_a_region(self, fan: Fan, tips: Stretch, radius: PositiveLength) -> Bool {
+// A tail is at most half as wide as its balloon, so its base is at least this share of the radius
+// from the center. It's the cosine of 30 degrees, rounded down.
+const base_share = 0.86
+
+// Moving the corners of a base back to whole points inside its balloon takes off less than this.
+const base_rounding = 3.5
+
+// Whether every balloon in the fan that's at least this round would have its tail on a region. They
+// all cover one thin wedge, along with their tails, so it's enough that a region cuts a side of it.
+fn Exclusions.every_tail_grazes(self, fan: Fan, tips: Stretch, radius: PositiveLength) -> Bool {
   half_width = tail_half_width(radius, @lettering.line_height)
   if half_width <= 2.0 * rounding { return false }  // Rounding could leave it any shape.
 
-  // A tail is at most half as wide as its balloon, so its base is at least the cosine of 30 degrees
-  // of the way out. Moving its corners back to whole points inside takes off less than 3.5.
-  base = fan.centers.far - (0.86 * F64(radius) - 3.5)
+  // The wedge starts and ends as far from the mouth as any tip and any base can be.
+  base = fan.centers.far - (base_share * F64(radius) - base_rounding)
   length = min(base, fan.centers.near) - tips.far - rounding
   if length <= 0.0 { return false }
 
-  // In a crowd a tail can miss by under a unit, so a single center's tip is rounded exactly.
-  var tip = fan.middle.advanced(tips.far), tip_error = rounding
+  tip = @farthest_tip(fan, tips)
+  [1.0, -1.0].any(sign => {
+    corner = fan.middle.advanced(base).shifted(sign * (half_width - rounding))
+    side = tip.start.toward(corner)
+    @hurdles.any(hurdle => {
+      side.crossing(hurdle.region, -fan.blur(hurdle.reach) - tip.error) is some(crossing)
+        and crossing.meets(0.0, length)
+    })
+  })
+}
+
+// A tip is at the start of the ray, or as much as `error` from there once it's rounded.
+data Tip { start: Ray, error: F64 }
+
+// In a crowd a tail can miss a face by under a unit, so it pays to know just where a tip is rounded
+// to. That's known if the fan has a single center, and its tips all round to one point.
+fn Exclusions.farthest_tip(self, fan: Fan, tips: Stretch) -> Tip {
   if fan.spread == 0.0
       and fan.box_around(tips) is some(box)
       and box == box.middle().cell()
       and Ray.through(box.middle(), @mouth) is some(exact) {
-    (tip, tip_error) = (exact, 0.0)
+    return Tip { start: exact, error: 0.0 }
   }
 
-  [1.0, -1.0].any(sign => {
-    side = tip.toward(fan.middle.advanced(base).shifted(sign * (half_width - rounding)))
-    @hurdles.any(hurdle => {
-      side.crossing(hurdle.region, -fan.blur(hurdle.reach) - tip_error) is some(crossing)
-        and crossing.meets(0.0, length)
-    })
-  })
+  Tip { start: fan.middle.advanced(tips.far), error: rounding }
 }

@@ -1,7 +1,8 @@
-// Looks all over a panel for somewhere that a balloon could be, with a good tail.
+// Scans a whole panel for somewhere that a balloon could be, with a good tail. It halves the panel
+// into smaller and smaller cells, and skips those that src/exclusions.stet rules out.
 import ./connectors { Target }
+import ./exclusions { Exclusions }
 import ./geometry { Length, Oval, Point, PositiveLength, Rect }
-import ./lookout { Lookout }
 import ./outline { Outline }
 import ./rules { extended, is_misleading }
 import ./scene { Lettering, Panel }
@@ -19,10 +20,10 @@ pub fn could_have_tail(
 ) -> Bool {
   require speaker < panel.mouths.size
 
-  scout = Scout.of(panel, speaker, word_width, lettering) else return false
+  scanner = Scanner.of(panel, speaker, word_width, lettering) else return false
   var ovals_left: Size = most_ovals
-  scout.scan(most_cells_for_tail, Int.max_value(), center => {
-    scout.might_have_tail(center, edit ovals_left)
+  scanner.scan(most_cells_for_tail, :any_size, center => {
+    scanner.might_have_tail(center, edit ovals_left)
   }) is not :nowhere
 }
 
@@ -43,14 +44,14 @@ pub fn find_site(
 ) -> Point? {
   require speaker < panel.mouths.size
 
-  scout = try Scout.of(panel, speaker, word_width, lettering)
+  scanner = try Scanner.of(panel, speaker, word_width, lettering)
   (width, height) = (panel.frame.width(), panel.frame.height())
   step = if width * height <= small_area { 0 } else { max(width, height) / steps_per_side }
 
   // Rounding can deny the least oval a tail where a real one has it. Such a center comes last.
   var fallback: Point? = none, tries = 0
-  finding = scout.scan(most_cells_for_site, step, center => {
-    if scout.has_good_tail(scout.oval_at(center)) { return is_wanted(center) }
+  finding = scanner.scan(most_cells_for_site, :under(step), center => {
+    if scanner.has_good_tail(scanner.least_oval_at(center)) { return is_wanted(center) }
     if fallback is none and tries < most_long_shots {
       tries += 1
       if is_wanted(center) { fallback = center }
@@ -62,33 +63,36 @@ pub fn find_site(
   if finding is :site(center) { center } else { fallback }
 }
 
-// The radii are those of an oval that only just spans the word, and it's in the frame at `centers`.
-type Scout {
+// The least oval is only as wide and as tall as the word and its padding, so it's smaller than any
+// real balloon. It's a single shape that's quick to try at a point, and it bounds the centers and
+// sizes that are worth trying. But a larger oval may have a tail where it has none, so it can't
+// rule a place out. The exclusions do that, with cores that stand for every balloon at once.
+type Scanner {
   panel: read Panel,
   speaker: Size,
   target: Target,
-  lookout: Lookout,
+  exclusions: Exclusions,
   gap: Length,
-  radius_x: PositiveLength,
-  radius_y: PositiveLength,
-  centers: Rect,
+  least_radius_x: PositiveLength,
+  least_radius_y: PositiveLength,
+  centers: Rect,  // Where the least oval is inside the frame.
 }
   claim @speaker < @panel.mouths.size
 
 // Returns none if the frame is too small for the word.
-fn Scout.of(panel: Panel, speaker: Size, word_width: Length, lettering: Lettering) -> Scout? {
+fn Scanner.of(panel: Panel, speaker: Size, word_width: Length, lettering: Lettering) -> Scanner? {
   require speaker < panel.mouths.size
 
   radius_x = try PositiveLength.of(max(word_width / 2 + lettering.padding, 1))
   radius_y = try PositiveLength.of(max(lettering.line_height / 2 + lettering.padding, 1))
-  Scout {
+  Scanner {
     panel,
     speaker,
     target: Target(panel, speaker, lettering.line_height),
-    lookout: Lookout(panel, speaker, word_width, lettering),
+    exclusions: Exclusions(panel, speaker, word_width, lettering),
     gap: lettering.gap,
-    radius_x,
-    radius_y,
+    least_radius_x: radius_x,
+    least_radius_y: radius_y,
     centers: try (try panel.frame.inset(lettering.gap)).centers_for(radius_x, radius_y),
   }
 }
@@ -98,20 +102,35 @@ const most_halvings = 42
 
 type Finding = site(Point) | nowhere | unsure
 
+// Which cells a scan may give up on. A cell is `under` a length if both its sides are.
+type Expendable = any_size | under(Int)
+
+fn Expendable.has(self, cell: Rect) -> Bool {
+  match self {
+    :any_size => true
+    :under(length) => max(cell.width(), cell.height()) < length
+  }
+}
+
 // Tries the middles of smaller and smaller cells, and drops those that are ruled out. When there
-// are too many, it gives up on those that are under `step` across, so its work doesn't grow with
-// the unit.
-fn Scout.scan(self, most_cells: Size, step: Int, is_site: fn(Point) -> Bool) -> Finding {
+// are over `most_cells`, it gives up on the expendable ones, so its work doesn't grow with the
+// unit.
+fn Scanner.scan(
+  self,
+  most_cells: Size,
+  expendable: Expendable,
+  is_site: fn(Point) -> Bool,
+) -> Finding {
   var cells: List<Rect> = [@centers], has_given_up = false
   for _ in 0..=most_halvings {
     var smaller = List<Rect>()
     for cell in cells {
-      if @lookout.rules_out(cell) { continue }
+      if @exclusions.rules_out(cell) { continue }
       center = cell.middle()
-      is_open = cell == center.cell() or not @lookout.rules_out(center.cell())
+      is_open = cell == center.cell() or not @exclusions.rules_out(center.cell())
       if is_open and is_site(center) { return :site(center) }
       halves = halves_of(cell) else continue
-      if cells.size > most_cells and max(cell.width(), cell.height()) < step {
+      if cells.size > most_cells and expendable.has(cell) {
         has_given_up = true
       } else {
         smaller.extend(halves)
@@ -124,29 +143,29 @@ fn Scout.scan(self, most_cells: Size, step: Int, is_site: fn(Point) -> Bool) -> 
   if has_given_up { :unsure } else { :nowhere }
 }
 
-fn Scout.oval_at(self, center: Point) -> Oval {
-  Oval { center, radius_x: @radius_x, radius_y: @radius_y }
+fn Scanner.least_oval_at(self, center: Point) -> Oval {
+  Oval { center, radius_x: @least_radius_x, radius_y: @least_radius_y }
 }
 
 // Where rounding decides the matter, this tries every oval that the frame has room for, if there
 // aren't too many.
-fn Scout.might_have_tail(self, center: Point, edit ovals_left: Size) -> Bool {
+fn Scanner.might_have_tail(self, center: Point, edit ovals_left: Size) -> Bool {
   room = @panel.frame.inset(@gap)?.around(center) else return false
   (widest, tallest) = (room.width() / 2, room.height() / 2)
-  count = max(widest - @radius_x + 1, 0) * max(tallest - @radius_y + 1, 0)
+  count = max(widest - @least_radius_x + 1, 0) * max(tallest - @least_radius_y + 1, 0)
   if count > ovals_left { return true }
   ovals_left -= count
-  for radius_y in @radius_y..=tallest {
-    for radius_x in @radius_x..=widest {
+  for radius_y in @least_radius_y..=tallest {
+    for radius_x in @least_radius_x..=widest {
       oval = Oval { center, radius_x, radius_y }
-      if @lookout.could_hold_word(oval) and @has_good_tail(oval) { return true }
+      if @exclusions.could_hold_word(oval) and @has_good_tail(oval) { return true }
     }
   }
 
   false
 }
 
-fn Scout.has_good_tail(self, oval: Oval) -> Bool {
+fn Scanner.has_good_tail(self, oval: Oval) -> Bool {
   tail = @target.aim_from(oval)?.tail else return false
   not is_misleading(tail.tip, @target.mouth, @panel)
     and extended([], Outline { speaker: @speaker, oval, tail, neck: none }, @panel, @gap)
@@ -162,22 +181,4 @@ fn halves_of(cell: Rect) -> [Rect; 2]? {
 
   if cell.height() == 0 { return none }
   [Rect { ..cell, bottom: y }, Rect { ..cell, top: y + 1 }]
-}
-
-// Whether a balloon that starts with a word of this width would plainly be outside the frame, or on
-// a region, if it had this center.
-pub fn has_no_room(center: Point, word_width: Length, panel: Panel, lettering: Lettering) -> Bool {
-  room = panel.frame.inset(lettering.gap) else return true
-  (across, down) = (word_width / 2, lettering.line_height / 2)
-  Point { x, y } = center
-  if x - across < room.left
-      or x + across > room.right
-      or y - down < room.top
-      or y + down > room.bottom {
-    return true
-  }
-
-  [Point(x - across, y), Point(x + across, y), Point(x, y - down), Point(x, y + down), center].any(
-    point => { panel.keep_clear.any(region => region.holds(point)) }
-  )
 }

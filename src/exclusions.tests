@@ -36,7 +36,7 @@ fn try_good_balloons(seed: u64, unit: Int) -> Int {
   (panel, lettering) = (scene.panel, scene.lettering)
   words =
     List.filled_by([1, 1, 3][rng.below(3)], _ => Word { text: "", width: rng.below(6 * unit) })
-  lookout = Lookout(panel, 0, words.map(word => word.width).max() else 0, lettering)
+  exclusions = Exclusions(panel, 0, words.map(word => word.width).max() else 0, lettering)
   var count = 0
   for shape in wrappings(words, lettering, panel.frame, :extra_tall) {
     for _ in 0..10 {
@@ -44,13 +44,13 @@ fn try_good_balloons(seed: u64, unit: Int) -> Int {
       start = Oval { center, radius_x: shape.radius_x, radius_y: shape.radius_y }
       if not is_good(start, panel, lettering) { continue }
       oval = pushed(start, any_point(edit rng, panel.frame), panel, lettering)
-      expect lookout.could_hold_word(oval)
+      expect exclusions.could_hold_word(oval)
       for size in [0, 1, unit / 8, unit, 8 * unit] {
         Point { x, y } = oval.center
         (across, down) = (rng.between(0, size), rng.between(0, size))
         (left, top) = (x - across * rng.below(2), y - down * rng.below(2))
         cell = Rect { left, top, right: left + across, bottom: top + down }
-        expect cell.overlap(panel.frame) is some(inside) and not lookout.rules_out(inside)
+        expect cell.overlap(panel.frame) is some(inside) and not exclusions.rules_out(inside)
       }
 
       count += 1
