@@ -13,7 +13,7 @@ import ./src/outline
 import ./src/passage
 import ./src/piece { are_consecutive, is_rest, rest_after }
 import ./src/pin { are_valid, by_speech, no_pins }
-import ./src/plan { Job }
+import ./src/plan { BrokenJob }
 import ./src/planner { fullest_plan }
 import ./src/rules { keep_the_gap, keep_the_rules, tails_end_by_their_speakers }
 import ./src/scene
@@ -144,20 +144,25 @@ fn check_speeches(speeches: [any Spoken], panel: Panel) fails SpeechError {
   }
 }
 
-fn layout_of(panel: Panel, speeches: [Speech], pins: [Point?], lettering: Lettering) -> Layout {
-  proved require pins.size == speeches.size
+fn layout_of(
+  panel: Panel,
+  speeches: [Speech],
+  pinned_at: [Point?],
+  lettering: Lettering,
+) -> Layout {
+  proved require pinned_at.size == speeches.size
   proved require speeches.all(speech => speech.speaker < panel.mouths.size)
   claim result.is_right_for(panel, speeches, lettering)
   claim every i, balloon in result.balloons {
-    if pins[i] is some(center) { balloon.outline.oval.center == center }
+    if pinned_at[i] is some(center) { balloon.outline.oval.center == center }
   }
 
   claim result.balloons.map(balloon => balloon.outline)
-    == fullest_draft(panel, speeches, pins, lettering).outlines
+    == fullest_draft(panel, speeches, pinned_at, lettering).outlines
 
-  draft = fullest_draft(panel, speeches, pins, lettering)
+  draft = fullest_draft(panel, speeches, pinned_at, lettering)
   Layout {
-    balloons: balloons_of(draft, speeches, pins, panel, lettering),
+    balloons: balloons_of(draft, speeches, pinned_at, panel, lettering),
     deferred: speeches[draft.outlines.size..],
   }
 }
@@ -175,7 +180,13 @@ export fn lay_out_broken(
   claim if succeeds { result.is_right_for(panel, passages, lettering, breaking) }
 
   check_speeches(passages, panel)
-  broken_layout_of(Job { panel, passages, pins: no_pins(passages.size), lettering, breaking })
+  broken_layout_of(BrokenJob {
+    panel,
+    passages,
+    pinned_at: no_pins(passages.size),
+    lettering,
+    breaking,
+  })
 }
 
 // Like `lay_out_broken`, but centers each pinned speech's first balloon on its pin, or else defers
@@ -203,8 +214,8 @@ export fn lay_out_broken_pinned(
   }
 
   check_speeches(passages, panel)
-  centers = by_speech(pins, passages.size)
-  broken_layout_of(Job { panel, passages, pins: centers, lettering, breaking })
+  pinned_at = by_speech(pins, passages.size)
+  broken_layout_of(BrokenJob { panel, passages, pinned_at, lettering, breaking })
 }
 
 spec fn BrokenLayout.is_right_for(
@@ -237,7 +248,7 @@ spec fn BrokenLayout.is_right_for(
     }
 }
 
-fn broken_layout_of(job: Job) -> BrokenLayout {
+fn broken_layout_of(job: BrokenJob) -> BrokenLayout {
   proved require job.is_sound()
   claim result.is_right_for(job.panel, job.passages, job.lettering, job.breaking)
   claim every i, part in result.pieces {
@@ -250,7 +261,7 @@ fn broken_layout_of(job: Job) -> BrokenLayout {
   plan = fullest_plan(job)
   BrokenLayout {
     balloons: balloons_of(
-      plan.draft, plan.script.speeches, plan.script.pins, job.panel, job.lettering,
+      plan.draft, plan.script.speeches, plan.script.pinned_at, job.panel, job.lettering,
     ),
     pieces: plan.script.pieces,
     deferred: rest_after(plan.script.pieces, job.passages),
@@ -260,11 +271,11 @@ fn broken_layout_of(job: Job) -> BrokenLayout {
 fn balloons_of(
   draft: Draft,
   speeches: [Speech],
-  pins: [Point?],
+  pinned_at: [Point?],
   panel: Panel,
   lettering: Lettering,
 ) -> List<Balloon> {
-  proved require draft.places(draft.outlines.size, speeches, pins, panel, lettering)
+  proved require draft.places(draft.outlines.size, speeches, pinned_at, panel, lettering)
   claim result.map(balloon => balloon.outline) == draft.outlines
   claim every i, balloon in result {
     show_in_full(balloon.lines, speeches[i].words, balloon.outline.oval, lettering)

@@ -4,12 +4,12 @@ import ./drafter { going_on_from_pin }
 import ./explorer { explore }
 import ./passage { Passage, WordLimit }
 import ./piece { Piece, can_begin, closed, go_on_to, reach }
-import ./plan { Job, Plan, Script }
+import ./plan { BrokenJob, Plan, Script }
 import ./scene { Speech }
 import ./search { best_draft }
 
 // The preferred division, unless another places more words.
-pub fn best_plan(job: Job) -> Plan {
+pub fn best_plan(job: BrokenJob) -> Plan {
   proved require job.is_sound()
   claim result.answers(job)
 
@@ -38,7 +38,7 @@ pub fn best_plan(job: Job) -> Plan {
 
 // The preferred plan wins a tie. If it stops inside a sentence, its last piece has to change, and
 // then it's placed again.
-fn farther(preferred: Plan, other: Plan, job: Job) -> Plan {
+fn farther(preferred: Plan, other: Plan, job: BrokenJob) -> Plan {
   proved require job.is_sound(), preferred.begins(job), other.answers(job)
   claim result.answers(job)
 
@@ -74,7 +74,7 @@ fn preferred_pieces(passages: [Passage], limit: WordLimit) -> List<Piece> {
 
 // As many of the pieces as a search for `lay_out` would place. What else that tries is left until
 // every division has been searched.
-fn place(pieces: [Piece], job: Job) -> Plan {
+fn place(pieces: [Piece], job: BrokenJob) -> Plan {
   proved require job.is_sound(), can_begin(pieces, job.passages, job.breaking.word_limit)
   claim result.begins(job)
   claim result.script.pieces.size <= pieces.size
@@ -85,10 +85,15 @@ fn place(pieces: [Piece], job: Job) -> Plan {
     speeches.push(piece.spoken(job.passages, job.breaking.mark) else break)
   }
 
-  pins = pieces[..speeches.size].map(piece => job.pin_for(piece))
-  found = best_draft(job.panel, speeches, pins, job.lettering)
-  draft = going_on_from_pin(found, job.panel, speeches, pins, job.lettering)
+  pinned_at = pieces[..speeches.size].map(piece => job.pin_for(piece))
+  found = best_draft(job.panel, speeches, pinned_at, job.lettering)
+  draft = going_on_from_pin(found, job.panel, speeches, pinned_at, job.lettering)
   count = draft.outlines.size
-  script = Script { pieces: pieces[..count], speeches: speeches[..count], pins: pins[..count] }
+  script = Script {
+    pieces: pieces[..count],
+    speeches: speeches[..count],
+    pinned_at: pinned_at[..count],
+  }
+
   Plan { script, draft }
 }

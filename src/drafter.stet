@@ -7,35 +7,36 @@ import ./scanner { find_site }
 import ./scene { Lettering, Panel, Speech }
 import ./search { Draft, agenda_for, best_draft }
 
-spec fn are_sound(panel: Panel, speeches: [Speech], pins: [Point?]) -> Bool {
-  pins.size == speeches.size and every speech in speeches { speech.speaker < panel.mouths.size }
+spec fn are_sound(panel: Panel, speeches: [Speech], pinned_at: [Point?]) -> Bool {
+  pinned_at.size == speeches.size
+    and every speech in speeches { speech.speaker < panel.mouths.size }
 }
 
 pub fn fullest_draft(
   panel: Panel,
   speeches: [Speech],
-  pins: [Point?],
+  pinned_at: [Point?],
   lettering: Lettering,
 ) -> Draft {
-  proved require are_sound(panel, speeches, pins)
-  claim result.answers(speeches, pins, panel, lettering)
-  claim if pins.all(pin => pin is none) {
-    identical(result, opened_draft(panel, speeches, pins, lettering))
+  proved require are_sound(panel, speeches, pinned_at)
+  claim result.answers(speeches, pinned_at, panel, lettering)
+  claim if pinned_at.all(pin => pin is none) {
+    identical(result, opened_draft(panel, speeches, pinned_at, lettering))
   }
 
-  claim if pins.any(pin => pin is not none)
-      and unpinned_draft(panel, speeches, pins, lettering) is some(draft) {
+  claim if pinned_at.any(pin => pin is not none)
+      and unpinned_draft(panel, speeches, pinned_at, lettering) is some(draft) {
     result.outlines.size >= draft.outlines.size
   }
 
-  found = opened_draft(panel, speeches, pins, lettering)
-  if pins.all(pin => pin is none) { return found }
-  best = going_on_from_pin(found, panel, speeches, pins, lettering)
-  whole = or_unpinned(best, speeches.size, panel, speeches, pins, lettering)
+  found = opened_draft(panel, speeches, pinned_at, lettering)
+  if pinned_at.all(pin => pin is none) { return found }
+  best = going_on_from_pin(found, panel, speeches, pinned_at, lettering)
+  whole = or_unpinned(best, speeches.size, panel, speeches, pinned_at, lettering)
 
   // What's before a deferred pin is laid out as if the dialogue ended there.
-  end = next_pinned(pins, whole.outlines.size) else return whole
-  or_unpinned(whole, end, panel, speeches, pins, lettering)
+  end = next_pinned(pinned_at, whole.outlines.size) else return whole
+  or_unpinned(whole, end, panel, speeches, pinned_at, lettering)
 }
 
 // A search counts on a chain's next balloon to bring its tail, and that can crowd out the drafts in
@@ -44,18 +45,21 @@ pub fn going_on_from_pin(
   found: Draft,
   panel: Panel,
   speeches: [Speech],
-  pins: [Point?],
+  pinned_at: [Point?],
   lettering: Lettering,
 ) -> Draft {
-  proved require are_sound(panel, speeches, pins), found.answers(speeches, pins, panel, lettering)
-  claim result.answers(speeches, pins, panel, lettering)
+  proved require are_sound(panel, speeches, pinned_at),
+    found.answers(speeches, pinned_at, panel, lettering)
+  claim result.answers(speeches, pinned_at, panel, lettering)
 
   speakers = speeches.map(speech => speech.speaker)
-  agenda = agenda_for(panel, speeches, pins, lettering)
-  for end in reverse ends_to_retry(agenda, found.progress(), speakers, pins) {
-    ending = opened_draft(panel, speeches[..end], pins[..end], lettering)
-    start = or_unpinned(ending, end, panel, speeches, pins, lettering)
-    if start.outlines.size == end { return best_draft(panel, speeches, pins, lettering, start) }
+  agenda = agenda_for(panel, speeches, pinned_at, lettering)
+  for end in reverse ends_to_retry(agenda, found.progress(), speakers, pinned_at) {
+    ending = opened_draft(panel, speeches[..end], pinned_at[..end], lettering)
+    start = or_unpinned(ending, end, panel, speeches, pinned_at, lettering)
+    if start.outlines.size == end {
+      return best_draft(panel, speeches, pinned_at, lettering, start)
+    }
   }
 
   found
@@ -68,20 +72,21 @@ fn or_unpinned(
   end: Size,
   panel: Panel,
   speeches: [Speech],
-  pins: [Point?],
+  pinned_at: [Point?],
   lettering: Lettering,
 ) -> Draft {
-  proved require are_sound(panel, speeches, pins), rival.answers(speeches, pins, panel, lettering)
+  proved require are_sound(panel, speeches, pinned_at),
+    rival.answers(speeches, pinned_at, panel, lettering)
   proved require end <= speeches.size
-  claim result.answers(speeches, pins, panel, lettering)
+  claim result.answers(speeches, pinned_at, panel, lettering)
   claim result.outlines.size >= rival.outlines.size
-  claim if pins[..end].any(pin => pin is not none)
-      and unpinned_draft(panel, speeches[..end], pins[..end], lettering) is some(draft) {
+  claim if pinned_at[..end].any(pin => pin is not none)
+      and unpinned_draft(panel, speeches[..end], pinned_at[..end], lettering) is some(draft) {
     result.outlines.size >= draft.outlines.size
   }
 
-  if rival.outlines.size >= end or pins[..end].all(pin => pin is none) { return rival }
-  draft = unpinned_draft(panel, speeches[..end], pins[..end], lettering) else return rival
+  if rival.outlines.size >= end or pinned_at[..end].all(pin => pin is none) { return rival }
+  draft = unpinned_draft(panel, speeches[..end], pinned_at[..end], lettering) else return rival
   if draft.outlines.size > rival.outlines.size { draft } else { rival }
 }
 
@@ -89,21 +94,21 @@ fn or_unpinned(
 fn unpinned_draft(
   panel: Panel,
   speeches: [Speech],
-  pins: [Point?],
+  pinned_at: [Point?],
   lettering: Lettering,
 ) -> Draft? {
-  proved require are_sound(panel, speeches, pins)
-  claim if result is some(draft) { draft.answers(speeches, pins, panel, lettering) }
+  proved require are_sound(panel, speeches, pinned_at)
+  claim if result is some(draft) { draft.answers(speeches, pinned_at, panel, lettering) }
   claim if opened_draft(panel, speeches, no_pins(speeches.size), lettering) returns free {
-    if are_met(pins, free.outlines) { identical(result, some(free)) }
+    if are_met(pinned_at, free.outlines) { identical(result, some(free)) }
   }
 
   // An artist may drag a pin across a face, and that shouldn't cost a whole search.
-  for i, pin in pins {
+  for i, pin in pinned_at {
     word = speeches[i].words.first() else continue
     if pin is some(center) and is_plainly_blocked(center, word.width, panel, lettering) {
       prove if opened_draft(panel, speeches, no_pins(speeches.size), lettering) returns free {
-        not are_met(pins, free.outlines)
+        not are_met(pinned_at, free.outlines)
       } by {
         spec free = opened_draft(panel, speeches, no_pins(speeches.size), lettering)
         if i < free.outlines.size {
@@ -124,18 +129,26 @@ fn unpinned_draft(
   }
 
   draft = opened_draft(panel, speeches, no_pins(speeches.size), lettering)
-  if are_met(pins, draft.outlines) { draft } else { none }
+  if are_met(pinned_at, draft.outlines) { draft } else { none }
 }
 
 // A first speech of one word is placed if a pin could place it.
-fn opened_draft(panel: Panel, speeches: [Speech], pins: [Point?], lettering: Lettering) -> Draft {
-  proved require are_sound(panel, speeches, pins)
-  claim result.answers(speeches, pins, panel, lettering)
+fn opened_draft(
+  panel: Panel,
+  speeches: [Speech],
+  pinned_at: [Point?],
+  lettering: Lettering,
+) -> Draft {
+  proved require are_sound(panel, speeches, pinned_at)
+  claim result.answers(speeches, pinned_at, panel, lettering)
 
-  draft = best_draft(panel, speeches, pins, lettering)
-  if not draft.outlines.is_empty() or speeches.is_empty() or pins[0] is not none { return draft }
+  draft = best_draft(panel, speeches, pinned_at, lettering)
+  if not draft.outlines.is_empty() or speeches.is_empty() or pinned_at[0] is not none {
+    return draft
+  }
+
   center = pin_for_word(panel, speeches[0], lettering) else return draft
-  best_draft(panel, speeches, with_first(center, pins), lettering)
+  best_draft(panel, speeches, with_first(center, pinned_at), lettering)
 }
 
 // If the speech is one word, a point that it's placed on if it's pinned there, and nothing follows.

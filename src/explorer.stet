@@ -5,7 +5,7 @@
 import ./division { allowed_breaks }
 import ./horizon { Horizon, Progress }
 import ./piece { Piece, go_on_to }
-import ./plan { Job, Plan, Script }
+import ./plan { BrokenJob, Plan, Script }
 import ./reservation { Agenda, Reservation }
 import ./rules { have_good_tails }
 import ./search { Draft, Search }
@@ -14,7 +14,12 @@ import ./spots { Effort }
 // Only packs the balloons as tightly as it takes to get farthest. As a last resort, the first
 // sentence may break between any words, and the panel may end inside it. `expected` is how far the
 // preferred division got. The balloons of `start` stay where they are.
-pub fn explore(job: Job, expected: Progress, is_last_resort: Bool, start: Plan = Plan {}) -> Plan {
+pub fn explore(
+  job: BrokenJob,
+  expected: Progress,
+  is_last_resort: Bool,
+  start: Plan = Plan {},
+) -> Plan {
   proved require job.is_sound(), job.passages.size > 0, start.answers(job)
   claim result.answers(job) and result.reach() >= start.reach()
 
@@ -22,7 +27,7 @@ pub fn explore(job: Job, expected: Progress, is_last_resort: Bool, start: Plan =
   loose_words = if is_last_resort { job.passages[0].first_sentence_size() } else { 0 }
   speakers = job.passages.map(passage => passage.speaker)
   var horizon = Horizon(job.passages.size)
-  horizon.plan_trial(job.pins, expected)
+  horizon.plan_trial(job.pinned_at, expected)
   loop {
     decreases horizon.most_searches_left()
 
@@ -35,21 +40,21 @@ pub fn explore(job: Job, expected: Progress, is_last_resort: Bool, start: Plan =
       if plan.reach() > best.reach() { best = plan }
     }
 
-    if not horizon.moves_on(agenda, best.progress(job), speakers, job.pins) { return best }
+    if not horizon.moves_on(agenda, best.progress(job), speakers, job.pinned_at) { return best }
   }
 }
 
 // It isn't known yet what a pinned balloon will hold, so room is held for its shortest piece.
-pub fn agenda_for(job: Job, end: Size) -> Agenda {
+pub fn agenda_for(job: BrokenJob, end: Size) -> Agenda {
   proved require job.is_sound(), end <= job.passages.size
   claim result.end == end and result.is_for(job.panel)
 
-  Job { panel, pins, lettering, breaking, .. } = job
+  BrokenJob { panel, pinned_at, lettering, breaking, .. } = job
   passages = job.passages[..end]
   var agenda = Agenda(end)
   for i, passage in passages {
     if agenda.is_hopeless { break }
-    pin = pins[i] else continue
+    pin = pinned_at[i] else continue
     shortest = if i == 0 { 1 } else { allowed_breaks(passage, breaking.word_limit)[1] }
     least = Piece(passages, i, 0, shortest).spoken(passages, breaking.mark) else continue
     is_joined = shortest < passage.words.size
@@ -62,7 +67,7 @@ pub fn agenda_for(job: Job, end: Size) -> Agenda {
 }
 
 // The dialogue may break, and the panel may end, between any of its first `loose_words` words.
-type Explorer { job: Job, agenda: read Agenda, effort: Effort, loose_words: Size }
+type Explorer { job: BrokenJob, agenda: read Agenda, effort: Effort, loose_words: Size }
   claim @job.is_sound() and @job.passages.size > 0
   claim @agenda.end <= @job.passages.size and @agenda.is_for(@job.panel)
   claim @loose_words <= @job.passages[0].words.size
@@ -72,16 +77,18 @@ type Explorer { job: Job, agenda: read Agenda, effort: Effort, loose_words: Size
 // cheapest first.
 data Branch { script: Script, drafts: List<Draft>, at: Size }
 
-spec fn Branch.begins(self, job: Job) -> Bool {
+spec fn Branch.begins(self, job: BrokenJob) -> Bool {
   @script.begins(job)
     and @drafts.size > 0
     and (every draft in @drafts {
-      draft.places(@script.pieces.size, @script.speeches, @script.pins, job.panel, job.lettering)
+      draft.places(
+        @script.pieces.size, @script.speeches, @script.pinned_at, job.panel, job.lettering,
+      )
     })
 }
 
 // Whether a piece that starts `at` words into this speech may come next.
-spec fn Branch.can_grow(self, speech: Int, job: Job) -> Bool {
+spec fn Branch.can_grow(self, speech: Int, job: BrokenJob) -> Bool {
   opaque
 
   @begins(job) and go_on_to(@script.pieces, speech, @at, job.passages, job.breaking.word_limit)
@@ -231,13 +238,13 @@ fn Explorer.grow(self, branch: Branch, piece: Piece, max_cost: F64 = F64.infinit
       and (piece.has_mark_after or longer.can_grow(piece.speech, @job))
   }
 
-  Job { panel, passages, lettering, breaking, .. } = @job
+  BrokenJob { panel, passages, lettering, breaking, .. } = @job
   passage = passages[piece.speech]
   ends_speech = piece.end == passage.words.size
   script = Script {
     pieces: branch.script.pieces + [piece],
     speeches: branch.script.speeches + [try piece.spoken(passages, breaking.mark)],
-    pins: branch.script.pins + [@job.pin_for(piece)],
+    pinned_at: branch.script.pinned_at + [@job.pin_for(piece)],
   }
 
   room = try panel.frame.inset(lettering.gap)
@@ -257,7 +264,7 @@ fn Explorer.grow(self, branch: Branch, piece: Piece, max_cost: F64 = F64.infinit
   }
 
   var drafts =
-    search.advance(script.speeches, script.pins, branch.script.pieces.size, branch.drafts)
+    search.advance(script.speeches, script.pinned_at, branch.script.pieces.size, branch.drafts)
 
   // A misleading or missing tail can only be made good while its chain goes on.
   if not goes_on {

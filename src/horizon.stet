@@ -24,12 +24,12 @@ pub spec fn Horizon.most_searches_left(self) -> Int {
 }
 
 // Makes the next search a trial, which stops at the first pin after the speech that had no room.
-pub fn Horizon.plan_trial(edit self, pins: [Point?], progress: Progress) {
-  require @limit <= pins.size
+pub fn Horizon.plan_trial(edit self, pinned_at: [Point?], progress: Progress) {
+  require @limit <= pinned_at.size
   claim @limit == old @limit
 
   for speech in progress.finished + 1..@limit {
-    if pins[speech] is none { continue }
+    if pinned_at[speech] is none { continue }
     if speech > @cleared { @trial = speech }
     return
   }
@@ -41,9 +41,9 @@ pub fn Horizon.moves_on(
   agenda: Agenda,
   progress: Progress,
   speakers: [Size],
-  pins: [Point?],
+  pinned_at: [Point?],
 ) -> Bool {
-  require @limit <= speakers.size, @limit <= pins.size
+  require @limit <= speakers.size, @limit <= pinned_at.size
   require agenda.end == @end()
   claim @limit <= old @limit
   claim if result { @most_searches_left() < (old self).most_searches_left() }
@@ -54,7 +54,7 @@ pub fn Horizon.moves_on(
   }
 
   @limit = agenda.unreached(progress.started) else return false
-  if not agenda.is_hopeless { @plan_trial(pins, progress) }
+  if not agenda.is_hopeless { @plan_trial(pinned_at, progress) }
   true
 }
 
@@ -68,12 +68,14 @@ pub fn ends_to_retry(
   agenda: Agenda,
   progress: Progress,
   speakers: [Size],
-  pins: [Point?],
+  pinned_at: [Point?],
 ) -> List<Size> {
-  require agenda.end <= speakers.size, speakers.size == pins.size, progress.finished <= pins.size
+  require agenda.end <= speakers.size,
+    speakers.size == pinned_at.size,
+    progress.finished <= pinned_at.size
   claim every end in result { 0 < end < agenda.end }
 
-  first = next_pinned(pins, progress.finished) else return []
+  first = next_pinned(pinned_at, progress.finished) else return []
   if progress.started < first and fills_panel(progress, speakers[..first + 1]) { return [] }
   agenda.ends_inside_chains(speakers).filter(end => end > first).first_items(most_retries)
 }

@@ -4,7 +4,7 @@ import ./reservation { Reservation }
 // The ends of the searches that are run, if each places as many speeches as `placed` says.
 fn searches(speakers: [Size], pinned: [Size], placed: fn(Size) -> Size) -> List<Size> {
   panel = large_panel([Point(400, 590)])
-  pins: List<Point?> = List.filled_by(speakers.size, speech => {
+  pinned_at: List<Point?> = List.filled_by(speakers.size, speech => {
     if pinned.has(speech) { Point(400, 30 + 45 * speech) } else { none }
   })
 
@@ -13,14 +13,14 @@ fn searches(speakers: [Size], pinned: [Size], placed: fn(Size) -> Size) -> List<
     end = horizon.end()
     ends.push(end)
     var agenda = Agenda(end)
-    for speech, pin in pins[..end] {
+    for speech, pin in pinned_at[..end] {
       next =
         Reservation(speech, pin else continue, large_speech(0, "hi"), true, panel, large_lettering)
       agenda.add(next, panel.direction, large_lettering.gap)
     }
 
     progress = Progress { started: placed(end), finished: placed(end) }
-    if not horizon.moves_on(agenda, progress, speakers, pins) { return ends }
+    if not horizon.moves_on(agenda, progress, speakers, pinned_at) { return ends }
   }
 }
 

@@ -25,7 +25,8 @@ pub spec fn are_valid(pins: [Pin], speech_count: Int) -> Bool {
   }
 }
 
-// The point, if any, that each speech is pinned to.
+// The point, if any, that each speech is pinned to. Such a list is always called `pinned_at`, and
+// only the caller's own is `pins`.
 pub fn by_speech(pins: [Pin], speech_count: Size) -> List<Point?> fails PinError {
   claim fails == not are_valid(pins, speech_count)
   claim if fails :no_such_speech(speech) {
@@ -48,42 +49,44 @@ pub fn by_speech(pins: [Pin], speech_count: Size) -> List<Point?> fails PinError
     }
   }
 
-  var centers = no_pins(speech_count)
+  var pinned_at = no_pins(speech_count)
   for i, Pin { speech, center } in pins {
-    invariant every at, point in centers {
+    invariant every at, point in pinned_at {
       point is none or any j in 0..i { pins[j].speech == at }
     }
 
     if not (0 <= speech < speech_count) { fail :no_such_speech(speech) }
-    if centers[speech] is not none { fail :pinned_twice(speech) }
-    centers[speech] = center
+    if pinned_at[speech] is not none { fail :pinned_twice(speech) }
+    pinned_at[speech] = center
   }
 
-  centers
+  pinned_at
 }
 
 pub fn no_pins(speech_count: Size) -> List<Point?> { List<Point?>.filled(speech_count, none) }
 
 // The same pins, and one for the first speech.
-pub fn with_first(center: Point, pins: [Point?]) -> List<Point?> {
-  List.filled_by(pins.size, speech => if speech == 0 { center } else { pins[speech] })
+pub fn with_first(center: Point, pinned_at: [Point?]) -> List<Point?> {
+  List.filled_by(pinned_at.size, speech => if speech == 0 { center } else { pinned_at[speech] })
 }
 
 // The first pinned speech from this one on.
-pub fn next_pinned(pins: [Point?], from: Size) -> Size? {
-  require from <= pins.size
-  claim if result is some(speech) { from <= speech < pins.size and pins[speech] is not none }
+pub fn next_pinned(pinned_at: [Point?], from: Size) -> Size? {
+  require from <= pinned_at.size
+  claim if result is some(speech) {
+    from <= speech < pinned_at.size and pinned_at[speech] is not none
+  }
 
-  from + try pins[from..].find_where(pin => pin is not none)
+  from + try pinned_at[from..].find_where(pin => pin is not none)
 }
 
 // Whether each pinned speech has a balloon, which is on its pin.
-pub fn are_met(pins: [Point?], outlines: [Outline]) -> Bool {
-  claim result == every i, pin in pins {
+pub fn are_met(pinned_at: [Point?], outlines: [Outline]) -> Bool {
+  claim result == every i, pin in pinned_at {
     if pin is some(center) { i < outlines.size and outlines[i].oval.center == center }
   }
 
-  for i, pin in pins {
+  for i, pin in pinned_at {
     if pin is not none and outlines.get(i)?.oval.center != pin { return false }
   }
 

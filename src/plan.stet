@@ -7,37 +7,41 @@ import ./pin { are_met, is_plainly_blocked, next_pinned }
 import ./scene { Lettering, Panel, Speech }
 import ./search { Draft }
 
-pub data Job {
+pub data BrokenJob {
   panel: read Panel,
   passages: [Passage],
-  pins: [Point?],  // One for each passage.
+  pinned_at: [Point?],  // One for each passage.
   lettering: Lettering,
   breaking: read Breaking,
 }
 
 // The start of a dialogue in pieces, each of which is also given as a speech of its own, with its
 // pin.
-pub data Script { pieces: List<Piece> = [], speeches: List<Speech> = [], pins: List<Point?> = [] }
+pub data Script {
+  pieces: List<Piece> = [],
+  speeches: List<Speech> = [],
+  pinned_at: List<Point?> = [],
+}
 
 // The draft has a balloon for each of the script's pieces.
 pub data Plan { script: Script = Script {}, draft: Draft = Draft.new() }
 
-pub spec fn Job.is_sound(self) -> Bool {
-  @pins.size == @passages.size and every passage in @passages {
+pub spec fn BrokenJob.is_sound(self) -> Bool {
+  @pinned_at.size == @passages.size and every passage in @passages {
     passage.speaker < @panel.mouths.size and passage.words.size > 0
   }
 }
 
-pub fn Job.has_no_pins(self) -> Bool { @pins.all(pin => pin is none) }
+pub fn BrokenJob.has_no_pins(self) -> Bool { @pinned_at.all(pin => pin is none) }
 
-pub fn Job.is_one_sentence(self) -> Bool {
+pub fn BrokenJob.is_one_sentence(self) -> Bool {
   @passages is [only] and only.first_sentence_size() == only.words.size
 }
 
-pub fn Job.has_blocked_pin(self) -> Bool {
+pub fn BrokenJob.has_blocked_pin(self) -> Bool {
   proved require @is_sound()
 
-  for i, pin in @pins {
+  for i, pin in @pinned_at {
     if pin is some(center)
         and is_plainly_blocked(center, @passages[i].words[0].width, @panel, @lettering) {
       return true
@@ -48,15 +52,15 @@ pub fn Job.has_blocked_pin(self) -> Bool {
 }
 
 // As if the dialogue ended before this speech.
-pub fn Job.until(self, end: Size) -> Job {
-  require end <= @passages.size, end <= @pins.size
+pub fn BrokenJob.until(self, end: Size) -> BrokenJob {
+  require end <= @passages.size, end <= @pinned_at.size
 
-  Job { ..self, passages: @passages[..end], pins: @pins[..end] }
+  BrokenJob { ..self, passages: @passages[..end], pinned_at: @pinned_at[..end] }
 }
 
 // Whether the other's dialogue begins with this one's, which ends with a sentence, and it asks for
 // no pin there that this lacks.
-pub spec fn Job.starts(self, other: Job) -> Bool {
+pub spec fn BrokenJob.starts(self, other: BrokenJob) -> Bool {
   @is_sound()
     and other.is_sound()
     and identical(@panel, other.panel)
@@ -66,39 +70,41 @@ pub spec fn Job.starts(self, other: Job) -> Bool {
     and every i, passage in @passages {
       passage.starts(other.passages[i])
         and (i == @passages.size - 1 or passage == other.passages[i])
-        and (other.pins[i] is none or other.pins[i] == @pins[i])
+        and (other.pinned_at[i] is none or other.pinned_at[i] == @pinned_at[i])
     }
 }
 
 // A passage's pin is for its first piece.
-pub fn Job.pin_for(self, piece: Piece) -> Point? {
-  proved require piece.speech < @pins.size
+pub fn BrokenJob.pin_for(self, piece: Piece) -> Point? {
+  proved require piece.speech < @pinned_at.size
 
-  if piece.start == 0 { @pins[piece.speech] } else { none }
+  if piece.start == 0 { @pinned_at[piece.speech] } else { none }
 }
 
-pub spec fn Script.begins(self, job: Job) -> Bool {
+pub spec fn Script.begins(self, job: BrokenJob) -> Bool {
   can_begin(@pieces, job.passages, job.breaking.word_limit)
     and @speeches.size == @pieces.size
-    and @pins.size == @pieces.size
-    and job.pins.size == job.passages.size
+    and @pinned_at.size == @pieces.size
+    and job.pinned_at.size == job.passages.size
     and every i, piece in @pieces {
       @speeches[i].speaker == job.passages[piece.speech].speaker
-        and @pins[i] == job.pin_for(piece)
+        and @pinned_at[i] == job.pin_for(piece)
         and piece.reads(@speeches[i].words, job.passages, job.breaking.mark)
     }
 }
 
 // Whether the plan keeps every rule, apart from where a panel may end.
-pub spec fn Plan.begins(self, job: Job) -> Bool {
+pub spec fn Plan.begins(self, job: BrokenJob) -> Bool {
   @script.begins(job)
-    and @draft.places(@script.pieces.size, @script.speeches, @script.pins, job.panel, job.lettering)
+    and @draft.places(
+      @script.pieces.size, @script.speeches, @script.pinned_at, job.panel, job.lettering,
+    )
     and @draft.can_end(job.panel)
 }
 
 // Whether each pinned speech has a balloon, and its first is on its pin.
-pub spec fn Plan.is_on(self, pins: [Point?]) -> Bool {
-  every speech, pin in pins {
+pub spec fn Plan.is_on(self, pinned_at: [Point?]) -> Bool {
+  every speech, pin in pinned_at {
     if pin is some(center) {
       any i in 0..min(@script.pieces.size, @draft.outlines.size) {
         @script.pieces[i].speech == speech
@@ -109,40 +115,42 @@ pub spec fn Plan.is_on(self, pins: [Point?]) -> Bool {
   }
 }
 
-pub spec fn Plan.answers(self, job: Job) -> Bool {
+pub spec fn Plan.answers(self, job: BrokenJob) -> Bool {
   @begins(job) and if @script.pieces.last() is some(last) { last.can_end_panel(job.passages) }
 }
 
 // The same pieces and balloons, as a plan for the job that `part` is the start of.
-pub fn Plan.carried(self, part: Job, job: Job) -> Plan {
+pub fn Plan.carried(self, part: BrokenJob, job: BrokenJob) -> Plan {
   proved require @answers(part), part.starts(job)
   claim result.answers(job) and result.script.pieces == @script.pieces
 
   Plan {
     ..self,
-    script: Script { ..@script, pins: @script.pieces.map(piece => job.pin_for(piece)) },
+    script: Script { ..@script, pinned_at: @script.pieces.map(piece => job.pin_for(piece)) },
   }
 }
 
 // The same pieces and balloons, if each of the job's pinned speeches has its first on its pin.
-pub fn Plan.pinned(self, free: Job, job: Job) -> Plan? {
-  proved require @answers(free), job.is_sound(), identical(free, Job { ..job, pins: free.pins })
+pub fn Plan.pinned(self, free: BrokenJob, job: BrokenJob) -> Plan? {
+  proved require @answers(free),
+    job.is_sound(),
+    identical(free, BrokenJob { ..job, pinned_at: free.pinned_at })
   claim if result is some(plan) { plan.answers(job) and plan.script.pieces == @script.pieces }
-  claim if @is_on(job.pins) { result is not none }
+  claim if @is_on(job.pinned_at) { result is not none }
 
-  pins = List.filled_by(@script.pieces.size, i => job.pin_for(@script.pieces[i]))
+  pinned_at = List.filled_by(@script.pieces.size, i => job.pin_for(@script.pieces[i]))
   proof keep_their_order(@script.pieces, job.passages)
-  if next_pinned(job.pins, @progress(free).started) is not none
-      or not are_met(pins, @draft.outlines) {
+  if next_pinned(job.pinned_at, @progress(free).started) is not none
+      or not are_met(pinned_at, @draft.outlines) {
     return none
   }
 
-  Plan { ..self, script: Script { ..@script, pins } }
+  Plan { ..self, script: Script { ..@script, pinned_at } }
 }
 
 pub fn Plan.reach(self) -> (Size, Size) { reach(@script.pieces) }
 
-pub fn Plan.progress(self, job: Job) -> Progress {
+pub fn Plan.progress(self, job: BrokenJob) -> Progress {
   proved require @begins(job)
 
   last = @script.pieces.last() else return Progress { started: 0, finished: 0 }

@@ -8,12 +8,12 @@ import ./horizon { ends_to_retry }
 import ./passage { Passage, WordLimit }
 import ./piece { Piece }
 import ./pin { next_pinned, no_pins, with_first }
-import ./plan { Job, Plan }
+import ./plan { BrokenJob, Plan }
 import ./proofs/room { pins_that_are_met_have_room }
 import ./scanner { could_have_tail }
 import ./search { best_draft }
 
-pub fn fullest_plan(job: Job) -> Plan {
+pub fn fullest_plan(job: BrokenJob) -> Plan {
   proved require job.is_sound()
   claim result.answers(job)
   claim if job.has_no_pins() { identical(result, searched_plan(job)) }
@@ -29,13 +29,13 @@ pub fn fullest_plan(job: Job) -> Plan {
   whole = or_unpinned(going_on_from_pin(found, job), job, job)
 
   // What's before a deferred pin is laid out as if the dialogue ended there.
-  end = next_pinned(job.pins, whole.progress(job).started) else return whole
+  end = next_pinned(job.pinned_at, whole.progress(job).started) else return whole
   or_unpinned(whole, job.until(end), job)
 }
 
 // A search counts on a chain's next balloon to bring its tail, and that can crowd out the plans in
 // which a pinned speech has one. So it's tried as if the dialogue ended there, and then carried on.
-fn going_on_from_pin(found: Plan, job: Job) -> Plan {
+fn going_on_from_pin(found: Plan, job: BrokenJob) -> Plan {
   proved require job.is_sound(), found.answers(job)
   claim result.answers(job) and result.reach() >= found.reach()
   claim if job.passages.size == 1 { identical(result, found) }
@@ -43,7 +43,7 @@ fn going_on_from_pin(found: Plan, job: Job) -> Plan {
   var best = copy found
   speakers = job.passages.map(passage => passage.speaker)
   agenda = agenda_for(job, job.passages.size)
-  for end in reverse ends_to_retry(agenda, found.progress(job), speakers, job.pins) {
+  for end in reverse ends_to_retry(agenda, found.progress(job), speakers, job.pinned_at) {
     if best.progress(job).finished >= end { break }
     part = job.until(end)
     start = or_unpinned(searched_plan(part), part, part)
@@ -55,7 +55,7 @@ fn going_on_from_pin(found: Plan, job: Job) -> Plan {
 
 // A pin changes which drafts a search keeps, even if it's met. So the plan that the start of the
 // job gets without pins is used, if it's on them anyway and places more than its rival.
-fn or_unpinned(rival: Plan, part: Job, job: Job) -> Plan {
+fn or_unpinned(rival: Plan, part: BrokenJob, job: BrokenJob) -> Plan {
   proved require rival.answers(job), part.starts(job)
   claim result.answers(job) and result.reach() >= rival.reach()
   claim result.reach() == rival.reach()
@@ -72,7 +72,7 @@ fn or_unpinned(rival: Plan, part: Job, job: Job) -> Plan {
 }
 
 // The plan that the job would get without its pins, if that's on all of them anyway.
-fn unpinned_plan(job: Job) -> Plan? {
+fn unpinned_plan(job: BrokenJob) -> Plan? {
   proved require job.is_sound()
   claim if result is some(plan) { plan.answers(job) }
   claim if sentence_plan(job) returns alone {
@@ -81,12 +81,12 @@ fn unpinned_plan(job: Job) -> Plan? {
     }
   }
 
-  claim if searched_plan(Job { ..job, pins: no_pins(job.passages.size) }) returns plan {
-    if plan.is_on(job.pins) { result?.reach() == plan.reach() }
+  claim if searched_plan(BrokenJob { ..job, pinned_at: no_pins(job.passages.size) }) returns plan {
+    if plan.is_on(job.pinned_at) { result?.reach() == plan.reach() }
   }
 
-  pins = no_pins(job.passages.size)
-  free = Job { ..job, pins }
+  pinned_at = no_pins(job.passages.size)
+  free = BrokenJob { ..job, pinned_at }
   if job.has_blocked_pin() {
     proof pins_that_are_met_have_room(searched_plan(free), free, job)
     return none
@@ -103,7 +103,7 @@ fn unpinned_plan(job: Job) -> Plan? {
 
 // The rest of its chain can crowd out a first sentence too, with or without a pin. So one that
 // isn't placed whole is tried by itself, and carried on.
-fn searched_plan(job: Job) -> Plan {
+fn searched_plan(job: BrokenJob) -> Plan {
   proved require job.is_sound()
   claim result.answers(job)
   claim if job.is_one_sentence() { identical(result, prompt_plan(job)) }
@@ -111,33 +111,36 @@ fn searched_plan(job: Job) -> Plan {
     spec opening = job.passages[0]
     result.reach() >= (0, opening.first_sentence_size())
       or result.reach()
-        >= sentence_plan(Job { ..job, passages: [opening.first_sentence()], pins: job.pins[..1] })
-          .reach()
+        >= sentence_plan(BrokenJob {
+          ..job,
+          passages: [opening.first_sentence()],
+          pinned_at: job.pinned_at[..1],
+        }).reach()
   }
 
   plan = prompt_plan(job)
   opening = job.passages.first() else return plan
   if plan.reach() >= (0, opening.first_sentence_size()) or job.is_one_sentence() { return plan }
   sentence = [opening.first_sentence()]
-  part = Job { ..job, passages: sentence, pins: job.pins[..1] }
+  part = BrokenJob { ..job, passages: sentence, pinned_at: job.pinned_at[..1] }
   going_on(sentence_plan(part), part, plan, job)
 }
 
 // What `fullest_plan` comes to for a job of one sentence, which has no shorter one to try.
-fn sentence_plan(job: Job) -> Plan {
+fn sentence_plan(job: BrokenJob) -> Plan {
   proved require job.is_sound()
   claim result.answers(job)
 
   plan = prompt_plan(job)
   if job.has_no_pins() or plan.finishes(job.passages) or job.has_blocked_pin() { return plan }
-  pins = no_pins(job.passages.size)
-  free = Job { ..job, pins }
+  pinned_at = no_pins(job.passages.size)
+  free = BrokenJob { ..job, pinned_at }
   other = prompt_plan(free).pinned(free, job) else return plan
   if other.reach() > plan.reach() { other } else { plan }
 }
 
 // The plan for the start of the job and whatever fits after it, if that start beats its rival.
-fn going_on(start: Plan, part: Job, rival: Plan, job: Job) -> Plan {
+fn going_on(start: Plan, part: BrokenJob, rival: Plan, job: BrokenJob) -> Plan {
   proved require start.answers(part), part.starts(job), rival.answers(job)
   claim result.answers(job) and result.reach() >= max(start.reach(), rival.reach())
 
@@ -148,7 +151,7 @@ fn going_on(start: Plan, part: Job, rival: Plan, job: Job) -> Plan {
 }
 
 // Spends no time on a chain that can't have a tail.
-fn prompt_plan(job: Job) -> Plan {
+fn prompt_plan(job: BrokenJob) -> Plan {
   proved require job.is_sound()
   claim result.answers(job)
 
@@ -158,11 +161,11 @@ fn prompt_plan(job: Job) -> Plan {
 
 // The first speech whose chain could have a good tail nowhere, or else the dialogue's size. A
 // search would fill the panel with such a chain, in the hope that its next balloon brings the tail.
-fn first_without_tail(job: Job) -> Size {
+fn first_without_tail(job: BrokenJob) -> Size {
   proved require job.is_sound()
   claim result <= job.passages.size
 
-  Job { panel, passages, lettering, .. } = job
+  BrokenJob { panel, passages, lettering, .. } = job
   var free_area = F64(panel.frame.width() * panel.frame.height())
   var start: Size = 0, width: Length = max_coordinate
   for i, passage in passages {
@@ -196,12 +199,12 @@ fn narrowest_piece(passage: Passage, limit: WordLimit, is_first: Bool) -> Length
 
 // It's only empty if no pin could place the first word, with its marks. Nor does it defer anything
 // if such a pin lets the preferred division fit.
-fn opened_plan(job: Job) -> Plan {
+fn opened_plan(job: BrokenJob) -> Plan {
   proved require job.is_sound()
   claim result.answers(job)
 
   plan = best_plan(job)
-  if plan.finishes(job.passages) or job.pins[0] is not none { return plan }
+  if plan.finishes(job.passages) or job.pinned_at[0] is not none { return plan }
   if not plan.script.pieces.is_empty() { return preferred_on_pin(job) else plan }
 
   // The word needs no mark after it if its sentence can go on, so that's tried first.
@@ -209,8 +212,9 @@ fn opened_plan(job: Job) -> Plan {
     if has_mark_after and job.passages[0].has_sentence_end(1) { break }
     piece = Piece { ..Piece(job.passages, 0, 0, 1), has_mark_after }
     word = piece.spoken(job.passages, job.breaking.mark) else break
-    pins = with_first(pin_for_word(job.panel, word, job.lettering) else continue, job.pins)
-    pinned = Job { ..job, pins }
+    pinned_at =
+      with_first(pin_for_word(job.panel, word, job.lettering) else continue, job.pinned_at)
+    pinned = BrokenJob { ..job, pinned_at }
     found = best_plan(pinned)
     if not found.script.pieces.is_empty() { return found.carried(pinned, job) }
   }
@@ -220,18 +224,22 @@ fn opened_plan(job: Job) -> Plan {
 
 // If the preferred division starts with a lone word that a search misses, `lay_out` would find that
 // a pin. This is the plan with that pin, if it has the whole dialogue.
-fn preferred_on_pin(job: Job) -> Plan? {
-  proved require job.is_sound(), job.passages.size > 0, job.pins[0] is none
+fn preferred_on_pin(job: BrokenJob) -> Plan? {
+  proved require job.is_sound(), job.passages.size > 0, job.pinned_at[0] is none
   claim if result is some(plan) { plan.answers(job) }
 
-  Job { panel, passages, lettering, breaking, .. } = job
+  BrokenJob { panel, passages, lettering, breaking, .. } = job
   word = try Piece(passages, 0, 0, 1).spoken(passages, breaking.mark)
   if not best_draft(panel, [word], [none], lettering).outlines.is_empty()
       or preferred_breaks(passages[0], breaking.word_limit)[1] > 1 {
     return none
   }
 
-  pinned = Job { ..job, pins: with_first(try pin_for_word(panel, word, lettering), job.pins) }
+  pinned = BrokenJob {
+    ..job,
+    pinned_at: with_first(try pin_for_word(panel, word, lettering), job.pinned_at),
+  }
+
   plan = best_plan(pinned)
   if plan.finishes(passages) { plan.carried(pinned, job) } else { none }
 }

@@ -15,10 +15,10 @@ fn gives_up_rightly(seed: u64) -> Bool {
   panel = panel_of(260, 220, mouths, regions)
   passages = List.filled_by(2, speaker => random_passage(edit rng, speaker))
   breaking = Breaking { word_limit: rng.between(1, 14), mark }
-  is_rightly_given_up(Job { panel, passages, pins: no_pins(2), lettering, breaking })
+  is_rightly_given_up(BrokenJob { panel, passages, pinned_at: no_pins(2), lettering, breaking })
 }
 
-fn is_rightly_given_up(job: Job) -> Bool {
+fn is_rightly_given_up(job: BrokenJob) -> Bool {
   end = first_without_tail(job)
   if end < job.passages.size { expect opened_plan(job).progress(job).started <= end }
   end < job.passages.size
@@ -41,10 +41,10 @@ test "in a coarse unit, no speech is given up for want of a tail if a search wou
   for seed in 0..10_000 {
     var rng = random.new(u64(seed))
     scene = any_scene(edit rng, 1)
-    job = Job {
+    job = BrokenJob {
       panel: scene.panel,
       passages: scene.passages,
-      pins: no_pins(1),
+      pinned_at: no_pins(1),
       lettering: scene.lettering,
       breaking,
     }

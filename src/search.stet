@@ -40,16 +40,16 @@ pub spec fn Draft.places(
   self,
   count: Int,
   speeches: [Speech],
-  pins: [Point?],
+  pinned_at: [Point?],
   panel: Panel,
   lettering: Lettering,
 ) -> Bool {
   @outlines.size == count
     and count <= speeches.size
-    and count <= pins.size
+    and count <= pinned_at.size
     and (every i, outline in @outlines { outline.speaker == speeches[i].speaker })
     and (every i, outline in @outlines {
-      if pins[i] is some(pin) { outline.oval.center == pin }
+      if pinned_at[i] is some(pin) { outline.oval.center == pin }
     })
     and @shapes.size == count
     and (every i, shape in @shapes {
@@ -66,27 +66,27 @@ pub spec fn Draft.can_end(self, panel: Panel) -> Bool {
 pub spec fn Draft.answers(
   self,
   speeches: [Speech],
-  pins: [Point?],
+  pinned_at: [Point?],
   panel: Panel,
   lettering: Lettering,
 ) -> Bool {
-  @places(@outlines.size, speeches, pins, panel, lettering) and @can_end(panel)
+  @places(@outlines.size, speeches, pinned_at, panel, lettering) and @can_end(panel)
 }
 
-// Places as many speeches as it can, and only packs them as tightly as that takes. `pins` has an
-// item for each speech. The balloons of `start` stay where they are.
+// Places as many speeches as it can, and only packs them as tightly as that takes. `pinned_at` has
+// an item for each speech. The balloons of `start` stay where they are.
 pub fn best_draft(
   panel: Panel,
   speeches: [Speech],
-  pins: [Point?],
+  pinned_at: [Point?],
   lettering: Lettering,
   start: Draft = Draft.new(),
 ) -> Draft {
-  proved require pins.size == speeches.size
+  proved require pinned_at.size == speeches.size
   proved require speeches.all(speech => speech.speaker < panel.mouths.size)
-  proved require start.answers(speeches, pins, panel, lettering)
+  proved require start.answers(speeches, pinned_at, panel, lettering)
   claim result.outlines.size >= start.outlines.size
-  claim result.places(result.outlines.size, speeches, pins, panel, lettering)
+  claim result.places(result.outlines.size, speeches, pinned_at, panel, lettering)
   claim result.can_end(panel)
 
   room = panel.frame.inset(lettering.gap) else return start
@@ -96,32 +96,32 @@ pub fn best_draft(
     decreases horizon.most_searches_left()
 
     end = horizon.end()
-    agenda = agenda_for(panel, speeches[..end], pins[..end], lettering)
+    agenda = agenda_for(panel, speeches[..end], pinned_at[..end], lettering)
     var best = copy start
     for effort in Effort.all {
       if agenda.is_hopeless or best.outlines.size >= end { break }
-      draft = Search { panel, room, lettering, effort }.run(speeches, pins, agenda, start)
+      draft = Search { panel, room, lettering, effort }.run(speeches, pinned_at, agenda, start)
       if draft.outlines.size > best.outlines.size { best = draft }
     }
 
-    if not horizon.moves_on(agenda, best.progress(), speakers, pins) { return best }
+    if not horizon.moves_on(agenda, best.progress(), speakers, pinned_at) { return best }
   }
 }
 
 pub fn agenda_for(
   panel: Panel,
   speeches: [Speech],
-  pins: [Point?],
+  pinned_at: [Point?],
   lettering: Lettering,
 ) -> Agenda {
-  proved require pins.size == speeches.size
+  proved require pinned_at.size == speeches.size
   proved require speeches.all(speech => speech.speaker < panel.mouths.size)
   claim result.end == speeches.size and result.is_for(panel)
 
   var agenda = Agenda(speeches.size)
   for i, speech in speeches {
     if agenda.is_hopeless { break }
-    pin = pins[i] else continue
+    pin = pinned_at[i] else continue
     is_joined = [i - 1, i + 1].any(other => speeches.get(other)?.speaker == speech.speaker)
     next = Reservation(i, pin, speech, is_joined, panel, lettering)
     agenda.add(next, panel.direction, lettering.gap)
@@ -146,11 +146,17 @@ pub data Search {
 const ideal_neck_length = 0.6
 const neck_length_cost = 1.5
 
-fn Search.run(self, speeches: [Speech], pins: [Point?], agenda: Agenda, start: Draft) -> Draft {
-  proved require pins.size == speeches.size, agenda.end <= speeches.size, agenda.is_for(@panel)
+fn Search.run(
+  self,
+  speeches: [Speech],
+  pinned_at: [Point?],
+  agenda: Agenda,
+  start: Draft,
+) -> Draft {
+  proved require pinned_at.size == speeches.size, agenda.end <= speeches.size, agenda.is_for(@panel)
   proved require speeches.all(speech => speech.speaker < @panel.mouths.size)
-  proved require start.answers(speeches, pins, @panel, @lettering)
-  claim result.places(result.outlines.size, speeches, pins, @panel, @lettering)
+  proved require start.answers(speeches, pinned_at, @panel, @lettering)
+  claim result.places(result.outlines.size, speeches, pinned_at, @panel, @lettering)
   claim result.can_end(@panel)
 
   var best = copy start, drafts: List<Draft> = [start]
@@ -158,7 +164,7 @@ fn Search.run(self, speeches: [Speech], pins: [Point?], agenda: Agenda, start: D
     goes_on = index + 1 < agenda.end and speeches[index + 1].speaker == speeches[index].speaker
     is_pin_coming = agenda.has_pin_from(index)
     search = Search { ..self, goes_on, is_pin_coming, ahead: agenda.after(index) }
-    var longer = search.advance(speeches, pins, index, drafts)
+    var longer = search.advance(speeches, pinned_at, index, drafts)
 
     // A misleading or missing tail can only be made good while its chain goes on.
     if not goes_on { longer.retain(draft => @can_end_with(draft)) }
@@ -181,42 +187,55 @@ fn Search.can_end_with(self, draft: Draft) -> Bool {
 pub fn Search.advance(
   self,
   speeches: [Speech],
-  pins: [Point?],
+  pinned_at: [Point?],
   index: Size,
   drafts: [Draft],
 ) -> List<Draft> {
   require index < speeches.size, speeches[index].speaker < @panel.mouths.size
-  proved require pins.size == speeches.size, are_for(@ahead, @panel)
-  proved require every draft in drafts { draft.places(index, speeches, pins, @panel, @lettering) }
-  claim every draft in result { draft.places(index + 1, speeches, pins, @panel, @lettering) }
+  proved require pinned_at.size == speeches.size, are_for(@ahead, @panel)
+  proved require every draft in drafts {
+    draft.places(index, speeches, pinned_at, @panel, @lettering)
+  }
 
-  if pins[index] is some(center) { return @place_on_pin(speeches, pins, index, center, drafts) }
-  longer = @place(speeches, pins, index, drafts, :best_looking)
+  claim every draft in result {
+    draft.places(index + 1, speeches, pinned_at, @panel, @lettering)
+  }
+
+  if pinned_at[index] is some(center) {
+    return @place_on_pin(speeches, pinned_at, index, center, drafts)
+  }
+
+  longer = @place(speeches, pinned_at, index, drafts, :best_looking)
 
   // A later speech can wait for the next panel, but the first would have no more room there.
   if index > 0 or longer.any(draft => @can_end_with(draft)) { return longer }
-  @place(speeches, pins, index, drafts, :every_height)
+  @place(speeches, pinned_at, index, drafts, :every_height)
 }
 
 fn Search.place(
   self,
   speeches: [Speech],
-  pins: [Point?],
+  pinned_at: [Point?],
   index: Size,
   drafts: [Draft],
   heights: Heights,
 ) -> List<Draft> {
   require index < speeches.size, speeches[index].speaker < @panel.mouths.size
-  proved require pins.size == speeches.size, pins[index] is none, are_for(@ahead, @panel)
-  proved require every draft in drafts { draft.places(index, speeches, pins, @panel, @lettering) }
-  claim every draft in result { draft.places(index + 1, speeches, pins, @panel, @lettering) }
+  proved require pinned_at.size == speeches.size, pinned_at[index] is none, are_for(@ahead, @panel)
+  proved require every draft in drafts {
+    draft.places(index, speeches, pinned_at, @panel, @lettering)
+  }
+
+  claim every draft in result {
+    draft.places(index + 1, speeches, pinned_at, @panel, @lettering)
+  }
 
   speech = speeches[index]
   survey = Survey(@panel, @room, speech.speaker, @lettering, @effort, @ahead)
   var best_in_cell = List<Draft?>.filled(survey.cell_count(), none)
   shapes = wrappings(speech.words, @lettering, @room, heights)
   for wrapping in shapes.first_items(@effort.shape_limit else shapes.size) {
-    invariant all_place(best_in_cell, index + 1, speeches, pins, @panel, @lettering)
+    invariant all_place(best_in_cell, index + 1, speeches, pinned_at, @panel, @lettering)
 
     shape = Frozen.of(wrapping)
     var finder = Finder(survey, wrapping)
@@ -245,15 +264,20 @@ const drafts_per_shape = 3
 fn Search.place_on_pin(
   self,
   speeches: [Speech],
-  pins: [Point?],
+  pinned_at: [Point?],
   index: Size,
   pin: Point,
   drafts: [Draft],
 ) -> List<Draft> {
   require index < speeches.size, speeches[index].speaker < @panel.mouths.size
-  proved require pins.size == speeches.size, pins[index] == pin, are_for(@ahead, @panel)
-  proved require every draft in drafts { draft.places(index, speeches, pins, @panel, @lettering) }
-  claim every draft in result { draft.places(index + 1, speeches, pins, @panel, @lettering) }
+  proved require pinned_at.size == speeches.size, pinned_at[index] == pin, are_for(@ahead, @panel)
+  proved require every draft in drafts {
+    draft.places(index, speeches, pinned_at, @panel, @lettering)
+  }
+
+  claim every draft in result {
+    draft.places(index + 1, speeches, pinned_at, @panel, @lettering)
+  }
 
   speech = speeches[index]
   survey = Survey(@panel, @room, speech.speaker, @lettering, @effort, @ahead)
@@ -366,11 +390,11 @@ spec fn all_place(
   cells: [Draft?],
   count: Int,
   speeches: [Speech],
-  pins: [Point?],
+  pinned_at: [Point?],
   panel: Panel,
   lettering: Lettering,
 ) -> Bool {
   every cell in cells {
-    if cell is some(draft) { draft.places(count, speeches, pins, panel, lettering) }
+    if cell is some(draft) { draft.places(count, speeches, pinned_at, panel, lettering) }
   }
 }

@@ -1,7 +1,7 @@
 // Why no balloon that's placed is on a point that plainly has no room for it.
 import ../geometry { Length, Oval, Point }
 import ../pin { is_plainly_blocked }
-import ../plan { Job, Plan }
+import ../plan { BrokenJob, Plan }
 import ../scene { Lettering, Panel, Region, Speech }
 import ../search { Draft }
 import ../separation { are_disjoint }
@@ -11,13 +11,13 @@ import ./points { no_protected_point_is_covered }
 pub proof fn placed_balloon_has_room(
   draft: Draft,
   speeches: [Speech],
-  pins: [Point?],
+  pinned_at: [Point?],
   panel: Panel,
   lettering: Lettering,
   index: Size,
   word_width: Length,
 ) {
-  require draft.answers(speeches, pins, panel, lettering), index < draft.outlines.size
+  require draft.answers(speeches, pinned_at, panel, lettering), index < draft.outlines.size
   require speeches[index].words.size > 0, word_width <= speeches[index].words[0].width
   claim not is_plainly_blocked(draft.outlines[index].oval.center, word_width, panel, lettering)
 
@@ -42,9 +42,11 @@ pub proof fn placed_balloon_has_room(
   }
 }
 
-pub proof fn pins_that_are_met_have_room(plan: Plan, free: Job, job: Job) {
-  require plan.answers(free), job.is_sound(), identical(free, Job { ..job, pins: free.pins })
-  claim if plan.is_on(job.pins) { not job.has_blocked_pin() }
+pub proof fn pins_that_are_met_have_room(plan: Plan, free: BrokenJob, job: BrokenJob) {
+  require plan.answers(free),
+    job.is_sound(),
+    identical(free, BrokenJob { ..job, pinned_at: free.pinned_at })
+  claim if plan.is_on(job.pinned_at) { not job.has_blocked_pin() }
 
   prove every i, piece in plan.script.pieces {
     if piece.start == 0 {
@@ -59,7 +61,7 @@ pub proof fn pins_that_are_met_have_room(plan: Plan, free: Job, job: Job) {
     if piece.start == 0 {
       width = job.passages[piece.speech].words[0].width
       placed_balloon_has_room(
-        plan.draft, plan.script.speeches, plan.script.pins, job.panel, job.lettering, i, width,
+        plan.draft, plan.script.speeches, plan.script.pinned_at, job.panel, job.lettering, i, width,
       )
     }
   }
