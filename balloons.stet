@@ -17,7 +17,7 @@ import ./src/plan { BrokenJob }
 import ./src/planner { fullest_plan }
 import ./src/rules { keep_the_gap, keep_the_rules, tails_end_by_their_speakers }
 import ./src/scene
-import ./src/search { Draft }
+import ./src/search { Draft, WholeJob }
 import ./src/wrap { show_in_full }
 
 pub type Shape = geometry.Shape
@@ -81,7 +81,7 @@ export fn lay_out(panel: Panel, speeches: [Speech], lettering: Lettering) -> Lay
   claim if succeeds { result.is_right_for(panel, speeches, lettering) }
 
   check_speeches(speeches, panel)
-  layout_of(panel, speeches, no_pins(speeches.size), lettering)
+  layout_of(WholeJob { panel, speeches, pinned_at: no_pins(speeches.size), lettering })
 }
 
 // Like `lay_out`, but centers each pinned speech's balloon on its pin, or else defers it.
@@ -105,7 +105,8 @@ export fn lay_out_pinned(
   }
 
   check_speeches(speeches, panel)
-  layout_of(panel, speeches, by_speech(pins, speeches.size), lettering)
+  pinned_at = by_speech(pins, speeches.size)
+  layout_of(WholeJob { panel, speeches, pinned_at, lettering })
 }
 
 spec fn Layout.is_right_for(self, panel: Panel, speeches: [Speech], lettering: Lettering) -> Bool {
@@ -144,27 +145,17 @@ fn check_speeches(speeches: [any Spoken], panel: Panel) fails SpeechError {
   }
 }
 
-fn layout_of(
-  panel: Panel,
-  speeches: [Speech],
-  pinned_at: [Point?],
-  lettering: Lettering,
-) -> Layout {
-  proved require pinned_at.size == speeches.size
-  proved require speeches.all(speech => speech.speaker < panel.mouths.size)
-  claim result.is_right_for(panel, speeches, lettering)
+fn layout_of(job: WholeJob) -> Layout {
+  proved require job.is_sound()
+  claim result.is_right_for(job.panel, job.speeches, job.lettering)
   claim every i, balloon in result.balloons {
-    if pinned_at[i] is some(center) { balloon.outline.oval.center == center }
+    if job.pinned_at[i] is some(center) { balloon.outline.oval.center == center }
   }
 
-  claim result.balloons.map(balloon => balloon.outline)
-    == fullest_draft(panel, speeches, pinned_at, lettering).outlines
+  claim result.balloons.map(balloon => balloon.outline) == fullest_draft(job).outlines
 
-  draft = fullest_draft(panel, speeches, pinned_at, lettering)
-  Layout {
-    balloons: balloons_of(draft, speeches, pinned_at, panel, lettering),
-    deferred: speeches[draft.outlines.size..],
-  }
+  draft = fullest_draft(job)
+  Layout { balloons: balloons_of(draft, job), deferred: job.speeches[draft.outlines.size..] }
 }
 
 // Like `lay_out`, but breaks speeches into joined balloons, and may defer just the rest of one.
@@ -260,29 +251,21 @@ fn broken_layout_of(job: BrokenJob) -> BrokenLayout {
 
   plan = fullest_plan(job)
   BrokenLayout {
-    balloons: balloons_of(
-      plan.draft, plan.script.speeches, plan.script.pinned_at, job.panel, job.lettering,
-    ),
+    balloons: balloons_of(plan.draft, plan.script.as_job(job)),
     pieces: plan.script.pieces,
     deferred: rest_after(plan.script.pieces, job.passages),
   }
 }
 
-fn balloons_of(
-  draft: Draft,
-  speeches: [Speech],
-  pinned_at: [Point?],
-  panel: Panel,
-  lettering: Lettering,
-) -> List<Balloon> {
-  proved require draft.places(draft.outlines.size, speeches, pinned_at, panel, lettering)
+fn balloons_of(draft: Draft, job: WholeJob) -> List<Balloon> {
+  proved require draft.places(draft.outlines.size, job)
   claim result.map(balloon => balloon.outline) == draft.outlines
   claim every i, balloon in result {
-    show_in_full(balloon.lines, speeches[i].words, balloon.outline.oval, lettering)
+    show_in_full(balloon.lines, job.speeches[i].words, balloon.outline.oval, job.lettering)
   }
 
   List.filled_by(draft.outlines.size, i => {
-    lines = draft.shapes[i].lines(speeches[i].words, draft.outlines[i].oval, lettering)
+    lines = draft.shapes[i].lines(job.speeches[i].words, draft.outlines[i].oval, job.lettering)
     Balloon { outline: draft.outlines[i], lines }
   })
 }

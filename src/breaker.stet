@@ -6,7 +6,7 @@ import ./passage { Passage, WordLimit }
 import ./piece { Piece, can_begin, closed, go_on_to, reach }
 import ./plan { BrokenJob, Plan, Script }
 import ./scene { Speech }
-import ./search { best_draft }
+import ./search { WholeJob, best_draft }
 
 // The preferred division, unless another places more words.
 pub fn best_plan(job: BrokenJob) -> Plan {
@@ -86,8 +86,8 @@ fn place(pieces: [Piece], job: BrokenJob) -> Plan {
   }
 
   pinned_at = pieces[..speeches.size].map(piece => job.pin_for(piece))
-  found = best_draft(job.panel, speeches, pinned_at, job.lettering)
-  draft = going_on_from_pin(found, job.panel, speeches, pinned_at, job.lettering)
+  whole = WholeJob { panel: job.panel, speeches, pinned_at, lettering: job.lettering }
+  draft = going_on_from_pin(best_draft(whole), whole)
   count = draft.outlines.size
   script = Script {
     pieces: pieces[..count],

@@ -80,11 +80,7 @@ data Branch { script: Script, drafts: List<Draft>, at: Size }
 spec fn Branch.begins(self, job: BrokenJob) -> Bool {
   @script.begins(job)
     and @drafts.size > 0
-    and (every draft in @drafts {
-      draft.places(
-        @script.pieces.size, @script.speeches, @script.pinned_at, job.panel, job.lettering,
-      )
-    })
+    and (every draft in @drafts { draft.places(@script.pieces.size, @script.as_job(job)) })
 }
 
 // Whether a piece that starts `at` words into this speech may come next.
@@ -252,9 +248,8 @@ fn Explorer.grow(self, branch: Branch, piece: Piece, max_cost: F64 = F64.infinit
   goes_on =
     not ends_speech or passages[..@agenda.end].get(piece.speech + 1)?.speaker == passage.speaker
   search = Search {
-    panel,
+    job: script.as_job(@job),
     room,
-    lettering,
     effort: @effort,
     beam_width,
     max_cost,
@@ -263,8 +258,7 @@ fn Explorer.grow(self, branch: Branch, piece: Piece, max_cost: F64 = F64.infinit
     ahead: @agenda.after(piece.speech),
   }
 
-  var drafts =
-    search.advance(script.speeches, script.pinned_at, branch.script.pieces.size, branch.drafts)
+  var drafts = search.advance(branch.script.pieces.size, branch.drafts)
 
   // A misleading or missing tail can only be made good while its chain goes on.
   if not goes_on {

@@ -5,7 +5,7 @@ import ./passage { Breaking, Passage }
 import ./piece { Piece, can_begin, keep_their_order, reach }
 import ./pin { are_met, is_plainly_blocked, next_pinned }
 import ./scene { Lettering, Panel, Speech }
-import ./search { Draft }
+import ./search { Draft, WholeJob }
 
 pub data BrokenJob {
   panel: read Panel,
@@ -81,6 +81,16 @@ pub fn BrokenJob.pin_for(self, piece: Piece) -> Point? {
   if piece.start == 0 { @pinned_at[piece.speech] } else { none }
 }
 
+// The pieces as whole speeches, in the job's panel.
+pub fn Script.as_job(self, job: BrokenJob) -> WholeJob {
+  WholeJob {
+    panel: job.panel,
+    speeches: @speeches,
+    pinned_at: @pinned_at,
+    lettering: job.lettering,
+  }
+}
+
 pub spec fn Script.begins(self, job: BrokenJob) -> Bool {
   can_begin(@pieces, job.passages, job.breaking.word_limit)
     and @speeches.size == @pieces.size
@@ -96,9 +106,7 @@ pub spec fn Script.begins(self, job: BrokenJob) -> Bool {
 // Whether the plan keeps every rule, apart from where a panel may end.
 pub spec fn Plan.begins(self, job: BrokenJob) -> Bool {
   @script.begins(job)
-    and @draft.places(
-      @script.pieces.size, @script.speeches, @script.pinned_at, job.panel, job.lettering,
-    )
+    and @draft.places(@script.pieces.size, @script.as_job(job))
     and @draft.can_end(job.panel)
 }
 

@@ -11,7 +11,7 @@ import ./pin { next_pinned, no_pins, with_first }
 import ./plan { BrokenJob, Plan }
 import ./proofs/room { pins_that_are_met_have_room }
 import ./scanner { could_have_tail }
-import ./search { best_draft }
+import ./search { WholeJob, best_draft }
 
 pub fn fullest_plan(job: BrokenJob) -> Plan {
   proved require job.is_sound()
@@ -230,7 +230,8 @@ fn preferred_on_pin(job: BrokenJob) -> Plan? {
 
   BrokenJob { panel, passages, lettering, breaking, .. } = job
   word = try Piece(passages, 0, 0, 1).spoken(passages, breaking.mark)
-  if not best_draft(panel, [word], [none], lettering).outlines.is_empty()
+  if not best_draft(WholeJob { panel, speeches: [word], pinned_at: [none], lettering }).outlines
+        .is_empty()
       or preferred_breaks(passages[0], breaking.word_limit)[1] > 1 {
     return none
   }

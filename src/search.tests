@@ -8,7 +8,8 @@ import ./pin { no_pins }
 import ./scene { Direction }
 
 fn outlines_for(panel: Panel, speeches: [Speech]) -> List<Outline> {
-  best_draft(panel, speeches, no_pins(speeches.size), large_lettering).outlines
+  pinned_at = no_pins(speeches.size)
+  best_draft(WholeJob { panel, speeches, pinned_at, lettering: large_lettering }).outlines
 }
 
 const pair = large_panel([Point(200, 550), Point(600, 550)])

@@ -1,32 +1,29 @@
 // Why no balloon that's placed is on a point that plainly has no room for it.
 import ../geometry { Length, Oval, Point }
-import ../pin { is_plainly_blocked }
+import ../pin { are_met, is_plainly_blocked }
 import ../plan { BrokenJob, Plan }
-import ../scene { Lettering, Panel, Region, Speech }
-import ../search { Draft }
+import ../scene { Region }
+import ../search { Draft, WholeJob }
 import ../separation { are_disjoint }
 import ../wrap { spans_first_word }
 import ./points { no_protected_point_is_covered }
 
-pub proof fn placed_balloon_has_room(
-  draft: Draft,
-  speeches: [Speech],
-  pinned_at: [Point?],
-  panel: Panel,
-  lettering: Lettering,
-  index: Size,
-  word_width: Length,
-) {
-  require draft.answers(speeches, pinned_at, panel, lettering), index < draft.outlines.size
-  require speeches[index].words.size > 0, word_width <= speeches[index].words[0].width
-  claim not is_plainly_blocked(draft.outlines[index].oval.center, word_width, panel, lettering)
+proof fn placed_balloon_has_room(draft: Draft, job: WholeJob, index: Size, word_width: Length) {
+  require draft.answers(job), index < draft.outlines.size
+  require job.speeches[index].words.size > 0, word_width <= job.speeches[index].words[0].width
+  claim not is_plainly_blocked(
+    draft.outlines[index].oval.center,
+    word_width,
+    job.panel,
+    job.lettering,
+  )
 
   oval = draft.outlines[index].oval
-  spans_first_word(draft.shapes[index], speeches[index].words, lettering)
-  prove panel.frame.inset(lettering.gap) is some(room) and room.encloses(:oval(oval))
-  (across, down) = (word_width / 2, lettering.line_height / 2)
+  spans_first_word(draft.shapes[index], job.speeches[index].words, job.lettering)
+  prove job.panel.frame.inset(job.lettering.gap) is some(room) and room.encloses(:oval(oval))
+  (across, down) = (word_width / 2, job.lettering.line_height / 2)
   Point { x, y } = oval.center
-  prove every region in panel.keep_clear {
+  prove every region in job.panel.keep_clear {
     not region.holds(Point(x - across, y))
       and not region.holds(Point(x + across, y))
       and not region.holds(Point(x, y - down))
@@ -39,6 +36,22 @@ pub proof fn placed_balloon_has_room(
     axes_are_clear(oval, region, Point(x, y - down))
     axes_are_clear(oval, region, Point(x, y + down))
     axes_are_clear(oval, region, oval.center)
+  }
+}
+
+pub proof fn met_pins_are_not_blocked(draft: Draft, free: WholeJob, job: WholeJob) {
+  require draft.answers(free), job.is_sound()
+  require identical(free, WholeJob { ..job, pinned_at: free.pinned_at })
+  claim if are_met(job.pinned_at, draft.outlines) { not job.has_blocked_pin() }
+
+  prove every i, outline in draft.outlines {
+    if job.speeches[i].words.first() is some(word) {
+      not is_plainly_blocked(outline.oval.center, word.width, job.panel, job.lettering)
+    }
+  } by {
+    if job.speeches[i].words.first() is some(word) {
+      placed_balloon_has_room(draft, free, i, word.width)
+    }
   }
 }
 
@@ -60,9 +73,7 @@ pub proof fn pins_that_are_met_have_room(plan: Plan, free: BrokenJob, job: Broke
   } by {
     if piece.start == 0 {
       width = job.passages[piece.speech].words[0].width
-      placed_balloon_has_room(
-        plan.draft, plan.script.speeches, plan.script.pinned_at, job.panel, job.lettering, i, width,
-      )
+      placed_balloon_has_room(plan.draft, plan.script.as_job(job), i, width)
     }
   }
 }
