@@ -7,6 +7,7 @@ pub module
 
 must not panic
 
+import ./src/draft { Draft, WholeJob }
 import ./src/drafter { fullest_draft }
 import ./src/geometry
 import ./src/outline
@@ -17,7 +18,6 @@ import ./src/plan { BrokenJob }
 import ./src/planner { fullest_plan }
 import ./src/rules { keep_the_gap, keep_the_rules, tails_end_by_their_speakers }
 import ./src/scene
-import ./src/search { Draft, WholeJob }
 import ./src/wrap { show_in_full }
 
 pub type Shape = geometry.Shape

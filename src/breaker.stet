@@ -1,12 +1,13 @@
 // Chooses where a dialogue's speeches break, and where its panel ends.
 import ./division { preferred_breaks }
+import ./draft { WholeJob }
 import ./drafter { going_on_from_pin }
 import ./explorer { explore }
 import ./passage { Passage, WordLimit }
 import ./piece { Piece, can_begin, closed, go_on_to, reach }
 import ./plan { BrokenJob, Plan, Script }
 import ./scene { Speech }
-import ./search { WholeJob, best_draft }
+import ./search { best_draft }
 
 // The preferred division, unless another places more words.
 pub fn best_plan(job: BrokenJob) -> Plan {

@@ -1,11 +1,12 @@
 // Places a dialogue's speeches whole, and tries again where a search is known to fall short.
+import ./draft { Draft, WholeJob }
 import ./geometry { Point }
 import ./horizon { ends_to_retry }
 import ./pin { are_met, next_pinned, no_pins, with_first }
 import ./proofs/room { met_pins_are_not_blocked }
 import ./scanner { find_site }
 import ./scene { Lettering, Panel, Speech }
-import ./search { Draft, WholeJob, agenda_for, best_draft }
+import ./search { agenda_for, best_draft }
 
 pub fn fullest_draft(job: WholeJob) -> Draft {
   proved require job.is_sound()

@@ -3,12 +3,13 @@
 // It goes through a passage's breaks in order, and keeps the cheapest few ways to get as far as
 // each. So divisions that start alike share their work, and what's beyond the panel costs nothing.
 import ./division { allowed_breaks }
+import ./draft { Draft, Turn }
 import ./horizon { Horizon, Progress }
 import ./piece { Piece, go_on_to }
 import ./plan { BrokenJob, Plan, Script }
 import ./reservation { Agenda, Reservation }
 import ./rules { have_good_tails }
-import ./search { Draft, Search }
+import ./search { Search }
 import ./spots { Effort }
 
 // Only packs the balloons as tightly as it takes to get farthest. As a last resort, the first
@@ -190,7 +191,7 @@ fn Explorer.sweep(self, edit branches: List<Branch>, speech: Size, breaks: [Size
 
       if found.size == ways_compared { break }
       if end - branch.at > @job.breaking.word_limit or misses[i] >= patience { continue }
-      is_waiting = branch.drafts[0].is_waiting()
+      is_waiting = branch.drafts[0].is_waiting
       if is_waiting {
         if waits >= most_waits { continue }
         waits += branch.drafts.size
@@ -203,7 +204,7 @@ fn Explorer.sweep(self, edit branches: List<Branch>, speech: Size, breaks: [Size
           max_cost = dearest.cost
         }
 
-        if is_waiting and not longer.drafts[0].is_waiting() { waits = 0 }
+        if is_waiting and not longer.drafts[0].is_waiting { waits = 0 }
         found.push(longer)
         misses[i] = 0
       } else if not max_cost.is_finite() {
@@ -247,24 +248,8 @@ fn Explorer.grow(self, branch: Branch, piece: Piece, max_cost: F64 = F64.infinit
   beam_width = if ends_speech { beam_after_speech } else { beam_within_speech }
   goes_on =
     not ends_speech or passages[..@agenda.end].get(piece.speech + 1)?.speaker == passage.speaker
-  search = Search {
-    job: script.as_job(@job),
-    room,
-    effort: @effort,
-    beam_width,
-    max_cost,
-    goes_on,
-    is_pin_coming: @agenda.has_pin_from(piece.speech),
-    ahead: @agenda.after(piece.speech),
-  }
-
-  var drafts = search.advance(branch.script.pieces.size, branch.drafts)
-
-  // A misleading or missing tail can only be made good while its chain goes on.
-  if not goes_on {
-    drafts.retain(draft => have_good_tails(draft.outlines, panel))
-  }
-
+  turn = Turn(script.as_job(@job), branch.script.pieces.size, goes_on, @agenda, piece.speech)
+  drafts = Search { room, effort: @effort, beam_width, max_cost }.advance(turn, branch.drafts)
   if drafts.is_empty() { none } else { Branch { script, drafts, at: piece.end } }
 }
 

@@ -1,11 +1,11 @@
 // A dialogue that's to be broken, and a way to place the start of it.
+import ./draft { Draft, WholeJob }
 import ./geometry { Point }
 import ./horizon { Progress }
 import ./passage { Breaking, Passage }
 import ./piece { Piece, can_begin, keep_their_order, reach }
 import ./pin { are_met, is_plainly_blocked, next_pinned }
 import ./scene { Lettering, Panel, Speech }
-import ./search { Draft, WholeJob }
 
 pub data BrokenJob {
   panel: read Panel,

@@ -1,6 +1,7 @@
 // Places a dialogue in pieces, and tries again where a search is known to fall short.
 import ./breaker { best_plan }
 import ./division { allowed_breaks, preferred_breaks }
+import ./draft { WholeJob }
 import ./drafter { pin_for_word }
 import ./explorer { agenda_for, explore }
 import ./geometry { Length, max_coordinate }
@@ -11,7 +12,7 @@ import ./pin { next_pinned, no_pins, with_first }
 import ./plan { BrokenJob, Plan }
 import ./proofs/room { pins_that_are_met_have_room }
 import ./scanner { could_have_tail }
-import ./search { WholeJob, best_draft }
+import ./search { best_draft }
 
 pub fn fullest_plan(job: BrokenJob) -> Plan {
   proved require job.is_sound()

@@ -2,10 +2,12 @@ import random
 import /test/helpers/samples {
   large_frame, large_lettering, large_panel, large_speech, large_words, oval_at,
 }
-import ./connectors { Target }
+import ./connectors { Target, is_barred, is_walled_off, neck_between }
 import ./geometry { Point }
+import ./outline { Outline }
 import ./pin { no_pins }
-import ./scene { Direction }
+import ./rules { extended }
+import ./scene { Direction, Speech }
 
 fn outlines_for(panel: Panel, speeches: [Speech]) -> List<Outline> {
   pinned_at = no_pins(speeches.size)

@@ -1,9 +1,9 @@
 // Why no balloon that's placed is on a point that plainly has no room for it.
+import ../draft { Draft, WholeJob }
 import ../geometry { Length, Oval, Point }
 import ../pin { are_met, is_plainly_blocked }
 import ../plan { BrokenJob, Plan }
 import ../scene { Region }
-import ../search { Draft, WholeJob }
 import ../separation { are_disjoint }
 import ../wrap { spans_first_word }
 import ./points { no_protected_point_is_covered }
