@@ -2,6 +2,7 @@
 import ./connectors { is_barred, is_walled_off, neck_between, shortest_neck }
 import ./geometry { Oval, Point, Quad }
 import ./horizon { Progress }
+import ./job { Job }
 import ./outline { Outline }
 import ./pin { is_plainly_blocked }
 import ./ray { distance }
@@ -22,12 +23,37 @@ pub data WholeJob {
   lettering: Lettering,
 }
 
-pub spec fn WholeJob.is_sound(self) -> Bool {
-  @pinned_at.size == @speeches.size
-    and every speech in @speeches { speech.speaker < @panel.mouths.size }
-}
+pub WholeJob is Job {
+  Answer = Draft
 
-pub fn WholeJob.has_no_pins(self) -> Bool { @pinned_at.all(pin => pin is none) }
+  spec fn is_sound(self) -> Bool {
+    @pinned_at.size == @speeches.size
+      and every speech in @speeches { speech.speaker < @panel.mouths.size }
+  }
+
+  spec fn accepts(self, draft: Draft) -> Bool { draft.answers(self) }
+
+  fn speakers(self) -> List<Size> { @speeches.map(speech => speech.speaker) }
+  fn pin_points(self) -> [Point?] { @pinned_at }
+
+  fn until(self, end: Size) -> WholeJob {
+    WholeJob { ..self, speeches: @speeches[..end], pinned_at: @pinned_at[..end] }
+  }
+
+  fn agenda(self) -> Agenda {
+    claim result.end == @speeches.size and result.is_for(@panel)
+
+    Agenda.of(@speakers(), @pinned_at, @panel.direction, @lettering.gap, (i, pin, is_in_chain) => {
+      Reservation(i, pin, @speeches[i], is_in_chain, @panel, @lettering)
+    })
+  }
+
+  fn progress_of(self, draft: Draft) -> Progress {
+    Progress { started: draft.outlines.size, finished: draft.outlines.size }
+  }
+
+  fn reach_of(self, draft: Draft) -> (Size, Size) { (draft.outlines.size, 0) }
+}
 
 pub fn WholeJob.has_blocked_pin(self) -> Bool {
   proved require @is_sound()
@@ -42,13 +68,6 @@ pub fn WholeJob.has_blocked_pin(self) -> Bool {
   false
 }
 
-// As if the dialogue ended before this speech.
-pub fn WholeJob.until(self, end: Size) -> WholeJob {
-  require end <= @speeches.size, end <= @pinned_at.size
-
-  WholeJob { ..self, speeches: @speeches[..end], pinned_at: @pinned_at[..end] }
-}
-
 // Balloons for the first few speeches.
 pub type Draft {
   pub readonly outlines: List<Outline> = [],
@@ -59,10 +78,6 @@ pub type Draft {
 }
 
 pub fn Draft.new() -> Draft { Draft {} }
-
-pub fn Draft.progress(self) -> Progress {
-  Progress { started: @outlines.size, finished: @outlines.size }
-}
 
 // Whether the draft rightly places the first `count` speeches.
 pub spec fn Draft.places(self, count: Int, job: WholeJob) -> Bool {

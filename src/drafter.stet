@@ -6,7 +6,8 @@ import ./pin { are_met, next_pinned, no_pins, with_first }
 import ./proofs/room { met_pins_are_not_blocked }
 import ./scanner { find_site }
 import ./scene { Lettering, Panel, Speech }
-import ./search { agenda_for, best_draft }
+import ./search { best_draft }
+import ./job { Job }
 
 pub fn fullest_draft(job: WholeJob) -> Draft {
   proved require job.is_sound()
@@ -34,8 +35,8 @@ pub fn going_on_from_pin(found: Draft, job: WholeJob) -> Draft {
   claim result.answers(job)
 
   speakers = job.speeches.map(speech => speech.speaker)
-  agenda = agenda_for(job)
-  for end in reverse ends_to_retry(agenda, found.progress(), speakers, job.pinned_at) {
+  agenda = job.agenda()
+  for end in reverse ends_to_retry(agenda, job.progress_of(found), speakers, job.pinned_at) {
     ending = opened_draft(job.until(end))
     start = or_unpinned(ending, end, job)
     if start.outlines.size == end { return best_draft(job, start) }

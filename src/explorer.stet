@@ -4,13 +4,14 @@
 // each. So divisions that start alike share their work, and what's beyond the panel costs nothing.
 import ./division { allowed_breaks }
 import ./draft { Draft, Turn }
-import ./horizon { Horizon, Progress }
+import ./horizon { Progress }
 import ./piece { Piece, go_on_to }
 import ./plan { BrokenJob, Plan, Script }
-import ./reservation { Agenda, Reservation }
+import ./reservation { Agenda }
 import ./rules { have_good_tails }
 import ./search { Search }
 import ./spots { Effort }
+import ./job { Job }
 
 // Only packs the balloons as tightly as it takes to get farthest. As a last resort, the first
 // sentence may break between any words, and the panel may end inside it. `expected` is how far the
@@ -26,45 +27,9 @@ pub fn explore(
 
   if start.script.pieces.last()?.has_mark_after == true { return start }
   loose_words = if is_last_resort { job.passages[0].first_sentence_size() } else { 0 }
-  speakers = job.passages.map(passage => passage.speaker)
-  var horizon = Horizon(job.passages.size)
-  horizon.plan_trial(job.pinned_at, expected)
-  loop {
-    decreases horizon.most_searches_left()
-
-    end = horizon.end()
-    agenda = agenda_for(job, end)
-    var best = copy start
-    for effort in Effort.all {
-      if agenda.is_hopeless or best.finishes(job.passages[..end]) { break }
-      plan = Explorer { job, agenda, effort, loose_words }.run(start)
-      if plan.reach() > best.reach() { best = plan }
-    }
-
-    if not horizon.moves_on(agenda, best.progress(job), speakers, job.pinned_at) { return best }
-  }
-}
-
-// It isn't known yet what a pinned balloon will hold, so room is held for its shortest piece.
-pub fn agenda_for(job: BrokenJob, end: Size) -> Agenda {
-  proved require job.is_sound(), end <= job.passages.size
-  claim result.end == end and result.is_for(job.panel)
-
-  BrokenJob { panel, pinned_at, lettering, breaking, .. } = job
-  passages = job.passages[..end]
-  var agenda = Agenda(end)
-  for i, passage in passages {
-    if agenda.is_hopeless { break }
-    pin = pinned_at[i] else continue
-    shortest = if i == 0 { 1 } else { allowed_breaks(passage, breaking.word_limit)[1] }
-    least = Piece(passages, i, 0, shortest).spoken(passages, breaking.mark) else continue
-    is_joined = shortest < passage.words.size
-      or [i - 1, i + 1].any(other => passages.get(other)?.speaker == passage.speaker)
-    next = Reservation(i, pin, least, is_joined, panel, lettering)
-    agenda.add(next, panel.direction, lettering.gap)
-  }
-
-  agenda
+  job.farthest_answer(start, expected, (agenda, effort) => {
+    Explorer { job, agenda, effort, loose_words }.run(start)
+  })
 }
 
 // The dialogue may break, and the panel may end, between any of its first `loose_words` words.

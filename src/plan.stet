@@ -1,10 +1,13 @@
 // A dialogue that's to be broken, and a way to place the start of it.
+import ./division { allowed_breaks }
 import ./draft { Draft, WholeJob }
 import ./geometry { Point }
 import ./horizon { Progress }
+import ./job { Job }
 import ./passage { Breaking, Passage }
 import ./piece { Piece, can_begin, keep_their_order, reach }
 import ./pin { are_met, is_plainly_blocked, next_pinned }
+import ./reservation { Agenda, Reservation }
 import ./scene { Lettering, Panel, Speech }
 
 pub data BrokenJob {
@@ -26,13 +29,39 @@ pub data Script {
 // The draft has a balloon for each of the script's pieces.
 pub data Plan { script: Script = Script {}, draft: Draft = Draft.new() }
 
-pub spec fn BrokenJob.is_sound(self) -> Bool {
-  @pinned_at.size == @passages.size and every passage in @passages {
-    passage.speaker < @panel.mouths.size and passage.words.size > 0
-  }
-}
+pub BrokenJob is Job {
+  Answer = Plan
 
-pub fn BrokenJob.has_no_pins(self) -> Bool { @pinned_at.all(pin => pin is none) }
+  spec fn is_sound(self) -> Bool {
+    @pinned_at.size == @passages.size and every passage in @passages {
+      passage.speaker < @panel.mouths.size and passage.words.size > 0
+    }
+  }
+
+  spec fn accepts(self, plan: Plan) -> Bool { plan.answers(self) }
+
+  fn speakers(self) -> List<Size> { @passages.map(passage => passage.speaker) }
+  fn pin_points(self) -> [Point?] { @pinned_at }
+
+  fn until(self, end: Size) -> BrokenJob {
+    BrokenJob { ..self, passages: @passages[..end], pinned_at: @pinned_at[..end] }
+  }
+
+  // It isn't known yet what a pinned balloon will hold, so room is held for its shortest piece.
+  fn agenda(self) -> Agenda {
+    claim result.end == @passages.size and result.is_for(@panel)
+
+    Agenda.of(@speakers(), @pinned_at, @panel.direction, @lettering.gap, (i, pin, is_in_chain) => {
+      shortest = if i == 0 { 1 } else { allowed_breaks(@passages[i], @breaking.word_limit)[1] }
+      least = try Piece(@passages, i, 0, shortest).spoken(@passages, @breaking.mark)
+      may_be_joined = is_in_chain or shortest < @passages[i].words.size
+      Reservation(i, pin, least, may_be_joined, @panel, @lettering)
+    })
+  }
+
+  fn progress_of(self, plan: Plan) -> Progress { plan.progress(self) }
+  fn reach_of(self, plan: Plan) -> (Size, Size) { plan.reach() }
+}
 
 pub fn BrokenJob.is_one_sentence(self) -> Bool {
   @passages is [only] and only.first_sentence_size() == only.words.size
@@ -49,13 +78,6 @@ pub fn BrokenJob.has_blocked_pin(self) -> Bool {
   }
 
   false
-}
-
-// As if the dialogue ended before this speech.
-pub fn BrokenJob.until(self, end: Size) -> BrokenJob {
-  require end <= @passages.size, end <= @pinned_at.size
-
-  BrokenJob { ..self, passages: @passages[..end], pinned_at: @pinned_at[..end] }
 }
 
 // Whether the other's dialogue begins with this one's, which ends with a sentence, and it asks for

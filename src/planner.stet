@@ -3,7 +3,7 @@ import ./breaker { best_plan }
 import ./division { allowed_breaks, preferred_breaks }
 import ./draft { WholeJob }
 import ./drafter { pin_for_word }
-import ./explorer { agenda_for, explore }
+import ./explorer { explore }
 import ./geometry { Length, max_coordinate }
 import ./horizon { ends_to_retry }
 import ./passage { Passage, WordLimit }
@@ -13,6 +13,7 @@ import ./plan { BrokenJob, Plan }
 import ./proofs/room { pins_that_are_met_have_room }
 import ./scanner { could_have_tail }
 import ./search { best_draft }
+import ./job { Job }
 
 pub fn fullest_plan(job: BrokenJob) -> Plan {
   proved require job.is_sound()
@@ -43,7 +44,7 @@ fn going_on_from_pin(found: Plan, job: BrokenJob) -> Plan {
 
   var best = copy found
   speakers = job.passages.map(passage => passage.speaker)
-  agenda = agenda_for(job, job.passages.size)
+  agenda = job.agenda()
   for end in reverse ends_to_retry(agenda, found.progress(job), speakers, job.pinned_at) {
     if best.progress(job).finished >= end { break }
     part = job.until(end)

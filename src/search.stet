@@ -6,12 +6,12 @@
 import ./draft { Draft, Turn, WholeJob }
 import ./finder { Finder }
 import ./geometry { Point, Rect }
-import ./horizon { Horizon }
-import ./reservation { Agenda, Reservation }
+import ./reservation { Agenda }
 import ./rules { have_good_tails, keep_the_rules_so_far }
 import ./scene { Panel }
 import ./spots { Effort, Survey }
 import ./wrap { Heights, wrappings, wrappings_at }
+import ./job { Job }
 
 // Places as many speeches as it can, and only packs them as tightly as that takes. The balloons
 // of `start` stay where they are.
@@ -23,38 +23,9 @@ pub fn best_draft(job: WholeJob, start: Draft = Draft.new()) -> Draft {
   claim result.can_end(job.panel)
 
   room = job.panel.frame.inset(job.lettering.gap) else return start
-  speakers = job.speeches.map(speech => speech.speaker)
-  var horizon = Horizon(job.speeches.size)
-  loop {
-    decreases horizon.most_searches_left()
-
-    end = horizon.end()
-    agenda = agenda_for(job.until(end))
-    var best = copy start
-    for effort in Effort.all {
-      if agenda.is_hopeless or best.outlines.size >= end { break }
-      draft = Search { room, effort }.run(job, agenda, start)
-      if draft.outlines.size > best.outlines.size { best = draft }
-    }
-
-    if not horizon.moves_on(agenda, best.progress(), speakers, job.pinned_at) { return best }
-  }
-}
-
-pub fn agenda_for(job: WholeJob) -> Agenda {
-  proved require job.is_sound()
-  claim result.end == job.speeches.size and result.is_for(job.panel)
-
-  var agenda = Agenda(job.speeches.size)
-  for i, speech in job.speeches {
-    if agenda.is_hopeless { break }
-    pin = job.pinned_at[i] else continue
-    is_joined = [i - 1, i + 1].any(other => job.speeches.get(other)?.speaker == speech.speaker)
-    next = Reservation(i, pin, speech, is_joined, job.panel, job.lettering)
-    agenda.add(next, job.panel.direction, job.lettering.gap)
-  }
-
-  agenda
+  job.farthest_answer(start, none, (agenda, effort) => {
+    Search { room, effort }.run(job, agenda, start)
+  })
 }
 
 // The settings of a search. `room` is the part of the frame that balloons may use.
