@@ -1,13 +1,12 @@
 // Chooses where a dialogue's speeches break, and where its panel ends.
 import ./division { preferred_breaks }
 import ./draft { WholeJob }
-import ./drafter { going_on_from_pin }
+import ./drafter { draft_for_division }
 import ./explorer { explore }
 import ./passage { Passage, WordLimit }
 import ./piece { Piece, can_begin, closed, go_on_to, reach }
 import ./plan { BrokenJob, Plan, Script }
 import ./scene { Speech }
-import ./search { best_draft }
 
 // The preferred division, unless another places more words.
 pub fn best_plan(job: BrokenJob) -> Plan {
@@ -73,8 +72,7 @@ fn preferred_pieces(passages: [Passage], limit: WordLimit) -> List<Piece> {
   pieces
 }
 
-// As many of the pieces as a search for `lay_out` would place. What else that tries is left until
-// every division has been searched.
+// As many of the pieces as are placed when each is a whole speech.
 fn place(pieces: [Piece], job: BrokenJob) -> Plan {
   proved require job.is_sound(), can_begin(pieces, job.passages, job.breaking.word_limit)
   claim result.begins(job)
@@ -88,7 +86,7 @@ fn place(pieces: [Piece], job: BrokenJob) -> Plan {
 
   pinned_at = pieces[..speeches.size].map(piece => job.pin_for(piece))
   whole = WholeJob { panel: job.panel, speeches, pinned_at, lettering: job.lettering }
-  draft = going_on_from_pin(best_draft(whole), whole)
+  draft = draft_for_division(whole)
   count = draft.outlines.size
   script = Script {
     pieces: pieces[..count],

@@ -1,10 +1,11 @@
 // A dialogue of whole speeches, balloons for the start of it, and how one more is added.
 import ./connectors { is_barred, is_walled_off, neck_between, shortest_neck }
-import ./geometry { Oval, Point, Quad }
+import ./geometry { Length, Oval, Point, Quad }
 import ./horizon { Progress }
 import ./job { Job }
 import ./outline { Outline }
-import ./pin { is_plainly_blocked }
+import ./pin { are_met, is_plainly_blocked }
+import ./proofs/room { met_pins_are_not_blocked }
 import ./ray { distance }
 import ./reservation { Agenda, Reservation, are_for }
 import ./rules {
@@ -33,6 +34,16 @@ pub WholeJob is Job {
 
   spec fn accepts(self, draft: Draft) -> Bool { draft.answers(self) }
 
+  spec fn starts(self, other: WholeJob) -> Bool {
+    other.is_sound()
+      and @speeches.size <= other.speeches.size
+      and identical(self, other.until(@speeches.size))
+  }
+
+  spec fn is_met_by(self, draft: Draft) -> Bool { are_met(@pinned_at, draft.outlines) }
+
+  fn picture(self) -> read Panel { @panel }
+  fn gap(self) -> Length { @lettering.gap }
   fn speakers(self) -> List<Size> { @speeches.map(speech => speech.speaker) }
   fn pin_points(self) -> [Point?] { @pinned_at }
 
@@ -40,12 +51,21 @@ pub WholeJob is Job {
     WholeJob { ..self, speeches: @speeches[..end], pinned_at: @pinned_at[..end] }
   }
 
-  fn agenda(self) -> Agenda {
-    claim result.end == @speeches.size and result.is_for(@panel)
+  fn with_pins(self, pinned_at: [Point?]) -> WholeJob { WholeJob { ..self, pinned_at } }
 
-    Agenda.of(@speakers(), @pinned_at, @panel.direction, @lettering.gap, (i, pin, is_in_chain) => {
-      Reservation(i, pin, @speeches[i], is_in_chain, @panel, @lettering)
-    })
+  fn has_blocked_pin(self) -> Bool {
+    for i, pin in @pinned_at {
+      word = @speeches[i].words.first() else continue
+      if pin is some(center) and is_plainly_blocked(center, word.width, @panel, @lettering) {
+        return true
+      }
+    }
+
+    false
+  }
+
+  fn reservation(self, speech: Size, pin: Point, is_in_chain: Bool) -> Reservation? {
+    Reservation(speech, pin, @speeches[speech], is_in_chain, @panel, @lettering)
   }
 
   fn progress_of(self, draft: Draft) -> Progress {
@@ -53,19 +73,12 @@ pub WholeJob is Job {
   }
 
   fn reach_of(self, draft: Draft) -> (Size, Size) { (draft.outlines.size, 0) }
-}
+  fn carried(self, draft: Draft, _part: WholeJob) -> Draft { draft }
 
-pub fn WholeJob.has_blocked_pin(self) -> Bool {
-  proved require @is_sound()
-
-  for i, pin in @pinned_at {
-    word = @speeches[i].words.first() else continue
-    if pin is some(center) and is_plainly_blocked(center, word.width, @panel, @lettering) {
-      return true
-    }
+  fn pinned(self, draft: Draft, _free: WholeJob) -> Draft? {
+    proof met_pins_are_not_blocked(draft, _free, self)
+    if are_met(@pinned_at, draft.outlines) { draft } else { none }
   }
-
-  false
 }
 
 // Balloons for the first few speeches.

@@ -5,13 +5,13 @@
 import ./division { allowed_breaks }
 import ./draft { Draft, Turn }
 import ./horizon { Progress }
+import ./job { Job, farthest_answer }
 import ./piece { Piece, go_on_to }
 import ./plan { BrokenJob, Plan, Script }
 import ./reservation { Agenda }
 import ./rules { have_good_tails }
 import ./search { Search }
 import ./spots { Effort }
-import ./job { Job }
 
 // Only packs the balloons as tightly as it takes to get farthest. As a last resort, the first
 // sentence may break between any words, and the panel may end inside it. `expected` is how far the
@@ -25,11 +25,25 @@ pub fn explore(
   proved require job.is_sound(), job.passages.size > 0, start.answers(job)
   claim result.answers(job) and result.reach() >= start.reach()
 
+  farthest_answer(job, start, expected, (same_job, agenda, effort, same_start) => {
+    search_once(same_job, agenda, effort, same_start, is_last_resort)
+  })
+}
+
+fn search_once(
+  job: BrokenJob,
+  agenda: Agenda,
+  effort: Effort,
+  start: Plan,
+  is_last_resort: Bool,
+) -> Plan {
+  proved require job.is_sound(), start.answers(job)
+  proved require 0 < agenda.end <= job.passages.size, agenda.is_for(job.panel)
+  claim result.answers(job)
+
   if start.script.pieces.last()?.has_mark_after == true { return start }
   loose_words = if is_last_resort { job.passages[0].first_sentence_size() } else { 0 }
-  job.farthest_answer(start, expected, (agenda, effort) => {
-    Explorer { job, agenda, effort, loose_words }.run(start)
-  })
+  Explorer { job, agenda, effort, loose_words }.run(start)
 }
 
 // The dialogue may break, and the panel may end, between any of its first `loose_words` words.

@@ -40,6 +40,18 @@ pub proof fn keep_their_order(pieces: [Piece], passages: [Passage]) {
   if pieces.size > 0 { keep_their_order(pieces[..pieces.size - 1], passages) }
 }
 
+// Each speech, as far as the last piece's, has a piece that starts it.
+pub proof fn start_every_speech(pieces: [Piece], passages: [Passage]) {
+  require are_consecutive(pieces, passages)
+  claim if pieces.last() is some(last) {
+    every speech in 0..last.speech + 1 {
+      any i in 0..pieces.size { pieces[i].speech == speech and pieces[i].start == 0 }
+    }
+  }
+
+  if pieces.size > 0 { start_every_speech(pieces[..pieces.size - 1], passages) }
+}
+
 // Whether the next word after the piece is this one.
 pub spec fn Piece.leads_to(self, speech: Int, word: Int, passages: [Passage]) -> Bool {
   @is_in(passages)

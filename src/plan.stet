@@ -1,13 +1,14 @@
 // A dialogue that's to be broken, and a way to place the start of it.
 import ./division { allowed_breaks }
 import ./draft { Draft, WholeJob }
-import ./geometry { Point }
+import ./geometry { Length, Point }
 import ./horizon { Progress }
 import ./job { Job }
 import ./passage { Breaking, Passage }
-import ./piece { Piece, can_begin, keep_their_order, reach }
+import ./piece { Piece, can_begin, keep_their_order, reach, start_every_speech }
 import ./pin { are_met, is_plainly_blocked, next_pinned }
-import ./reservation { Agenda, Reservation }
+import ./proofs/room { pins_that_are_met_have_room }
+import ./reservation { Reservation }
 import ./scene { Lettering, Panel, Speech }
 
 pub data BrokenJob {
@@ -40,6 +41,35 @@ pub BrokenJob is Job {
 
   spec fn accepts(self, plan: Plan) -> Bool { plan.answers(self) }
 
+  // Its last passage may be the first few sentences of the other's.
+  spec fn starts(self, other: BrokenJob) -> Bool {
+    @is_sound()
+      and other.is_sound()
+      and identical(@panel, other.panel)
+      and @lettering == other.lettering
+      and @breaking == other.breaking
+      and @passages.size <= other.passages.size
+      and every i, passage in @passages {
+        passage.starts(other.passages[i])
+          and (i == @passages.size - 1 or passage == other.passages[i])
+          and (other.pinned_at[i] is none or other.pinned_at[i] == @pinned_at[i])
+      }
+  }
+
+  spec fn is_met_by(self, plan: Plan) -> Bool {
+    every speech, pin in @pinned_at {
+      if pin is some(center) {
+        any i in 0..min(plan.script.pieces.size, plan.draft.outlines.size) {
+          plan.script.pieces[i].speech == speech
+            and plan.script.pieces[i].start == 0
+            and plan.draft.outlines[i].oval.center == center
+        }
+      }
+    }
+  }
+
+  fn picture(self) -> read Panel { @panel }
+  fn gap(self) -> Length { @lettering.gap }
   fn speakers(self) -> List<Size> { @passages.map(passage => passage.speaker) }
   fn pin_points(self) -> [Point?] { @pinned_at }
 
@@ -47,53 +77,59 @@ pub BrokenJob is Job {
     BrokenJob { ..self, passages: @passages[..end], pinned_at: @pinned_at[..end] }
   }
 
-  // It isn't known yet what a pinned balloon will hold, so room is held for its shortest piece.
-  fn agenda(self) -> Agenda {
-    claim result.end == @passages.size and result.is_for(@panel)
+  fn with_pins(self, pinned_at: [Point?]) -> BrokenJob { BrokenJob { ..self, pinned_at } }
 
-    Agenda.of(@speakers(), @pinned_at, @panel.direction, @lettering.gap, (i, pin, is_in_chain) => {
-      shortest = if i == 0 { 1 } else { allowed_breaks(@passages[i], @breaking.word_limit)[1] }
-      least = try Piece(@passages, i, 0, shortest).spoken(@passages, @breaking.mark)
-      may_be_joined = is_in_chain or shortest < @passages[i].words.size
-      Reservation(i, pin, least, may_be_joined, @panel, @lettering)
-    })
+  fn has_blocked_pin(self) -> Bool {
+    for i, pin in @pinned_at {
+      if pin is some(center)
+          and is_plainly_blocked(center, @passages[i].words[0].width, @panel, @lettering) {
+        return true
+      }
+    }
+
+    false
+  }
+
+  // It isn't known yet what a pinned balloon will hold, so room is held for its shortest piece.
+  fn reservation(self, speech: Size, pin: Point, is_in_chain: Bool) -> Reservation? {
+    passage = @passages[speech]
+    shortest = if speech == 0 { 1 } else { allowed_breaks(passage, @breaking.word_limit)[1] }
+    least = try Piece(@passages, speech, 0, shortest).spoken(@passages, @breaking.mark)
+    may_be_joined = is_in_chain or shortest < passage.words.size
+    Reservation(speech, pin, least, may_be_joined, @panel, @lettering)
   }
 
   fn progress_of(self, plan: Plan) -> Progress { plan.progress(self) }
   fn reach_of(self, plan: Plan) -> (Size, Size) { plan.reach() }
+
+  fn carried(self, plan: Plan, _part: BrokenJob) -> Plan {
+    claim result.answers(self) and result.script.pieces == plan.script.pieces
+
+    pinned_at = plan.script.pieces.map(piece => @pin_for(piece))
+    Plan { ..plan, script: Script { ..plan.script, pinned_at } }
+  }
+
+  fn pinned(self, plan: Plan, free: BrokenJob) -> Plan? {
+    claim if result is some(same) {
+      same.answers(self) and same.script.pieces == plan.script.pieces
+    }
+
+    pieces = plan.script.pieces
+    pinned_at = List.filled_by(pieces.size, i => @pin_for(pieces[i]))
+    proof keep_their_order(pieces, @passages)
+    proof start_every_speech(pieces, @passages)
+    proof pins_that_are_met_have_room(plan, free, self)
+    if next_pinned(@pinned_at, plan.progress(free).started) is not none
+        or not are_met(pinned_at, plan.draft.outlines) {
+      return none
+    }
+
+    Plan { ..plan, script: Script { ..plan.script, pinned_at } }
+  }
 }
 
 pub fn BrokenJob.is_one_sentence(self) -> Bool {
   @passages is [only] and only.first_sentence_size() == only.words.size
-}
-
-pub fn BrokenJob.has_blocked_pin(self) -> Bool {
-  proved require @is_sound()
-
-  for i, pin in @pinned_at {
-    if pin is some(center)
-        and is_plainly_blocked(center, @passages[i].words[0].width, @panel, @lettering) {
-      return true
-    }
-  }
-
-  false
-}
-
-// Whether the other's dialogue begins with this one's, which ends with a sentence, and it asks for
-// no pin there that this lacks.
-pub spec fn BrokenJob.starts(self, other: BrokenJob) -> Bool {
-  @is_sound()
-    and other.is_sound()
-    and identical(@panel, other.panel)
-    and @lettering == other.lettering
-    and @breaking == other.breaking
-    and @passages.size <= other.passages.size
-    and every i, passage in @passages {
-      passage.starts(other.passages[i])
-        and (i == @passages.size - 1 or passage == other.passages[i])
-        and (other.pinned_at[i] is none or other.pinned_at[i] == @pinned_at[i])
-    }
 }
 
 // A passage's pin is for its first piece.
@@ -132,50 +168,8 @@ pub spec fn Plan.begins(self, job: BrokenJob) -> Bool {
     and @draft.can_end(job.panel)
 }
 
-// Whether each pinned speech has a balloon, and its first is on its pin.
-pub spec fn Plan.is_on(self, pinned_at: [Point?]) -> Bool {
-  every speech, pin in pinned_at {
-    if pin is some(center) {
-      any i in 0..min(@script.pieces.size, @draft.outlines.size) {
-        @script.pieces[i].speech == speech
-          and @script.pieces[i].start == 0
-          and @draft.outlines[i].oval.center == center
-      }
-    }
-  }
-}
-
 pub spec fn Plan.answers(self, job: BrokenJob) -> Bool {
   @begins(job) and if @script.pieces.last() is some(last) { last.can_end_panel(job.passages) }
-}
-
-// The same pieces and balloons, as a plan for the job that `part` is the start of.
-pub fn Plan.carried(self, part: BrokenJob, job: BrokenJob) -> Plan {
-  proved require @answers(part), part.starts(job)
-  claim result.answers(job) and result.script.pieces == @script.pieces
-
-  Plan {
-    ..self,
-    script: Script { ..@script, pinned_at: @script.pieces.map(piece => job.pin_for(piece)) },
-  }
-}
-
-// The same pieces and balloons, if each of the job's pinned speeches has its first on its pin.
-pub fn Plan.pinned(self, free: BrokenJob, job: BrokenJob) -> Plan? {
-  proved require @answers(free),
-    job.is_sound(),
-    identical(free, BrokenJob { ..job, pinned_at: free.pinned_at })
-  claim if result is some(plan) { plan.answers(job) and plan.script.pieces == @script.pieces }
-  claim if @is_on(job.pinned_at) { result is not none }
-
-  pinned_at = List.filled_by(@script.pieces.size, i => job.pin_for(@script.pieces[i]))
-  proof keep_their_order(@script.pieces, job.passages)
-  if next_pinned(job.pinned_at, @progress(free).started) is not none
-      or not are_met(pinned_at, @draft.outlines) {
-    return none
-  }
-
-  Plan { ..self, script: Script { ..@script, pinned_at } }
 }
 
 pub fn Plan.reach(self) -> (Size, Size) { reach(@script.pieces) }

@@ -5,15 +5,14 @@ import ./draft { WholeJob }
 import ./drafter { pin_for_word }
 import ./explorer { explore }
 import ./geometry { Length, max_coordinate }
-import ./horizon { ends_to_retry }
+import ./job { Job }
 import ./passage { Passage, WordLimit }
 import ./piece { Piece }
-import ./pin { next_pinned, no_pins, with_first }
+import ./pin { no_pins, with_first }
+import ./pin_retries { retry_pins, retry_unpinned }
 import ./plan { BrokenJob, Plan }
-import ./proofs/room { pins_that_are_met_have_room }
 import ./scanner { could_have_tail }
 import ./search { best_draft }
-import ./job { Job }
 
 pub fn fullest_plan(job: BrokenJob) -> Plan {
   proved require job.is_sound()
@@ -24,83 +23,11 @@ pub fn fullest_plan(job: BrokenJob) -> Plan {
   }
 
   claim result.reach() >= searched_plan(job).reach()
-  claim if unpinned_plan(job) is some(plan) { result.reach() >= plan.reach() }
-
-  found = searched_plan(job)
-  if job.has_no_pins() { return found }
-  whole = or_unpinned(going_on_from_pin(found, job), job, job)
-
-  // What's before a deferred pin is laid out as if the dialogue ended there.
-  end = next_pinned(job.pinned_at, whole.progress(job).started) else return whole
-  or_unpinned(whole, job.until(end), job)
-}
-
-// A search counts on a chain's next balloon to bring its tail, and that can crowd out the plans in
-// which a pinned speech has one. So it's tried as if the dialogue ended there, and then carried on.
-fn going_on_from_pin(found: Plan, job: BrokenJob) -> Plan {
-  proved require job.is_sound(), found.answers(job)
-  claim result.answers(job) and result.reach() >= found.reach()
-  claim if job.passages.size == 1 { identical(result, found) }
-
-  var best = copy found
-  speakers = job.passages.map(passage => passage.speaker)
-  agenda = job.agenda()
-  for end in reverse ends_to_retry(agenda, found.progress(job), speakers, job.pinned_at) {
-    if best.progress(job).finished >= end { break }
-    part = job.until(end)
-    start = or_unpinned(searched_plan(part), part, part)
-    if start.progress(part).started == end { best = going_on(start, part, best, job) }
+  claim if searched_plan(job.with_pins(no_pins(job.passages.size))) returns free {
+    if job.is_met_by(free) { result.reach() >= free.reach() }
   }
 
-  best
-}
-
-// A pin changes which drafts a search keeps, even if it's met. So the plan that the start of the
-// job gets without pins is used, if it's on them anyway and places more than its rival.
-fn or_unpinned(rival: Plan, part: BrokenJob, job: BrokenJob) -> Plan {
-  proved require rival.answers(job), part.starts(job)
-  claim result.answers(job) and result.reach() >= rival.reach()
-  claim result.reach() == rival.reach()
-    or (not part.has_no_pins()
-      and unpinned_plan(part) is some(plan)
-      and plan.reach() == result.reach())
-  claim if not part.has_no_pins() and unpinned_plan(part) is some(plan) {
-    result.reach() >= plan.reach()
-  }
-
-  if rival.progress(job).finished >= part.passages.size or part.has_no_pins() { return rival }
-  plan = unpinned_plan(part) else return rival
-  if plan.reach() > rival.reach() { plan.carried(part, job) } else { rival }
-}
-
-// The plan that the job would get without its pins, if that's on all of them anyway.
-fn unpinned_plan(job: BrokenJob) -> Plan? {
-  proved require job.is_sound()
-  claim if result is some(plan) { plan.answers(job) }
-  claim if sentence_plan(job) returns alone {
-    if job.is_one_sentence() and not job.has_no_pins() and result is some(plan) {
-      plan.reach() <= alone.reach()
-    }
-  }
-
-  claim if searched_plan(BrokenJob { ..job, pinned_at: no_pins(job.passages.size) }) returns plan {
-    if plan.is_on(job.pinned_at) { result?.reach() == plan.reach() }
-  }
-
-  pinned_at = no_pins(job.passages.size)
-  free = BrokenJob { ..job, pinned_at }
-  if job.has_blocked_pin() {
-    proof pins_that_are_met_have_room(searched_plan(free), free, job)
-    return none
-  }
-
-  plan = searched_plan(free)
-  prove if job.is_one_sentence() {
-    free.is_one_sentence() and identical(plan, prompt_plan(free))
-  }
-
-  prove if job.is_one_sentence() { plan.reach() <= (0, job.passages[0].words.size) }
-  plan.pinned(free, job)
+  retry_pins(searched_plan(job), job, searched_plan, going_on)
 }
 
 // The rest of its chain can crowd out a first sentence too, with or without a pin. So one that
@@ -125,31 +52,25 @@ fn searched_plan(job: BrokenJob) -> Plan {
   if plan.reach() >= (0, opening.first_sentence_size()) or job.is_one_sentence() { return plan }
   sentence = [opening.first_sentence()]
   part = BrokenJob { ..job, passages: sentence, pinned_at: job.pinned_at[..1] }
-  going_on(sentence_plan(part), part, plan, job)
+  alone = sentence_plan(part)
+  if alone.reach() > plan.reach() { going_on(alone, part, job) } else { plan }
 }
 
 // What `fullest_plan` comes to for a job of one sentence, which has no shorter one to try.
 fn sentence_plan(job: BrokenJob) -> Plan {
   proved require job.is_sound()
-  claim result.answers(job)
 
-  plan = prompt_plan(job)
-  if job.has_no_pins() or plan.finishes(job.passages) or job.has_blocked_pin() { return plan }
-  pinned_at = no_pins(job.passages.size)
-  free = BrokenJob { ..job, pinned_at }
-  other = prompt_plan(free).pinned(free, job) else return plan
-  if other.reach() > plan.reach() { other } else { plan }
+  retry_unpinned(prompt_plan(job), job, job, prompt_plan)
 }
 
-// The plan for the start of the job and whatever fits after it, if that start beats its rival.
-fn going_on(start: Plan, part: BrokenJob, rival: Plan, job: BrokenJob) -> Plan {
-  proved require start.answers(part), part.starts(job), rival.answers(job)
-  claim result.answers(job) and result.reach() >= max(start.reach(), rival.reach())
+// The plan for the first part of the job, and whatever fits after it.
+fn going_on(start: Plan, part: BrokenJob, job: BrokenJob) -> Plan {
+  proved require start.answers(part), part.starts(job), part.passages.size > 0
+  claim result.answers(job) and result.reach() >= start.reach()
 
-  if start.reach() <= rival.reach() { return rival }
   longer = job.until(max(first_without_tail(job), part.passages.size))
-  kept = start.carried(part, longer)
-  explore(longer, kept.progress(longer), is_last_resort: false, start: kept).carried(longer, job)
+  kept = longer.carried(start, part)
+  job.carried(explore(longer, kept.progress(longer), is_last_resort: false, start: kept), longer)
 }
 
 // Spends no time on a chain that can't have a tail.
@@ -158,7 +79,7 @@ fn prompt_plan(job: BrokenJob) -> Plan {
   claim result.answers(job)
 
   part = job.until(first_without_tail(job))
-  opened_plan(part).carried(part, job)
+  job.carried(opened_plan(part), part)
 }
 
 // The first speech whose chain could have a good tail nowhere, or else the dialogue's size. A
@@ -218,7 +139,7 @@ fn opened_plan(job: BrokenJob) -> Plan {
       with_first(pin_for_word(job.panel, word, job.lettering) else continue, job.pinned_at)
     pinned = BrokenJob { ..job, pinned_at }
     found = best_plan(pinned)
-    if not found.script.pieces.is_empty() { return found.carried(pinned, job) }
+    if not found.script.pieces.is_empty() { return job.carried(found, pinned) }
   }
 
   plan
@@ -244,5 +165,5 @@ fn preferred_on_pin(job: BrokenJob) -> Plan? {
   }
 
   plan = best_plan(pinned)
-  if plan.finishes(passages) { plan.carried(pinned, job) } else { none }
+  if plan.finishes(passages) { job.carried(plan, pinned) } else { none }
 }

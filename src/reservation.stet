@@ -99,28 +99,6 @@ pub spec fn Agenda.is_for(self, panel: Panel) -> Bool { are_for(@reservations, p
 
 pub fn Agenda.new(end: Size) -> Agenda { Agenda { end } }
 
-// `reserve` is given each pinned speech, its pin, and whether its speaker has the line before or
-// after it. It returns none if there's nothing to hold room for.
-pub fn Agenda.of(
-  speakers: [Size],
-  pinned_at: [Point?],
-  direction: Direction,
-  gap: Length,
-  reserve: pure fn(Size, Point, Bool) -> Reservation?,
-) -> Agenda {
-  require pinned_at.size == speakers.size
-
-  var agenda = Agenda(speakers.size)
-  for speech, speaker in speakers {
-    if agenda.is_hopeless { break }
-    pin = pinned_at[speech] else continue
-    is_in_chain = [speech - 1, speech + 1].any(other => speakers.get(other) == speaker)
-    agenda.add(reserve(speech, pin, is_in_chain) else continue, direction, gap)
-  }
-
-  agenda
-}
-
 pub fn Agenda.add(edit self, take next: Reservation, direction: Direction, gap: Length) {
   require next.speech < @end
 

@@ -6,12 +6,12 @@
 import ./draft { Draft, Turn, WholeJob }
 import ./finder { Finder }
 import ./geometry { Point, Rect }
+import ./job { Job, farthest_answer }
 import ./reservation { Agenda }
 import ./rules { have_good_tails, keep_the_rules_so_far }
 import ./scene { Panel }
 import ./spots { Effort, Survey }
 import ./wrap { Heights, wrappings, wrappings_at }
-import ./job { Job }
 
 // Places as many speeches as it can, and only packs them as tightly as that takes. The balloons
 // of `start` stay where they are.
@@ -22,10 +22,27 @@ pub fn best_draft(job: WholeJob, start: Draft = Draft.new()) -> Draft {
   claim result.places(result.outlines.size, job)
   claim result.can_end(job.panel)
 
-  room = job.panel.frame.inset(job.lettering.gap) else return start
-  job.farthest_answer(start, none, (agenda, effort) => {
-    Search { room, effort }.run(job, agenda, start)
-  })
+  farthest_answer(job, start, none, search_once)
+}
+
+fn search_once(job: WholeJob, agenda: Agenda, effort: Effort, start: Draft) -> Draft {
+  proved require job.is_sound(), agenda.end <= job.speeches.size, agenda.is_for(job.panel)
+  proved require start.answers(job)
+  claim result.places(result.outlines.size, job)
+  claim result.can_end(job.panel)
+
+  WholeJob { panel, speeches, lettering, .. } = job
+  search = Search { room: panel.frame.inset(lettering.gap) else return start, effort }
+  var best = copy start, drafts: List<Draft> = [start]
+  for index in start.outlines.size..agenda.end {
+    goes_on = index + 1 < agenda.end and speeches[index + 1].speaker == speeches[index].speaker
+    longer = search.advance(Turn(job, index, goes_on, agenda, speech: index), drafts)
+    if longer.is_empty() { break }
+    if longer.first_where(draft => can_end_with(draft, panel)) is some(cheapest) { best = cheapest }
+    drafts = longer
+  }
+
+  best
 }
 
 // The settings of a search. `room` is the part of the frame that balloons may use.
@@ -35,25 +52,6 @@ pub data Search {
   beam_width: Size = 200,          // The most drafts that are carried from one speech to the next.
   max_cost: F64 = F64.infinity(),  // A draft that costs this much is of no use to the caller.
 } where beam_width >= 1
-
-fn Search.run(self, job: WholeJob, agenda: Agenda, start: Draft) -> Draft {
-  proved require job.is_sound(), agenda.end <= job.speeches.size, agenda.is_for(job.panel)
-  proved require start.answers(job)
-  claim result.places(result.outlines.size, job)
-  claim result.can_end(job.panel)
-
-  WholeJob { panel, speeches, .. } = job
-  var best = copy start, drafts: List<Draft> = [start]
-  for index in start.outlines.size..agenda.end {
-    goes_on = index + 1 < agenda.end and speeches[index + 1].speaker == speeches[index].speaker
-    longer = @advance(Turn(job, index, goes_on, agenda, speech: index), drafts)
-    if longer.is_empty() { break }
-    if longer.first_where(draft => can_end_with(draft, panel)) is some(cheapest) { best = cheapest }
-    drafts = longer
-  }
-
-  best
-}
 
 fn can_end_with(draft: Draft, panel: Panel) -> Bool {
   proved require keep_the_rules_so_far(draft.outlines, panel)

@@ -59,7 +59,7 @@ pub proof fn pins_that_are_met_have_room(plan: Plan, free: BrokenJob, job: Broke
   require plan.answers(free),
     job.is_sound(),
     identical(free, BrokenJob { ..job, pinned_at: free.pinned_at })
-  claim if plan.is_on(job.pinned_at) { not job.has_blocked_pin() }
+  claim if job.is_met_by(plan) { not job.has_blocked_pin() }
 
   prove every i, piece in plan.script.pieces {
     if piece.start == 0 {
