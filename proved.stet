@@ -3,15 +3,18 @@
 // of these say what each means, so a slip can't hide.
 import ./balloons { BrokenLayout, lay_out, lay_out_broken, lay_out_broken_pinned, lay_out_pinned }
 import ./src/geometry { Oval, Point, Quad, Rect, Shape, segment }
+import ./src/job { Job }
 import ./src/outline { Outline, Tail, joins }
 import ./src/passage { Breaking, Passage, PassageWord }
 import ./src/piece { Piece, are_consecutive, is_rest, reach }
-import ./src/pin { Pin, by_speech }
-import ./src/proofs/algebra { leg_is_shorter, square_grows }
+import ./src/pin { Pin, by_speech, no_pins }
+import ./src/plan { BrokenJob }
+import ./src/planner { fullest_plan }
+import ./src/proofs/algebra { leg_is_shorter }
 import ./src/proofs/points { at_scale }
 import ./src/rules { tails_end_by_their_speakers }
 import ./src/scene { Lettering, Panel, Region, Speech }
-import ./src/separation { ExactPoint, Weights, are_disjoint, covers, is_blend }
+import ./src/separation { ExactPoint, Weights, covers, is_blend }
 
 pub proof fn first_sentence_stays_whole(
   panel: Panel,
@@ -83,6 +86,16 @@ pub proof fn pinning_in_place_loses_no_word(
     if lay_out_broken_pinned(panel, passages, lettering, breaking, pins) returns pinned {
       if (every pin in pins { is_in_place(pin, free) }) {
         reach(pinned.pieces) >= reach(free.pieces)
+      }
+    }
+  }
+
+  // The plan without pins meets these pins, so the retry without them can use it.
+  spec job = BrokenJob { panel, passages, pinned_at: no_pins(passages.size), lettering, breaking }
+  prove if lay_out_broken(panel, passages, lettering, breaking) returns free {
+    if by_speech(pins, passages.size) returns pinned_at {
+      if (every pin in pins { is_in_place(pin, free) }) {
+        BrokenJob { ..job, pinned_at }.is_met_by(fullest_plan(job))
       }
     }
   }

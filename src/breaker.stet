@@ -9,7 +9,7 @@ import ./plan { BrokenJob, Plan, Script }
 import ./scene { Speech }
 
 // The preferred division, unless another places more words.
-pub fn best_plan(job: BrokenJob) -> Plan {
+pub fn choose_division(job: BrokenJob) -> Plan {
   proved require job.is_sound()
   claim result.answers(job)
 
@@ -27,7 +27,9 @@ pub fn best_plan(job: BrokenJob) -> Plan {
 
   last_resort = farther(preferred, explore(job, preferred.progress(job), is_last_resort: true), job)
 
-  // Before a panel ends inside it, it's tried as it would be divided if nothing followed.
+  // Before a panel ends inside it, it gets a quick try, divided as it would be if nothing followed.
+  // If that fits, the panel ends there. Without this, `retry_first_sentence` in src/planner.stet
+  // would place it too, but only after more searches, which might change the layout.
   if last_resort.reach() < (0, size) and size < opening.words.size {
     alone = place(preferred_pieces([opening.first_sentence()], limit), job)
     if alone.reach() == (0, size) { return alone }

@@ -11,12 +11,12 @@ import ./search { best_draft }
 pub fn fullest_draft(job: WholeJob) -> Draft {
   proved require job.is_sound()
   claim result.answers(job)
-  claim if job.has_no_pins() { identical(result, opened_draft(job)) }
-  claim if opened_draft(job.with_pins(no_pins(job.speeches.size))) returns free {
+  claim if job.has_no_pins() { identical(result, draft_before_pin_retries(job)) }
+  claim if draft_before_pin_retries(job.with_pins(no_pins(job.speeches.size))) returns free {
     if job.is_met_by(free) { result.outlines.size >= free.outlines.size }
   }
 
-  retry_pins(opened_draft(job), job, opened_draft, going_on)
+  retry_pins(draft_before_pin_retries(job), job, draft_before_pin_retries, carry_on_draft)
 }
 
 // What's tried for each division of a broken dialogue. The other retries are left until every
@@ -25,17 +25,18 @@ pub fn draft_for_division(job: WholeJob) -> Draft {
   proved require job.is_sound()
   claim result.answers(job)
 
-  retry_lost_pins(best_draft(job), job, opened_draft, going_on)
+  retry_lost_pins(best_draft(job), job, draft_before_pin_retries, carry_on_draft)
 }
 
-fn going_on(start: Draft, _part: WholeJob, job: WholeJob) -> Draft {
+// The draft for the first part of the job, and whatever fits after it.
+fn carry_on_draft(start: Draft, _part: WholeJob, job: WholeJob) -> Draft {
   proved require job.is_sound(), start.answers(job)
 
   best_draft(job, start)
 }
 
-// A first speech of one word is placed if a pin could place it.
-fn opened_draft(job: WholeJob) -> Draft {
+// One search, and a retry that places a first speech of one word if a pin could place it.
+fn draft_before_pin_retries(job: WholeJob) -> Draft {
   proved require job.is_sound()
   claim result.answers(job)
 

@@ -26,11 +26,11 @@ pub fn explore(
   claim result.answers(job) and result.reach() >= start.reach()
 
   farthest_answer(job, start, expected, (same_job, agenda, effort, same_start) => {
-    search_once(same_job, agenda, effort, same_start, is_last_resort)
+    plan_at_effort(same_job, agenda, effort, same_start, is_last_resort)
   })
 }
 
-fn search_once(
+fn plan_at_effort(
   job: BrokenJob,
   agenda: Agenda,
   effort: Effort,

@@ -19,8 +19,11 @@ fn gives_up_rightly(seed: u64) -> Bool {
 }
 
 fn is_rightly_given_up(job: BrokenJob) -> Bool {
-  end = first_without_tail(job)
-  if end < job.passages.size { expect opened_plan(job).progress(job).started <= end }
+  end = end_worth_searching(job)
+  if end < job.passages.size {
+    expect retry_first_word(choose_division(job), job).progress(job).started <= end
+  }
+
   end < job.passages.size
 }
 

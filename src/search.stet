@@ -22,10 +22,10 @@ pub fn best_draft(job: WholeJob, start: Draft = Draft.new()) -> Draft {
   claim result.places(result.outlines.size, job)
   claim result.can_end(job.panel)
 
-  farthest_answer(job, start, none, search_once)
+  farthest_answer(job, start, none, draft_at_effort)
 }
 
-fn search_once(job: WholeJob, agenda: Agenda, effort: Effort, start: Draft) -> Draft {
+fn draft_at_effort(job: WholeJob, agenda: Agenda, effort: Effort, start: Draft) -> Draft {
   proved require job.is_sound(), agenda.end <= job.speeches.size, agenda.is_for(job.panel)
   proved require start.answers(job)
   claim result.places(result.outlines.size, job)
