@@ -96,5 +96,8 @@ fn place(pieces: [Piece], job: BrokenJob) -> Plan {
     pinned_at: pinned_at[..count],
   }
 
+  // Proving these apart is quicker and steadier.
+  prove script.begins(job)
+  prove draft.places(count, script.as_job(job))
   Plan { script, draft }
 }
