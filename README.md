@@ -1,12 +1,24 @@
 # balloons
 
-Shapes and places the speech balloons of a comic panel, so that they read in the right order, avoid faces and point to their speakers. You give it a panel and a dialogue of measured words. It returns ovals, lines of text and tails to draw, and the speeches that have to move to another panel. If you ask, it breaks long speeches into joined balloons, and carries the rest over. You can also pin any balloon where you want it.
+This package shapes and places the speech balloons of a comic panel, so that they read in the right order, avoid faces and point to their speakers. You give it a panel and a dialogue of measured words. It returns the ovals, lines of text and tails to draw, and the speeches that have to move to another panel. It can also break long speeches into joined balloons, and keep a balloon where you pin it.
 
-## Using it
-Add this folder with `stet add DIR comics/balloons`.
+## Laying out a panel
+Add this folder to your project with `stet add DIR comics/balloons`. This program lays out a question and its answer:
 
 ```stet
 import comics/balloons { Lettering, Oval, Panel, Point, Rect, Speech, Word, lay_out }
+
+const panel = Panel {
+  frame: Rect { left: 0, top: 0, right: 520, bottom: 400 },
+  mouths: [Point(150, 260), Point(400, 260)],  // These are speakers 0 and 1.
+  keep_clear: [
+    :oval(Oval { center: Point(150, 240), radius_x: 40, radius_y: 50 }),
+    :oval(Oval { center: Point(400, 240), radius_x: 40, radius_y: 50 }),
+  ],
+  direction: :left_to_right,
+}
+
+const lettering = Lettering { line_height: 18, space_width: 9, padding: 4, gap: 6 }
 
 fn says(speaker: Size, text: Str) -> Speech {
   // Ask your font for the real widths, and round them up.
@@ -15,81 +27,71 @@ fn says(speaker: Size, text: Str) -> Speech {
 }
 
 fn main() {
-  panel = Panel {
-    frame: Rect { left: 0, top: 0, right: 500, bottom: 350 },
-    mouths: [Point(120, 300), Point(380, 300)],  // Speakers 0 and 1.
-    keep_clear: [
-      :oval(Oval { center: Point(120, 280), radius_x: 40, radius_y: 50 }),
-      :rect(Rect { left: 340, top: 230, right: 420, bottom: 330 }),
-    ],
-    direction: :left_to_right,
-  }
-
-  lettering = Lettering { line_height: 18, space_width: 9, padding: 4, gap: 8 }
-  layout = lay_out(panel, [says(0, "Where is the ship?"), says(1, "In my greenhouse.")], lettering)
+  dialogue = [says(0, "Where were you last night?"), says(1, "Out.")]
+  layout = lay_out(panel, dialogue, lettering)
   for balloon in layout.balloons {
-    Console.print("{balloon.outline.oval}")
-    for line in balloon.lines { Console.print("  {line.text()}") }
+    Console.print("{balloon.outline.oval.center}: {balloon.lines.map(line => line.text())}")
   }
 
-  Console.print("{layout.deferred.size} speeches need another panel")
+  Console.print("{layout.deferred.size} speeches need another panel.")
 }
 ```
 
-`layout.balloons[i]` holds speech i:
+It prints:
 
-| Field | What it is |
+    Point { x: 150, y: 116 }: ["Where", "were you last", "night?"]
+    Point { x: 400, y: 134 }: ["Out."]
+    0 speeches need another panel.
+
+Lengths are whole numbers in any one unit, up to a million either way, and y grows downward. For positions finer than a pixel, use a smaller unit. A region to keep clear is an `:oval` or a `:rect`, and a voice from off the panel has a mouth outside the frame.
+
+`layout.balloons[i]` holds speech i. Consecutive balloons from one speaker are joined into a *chain*, which has one tail.
+
+| Field | What it holds |
 |-|-|
-| `outline.oval` | The balloon. |
-| `outline.tail` | A triangle that aims at the mouth. It stops half a line, and at least two units, short of that, or of the first region or edge of the frame in its way. |
-| `outline.neck` | Four corners that join the balloon to the one before, if that has the same speaker. Only one balloon of such a chain has a tail. |
-| `lines` | Each line's `words`, and the `box` to draw them in. |
+| `outline.oval` | This is the balloon itself. |
+| `outline.tail` | This triangle aims at the mouth. It stops half a line, and at least two units, short of the mouth, or of the first region or edge of the frame in its way. |
+| `outline.neck` | These four corners join the balloon to the one before it in its chain. |
+| `lines` | Each line has its `words`, and the `box` to draw them in. |
 
-- **To draw them,** stroke all the ovals, tails and necks, then fill them all, and then add the text.
-- **Pass `layout.deferred` to the next panel.** If a panel gets no balloons at all, its first speech needs to be broken (see below), or given more room or a clear way to its speaker, so don't try the same one again.
-- **Lengths are whole numbers** in any one unit, and y grows downward. They go up to a million either way, which keeps the arithmetic exact. For finer positions than pixels, use a smaller unit.
-- **A voice from off the panel** has a mouth outside the frame.
-- `lay_out` fails if a speech has no words, or its speaker has no mouth.
+To draw a panel, stroke all the ovals, tails and necks, then fill them all, and then add the text.
 
-The demo letters a whole page, whose last two panels share a broken speech, and demo/drawing.stet is a renderer to start from:
+If no place is found for a speech, it's deferred, along with all that follow it. Pass `layout.deferred` to the next panel. If a panel gets no balloons at all, trying it again won't help, since its first speech needs breaking, more room or a clear way to its speaker.
+
+The demo letters a whole page, and demo/drawing.stet is a renderer to start from:
 
     stet build demo/main.stet -o tmp/demo && tmp/demo > tmp/page.svg
 
-For Python, `stet build --lib python -o dist/python` builds a package that has `lay_out`, `lay_out_broken` and their pinned forms.
+To call the package from Python, build it with `stet build --lib python -o dist/python`.
 
 ## Breaking long speeches
-`lay_out` never splits a speech. `lay_out_broken` does, and takes each one as a `Passage`, whose words say whether they end a sentence. The package never guesses that from the text, but a speech's last word always ends one.
+`lay_out` never splits a speech, but `lay_out_broken` does. It takes each speech as a `Passage`, whose words say whether they end a sentence. The package never guesses that from the text, though a speech's last word always ends one.
 
 ```stet
 import comics/balloons {
   Breaking, Lettering, Panel, Passage, PassageWord, Point, Rect, Word, lay_out_broken,
 }
 
-fn says(speaker: Size, text: Str) -> Passage {
+const panel = Panel {
+  frame: Rect { left: 0, top: 0, right: 200, bottom: 170 },
+  mouths: [Point(100, 150)],
+  keep_clear: [:rect(Rect { left: 0, top: 112, right: 200, bottom: 170 })],
+  direction: :left_to_right,
+}
+
+const lettering = Lettering { line_height: 18, space_width: 9, padding: 4, gap: 6 }
+const breaking = Breaking { word_limit: 25, mark: Word { text: "...", width: 27 } }
+
+fn main() {
+  text = "No. That is the worst plan I have ever heard, and I have heard all of yours."
   words = text.words().map(word => {
     PassageWord { text: word, width: 9 * word.char_count(), ends_sentence: word.ends_with(".") }
   })
 
-  Passage { speaker, words }
-}
-
-fn main() {
-  panel = Panel {
-    frame: Rect { left: 0, top: 0, right: 200, bottom: 170 },
-    mouths: [Point(100, 150)],
-    keep_clear: [:rect(Rect { left: 0, top: 112, right: 200, bottom: 170 })],
-    direction: :left_to_right,
-  }
-
-  lettering = Lettering { line_height: 18, space_width: 9, padding: 4, gap: 6 }
-  breaking = Breaking { word_limit: 25, mark: Word { text: "...", width: 27 } }
-  var dialogue: List<Passage> = [
-    says(0, "No. That is the worst plan I have ever heard, and I have heard all of yours."),
-  ]
-
+  var dialogue: List<Passage> = [Passage { speaker: 0, words }]
   while not dialogue.is_empty() {
     layout = lay_out_broken(panel, dialogue, lettering, breaking)
-    if layout.balloons.is_empty() { break }  // Not even one word has a place in this panel.
+    if layout.balloons.is_empty() { break }
     for balloon in layout.balloons {
       Console.print(balloon.lines.map(line => line.text()).join(" "))
     }
@@ -105,137 +107,89 @@ That takes three panels:
     That is the worst plan I have ever heard, and I...
     ...have heard all of yours.
 
-- **No balloon has more than `word_limit` words.** Its type refuses less than 1, so check a number from outside with `WordLimit.of(n)`. Python raises `InvalidArgument`.
-- **A speech may break** after any sentence, or between any words of a sentence that's over the limit. The pieces are ordinary balloons of one chain.
-- **The preferred division** has the fewest balloons, then the most even ones, and then the earliest breaks. If all of it fits, the layout is the one that `lay_out` gives those pieces, with one rare exception under Limits. Otherwise other breaks are used, if they place more words.
-- **A panel ends after a sentence.** As a last resort, its first sentence may break between any words, and the panel may end inside it. The mark then follows its last word, and the deferred rest has `is_continued` set, which puts the mark before its first word.
-- **`layout.pieces[i]` tells what `layout.balloons[i]` holds:** the words `start..end` of the `speech` at that position in your dialogue, and whether it `has_mark_before` or `has_mark_after`. Errors give the same positions.
-- **Draw the balloons as usual.** In their lines, a mark's text and width are already added to the word that it touches. Deferred words never have one.
+- No balloon has more than `word_limit` words. The limit has to be at least 1, so check a number from outside with `WordLimit.of(n)`. Python raises `InvalidArgument` for a bad one.
+- A speech may break after any sentence, or between any words of a sentence that's over the limit. Its pieces are ordinary balloons of one chain.
+- The *preferred division* has the fewest balloons, then the most even ones, and then the earliest breaks. If all of it fits, you get the layout that `lay_out` gives those pieces, with one rare exception that NOTES.md describes. Otherwise other breaks are used if they place more words.
+- A panel ends after a sentence. As a *last resort*, its first sentence may break between any words, and the panel may end inside it. The mark then follows the panel's last word, and the deferred rest has `is_continued` set. Any continued speech gets the mark before its first word.
+- In a balloon's lines, a mark's text and width are already added to the word that it touches. Deferred words never have a mark.
+- `layout.balloons[i]` holds `layout.pieces[i]`, which is the words `start..end` of the `speech` at that position in your dialogue. A piece also says whether it `has_mark_before` or `has_mark_after`.
 
 ## Pinning a balloon
-`lay_out_pinned` and `lay_out_broken_pinned` take a list of pins as their last argument. A `Pin` has a speech's position in the dialogue, and the point that its balloon's oval is to be centered on.
+`lay_out_pinned` and `lay_out_broken_pinned` take a list of pins as their last argument. A `Pin` has a speech's position in the dialogue, and the point to center its first balloon on. In the first program, import `Pin` and `lay_out_pinned`, and change the call to this:
 
 ```stet
-import comics/balloons { Lettering, Oval, Panel, Pin, Point, Rect, Speech, Word, lay_out_pinned }
-
-fn says(speaker: Size, text: Str) -> Speech {
-  words = text.words().map(word => Word { text: word, width: 9 * word.char_count() })
-  Speech { speaker, words }
-}
-
-fn main() {
-  panel = Panel {
-    frame: Rect { left: 0, top: 0, right: 520, bottom: 400 },
-    mouths: [Point(150, 260), Point(400, 260)],
-    keep_clear: [
-      :oval(Oval { center: Point(150, 240), radius_x: 40, radius_y: 50 }),
-      :oval(Oval { center: Point(400, 240), radius_x: 40, radius_y: 50 }),
-    ],
-    direction: :left_to_right,
-  }
-
-  lettering = Lettering { line_height: 18, space_width: 9, padding: 4, gap: 6 }
-  dialogue = [says(0, "Where were you last night?"), says(1, "Out.")]
   layout = lay_out_pinned(panel, dialogue, lettering, [Pin { speech: 1, center: Point(400, 70) }])
-  for balloon in layout.balloons { Console.print("{balloon.outline.oval.center}") }
-}
 ```
 
-The reply is on its pin, and the question has moved up so that it's still read first:
+The reply is now on its pin, and the question has moved up so that it's still read first:
 
-    Point { x: 150, y: 78 }
-    Point { x: 400, y: 70 }
+    Point { x: 150, y: 78 }: ["Where", "were you last", "night?"]
+    Point { x: 400, y: 70 }: ["Out."]
+    0 speeches need another panel.
 
-- **A pinned balloon is exactly on its point, or its speech is deferred,** with all that follow it. A pin bends no other rule, so that happens if the point is on a face or outside the frame, or would spoil the reading order. Of two pins that clash, the earlier speech's is kept.
-- **The package still chooses the shape, the lines and the tail or neck,** and arranges the unpinned balloons, earlier and later, around the pinned ones.
-- **Any number of speeches may have a pin,** and the pins may come in any order.
-- **With breaking, a pin is for the speech's first balloon.** It doesn't change which division is preferred.
-- **Pins belong to one call,** and nothing in `deferred` carries one. A pin on a deferred speech takes no room: the speeches before it are laid out as if the dialogue ended there.
-- **Pinning balloons where they already are never places less,** though the others may move.
-- **A bad pin fails with a `PinError`,** which is `:no_such_speech` or `:pinned_twice`, and holds the position that the pin gave.
+- A pinned balloon is exactly on its point, or else its speech is deferred. A pin bends no other rule, so that happens if the point is on a face or outside the frame, or would spoil the reading order. Of two pins that clash, the earlier speech's is kept.
+- The package still chooses the shape, the lines and the tail, and arranges the other balloons around the pinned ones. A pin doesn't change which division is preferred.
+- Any number of speeches may have a pin, and the pins may come in any order.
+- Pins belong to one call, so nothing in `deferred` carries one. A pin on a deferred speech takes no room, since the speeches before it are laid out as if the dialogue ended there.
 
-## Who a tail ends beside
-Readers give a line to whoever its tail ends by. So **a tail's tip is at most one and a half times as far from its own speaker's mouth as it is from any other mouth in the frame.** Distances are straight lines, whatever lies between. Every mouth in the frame or on its edge counts, even if its owner says nothing. The rule doesn't apply to a voice from off the panel, whose tail may end beside someone in it. If no place is found that keeps it, the speech is deferred, with all that follow it.
-
-A tail may still end somewhat nearer to another mouth than to its own. And since a tail never enters a region, a speaker who's deep inside one that they share may get no balloon. **Protecting each face by itself serves you best,** rather than whole figures or a group.
+## Errors
+A call fails with a `SpeechError` if a speech has `:no_words` or an `:unknown_speaker`. It fails with a `PinError` if there's `:no_such_speech`, or one is `:pinned_twice`. Each error holds the speech's position in your dialogue, as you gave it.
 
 ## Limits
-- **An off-panel voice's tail may end beside someone in the panel.**
-- **A tail needs a line's height of room,** and at least four units. That's measured on the line from the balloon's center to the mouth, from the oval's edge to the mouth, or to the first region or edge of the frame in the way. So a pin that's closer than that to a face, or to the edge that a voice comes from, is deferred unless another balloon of its chain has the tail.
-- **A short speech and a long one, pinned at one height, may not both be placed.** The later one's top can't be higher than the earlier one's, and an oval is only stretched to about three times the height of its text.
-- **A mirrored panel may hold a different amount.**
-- **A very large panel that overflows can take minutes.**
-- **A speaker whose tail could only come from a balloon of one very short word can take seconds to be deferred.** See Speed.
-- **If the preferred division starts with a lone word that has a very tight spot,** another division may be used that also holds the whole dialogue.
-- **A very tight spot for a first word can be missed.** A panel doesn't stay empty if a pin could place its first word by itself, with its marks. That goes for any speech with breaking, and for a one-word speech without. In a frame of up to half a million square units, every whole point is considered, and only a spot with under a unit to spare may be missed. In a larger one, a spot may be missed if the balloon can't move by a 350th of the frame's longer side, both across and down.
+- The search tries many shapes, places and divisions, but not all. In a crowded panel it can defer what a person could squeeze in, and a mirrored panel may hold a different amount.
+- A tail never enters a region, so a speaker who's deep inside one that they share may get no balloon. It's best to protect each face by itself, and not whole figures or a group.
+- A tail may end somewhat nearer to another mouth than to its own, and an off-panel voice's may end right beside someone in the panel.
+- A tail needs a line's height of room, and at least four units, between the oval's edge and whatever it stops short of. A pin that leaves less is deferred, unless another balloon of its chain has the tail.
+- A short speech and a long one that are pinned at one height may not both be placed. The later one's top can't be higher than the earlier one's, and an oval is only stretched to about three times the height of its text.
+- A panel doesn't stay empty if a pin could place its first word by itself, with its marks, but a very tight spot can be missed. That goes for any speech with breaking, and for a one-word speech without. In a frame of up to half a million square units, only a spot with under a unit to spare may be missed. In a larger one, a spot may be missed if the balloon can't move by a 350th of the frame's longer side, both across and down.
 
 ## What's proved
-The proofs say that what's placed is right, that nothing is lost, and how some calls compare. They don't say that anything is placed, or how fast. Deferring every speech would satisfy them.
+The proofs say that what's placed is right, and that nothing is lost. They don't say that anything is placed, or how fast.
 
-These rules are checked on every call, and it's proved that no layout gets past the checks if it breaks one.
+These rules are checked on every call, and it's proved that no layout gets past the checks if it breaks one:
 - Each balloon is below every earlier one, or level with it and farther along. NOTES.md defines those words.
-- No balloon, tail or neck leaves the frame, or touches a protected region or a mouth, even between whole units.
+- No balloon, tail or neck leaves the frame, or touches a protected region or any mouth, even a silent one in no region.
 - No two balloons touch. A tail touches no balloon but its own, and a neck only the two that it joins. No tail or neck touches another.
-- Each balloon's oval is at least the `gap` from the others, and from the frame, the regions and the mouths.
-- Consecutive balloons are joined into a chain exactly when they have the same speaker.
-- Every chain or lone balloon has exactly one tail, which points toward its speaker. The tip is within a unit of the line from its balloon's center to their mouth. How far along that line it reaches is only tested.
-- The line from a tail's tip to its mouth may pass a neck, the edge of another tail, or scenery. But it never meets:
-  - another balloon
-  - another speaker's face, which is a region, at least partly in the frame, that has someone else's mouth and not this one
-  - the line from another tailed balloon's center to a different mouth
-  - another mouth in the frame, on the way to its own. How wide a berth it gives one is only tested.
-- If a tail's speaker is in the frame, its tip is at most one and a half times as far from their mouth as from any other in the frame.
+- Each oval is at least the `gap` from the others, and from the frame, the regions and the mouths.
+- Consecutive balloons are joined exactly when they have the same speaker. Every chain or lone balloon has exactly one tail, whose tip is within a unit of the line from its balloon's center to the speaker's mouth.
+- If the speaker is in the frame, the tip is at most one and a half times as far from their mouth as from any other mouth in the frame or on its edge. Distances are straight lines, whatever lies between.
+- The line from a tip to its mouth never meets another balloon, another mouth in the frame, or the line from another tailed balloon's center to a different mouth. Nor does it meet another speaker's face, which is a region, at least partly in the frame, that has their mouth and not this one. It may pass a neck, the edge of another tail, or scenery.
 
-These are proved with no such check.
-- There's one balloon, with the right speaker, for each of the first speeches, and the deferred ones are exactly the rest.
-- A balloon's lines have each word of its speech once, in order. Each line's box is inside the oval, right under the line before, one line high, and as wide as its words and spaces by the widths that you gave.
-- `lay_out` fails exactly when a speech has no words, or its speaker has no mouth.
-- It never panics, and always ends, though the proof sets no limit on its time or memory.
-
-`lay_out_broken` has the same checks and proofs, except that a balloon holds a piece, and not always a whole speech. These are proved of it too, with no check.
-- Marks aside, the balloons' words followed by the deferred words are exactly your dialogue, each with its own speaker. Deferred words keep their widths and sentence ends, and later speeches are unchanged.
-- No balloon is over the limit, and a panel never ends inside any sentence but its first.
-- A mark follows the panel's last word, and the rest of that speech is flagged as continued, exactly when the panel ends inside a sentence. A mark also comes before a continued speech's first word. There are no other marks, and each counts in its line's width.
-- If the panel's first sentence is placed whole when nothing follows it, it's placed whole whatever follows. With pins, that's for the same pin on the first speech, and any on the others.
-
-The pinned forms have all the checks and proofs of the plain ones, except that they can also fail for a pin. These are proved of them too, with no check.
-- If a pinned speech gets any balloons, the first is centered exactly on its pin.
-- Given good speeches, they fail exactly when a pin has no speech, or two are for the same one.
-- If the layout without pins has each pinned speech's first balloon on its point, the layout with those pins gets at least as far into the dialogue.
+These are proved with no such check:
+- Marks aside, the balloons' words followed by the deferred words are exactly your dialogue, each with its own speaker, and deferred words are unchanged. Without breaking, each balloon holds one whole speech.
+- Each line's box is inside its oval, right under the line before, one line high, and as wide as its words, marks and spaces.
+- With breaking, the word limit is kept, a panel never ends inside any sentence but its first, and marks and `is_continued` are set exactly as described above.
+- With breaking, a first sentence that's placed whole when nothing follows it is placed whole whatever follows, given the same pin or none on the first speech.
+- If a pinned speech gets any balloons, the first is exactly on its pin. Pinning balloons just where they'd be without pins never places less, though the others may move.
+- A call fails exactly when it has a bad speech or pin. It never panics, and it always ends.
 
 ## What's only tested
-- **Speeches that fit are placed.** The search tries many shapes and positions but not all, so in a crowded panel it can defer a speech that a person could squeeze in. The tests have it place:
-  - all of a dialogue, in random scenes that are built around a known layout with no row to spare
-  - a speech of up to 40 words, in an empty panel that's only as wide as it needs, and a sixth taller
-  - as many speeches as trying every combination on a coarse lattice does, in 300 small panels
-  - as many as it does today, in 100 random scenes
-  - the first word, in random cramped panels, if any pin on a lattice could place it. The scan for it finds a spot with as little to spare as Limits says.
-- **Where speeches break, and how much is placed.** The preferred division is compared with every other, for short speeches. In random small panels, the tests check that:
-  - each break is an allowed one
-  - the layout is the preferred division's if all of that fits, and never has fewer sentences than that can end with
-  - a panel is only empty if `lay_out` can't place the first word with its marks
-  - that preferred layout is still used when the panel is cropped until it only just fits, with lettering from 1 to 60,000 units high
+- Speeches that fit are placed. The tests use scenes that are built around a known layout, compare the search with trying every place on a lattice, and look for a pin that could place the first word of an empty panel.
+- Speeches break only where they may, and the preferred division is the best one and is used if it fits, with or without pins. In about one overflowing panel in 40, `lay_out` could place the same pieces and one more sentence.
+- A chain is only deferred without a search, for want of a tail, if a search wouldn't have placed it.
+- Without breaking, a first speech that's placed by itself is placed whatever follows.
+- A pinned speech that's placed when the dialogue ends with it stays placed when its speaker has the next line. To save time, only the first two such pins that are lost are tried again, and not if a whole speech before them has no room.
+- The order of the pins doesn't matter, and a deferred pin takes no room.
+- An error gives the right reason and position.
+- A tail stops where it should, and its line keeps clear of other mouths by the angle that NOTES.md gives.
+- Lines are centered and padded, tails and necks have some width, and balloons sit near their speakers.
+- Eighty sample layouts without pins stay as they are.
 
-  Not every division is tried. In about one overflowing panel in 40, `lay_out` could place the same pieces and one more sentence.
-- **A pinned speech that's placed when the dialogue ends with it stays placed when its speaker has the next line.** The package tries the dialogue as if it ended there. To save time, it only does so for the first two such pins that it loses, and not if a whole speech before them has no room.
-- **Without breaking, a first speech that's placed by itself is placed whatever follows.**
-- With breaking, a chain is only deferred without a search, for want of a tail, if a search wouldn't have placed it. That takes ruling out every part of the panel, and no part is ruled out where a random balloon only just has room and a good tail, in coarse or fine units.
-- The order of the pins doesn't matter, a deferred pin takes no room, and the preferred division is used if it fits on its pins.
-- An error gives the right reason and position, for a speech or a pin.
-- Without pins, 80 sample layouts are as they were before there were pins. A layout may change, but only to one that places more words.
-- A tail stops half a line short of its mouth, or of the region or edge in its way.
-- A tail's line keeps clear of a mouth that's near it but not exactly on it, by the angle that NOTES.md gives.
-- Lines are centered and padded, tails and necks have some width, balloons sit near their speakers, and `Line.text` joins a line's words.
-
-test/helpers/inspector.tests also judges random layouts on the proved rules about balloons, with geometry of its own.
+The tests in test/ also judge random layouts on the proved rules, with geometry of their own. Run them with `stet test --scripts`, which includes the time limits in timed_tests/, and run the proofs with `stet prove`.
 
 ## Speed
-These times hold in pixels and in any finer unit. The one that differs in a coarser unit says so.
+bench/main.stet gave these times on one machine. They hold in pixels and in any finer unit.
 
-Four speeches take about 20 ms. A panel that overflows takes about 0.4 s if it holds 10 balloons, and 3.5 s if it holds 21, however much is deferred. The time can grow with the square of the number placed, and grows with the panel too. A chain of 100 balloons takes about 8 s, and 20 speeches in a panel that's 50,000 lines high and wide take about 17 s. bench/main.stet times these.
+| Panel | Time |
+|-|-|
+| Four speeches all fit. | 0.02 s |
+| It overflows after 10 balloons. | 0.3 s |
+| It overflows after 21 balloons. | 3 s |
+| It has a chain of 100 balloons. | 7 s |
+| With breaking, it overflows after 85 words. | 0.15 s |
+| With breaking, it overflows after 600 words. | 5 s |
+| It has four pins, and overflows after 10 balloons. | 0.7 s |
 
-A cramped panel with a few speakers and regions, and no room for its first word, usually takes about 0.01 s, and half a second at most, with or without breaking. test/fine_unit.sh checks that in five units. One with hundreds of regions can take a second, and now and then several.
+The time depends little on how much is deferred, but it can grow with the square of the number of balloons placed, so a very large panel that overflows can take minutes. An ordinary panel with pins usually takes about a second at most, and a larger one can take a few times as long as it does without them.
 
-With breaking, a dialogue that fits takes as long as its pieces do. An ordinary panel that overflows takes 0.1 to 1.2 s, and a million deferred words add about 0.2 s. A panel that holds 24 balloons of 25 words takes about 8 s. A speech that can get no tail is deferred in under a second, even in a crowd of 100, or in about 3 s if it has a million words. If a tail could only come from a balloon of one very short word, such as "I" in a gap between faces, the whole panel is searched for a way to get there, which took up to 10 s in that crowd. With lettering under about 10 units high, rounding leaves many more speakers in such doubt, and 17 words took about 6 s. These were timed on a machine that takes about one and a half times as long as the figures above.
-
-With pins, an ordinary panel takes about 0.1 s, and usually about a second at most if it overflows. If anything is deferred, the panel is laid out without its pins too, in case that's on them and holds more. A larger panel that overflows, or a long chain with several pins that can't be kept, can take a few times as long as it does without pins. These were timed on the slower machine too. test/slow_panels.sh limits the time of the hardest pins and crowds.
+A cramped panel with a few speakers and regions, and no room for its first word, takes half a second at most in any unit. One with hundreds of regions can take several seconds. A speech that can get no tail is usually deferred in under a second, even in a crowd. That can take several seconds if it has a million words, if only a balloon of one very short word could have the tail, or if the lettering is under about 10 units high.
