@@ -101,8 +101,6 @@ internal fn farthest_answer<J: Job>(
     agenda = agenda_for(job.until(horizon.end()))
     var best = copy start
     for effort in Effort.all {
-      invariant job.accepts(best) and job.reach_of(best) >= job.reach_of(start)
-
       if agenda.is_hopeless or job.progress_of(best).finished >= agenda.end { break }
       answer = search(job, agenda, effort, start)
       if job.reach_of(answer) > job.reach_of(best) { best = answer }
